@@ -1,0 +1,76 @@
+// The distances between all the items of a sample.
+
+part of examiner
+
+// One measurement. Here and everywhere else, an item is named by its position in the sample.
+pub data Leg<D: Distance> { from: Size, to: Size, distance: D }
+
+// `rows[from][to]` is the distance from one item to another.
+pub type Table<D: Distance> { pub readonly rows: List<List<D>> }
+  claim is_square(@rows)
+  claim every row in @rows {
+    every distance in row { distance.is_usable() }
+  }
+
+// A distance was NaN or negative infinity, which can't be compared or added.
+pub data UnusableDistance { from: Size, to: Size }
+
+UnusableDistance is Shown {
+  fn text(self) -> LogLine {
+    "the distance from item {@from} to item {@to} is NaN or negative infinity"
+  }
+}
+
+// A row doesn't have one distance for each item.
+pub data NotSquare { row: Size }
+
+NotSquare is Shown {
+  fn text(self) -> LogLine {
+    "row {@row} doesn't have one distance for each row of the table"
+  }
+}
+
+// Calls `distance` once for each ordered pair of items, including each item with itself.
+pub fn measure<T, D: Distance, E>(items: [T], distance: fn(T, T) -> D fails E) -> Table<D>
+    fails E | UnusableDistance {
+  claim if succeeds { result.size() == items.size }
+
+  size = items.size
+  table_of(
+    List.filled_by(size, from => List.filled_by(size, to => distance(items[from], items[to])))
+  )
+}
+
+// Makes a table of distances that you already have.
+pub fn Table.from_rows(take rows: List<List<D>>) -> Table<D> fails NotSquare | UnusableDistance {
+  claim if succeeds { identical(result.rows, old rows) }
+
+  if rows.find_where(row => row.size != rows.size) is some(row) { fail NotSquare { row } }
+  table_of(rows)
+}
+
+fn table_of<D: Distance>(take rows: List<List<D>>) -> Table<D> fails UnusableDistance {
+  proved require is_square(rows)
+  claim if succeeds { identical(result.rows, old rows) }
+
+  for from, row in rows {
+    if row.find_where(distance => not distance.is_usable()) is some(to) {
+      fail UnusableDistance { from, to }
+    }
+  }
+
+  Table { rows }
+}
+
+// The number of items.
+pub fn Table.size(self) -> Size { @rows.size }
+
+pub fn Table.leg(self, from: Size, to: Size) -> Leg<D> {
+  require from < @rows.size, to < @rows.size
+
+  Leg { from, to, distance: @rows[from][to] }
+}
+
+spec fn is_square<D: Exact>(rows: [List<D>]) -> Bool {
+  every row in rows { row.size == rows.size }
+}
