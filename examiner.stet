@@ -3,4 +3,4 @@
 
 pub module
 
-part parts/numbers, parts/tables
+part parts/numbers, parts/tables, parts/findings, parts/pairs, parts/checks

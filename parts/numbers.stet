@@ -2,6 +2,12 @@
 
 part of examiner
 
+pub type Allowance = F64 where 0.0 <= it < F64.infinity()
+
+// How far a float may miss before that counts as a violation: `absolute`, plus `relative` times
+// the distance that's too long. Whole numbers get no tolerance.
+pub data Tolerance { relative: Allowance = 1e-9, absolute: Allowance = 0.0 }
+
 // What a distance function may return, which is an Int or an F64.
 pub trait Distance: Number + Ordered + Plain {
   // Holds any distance, and the sum of any two.
@@ -18,6 +24,9 @@ pub trait Distance: Number + Ordered + Plain {
   // The length of two legs. If that can't be held exactly it's rounded down, so a distance is
   // greater than the result exactly when it's greater than the true sum.
   plus(self, other: Self) -> Self.Wide
+
+  // Whether it's only by a tolerable amount that this distance is above the limit.
+  is_tolerably_above(self, limit: Self.Wide, tolerance: Tolerance) -> Bool
 }
 
 pub Int is Distance {
@@ -27,6 +36,7 @@ pub Int is Distance {
   fn widened(self) -> i128 { self }
   fn narrowed(value: i128) -> Int? { Int.of(value) }
   fn plus(self, other: Int) -> i128 { i128(self) + other }
+  fn is_tolerably_above(self, _limit: i128, _tolerance: Tolerance) -> Bool { false }
 }
 
 pub F64 is Distance {
@@ -37,6 +47,11 @@ pub F64 is Distance {
   fn widened(self) -> F64 { self }
   fn narrowed(value: F64) -> F64? { value }
   fn plus(self, other: F64) -> F64 { sum_rounded_down(self, other) }
+
+  fn is_tolerably_above(self, limit: F64, tolerance: Tolerance) -> Bool {
+    excess = self - limit
+    excess.is_finite() and excess <= tolerance.absolute + tolerance.relative * @abs()
+  }
 }
 
 fn sum_rounded_down(a: F64, b: F64) -> F64 {
@@ -47,3 +62,22 @@ fn sum_rounded_down(a: F64, b: F64) -> F64 {
   was_rounded_up = if a.abs() >= b.abs() { sum - a > b } else { sum - b > a }
   if was_rounded_up { sum.nextafter(-F64.infinity()) } else { sum }
 }
+
+// How a distance compares with the limit that a property sets for it.
+type Fit<D: Distance> = fits | tolerated | exceeds_by(D.Wide)
+
+fn fit<D: Distance>(distance: D, limit: D.Wide, tolerance: Tolerance) -> Fit<D> {
+  if not (distance.widened() > limit) { return :fits }
+  if distance.is_tolerably_above(limit, tolerance) { return :tolerated }
+  :exceeds_by(distance.widened() - limit)
+}
+
+fn Fit.is_worse_than(self, other: Fit<D>) -> Bool {
+  match (self, other) {
+    (:exceeds_by(mine), :exceeds_by(theirs)) => mine > theirs
+    (:exceeds_by(_), _) | (:tolerated, :fits) => true
+    else => false
+  }
+}
+
+fn zero<D: Distance>() -> D { 0 }
