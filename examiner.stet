@@ -3,4 +3,4 @@
 
 pub module
 
-part parts/numbers, parts/tables, parts/findings, parts/pairs, parts/checks
+part parts/numbers, parts/tables, parts/findings, parts/pairs, parts/triangles, parts/checks

@@ -11,7 +11,21 @@ pub data Findings<D: Distance> {
   separation: Finding<Leg<D>>,
   // A pair has the same distance in both directions.
   symmetry: Finding<Asymmetry<D>>,
+  // No detour by way of a third item is shorter than going directly.
+  triangles: Finding<Triangle<D>>,
+  // No distance is longer than both legs of a detour, as an exact hierarchy needs.
+  hierarchy: Finding<Triangle<D>>,
 }
+
+// Whether a metric index can rely on the sample. It may have different items at zero.
+pub fn Findings.is_pseudometric(self) -> Bool {
+  @nonnegativity.holds() and @identity.holds() and @symmetry.holds() and @triangles.holds()
+}
+
+pub fn Findings.is_metric(self) -> Bool { @is_pseudometric() and @separation.holds() }
+
+// Whether some tree of clusters reproduces every distance of the sample.
+pub fn Findings.is_ultrametric(self) -> Bool { @is_metric() and @hierarchy.holds() }
 
 // Checks a table in which each row is a different item.
 pub fn Table.check(self, options: Options = Options {}) -> Findings<D> {
@@ -25,5 +39,7 @@ fn Table.check_with_copies(self, is_same: fn(Size, Size) -> Bool, options: Optio
     identity: @check_identity(is_same, options),
     separation: @check_separation(is_same, options),
     symmetry: @check_symmetry(options),
+    triangles: @check_triangles(options),
+    hierarchy: @check_hierarchy(options),
   }
 }

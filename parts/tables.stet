@@ -71,6 +71,11 @@ pub fn Table.leg(self, from: Size, to: Size) -> Leg<D> {
   Leg { from, to, distance: @rows[from][to] }
 }
 
+// `columns()[to][from]` is `rows[from][to]`. Reading a copy in order is much faster than striding.
+fn Table.columns(self) -> List<List<D>> {
+  List.filled_by(@size(), to => List.filled_by(@size(), from => @rows[from][to]))
+}
+
 spec fn is_square<D: Exact>(rows: [List<D>]) -> Bool {
   every row in rows { row.size == rows.size }
 }

@@ -1,0 +1,69 @@
+// The properties that are about three items at a time.
+
+part of examiner
+
+// Two ways from one item to another: directly, and in two legs by way of a third.
+pub data Triangle<D: Distance> { direct: Leg<D>, first: Leg<D>, second: Leg<D> }
+
+// No detour is shorter than going directly.
+fn Table.check_triangles(self, options: Options) -> Finding<Triangle<D>> {
+  @survey_detours(options, (first, second) => first.plus(second))
+}
+
+// No distance is longer than both legs of a detour. This is the ultrametric inequality.
+fn Table.check_hierarchy(self, options: Options) -> Finding<Triangle<D>> {
+  @survey_detours(options, (first, second) => max(first, second).widened())
+}
+
+// Compares each pair's distance with the lowest limit that any detour's two legs set for it.
+fn Table.survey_detours(
+  self,
+  options: Options,
+  limit_of: fn(D, D) -> D.Wide,
+) -> Finding<Triangle<D>> {
+  columns = @columns()
+  is_symmetric = columns == @rows
+  finding = survey(@size(), options.worst_count, (a, b) => {
+    // In a symmetric table the way back has the same detours, and skipping it halves the work.
+    if is_symmetric and a > b { return Fit<D>.fits }
+    stop = best_stop(@rows[a], columns[b], a, b, limit_of) else return Fit<D>.fits
+    fit(@rows[a][b], limit_of(@rows[a][stop], @rows[stop][b]), options.tolerance)
+  })
+
+  finding.map(Miss { from, to, .. } => {
+    stop = best_stop(@rows[from], columns[to], from, to, limit_of)
+      else panic("a pair that misses has a detour")
+    @triangle(from, stop, to)
+  })
+}
+
+// Returns the third item whose detour sets the lowest limit, if that's below the direct distance.
+// `outward` has the distances from `from`, and `inward` has those to `to`.
+fn best_stop<D: Distance>(
+  outward: [D],
+  inward: [D],
+  from: Size,
+  to: Size,
+  limit_of: fn(D, D) -> D.Wide,
+) -> Size? {
+  require to < outward.size == inward.size
+  claim if result is some(stop) {
+    stop < outward.size and stop != from and stop != to and from != to
+  }
+
+  if from == to { return none }
+  var best: Size? = none, lowest = outward[to].widened()
+  for stop in 0..outward.size {
+    limit = limit_of(outward[stop], inward[stop])
+    if limit < lowest and stop != from and stop != to {
+      best = stop
+      lowest = limit
+    }
+  }
+
+  best
+}
+
+fn Table.triangle(self, from: Size, stop: Size, to: Size) -> Triangle<D> {
+  Triangle { direct: @leg(from, to), first: @leg(from, stop), second: @leg(stop, to) }
+}
