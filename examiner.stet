@@ -4,3 +4,30 @@
 pub module
 
 part parts/numbers, parts/tables, parts/findings, parts/pairs, parts/triangles, parts/checks
+
+// All that was learned about a sample. It names each item by its position there.
+pub data Report<D: Distance> { measured: Table<D>, findings: Findings<D> }
+
+// Examines a distance function on a sample. Items that are equal should be at zero from each other.
+// It takes time in proportion to the cube of the sample's size, and memory to its square.
+pub fn examine<T: Equal, D: Distance, E>(
+  items: [T],
+  distance: fn(T, T) -> D fails E,
+  options: Options = Options {},
+) -> Report<D> fails E | UnusableDistance {
+  measure(items, distance).examine_with_copies((a, b) => items[a] == items[b], options)
+}
+
+// Examines a table in which each row is a different item.
+pub fn Table.examine(take self, options: Options = Options {}) -> Report<D> {
+  @examine_with_copies((_, _) => false, options)
+}
+
+fn Table.examine_with_copies(
+  take self,
+  is_same: fn(Size, Size) -> Bool,
+  options: Options,
+) -> Report<D> {
+  findings = @check_with_copies(is_same, options)
+  Report { measured: self, findings }
+}
