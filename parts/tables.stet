@@ -35,10 +35,14 @@ pub fn measure<T, D: Distance, E>(items: [T], distance: fn(T, T) -> D fails E) -
     fails E | UnusableDistance {
   claim if succeeds { result.size() == items.size }
 
-  size = items.size
-  table_of(
-    List.filled_by(size, from => List.filled_by(size, to => distance(items[from], items[to])))
-  )
+  var rows = List<List<D>>()
+  for from in items {
+    invariant every row in rows { row.size == items.size }
+
+    rows.push(List.filled_by(items.size, to => distance(from, items[to])))
+  }
+
+  table_of(rows)
 }
 
 // Makes a table of distances that you already have.
@@ -73,6 +77,11 @@ pub fn Table.leg(self, from: Size, to: Size) -> Leg<D> {
 
 // `columns()[to][from]` is `rows[from][to]`. Reading a copy in order is much faster than striding.
 fn Table.columns(self) -> List<List<D>> {
+  claim result.size == @rows.size and is_square(result)
+  claim every to in 0..@rows.size {
+    every from in 0..@rows.size { identical(result[to][from], @rows[from][to]) }
+  }
+
   List.filled_by(@size(), to => List.filled_by(@size(), from => @rows[from][to]))
 }
 

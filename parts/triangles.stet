@@ -51,9 +51,33 @@ fn best_stop<D: Distance>(
     stop < outward.size and stop != from and stop != to and from != to
   }
 
+  claim if from != to {
+    lowest = if result is some(stop) {
+      limit_of(outward[stop], inward[stop])
+    } else {
+      outward[to].widened()
+    }
+
+    every other in 0..outward.size {
+      other == from or other == to or not (limit_of(outward[other], inward[other]) < lowest)
+    }
+  }
+
   if from == to { return none }
   var best: Size? = none, lowest = outward[to].widened()
   for stop in 0..outward.size {
+    invariant identical(
+      lowest,
+      if best is some(found) {
+        limit_of(outward[found], inward[found])
+      } else {
+        outward[to].widened()
+      },
+    )
+    invariant every other in 0..stop {
+      other == from or other == to or not (limit_of(outward[other], inward[other]) < lowest)
+    }
+
     limit = limit_of(outward[stop], inward[stop])
     if limit < lowest and stop != from and stop != to {
       best = stop

@@ -1,0 +1,113 @@
+// This file is only here for its proofs. It states the package's rules for whole numbers in plain
+// arithmetic, which is exact in a claim, and uses none of the package's helpers to do so.
+
+import ./examiner { Finding, Findings, Leg, Options, Report, Table, Triangle }
+
+// A property is only called broken with a violation to show, and each one that's shown is real.
+pub fn violations_are_real(distances: Table<Int>, options: Options) -> Findings<Int> {
+  claim is_backed(result.nonnegativity) and is_backed(result.identity)
+  claim is_backed(result.separation) and is_backed(result.symmetry)
+  claim is_backed(result.triangles) and is_backed(result.hierarchy)
+  claim every leg in result.nonnegativity.worst { is_measured(distances, leg) and leg.distance < 0 }
+  claim every leg in result.identity.worst {
+    is_measured(distances, leg) and leg.from == leg.to and leg.distance != 0
+  }
+
+  claim every leg in result.separation.worst {
+    is_measured(distances, leg) and leg.from != leg.to and leg.distance == 0
+  }
+
+  claim every pair in result.symmetry.worst {
+    is_measured(distances, pair.there)
+      and is_measured(distances, pair.back)
+      and pair.there.from == pair.back.to
+      and pair.there.to == pair.back.from
+      and pair.there.distance > pair.back.distance
+  }
+
+  claim every found in result.triangles.worst {
+    is_triangle(distances, found)
+      and found.direct.distance > found.first.distance + found.second.distance
+  }
+
+  claim every found in result.hierarchy.worst {
+    is_triangle(distances, found)
+      and found.direct.distance > max(found.first.distance, found.second.distance)
+  }
+
+  distances.check(options)
+}
+
+// A property is only said to hold if no items break it, whatever tolerance is asked for.
+pub fn nothing_is_missed(distances: Table<Int>, options: Options) -> Findings<Int> {
+  spec d = distances.rows
+  spec n = distances.rows.size
+  claim if result.nonnegativity.holds() {
+    every a in 0..n {
+      every b in 0..n { d[a][b] >= 0 }
+    }
+  }
+
+  claim if result.identity.holds() {
+    every a in 0..n { d[a][a] == 0 }
+  }
+
+  claim if result.separation.holds() {
+    every a in 0..n {
+      every b in 0..n { a == b or d[a][b] != 0 }
+    }
+  }
+
+  claim if result.symmetry.holds() {
+    every a in 0..n {
+      every b in 0..n { d[a][b] == d[b][a] }
+    }
+  }
+
+  claim if result.triangles.holds() {
+    every a in 0..n {
+      every b in 0..n {
+        every c in 0..n { not are_distinct(a, b, c) or d[a][c] <= d[a][b] + d[b][c] }
+      }
+    }
+  }
+
+  claim if result.hierarchy.holds() {
+    every a in 0..n {
+      every b in 0..n {
+        every c in 0..n {
+          not are_distinct(a, b, c) or d[a][c] <= max(d[a][b], d[b][c])
+        }
+      }
+    }
+  }
+
+  distances.check(options)
+}
+
+// The generic code's own claims are proved for the types that something calls it with.
+pub fn examine_floats(distances: Table<F64>, options: Options) -> Report<F64> {
+  distances.examine(options)
+}
+
+spec fn is_backed<Violation: Plain>(finding: Finding<Violation>) -> Bool {
+  finding.holds() or finding.worst.size > 0
+}
+
+spec fn is_measured(distances: Table<Int>, leg: Leg<Int>) -> Bool {
+  leg.from < distances.rows.size
+    and leg.to < distances.rows[leg.from].size
+    and leg.distance == distances.rows[leg.from][leg.to]
+}
+
+spec fn is_triangle(distances: Table<Int>, found: Triangle<Int>) -> Bool {
+  is_measured(distances, found.direct)
+    and is_measured(distances, found.first)
+    and is_measured(distances, found.second)
+    and found.first.from == found.direct.from
+    and found.first.to == found.second.from
+    and found.second.to == found.direct.to
+    and are_distinct(found.direct.from, found.first.to, found.direct.to)
+}
+
+spec fn are_distinct(a: Int, b: Int, c: Int) -> Bool { a != b and b != c and a != c }
