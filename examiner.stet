@@ -3,10 +3,21 @@
 
 pub module
 
-part parts/numbers, parts/tables, parts/findings, parts/pairs, parts/triangles, parts/checks
+part parts/numbers
+part parts/tables
+part parts/findings
+part parts/pairs
+part parts/triangles
+part parts/checks
+part parts/repair
 
 // All that was learned about a sample. It names each item by its position there.
-pub data Report<D: Distance> { measured: Table<D>, findings: Findings<D> }
+pub data Report<D: Distance> {
+  measured: Table<D>,
+  findings: Findings<D>,
+  // This is none if a distance is negative.
+  repaired: Table<D>?,
+}
 
 // Examines a distance function on a sample. Items that are equal should be at zero from each other.
 // It takes time in proportion to the cube of the sample's size, and memory to its square.
@@ -29,5 +40,6 @@ fn Table.examine_with_copies(
   options: Options,
 ) -> Report<D> {
   findings = @check_with_copies(is_same, options)
-  Report { measured: self, findings }
+  repaired = some(@repaired()) catch NegativeDistance(_) { none }
+  Report { measured: self, findings, repaired }
 }

@@ -85,6 +85,26 @@ pub fn nothing_is_missed(distances: Table<Int>, options: Options) -> Findings<In
   distances.check(options)
 }
 
+// Nonnegative distances always get a repair, which obeys every triangle and increases nothing.
+pub fn repair_is_sound(distances: Table<Int>, options: Options) -> Table<Int>? {
+  spec d = distances.rows
+  spec n = distances.rows.size
+  claim (result is not none) == every a in 0..n {
+    every b in 0..n { d[a][b] >= 0 }
+  }
+
+  claim if result is some(repaired) { is_pseudometric_below(repaired.rows, d) }
+
+  // It shortens nothing needlessly, since no other such table has a larger distance anywhere.
+  claim if result is some(repaired) {
+    every rival: Table<Int> {
+      if is_pseudometric_below(rival.rows, d) { is_pseudometric_below(rival.rows, repaired.rows) }
+    }
+  }
+
+  distances.examine(options).repaired
+}
+
 // The generic code's own claims are proved for the types that something calls it with.
 pub fn examine_floats(distances: Table<F64>, options: Options) -> Report<F64> {
   distances.examine(options)
@@ -111,3 +131,14 @@ spec fn is_triangle(distances: Table<Int>, found: Triangle<Int>) -> Bool {
 }
 
 spec fn are_distinct(a: Int, b: Int, c: Int) -> Bool { a != b and b != c and a != c }
+
+spec fn is_pseudometric_below(r: [List<Int>], d: [List<Int>]) -> Bool {
+  n = d.size
+  r.size == n and (every a in 0..n { r[a].size == n and d[a].size == n }) and every a in 0..n {
+    r[a][a] == 0 and every b in 0..n {
+      0 <= r[a][b] <= d[a][b]
+        and r[a][b] == r[b][a]
+        and every c in 0..n { r[a][c] <= r[a][b] + r[b][c] }
+    }
+  }
+}

@@ -13,6 +13,8 @@ pub trait Distance: Number + Ordered + Plain {
   // Holds any distance, and the sum of any two.
   type Wide: Number + Ordered + Plain
 
+  const is_whole: Bool
+
   // Whether sums and comparisons with this value have a meaning.
   is_usable(self) -> Bool
 
@@ -31,6 +33,7 @@ pub trait Distance: Number + Ordered + Plain {
 
 pub Int is Distance {
   Wide = i128
+  is_whole = true
 
   fn is_usable(self) -> Bool { true }
   fn widened(self) -> i128 { self }
@@ -41,6 +44,7 @@ pub Int is Distance {
 
 pub F64 is Distance {
   Wide = F64
+  is_whole = false
 
   // Infinity means "out of reach". Its negative is refused, since the two have no sum.
   fn is_usable(self) -> Bool { self > -F64.infinity() }

@@ -1,0 +1,129 @@
+// Replaces each distance with the length of a shortest path.
+
+part of examiner
+
+// With a negative distance, going back and forth makes a path as short as you like.
+pub data NegativeDistance { from: Size, to: Size }
+
+NegativeDistance is Shown {
+  fn text(self) -> LogLine {
+    "there are no shortest paths, since the distance from item {@from} to item {@to} is negative"
+  }
+}
+
+// Returns the largest distances that are symmetric, obey every triangle, put each item at zero
+// from itself, and are nowhere above this table's. A path may take each leg in either direction.
+pub fn Table.repaired(self) -> Table<D> fails NegativeDistance {
+  claim succeeds == every a in 0..@rows.size {
+    every b in 0..@rows.size { @rows[a][b] >= 0 }
+  }
+
+  claim if succeeds { is_draft(result.rows) and is_below(result.rows, @rows) }
+  claim if succeeds {
+    every stop in 0..@rows.size { has_no_shortcut(result.rows, stop) }
+  }
+
+  claim if succeeds { keeps_rivals_below(@rows, result.rows) }
+
+  for from, row in @rows {
+    if row.find_where(distance => distance < 0) is some(to) { fail NegativeDistance { from, to } }
+  }
+
+  var rows = List.filled_by(@size(), a => {
+    List.filled_by(@size(), b => if a == b { zero<D>() } else { min(@rows[a][b], @rows[b][a]) })
+  })
+
+  // One round is Floyd and Warshall's algorithm, which is enough for whole numbers. With floats, a
+  // path's length depends on the order of its sums, so a round can leave a triangle just broken.
+  var is_settled = false
+  while not is_settled {
+    invariant is_draft(rows) and is_below(rows, @rows) and keeps_rivals_below(@rows, rows)
+    invariant if is_settled {
+      every stop in 0..@rows.size { has_no_shortcut(rows, stop) }
+    }
+
+    is_settled = true
+    for stop in 0..@size() {
+      invariant is_draft(rows) and is_below(rows, @rows) and keeps_rivals_below(@rows, rows)
+      invariant if is_settled {
+        every done in 0..stop { has_no_shortcut(rows, done) }
+      }
+
+      if take_shortcuts(edit rows, stop) { is_settled = false }
+    }
+  }
+
+  Table { rows }
+}
+
+// Shortens each pair that has a shorter detour by way of `stop`, and says whether any did.
+fn take_shortcuts<D: Distance>(edit rows: List<List<D>>, stop: Size) -> Bool {
+  proved require is_draft(rows), stop < rows.size
+  claim is_draft(rows) and is_below(rows, old rows) and keeps_rivals_below(old rows, rows)
+  claim result or (identical(rows, old rows) and has_no_shortcut(rows, stop))
+
+  size = rows.size
+  var was_shortened = false
+  for a in 0..size {
+    invariant is_draft(rows) and is_below(rows, old rows) and keeps_rivals_below(old rows, rows)
+    invariant was_shortened or identical(rows, old rows)
+    invariant was_shortened or every i in 0..a {
+      every j in 0..i { not is_shortcut(rows, i, stop, j) }
+    }
+
+    for b in 0..a {
+      invariant is_draft(rows) and is_below(rows, old rows) and keeps_rivals_below(old rows, rows)
+      invariant was_shortened or identical(rows, old rows)
+      invariant was_shortened or every i in 0..a {
+        every j in 0..i { not is_shortcut(rows, i, stop, j) }
+      }
+
+      invariant was_shortened or every j in 0..b { not is_shortcut(rows, a, stop, j) }
+
+      detour = rows[stop][a].plus(rows[stop][b])
+      if detour < rows[a][b].widened() {
+        shorter = D.narrowed(detour) else panic("it's between zero and a distance")
+        rows[a][b] = shorter
+        rows[b][a] = shorter
+        was_shortened = true
+      }
+    }
+  }
+
+  was_shortened
+}
+
+// What holds from the start of a repair to its end.
+spec fn is_draft<D: Distance>(rows: [List<D>]) -> Bool {
+  is_square(rows) and every a in 0..rows.size {
+    rows[a][a] == 0 and every b in 0..rows.size { 0 <= rows[a][b] == rows[b][a] }
+  }
+}
+
+spec fn is_below<D: Distance>(low: [List<D>], high: [List<D>]) -> Bool {
+  low.size == high.size and is_square(low) and is_square(high) and every a in 0..low.size {
+    every b in 0..low.size { low[a][b] <= high[a][b] }
+  }
+}
+
+spec fn is_shortcut<D: Distance>(rows: [List<D>], a: Int, stop: Int, b: Int) -> Bool {
+  rows[stop][a].plus(rows[stop][b]) < rows[a][b].widened()
+}
+
+spec fn has_no_shortcut<D: Distance>(rows: [List<D>], stop: Int) -> Bool {
+  every a in 0..rows.size {
+    every b in 0..a { not is_shortcut(rows, a, stop, b) }
+  }
+}
+
+// Any other repair of `before` is below `after` too, so nothing was shortened more than it had to
+// be.
+spec fn keeps_rivals_below<D: Distance>(before: [List<D>], after: [List<D>]) -> Bool {
+  not D.is_whole or every rival: Table<D> {
+    if is_repair(rival.rows) and is_below(rival.rows, before) { is_below(rival.rows, after) }
+  }
+}
+
+spec fn is_repair<D: Distance>(rows: [List<D>]) -> Bool {
+  is_draft(rows) and every stop in 0..rows.size { has_no_shortcut(rows, stop) }
+}
