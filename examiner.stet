@@ -9,12 +9,14 @@ part parts/findings
 part parts/pairs
 part parts/triangles
 part parts/checks
-part parts/repair
+part parts/repair, parts/pruning
 
 // All that was learned about a sample. It names each item by its position there.
 pub data Report<D: Distance> {
   measured: Table<D>,
   findings: Findings<D>,
+  // This is none if the triangles hold.
+  skipped_neighbor: SkippedNeighbor<D>?,
   // This is none if a distance is negative.
   repaired: Table<D>?,
 }
@@ -40,6 +42,8 @@ fn Table.examine_with_copies(
   options: Options,
 ) -> Report<D> {
   findings = @check_with_copies(is_same, options)
+  skipped_neighbor =
+    findings.triangles.worst.first().map(broken => @skipped_neighbor(broken, options.tolerance))
   repaired = some(@repaired()) catch NegativeDistance(_) { none }
-  Report { measured: self, findings, repaired }
+  Report { measured: self, findings, skipped_neighbor, repaired }
 }

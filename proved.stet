@@ -1,7 +1,7 @@
 // This file is only here for its proofs. It states the package's rules for whole numbers in plain
 // arithmetic, which is exact in a claim, and uses none of the package's helpers to do so.
 
-import ./examiner { Finding, Findings, Leg, Options, Report, Table, Triangle }
+import ./examiner { Finding, Findings, Leg, Options, Report, SkippedNeighbor, Table, Triangle }
 
 // A property is only called broken with a violation to show, and each one that's shown is real.
 pub fn violations_are_real(distances: Table<Int>, options: Options) -> Findings<Int> {
@@ -105,6 +105,27 @@ pub fn repair_is_sound(distances: Table<Int>, options: Options) -> Table<Int>? {
   distances.examine(options).repaired
 }
 
+// A skipped neighbor is shown whenever a triangle is broken, and skipping it gives a wrong answer.
+pub fn skip_is_real(distances: Table<Int>, options: Options) -> Report<Int> {
+  claim (result.skipped_neighbor is none) == result.findings.triangles.holds()
+  claim if result.skipped_neighbor is some(skip) { is_pruned(distances, skip) }
+  claim if result.skipped_neighbor is some(skip) {
+    is_measured(distances, Leg { from: skip.query, to: skip.neighbor, distance: skip.distance })
+      and skip.distance <= skip.radius
+  }
+
+  claim if result.skipped_neighbor is some(skip) and skip.returned_instead is some(wrong) {
+    is_measured(distances, Leg { from: skip.query, to: wrong, distance: skip.radius })
+      and wrong != skip.query
+      and skip.distance < skip.radius
+      and every other, distance in distances.rows[skip.query] {
+        other == skip.query or other == skip.neighbor or distance >= skip.radius
+      }
+  }
+
+  distances.examine(options)
+}
+
 // The generic code's own claims are proved for the types that something calls it with.
 pub fn examine_floats(distances: Table<F64>, options: Options) -> Report<F64> {
   distances.examine(options)
@@ -141,4 +162,14 @@ spec fn is_pseudometric_below(r: [List<Int>], d: [List<Int>]) -> Bool {
         and every c in 0..n { r[a][c] <= r[a][b] + r[b][c] }
     }
   }
+}
+
+spec fn is_pruned(distances: Table<Int>, skip: SkippedNeighbor<Int>) -> Bool {
+  ends = (skip.far.from, skip.far.to, skip.near.from, skip.near.to)
+  are_distinct(skip.query, skip.neighbor, skip.pivot)
+    and is_measured(distances, skip.far)
+    and is_measured(distances, skip.near)
+    and (ends == (skip.query, skip.pivot, skip.neighbor, skip.pivot)
+      or ends == (skip.pivot, skip.neighbor, skip.pivot, skip.query))
+    and skip.far.distance - skip.near.distance > skip.radius
 }

@@ -1,0 +1,146 @@
+// Finds a search that goes wrong because it trusts the triangle inequality.
+
+part of examiner
+
+// An index stores each item's distance to and from a pivot. A search measures the query against the
+// pivot, and skips any item whose distance from the pivot differs from the query's by more than the
+// search's radius. Here it skips `neighbor`, though that's within the radius.
+pub data SkippedNeighbor<D: Distance> {
+  query: Size,
+  neighbor: Size,
+  pivot: Size,
+  // The distance from the query to the neighbor.
+  distance: D,
+  radius: D,
+  // These join the pivot to the query and the neighbor, in either order. Both go to the pivot, or
+  // both come from it. The search takes their difference as a lower bound on `distance`.
+  far: Leg<D>,
+  near: Leg<D>,
+  // If this is given, `neighbor` is nearer to the query than any other item is. A search for the
+  // nearest that meets this runner-up first shrinks its radius to that, and ends by returning it.
+  // Otherwise the search is for everything within the radius.
+  returned_instead: Size?,
+}
+
+// A wrong nearest neighbor is the plainer harm, but not every sample has one. Any broken triangle
+// gives a search by radius that misses an item.
+fn Table.skipped_neighbor(self, broken: Triangle<D>, tolerance: Tolerance) -> SkippedNeighbor<D> {
+  @wrong_nearest(tolerance) else SkippedNeighbor {
+    query: broken.first.from,
+    neighbor: broken.first.to,
+    pivot: broken.direct.to,
+    distance: broken.first.distance,
+    radius: broken.first.distance,
+    far: broken.direct,
+    near: broken.second,
+    returned_instead: none,
+  }
+}
+
+// Tries each item as a query against the others.
+fn Table.wrong_nearest(self, tolerance: Tolerance) -> SkippedNeighbor<D>? {
+  claim if result is some(skip) { @is_ruled_out(skip) and @loses_nearest(skip) }
+
+  for query, row in @rows {
+    (neighbor, runner_up) = nearest_two(row, query) else continue
+    (distance, radius) = (row[neighbor], row[runner_up])
+
+    // With a tie, the runner-up would be a right answer.
+    if not (distance < radius) { continue }
+
+    for pivot in 0..@size() {
+      if pivot == query or pivot == neighbor { continue }
+      (far, near) = @pruning_legs(query, neighbor, pivot, radius, tolerance) else continue
+      return SkippedNeighbor {
+        query,
+        neighbor,
+        pivot,
+        distance,
+        radius,
+        far,
+        near,
+        returned_instead: runner_up,
+      }
+    }
+  }
+
+  none
+}
+
+// Returns the far and near legs that would rule the neighbor out, if any do. Neither bound assumes
+// symmetry, so that only a broken triangle is to blame.
+fn Table.pruning_legs(
+  self,
+  query: Size,
+  neighbor: Size,
+  pivot: Size,
+  radius: D,
+  tolerance: Tolerance,
+) -> (Leg<D>, Leg<D>)? {
+  bounds = [
+    (@leg(query, pivot), @leg(neighbor, pivot)),
+    (@leg(pivot, neighbor), @leg(pivot, query)),
+  ]
+  bounds.first_where(
+    ((far, near)) => fit(far.distance, near.distance.plus(radius), tolerance) is :exceeds_by(_)
+  )
+}
+
+// The two items that are nearest to the query, apart from itself.
+fn nearest_two<D: Distance>(row: [D], query: Size) -> (Size, Size)? {
+  proved require every distance in row { distance.is_usable() }
+
+  nearest = try nearest_except(row, query, query)
+  (nearest, try nearest_except(row, query, nearest))
+}
+
+fn nearest_except<D: Distance>(row: [D], first: Size, second: Size) -> Size? {
+  proved require every distance in row { distance.is_usable() }
+  claim if result is some(item) {
+    item < row.size and item != first and item != second and every other, distance in row {
+      other == first or other == second or not (distance < row[item])
+    }
+  }
+
+  var nearest: Size? = none
+  for item, distance in row {
+    invariant match nearest {
+      some(best) => best < item and best != first and best != second and every other in 0..item {
+        other == first or other == second or not (row[other] < row[best])
+      }
+      none => every other in 0..item { other == first or other == second }
+    }
+
+    if item == first or item == second { continue }
+    if nearest is some(best) and not (distance < row[best]) { continue }
+    nearest = item
+  }
+
+  nearest
+}
+
+spec fn Table.is_ruled_out(self, skip: SkippedNeighbor<D>) -> Bool {
+  SkippedNeighbor { query, neighbor, pivot, far, near, .. } = skip
+  query < @rows.size
+    and neighbor < @rows.size
+    and pivot < @rows.size
+    and query != neighbor
+    and pivot != query
+    and pivot != neighbor
+    and (identical((far, near), (@leg(query, pivot), @leg(neighbor, pivot)))
+      or identical((far, near), (@leg(pivot, neighbor), @leg(pivot, query))))
+    and far.distance.widened() > near.distance.plus(skip.radius)
+}
+
+spec fn Table.loses_nearest(self, skip: SkippedNeighbor<D>) -> Bool {
+  row = @rows[skip.query]
+  skip.returned_instead is some(wrong)
+    and wrong < row.size
+    and wrong != skip.query
+    and identical(skip.distance, row[skip.neighbor])
+    and identical(skip.radius, row[wrong])
+    and skip.distance < skip.radius
+    and every other, distance in row {
+      other == skip.query or other == skip.neighbor or not (distance < skip.radius)
+    }
+}
