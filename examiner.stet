@@ -9,7 +9,8 @@ part parts/findings
 part parts/pairs
 part parts/triangles
 part parts/checks
-part parts/repair, parts/pruning
+part parts/repair
+part parts/pruning
 
 // All that was learned about a sample. It names each item by its position there.
 pub data Report<D: Distance> {
@@ -28,20 +29,11 @@ pub fn examine<T: Equal, D: Distance, E>(
   distance: fn(T, T) -> D fails E,
   options: Options = Options {},
 ) -> Report<D> fails E | UnusableDistance {
-  measure(items, distance).examine_with_copies((a, b) => items[a] == items[b], options)
+  measure(items, distance).examine(options)
 }
 
-// Examines a table in which each row is a different item.
 pub fn Table.examine(take self, options: Options = Options {}) -> Report<D> {
-  @examine_with_copies((_, _) => false, options)
-}
-
-fn Table.examine_with_copies(
-  take self,
-  is_same: fn(Size, Size) -> Bool,
-  options: Options,
-) -> Report<D> {
-  findings = @check_with_copies(is_same, options)
+  findings = @check(options)
   skipped_neighbor =
     findings.triangles.worst.first().map(broken => @skipped_neighbor(broken, options.tolerance))
   repaired = some(@repaired()) catch NegativeDistance(_) { none }

@@ -1,5 +1,5 @@
 // This file is only here for its proofs. It states the package's rules for whole numbers in plain
-// arithmetic, which is exact in a claim, and uses none of the package's helpers to do so.
+// arithmetic, which is exact in a claim, and uses none of the package's own arithmetic to do so.
 
 import ./examiner { Finding, Findings, Leg, Options, Report, SkippedNeighbor, Table, Triangle }
 
@@ -10,11 +10,11 @@ pub fn violations_are_real(distances: Table<Int>, options: Options) -> Findings<
   claim is_backed(result.triangles) and is_backed(result.hierarchy)
   claim every leg in result.nonnegativity.worst { is_measured(distances, leg) and leg.distance < 0 }
   claim every leg in result.identity.worst {
-    is_measured(distances, leg) and leg.from == leg.to and leg.distance != 0
+    is_measured(distances, leg) and distances.is_same(leg.from, leg.to) and leg.distance != 0
   }
 
   claim every leg in result.separation.worst {
-    is_measured(distances, leg) and leg.from != leg.to and leg.distance == 0
+    is_measured(distances, leg) and not distances.is_same(leg.from, leg.to) and leg.distance == 0
   }
 
   claim every pair in result.symmetry.worst {
@@ -49,12 +49,14 @@ pub fn nothing_is_missed(distances: Table<Int>, options: Options) -> Findings<In
   }
 
   claim if result.identity.holds() {
-    every a in 0..n { d[a][a] == 0 }
+    every a in 0..n {
+      d[a][a] == 0 and every b in 0..n { not distances.is_same(a, b) or d[a][b] == 0 }
+    }
   }
 
   claim if result.separation.holds() {
     every a in 0..n {
-      every b in 0..n { a == b or d[a][b] != 0 }
+      every b in 0..n { distances.is_same(a, b) or d[a][b] != 0 }
     }
   }
 

@@ -27,17 +27,11 @@ pub fn Findings.is_metric(self) -> Bool { @is_pseudometric() and @separation.hol
 // Whether some tree of clusters reproduces every distance of the sample.
 pub fn Findings.is_ultrametric(self) -> Bool { @is_metric() and @hierarchy.holds() }
 
-// Checks a table in which each row is a different item.
 pub fn Table.check(self, options: Options = Options {}) -> Findings<D> {
-  @check_with_copies((_, _) => false, options)
-}
-
-// `is_same` says whether two positions hold copies of one item.
-fn Table.check_with_copies(self, is_same: fn(Size, Size) -> Bool, options: Options) -> Findings<D> {
   Findings {
     nonnegativity: @check_nonnegativity(options),
-    identity: @check_identity(is_same, options),
-    separation: @check_separation(is_same, options),
+    identity: @check_identity(options),
+    separation: @check_separation(options),
     symmetry: @check_symmetry(options),
     triangles: @check_triangles(options),
     hierarchy: @check_hierarchy(options),

@@ -11,25 +11,17 @@ fn Table.check_nonnegativity(self, options: Options) -> Finding<Leg<D>> {
 }
 
 // An item is at zero from itself, and from any copy of itself.
-fn Table.check_identity(
-  self,
-  is_same: fn(Size, Size) -> Bool,
-  options: Options,
-) -> Finding<Leg<D>> {
+fn Table.check_identity(self, options: Options) -> Finding<Leg<D>> {
   @survey_legs(options, (a, b) => {
-    if a == b or is_same(a, b) { fit_to_zero(@rows[a][b], options.tolerance) } else { :fits }
+    if @is_same(a, b) { fit_to_zero(@rows[a][b], options.tolerance) } else { :fits }
   })
 }
 
 // Different items aren't at zero, or so near it that the tolerance can't tell.
-fn Table.check_separation(
-  self,
-  is_same: fn(Size, Size) -> Bool,
-  options: Options,
-) -> Finding<Leg<D>> {
+fn Table.check_separation(self, options: Options) -> Finding<Leg<D>> {
   @survey_legs(options, (a, b) => {
     is_zero = fit_to_zero(@rows[a][b], options.tolerance) is not :exceeds_by(_)
-    if is_zero and a != b and not is_same(a, b) { Fit<D>.exceeds_by(0) } else { :fits }
+    if is_zero and not @is_same(a, b) { Fit<D>.exceeds_by(0) } else { :fits }
   })
 }
 

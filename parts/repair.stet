@@ -53,7 +53,7 @@ pub fn Table.repaired(self) -> Table<D> fails NegativeDistance {
     }
   }
 
-  Table { rows }
+  Table { rows, originals: @originals }
 }
 
 // Shortens each pair that has a shorter detour by way of `stop`, and says whether any did.

@@ -5,8 +5,13 @@ part of examiner
 // One measurement. Here and everywhere else, an item is named by its position in the sample.
 pub data Leg<D: Distance> { from: Size, to: Size, distance: D }
 
-// `rows[from][to]` is the distance from one item to another.
-pub type Table<D: Distance> { pub readonly rows: List<List<D>> }
+pub type Table<D: Distance> {
+  // `rows[from][to]` is the distance from one item to another.
+  pub readonly rows: List<List<D>>,
+  // For each item, the position of its first copy.
+  originals: List<Size>,
+}
+  claim @originals.size == @rows.size
   claim is_square(@rows)
   claim every row in @rows {
     every distance in row { distance.is_usable() }
@@ -31,7 +36,7 @@ NotSquare is Shown {
 }
 
 // Calls `distance` once for each ordered pair of items, including each item with itself.
-pub fn measure<T, D: Distance, E>(items: [T], distance: fn(T, T) -> D fails E) -> Table<D>
+pub fn measure<T: Equal, D: Distance, E>(items: [T], distance: fn(T, T) -> D fails E) -> Table<D>
     fails E | UnusableDistance {
   claim if succeeds { result.size() == items.size }
 
@@ -42,19 +47,26 @@ pub fn measure<T, D: Distance, E>(items: [T], distance: fn(T, T) -> D fails E) -
     rows.push(List.filled_by(items.size, to => distance(from, items[to])))
   }
 
-  table_of(rows)
+  // An item that holds a NaN isn't equal even to itself, so only the earlier ones are searched.
+  originals = List.filled_by(
+    items.size,
+    at => Size(items[..at].find_where(item => item == items[at]) else at),
+  )
+  table_of(rows, originals)
 }
 
-// Makes a table of distances that you already have.
+// Makes a table of distances that you already have. Each row counts as a different item.
 pub fn Table.from_rows(take rows: List<List<D>>) -> Table<D> fails NotSquare | UnusableDistance {
   claim if succeeds { identical(result.rows, old rows) }
 
   if rows.find_where(row => row.size != rows.size) is some(row) { fail NotSquare { row } }
-  table_of(rows)
+  originals = List.filled_by(rows.size, at => Size(at))
+  table_of(rows, originals)
 }
 
-fn table_of<D: Distance>(take rows: List<List<D>>) -> Table<D> fails UnusableDistance {
-  proved require is_square(rows)
+fn table_of<D: Distance>(take rows: List<List<D>>, take originals: List<Size>) -> Table<D>
+    fails UnusableDistance {
+  proved require is_square(rows), originals.size == rows.size
   claim if succeeds { identical(result.rows, old rows) }
 
   for from, row in rows {
@@ -63,11 +75,18 @@ fn table_of<D: Distance>(take rows: List<List<D>>) -> Table<D> fails UnusableDis
     }
   }
 
-  Table { rows }
+  Table { rows, originals }
 }
 
 // The number of items.
 pub fn Table.size(self) -> Size { @rows.size }
+
+// Whether two positions hold equal items.
+pub fn Table.is_same(self, a: Size, b: Size) -> Bool {
+  require a < @rows.size, b < @rows.size
+
+  @originals[a] == @originals[b]
+}
 
 pub fn Table.leg(self, from: Size, to: Size) -> Leg<D> {
   require from < @rows.size, to < @rows.size

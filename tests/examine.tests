@@ -1,4 +1,4 @@
-import examiner { Leg }
+import examiner { Leg, Table }
 
 test "copies of an item belong at zero, and other items don't" {
   report = examiner.examine(["ant", "bee", "ant", "wasp"], (a, b) => (a.size - b.size).abs())
@@ -6,8 +6,9 @@ test "copies of an item belong at zero, and other items don't" {
   expect report.findings.separation.worst
     == [Leg { from: 0, to: 1, distance: 0 }, Leg { from: 1, to: 2, distance: 0 }]
 
-  // A table alone doesn't know which of its items are copies.
-  expect report.measured.examine().findings.separation.broken_pairs == 3
+  // A table that's made from another has the same copies, but bare rows have none.
+  expect report.measured.repaired().check().separation.broken_pairs == 2
+  expect Table<Int>.from_rows(report.measured.rows).check().separation.broken_pairs == 3
 }
 
 test "copies that are apart break identity" {
