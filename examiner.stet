@@ -11,6 +11,7 @@ part parts/triangles
 part parts/checks
 part parts/repair
 part parts/pruning
+part parts/transformations
 
 // All that was learned about a sample. It names each item by its position there.
 pub data Report<D: Distance> {

@@ -1,0 +1,70 @@
+// Common changes to a distance function, applied to its table.
+
+part of examiner
+
+// A change that keeps whole numbers whole, and so exact.
+pub type Adjustment<D: Distance> =
+  | longer_direction
+  | shorter_direction
+  | sum_of_directions
+  | zero_for_copies
+  | add_constant(D)  // Only distances between different items get it.
+
+// A rising function that shrinks long distances more than short ones, and gives floats.
+pub type Curve = square_root | fourth_root | logarithm | saturation | angle
+
+// A transformation has no result for this distance, or none that fits its type.
+pub data OutOfRange { from: Size, to: Size }
+
+OutOfRange is Shown {
+  fn text(self) -> LogLine {
+    "the distance from item {@from} to item {@to} is out of the transformation's range"
+  }
+}
+
+pub fn Table.adjusted(self, adjustment: Adjustment<D>) -> Table<D> fails OutOfRange {
+  @transformed((a, b) => {
+    (there, back) = (@rows[a][b], @rows[b][a])
+    match adjustment {
+      :longer_direction => some(max(there, back))
+      :shorter_direction => min(there, back)
+      :sum_of_directions => D.narrowed(there.plus(back))
+      :zero_for_copies => if @is_same(a, b) { zero<D>() } else { there }
+      :add_constant(constant) => if @is_same(a, b) {
+        there
+      } else {
+        D.narrowed(there.plus(constant))
+      }
+    }
+  })
+}
+
+pub fn Table.curved(self, curve: Curve) -> Table<F64> fails OutOfRange {
+  @transformed((a, b) => curve.apply(F64(@rows[a][b])))
+}
+
+// Returns none for a negative distance, or for an angle of one that's above 2.
+pub fn Curve.apply(self, distance: F64) -> F64? {
+  if not (distance >= 0.0) { return none }
+  match self {
+    :square_root => distance.sqrt()
+    :fourth_root => distance.sqrt().sqrt()
+    :logarithm => distance.log1p()
+    :saturation => if distance.is_finite() { distance / (1.0 + distance) } else { 1.0 }
+
+    // This turns a cosine distance into its angle. It's acos(1 - d), without the loss near zero.
+    :angle => if distance <= 2.0 { 2.0 * (distance / 2.0).sqrt().asin() } else { none }
+  }
+}
+
+fn Table.transformed<D: Distance, To: Distance>(self, change: fn(Size, Size) -> To?) -> Table<To>
+    fails OutOfRange {
+  var rows = List<List<To>>()
+  for from in 0..@size() {
+    invariant every row in rows { row.size == @rows.size }
+
+    rows.push(List.filled_by(@size(), to => change(from, to) else fail OutOfRange { from, to }))
+  }
+
+  table_of(rows, @originals) catch UnusableDistance { from, to } { fail OutOfRange { from, to } }
+}
