@@ -12,6 +12,7 @@ part parts/checks
 part parts/repair
 part parts/pruning
 part parts/transformations
+part parts/trials
 
 // All that was learned about a sample. It names each item by its position there.
 pub data Report<D: Distance> {
@@ -21,6 +22,16 @@ pub data Report<D: Distance> {
   skipped_neighbor: SkippedNeighbor<D>?,
   // This is none if a distance is negative.
   repaired: Table<D>?,
+  // This is empty if an index can rely on the distances as they are.
+  trials: List<Trial<D>>,
+}
+
+// The first trial that made a metric, or else the first that made a pseudometric.
+pub fn Report.recommended(self) -> read Trial<D>? {
+  claim if result is some(trial) { trial.is_pseudometric() }
+
+  @trials.first_where(trial => trial.is_metric())
+    else @trials.first_where(trial => trial.is_pseudometric())
 }
 
 // Examines a distance function on a sample. Items that are equal should be at zero from each other.
@@ -38,5 +49,6 @@ pub fn Table.examine(take self, options: Options = Options {}) -> Report<D> {
   skipped_neighbor =
     findings.triangles.worst.first().map(broken => @skipped_neighbor(broken, options.tolerance))
   repaired = some(@repaired()) catch NegativeDistance(_) { none }
-  Report { measured: self, findings, skipped_neighbor, repaired }
+  trials = if options.tries_transformations { @trials(findings, options) } else { [] }
+  Report { measured: self, findings, skipped_neighbor, repaired, trials }
 }

@@ -66,5 +66,7 @@ fn Table.transformed<D: Distance, To: Distance>(self, change: fn(Size, Size) -> 
     rows.push(List.filled_by(@size(), to => change(from, to) else fail OutOfRange { from, to }))
   }
 
-  table_of(rows, @originals) catch UnusableDistance { from, to } { fail OutOfRange { from, to } }
+  table_of(rows, copy @originals) catch UnusableDistance { from, to } {
+    fail OutOfRange { from, to }
+  }
 }

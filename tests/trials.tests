@@ -1,0 +1,92 @@
+import examiner { Options, Table, Tolerance }
+import ./samples { Count, Small, small_rows, three }
+
+test "a square root mends squared differences" {
+  report = examiner.examine([0, 1, 5, 10], (a, b) => (a - b) * (a - b))
+  expect report.trials.map(trial => (trial.curve, trial.is_metric())) == [
+    (:square_root, true),
+    (:fourth_root, true),
+    (:logarithm, true),
+    (:saturation, true),
+    (:angle, false),
+    (none, true),
+  ]
+
+  expect report.trials[4].outcome is :out_of_range(_)
+  expect report.trials[5].adjustments == [:add_constant(50)]
+  expect report.recommended()?.curve == :square_root
+}
+
+test "a trial that doesn't help has violations of its own" {
+  report = three(1, 1, 9).examine()
+  :curved(findings) = report.trials[0].outcome else panic("the first trial is a square root")
+  expect findings.triangles.worst[0].direct.distance == 3.0
+  expect report.recommended()?.curve == :fourth_root
+}
+
+test "cosine distance is mended in spite of its noise around zero" {
+  points = [(1.0, 0.1), (3.0, 2.0), (1.0, 1.0), (0.1, 0.7), (-2.0, 3.0)]
+  report = examiner.examine(
+    points,
+    (a, b) => 1.0 - (a.0 * b.0 + a.1 * b.1) / (a.0.hypot(a.1) * b.0.hypot(b.1)),
+    Options { tolerance: Tolerance { absolute: 1e-12 } },
+  )
+
+  expect report.findings.identity.verdict() == :holds_within_tolerance
+  expect report.trials.any(trial => trial.curve == :angle and trial.is_metric())
+  expect report.recommended()?.adjustments == [:zero_for_copies]
+}
+
+test "a one-way distance is made symmetric in a way that keeps items apart" {
+  report = examiner.examine([1, 4, 6], (a, b) => max(b - a, 0))
+  expect report.trials.map(trial => trial.is_metric()) == [true, true, false]
+  expect report.recommended()?.adjustments == [:longer_direction]
+}
+
+test "nothing is tried on a pseudometric, or if the caller declines" {
+  expect three(0, 2, 2).examine().trials.is_empty()
+  expect three(1, 1, 9).examine(Options { tries_transformations: false }).trials.is_empty()
+}
+
+test "no constant is offered if the excess can't be a distance" {
+  expect three(1.0, 1.0, F64.infinity()).examine().trials.all(trial => trial.curve is not none)
+  expect three(-1, -1, Int.max_value()).examine().recommended() is none
+}
+
+fn is_pseudometric<D: examiner.Distance>(rows: [List<D>], slack: D) -> Bool {
+  for a, row in rows {
+    for b, distance in row {
+      if row[a] != 0 or distance < 0 or distance != rows[b][a] { return false }
+      for c in 0..rows.size {
+        if row[c] > distance + rows[b][c] + slack { return false }
+      }
+    }
+  }
+
+  true
+}
+
+test "small distances have a remedy, and it works" (grid: [[Small; 6]; 6], size: Count) {
+  rows = small_rows(grid, size)
+  report = Table<Int>.from_rows(rows).examine()
+
+  // Two items at a negative distance have no triangle to take a constant from.
+  is_hopeless = size == 2 and max(rows[0][1], rows[1][0]) < 0
+  expect (report.recommended() is none) == (is_pseudometric(rows, 0) or is_hopeless)
+  for trial in report.trials {
+    if trial.outcome is :out_of_range(_) { continue }
+
+    var adjusted = copy report.measured
+    for adjustment in trial.adjustments { adjusted = adjusted.adjusted(adjustment) }
+    expect trial.is_pseudometric() == match trial.curve {
+      some(curve) => is_pseudometric(adjusted.curved(curve).rows, 1e-12)
+      none => is_pseudometric(adjusted.rows, 0)
+    }
+
+    // No smaller constant would have done.
+    if trial.adjustments.last() is some(:add_constant(_)) {
+      expect trial.is_pseudometric()
+        and not is_pseudometric(adjusted.adjusted(:add_constant(-1)).rows, 0)
+    }
+  }
+}
