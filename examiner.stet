@@ -13,6 +13,7 @@ part parts/repair
 part parts/pruning
 part parts/transformations
 part parts/trials
+part parts/wording
 
 // All that was learned about a sample. It names each item by its position there.
 pub data Report<D: Distance> {

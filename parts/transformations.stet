@@ -11,7 +11,13 @@ pub type Adjustment<D: Distance> =
   | add_constant(D)  // Only distances between different items get it.
 
 // A rising function that shrinks long distances more than short ones, and gives floats.
-pub type Curve = square_root | fourth_root | logarithm | saturation | angle
+pub table Curve | formula: Str {
+  square_root   | "sqrt(d)"
+  fourth_root   | "sqrt(sqrt(d))"
+  logarithm     | "ln(1 + d)"
+  saturation    | "d / (1 + d)"
+  angle         | "acos(1 - d)"
+}
 
 // A transformation has no result for this distance, or none that fits its type.
 pub data OutOfRange { from: Size, to: Size }

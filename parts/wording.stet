@@ -1,0 +1,195 @@
+// Puts a report into words, with the wrong answer that each failure could cause.
+
+part of examiner
+
+// Describes the report for a person. `items` is the sample that was examined, or its names.
+pub fn Report.describe<D: Distance, T: Shown>(self, items: [T]) -> Text {
+  require items.size == @measured.rows.size
+
+  names = items.map(item => "{item}")
+  var lines: List<Text> = [
+    "Examined {names.size.with_noun("item", "items")}. No verdict applies to any others.",
+    "",
+  ]
+  for section in @findings.sections(names) { lines.append(section.lines()) }
+  if @skipped_neighbor is some(skip) { lines.append(["", "Pruning"] + indented(skip.lines(names))) }
+  if not @trials.is_empty() {
+    lines.append(["", "Transformations"] + indented(@trial_lines(names)))
+  }
+
+  lines.append(["", "Repair"] + indented([@repair_line()]))
+  lines.join("\n")
+}
+
+// One property's finding, in words.
+data Section { property: Text, verdict: Text, violations: List<Text>, harm: Text? }
+
+fn Section.lines(self) -> List<Text> {
+  var details = copy @violations
+  if @harm is some(harm) { details.push("Harm: {harm}") }
+  ["{@property}: {@verdict}"] + indented(details)
+}
+
+fn Findings.sections(self, names: [Text]) -> List<Section> {
+  [
+    @nonnegativity.section(
+      "Nonnegativity",
+      leg => leg.equation(names),
+      leg => negative_harm(leg, names),
+    ),
+    @identity.section("Identity", leg => leg.equation(names), leg => identity_harm(leg, names)),
+    @symmetry.section(
+      "Symmetry",
+      pair => pair.equations(names),
+      pair => symmetry_harm(pair, names),
+    ),
+    @triangles.section(
+      "Triangles",
+      found => found.equations(names),
+      found => triangle_harm(found, names),
+    ),
+    @separation.section(
+      "Separation",
+      leg => leg.equation(names),
+      leg => separation_harm(leg, names),
+    ),
+    @hierarchy.section(
+      "Hierarchy",
+      found => found.equations(names),
+      found => hierarchy_harm(found, names),
+    ),
+  ]
+}
+
+// The harm is shown for the worst violation.
+fn Finding.section(
+  self,
+  property: Str,
+  evidence: fn(Violation) -> Text,
+  harm: fn(Violation) -> Text,
+) -> Section {
+  verdict = match @verdict() {
+    :holds => "holds"
+    :holds_within_tolerance => "holds, but for {pairs(@tolerated_pairs)} within the tolerance"
+    :broken => "broken by {pairs(@broken_pairs)}"
+  }
+
+  Section { property, verdict, violations: @worst.map(evidence), harm: @worst.first().map(harm) }
+}
+
+fn Leg.equation(self, names: [Text]) -> Text { "d({names[@from]}, {names[@to]}) = {@distance}" }
+
+fn Asymmetry.equations(self, names: [Text]) -> Text {
+  "{@there.equation(names)}, but {@back.equation(names)}"
+}
+
+fn Triangle.equations(self, names: [Text]) -> Text {
+  "{@direct.equation(names)}, but {@first.equation(names)} and {@second.equation(names)}"
+}
+
+fn negative_harm<D: Distance>(leg: Leg<D>, names: [Text]) -> Text {
+  "a search from {names[leg.from]} that stops once it has found a distance of 0 "
+    + "can miss {names[leg.to]}, which is nearer."
+}
+
+fn identity_harm<D: Distance>(leg: Leg<D>, names: [Text]) -> Text {
+  "a search for items at distance 0 from {names[leg.from]} doesn't find {names[leg.to]}."
+}
+
+fn separation_harm<D: Distance>(leg: Leg<D>, names: [Text]) -> Text {
+  "removing duplicates by distance drops {names[leg.to]} as a copy of {names[leg.from]}."
+}
+
+fn symmetry_harm<D: Distance>(pair: Asymmetry<D>, names: [Text]) -> Text {
+  Leg { from, to, distance } = pair.back
+  "an index that keeps only {pair.there.distance} for this pair "
+    + "leaves {names[to]} out of a search within {distance} of {names[from]}."
+}
+
+fn triangle_harm<D: Distance>(found: Triangle<D>, names: [Text]) -> Text {
+  Leg { from, to, distance } = found.first
+  "an index that prunes by {names[found.direct.to]} "
+    + "leaves {names[to]} out of a search within {distance} of {names[from]}."
+}
+
+fn hierarchy_harm<D: Distance>(found: Triangle<D>, names: [Text]) -> Text {
+  Leg { from, to, distance } = found.direct
+  height = max(found.first.distance, found.second.distance)
+  "single-linkage clustering at {height} puts {names[from]} with {names[to]}, "
+    + "though they're {distance} apart."
+}
+
+fn SkippedNeighbor.lines(self, names: [Text]) -> List<Text> {
+  (query, neighbor) = (names[@query], names[@neighbor])
+  search = match @returned_instead {
+    some(wrong) =>
+      "A search for the nearest item to {query} can return {names[wrong]}, at {@radius}"
+    none => "A search for the items within {@radius} of {query} gives too few"
+  }
+
+  [
+    "{search}, because it skips {neighbor}, at {@distance}.",
+    "It knows that {@far.equation(names)} and {@near.equation(names)}, "
+      + "and takes their difference as a lower bound.",
+  ]
+}
+
+fn Report.trial_lines(self, names: [Text]) -> List<Text> {
+  var lines = @trials.map(trial => "{trial.recipe()}: {trial.outcome.summary(names)}")
+  lines.push("Recommended: {@recommended()?.recipe() else "none of these"}")
+  lines
+}
+
+// The steps as formulas, in which d is the distance so far.
+pub fn Trial.recipe(self) -> Text {
+  var steps = @adjustments.map(adjustment => adjustment.formula())
+  if @curve is some(curve) { steps.push(curve.formula) }
+  if steps.is_empty() { "d" } else { steps.join(", then ") }
+}
+
+fn Adjustment.formula(self) -> Text {
+  match self {
+    :longer_direction => "max(d(a, b), d(b, a))"
+    :shorter_direction => "min(d(a, b), d(b, a))"
+    :sum_of_directions => "d(a, b) + d(b, a)"
+    :zero_for_copies => "0 for equal items"
+    :add_constant(constant) => "d + {constant} for different items"
+  }
+}
+
+fn Outcome.summary(self, names: [Text]) -> Text {
+  match self {
+    :adjusted(findings) => findings.summary(names)
+    :curved(findings) => findings.summary(names)
+    :out_of_range(e) => "out of range for d({names[e.from]}, {names[e.to]})"
+  }
+}
+
+// Says what the distances are, or else shows the most basic property that they break.
+fn Findings.summary(self, names: [Text]) -> Text {
+  if @is_metric() { return "a metric" }
+  for section in @sections(names) {
+    violation = section.violations.first() else continue
+    kind = if @is_pseudometric() { "a pseudometric" } else { "fails" }
+    return "{kind} ({section.property.lower_ascii()}: {violation})"
+  }
+
+  panic("what isn't a metric has a violation")
+}
+
+fn Report.repair_line(self) -> Text {
+  repaired = @repaired else return "There are no shortest paths, since a distance is negative."
+  var shortened = 0
+  for from, row in repaired.rows {
+    for to, distance in row {
+      if distance < @measured.rows[from][to] { shortened += 1 }
+    }
+  }
+
+  entries = (repaired.size() * repaired.size()).with_noun("entry", "entries")
+  "Shortest paths lower {shortened} of the table's {entries}."
+}
+
+fn pairs(count: Int) -> Text { count.with_noun("pair", "pairs") }
+
+fn indented(lines: [Text]) -> List<Text> { lines.map(line => "  {line}") }
