@@ -51,6 +51,8 @@ pub fn Table.repaired(self) -> Table<D> fails NegativeDistance {
 
       if take_shortcuts(edit rows, stop) { is_settled = false }
     }
+
+    if not is_settled and not D.is_whole { settle_shortest_first(edit rows) }
   }
 
   Table { rows, originals: @originals }
@@ -80,17 +82,54 @@ fn take_shortcuts<D: Distance>(edit rows: List<List<D>>, stop: Size) -> Bool {
 
       invariant was_shortened or every j in 0..b { not is_shortcut(rows, a, stop, j) }
 
-      detour = rows[stop][a].plus(rows[stop][b])
-      if detour < rows[a][b].widened() {
-        shorter = D.narrowed(detour) else panic("it's between zero and a distance")
-        rows[a][b] = shorter
-        rows[b][a] = shorter
-        was_shortened = true
-      }
+      if take_if_shorter(edit rows, a, stop, b) { was_shortened = true }
     }
   }
 
   was_shortened
+}
+
+// Rounds alone would take about as many as there are items to settle the floats' last digits. But a
+// pair only depends on shorter pairs, and after one round their order is known, so one pass in that
+// order nearly always finishes the job.
+fn settle_shortest_first<D: Distance>(edit rows: List<List<D>>) {
+  proved require is_draft(rows)
+  claim is_draft(rows) and is_below(rows, old rows) and keeps_rivals_below(old rows, rows)
+
+  var legs = List<Leg<D>>()
+  for from, row in rows {
+    for to in 0..from { legs.push(Leg { from, to, distance: row[to] }) }
+  }
+
+  legs.sort_by(leg => leg.distance)
+  for Leg { from, to, .. } in legs {
+    invariant is_draft(rows) and is_below(rows, old rows) and keeps_rivals_below(old rows, rows)
+
+    stop = best_stop(rows[from], rows[to], from, to, D.plus) else continue
+    _ = take_if_shorter(edit rows, from, stop, to)
+  }
+}
+
+// Gives a pair the length of its detour by way of `stop` if that's shorter, and says whether it
+// was.
+inline fn take_if_shorter<D: Distance>(
+  edit rows: List<List<D>>,
+  a: Size,
+  stop: Size,
+  b: Size,
+) -> Bool {
+  proved require is_draft(rows)
+  require a < rows.size, stop < rows.size, b < rows.size
+  claim is_draft(rows) and is_below(rows, old rows) and keeps_rivals_below(old rows, rows)
+  claim result or (identical(rows, old rows) and not is_shortcut(rows, a, stop, b))
+
+  detour = rows[stop][a].plus(rows[stop][b])
+  if not (detour < rows[a][b].widened()) { return false }
+
+  shorter = D.narrowed(detour) else panic("it's between zero and a distance")
+  rows[a][b] = shorter
+  rows[b][a] = shorter
+  true
 }
 
 // What holds from the start of a repair to its end.

@@ -1,0 +1,12 @@
+import random
+
+// Without that pass this table takes dozens of rounds, and larger ones take more.
+test "one pass from the shortest pair up settles what a round leaves of rounding" {
+  var rng = random.new(1)
+  points = List.filled_by(60, _ => rng.float())
+  var rows = copy measure(points, (a, b) => (a - b) * (a - b)).rows
+  for stop in 0..60 { _ = take_shortcuts(edit rows, stop) }
+
+  settle_shortest_first(edit rows)
+  for stop in 0..60 { expect not take_shortcuts(edit rows, stop) }
+}
