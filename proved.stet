@@ -35,7 +35,7 @@ pub fn violations_are_real(distances: Table<Int>, options: Options) -> Findings<
       and found.direct.distance > max(found.first.distance, found.second.distance)
   }
 
-  distances.check(options)
+  distances.examine(options).findings
 }
 
 // A property is only said to hold if no items break it, whatever tolerance is asked for.
@@ -84,7 +84,7 @@ pub fn nothing_is_missed(distances: Table<Int>, options: Options) -> Findings<In
     }
   }
 
-  distances.check(options)
+  distances.examine(options).findings
 }
 
 // Nonnegative distances always get a repair, which obeys every triangle and increases nothing.
