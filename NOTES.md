@@ -13,3 +13,16 @@
 5. If my distances are nonnegative and symmetric, the repaired table obeys every triangle and increases no distance.
 6. The repair shortens nothing more than it has to: each entry is the length of a shortest path.
 7. A transformation is only recommended if my sample passes the checks after it.
+
+## Other rules
+- NaN and negative infinity are refused, with the pair that gave them. Positive infinity is a distance, and no tolerance excuses it.
+- Each pair counts once for a property, in its worse direction and with its worst detour. Equal misses are listed in the sample's order.
+- A triangle has three different positions, so a wrong distance from an item to itself is reported under identity and not again there.
+- A float is compared with the true sum of two legs, and not with their rounded sum. So a repaired float may be a few last digits below its path's length.
+- Different items that are within the tolerance of zero count as being at zero.
+- The skipped neighbor is for the first query in the sample that loses its one nearest neighbor to the runner-up. If there's none, it's a search by radius, made from the worst triangle.
+- A negative distance prevents the repair even if it's within the tolerance, since raising it to zero would increase it.
+- The repair may put different items at zero, if a path of zeros joins them.
+- A curve gives floats, even from whole numbers, so its trial is judged with the tolerance. The other transformations keep whole numbers exact.
+- Curves and the constant are only tried if triangles are still broken once symmetry and identity are mended. The constant is left out if it would be infinite or too large for an Int.
+- The recommendation is the first trial that gives a metric, or else the first that gives a pseudometric.
