@@ -32,7 +32,7 @@ It's shorter by way of 0.
 [[0, 1, 4], [1, 0, 5], [4, 5, 0]]
 ```
 
-demo/main.stet is a longer example. The function returns an Int or an F64, and may fail. It's called once for each ordered pair. If you already have the distances, start from `Table.from_rows(rows).examine()`.
+demo/main.stet is a longer example. The function returns an Int or an F64, and may fail. It's called once for each ordered pair. Items need `==`, to tell copies from different items. If you already have the distances, start from `Table.from_rows(rows).examine()`.
 
 ## The report
 | Field | What it holds |

@@ -37,6 +37,7 @@ pub fn Table.repaired(self) -> Table<D> fails NegativeDistance {
   // path's length depends on the order of its sums, so a round can leave a triangle just broken.
   var is_settled = false
   while not is_settled {
+    // Distances only fall, and never below those of another repair.
     invariant is_draft(rows) and is_below(rows, @rows) and keeps_rivals_below(@rows, rows)
     invariant if is_settled {
       every stop in 0..@rows.size { has_no_shortcut(rows, stop) }
@@ -44,6 +45,7 @@ pub fn Table.repaired(self) -> Table<D> fails NegativeDistance {
 
     is_settled = true
     for stop in 0..@size() {
+      // That holds within a round too.
       invariant is_draft(rows) and is_below(rows, @rows) and keeps_rivals_below(@rows, rows)
       invariant if is_settled {
         every done in 0..stop { has_no_shortcut(rows, done) }
@@ -67,15 +69,18 @@ fn take_shortcuts<D: Distance>(edit rows: List<List<D>>, stop: Size) -> Bool {
   size = rows.size
   var was_shortened = false
   for a in 0..size {
+    // Each shortcut keeps the first claim.
     invariant is_draft(rows) and is_below(rows, old rows) and keeps_rivals_below(old rows, rows)
+
+    // Until one is taken, the table is unchanged,
     invariant was_shortened or identical(rows, old rows)
+
+    // and so the pairs that were passed still have none.
     invariant was_shortened or every i in 0..a {
       every j in 0..i { not is_shortcut(rows, i, stop, j) }
     }
 
     for b in 0..a {
-      invariant is_draft(rows) and is_below(rows, old rows) and keeps_rivals_below(old rows, rows)
-      invariant was_shortened or identical(rows, old rows)
       invariant was_shortened or every i in 0..a {
         every j in 0..i { not is_shortcut(rows, i, stop, j) }
       }

@@ -67,8 +67,6 @@ fn Table.transformed<D: Distance, To: Distance>(self, change: fn(Size, Size) -> 
     fails OutOfRange {
   var rows = List<List<To>>()
   for from in 0..@size() {
-    invariant every row in rows { row.size == @rows.size }
-
     rows.push(List.filled_by(@size(), to => change(from, to) else fail OutOfRange { from, to }))
   }
 
