@@ -38,51 +38,20 @@ pub fn violations_are_real(distances: Table<Int>, options: Options) -> Findings<
   distances.examine(options).findings
 }
 
-// A property is only said to hold if no items break it, whatever tolerance is asked for.
-pub fn nothing_is_missed(distances: Table<Int>, options: Options) -> Findings<Int> {
+// The verdict that a user reads is `:holds` if the property holds, and `:broken` if it doesn't,
+// whatever tolerance is asked for.
+pub fn verdicts_are_exact(distances: Table<Int>, options: Options) -> Findings<Int> {
   spec d = distances.rows
-  spec n = distances.rows.size
-  claim if result.nonnegativity.holds() {
-    every a in 0..n {
-      every b in 0..n { d[a][b] >= 0 }
-    }
-  }
-
-  claim if result.identity.holds() {
-    every a in 0..n {
-      d[a][a] == 0 and every b in 0..n { not distances.is_same(a, b) or d[a][b] == 0 }
-    }
-  }
-
-  claim if result.separation.holds() {
-    every a in 0..n {
-      every b in 0..n { distances.is_same(a, b) or d[a][b] != 0 }
-    }
-  }
-
-  claim if result.symmetry.holds() {
-    every a in 0..n {
-      every b in 0..n { d[a][b] == d[b][a] }
-    }
-  }
-
-  claim if result.triangles.holds() {
-    every a in 0..n {
-      every b in 0..n {
-        every c in 0..n { not are_distinct(a, b, c) or d[a][c] <= d[a][b] + d[b][c] }
-      }
-    }
-  }
-
-  claim if result.hierarchy.holds() {
-    every a in 0..n {
-      every b in 0..n {
-        every c in 0..n {
-          not are_distinct(a, b, c) or d[a][c] <= max(d[a][b], d[b][c])
-        }
-      }
-    }
-  }
+  claim says(result.nonnegativity, is_nonnegative(d))
+  claim says(result.identity, has_identity(distances))
+  claim says(result.separation, has_separation(distances))
+  claim says(result.symmetry, is_symmetric(d))
+  claim says(result.triangles, obeys_triangles(d))
+  claim says(result.hierarchy, obeys_hierarchy(d))
+  claim result.is_pseudometric() == is_pseudometric(distances)
+  claim result.is_metric() == (is_pseudometric(distances) and has_separation(distances))
+  claim result.is_ultrametric()
+    == (is_pseudometric(distances) and has_separation(distances) and obeys_hierarchy(d))
 
   distances.examine(options).findings
 }
@@ -131,6 +100,59 @@ pub fn skip_is_real(distances: Table<Int>, options: Options) -> Report<Int> {
 // The generic code's own claims are proved for the types that something calls it with.
 pub fn examine_floats(distances: Table<F64>, options: Options) -> Report<F64> {
   distances.examine(options)
+}
+
+spec fn says<Violation: Plain>(finding: Finding<Violation>, is_true: Bool) -> Bool {
+  finding.holds() == is_true and finding.verdict() == if is_true { :holds } else { :broken }
+}
+
+spec fn is_nonnegative(d: [List<Int>]) -> Bool {
+  every a in 0..d.size {
+    every b in 0..d.size { d[a][b] >= 0 }
+  }
+}
+
+spec fn has_identity(distances: Table<Int>) -> Bool {
+  d = distances.rows
+  every a in 0..d.size {
+    d[a][a] == 0 and every b in 0..d.size { not distances.is_same(a, b) or d[a][b] == 0 }
+  }
+}
+
+spec fn has_separation(distances: Table<Int>) -> Bool {
+  d = distances.rows
+  every a in 0..d.size {
+    every b in 0..d.size { distances.is_same(a, b) or d[a][b] != 0 }
+  }
+}
+
+spec fn is_symmetric(d: [List<Int>]) -> Bool {
+  every a in 0..d.size {
+    every b in 0..d.size { d[a][b] == d[b][a] }
+  }
+}
+
+spec fn obeys_triangles(d: [List<Int>]) -> Bool {
+  every a in 0..d.size {
+    every b in 0..d.size {
+      every c in 0..d.size { not are_distinct(a, b, c) or d[a][c] <= d[a][b] + d[b][c] }
+    }
+  }
+}
+
+spec fn obeys_hierarchy(d: [List<Int>]) -> Bool {
+  every a in 0..d.size {
+    every b in 0..d.size {
+      every c in 0..d.size {
+        not are_distinct(a, b, c) or d[a][c] <= max(d[a][b], d[b][c])
+      }
+    }
+  }
+}
+
+// Here the three corners of a triangle needn't be different.
+spec fn is_pseudometric(distances: Table<Int>) -> Bool {
+  has_identity(distances) and is_pseudometric_below(distances.rows, distances.rows)
 }
 
 spec fn is_backed<Violation: Plain>(finding: Finding<Violation>) -> Bool {

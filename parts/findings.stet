@@ -55,6 +55,10 @@ fn survey<D: Distance>(
     }
   }
 
+  claim (result.verdict() == :holds) == every a in 0..size {
+    every b in 0..size { judge(a, b) is :fits }
+  }
+
   var worst = List<Miss<D>>(), broken_pairs: Size = 0, tolerated_pairs: Size = 0
   for a in 0..size {
     invariant every miss in worst {
@@ -68,6 +72,10 @@ fn survey<D: Distance>(
           judge(i, j) is not :exceeds_by(_) and judge(j, i) is not :exceeds_by(_)
         }
       }
+    }
+
+    invariant (broken_pairs + tolerated_pairs == 0) == every i in 0..a {
+      every j in i..size { judge(i, j) is :fits and judge(j, i) is :fits }
     }
 
     for b in a..size {
@@ -89,6 +97,11 @@ fn survey<D: Distance>(
           judge(a, j) is not :exceeds_by(_) and judge(j, a) is not :exceeds_by(_)
         }
       }
+
+      invariant (broken_pairs + tolerated_pairs == 0)
+        == ((every i in 0..a {
+          every j in i..size { judge(i, j) is :fits and judge(j, i) is :fits }
+        }) and every j in a..b { judge(a, j) is :fits and judge(j, a) is :fits })
 
       (there, back) = (judge(a, b), judge(b, a))
       (from, to, worse) = if back.is_worse_than(there) { (b, a, back) } else { (a, b, there) }

@@ -21,6 +21,27 @@ fn Table.survey_detours(
   options: Options,
   limit_of: fn(D, D) -> D.Wide,
 ) -> Finding<Triangle<D>> {
+  claim every found in result.worst {
+    limit = limit_of(found.first.distance, found.second.distance)
+    @has_triangle(found) and fit(found.direct.distance, limit, options.tolerance) is :exceeds_by(_)
+  }
+
+  claim result.holds() == result.worst.is_empty()
+  claim if D.is_whole { result.verdict() != :holds_within_tolerance }
+  claim if result.verdict() == :holds {
+    every a in 0..@rows.size {
+      every b in 0..@rows.size {
+        every stop in 0..@rows.size {
+          a == b
+            or stop == a
+            or stop == b
+            or (a > b and @is_mirrored())
+            or not (limit_of(@rows[a][stop], @rows[stop][b]) < @rows[a][b].widened())
+        }
+      }
+    }
+  }
+
   columns = @columns()
   is_symmetric = columns == @rows
   finding = survey(@size(), options.worst_count, (a, b) => {
@@ -51,6 +72,10 @@ fn best_stop<D: Distance>(
     stop < outward.size and stop != from and stop != to and from != to
   }
 
+  claim if result is some(stop) {
+    limit_of(outward[stop], inward[stop]) < outward[to].widened()
+  }
+
   claim if from != to {
     lowest = if result is some(stop) {
       limit_of(outward[stop], inward[stop])
@@ -74,6 +99,7 @@ fn best_stop<D: Distance>(
         outward[to].widened()
       },
     )
+    invariant best is none or lowest < outward[to].widened()
     invariant every other in 0..stop {
       other == from or other == to or not (limit_of(outward[other], inward[other]) < lowest)
     }
@@ -90,4 +116,21 @@ fn best_stop<D: Distance>(
 
 fn Table.triangle(self, from: Size, stop: Size, to: Size) -> Triangle<D> {
   Triangle { direct: @leg(from, to), first: @leg(from, stop), second: @leg(stop, to) }
+}
+
+spec fn Table.is_mirrored(self) -> Bool {
+  every a in 0..@rows.size {
+    every b in 0..@rows.size { @rows[a][b] == @rows[b][a] }
+  }
+}
+
+spec fn Table.has_triangle(self, found: Triangle<D>) -> Bool {
+  (from, stop, to) = (found.direct.from, found.first.to, found.direct.to)
+  from < @rows.size
+    and stop < @rows.size
+    and to < @rows.size
+    and from != stop
+    and stop != to
+    and from != to
+    and identical(found, @triangle(from, stop, to))
 }

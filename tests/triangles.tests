@@ -17,6 +17,15 @@ test "the verdicts step from pseudometric to metric to ultrametric" {
   expect three(2, 3, 3).check().is_ultrametric()
 }
 
+test "a table that only passes the hierarchy check isn't an ultrametric" {
+  lopsided = Table<Int>.from_rows([[0, 1], [2, 0]])
+  above_zero = Table<Int>.from_rows([[1]])
+  for distances in [lopsided, above_zero, three(-1, -1, -1), three(0, 3, 3)] {
+    findings = distances.check()
+    expect findings.hierarchy.holds() and not findings.is_ultrametric()
+  }
+}
+
 test "a triangle that's broken by one is found where floats would lose it" {
   half = 1 << 61
   expect three(half, half, 2 * half).check().triangles.verdict() == :holds
