@@ -3,6 +3,48 @@
 
 import ./examiner { Finding, Findings, Leg, Options, Report, SkippedNeighbor, Table, Triangle }
 
+// The report is that of a table which has the function's own distances, and knows which items are
+// copies. So the laws below, which begin at a table, hold for a sample too.
+pub fn sample_is_measured(
+  items: [Text],
+  distance: pure fn(Text, Text) -> Int,
+  options: Options,
+) -> Report<Int> {
+  claim succeeds and identical(result, result.measured.examine(options))
+  claim succeeds and result.measured.rows.size == items.size and every a in 0..items.size {
+    every b in 0..items.size {
+      result.measured.rows[a][b] == distance(items[a], items[b])
+        and result.measured.is_same(a, b) == (items[a] == items[b])
+    }
+  }
+
+  examiner.examine(items, distance, options)
+}
+
+// The same goes for floats, unless a distance is NaN or negative infinity. An item may be NaN, and
+// then it's a copy only of itself.
+pub fn floats_are_measured(
+  items: [F64],
+  distance: pure fn(F64, F64) -> F64,
+  options: Options,
+) -> Report<F64> {
+  claim succeeds == every a in 0..items.size {
+    every b in 0..items.size { distance(items[a], items[b]) > -F64.infinity() }
+  }
+
+  claim if succeeds { identical(result, result.measured.examine(options)) }
+  claim if succeeds {
+    result.measured.rows.size == items.size and every a in 0..items.size {
+      every b in 0..items.size {
+        result.measured.rows[a][b] == distance(items[a], items[b])
+          and result.measured.is_same(a, b) == (a == b or items[a] == items[b])
+      }
+    }
+  }
+
+  examiner.examine(items, distance, options)
+}
+
 // A property is only called broken with a violation to show, and each one that's shown is real.
 pub fn violations_are_real(distances: Table<Int>, options: Options) -> Findings<Int> {
   claim is_backed(result.nonnegativity) and is_backed(result.identity)
@@ -94,11 +136,6 @@ pub fn skip_is_real(distances: Table<Int>, options: Options) -> Report<Int> {
       }
   }
 
-  distances.examine(options)
-}
-
-// The generic code's own claims are proved for the types that something calls it with.
-pub fn examine_floats(distances: Table<F64>, options: Options) -> Report<F64> {
   distances.examine(options)
 }
 

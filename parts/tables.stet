@@ -39,10 +39,31 @@ NotSquare is Shown {
 pub fn measure<T: Equal, D: Distance, E>(items: [T], distance: fn(T, T) -> D fails E) -> Table<D>
     fails E | UnusableDistance {
   claim if succeeds { result.size() == items.size }
+  claim if succeeds {
+    every a in 0..items.size {
+      every b in 0..items.size {
+        distance(items[a], items[b]) returns measured and identical(result.rows[a][b], measured)
+      }
+    }
+  }
+
+  claim if succeeds {
+    every a in 0..items.size {
+      every b in 0..items.size { result.is_same(a, b) == (a == b or items[a] == items[b]) }
+    }
+  }
 
   var rows = List<List<D>>()
-  for from in items {
-    invariant every row in rows { row.size == items.size }
+  for done, from in items {
+    invariant rows.size == done and every row in rows { row.size == items.size }
+    invariant every a in 0..done {
+      every b in 0..items.size {
+        a < rows.size
+          and b < rows[a].size
+          and distance(items[a], items[b]) returns measured
+          and identical(rows[a][b], measured)
+      }
+    }
 
     rows.push(List.filled_by(items.size, to => distance(from, items[to])))
   }
@@ -58,6 +79,11 @@ pub fn measure<T: Equal, D: Distance, E>(items: [T], distance: fn(T, T) -> D fai
 // Makes a table of distances that you already have. Each row counts as a different item.
 pub fn Table.from_rows(take rows: List<List<D>>) -> Table<D> fails NotSquare | UnusableDistance {
   claim if succeeds { identical(result.rows, old rows) }
+  claim if succeeds {
+    every a in 0..result.rows.size {
+      every b in 0..result.rows.size { result.is_same(a, b) == (a == b) }
+    }
+  }
 
   if rows.find_where(row => row.size != rows.size) is some(row) { fail NotSquare { row } }
   originals = List.filled_by(rows.size, at => Size(at))
@@ -67,7 +93,13 @@ pub fn Table.from_rows(take rows: List<List<D>>) -> Table<D> fails NotSquare | U
 fn table_of<D: Distance>(take rows: List<List<D>>, take originals: List<Size>) -> Table<D>
     fails UnusableDistance {
   proved require is_square(rows), originals.size == rows.size
-  claim if succeeds { identical(result.rows, old rows) }
+  claim if succeeds {
+    identical(result.rows, old rows) and result.originals == old originals
+  }
+
+  claim succeeds == every row in old rows {
+    every distance in row { distance.is_usable() }
+  }
 
   for from, row in rows {
     if row.find_where(distance => not distance.is_usable()) is some(to) {

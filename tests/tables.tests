@@ -38,3 +38,23 @@ fn route_length(a: Int, b: Int) -> Int {
 test "the function's own failure reaches the caller" {
   expect examiner.measure([1, 2], route_length) fails NoRoute {}
 }
+
+// Its own `==` ignores case.
+type Word { spelling: Text }
+
+Word is Equal {
+  fn equals(self, other: Self) -> Bool { @spelling.equals_no_case_ascii(other.spelling) }
+}
+
+test "copies are told by the items' own equality" {
+  words = ["ant", "bee", "ANT", "Bee", "Ant"].map(spelling => Word { spelling })
+  measured = examiner.measure(words, (_, _) => 0)
+  for a in 0..5 {
+    for b in 0..5 { expect measured.is_same(a, b) == (a % 2 == b % 2) }
+  }
+}
+
+test "an item that isn't equal to itself still belongs at zero from itself" {
+  findings = examiner.examine([F64.nan(), F64.nan()], (_, _) => 1).findings
+  expect findings.identity.worst.map(leg => (leg.from, leg.to)) == [(0, 0), (1, 1)]
+}
