@@ -14,6 +14,7 @@ part parts/pruning
 part parts/transformations
 part parts/trials
 part parts/wording
+part proofs/detours
 
 // All that was learned about a sample. It names each item by its position there.
 pub data Report<D: Distance> {

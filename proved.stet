@@ -1,7 +1,11 @@
 // This file is only here for its proofs. It states the package's rules for whole numbers in plain
 // arithmetic, which is exact in a claim, and uses none of the package's own arithmetic to do so.
 
-import ./examiner { Finding, Findings, Leg, Options, Report, SkippedNeighbor, Table, Triangle }
+part proofs/floats
+
+import ./examiner {
+  Distance, Tolerance, Finding, Findings, Leg, Options, Report, SkippedNeighbor, Table, Triangle,
+}
 
 // The report is that of a table which has the function's own distances, and knows which items are
 // copies. So the laws below, which begin at a table, hold for a sample too.
@@ -143,27 +147,27 @@ spec fn says<Violation: Plain>(finding: Finding<Violation>, is_true: Bool) -> Bo
   finding.holds() == is_true and finding.verdict() == if is_true { :holds } else { :broken }
 }
 
-spec fn is_nonnegative(d: [List<Int>]) -> Bool {
+spec fn is_nonnegative<D: Distance>(d: [List<D>]) -> Bool {
   every a in 0..d.size {
     every b in 0..d.size { d[a][b] >= 0 }
   }
 }
 
-spec fn has_identity(distances: Table<Int>) -> Bool {
+spec fn has_identity<D: Distance>(distances: Table<D>) -> Bool {
   d = distances.rows
   every a in 0..d.size {
     d[a][a] == 0 and every b in 0..d.size { not distances.is_same(a, b) or d[a][b] == 0 }
   }
 }
 
-spec fn has_separation(distances: Table<Int>) -> Bool {
+spec fn has_separation<D: Distance>(distances: Table<D>) -> Bool {
   d = distances.rows
   every a in 0..d.size {
     every b in 0..d.size { distances.is_same(a, b) or d[a][b] != 0 }
   }
 }
 
-spec fn is_symmetric(d: [List<Int>]) -> Bool {
+spec fn is_symmetric<D: Distance>(d: [List<D>]) -> Bool {
   every a in 0..d.size {
     every b in 0..d.size { d[a][b] == d[b][a] }
   }
@@ -177,7 +181,7 @@ spec fn obeys_triangles(d: [List<Int>]) -> Bool {
   }
 }
 
-spec fn obeys_hierarchy(d: [List<Int>]) -> Bool {
+spec fn obeys_hierarchy<D: Distance>(d: [List<D>]) -> Bool {
   every a in 0..d.size {
     every b in 0..d.size {
       every c in 0..d.size {
@@ -196,13 +200,13 @@ spec fn is_backed<Violation: Plain>(finding: Finding<Violation>) -> Bool {
   finding.holds() or finding.worst.size > 0
 }
 
-spec fn is_measured(distances: Table<Int>, leg: Leg<Int>) -> Bool {
+spec fn is_measured<D: Distance>(distances: Table<D>, leg: Leg<D>) -> Bool {
   leg.from < distances.rows.size
     and leg.to < distances.rows[leg.from].size
-    and leg.distance == distances.rows[leg.from][leg.to]
+    and identical(leg.distance, distances.rows[leg.from][leg.to])
 }
 
-spec fn is_triangle(distances: Table<Int>, found: Triangle<Int>) -> Bool {
+spec fn is_triangle<D: Distance>(distances: Table<D>, found: Triangle<D>) -> Bool {
   is_measured(distances, found.direct)
     and is_measured(distances, found.first)
     and is_measured(distances, found.second)

@@ -59,6 +59,10 @@ pub F64 is Distance {
 }
 
 fn sum_rounded_down(a: F64, b: F64) -> F64 {
+  claim if (a + b).is_nan() { result.is_nan() } else { result <= a + b }
+  claim if a == 0.0 and not b.is_nan() { result == b }
+  claim if b == 0.0 and not a.is_nan() { result == a }
+
   sum = a + b
 
   // Taking the operand of larger magnitude from the sum is exact (Dekker's Fast2Sum). If finite
@@ -74,6 +78,10 @@ fn fit<D: Distance>(distance: D, limit: D.Wide, tolerance: Tolerance) -> Fit<D> 
   if not (distance.widened() > limit) { return :fits }
   if distance.is_tolerably_above(limit, tolerance) { return :tolerated }
   :exceeds_by(distance.widened() - limit)
+}
+
+spec fn is_too_long<D: Distance>(distance: D, limit: D.Wide, tolerance: Tolerance) -> Bool {
+  distance.widened() > limit and not distance.is_tolerably_above(limit, tolerance)
 }
 
 fn Fit.is_worse_than(self, other: Fit<D>) -> Bool {

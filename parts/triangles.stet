@@ -28,15 +28,13 @@ fn Table.survey_detours(
 
   claim result.holds() == result.worst.is_empty()
   claim if D.is_whole { result.verdict() != :holds_within_tolerance }
-  claim if result.verdict() == :holds {
-    every a in 0..@rows.size {
-      every b in 0..@rows.size {
-        every stop in 0..@rows.size {
-          a == b
-            or stop == a
-            or stop == b
-            or (a > b and @is_mirrored())
-            or not (limit_of(@rows[a][stop], @rows[stop][b]) < @rows[a][b].widened())
+  claim every a in 0..@rows.size {
+    every b in 0..@rows.size {
+      every stop in 0..@rows.size {
+        limit = limit_of(@rows[a][stop], @rows[stop][b])
+        if a != b and stop != a and stop != b {
+          not (result.verdict() == :holds and @rows[a][b].widened() > limit)
+            and not (result.holds() and is_too_long(@rows[a][b], limit, options.tolerance))
         }
       }
     }
@@ -50,6 +48,9 @@ fn Table.survey_detours(
     stop = best_stop(@rows[a], columns[b], a, b, limit_of) else return Fit<D>.fits
     fit(@rows[a][b], limit_of(@rows[a][stop], @rows[stop][b]), options.tolerance)
   })
+
+  proof way_back_is_the_same(self, limit_of, options.tolerance)
+  proof best_stop_decides(self, columns, limit_of, options.tolerance)
 
   finding.map(Miss { from, to, .. } => {
     stop = best_stop(@rows[from], columns[to], from, to, limit_of)
@@ -116,12 +117,6 @@ fn best_stop<D: Distance>(
 
 fn Table.triangle(self, from: Size, stop: Size, to: Size) -> Triangle<D> {
   Triangle { direct: @leg(from, to), first: @leg(from, stop), second: @leg(stop, to) }
-}
-
-spec fn Table.is_mirrored(self) -> Bool {
-  every a in 0..@rows.size {
-    every b in 0..@rows.size { @rows[a][b] == @rows[b][a] }
-  }
 }
 
 spec fn Table.has_triangle(self, found: Triangle<D>) -> Bool {
