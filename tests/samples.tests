@@ -1,6 +1,7 @@
 // Tables for the other tests.
 
-import examiner { Table }
+import examiner { Options, Report, Table, Tolerance }
+import random
 
 // With so few values, ties and zeros are common.
 pub type Small = Int where -1 <= it <= 9
@@ -25,4 +26,77 @@ pub fn mirrored<N: Addable>(rows: [List<N>]) -> List<List<N>> {
 // Three items in a row, of which the outer two are `direct` apart.
 pub fn three<D: examiner.Distance>(first: D, second: D, direct: D) -> Table<D> {
   Table<D>.from_rows([[0, first, direct], [first, 0, second], [direct, second, 0]])
+}
+
+// A sample whose distances are looked up in a grid. An item may be in it more than once.
+pub data Sample { items: List<Int>, grid: List<List<F64>>, options: Options }
+
+pub fn Sample.distance(self, a: Int, b: Int) -> F64 { @grid[a][b] }
+
+// `rows()[from][to]` is by position in the sample.
+pub fn Sample.rows(self) -> List<List<F64>> { @items.map(a => @items.map(b => @distance(a, b))) }
+
+pub fn Sample.examine(self) -> Report<F64> {
+  examiner.examine(@items, (a, b) => @distance(a, b), @options)
+}
+
+// Generated floats are seldom close calls. These begin as a familiar distance, with many tight
+// triangles, and some are then moved by a last digit, or to either side of a tolerance.
+pub fn float_sample(seed: Size, largest_size: Size = 7) -> Sample {
+  var rng = random.new(seed)
+  size = 1 + rng.below(largest_size)
+  scale = one_of(edit rng, [1.0, 1.0, 0.1, 1e-200, 1e200])
+  var grid = familiar_grid(edit rng, size)
+  is_symmetric = rng.below(3) > 0
+  for _ in 0..rng.below(2 * size) {
+    (a, b) = (rng.below(size), rng.below(size))
+    grid[a][b] = disturbed(edit rng, grid[a][b])
+    if is_symmetric { grid[b][a] = grid[a][b] }
+  }
+
+  var items = List.filled_by(size, item => item)
+  for _ in 0..rng.below(3) { items.insert(rng.below(size + 1), rng.below(size)) }
+
+  tolerance = one_of(edit rng, [
+    Tolerance {},
+    Tolerance {},
+    Tolerance { relative: 0.0 },
+    Tolerance { relative: 1.234e-3 },
+    Tolerance { relative: 0.0, absolute: 1.234e-8 * scale },
+  ])
+  Sample {
+    items,
+    grid: grid.map(row => row.map(distance => distance * scale)),
+    options: Options { worst_count: 1 + rng.below(6), tolerance },
+  }
+}
+
+type Shape = line | squared_line | tree | scattered
+
+fn familiar_grid(edit rng: random.Rng, size: Int) -> List<List<F64>> {
+  points = List.filled_by(size, _ => rng.below(30))
+  shape = one_of(edit rng, Shape.all)
+  mirrored(points.map(a => points.map(b => {
+    gap = (F64(a) / 10.0 - F64(b) / 10.0).abs()
+    match shape {
+      :line => gap
+      :squared_line => gap * gap
+      :tree => if a / 10 == b / 10 { 0.3 } else { 0.7 }
+      :scattered => rng.float().powi(3)
+    }
+  })))
+}
+
+fn disturbed(edit rng: random.Rng, distance: F64) -> F64 {
+  match rng.below(12) {
+    0 => one_of(edit rng, [0.0, -0.0, F64.infinity()])
+    1 => one_of(edit rng, [1e-16, -1e-16, 1e-7, -1e-7])
+    2 => rng.float() * 3.0 - 0.5
+    else =>
+      distance * (1.0 + one_of(edit rng, [2e-16, -2e-16, 7.1e-10, 1.3e-9, 3.3e-9, 1e-5, 0.01]))
+  }
+}
+
+fn one_of<T: Copy + Owned>(edit rng: random.Rng, choices: [T]) -> T {
+  choices[rng.below(choices.size)]
 }

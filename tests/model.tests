@@ -1,0 +1,79 @@
+// The six properties, checked on floats by trying every pair and triple in exact arithmetic. This
+// uses none of the package's code.
+
+import examiner { Tolerance, Verdict }
+import math
+
+pub type Property = nonnegativity | identity | symmetry | triangles | separation | hierarchy
+
+// How far `distance` is above the true sum of `legs`. The one rounding can't change its sign.
+pub fn miss_of(distance: F64, legs: [F64]) -> F64 {
+  if legs.has(F64.infinity()) { return -F64.infinity() }
+  if distance == F64.infinity() { return distance }
+  math.exact_sum([distance] + legs.map(leg => -leg))
+}
+
+pub fn judge(distance: F64, legs: [F64], tolerance: Tolerance) -> Verdict {
+  miss = miss_of(distance, legs)
+  if miss <= 0.0 { return :holds }
+  if miss == F64.infinity() { return :broken }
+  allowed = tolerance.absolute + tolerance.relative * distance.abs()
+  if miss <= allowed { :holds_within_tolerance } else { :broken }
+}
+
+pub data Model { items: List<Int>, rows: List<List<F64>>, tolerance: Tolerance }
+
+// The largest miss of each pair that's broken, and the number of other pairs that miss at all.
+pub data Tally { misses: List<F64>, tolerated_pairs: Int }
+
+pub fn Model.tally(self, property: Property) -> Tally {
+  var tally = Tally { misses: [], tolerated_pairs: 0 }
+  for a in 0..@items.size {
+    for b in a..@items.size {
+      judged = @judgments(property, a, b) + @judgments(property, b, a)
+      broken = judged.filter(((verdict, _)) => verdict == :broken)
+      if broken.map(((_, miss)) => miss).max() is some(miss) {
+        tally.misses.push(miss)
+      } else if judged.any(((verdict, _)) => verdict == :holds_within_tolerance) {
+        tally.tolerated_pairs += 1
+      }
+    }
+  }
+
+  tally
+}
+
+pub fn Model.has(self, properties: [Property]) -> Bool {
+  properties.all(property => @tally(property).misses.is_empty())
+}
+
+pub fn Model.is_pseudometric(self) -> Bool {
+  @has([:nonnegativity, :identity, :symmetry, :triangles])
+}
+
+pub fn Model.is_metric(self) -> Bool { @is_pseudometric() and @has([:separation]) }
+
+// A verdict and a miss for each comparison that the property asks of the way from `a` to `b`.
+fn Model.judgments(self, property: Property, a: Int, b: Int) -> List<(Verdict, F64)> {
+  distance = @rows[a][b]
+  is_copy = @items[a] == @items[b]
+  from_zero: List<(Verdict, F64)> = [@compared(distance, [0.0]), @compared(0.0, [distance])]
+  stops =
+    List.filled_by(@items.size, stop => stop).filter(stop => a != b and stop != a and stop != b)
+  match property {
+    :nonnegativity => [@compared(0.0, [distance])]
+    :identity => if is_copy { from_zero } else { [] }
+    :symmetry => [@compared(distance, [@rows[b][a]])]
+    :triangles => stops.map(stop => @compared(distance, [@rows[a][stop], @rows[stop][b]]))
+    :separation => if is_copy or from_zero.any(((verdict, _)) => verdict == :broken) {
+      []
+    } else {
+      [(:broken, 0.0)]
+    }
+    :hierarchy => stops.map(stop => @compared(distance, [max(@rows[a][stop], @rows[stop][b])]))
+  }
+}
+
+fn Model.compared(self, distance: F64, legs: [F64]) -> (Verdict, F64) {
+  (judge(distance, legs, @tolerance), miss_of(distance, legs))
+}
