@@ -34,16 +34,16 @@ pub fn Table.adjusted(self, adjustment: Adjustment<D>) -> Table<D> fails OutOfRa
     match adjustment {
       :longer_direction => some(max(there, back))
       :shorter_direction => min(there, back)
-      :sum_of_directions => D.narrowed(there.plus(back))
+      :sum_of_directions => ordinary_sum(there, back)
       :zero_for_copies => if @is_same(a, b) { zero<D>() } else { there }
-      :add_constant(constant) => if @is_same(a, b) {
-        there
-      } else {
-        D.narrowed(there.plus(constant))
-      }
+      :add_constant(constant) => if @is_same(a, b) { there } else { ordinary_sum(there, constant) }
     }
   })
 }
+
+// A trial has to judge the floats that the user's own `+` will give, so this doesn't round down as
+// `plus` does.
+fn ordinary_sum<D: Distance>(a: D, b: D) -> D? { D.narrowed(a.widened() + b.widened()) }
 
 pub fn Table.curved(self, curve: Curve) -> Table<F64> fails OutOfRange {
   @transformed((a, b) => curve.apply(F64(@rows[a][b])))
