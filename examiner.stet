@@ -31,6 +31,18 @@ pub data Report<D: Distance> {
 // The first trial that made a metric, or else the first that made a pseudometric.
 pub fn Report.recommended(self) -> read Trial<D>? {
   claim if result is some(trial) { trial.is_pseudometric() }
+  claim (result is none) == every trial in @trials { not trial.is_pseudometric() }
+  claim if result is some(chosen) {
+    any at, trial in @trials {
+      identical(trial, chosen) and every other, rival in @trials {
+        if trial.is_metric() {
+          other >= at or not rival.is_metric()
+        } else {
+          not rival.is_metric() and (other >= at or not rival.is_pseudometric())
+        }
+      }
+    }
+  }
 
   @trials.first_where(trial => trial.is_metric())
     else @trials.first_where(trial => trial.is_pseudometric())

@@ -2,9 +2,11 @@
 // arithmetic, which is exact in a claim, and uses none of the package's own arithmetic to do so.
 
 part proofs/floats
+part proofs/remedies
 
 import ./examiner {
-  Distance, Tolerance, Finding, Findings, Leg, Options, Report, SkippedNeighbor, Table, Triangle,
+  Adjustment, Trial, Distance, Tolerance, Finding, Findings, Leg, Options, Report, SkippedNeighbor,
+  Table, Triangle,
 }
 
 // The report is that of a table which has the function's own distances, and knows which items are

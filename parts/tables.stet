@@ -136,6 +136,11 @@ fn Table.columns(self) -> List<List<D>> {
   List.filled_by(@size(), to => List.filled_by(@size(), from => @rows[from][to]))
 }
 
+// The two tables are the same size, and agree on which items are copies.
+pub spec fn Table.has_items_of<D: Distance, Other: Distance>(self, other: Table<Other>) -> Bool {
+  @rows.size == other.rows.size and @originals == other.originals
+}
+
 spec fn is_square<D: Exact>(rows: [List<D>]) -> Bool {
   every row in rows { row.size == rows.size }
 }

@@ -29,16 +29,29 @@ OutOfRange is Shown {
 }
 
 pub fn Table.adjusted(self, adjustment: Adjustment<D>) -> Table<D> fails OutOfRange {
-  @transformed((a, b) => {
-    (there, back) = (@rows[a][b], @rows[b][a])
-    match adjustment {
-      :longer_direction => some(max(there, back))
-      :shorter_direction => min(there, back)
-      :sum_of_directions => ordinary_sum(there, back)
-      :zero_for_copies => if @is_same(a, b) { zero<D>() } else { there }
-      :add_constant(constant) => if @is_same(a, b) { there } else { ordinary_sum(there, constant) }
+  claim if succeeds {
+    result.has_items_of(self) and every a in 0..@rows.size {
+      every b in 0..@rows.size {
+        identical(
+          some(result.rows[a][b]),
+          adjustment.apply(@rows[a][b], @rows[b][a], @is_same(a, b)),
+        )
+      }
     }
-  })
+  }
+
+  @transformed((a, b) => adjustment.apply(@rows[a][b], @rows[b][a], @is_same(a, b)))
+}
+
+// Returns the new distance from one item to another, or none if that doesn't fit its type.
+fn Adjustment.apply(self, there: D, back: D, are_copies: Bool) -> D? {
+  match self {
+    :longer_direction => some(max(there, back))
+    :shorter_direction => min(there, back)
+    :sum_of_directions => ordinary_sum(there, back)
+    :zero_for_copies => if are_copies { zero<D>() } else { there }
+    :add_constant(constant) => if are_copies { there } else { ordinary_sum(there, constant) }
+  }
 }
 
 // A trial has to judge the floats that the user's own `+` will give, so this doesn't round down as
@@ -46,6 +59,14 @@ pub fn Table.adjusted(self, adjustment: Adjustment<D>) -> Table<D> fails OutOfRa
 fn ordinary_sum<D: Distance>(a: D, b: D) -> D? { D.narrowed(a.widened() + b.widened()) }
 
 pub fn Table.curved(self, curve: Curve) -> Table<F64> fails OutOfRange {
+  claim if succeeds {
+    result.has_items_of(self) and every a in 0..@rows.size {
+      every b in 0..@rows.size {
+        identical(some(result.rows[a][b]), curve.apply(F64(@rows[a][b])))
+      }
+    }
+  }
+
   @transformed((a, b) => curve.apply(F64(@rows[a][b])))
 }
 
@@ -65,8 +86,19 @@ pub fn Curve.apply(self, distance: F64) -> F64? {
 
 fn Table.transformed<D: Distance, To: Distance>(self, change: fn(Size, Size) -> To?) -> Table<To>
     fails OutOfRange {
+  claim if succeeds {
+    result.has_items_of(self) and every a in 0..@rows.size {
+      every b in 0..@rows.size { identical(some(result.rows[a][b]), change(a, b)) }
+    }
+  }
+
   var rows = List<List<To>>()
   for from in 0..@size() {
+    invariant rows.size == from and every a in 0..from {
+      rows[a].size == @rows.size
+        and every b in 0..@rows.size { identical(some(rows[a][b]), change(a, b)) }
+    }
+
     rows.push(List.filled_by(@size(), to => change(from, to) else fail OutOfRange { from, to }))
   }
 

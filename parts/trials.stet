@@ -33,6 +33,9 @@ pub fn Table.trial(
   curve: Curve? = none,
   options: Options = Options {},
 ) -> Trial<D> {
+  claim identical(result.adjustments, adjustments) and result.curve == curve
+  claim @leads_to(adjustments, curve, options, result.outcome)
+
   outcome = @outcome(adjustments, curve, options) catch e { Outcome<D>.out_of_range(e) }
   Trial { adjustments, curve, outcome }
 }
@@ -43,8 +46,15 @@ fn Table.outcome(
   curve: Curve?,
   options: Options,
 ) -> Outcome<D> {
+  claim if succeeds { @leads_to(adjustments, curve, options, result) }
+
   var adjusted = copy self
-  for adjustment in adjustments { adjusted = adjusted.adjusted(adjustment) }
+  for done, adjustment in adjustments {
+    invariant adjusted.is_adjusted_from(self, adjustments[..done])
+
+    adjusted = adjusted.adjusted(adjustment)
+  }
+
   match curve {
     some(chosen) => :curved(adjusted.curved(chosen).check(options))
     none => :adjusted(adjusted.check(options))
@@ -53,6 +63,10 @@ fn Table.outcome(
 
 // Mends symmetry and identity first, since no curve can, and then any triangles that are left.
 fn Table.trials(self, findings: Findings<D>, options: Options) -> List<Trial<D>> {
+  claim every trial in result {
+    @leads_to(trial.adjustments, trial.curve, options, trial.outcome)
+  }
+
   if findings.is_pseudometric() { return [] }
   if findings.symmetry.holds() and findings.identity.verdict() == :holds {
     return @triangle_trials([], findings, options)
@@ -60,6 +74,10 @@ fn Table.trials(self, findings: Findings<D>, options: Options) -> List<Trial<D>>
 
   var trials = List<Trial<D>>()
   for adjustments in first_steps(findings) {
+    invariant every trial in trials {
+      @leads_to(trial.adjustments, trial.curve, options, trial.outcome)
+    }
+
     trial = @trial(adjustments, none, options)
     trials.push(trial)
     if trial.outcome is :adjusted(left) {
@@ -91,6 +109,10 @@ fn Table.triangle_trials(
   findings: Findings<D>,
   options: Options,
 ) -> List<Trial<D>> {
+  claim every trial in result {
+    @leads_to(trial.adjustments, trial.curve, options, trial.outcome)
+  }
+
   worst = findings.triangles.worst.first() else return []
   var trials = Curve.all.map(curve => @trial(copy adjustments, curve, options))
   if closing_constant(worst) is some(constant) {
@@ -105,4 +127,45 @@ fn Table.triangle_trials(
 fn closing_constant<D: Distance>(worst: Triangle<D>) -> D? {
   excess = worst.direct.distance.widened() - worst.first.distance.plus(worst.second.distance)
   if F64(excess).is_finite() { D.narrowed(excess) } else { none }
+}
+
+// Any findings in the outcome come from checking the transformed table with these options.
+pub spec fn Table.leads_to(
+  self,
+  adjustments: [Adjustment<D>],
+  curve: Curve?,
+  options: Options,
+  outcome: Outcome<D>,
+) -> Bool {
+  opaque
+  match outcome {
+    :adjusted(findings) => curve is none and any adjusted: Table<D> {
+      adjusted.is_adjusted_from(self, adjustments)
+        and adjusted.check(options) returns _
+        and identical(findings, adjusted.check(options))
+    }
+    :curved(findings) => curve is some(chosen) and any adjusted: Table<D> {
+      adjusted.is_adjusted_from(self, adjustments)
+        and adjusted.curved(chosen) returns curved
+        and curved.check(options) returns _
+        and identical(findings, curved.check(options))
+    }
+    :out_of_range(_) => true
+  }
+}
+
+pub spec fn Table.is_adjusted_from(self, before: Table<D>, adjustments: [Adjustment<D>]) -> Bool {
+  @has_items_of(before) and every a in 0..@rows.size {
+    every b in 0..@rows.size {
+      identical(some(@rows[a][b]), before.distance_after(adjustments, a, b))
+    }
+  }
+}
+
+pub spec fn Table.distance_after(self, adjustments: [Adjustment<D>], a: Size, b: Size) -> D? {
+  require a < @rows.size, b < @rows.size
+
+  last = adjustments.last() else return @rows[a][b]
+  earlier = adjustments[..adjustments.size - 1]
+  last.apply(try @distance_after(earlier, a, b), try @distance_after(earlier, b, a), @is_same(a, b))
 }

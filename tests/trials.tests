@@ -43,6 +43,25 @@ test "a one-way distance is made symmetric in a way that keeps items apart" {
   expect report.recommended()?.adjustments == [:longer_direction]
 }
 
+test "a metric is preferred to an earlier pseudometric" {
+  // No curve can separate 1 from -1, but a constant does.
+  report = examiner.examine([0, 1, -1, 2], (a, b) => (a.abs() - b.abs()).pow(2))
+  expect report.trials[0].is_pseudometric() and not report.trials[0].is_metric()
+  expect report.recommended()?.adjustments == [:add_constant(2)]
+}
+
+test "copies are still copies after a curve" {
+  report = examiner.examine([0, 1, 1, 2], (a, b) => (a - b).pow(2))
+  expect report.trials[0].curve == :square_root and report.trials[0].is_metric()
+}
+
+test "a curve is judged with the caller's tolerance" {
+  nearly_squared = three(1000, 1000, 4001)
+  lenient = Options { tolerance: Tolerance { relative: 1e-3 } }
+  expect nearly_squared.examine(lenient).recommended()?.curve == :square_root
+  expect nearly_squared.examine().recommended()?.curve == :fourth_root
+}
+
 test "nothing is tried on a pseudometric, or if the caller declines" {
   expect three(0, 2, 2).examine().trials.is_empty()
   expect three(1, 1, 9).examine(Options { tries_transformations: false }).trials.is_empty()
