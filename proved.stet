@@ -127,22 +127,32 @@ pub fn repair_is_sound(distances: Table<Int>, options: Options) -> Table<Int>? {
 // A skipped neighbor is shown whenever a triangle is broken, and skipping it gives a wrong answer.
 pub fn skip_is_real(distances: Table<Int>, options: Options) -> Report<Int> {
   claim (result.skipped_neighbor is none) == result.findings.triangles.holds()
-  claim if result.skipped_neighbor is some(skip) { is_pruned(distances, skip) }
   claim if result.skipped_neighbor is some(skip) {
-    is_measured(distances, Leg { from: skip.query, to: skip.neighbor, distance: skip.distance })
-      and skip.distance <= skip.radius
-  }
-
-  claim if result.skipped_neighbor is some(skip) and skip.returned_instead is some(wrong) {
-    is_measured(distances, Leg { from: skip.query, to: wrong, distance: skip.radius })
-      and wrong != skip.query
-      and skip.distance < skip.radius
-      and every other, distance in distances.rows[skip.query] {
-        other == skip.query or other == skip.neighbor or distance >= skip.radius
-      }
+    joins_pivot(distances, skip)
+      and is_wanted(distances, skip)
+      and skip.far.distance - skip.near.distance > skip.radius
   }
 
   distances.examine(options)
+}
+
+// If pruning can lose any query's nearest neighbor, then that's the harm that is shown, for the
+// first such query.
+pub fn lost_neighbor_is_shown(distances: Table<Int>, options: Options) -> SkippedNeighbor<Int>? {
+  spec n = distances.rows.size
+  claim every query in 0..n {
+    every neighbor in 0..n {
+      every runner_up in 0..n {
+        every pivot in 0..n {
+          if is_lost(distances.rows, query, neighbor, runner_up, pivot) {
+            result is some(skip) and skip.returned_instead is not none and skip.query <= query
+          }
+        }
+      }
+    }
+  }
+
+  distances.examine(options).skipped_neighbor
 }
 
 spec fn says<Violation: Plain>(finding: Finding<Violation>, is_true: Bool) -> Bool {
@@ -231,12 +241,39 @@ spec fn is_pseudometric_below(r: [List<Int>], d: [List<Int>]) -> Bool {
   }
 }
 
-spec fn is_pruned(distances: Table<Int>, skip: SkippedNeighbor<Int>) -> Bool {
+// The search should have found the neighbor.
+spec fn is_wanted<D: Distance>(distances: Table<D>, skip: SkippedNeighbor<D>) -> Bool {
+  is_measured(distances, Leg { from: skip.query, to: skip.neighbor, distance: skip.distance })
+    and skip.distance <= skip.radius
+    and if skip.returned_instead is some(wrong) {
+      is_measured(distances, Leg { from: skip.query, to: wrong, distance: skip.radius })
+        and wrong != skip.query
+        and skip.distance < skip.radius
+        and every other, distance in distances.rows[skip.query] {
+          other == skip.query or other == skip.neighbor or distance >= skip.radius
+        }
+    } else {
+      true
+    }
+}
+
+// The two legs of the bound join the pivot to the query and the neighbor.
+spec fn joins_pivot<D: Distance>(distances: Table<D>, skip: SkippedNeighbor<D>) -> Bool {
   ends = (skip.far.from, skip.far.to, skip.near.from, skip.near.to)
   are_distinct(skip.query, skip.neighbor, skip.pivot)
     and is_measured(distances, skip.far)
     and is_measured(distances, skip.near)
     and (ends == (skip.query, skip.pivot, skip.neighbor, skip.pivot)
       or ends == (skip.pivot, skip.neighbor, skip.pivot, skip.query))
-    and skip.far.distance - skip.near.distance > skip.radius
+}
+
+spec fn is_lost(d: [List<Int>], query: Int, neighbor: Int, runner_up: Int, pivot: Int) -> Bool {
+  radius = d[query][runner_up]
+  are_distinct(query, neighbor, pivot)
+    and runner_up != query
+    and d[query][neighbor] < radius
+    and (every other in 0..d.size {
+      other == query or other == neighbor or d[query][other] >= radius
+    })
+    and max(d[query][pivot] - d[neighbor][pivot], d[pivot][neighbor] - d[pivot][query]) > radius
 }

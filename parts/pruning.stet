@@ -39,9 +39,12 @@ fn Table.skipped_neighbor(self, broken: Triangle<D>, tolerance: Tolerance) -> Sk
 
 // Tries each item as a query against the others.
 fn Table.wrong_nearest(self, tolerance: Tolerance) -> SkippedNeighbor<D>? {
-  claim if result is some(skip) { @is_ruled_out(skip) and @loses_nearest(skip) }
+  claim if result is some(skip) { @is_ruled_out(skip, tolerance) and @loses_nearest(skip) }
+  claim every query in 0..(result?.query else @rows.size) { @keeps_nearest(query, tolerance) }
 
   for query, row in @rows {
+    invariant every earlier in 0..query { @keeps_nearest(earlier, tolerance) }
+
     (neighbor, runner_up) = nearest_two(row, query) else continue
     (distance, radius) = (row[neighbor], row[runner_up])
 
@@ -49,6 +52,12 @@ fn Table.wrong_nearest(self, tolerance: Tolerance) -> SkippedNeighbor<D>? {
     if not (distance < radius) { continue }
 
     for pivot in 0..@size() {
+      invariant every earlier in 0..pivot {
+        earlier == query
+          or earlier == neighbor
+          or not @can_prune(query, neighbor, earlier, radius, tolerance)
+      }
+
       if pivot == query or pivot == neighbor { continue }
       (far, near) = @pruning_legs(query, neighbor, pivot, radius, tolerance) else continue
       return SkippedNeighbor {
@@ -102,6 +111,10 @@ fn nearest_except<D: Distance>(row: [D], first: Size, second: Size) -> Size? {
     }
   }
 
+  claim if result is none {
+    every other in 0..row.size { other == first or other == second }
+  }
+
   var nearest: Size? = none
   for item, distance in row {
     invariant match nearest {
@@ -119,7 +132,7 @@ fn nearest_except<D: Distance>(row: [D], first: Size, second: Size) -> Size? {
   nearest
 }
 
-spec fn Table.is_ruled_out(self, skip: SkippedNeighbor<D>) -> Bool {
+spec fn Table.is_ruled_out(self, skip: SkippedNeighbor<D>, tolerance: Tolerance) -> Bool {
   SkippedNeighbor { query, neighbor, pivot, far, near, .. } = skip
   query < @rows.size
     and neighbor < @rows.size
@@ -129,7 +142,7 @@ spec fn Table.is_ruled_out(self, skip: SkippedNeighbor<D>) -> Bool {
     and pivot != neighbor
     and (identical((far, near), (@leg(query, pivot), @leg(neighbor, pivot)))
       or identical((far, near), (@leg(pivot, neighbor), @leg(pivot, query))))
-    and far.distance.widened() > near.distance.plus(skip.radius)
+    and is_too_long(far.distance, near.distance.plus(skip.radius), tolerance)
 }
 
 spec fn Table.loses_nearest(self, skip: SkippedNeighbor<D>) -> Bool {
@@ -143,4 +156,37 @@ spec fn Table.loses_nearest(self, skip: SkippedNeighbor<D>) -> Bool {
     and every other, distance in row {
       other == skip.query or other == skip.neighbor or not (distance < skip.radius)
     }
+}
+
+// No pivot rules out the query's one nearest neighbor, at the radius of its runner-up.
+spec fn Table.keeps_nearest(self, query: Int, tolerance: Tolerance) -> Bool {
+  row = @rows[query]
+  every neighbor in 0..row.size {
+    every runner_up in 0..row.size {
+      if neighbor != query
+          and runner_up != query
+          and row[neighbor] < row[runner_up]
+          and (every other, distance in row {
+            other == query or other == neighbor or not (distance < row[runner_up])
+          }) {
+        every pivot in 0..row.size {
+          pivot == query
+            or pivot == neighbor
+            or not @can_prune(query, neighbor, pivot, row[runner_up], tolerance)
+        }
+      }
+    }
+  }
+}
+
+spec fn Table.can_prune(
+  self,
+  query: Int,
+  neighbor: Int,
+  pivot: Int,
+  radius: D,
+  tolerance: Tolerance,
+) -> Bool {
+  is_too_long(@rows[query][pivot], @rows[neighbor][pivot].plus(radius), tolerance)
+    or is_too_long(@rows[pivot][neighbor], @rows[pivot][query].plus(radius), tolerance)
 }

@@ -117,6 +117,28 @@ pub fn no_float_is_excused(distances: Table<F64>, options: Options) -> Findings<
   distances.examine(options).findings
 }
 
+// The bound that skips a neighbor is wrong by more than the tolerance, so rounding isn't to blame.
+// The two orders of its sum are equal, and naming both saves proving that again.
+pub fn float_skip_is_real(distances: Table<F64>, options: Options) -> Report<F64> {
+  claim (result.skipped_neighbor is none) == result.findings.triangles.holds()
+  claim if result.skipped_neighbor is some(skip) {
+    joins_pivot(distances, skip)
+      and is_wanted(distances, skip)
+      and (exceeds(
+        skip.far.distance,
+        Distance.plus(skip.near.distance, skip.radius),
+        options.tolerance,
+      )
+        or exceeds(
+          skip.far.distance,
+          Distance.plus(skip.radius, skip.near.distance),
+          options.tolerance,
+        ))
+  }
+
+  distances.examine(options)
+}
+
 // The laws above share `is_tolerably_above` with the code, so this says what it allows.
 pub proof fn tolerance_is_as_documented(distance: F64, limit: F64, tolerance: Tolerance) {
   spec miss = distance - limit

@@ -1,5 +1,6 @@
-import examiner { Leg, SkippedNeighbor, Table }
-import ./samples { Count, Small, mirrored, small_rows, three }
+import examiner { Leg, Options, SkippedNeighbor, Table, Tolerance }
+import ./model { judge }
+import ./samples { Count, Small, float_sample, mirrored, small_rows, three }
 
 test "a search by squared differences returns the wrong nearest neighbor" {
   expect examiner.examine([0, 1, -2, 10], (a, b) => (a - b) * (a - b)).skipped_neighbor
@@ -31,6 +32,29 @@ test "if no nearest neighbor is lost, a search by radius shows the harm" {
 test "nothing is skipped if the triangles hold, even just within the tolerance" {
   expect three(1, 1, 2).examine().skipped_neighbor is none
   expect three(1.0, 1.0, 2.0 + 1e-12).examine().skipped_neighbor is none
+}
+
+test "a nearest neighbor can be lost to the distances to a pivot, or to those from it" {
+  to_pivot = Table<Int>.from_rows([[0, 1, 2, 9], [9, 0, 9, 1], [9, 9, 0, 9], [9, 9, 9, 0]])
+  from_pivot = Table<Int>.from_rows([[0, 1, 2, 9], [9, 0, 9, 9], [9, 9, 0, 9], [1, 9, 9, 0]])
+  for (distances, far) in [(to_pivot, (0, 3)), (from_pivot, (3, 1))] {
+    skip = distances.examine().skipped_neighbor else panic("a triangle is broken")
+    expect (skip.query, skip.neighbor, skip.pivot, skip.returned_instead) == (0, 1, 3, some(2))
+    expect (skip.far.from, skip.far.to) == far
+  }
+}
+
+test "a neighbor that's only lost to rounding is passed over for a real skip" {
+  (rounded, broken) = (three(1.0, 1.0 + 1e-12, 2.0 + 3e-12), three(1.0, 1.0, 3.0))
+  distances = examiner.measure([0, 1, 2, 3, 4, 5], (a, b) => match (a / 3, b / 3) {
+    (0, 0) => rounded.rows[a][b]
+    (1, 1) => broken.rows[a - 3][b - 3]
+    else => 100.0
+  })
+
+  strict = Options { tolerance: Tolerance { relative: 0.0 } }
+  expect distances.examine(strict).skipped_neighbor?.query == 1
+  expect distances.examine().skipped_neighbor?.query == 3
 }
 
 // The textbook test for a symmetric distance.
@@ -73,4 +97,26 @@ test "floats that are small whole numbers lose the same neighbor" (grid: [[Small
     == floats.map(
       skip => (skip.query, skip.neighbor, skip.pivot, skip.radius, skip.returned_instead)
     )
+}
+
+fn loses_nearest(rows: [List<F64>], query: Int, tolerance: Tolerance) -> Bool {
+  others = List.filled_by(rows.size, item => item).filter(item => item != query)
+  [nearest, runner_up, ..] = others.sorted_by(item => rows[query][item]) else return false
+  radius = rows[query][runner_up]
+  rows[query][nearest] < radius and others.any(pivot => {
+    pivot != nearest
+      and (judge(rows[query][pivot], [rows[nearest][pivot], radius], tolerance) == :broken
+        or judge(rows[pivot][nearest], [rows[pivot][query], radius], tolerance) == :broken)
+  })
+}
+
+test "a float skip is real in exact arithmetic, and is the first lost nearest neighbor" {
+  sample = float_sample(each(0..1000))
+  (rows, tolerance) = (sample.rows(), sample.options.tolerance)
+  first_loser = List.filled_by(rows.size, query => loses_nearest(rows, query, tolerance)).find(true)
+  skip = sample.examine().skipped_neighbor
+  expect first_loser == if skip?.returned_instead is none { none } else { skip?.query }
+  if skip is some(shown) {
+    expect judge(shown.far.distance, [shown.near.distance, shown.radius], tolerance) == :broken
+  }
 }
