@@ -18,11 +18,13 @@ pub fn Table.repaired(self) -> Table<D> fails NegativeDistance {
     every b in 0..@rows.size { @rows[a][b] >= 0 }
   }
 
+  claim if succeeds { result.has_items_of(self) }
   claim if succeeds { is_draft(result.rows) and is_below(result.rows, @rows) }
   claim if succeeds {
     every stop in 0..@rows.size { has_no_shortcut(result.rows, stop) }
   }
 
+  claim if succeeds { has_no_shorter_detour(result.rows) }
   claim if succeeds { keeps_rivals_below(@rows, result.rows) }
 
   for from, row in @rows {
@@ -57,6 +59,7 @@ pub fn Table.repaired(self) -> Table<D> fails NegativeDistance {
     if not is_settled and not D.is_whole { settle_shortest_first(edit rows) }
   }
 
+  proof half_the_pairs_are_enough(rows)
   Table { rows, originals: @originals }
 }
 
@@ -157,6 +160,16 @@ spec fn is_shortcut<D: Distance>(rows: [List<D>], a: Int, stop: Int, b: Int) -> 
 spec fn has_no_shortcut<D: Distance>(rows: [List<D>], stop: Int) -> Bool {
   every a in 0..rows.size {
     every b in 0..a { not is_shortcut(rows, a, stop, b) }
+  }
+}
+
+spec fn has_no_shorter_detour<D: Distance>(rows: [List<D>]) -> Bool {
+  every a in 0..rows.size {
+    every stop in 0..rows.size {
+      every b in 0..rows.size {
+        a == b or not (rows[a][stop].plus(rows[stop][b]) < rows[a][b].widened())
+      }
+    }
   }
 }
 

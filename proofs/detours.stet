@@ -1,5 +1,5 @@
-// Why a survey of detours may skip what it does. That's plain for whole numbers, but floats round,
-// and have two zeros that are equal without being identical.
+// Why a survey and a repair may skip the detours that they do. That's plain for whole numbers, but
+// floats round, and have two zeros that are equal without being identical.
 
 part of examiner
 
@@ -61,6 +61,24 @@ proof fn best_stop_decides<D: Distance>(
         tolerance,
       )
     }
+  }
+}
+
+// A repair only looks at each pair in one direction.
+proof fn half_the_pairs_are_enough<D: Distance>(rows: [List<D>]) {
+  require is_repair(rows)
+  claim has_no_shorter_detour(rows)
+
+  prove every a in 0..rows.size {
+    every stop in 0..rows.size {
+      every b in 0..rows.size {
+        a == b or not (rows[a][stop].plus(rows[stop][b]) < rows[a][b].widened())
+      }
+    }
+  } by {
+    prove has_no_shortcut(rows, stop)
+    sum_is_the_same_backward(rows[a][stop], rows[stop][b], rows[stop][b], rows[stop][a])
+    sum_commutes(rows[stop][a], rows[stop][b])
   }
 }
 

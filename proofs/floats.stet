@@ -139,6 +139,23 @@ pub fn float_skip_is_real(distances: Table<F64>, options: Options) -> Report<F64
   distances.examine(options)
 }
 
+// Nonnegative floats always get a repair. It increases nothing, and obeys every triangle when the
+// user adds its legs with `+`.
+pub fn float_repair_is_sound(distances: Table<F64>, options: Options) -> Table<F64>? {
+  spec d = distances.rows
+  claim (result is not none) == is_nonnegative(d)
+  claim if result is some(repaired) {
+    r = repaired.rows
+    repaired.has_items_of(distances) and every a in 0..d.size {
+      r[a][a] == 0.0 and every b in 0..d.size { 0.0 <= r[a][b] <= d[a][b] and r[a][b] == r[b][a] }
+    }
+  }
+
+  claim if result is some(repaired) { obeys_float_triangles(repaired.rows) }
+
+  distances.examine(options).repaired
+}
+
 // The laws above share `is_tolerably_above` with the code, so this says what it allows.
 pub proof fn tolerance_is_as_documented(distance: F64, limit: F64, tolerance: Tolerance) {
   spec miss = distance - limit

@@ -1,7 +1,8 @@
 import examiner { NegativeDistance, Options, Table, Tolerance }
 import math
 import random
-import ./samples { Count, Small, corner, mirrored, small_rows, three }
+import ./model { miss_of }
+import ./samples { Count, Small, corner, float_sample, mirrored, small_rows, three }
 
 test "long distances shrink to paths of any number of legs" {
   report = examiner.examine([0, 1, 2, 3], (a, b) => (a - b) * (a - b))
@@ -72,4 +73,72 @@ test "repaired floats obey every triangle with no tolerance" (seed: u8) {
 
   expect repaired.check(Options { tolerance: Tolerance { relative: 0.0 } }).is_pseudometric()
   expect repaired.repaired().rows == repaired.rows
+}
+
+fn is_shorter(path: [F64], other: [F64]) -> Bool {
+  if path.has(F64.infinity()) { return false }
+  other.has(F64.infinity()) or math.exact_sum(path + other.map(leg => -leg)) < 0.0
+}
+
+// Bellman and Ford's algorithm again. It keeps each path's legs, so that no length is rounded.
+fn shortest_paths_from(start: Int, rows: [List<F64>]) -> List<List<F64>> {
+  var paths =
+    List.filled_by(rows.size, to => List.filled(1, if to == start { 0.0 } else { F64.infinity() }))
+  var is_settled = false
+  while not is_settled {
+    is_settled = true
+    for a, row in rows {
+      for b, distance in row {
+        path = paths[a] + [min(distance, rows[b][a])]
+        if is_shorter(path, paths[b]) {
+          paths[b] = path
+          is_settled = false
+        }
+      }
+    }
+  }
+
+  paths
+}
+
+fn expect_float_repair(rows: List<List<F64>>) {
+  repaired = Table<F64>.from_rows(rows).repaired().rows
+  for a, row in repaired {
+    for b, path in shortest_paths_from(a, rows) {
+      distance = row[b]
+      expect miss_of(distance, path) <= 0.0
+      for c in 0..rows.size { expect miss_of(distance, [row[c], repaired[c][b]]) <= 0.0 }
+      if path.has(F64.infinity()) {
+        expect distance == F64.infinity()
+        continue
+      }
+
+      // Each sum on the way may lose a last digit.
+      expect -miss_of(distance, path) <= F64(rows.size) * F64.epsilon() * distance
+
+      // A shortened distance is the largest float that its triangles allow.
+      if a == b or distance == min(rows[a][b], rows[b][a]) { continue }
+      larger = distance.nextafter(F64.infinity())
+      expect List
+        .filled_by(rows.size, c => c)
+        .any(c => c != a and c != b and miss_of(larger, [row[c], repaired[c][b]]) > 0.0)
+    }
+  }
+}
+
+test "repaired floats are shortest paths in exact arithmetic" {
+  expect_float_repair(float_sample(each(0..500), 9).rows().map(row => row.map(d => d.abs())))
+}
+
+test "and so they are where legs differ widely in size, or are out of reach" {
+  var rng = random.new(u32(each(0..40)))
+  (spread, reach) = (1 + rng.below(60), 0.05 + rng.float())
+  expect_float_repair(List.filled_by(16, _ => List.filled_by(16, _ => {
+    if rng.float() < reach { rng.float() * 0.5.powi(rng.below(spread)) } else { F64.infinity() }
+  })))
+}
+
+test "a path that's too long for a float is held at the largest one" {
+  largest = F64.max_value()
+  expect three(largest, largest, F64.infinity()).repaired().rows[0][2] == largest
 }
