@@ -1,5 +1,5 @@
-import examiner { Finding, Table }
-import ./model { Model, Tally, miss_of }
+import examiner { Finding, Options, Table, Tolerance }
+import ./model { Tally, miss_of, model_of }
 import ./samples { Sample, float_sample, three }
 
 test "by default a float may miss by a billionth of its size, and no more" {
@@ -18,6 +18,16 @@ test "by default a float may miss by a billionth of its size, and no more" {
 test "by default even the smallest float isn't zero" {
   findings = three(5e-324, 5e-324, -5e-324).check()
   expect findings.separation.holds() and not findings.nonnegativity.holds()
+}
+
+test "a miss may be as large as both parts of the tolerance together" {
+  options = Options { tolerance: Tolerance { relative: 0.25, absolute: 1.0 } }
+  for (long, limit) in [(8.0, 5.0), (-8.0, -11.0)] {
+    expect Table<F64>.from_rows([[0.0, long], [limit, 0.0]]).check(options).symmetry.holds()
+    expect not Table<F64>.from_rows([[0.0, long], [limit - 1e-9, 0.0]])
+      .check(options).symmetry
+      .holds()
+  }
 }
 
 // The package ranks by a rounded miss, so misses that differ only by `rounding` may swap places.
@@ -46,7 +56,7 @@ fn expect_tally<Violation: Plain>(
 
 fn expect_model(sample: Sample) {
   findings = sample.examine().findings
-  exact = Model { items: sample.items, rows: sample.rows(), tolerance: sample.options.tolerance }
+  exact = model_of(sample)
   expect_tally(findings.nonnegativity, exact.tally(:nonnegativity), sample, leg => -leg.distance)
   expect_tally(findings.identity, exact.tally(:identity), sample, leg => leg.distance.abs())
   expect_tally(findings.separation, exact.tally(:separation), sample, _ => 0.0)

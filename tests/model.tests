@@ -3,6 +3,7 @@
 
 import examiner { Tolerance, Verdict }
 import math
+import ./samples { Sample }
 
 pub type Property = nonnegativity | identity | symmetry | triangles | separation | hierarchy
 
@@ -22,6 +23,10 @@ pub fn judge(distance: F64, legs: [F64], tolerance: Tolerance) -> Verdict {
 }
 
 pub data Model { items: List<Int>, rows: List<List<F64>>, tolerance: Tolerance }
+
+pub fn model_of(sample: Sample) -> Model {
+  Model { items: sample.items, rows: sample.rows(), tolerance: sample.options.tolerance }
+}
 
 // The largest miss of each pair that's broken, and the number of other pairs that miss at all.
 pub data Tally { misses: List<F64>, tolerated_pairs: Int }

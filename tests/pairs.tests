@@ -36,6 +36,7 @@ test "all violations are counted, and the worst are listed, with ties in order" 
   squares = examiner.measure(List.filled_by(30, i => i), (a, b) => if a < b { b - a } else { 0 })
   finding = squares.check(Options { worst_count: 3 }).symmetry
   expect finding.broken_pairs == 435
+  expect squares.check().symmetry.worst.size == 5
   expect finding.worst.map(pair => (pair.there.from, pair.there.to)) == [(0, 29), (0, 28), (1, 29)]
 }
 

@@ -29,6 +29,11 @@ test "if no nearest neighbor is lost, a search by radius shows the harm" {
   }
 }
 
+test "the search by radius is made from the worst triangle" {
+  ring = Table<Int>.from_rows([[0, 1, 3, 1], [1, 0, 1, 4], [3, 1, 0, 1], [1, 4, 1, 0]])
+  expect ring.examine().skipped_neighbor?.far == Leg { from: 1, to: 3, distance: 4 }
+}
+
 test "nothing is skipped if the triangles hold, even just within the tolerance" {
   expect three(1, 1, 2).examine().skipped_neighbor is none
   expect three(1.0, 1.0, 2.0 + 1e-12).examine().skipped_neighbor is none

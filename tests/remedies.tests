@@ -2,7 +2,7 @@
 // the model.
 
 import examiner { Adjustment, Curve, Options, Table, Tolerance, Trial }
-import ./model { Model }
+import ./model { Model, model_of }
 import ./samples { Sample, float_sample, three }
 
 fn adjusted(before: Model, adjustment: Adjustment<F64>) -> Model {
@@ -23,12 +23,7 @@ fn adjusted(before: Model, adjustment: Adjustment<F64>) -> Model {
 
 // Returns none if the curve has no value for some distance.
 fn followed(sample: Sample, trial: Trial<F64>) -> Model? {
-  var after = Model {
-    items: sample.items,
-    rows: sample.rows(),
-    tolerance: sample.options.tolerance,
-  }
-
+  var after = model_of(sample)
   for adjustment in trial.adjustments { after = adjusted(after, adjustment) }
   curve = trial.curve else return after
   for edit row in after.rows {
@@ -51,6 +46,38 @@ test "a trial says what the user would find, and the best one is recommended" {
   best = results.find_where(after => after?.is_metric() else false)
     else results.find_where(after => after?.is_pseudometric() else false)
   expect report.recommended()?.recipe() == best.map(at => report.trials[at].recipe())
+}
+
+// What NOTES.md says is tried, apart from the constant.
+fn expected_trials(before: Model) -> List<(List<Adjustment<F64>>, Curve?)> {
+  if before.is_pseudometric() { return [] }
+
+  identity = before.tally(:identity)
+  is_at_zero = identity.misses.is_empty() and identity.tolerated_pairs == 0
+  zeroing: List<Adjustment<F64>> = if is_at_zero { [] } else { [:zero_for_copies] }
+  openings: List<List<Adjustment<F64>>> = if before.has([:symmetry]) {
+    [zeroing]
+  } else {
+    [zeroing + [:longer_direction], zeroing + [:sum_of_directions], zeroing + [:shorter_direction]]
+  }
+
+  var expected = List<(List<Adjustment<F64>>, Curve?)>()
+  for steps in openings {
+    if not steps.is_empty() { expected.push((steps, none)) }
+    var after = copy before
+    for step in steps { after = adjusted(after, step) }
+    if after.has([:triangles]) { continue }
+    for curve in Curve.all { expected.push((steps, curve)) }
+  }
+
+  expected
+}
+
+test "symmetry and identity are mended first, and curves are tried on the triangles that are left" {
+  sample = float_sample(each(0..1000))
+  trials =
+    sample.examine().trials.filter(trial => trial.adjustments.last() is not some(:add_constant(_)))
+  expect trials.map(trial => (trial.adjustments, trial.curve)) == expected_trials(model_of(sample))
 }
 
 test "a constant isn't recommended if adding it rounds a triangle open" {

@@ -37,3 +37,22 @@ test "each curve follows its formula" {
   angles = three(1, 1, 2).curved(:angle).rows[0]
   expect angles[0] == 0.0 and angles[1].is_near(pi / 2.0, 1e-15) and angles[2].is_near(pi, 1e-15)
 }
+
+test "undoing a curve gives back the distance, however short it is" {
+  distance = each(1e-200, 1e-20, 1e-3, 0.3, 1.7, 2.0, 50.0)
+  curve = each(Curve.all)
+  value = curve.apply(distance) else {
+    expect curve == :angle and distance > 2.0
+    return
+  }
+
+  undone = match curve {
+    :square_root => value * value
+    :fourth_root => value.powi(4)
+    :logarithm => value.expm1()
+    :saturation => value / (1.0 - value)
+    :angle => value.sin() * (value / 2.0).tan()  // This is 1 - cos(value).
+  }
+
+  expect (undone - distance).abs() <= 1e-13 * distance
+}
