@@ -1,5 +1,5 @@
 import examiner { Options, Table }
-import ./samples { Count, Small, small_rows, three }
+import ./samples { three }
 
 test "a report names the items, the distances, the harm and the remedies" {
   items = [0, 1, -2]
@@ -75,6 +75,63 @@ test "a search by radius and a tolerated miss are put into words" {
     .examine()
     .describe(["A", "B", "C"])
     .contains("Triangles: holds, but for 1 pair within the tolerance")
+}
+
+test "every broken pair is counted, the worst are listed, and the harm is that of the first" {
+  rows: List<List<Int>> = [[0, 7, 4, 20], [7, 0, 2, 30], [4, 2, 0, 3], [25, 30, 3, 0]]
+  options = Options { worst_count: 2, tries_transformations: false }
+  expect Table<Int>.from_rows(rows).examine(options).describe(["A", "B", "C", "D"]) == """
+    Examined 4 items. No verdict applies to any others.
+
+    Nonnegativity: holds
+    Identity: holds
+    Symmetry: broken by 1 pair
+      d(D, A) = 25, but d(A, D) = 20
+      Harm: an index that keeps only 25 for this pair leaves D out of a search within 20 of A.
+    Triangles: broken by 3 pairs
+      d(B, D) = 30, but d(B, C) = 2 and d(C, D) = 3
+      d(D, A) = 25, but d(D, C) = 3 and d(C, A) = 4
+      Harm: an index that prunes by D leaves C out of a search within 2 of B.
+    Separation: holds
+    Hierarchy: broken by 3 pairs
+      d(B, D) = 30, but d(B, C) = 2 and d(C, D) = 3
+      d(D, A) = 25, but d(D, C) = 3 and d(C, A) = 4
+      Harm: single-linkage clustering at 3 puts B with D, though they're 30 apart.
+
+    Pruning
+      A search for the nearest item to A can return B, at 7, because it skips C, at 4.
+      It knows that d(A, D) = 20 and d(C, D) = 3, and takes their difference as a lower bound.
+
+    Repair
+      Shortest paths lower 6 of the table's 16 entries.
+    """
+}
+
+test "a metric can still break the hierarchy" {
+  text = three(3, 2, 5).examine().describe(["A", "B", "C"])
+  expect text.contains("Triangles: holds\nSeparation: holds\nHierarchy: broken by 1 pair\n")
+  expect text.contains("single-linkage clustering at 3 puts A with C, though they're 5 apart.")
+}
+
+test "the copy that a search doesn't find is named" {
+  report = examiner.examine([0.0, -0.0], (a, b) => if a.bits() == b.bits() { 0 } else { 1 })
+  expect report.describe(["A", "B"]).contains("at distance 0 from A doesn't find B.")
+}
+
+test "each tolerated pair is counted" {
+  report = examiner.examine([0, 1, 2], (a, b) => if a < b { 0.3 } else { 0.1 + 0.2 })
+  expect report.describe([0, 1, 2])
+    .contains("Symmetry: holds, but for 3 pairs within the tolerance")
+}
+
+test "a recipe has its steps in the order that they're taken" {
+  expect three(1, 1, 9).trial([:zero_for_copies, :add_constant(2)], :logarithm).recipe()
+    == "0 for equal items, then d + 2 for different items, then ln(1 + d)"
+}
+
+test "if no trial works, none is recommended" {
+  text = three(-1, -1, Int.max_value()).examine().describe(["A", "B", "C"])
+  expect text.contains("Recommended: none of these\n")
 }
 
 test "any table of floats can be examined and described" (grid: [[F64; 4]; 4], options: Options) {
