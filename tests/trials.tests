@@ -64,6 +64,8 @@ test "a curve is judged with the caller's tolerance" {
 
 test "nothing is tried on a pseudometric, or if the caller declines" {
   expect three(0, 2, 2).examine().trials.is_empty()
+  noisy = Table<F64>.from_rows([[1e-16, 0.0], [0.0, 0.0]])
+  expect noisy.examine(Options { tolerance: Tolerance { absolute: 1e-12 } }).trials.is_empty()
   expect three(1, 1, 9).examine(Options { tries_transformations: false }).trials.is_empty()
 }
 
