@@ -1,12 +1,13 @@
 // This file is only here for its proofs. It states the package's rules for whole numbers in plain
 // arithmetic, which is exact in a claim, and uses none of the package's own arithmetic to do so.
+// Its parts have the rules for floats and for recommendations.
 
 part proofs/floats
 part proofs/remedies
 
 import ./examiner {
-  Adjustment, Trial, Distance, Tolerance, Finding, Findings, Leg, Options, Report, SkippedNeighbor,
-  Table, Triangle,
+  Adjustment, Distance, Finding, Findings, Leg, Options, Report, SkippedNeighbor, Table, Tolerance,
+  Trial, Triangle,
 }
 
 // The report is that of a table which has the function's own distances, and knows which items are

@@ -20,15 +20,17 @@ pub fn adjustments_work(distances: Table<Int>, options: Options) -> Report<Int> 
 
 // With a curve or with floats, the recommended trial's findings say that it's a pseudometric. They
 // come from checking the transformed table, which has the sample's copies, with the caller's
-// options.
+// options. A report's own findings come from `check` too, so the laws about those apply.
 pub fn curves_are_checked(distances: Table<Int>, options: Options) -> Report<Int> {
   claim if result.recommended() is some(trial) { has_passed(distances, options, trial) }
+  claim identical(result.findings, distances.check(options))
 
   distances.examine(options)
 }
 
 pub fn float_trials_are_checked(distances: Table<F64>, options: Options) -> Report<F64> {
   claim if result.recommended() is some(trial) { has_passed(distances, options, trial) }
+  claim identical(result.findings, distances.check(options))
 
   distances.examine(options)
 }
