@@ -23,6 +23,8 @@
 - The skipped neighbor is for the first query in the sample that loses its one nearest neighbor to the runner-up. If there's none, it's a search by radius, made from the worst triangle.
 - A negative distance prevents the repair even if it's within the tolerance, since raising it to zero would increase it.
 - The repair may put different items at zero, if a path of zeros joins them.
+- The repair only puts an item at zero from its own position. Copies keep the length of their shortest path.
+- d / (1 + d) takes an infinite distance to 1.
 - A curve gives floats, even from whole numbers, so its trial is judged with the tolerance. The other transformations keep whole numbers exact.
 - A transformation adds floats as `+` does, so a sum may round up, or overflow to infinity. With no tolerance, the constant can then leave a triangle broken in its last digit. Its trial says so, and it isn't recommended.
 - Curves and the constant are only tried if triangles are still broken once symmetry and identity are mended. The constant is left out if it would be infinite or too large for an Int.

@@ -32,7 +32,7 @@ It's shorter by way of 0.
 [[0, 1, 4], [1, 0, 5], [4, 5, 0]]
 ```
 
-demo/main.stet is a longer example. The function returns an Int or an F64, and may fail. It's called once for each ordered pair. Items need `==`, to tell copies from different items. If you already have the distances, start from `Table.from_rows(rows).examine()`.
+demo/main.stet is a longer example. The function returns an Int or an F64, and may fail. It's called once for each ordered pair. Items need `==`, to tell copies from different items, and two copies of one item have to equal each other. If you already have the distances, start from `Table.from_rows(rows).examine()`.
 
 ## The report
 | Field | What it holds |
@@ -54,7 +54,7 @@ demo/main.stet is a longer example. The function returns an Int or an F64, and m
 
 `findings.is_pseudometric()` says that the first four hold, which is what a metric index needs. `is_metric()` adds separation, and `is_ultrametric()` adds hierarchy.
 
-The transformations are the longer, the shorter or the sum of a pair's two directions, zero for equal items, the least constant that mends every triangle, and the curves sqrt(d), sqrt(sqrt(d)), ln(1 + d), d / (1 + d) and acos(1 - d). A Table has `check`, `repaired`, `adjusted`, `curved` and `trial`, to run one step alone.
+The transformations are the longer, the shorter or the sum of a pair's two directions, zero for equal items, the least constant that mends every triangle, and the curves sqrt(d), sqrt(sqrt(d)), ln(1 + d), d / (1 + d) and acos(1 - d). To apply a curve just as its trial did, call `curve.apply(d)`, which is accurate near zero and also takes infinity. A Table has `check`, `repaired`, `adjusted`, `curved` and `trial`, to run one step alone.
 
 ## Options
 Pass `examiner.Options { … }` as the last argument.
@@ -66,12 +66,30 @@ Pass `examiner.Options { … }` as the last argument.
 Time grows with the cube of the sample's size. On one core, 200 items took under a second. 1,000 took 2 to 6 seconds to check, and 7 to 55 seconds for a full report, in under 50 MB.
 
 ## What's proved
-These are proved for every table of whole numbers (proved.stet):
-- A property is only called broken with a violation to show. Each one that's listed has the table's own distances, and they break the property.
-- If a property is said to hold, no items of the table break it. For triangles and hierarchy, that's any three different positions.
-- A skipped neighbor is shown exactly when a triangle is broken. It's within the search's radius, and the pivot's bound rules it out. If another item is said to be returned instead, the neighbor is nearer than that and every other.
+The laws are in proved.stet and its parts in proofs/. They're about calls that return, so it's only tested that a report doesn't panic, and that the repair's loop ends.
+
+**The sample.** The report is that of a table which has your function's own distances, and two positions count as copies exactly when they're one position or their items are equal. A sample is refused exactly when a distance is NaN or negative infinity. That's proved for texts with whole distances and for floats with float distances, with any function that has no effects and can't fail. Other items and functions go through the same code, and are only tested.
+
+**For every table of whole numbers:**
+- Each `verdict()` is `:holds` if the property holds and `:broken` if it doesn't, whatever the tolerance. For triangles and hierarchy, that's over any three different positions. `is_pseudometric()`, `is_metric()` and `is_ultrametric()` are exactly right too.
+- A broken property has a violation to show. Each one that's listed has the table's own distances, and they break the property.
+- A skipped neighbor is shown exactly when a triangle is broken. It's within the search's radius, and the pivot's bound rules it out. If another item is said to be returned instead, the neighbor is nearer than that and every other. If either bound can lose some query's nearest neighbor to the runner-up, the first such query is the one shown.
 - Any table with no negative distance gets a repair. That's symmetric and nonnegative, puts each item at zero from itself, obeys every triangle and increases no distance. No other such table has a larger distance anywhere.
+- If a recommendation has no curve, its formulas give a pseudometric on the sample, and a metric if its trial says so.
 
-For floats, it's proved that the repair is symmetric and nonnegative, and increases no distance. The proofs are about calls that return.
+**For every table of floats:**
+- A broken property has a violation to show. Each one that's listed has the table's own distances, and misses by more than the tolerance. For separation, it's within the tolerance of zero.
+- If a property `holds()`, no items miss it by more than the tolerance. If its verdict is `:holds`, none miss it at all, with the legs of a triangle added by `+`.
+- A skipped neighbor is shown exactly when a triangle is broken. The search should have found it, and the bound that rules it out is beyond the radius by more than the tolerance.
+- Any table with no negative distance gets a repair. That's symmetric and nonnegative, puts each item at zero from itself, increases no distance, and obeys every triangle with its legs added by `+`.
 
-The rest is only tested: measuring the sample and telling which items are equal, the counts and the order of the worst violations, `is_metric()` and its relatives, the transformations and the recommendation, the wording, and everything else about floats. The tests compare whole-number findings with a search of every triple and the repair with Bellman-Ford, replay the skip in a real search, and check the triangles of repaired floats in exact arithmetic.
+A miss is worked out in floats, from the package's own sum of two legs. That sum is proved never to be above what `+` gives. That it's the true sum rounded down is only tested.
+
+**For both,** `recommended()` is the first trial that says it's a metric, or else the first that says it's a pseudometric. Its findings come from checking the transformed table, with the sample's copies and your options, so the laws above apply to them. With a curve or with floats, it's only tested that the transformed distances follow the printed formulas.
+
+## What's only tested
+- The counts of broken and tolerated pairs, and that the worst violations are listed, in order. Whole-number triangles and hierarchy are compared with a search of every triple. So are all six properties for floats, in exact arithmetic, on samples with copies, infinities and close calls.
+- For floats, `is_metric()` and its relatives, and that each repaired distance is a shortest path's length to within its last digits and obeys every triangle in exact arithmetic. The repair is compared with Bellman-Ford.
+- Which transformations are tried, that one is only called out of range if it is, and that the constant is the least. For floats, each trial's recipe is followed in the tests' own arithmetic, and each curve is undone by its inverse.
+- That a real search makes the reported skip, for symmetric whole numbers.
+- The default options, and the wording.
