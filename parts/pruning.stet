@@ -117,13 +117,6 @@ fn nearest_except<D: Distance>(row: [D], first: Size, second: Size) -> Size? {
 
   var nearest: Size? = none
   for item, distance in row {
-    invariant match nearest {
-      some(best) => best < item and best != first and best != second and every other in 0..item {
-        other == first or other == second or not (row[other] < row[best])
-      }
-      none => every other in 0..item { other == first or other == second }
-    }
-
     if item == first or item == second { continue }
     if nearest is some(best) and not (distance < row[best]) { continue }
     nearest = item

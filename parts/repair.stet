@@ -41,6 +41,8 @@ pub fn Table.repaired(self) -> Table<D> fails NegativeDistance {
   while not is_settled {
     // Distances only fall, and never below those of another repair.
     invariant is_draft(rows) and is_below(rows, @rows) and keeps_rivals_below(@rows, rows)
+
+    // A round that changes nothing has seen every triangle hold.
     invariant if is_settled {
       every stop in 0..@rows.size { has_no_shortcut(rows, stop) }
     }

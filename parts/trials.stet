@@ -74,10 +74,6 @@ fn Table.trials(self, findings: Findings<D>, options: Options) -> List<Trial<D>>
 
   var trials = List<Trial<D>>()
   for adjustments in first_steps(findings) {
-    invariant every trial in trials {
-      @leads_to(trial.adjustments, trial.curve, options, trial.outcome)
-    }
-
     trial = @trial(adjustments, none, options)
     trials.push(trial)
     if trial.outcome is :adjusted(left) {

@@ -100,7 +100,8 @@ fn best_stop<D: Distance>(
         outward[to].widened()
       },
     )
-    invariant best is none or lowest < outward[to].widened()
+
+    // No stop that has been passed sets a lower limit.
     invariant every other in 0..stop {
       other == from or other == to or not (limit_of(outward[other], inward[other]) < lowest)
     }

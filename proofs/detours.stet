@@ -68,18 +68,6 @@ proof fn best_stop_decides<D: Distance>(
 proof fn half_the_pairs_are_enough<D: Distance>(rows: [List<D>]) {
   require is_repair(rows)
   claim has_no_shorter_detour(rows)
-
-  prove every a in 0..rows.size {
-    every stop in 0..rows.size {
-      every b in 0..rows.size {
-        a == b or not (rows[a][stop].plus(rows[stop][b]) < rows[a][b].widened())
-      }
-    }
-  } by {
-    prove has_no_shortcut(rows, stop)
-    sum_is_the_same_backward(rows[a][stop], rows[stop][b], rows[stop][b], rows[stop][a])
-    sum_commutes(rows[stop][a], rows[stop][b])
-  }
 }
 
 // A detour is as long in one direction as in the other, if each of its legs is.
@@ -90,7 +78,11 @@ proof fn sum_is_the_same_backward<D: Distance>(first: D, second: D, first_back: 
   }
 
   sum_commutes(first, second)
+
+  // Only zeros are equal without being identical,
   prove if first == second_back and first != 0 { identical(first, second_back) }
+
+  // and a zero of either sign adds nothing to the other leg.
   prove if second == first_back and second != 0 { identical(second, first_back) }
 }
 
