@@ -1,22 +1,41 @@
 import random
 
+// A repair's time only grows with the cube of its size if the round after this pass is the last.
+fn expect_settled_by_one_pass(distances: Table<F64>) {
+  var rows = copy distances.rows
+  for stop in 0..rows.size { _ = take_shortcuts(edit rows, stop) }
+
+  settle_shortest_first(edit rows)
+  for stop in 0..rows.size { expect not take_shortcuts(edit rows, stop) }
+}
+
 // Without that pass this table takes dozens of rounds, and larger ones take more.
 test "one pass from the shortest pair up settles what a round leaves of rounding" {
   var rng = random.new(1)
   points = List.filled_by(60, _ => rng.float())
-  var rows = copy measure(points, (a, b) => (a - b) * (a - b)).rows
-  for stop in 0..60 { _ = take_shortcuts(edit rows, stop) }
-
-  settle_shortest_first(edit rows)
-  for stop in 0..60 { expect not take_shortcuts(edit rows, stop) }
+  expect_settled_by_one_pass(measure(points, (a, b) => (a - b) * (a - b)))
 }
 
 test "and it does for tight clusters, whose pairs differ only in their last digits" {
   var rng = random.new(1)
   points = List.filled_by(60, item => F64(item % 5) * 0.7 + rng.float() * 1e-6)
-  var rows = copy measure(points, (a, b) => (a - b) * (a - b)).rows
-  for stop in 0..60 { _ = take_shortcuts(edit rows, stop) }
+  expect_settled_by_one_pass(measure(points, (a, b) => (a - b) * (a - b)))
+}
 
+test "one pass settles any table, with ties, legs of every size and pairs that are out of reach" {
+  var rng = random.new(u32(each(0..300)))
+  (size, spread, reach) = (rng.below(25), 1 + rng.below(70), 0.1 + rng.float())
+  var rows = List.filled(size, List.filled(size, 0.0))
+  for a in 0..size {
+    for b in 0..a {
+      leg = F64(rng.below(20)) * 0.1 * 0.5.powi(rng.below(spread))
+      distance = if rng.float() < reach { leg } else { F64.infinity() }
+      rows[a][b] = distance
+      rows[b][a] = distance
+    }
+  }
+
+  // No round comes first, so the pass can't count on the pairs being nearly in order.
   settle_shortest_first(edit rows)
-  for stop in 0..60 { expect not take_shortcuts(edit rows, stop) }
+  for stop in 0..size { expect not take_shortcuts(edit rows, stop) }
 }
