@@ -1,25 +1,22 @@
 import random
 
 // A repair's time only grows with the cube of its size if the round after this pass is the last.
-fn expect_settled_by_one_pass(distances: Table<F64>) {
-  var rows = copy distances.rows
-  for stop in 0..rows.size { _ = take_shortcuts(edit rows, stop) }
-
+fn expect_settled_by_one_pass(take rows: List<List<F64>>) {
   settle_shortest_first(edit rows)
   for stop in 0..rows.size { expect not take_shortcuts(edit rows, stop) }
 }
 
 // Without that pass this table takes dozens of rounds, and larger ones take more.
-test "one pass from the shortest pair up settles what a round leaves of rounding" {
+test "one pass from the shortest pair up leaves no shortcut, even in the last digits" {
   var rng = random.new(1)
   points = List.filled_by(60, _ => rng.float())
-  expect_settled_by_one_pass(measure(points, (a, b) => (a - b) * (a - b)))
+  expect_settled_by_one_pass(measure(points, (a, b) => (a - b) * (a - b)).rows)
 }
 
 test "and it does for tight clusters, whose pairs differ only in their last digits" {
   var rng = random.new(1)
   points = List.filled_by(60, item => F64(item % 5) * 0.7 + rng.float() * 1e-6)
-  expect_settled_by_one_pass(measure(points, (a, b) => (a - b) * (a - b)))
+  expect_settled_by_one_pass(measure(points, (a, b) => (a - b) * (a - b)).rows)
 }
 
 test "one pass settles any table, with ties, legs of every size and pairs that are out of reach" {
@@ -35,7 +32,5 @@ test "one pass settles any table, with ties, legs of every size and pairs that a
     }
   }
 
-  // No round comes first, so the pass can't count on the pairs being nearly in order.
-  settle_shortest_first(edit rows)
-  for stop in 0..size { expect not take_shortcuts(edit rows, stop) }
+  expect_settled_by_one_pass(rows)
 }

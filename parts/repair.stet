@@ -37,6 +37,7 @@ pub fn Table.repaired(self) -> Table<D> fails NegativeDistance {
 
   // One round is Floyd and Warshall's algorithm, which is enough for whole numbers. With floats, a
   // path's length depends on the order of its sums, so a round can leave a triangle just broken.
+  // They're settled another way, and the rounds only look for a shortcut before and after that.
   var is_settled = false
   while not is_settled {
     // Distances only fall, and never below those of another repair.
@@ -55,10 +56,14 @@ pub fn Table.repaired(self) -> Table<D> fails NegativeDistance {
         every done in 0..stop { has_no_shortcut(rows, done) }
       }
 
-      if take_shortcuts(edit rows, stop) { is_settled = false }
+      if take_shortcuts(edit rows, stop) {
+        is_settled = false
+        if not D.is_whole {
+          settle_shortest_first(edit rows)
+          break
+        }
+      }
     }
-
-    if not is_settled and not D.is_whole { settle_shortest_first(edit rows) }
   }
 
   proof half_the_pairs_are_enough(rows)
@@ -100,24 +105,45 @@ fn take_shortcuts<D: Distance>(edit rows: List<List<D>>, stop: Size) -> Bool {
 }
 
 // Rounds alone would take about as many as there are items to settle the floats' last digits. But a
-// pair only depends on shorter pairs, and after one round their order is known, so one pass in that
-// order nearly always finishes the job.
+// detour is never shorter than its legs, so the shortest pair that's still open can't fall any
+// further. Settling the pairs in that order finishes the job in one pass, as in Dijkstra's
+// algorithm.
 fn settle_shortest_first<D: Distance>(edit rows: List<List<D>>) {
   proved require is_draft(rows)
   claim is_draft(rows) and is_below(rows, old rows) and keeps_rivals_below(old rows, rows)
 
-  var legs = List<Leg<D>>()
-  for from, row in rows {
-    for to in 0..from { legs.push(Leg { from, to, distance: row[to] }) }
-  }
+  items = List.filled_by(rows.size, item => Size(item))
+  var open = items.map(from => items.filter(to => to != from))
 
-  legs.sort_by(leg => leg.distance)
-  for Leg { from, to, .. } in legs {
+  // Each item's shortest open leg. A pair that falls is only noted at one end, which is enough to
+  // find the shortest of all.
+  var shortest = items.map(from => shortest_leg(rows[from], from, open[from]))
+  for _ in 0..items.size * (items.size - 1) / 2 {
     invariant is_draft(rows) and is_below(rows, old rows) and keeps_rivals_below(old rows, rows)
 
-    stop = best_stop(rows[from], rows[to], from, to, D.plus) else continue
-    _ = take_if_shorter(edit rows, from, stop, to)
+    Leg { from: a, to: b, .. } = shortest_of(shortest) else panic("a pair is still open")
+    for (from, stop) in [(a, b), (b, a)] {
+      invariant is_draft(rows) and is_below(rows, old rows) and keeps_rivals_below(old rows, rows)
+
+      open[from].retain(to => to != stop)
+      for to in open[from] {
+        invariant is_draft(rows) and is_below(rows, old rows) and keeps_rivals_below(old rows, rows)
+
+        _ = take_if_shorter(edit rows, from, stop, to)
+      }
+
+      shortest[from] = shortest_leg(rows[from], from, open[from])
+    }
   }
+}
+
+fn shortest_leg<D: Distance>(row: [D], from: Size, ends: [Size]) -> Leg<D>? {
+  to = try ends.min_by(end => row[end])
+  Leg { from, to, distance: row[to] }
+}
+
+fn shortest_of<D: Distance>(legs: [Leg<D>?]) -> Leg<D>? {
+  legs.filter_map(leg => leg).min_by(leg => leg.distance)
 }
 
 // Gives a pair the length of its detour by way of `stop` if that's shorter, and says whether it
