@@ -124,6 +124,14 @@ test "each tolerated pair is counted" {
     .contains("Symmetry: holds, but for 3 pairs within the tolerance")
 }
 
+test "a trial that only passes within the tolerance says so" {
+  // In exact arithmetic, sqrt(80002) is more than sqrt(20000) + sqrt(20001).
+  expect three(20000, 20001, 80002)
+    .examine()
+    .describe(["A", "B", "C"])
+    .contains("  sqrt(d): a metric within the tolerance\n  sqrt(sqrt(d)): a metric\n")
+}
+
 test "a recipe has its steps in the order that they're taken" {
   expect three(1, 1, 9).trial([:zero_for_copies, :add_constant(2)], :logarithm).recipe()
     == "0 for equal items, then d + 2 for different items, then ln(1 + d)"
