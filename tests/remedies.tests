@@ -48,6 +48,24 @@ test "a trial says what the user would find, and the best one is recommended" {
   expect report.recommended()?.recipe() == best.map(at => report.trials[at].recipe())
 }
 
+fn words_for(after: Model) -> Text {
+  if not after.is_pseudometric() { return "fails" }
+  kind = if after.is_metric() { "a metric" } else { "a pseudometric" }
+  if Model { ..after, tolerance: Tolerance { relative: 0.0 } }.is_pseudometric() { return kind }
+  "{kind} within the tolerance"
+}
+
+test "a trial's words promise just what the user would find" {
+  sample = float_sample(each(0..1000))
+  report = sample.examine()
+  lines = report.describe(sample.items).lines()
+  for trial in report.trials {
+    after = followed(sample, trial) else continue
+    expected = "  {trial.recipe()}: {words_for(after)}"
+    expect lines.any(line => line == expected or line.starts_with("{expected} ("))
+  }
+}
+
 // What NOTES.md says is tried, apart from the constant.
 fn expected_trials(before: Model) -> List<(List<Adjustment<F64>>, Curve?)> {
   if before.is_pseudometric() { return [] }
