@@ -28,4 +28,4 @@
 - A curve gives floats, even from whole numbers, so its trial is judged with the tolerance. The other transformations keep whole numbers exact.
 - A transformation adds floats as `+` does, so a sum may round up, or overflow to infinity. With no tolerance, the constant can then leave a triangle broken in its last digit. Its trial says so, and it isn't recommended.
 - Curves and the constant are only tried if triangles are still broken once symmetry and identity are mended. The constant is left out if it would be infinite or too large for an Int.
-- The recommendation is the first trial that gives a metric, or else the first that gives a pseudometric.
+- The recommendation is the first trial that gives a metric, or else the first that gives a pseudometric. That may be only within the tolerance, and then the trial's line says so.

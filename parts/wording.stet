@@ -167,14 +167,23 @@ fn Outcome.summary(self, names: [Text]) -> Text {
 
 // Says what the distances are, or else shows the most basic property that they break.
 fn Findings.summary(self, names: [Text]) -> Text {
-  if @is_metric() { return "a metric" }
+  caveat = if @tolerated_misses() > 0 { " within the tolerance" } else { "" }
+  if @is_metric() { return "a metric{caveat}" }
   for section in @sections(names) {
     violation = section.violations.first() else continue
-    kind = if @is_pseudometric() { "a pseudometric" } else { "fails" }
+    kind = if @is_pseudometric() { "a pseudometric{caveat}" } else { "fails" }
     return "{kind} ({section.property.lower_ascii()}: {violation})"
   }
 
   panic("what isn't a metric has a violation")
+}
+
+// The misses that were let pass in the properties of a pseudometric.
+fn Findings.tolerated_misses(self) -> Int {
+  @nonnegativity.tolerated_pairs
+    + @identity.tolerated_pairs
+    + @symmetry.tolerated_pairs
+    + @triangles.tolerated_pairs
 }
 
 fn Report.repair_line(self) -> Text {

@@ -24,7 +24,7 @@ test "a report names the items, the distances, the harm and the remedies" {
     Transformations
       sqrt(d): a metric
       sqrt(sqrt(d)): a metric
-      ln(1 + d): a metric
+      ln(1 + d): a metric within the tolerance
       d / (1 + d): a metric
       acos(1 - d): out of range for d(A, C)
       d + 4 for different items: a metric
