@@ -74,6 +74,19 @@ test "no constant is offered if the excess can't be a distance" {
   expect three(-1, -1, Int.max_value()).examine().recommended() is none
 }
 
+test "a copy in the sample doesn't raise the constant for negative distances" {
+  items: List<Int> = each([1, 2, 3], [1, 2, 3, 3])
+  expect examiner.examine(items, (a, b) => -(a * b)).recommended()?.adjustments
+    == [:zero_for_copies, :add_constant(7)]
+}
+
+test "a negative distance gets a constant even if it breaks no triangle" {
+  expect Table<Int>.from_rows([[0, -1], [-1, 0]]).examine().recommended()?.adjustments
+    == [:add_constant(1)]
+
+  expect three(-1e-16, 1.0, 1.0).examine().recommended()?.adjustments == [:add_constant(1e-16)]
+}
+
 fn is_pseudometric<D: examiner.Distance>(rows: [List<D>], slack: D) -> Bool {
   for a, row in rows {
     for b, distance in row {
