@@ -63,6 +63,7 @@ fn Table.outcome(
 
 // Mends symmetry and identity first, since no curve can, and then any triangles that are left.
 fn Table.trials(self, findings: Findings<D>, options: Options) -> List<Trial<D>> {
+  claim result.is_empty() == findings.is_pseudometric()
   claim every trial in result {
     @leads_to(trial.adjustments, trial.curve, options, trial.outcome)
   }

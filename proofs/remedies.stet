@@ -1,4 +1,5 @@
-// The rule that a transformation is only recommended if the sample passes the checks after it.
+// The rules that transformations are tried when they're needed, and that one is only recommended if
+// the sample passes the checks after it.
 
 part of proved
 
@@ -31,6 +32,21 @@ pub fn curves_are_checked(distances: Table<Int>, options: Options) -> Report<Int
 pub fn float_trials_are_checked(distances: Table<F64>, options: Options) -> Report<F64> {
   claim if result.recommended() is some(trial) { has_passed(distances, options, trial) }
   claim identical(result.findings, distances.check(options))
+
+  distances.examine(options)
+}
+
+// Unless the caller declines them, a report only has no trials if none are needed.
+pub fn trials_are_made(distances: Table<Int>, options: Options) -> Report<Int> {
+  claim result.trials.is_empty()
+    == (has_first_four(result.findings) or not options.tries_transformations)
+
+  distances.examine(options)
+}
+
+pub fn float_trials_are_made(distances: Table<F64>, options: Options) -> Report<F64> {
+  claim result.trials.is_empty()
+    == (has_first_four(result.findings) or not options.tries_transformations)
 
   distances.examine(options)
 }

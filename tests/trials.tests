@@ -1,4 +1,5 @@
 import examiner { Options, Table, Tolerance }
+import random
 import ./samples { Count, Small, small_rows, three }
 
 test "a square root mends squared differences" {
@@ -100,13 +101,9 @@ fn is_pseudometric<D: examiner.Distance>(rows: [List<D>], slack: D) -> Bool {
   true
 }
 
-test "small distances have a remedy, and it works" (grid: [[Small; 6]; 6], size: Count) {
-  rows = small_rows(grid, size)
-  report = Table<Int>.from_rows(rows).examine()
-
-  // Two items at a negative distance have no triangle to take a constant from.
-  is_hopeless = size == 2 and max(rows[0][1], rows[1][0]) < 0
-  expect (report.recommended() is none) == (is_pseudometric(rows, 0) or is_hopeless)
+fn expect_remedy(distances: Table<Int>) {
+  report = distances.examine()
+  expect (report.recommended() is none) == is_pseudometric(distances.rows, 0)
   for trial in report.trials {
     if trial.outcome is :out_of_range(_) { continue }
 
@@ -123,4 +120,16 @@ test "small distances have a remedy, and it works" (grid: [[Small; 6]; 6], size:
         and not is_pseudometric(adjusted.adjusted(:add_constant(-1)).rows, 0)
     }
   }
+}
+
+test "small distances have a remedy, and it works" (grid: [[Small; 6]; 6], size: Count) {
+  expect_remedy(Table<Int>.from_rows(small_rows(grid, size)))
+}
+
+test "and so they do with copies in the sample, however many are negative" {
+  var rng = random.new(u32(each(0..1000)))
+  lowest = -rng.below(10)
+  grid = List.filled_by(4, _ => List.filled_by(4, _ => lowest + rng.below(10)))
+  items = List.filled_by(rng.below(7), _ => rng.below(4))
+  expect_remedy(examiner.measure(items, (a, b) => grid[a][b]))
 }
