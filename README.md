@@ -54,7 +54,7 @@ demo/main.stet is a longer example. The function returns an Int or an F64, and m
 
 `findings.is_pseudometric()` says that the first four hold, which is what a metric index needs. `is_metric()` adds separation, and `is_ultrametric()` adds hierarchy.
 
-The transformations are the longer, the shorter or the sum of a pair's two directions, zero for equal items, the least constant that mends every triangle, and the curves sqrt(d), sqrt(sqrt(d)), ln(1 + d), d / (1 + d) and acos(1 - d). To apply a curve just as its trial did, call `curve.apply(d)`, which is accurate near zero and also takes infinity. A Table has `check`, `repaired`, `adjusted`, `curved` and `trial`, to run one step alone.
+The transformations are the longer, the shorter or the sum of a pair's two directions, zero for equal items, the least constant that mends every triangle and leaves nothing negative, and the curves sqrt(d), sqrt(sqrt(d)), ln(1 + d), d / (1 + d) and acos(1 - d). To apply a curve just as its trial did, call `curve.apply(d)`, which is accurate near zero and also takes infinity. A Table has `check`, `repaired`, `adjusted`, `curved` and `trial`, to run one step alone.
 
 ## Options
 Pass `examiner.Options { … }` as the last argument.

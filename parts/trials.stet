@@ -61,7 +61,7 @@ fn Table.outcome(
   }
 }
 
-// Mends symmetry and identity first, since no curve can, and then any triangles that are left.
+// Mends symmetry and identity first, since no curve can, and then whatever is left.
 fn Table.trials(self, findings: Findings<D>, options: Options) -> List<Trial<D>> {
   claim result.is_empty() == findings.is_pseudometric()
   claim every trial in result {
@@ -70,16 +70,14 @@ fn Table.trials(self, findings: Findings<D>, options: Options) -> List<Trial<D>>
 
   if findings.is_pseudometric() { return [] }
   if findings.symmetry.holds() and findings.identity.verdict() == :holds {
-    return @triangle_trials([], findings, options)
+    return @later_trials([], findings, options)
   }
 
   var trials = List<Trial<D>>()
   for adjustments in first_steps(findings) {
     trial = @trial(adjustments, none, options)
     trials.push(trial)
-    if trial.outcome is :adjusted(left) {
-      trials.append(@triangle_trials(adjustments, left, options))
-    }
+    if trial.outcome is :adjusted(left) { trials.append(@later_trials(adjustments, left, options)) }
   }
 
   trials
@@ -99,31 +97,59 @@ fn first_steps<D: Distance>(findings: Findings<D>) -> List<List<Adjustment<D>>> 
   directions.map(direction => zeroing + [direction])
 }
 
-// `findings` are those of the table after `adjustments`.
-fn Table.triangle_trials(
+// Tries the curves and the constant. `findings` are those of the table after `adjustments`.
+fn Table.later_trials(
   self,
   adjustments: [Adjustment<D>],
   findings: Findings<D>,
   options: Options,
 ) -> List<Trial<D>> {
+  claim result.is_empty() == (findings.nonnegativity.holds() and findings.triangles.holds())
   claim every trial in result {
     @leads_to(trial.adjustments, trial.curve, options, trial.outcome)
   }
 
-  worst = findings.triangles.worst.first() else return []
+  if findings.nonnegativity.holds() and findings.triangles.holds() { return [] }
   var trials = Curve.all.map(curve => @trial(copy adjustments, curve, options))
-  if closing_constant(worst) is some(constant) {
+  if @closing_constant(adjustments, findings, options) is some(constant) {
     trials.push(@trial(adjustments + [:add_constant(constant)], none, options))
   }
 
   trials
 }
 
-// A detour gains a constant twice and the direct way only once, so the worst triangle's excess is
-// the least constant that mends them all. This is none if that's too large to be a distance.
-fn closing_constant<D: Distance>(worst: Triangle<D>) -> D? {
-  excess = worst.direct.distance.widened() - worst.first.distance.plus(worst.second.distance)
-  if F64(excess).is_finite() { D.narrowed(excess) } else { none }
+// The least constant that leaves no distance negative and no triangle broken. A detour gains it
+// twice and the direct way only once, so a triangle needs as much as it misses by. This is none if
+// the constant is out of range.
+fn Table.closing_constant(
+  self,
+  adjustments: [Adjustment<D>],
+  findings: Findings<D>,
+  options: Options,
+) -> D? {
+  lowest = findings.nonnegativity.worst.first()?.distance else zero<D>()
+  lift = try as_constant<D>(zero<D>().widened() - lowest.widened())
+  if findings.triangles.worst.first() is some(worst)
+      and @is_same(worst.direct.from, worst.direct.to) {
+    // The direct way between two copies gains nothing, so this triangle would ask for too much.
+    // Only a negative leg can break it, so the misses are taken again with the lowest lifted to
+    // zero.
+    trial = @trial(adjustments + [:add_constant(lift)], none, options)
+    :adjusted(lifted) = trial.outcome else return none
+    return as_constant<D>(lift.widened() + worst_miss(lifted))
+  }
+
+  as_constant<D>(max(lift.widened(), worst_miss(findings)))
+}
+
+// How far the worst broken triangle misses by, or zero if there's none.
+fn worst_miss<D: Distance>(findings: Findings<D>) -> D.Wide {
+  worst = findings.triangles.worst.first() else return 0
+  worst.direct.distance.widened() - worst.first.distance.plus(worst.second.distance)
+}
+
+fn as_constant<D: Distance>(amount: D.Wide) -> D? {
+  if F64(amount).is_finite() { D.narrowed(amount) } else { none }
 }
 
 // Any findings in the outcome come from checking the transformed table with these options.

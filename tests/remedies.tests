@@ -84,14 +84,14 @@ fn expected_trials(before: Model) -> List<(List<Adjustment<F64>>, Curve?)> {
     if not steps.is_empty() { expected.push((steps, none)) }
     var after = copy before
     for step in steps { after = adjusted(after, step) }
-    if after.has([:triangles]) { continue }
+    if after.has([:nonnegativity, :triangles]) { continue }
     for curve in Curve.all { expected.push((steps, curve)) }
   }
 
   expected
 }
 
-test "symmetry and identity are mended first, and curves are tried on the triangles that are left" {
+test "symmetry and identity are mended first, and curves are tried on what's left" {
   sample = float_sample(each(0..1000))
   trials =
     sample.examine().trials.filter(trial => trial.adjustments.last() is not some(:add_constant(_)))
@@ -105,6 +105,12 @@ test "a constant isn't recommended if adding it rounds a triangle open" {
   report = three(0.0, 0.1, 0.2).examine(strict)
   expect report.trials.last()?.adjustments == [:add_constant(0.1)]
   expect report.recommended() is none
+}
+
+test "negative floats get their worst triangle's miss as the constant, with no further rounding" {
+  strict = Options { tolerance: Tolerance { relative: 0.0 } }
+  expect three(-0.1, -0.2, -0.4).examine(strict).recommended()?.adjustments
+    == [:add_constant(0.5000000000000001)]
 }
 
 test "a sum of floats overflows in a trial as it would for the user" {

@@ -57,7 +57,19 @@ test "each failure of a pair has its own harm" {
     Transformations
       0 for equal items, then max(d(a, b), d(b, a)): a pseudometric (separation: d(A, B) = 0)
       0 for equal items, then d(a, b) + d(b, a): fails (nonnegativity: d(A, B) = -1)
+      0 for equal items, then d(a, b) + d(b, a), then sqrt(d): out of range for d(A, B)
+      0 for equal items, then d(a, b) + d(b, a), then sqrt(sqrt(d)): out of range for d(A, B)
+      0 for equal items, then d(a, b) + d(b, a), then ln(1 + d): out of range for d(A, B)
+      0 for equal items, then d(a, b) + d(b, a), then d / (1 + d): out of range for d(A, B)
+      0 for equal items, then d(a, b) + d(b, a), then acos(1 - d): out of range for d(A, B)
+      0 for equal items, then d(a, b) + d(b, a), then d + 1 for different items: a pseudometric (separation: d(A, B) = 0)
       0 for equal items, then min(d(a, b), d(b, a)): fails (nonnegativity: d(A, B) = -1)
+      0 for equal items, then min(d(a, b), d(b, a)), then sqrt(d): out of range for d(A, B)
+      0 for equal items, then min(d(a, b), d(b, a)), then sqrt(sqrt(d)): out of range for d(A, B)
+      0 for equal items, then min(d(a, b), d(b, a)), then ln(1 + d): out of range for d(A, B)
+      0 for equal items, then min(d(a, b), d(b, a)), then d / (1 + d): out of range for d(A, B)
+      0 for equal items, then min(d(a, b), d(b, a)), then acos(1 - d): out of range for d(A, B)
+      0 for equal items, then min(d(a, b), d(b, a)), then d + 1 for different items: a pseudometric (separation: d(A, B) = 0)
       Recommended: 0 for equal items, then max(d(a, b), d(b, a))
 
     Repair
