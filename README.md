@@ -60,7 +60,7 @@ The transformations are the longer, the shorter or the sum of a pair's two direc
 Pass `examiner.Options { … }` as the last argument.
 
 - `worst_count` (5) is the most violations to list for each property.
-- `tolerance` is for floats, since whole numbers are always compared exactly. A miss of up to `relative` (1e-9) times the distance, plus `absolute` (0), gives the verdict `:holds_within_tolerance`. Set `absolute` if your function is noisy around zero, as cosine distance is.
+- `tolerance` is for floats, since whole numbers are always compared exactly. A miss of up to `relative` (1e-9) times the distance, plus `absolute` (0), gives the verdict `:holds_within_tolerance`. Set `absolute` if your function is noisy around zero, as cosine distance is. Noise below zero still prevents the repair, and can put the curves out of range, so have your function return `max(d, 0.0)`.
 - `tries_transformations` (true) can be turned off to save time.
 
 Time grows with the cube of the sample's size. On one core, 200 items took under a second. 1,000 took 2 to 6 seconds to check, and 7 to 55 seconds for a full report, in under 50 MB.
@@ -80,16 +80,16 @@ The laws are in proved.stet and its parts in proofs/. They're about calls that r
 **For every table of floats:**
 - A broken property has a violation to show. Each one that's listed has the table's own distances, and misses by more than the tolerance. For separation, it's within the tolerance of zero.
 - If a property `holds()`, no items miss it by more than the tolerance. If its verdict is `:holds`, none miss it at all, with the legs of a triangle added by `+`.
-- A skipped neighbor is shown exactly when a triangle is broken. The search should have found it, and the bound that rules it out is beyond the radius by more than the tolerance.
+- A skipped neighbor is shown exactly when a triangle is broken. The search should have found it, and the bound that rules it out is beyond the radius by more than the tolerance. With no tolerance that may be less than a last digit, which a search in floats can round away.
 - Any table with no negative distance gets a repair. That's symmetric and nonnegative, puts each item at zero from itself, increases no distance, and obeys every triangle with its legs added by `+`.
 
 A miss is worked out in floats, from the package's own sum of two legs. That sum is proved never to be above what `+` gives. That it's the true sum rounded down is only tested.
 
-**For both,** `recommended()` is the first trial that says it's a metric, or else the first that says it's a pseudometric. Its findings come from checking the transformed table, with the sample's copies and your options, so the laws above apply to them. With a curve or with floats, it's only tested that the transformed distances follow the printed formulas.
+**For both,** trials are made whenever the findings aren't those of a pseudometric, unless you turn them off. `recommended()` is the first trial that says it's a metric, or else the first that says it's a pseudometric. Its findings come from checking the transformed table, with the sample's copies and your options, so the laws above apply to them. With a curve or with floats, it's only tested that the transformed distances follow the printed formulas, and that a trial's `is_metric()` agrees with its findings.
 
 ## What's only tested
 - The counts of broken and tolerated pairs, and that the worst violations are listed, in order. Whole-number triangles and hierarchy are compared with a search of every triple. So are all six properties for floats, in exact arithmetic, on samples with copies, infinities and close calls.
 - For floats, `is_metric()` and its relatives, and that each repaired distance is a shortest path's length to within its last digits and obeys every triangle in exact arithmetic. The repair is compared with Bellman-Ford.
-- Which transformations are tried, that one is only called out of range if it is, and that the constant is the least. For floats, each trial's recipe is followed in the tests' own arithmetic, and each curve is undone by its inverse.
+- Which transformations are tried, that one is only called out of range if it is, and that the constant is the least for whole numbers. For floats, each trial's recipe is followed in the tests' own arithmetic, and each curve is undone by its inverse.
 - That a real search makes the reported skip, for symmetric whole numbers.
 - The default options, and the wording.
