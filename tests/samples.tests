@@ -28,6 +28,12 @@ pub fn three<D: examiner.Distance>(first: D, second: D, direct: D) -> Table<D> {
   Table<D>.from_rows([[0, first, direct], [first, 0, second], [direct, second, 0]])
 }
 
+pub fn cosine_distance(a: [Int; 3], b: [Int; 3]) -> F64 {
+  1.0 - dot(a, b) / (dot(a, a).sqrt() * dot(b, b).sqrt())
+}
+
+fn dot(a: [Int; 3], b: [Int; 3]) -> F64 { F64(a[0] * b[0] + a[1] * b[1] + a[2] * b[2]) }
+
 // A sample whose distances are looked up in a grid. An item may be in it more than once.
 pub data Sample { items: List<Int>, grid: List<List<F64>>, options: Options }
 
