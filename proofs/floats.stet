@@ -139,15 +139,23 @@ pub fn float_skip_is_real(distances: Table<F64>, options: Options) -> Report<F64
   distances.examine(options)
 }
 
-// Nonnegative floats always get a repair. It increases nothing, and obeys every triangle when the
-// user adds its legs with `+`.
+// Floats get a repair exactly when the report says that nonnegativity holds. It raises nothing but
+// a tolerated negative distance, to zero, and obeys every triangle when the user adds its legs with
+// `+`.
 pub fn float_repair_is_sound(distances: Table<F64>, options: Options) -> Table<F64>? {
   spec d = distances.rows
-  claim (result is not none) == is_nonnegative(d)
+  claim (result is not none) == distances.check(options).nonnegativity.holds()
+  claim (result is not none) == every a in 0..d.size {
+    every b in 0..d.size { d[a][b] >= -options.tolerance.absolute }
+  }
+
   claim if result is some(repaired) {
     r = repaired.rows
     repaired.has_items_of(distances) and every a in 0..d.size {
-      r[a][a] == 0.0 and every b in 0..d.size { 0.0 <= r[a][b] <= d[a][b] and r[a][b] == r[b][a] }
+      r[a][a] == 0.0 and every b in 0..d.size {
+        r[a][b] == r[b][a]
+          and if d[a][b] < 0.0 { r[a][b] == 0.0 } else { 0.0 <= r[a][b] <= d[a][b] }
+      }
     }
   }
 

@@ -1,8 +1,8 @@
 import examiner { NegativeDistance, Options, Table, Tolerance }
 import math
 import random
-import ./model { miss_of }
-import ./samples { Count, Small, corner, float_sample, mirrored, small_rows, three }
+import ./model { miss_of, model_of }
+import ./samples { Count, Small, corner, float_sample, mirrored, noisy_sample, small_rows, three }
 
 test "long distances shrink to paths of any number of legs" {
   report = examiner.examine([0, 1, 2, 3], (a, b) => (a - b) * (a - b))
@@ -102,7 +102,10 @@ fn shortest_paths_from(start: Int, rows: [List<F64>]) -> List<List<F64>> {
 }
 
 fn expect_float_repair(rows: List<List<F64>>) {
-  repaired = Table<F64>.from_rows(rows).repaired().rows
+  expect_repair_of(rows, Table<F64>.from_rows(rows).repaired().rows)
+}
+
+fn expect_repair_of(rows: [List<F64>], repaired: [List<F64>]) {
   for a, row in repaired {
     for b, path in shortest_paths_from(a, rows) {
       distance = row[b]
@@ -136,6 +139,15 @@ test "and so they are where legs differ widely in size, or are out of reach" {
   expect_float_repair(List.filled_by(16, _ => List.filled_by(16, _ => {
     if rng.float() < reach { rng.float() * 0.5.powi(rng.below(spread)) } else { F64.infinity() }
   })))
+}
+
+test "if nonnegativity holds within the tolerance, the paths count negative distances as zero" {
+  sample = noisy_sample(each(0..500))
+  repaired = sample.examine().repaired
+  expect (repaired is not none) == model_of(sample).has([:nonnegativity])
+  if repaired is some(paths) {
+    expect_repair_of(sample.rows().map(row => row.map(d => max(d, 0.0))), paths.rows)
+  }
 }
 
 test "a path that's too long for a float is held at the largest one" {

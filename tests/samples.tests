@@ -77,6 +77,22 @@ pub fn float_sample(seed: Size, largest_size: Size = 7) -> Sample {
   }
 }
 
+// The same, with some distances moved to zero, or to either side of the tolerance around it.
+pub fn noisy_sample(seed: Size) -> Sample {
+  var sample = float_sample(seed), rng = random.new(seed + 1)
+  absolute = one_of(edit rng, [1e-12, 1.234e-8])
+  sample.options.tolerance.absolute = absolute
+  is_symmetric = rng.below(3) > 0
+  for _ in 0..1 + rng.below(4) {
+    (a, b) = (rng.below(sample.grid.size), rng.below(sample.grid.size))
+    noise = absolute * one_of(edit rng, [0.0, 2e-4, -2e-4, 1.0, -1.0, 1.001, -1.001])
+    sample.grid[a][b] = noise
+    if is_symmetric { sample.grid[b][a] = noise }
+  }
+
+  sample
+}
+
 type Shape = line | squared_line | tree | scattered
 
 fn familiar_grid(edit rng: random.Rng, size: Int) -> List<List<F64>> {
