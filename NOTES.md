@@ -4,7 +4,6 @@
 - **What should the repair do with input that isn't nonnegative and symmetric?** The spec promises nothing. Here an asymmetric pair starts from its shorter direction, which keeps both promises. A table with a negative distance has no shortest paths, so it gets no repair.
 - **Which violation is the worst?** Here it's the one that misses by the largest amount, and not by the largest ratio.
 - **How are floats compared?** The spec only says that whole numbers are exact. Here a float that misses by no more than a tolerance is counted apart, and the verdict says so.
-- **Should a negative distance that's within the tolerance count as zero?** Here it doesn't. Cosine distance gives -2e-16 for (1, 1, 1) with itself, so that sample gets no repair. If it also has (2, 2, 2), every curve is out of range. Counting it as zero would give both, but the repair would then increase a distance.
 - **Should the repair put copies at zero?** Here copies that the function puts at 1 stay at 1, so the repaired table can still break identity. Putting them at zero would shorten the paths through them too.
 - **Should a trial that passes exactly be preferred?** Here it isn't. The whole numbers 20000, 20001 and 80002 get sqrt(d), which only passes within the tolerance. Preferring an exact pass would turn down the root of many a squared distance, over its rounding.
 - **With no tolerance, should a skip have to survive rounding?** Here it only has to be real in exact arithmetic. A search in floats works out 7.050000000000001 - 2.23 as 4.82, and so keeps a neighbor at 4.82 that the report says it skips. The alternative is to show no neighbor for such a triangle.
@@ -16,8 +15,8 @@
 2. I'm never reassured falsely: if the report says that a property holds, no items of my sample break it.
 3. My whole-number distances are compared exactly, however large they are.
 4. The neighbor that I'm shown is one that pruning really skips, if its bound is worked out exactly, and that the search should have found.
-5. If my distances are nonnegative and symmetric, the repaired table obeys every triangle and increases no distance.
-6. The repair shortens nothing more than it has to: each entry is the length of a shortest path.
+5. If my distances are nonnegative within the tolerance, I get a repaired table. It obeys every triangle, and raises nothing but a tolerated negative distance, to zero.
+6. The repair shortens nothing more than it has to: each entry is the length of a shortest path, with tolerated negative distances counted as zero.
 7. A transformation is only recommended if my sample passes the checks after it.
 8. If an index can't rely on my distances, transformations are tried, unless I decline them.
 
@@ -28,7 +27,7 @@
 - A float is compared with the true sum of two legs, and not with their rounded sum. So a repaired float may be a few last digits below its path's length.
 - Different items that are within the tolerance of zero count as being at zero.
 - The skipped neighbor is for the first query in the sample that loses its one nearest neighbor to the runner-up. If there's none, it's a search by radius, made from the worst triangle.
-- A negative distance prevents the repair even if it's within the tolerance, since raising it to zero would increase it.
+- The repair's line counts entries, so a pair counts twice. It only mentions raised entries if there are some.
 - The repair may put different items at zero, if a path of zeros joins them.
 - The repair only puts an item at zero from its own position. Copies keep the length of their shortest path.
 - d / (1 + d) takes an infinite distance to 1.

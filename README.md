@@ -40,7 +40,7 @@ demo/main.stet is a longer example. The function returns an Int or an F64, and m
 | `findings` | For each property below, a `verdict()`, the number of `broken_pairs`, and the `worst` violations with their items and distances |
 | `skipped_neighbor` | If a triangle is broken, a query, a pivot and a neighbor that pruning by that pivot wrongly skips |
 | `trials` | If the distances aren't a pseudometric, the findings after each transformation. `recommended()` picks one that works |
-| `repaired` | The length of the shortest path between each pair, unless a distance is negative |
+| `repaired` | The length of the shortest path between each pair, unless a distance is negative by more than the tolerance. One that's within it counts as zero |
 | `measured` | The distances that your function gave |
 
 | Property | What it asks |
@@ -54,13 +54,13 @@ demo/main.stet is a longer example. The function returns an Int or an F64, and m
 
 `findings.is_pseudometric()` says that the first four hold, which is what a metric index needs. `is_metric()` adds separation, and `is_ultrametric()` adds hierarchy.
 
-The transformations are the longer, the shorter or the sum of a pair's two directions, zero for equal items, the least constant that mends every triangle and leaves nothing negative, and the curves sqrt(d), sqrt(sqrt(d)), ln(1 + d), d / (1 + d) and acos(1 - d). To apply a curve just as its trial did, call `curve.apply(d)`, which is accurate near zero and also takes infinity. A Table has `check`, `repaired`, `adjusted`, `curved` and `trial`, to run one step alone.
+The transformations are the longer, the shorter or the sum of a pair's two directions, zero for equal items, the least constant that mends every triangle and leaves nothing negative, and the curves sqrt(d), sqrt(sqrt(d)), ln(1 + d), d / (1 + d) and acos(1 - d). To apply a curve just as its trial did, call `curve.apply(d)`, which is accurate near zero and also takes infinity. A Table has `check`, `repaired`, `adjusted`, `curved` and `trial`, to run one step alone, and `repaired` can be given a tolerance.
 
 ## Options
 Pass `examiner.Options { … }` as the last argument.
 
 - `worst_count` (5) is the most violations to list for each property.
-- `tolerance` is for floats, since whole numbers are always compared exactly. A miss of up to `relative` (1e-9) times the distance, plus `absolute` (0), gives the verdict `:holds_within_tolerance`. Set `absolute` if your function is noisy around zero, as cosine distance is. Noise below zero still prevents the repair, and can put the curves out of range, so have your function return `max(d, 0.0)`.
+- `tolerance` is for floats, since whole numbers are always compared exactly. A miss of up to `relative` (1e-9) times the distance, plus `absolute` (0), gives the verdict `:holds_within_tolerance`. Set `absolute` if your function is noisy around zero, as cosine distance is. Noise below zero can still put the curves out of range, so have your function return `max(d, 0.0)`.
 - `tries_transformations` (true) can be turned off to save time.
 
 Time grows with the cube of the sample's size. On one core, 200 items took under a second. 1,000 took 2 to 6 seconds to check, and 7 to 55 seconds for a full report, in under 50 MB.
@@ -81,7 +81,7 @@ The laws are in proved.stet and its parts in proofs/. They're about calls that r
 - A broken property has a violation to show. Each one that's listed has the table's own distances, and misses by more than the tolerance. For separation, it's within the tolerance of zero.
 - If a property `holds()`, no items miss it by more than the tolerance. If its verdict is `:holds`, none miss it at all, with the legs of a triangle added by `+`.
 - A skipped neighbor is shown exactly when a triangle is broken. The search should have found it, and the bound that rules it out is beyond the radius by more than the tolerance. With no tolerance that may be less than a last digit, which a search in floats can round away.
-- Any table with no negative distance gets a repair. That's symmetric and nonnegative, puts each item at zero from itself, increases no distance, and obeys every triangle with its legs added by `+`.
+- A table gets a repair exactly when nonnegativity `holds()`, which is when no distance is more than `absolute` below zero. The repair is symmetric and nonnegative, puts each item at zero from itself, raises each negative distance to zero, increases no other, and obeys every triangle with its legs added by `+`.
 
 A miss is worked out in floats, from the package's own sum of two legs. That sum is proved never to be above what `+` gives. That it's the true sum rounded down is only tested.
 

@@ -22,7 +22,7 @@ pub data Report<D: Distance> {
   findings: Findings<D>,
   // This is none if the triangles hold.
   skipped_neighbor: SkippedNeighbor<D>?,
-  // This is none if a distance is negative.
+  // This is none if a distance is negative by more than the tolerance.
   repaired: Table<D>?,
   // This is empty if an index can rely on the distances as they are.
   trials: List<Trial<D>>,
@@ -62,7 +62,7 @@ pub fn Table.examine(take self, options: Options = Options {}) -> Report<D> {
   findings = @check(options)
   skipped_neighbor =
     findings.triangles.worst.first().map(broken => @skipped_neighbor(broken, options.tolerance))
-  repaired = some(@repaired()) catch NegativeDistance(_) { none }
+  repaired = some(@repaired(options.tolerance)) catch NegativeDistance(_) { none }
   trials = if options.tries_transformations { @trials(findings, options) } else { [] }
   Report { measured: self, findings, skipped_neighbor, repaired, trials }
 }

@@ -13,13 +13,18 @@ NegativeDistance is Shown {
 
 // Returns the largest distances that are symmetric, obey every triangle, put each item at zero
 // from itself, and are nowhere above this table's. A path may take each leg in either direction.
-pub fn Table.repaired(self) -> Table<D> fails NegativeDistance {
+// A negative distance that's within the tolerance counts as zero, and so is raised to that.
+pub fn Table.repaired(self, tolerance: Tolerance = Tolerance {}) -> Table<D>
+    fails NegativeDistance {
   claim succeeds == every a in 0..@rows.size {
-    every b in 0..@rows.size { @rows[a][b] >= 0 }
+    every b in 0..@rows.size { not is_too_long(zero<D>(), @rows[a][b].widened(), tolerance) }
   }
 
   claim if succeeds { result.has_items_of(self) }
-  claim if succeeds { is_draft(result.rows) and is_below(result.rows, @rows) }
+  claim if succeeds {
+    is_draft(result.rows) and raises_only_to_zero(@rows, result.rows)
+  }
+
   claim if succeeds {
     every stop in 0..@rows.size { has_no_shortcut(result.rows, stop) }
   }
@@ -28,11 +33,17 @@ pub fn Table.repaired(self) -> Table<D> fails NegativeDistance {
   claim if succeeds { keeps_rivals_below(@rows, result.rows) }
 
   for from, row in @rows {
-    if row.find_where(distance => distance < 0) is some(to) { fail NegativeDistance { from, to } }
+    if row.find_where(distance => fit_to_nonnegative(distance, tolerance) is :exceeds_by(_))
+        is some(to) {
+      fail NegativeDistance { from, to }
+    }
   }
 
   var rows = List.filled_by(@size(), a => {
-    List.filled_by(@size(), b => if a == b { zero<D>() } else { min(@rows[a][b], @rows[b][a]) })
+    List.filled_by(@size(), b => {
+      shorter = min(@rows[a][b], @rows[b][a])
+      if a == b or shorter < 0 { zero<D>() } else { shorter }
+    })
   })
 
   // One round is Floyd and Warshall's algorithm, which is enough for whole numbers. With floats, a
@@ -41,7 +52,9 @@ pub fn Table.repaired(self) -> Table<D> fails NegativeDistance {
   var is_settled = false
   while not is_settled {
     // Distances only fall, and never below those of another repair.
-    invariant is_draft(rows) and is_below(rows, @rows) and keeps_rivals_below(@rows, rows)
+    invariant is_draft(rows)
+      and raises_only_to_zero(@rows, rows)
+      and keeps_rivals_below(@rows, rows)
 
     // A round that changes nothing has seen every triangle hold.
     invariant if is_settled {
@@ -51,7 +64,9 @@ pub fn Table.repaired(self) -> Table<D> fails NegativeDistance {
     is_settled = true
     for stop in 0..@size() {
       // That holds within a round too.
-      invariant is_draft(rows) and is_below(rows, @rows) and keeps_rivals_below(@rows, rows)
+      invariant is_draft(rows)
+        and raises_only_to_zero(@rows, rows)
+        and keeps_rivals_below(@rows, rows)
       invariant if is_settled {
         every done in 0..stop { has_no_shortcut(rows, done) }
       }
@@ -179,6 +194,15 @@ spec fn is_below<D: Distance>(low: [List<D>], high: [List<D>]) -> Bool {
   low.size == high.size and is_square(low) and is_square(high) and every a in 0..low.size {
     every b in 0..low.size { low[a][b] <= high[a][b] }
   }
+}
+
+spec fn raises_only_to_zero<D: Distance>(before: [List<D>], after: [List<D>]) -> Bool {
+  after.size == before.size
+    and is_square(after)
+    and is_square(before)
+    and every a in 0..after.size {
+      every b in 0..after.size { after[a][b] <= before[a][b] or after[a][b] <= 0 }
+    }
 }
 
 spec fn is_shortcut<D: Distance>(rows: [List<D>], a: Int, stop: Int, b: Int) -> Bool {

@@ -188,15 +188,17 @@ fn Findings.tolerated_misses(self) -> Int {
 
 fn Report.repair_line(self) -> Text {
   repaired = @repaired else return "There are no shortest paths, since a distance is negative."
-  var shortened = 0
+  var lowered = 0, raised = 0
   for from, row in repaired.rows {
     for to, distance in row {
-      if distance < @measured.rows[from][to] { shortened += 1 }
+      if distance < @measured.rows[from][to] { lowered += 1 }
+      if distance > @measured.rows[from][to] { raised += 1 }
     }
   }
 
   entries = (repaired.size() * repaired.size()).with_noun("entry", "entries")
-  "Shortest paths lower {shortened} of the table's {entries}."
+  raising = if raised > 0 { ", and raise {raised.with_commas()} to zero" } else { "" }
+  "Shortest paths lower {lowered.with_commas()} of the table's {entries}{raising}."
 }
 
 fn pairs(count: Int) -> Text { count.with_noun("pair", "pairs") }

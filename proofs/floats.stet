@@ -146,7 +146,7 @@ pub fn float_repair_is_sound(distances: Table<F64>, options: Options) -> Table<F
   spec d = distances.rows
   claim (result is not none) == distances.check(options).nonnegativity.holds()
   claim (result is not none) == every a in 0..d.size {
-    every b in 0..d.size { d[a][b] >= -options.tolerance.absolute }
+    every b in 0..d.size { not exceeds(0.0, d[a][b], options.tolerance) }
   }
 
   claim if result is some(repaired) {
@@ -171,6 +171,11 @@ pub proof fn tolerance_is_as_documented(distance: F64, limit: F64, tolerance: To
     == (distance > limit
       and (miss == F64.infinity()
         or miss > tolerance.absolute + tolerance.relative * distance.abs()))
+}
+
+// Below zero, that comes to `absolute` alone.
+pub proof fn only_absolute_excuses_a_negative(distance: F64, tolerance: Tolerance) {
+  claim exceeds(0.0, distance, tolerance) == (distance < -tolerance.absolute)
 }
 
 spec fn exceeds(distance: F64, limit: F64, tolerance: Tolerance) -> Bool {

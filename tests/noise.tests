@@ -1,7 +1,7 @@
 // Distances that should be zero, and are just above or below it.
 
-import examiner { Options, Report, Table, Tolerance }
-import ./samples { cosine_distance }
+import examiner { NegativeDistance, Options, Report, Table, Tolerance }
+import ./samples { cosine_distance, three }
 
 const lenient = Options { tolerance: Tolerance { absolute: 1e-12 } }
 
@@ -26,4 +26,31 @@ test "by default that noise is a negative distance like any other" {
 test "a negative distance only counts as zero as far as the tolerance goes" {
   expect two(-1e-12).examine(lenient).repaired?.rows == [[0.0, 0.0], [0.0, 0.0]]
   expect two(-2e-12).examine(lenient).repaired is none
+}
+
+test "the repair, run alone, can be given a tolerance" {
+  expect two(-1e-12).repaired(lenient.tolerance).rows == [[0.0, 0.0], [0.0, 0.0]]
+  expect two(-1e-12).repaired() fails NegativeDistance { from: 0, to: 1 }
+
+  mixed = three(-1e-12, -2e-12, 1.0)
+  expect mixed.repaired(lenient.tolerance) fails NegativeDistance { from: 1, to: 2 }
+  expect three(1, -1, 1).repaired(Tolerance { absolute: 5.0 }) fails NegativeDistance { .. }
+}
+
+test "the repair's line says how many entries were raised" {
+  expect cosine_report(lenient)
+    .describe([1, 2, 3, 4, 5])
+    .ends_with("Shortest paths lower 3 of the table's 25 entries, and raise 4 to zero.")
+}
+
+test "each count in that line has commas" {
+  items = List.filled_by(60, item => item)
+  report = examiner.examine(
+    items,
+    (a, b) => if a / 30 == b / 30 { -1e-16 } else { F64(a + b) },
+    Options { ..lenient, tries_transformations: false },
+  )
+
+  expect report.describe(items)
+    .ends_with("lower 1,798 of the table's 3,600 entries, and raise 1,800 to zero.")
 }
