@@ -54,3 +54,26 @@ test "each count in that line has commas" {
   expect report.describe(items)
     .ends_with("lower 1,798 of the table's 3,600 entries, and raise 1,800 to zero.")
 }
+
+test "the curves are tried again on cosine distance without its noise" {
+  report = cosine_report(lenient)
+  expect report.trials.size == 12
+  expect report.trials[7].recipe() == "0 for equal items, then 0 if |d| <= 1e-12, then sqrt(d)"
+  expect report.trials[7].is_pseudometric() and not report.trials[7].is_metric()
+  expect report.recommended()?.recipe()
+    == "0 for equal items, then d + 0.4142135623730949 for different items"
+}
+
+test "a root that magnifies noise above zero is tried without it too" {
+  distances = Table<F64>.from_rows([
+    [0.0, 0.0, 2e-16, 1.0, 4.0],
+    [0.0, 0.0, 0.0, 1.0, 4.0],
+    [2e-16, 0.0, 0.0, 1.0, 4.0],
+    [1.0, 1.0, 1.0, 0.0, 1.0],
+    [4.0, 4.0, 4.0, 1.0, 0.0],
+  ])
+
+  text = distances.examine(lenient).describe(["a", "b", "c", "x", "y"])
+  expect text.contains("\n  sqrt(d): fails (")
+  expect text.contains("\n  0 if |d| <= 1e-12, then sqrt(d): a pseudometric (")
+}
