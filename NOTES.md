@@ -25,6 +25,7 @@
 - Each pair counts once for a property, in its worse direction and with its worst detour. Equal misses are listed in the sample's order.
 - A triangle has three different positions, so a wrong distance from an item to itself is reported under identity and not again there.
 - A float is compared with the true sum of two legs, and not with their rounded sum. So a repaired float may be a few last digits below its path's length.
+- A triangle's miss is measured from that sum rounded down. So a tolerance that's finer than a distance's last digit excuses none of its triangles.
 - Different items that are within the tolerance of zero count as being at zero.
 - The skipped neighbor is for the first query in the sample that loses its one nearest neighbor to the runner-up. If there's none, it's a search by radius, made from the worst triangle.
 - The repair's line counts entries, so a pair counts twice. It only mentions raised entries if there are some.

@@ -30,6 +30,12 @@ test "a miss may be as large as both parts of the tolerance together" {
   }
 }
 
+test "a tolerance that's finer than a distance's last digit excuses none of its triangles" {
+  options = Options { tolerance: Tolerance { relative: 0.0, absolute: 1e-8 } }
+  expect three(7.0, -1e-9, 7.0).check(options).triangles.holds()
+  expect not three(7e199, -1e-9, 7e199).check(options).triangles.holds()
+}
+
 // The package ranks by a rounded miss, so misses that differ only by `rounding` may swap places.
 fn expect_tally<Violation: Plain>(
   finding: Finding<Violation>,

@@ -19,7 +19,13 @@ pub fn judge(distance: F64, legs: [F64], tolerance: Tolerance) -> Verdict {
   if miss <= 0.0 { return :holds }
   if miss == F64.infinity() { return :broken }
   allowed = tolerance.absolute + tolerance.relative * distance.abs()
-  if miss <= allowed { :holds_within_tolerance } else { :broken }
+  if distance - sum_rounded_down(legs) <= allowed { :holds_within_tolerance } else { :broken }
+}
+
+// The tolerance is measured from the largest float that isn't above the true sum.
+fn sum_rounded_down(legs: [F64]) -> F64 {
+  nearest = math.exact_sum(legs)
+  if miss_of(nearest, legs) > 0.0 { nearest.nextafter(-F64.infinity()) } else { nearest }
 }
 
 pub data Model { items: List<Int>, rows: List<List<F64>>, tolerance: Tolerance }
