@@ -1,30 +1,54 @@
 // Follows each trial's recipe as a user would, in their own arithmetic, and judges the result by
 // the model.
 
-import examiner { Adjustment, Curve, Options, Table, Tolerance, Trial }
+import examiner { Curve, Options, Table, Tolerance, Trial }
 import ./model { Model, model_of }
-import ./samples { Sample, float_sample, three }
+import ./samples { Sample, float_sample, noisy_sample, three }
 
-fn adjusted(before: Model, adjustment: Adjustment<F64>) -> Model {
-  rows = List.filled_by(before.items.size, a => List.filled_by(before.items.size, b => {
-    (there, back) = (before.rows[a][b], before.rows[b][a])
-    is_copy = before.items[a] == before.items[b]
-    match adjustment {
-      :longer_direction => max(there, back)
-      :shorter_direction => min(there, back)
-      :sum_of_directions => there + back
-      :zero_for_copies => if is_copy { 0.0 } else { there }
-      :add_constant(constant) => if is_copy { there } else { there + constant }
-    }
-  }))
+// Half of these have noise around zero.
+fn any_sample(seed: Size) -> Sample {
+  if seed < 1000 { float_sample(seed) } else { noisy_sample(seed) }
+}
 
-  Model { ..before, rows }
+fn number_between(before: Str, step: Str, after: Str) -> F64? {
+  (try (try step.strip_prefix(before)).strip_suffix(after)).to_float()
+}
+
+// Reads one step of a recipe, as it's printed.
+fn distance_after(step: Str, there: F64, back: F64, is_copy: Bool) -> F64 {
+  if number_between("d + ", step, " for different items") is some(constant) {
+    return if is_copy { there } else { there + constant }
+  }
+
+  if number_between("0 if |d| <= ", step, "") is some(noise) {
+    return if there.abs() <= noise { 0.0 } else { there }
+  }
+
+  match step {
+    "max(d(a, b), d(b, a))" => max(there, back)
+    "min(d(a, b), d(b, a))" => min(there, back)
+    "d(a, b) + d(b, a)" => there + back
+    "0 for equal items" => if is_copy { 0.0 } else { there }
+    else => panic("a recipe has a step that the tests can't read")
+  }
+}
+
+fn after_steps(before: Model, steps: [Str]) -> Model {
+  var after = copy before
+  for step in steps {
+    after.rows = List.filled_by(before.items.size, a => List.filled_by(before.items.size, b => {
+      distance_after(step, after.rows[a][b], after.rows[b][a], before.items[a] == before.items[b])
+    }))
+  }
+
+  after
 }
 
 // Returns none if the curve has no value for some distance.
 fn followed(sample: Sample, trial: Trial<F64>) -> Model? {
-  var after = model_of(sample)
-  for adjustment in trial.adjustments { after = adjusted(after, adjustment) }
+  recipe = trial.recipe()
+  steps = recipe.split_text(", then ").list()
+  var after = after_steps(model_of(sample), steps[..trial.adjustments.size])
   curve = trial.curve else return after
   for edit row in after.rows {
     for edit distance in row { distance = try curve.apply(distance) }
@@ -34,7 +58,7 @@ fn followed(sample: Sample, trial: Trial<F64>) -> Model? {
 }
 
 test "a trial says what the user would find, and the best one is recommended" {
-  sample = float_sample(each(0..1000))
+  sample = any_sample(each(0..2000))
   report = sample.examine()
   results = report.trials.map(trial => followed(sample, trial))
   for at, trial in report.trials {
@@ -56,7 +80,7 @@ fn words_for(after: Model) -> Text {
 }
 
 test "a trial's words promise just what the user would find" {
-  sample = float_sample(each(0..1000))
+  sample = any_sample(each(0..2000))
   report = sample.examine()
   lines = report.describe(sample.items).lines()
   for trial in report.trials {
@@ -66,36 +90,68 @@ test "a trial's words promise just what the user would find" {
   }
 }
 
-// What NOTES.md says is tried, apart from the constant.
-fn expected_trials(before: Model) -> List<(List<Adjustment<F64>>, Curve?)> {
+fn has_noise(model: Model) -> Bool {
+  for a, row in model.rows {
+    for b, distance in row {
+      is_just_off_zero = distance != 0.0 and distance.abs() <= model.tolerance.absolute
+      if is_just_off_zero and model.items[a] != model.items[b] { return true }
+    }
+  }
+
+  false
+}
+
+// What NOTES.md says is tried, apart from the constant: the steps of each trial, and its curve.
+fn expected_trials(before: Model) -> List<(Text, Curve?)> {
   if before.is_pseudometric() { return [] }
 
   identity = before.tally(:identity)
   is_at_zero = identity.misses.is_empty() and identity.tolerated_pairs == 0
-  zeroing: List<Adjustment<F64>> = if is_at_zero { [] } else { [:zero_for_copies] }
-  openings: List<List<Adjustment<F64>>> = if before.has([:symmetry]) {
+  zeroing: List<Str> = if is_at_zero { [] } else { ["0 for equal items"] }
+  directions: List<Str> = ["max(d(a, b), d(b, a))", "d(a, b) + d(b, a)", "min(d(a, b), d(b, a))"]
+  openings: List<List<Str>> = if before.has([:symmetry]) {
     [zeroing]
   } else {
-    [zeroing + [:longer_direction], zeroing + [:sum_of_directions], zeroing + [:shorter_direction]]
+    directions.map(direction => zeroing + [direction])
   }
 
-  var expected = List<(List<Adjustment<F64>>, Curve?)>()
+  denoising = "0 if |d| <= {before.tolerance.absolute}"
+  var expected = List<(Text, Curve?)>()
   for steps in openings {
-    if not steps.is_empty() { expected.push((steps, none)) }
-    var after = copy before
-    for step in steps { after = adjusted(after, step) }
+    if not steps.is_empty() { expected.push((steps.join(", then "), none)) }
+    after = after_steps(before, steps)
     if after.has([:nonnegativity, :triangles]) { continue }
-    for curve in Curve.all { expected.push((steps, curve)) }
+    for curve in Curve.all { expected.push((steps.join(", then "), curve)) }
+    if not has_noise(after) { continue }
+    for curve in Curve.all {
+      expected.push(((steps + [denoising[..]]).join(", then "), curve))
+    }
   }
 
   expected
 }
 
-test "symmetry and identity are mended first, and curves are tried on what's left" {
-  sample = float_sample(each(0..1000))
-  trials =
-    sample.examine().trials.filter(trial => trial.adjustments.last() is not some(:add_constant(_)))
-  expect trials.map(trial => (trial.adjustments, trial.curve)) == expected_trials(model_of(sample))
+fn adjustments_in_words(trial: Trial<F64>) -> Text {
+  trial.recipe().split_text(", then ").list()[..trial.adjustments.size].join(", then ")
+}
+
+fn is_constant(trial: Trial<F64>) -> Bool { trial.adjustments.last() is some(:add_constant(_)) }
+
+test "symmetry and identity are mended first, and curves are tried with and without any noise" {
+  sample = any_sample(each(0..2000))
+  trials = sample.examine().trials
+  expect trials
+      .filter(trial => not is_constant(trial))
+      .map(trial => (adjustments_in_words(trial), trial.curve))
+    == expected_trials(model_of(sample))
+
+  // A constant comes straight after the first five curves.
+  for at, trial in trials {
+    if is_constant(trial) {
+      expect trials[at - 1].curve == :angle
+      expect trials[at - 1].adjustments == trial.adjustments[..trial.adjustments.size - 1]
+    }
+  }
 }
 
 test "a constant isn't recommended if adding it rounds a triangle open" {
