@@ -35,5 +35,6 @@
 - A curve gives floats, even from whole numbers, so its trial is judged with the tolerance. The other transformations keep whole numbers exact.
 - A transformation adds floats as `+` does, so a sum may round up, or overflow to infinity. With no tolerance, the constant can then leave a triangle broken in its last digit. Its trial says so, and it isn't recommended.
 - Curves and the constant are only tried if a triangle is still broken, or a distance negative, once symmetry and identity are mended.
+- Noise around zero is looked for once symmetry and identity are mended, and only among floats.
 - The constant may leave different items at zero. It's left out if it would be infinite, or if working it out overflows an Int.
 - The recommendation is the first trial that gives a metric, or else the first that gives a pseudometric. That may be only within the tolerance, and then the trial's line says so.

@@ -8,7 +8,7 @@ pub data Options {
   // The most violations to list for each property. All of them are counted.
   worst_count: WorstCount = 5,
   tolerance: Tolerance = Tolerance {},
-  // There are up to 21 trials, and each takes as long as checking the table did.
+  // There are up to 36 trials, and each takes as long as checking the table did.
   tries_transformations: Bool = true,
 }
 

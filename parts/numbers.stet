@@ -29,6 +29,9 @@ pub trait Distance: Number + Ordered + Plain {
 
   // Whether it's only by a tolerable amount that this distance is above the limit.
   is_tolerably_above(self, limit: Self.Wide, tolerance: Tolerance) -> Bool
+
+  // The farthest from zero that a distance can be, and still count as zero.
+  noise_limit(tolerance: Tolerance) -> Self
 }
 
 pub Int is Distance {
@@ -40,6 +43,7 @@ pub Int is Distance {
   fn narrowed(value: i128) -> Int? { Int.of(value) }
   fn plus(self, other: Int) -> i128 { i128(self) + other }
   fn is_tolerably_above(self, _limit: i128, _tolerance: Tolerance) -> Bool { false }
+  fn noise_limit(_tolerance: Tolerance) -> Int { 0 }
 }
 
 pub F64 is Distance {
@@ -56,6 +60,8 @@ pub F64 is Distance {
     excess = self - limit
     excess.is_finite() and excess <= tolerance.absolute + tolerance.relative * @abs()
   }
+
+  fn noise_limit(tolerance: Tolerance) -> F64 { tolerance.absolute }
 }
 
 fn sum_rounded_down(a: F64, b: F64) -> F64 {
@@ -93,3 +99,7 @@ fn Fit.is_worse_than(self, other: Fit<D>) -> Bool {
 }
 
 fn zero<D: Distance>() -> D { 0 }
+
+fn is_within<D: Distance>(distance: D, limit: D) -> Bool {
+  zero<D>().widened() - limit.widened() <= distance.widened() <= limit.widened()
+}

@@ -8,6 +8,7 @@ pub type Adjustment<D: Distance> =
   | shorter_direction
   | sum_of_directions
   | zero_for_copies
+  | zero_within(D)   // Any distance that's at most this far from zero becomes zero.
   | add_constant(D)  // Only distances between different items get it.
 
 // A rising function that shrinks long distances more than short ones, and gives floats.
@@ -50,6 +51,7 @@ fn Adjustment.apply(self, there: D, back: D, are_copies: Bool) -> D? {
     :shorter_direction => min(there, back)
     :sum_of_directions => ordinary_sum(there, back)
     :zero_for_copies => if are_copies { zero<D>() } else { there }
+    :zero_within(limit) => if is_within(there, limit) { zero<D>() } else { there }
     :add_constant(constant) => if are_copies { there } else { ordinary_sum(there, constant) }
   }
 }

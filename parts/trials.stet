@@ -48,6 +48,16 @@ fn Table.outcome(
 ) -> Outcome<D> {
   claim if succeeds { @leads_to(adjustments, curve, options, result) }
 
+  adjusted = @after(adjustments)
+  match curve {
+    some(chosen) => :curved(adjusted.curved(chosen).check(options))
+    none => :adjusted(adjusted.check(options))
+  }
+}
+
+fn Table.after(self, adjustments: [Adjustment<D>]) -> Table<D> {
+  claim if succeeds { result.is_adjusted_from(self, adjustments) }
+
   var adjusted = copy self
   for done, adjustment in adjustments {
     invariant adjusted.is_adjusted_from(self, adjustments[..done])
@@ -55,10 +65,7 @@ fn Table.outcome(
     adjusted = adjusted.adjusted(adjustment)
   }
 
-  match curve {
-    some(chosen) => :curved(adjusted.curved(chosen).check(options))
-    none => :adjusted(adjusted.check(options))
-  }
+  adjusted
 }
 
 // Mends symmetry and identity first, since no curve can, and then whatever is left.
@@ -97,7 +104,8 @@ fn first_steps<D: Distance>(findings: Findings<D>) -> List<List<Adjustment<D>>> 
   directions.map(direction => zeroing + [direction])
 }
 
-// Tries the curves and the constant. `findings` are those of the table after `adjustments`.
+// Tries the curves, the constant, and then the curves without any noise around zero. `findings` are
+// those of the table after `adjustments`.
 fn Table.later_trials(
   self,
   adjustments: [Adjustment<D>],
@@ -115,7 +123,27 @@ fn Table.later_trials(
     trials.push(@trial(adjustments + [:add_constant(constant)], none, options))
   }
 
+  // A root would magnify the noise, and no curve takes it if it's negative.
+  limit = D.noise_limit(options.tolerance)
+  if @has_noise_after(adjustments, limit) {
+    trials.append(
+      Curve.all.map(curve => @trial(adjustments + [:zero_within(limit)], curve, options))
+    )
+  }
+
   trials
+}
+
+// Whether the adjustments leave two different items within the limit of zero, but not at zero.
+fn Table.has_noise_after(self, adjustments: [Adjustment<D>], limit: D) -> Bool {
+  adjusted = @after(adjustments) catch _ { panic("these adjustments have been made before") }
+  for a, row in adjusted.rows {
+    for b, distance in row {
+      if distance != 0 and is_within(distance, limit) and not @is_same(a, b) { return true }
+    }
+  }
+
+  false
 }
 
 // The least constant that leaves no distance negative and no triangle broken. A detour gains it

@@ -153,6 +153,7 @@ fn Adjustment.formula(self) -> Text {
     :shorter_direction => "min(d(a, b), d(b, a))"
     :sum_of_directions => "d(a, b) + d(b, a)"
     :zero_for_copies => "0 for equal items"
+    :zero_within(limit) => "0 if |d| <= {limit}"
     :add_constant(constant) => "d + {constant} for different items"
   }
 }

@@ -93,6 +93,7 @@ spec fn after(distances: Table<Int>, steps: [Adjustment<Int>], a: Size, b: Size)
     :shorter_direction => min(there, back)
     :sum_of_directions => there + back
     :zero_for_copies => if distances.is_same(a, b) { 0 } else { there }
+    :zero_within(limit) => if -limit <= there <= limit { 0 } else { there }
     :add_constant(constant) => if distances.is_same(a, b) { there } else { there + constant }
   }
 }

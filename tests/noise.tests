@@ -77,3 +77,8 @@ test "a root that magnifies noise above zero is tried without it too" {
   expect text.contains("\n  sqrt(d): fails (")
   expect text.contains("\n  0 if |d| <= 1e-12, then sqrt(d): a pseudometric (")
 }
+
+test "whole numbers have no noise, whatever the tolerance" {
+  loose = Options { tolerance: Tolerance { absolute: 5.0 } }
+  expect three(1, 1, 9).examine(loose).trials.size == 6
+}

@@ -8,6 +8,8 @@ test "each adjustment changes the distances that it names" {
   expect lopsided.adjusted(:shorter_direction).rows == [[1, 3], [3, 0]]
   expect lopsided.adjusted(:sum_of_directions).rows == [[2, 8], [8, 0]]
   expect lopsided.adjusted(:zero_for_copies).rows == [[0, 5], [3, 0]]
+  expect lopsided.adjusted(:zero_within(3)).rows == [[0, 5], [0, 0]]
+  expect three(-3, -4, Int.min_value()).adjusted(:zero_within(3)).rows[1] == [0, 0, -4]
   expect lopsided.adjusted(:add_constant(10)).rows == [[1, 15], [13, 0]]
 }
 
