@@ -2,6 +2,8 @@ import examiner { Leg, Options, SkippedNeighbor, Table, Tolerance }
 import ./model { judge }
 import ./samples { Count, Small, float_sample, mirrored, small_rows, three }
 
+const strict = Options { tolerance: Tolerance { relative: 0.0 } }
+
 test "a search by squared differences returns the wrong nearest neighbor" {
   expect examiner.examine([0, 1, -2, 10], (a, b) => (a - b) * (a - b)).skipped_neighbor
     == SkippedNeighbor {
@@ -57,7 +59,6 @@ test "a neighbor that's only lost to rounding is passed over for a real skip" {
     else => 100.0
   })
 
-  strict = Options { tolerance: Tolerance { relative: 0.0 } }
   expect distances.examine(strict).skipped_neighbor?.query == 1
   expect distances.examine().skipped_neighbor?.query == 3
 }
@@ -124,4 +125,45 @@ test "a float skip is real in exact arithmetic, and is the first lost nearest ne
   if skip is some(shown) {
     expect judge(shown.far.distance, [shown.near.distance, shown.radius], tolerance) == :broken
   }
+}
+
+test "if one leg's search rounds its bound away, the other leg's is shown" {
+  expect 7.050000000000001 - 2.23 == 4.82 and 7.050000000000001 - 4.82 > 2.23
+
+  distances = three(4.82, 2.23, 7.050000000000001)
+  expect distances.examine().skipped_neighbor is none
+
+  report = distances.examine(strict)
+  expect report.skipped_neighbor == SkippedNeighbor {
+    query: 1,
+    neighbor: 2,
+    pivot: 0,
+    distance: 2.23,
+    radius: 2.23,
+    far: Leg { from: 0, to: 2, distance: 7.050000000000001 },
+    near: Leg { from: 0, to: 1, distance: 4.82 },
+    returned_instead: none,
+  }
+
+  expect report.describe(["a", "b", "c"])
+    .contains("Harm: an index that prunes by a leaves c out of a search within 2.23 of b.\n")
+}
+
+test "a nearest neighbor isn't lost to a bound that rounds to the radius" {
+  distances = Table<F64>.from_rows([
+    [0.0, 4.0, 4.82, 7.050000000000001],
+    [4.0, 0.0, 4.0, 2.23],
+    [4.82, 4.0, 0.0, 4.0],
+    [7.050000000000001, 2.23, 4.0, 0.0],
+  ])
+
+  skip = distances.examine(strict).skipped_neighbor else panic("a triangle is broken")
+  expect skip.far.distance - skip.near.distance > skip.radius
+}
+
+test "if a negative leg leaves no search that floats would get wrong, the report says so" {
+  distances = Table<F64>.from_rows([[0.0, 1.0, 1e-20], [5.0, 0.0, -1.0], [6.0, 5.0, 0.0]])
+  text = distances.examine().describe(["a", "b", "c"])
+  expect text.contains("leaves b out of a search within 1 of a, though rounding can hide it.\n")
+  expect text.contains("as a lower bound, though rounding can hide it.\n")
 }
