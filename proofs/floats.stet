@@ -117,7 +117,7 @@ pub fn no_float_is_excused(distances: Table<F64>, options: Options) -> Findings<
   distances.examine(options).findings
 }
 
-// The bound that skips a neighbor is wrong by more than the tolerance, so rounding isn't to blame.
+// The bound that skips a neighbor is wrong by more than the tolerance.
 // The two orders of its sum are equal, and naming both saves proving that again.
 pub fn float_skip_is_real(distances: Table<F64>, options: Options) -> Report<F64> {
   claim (result.skipped_neighbor is none) == result.findings.triangles.holds()
@@ -134,6 +134,19 @@ pub fn float_skip_is_real(distances: Table<F64>, options: Options) -> Report<F64
           Distance.plus(skip.radius, skip.near.distance),
           options.tolerance,
         ))
+  }
+
+  distances.examine(options)
+}
+
+// The user's own search makes the skip, though it subtracts in floats. The one exception is a
+// search by radius, made from a worst triangle that has a negative leg and gives no such search.
+pub fn float_skip_survives_rounding(distances: Table<F64>, options: Options) -> Report<F64> {
+  claim if result.skipped_neighbor is some(skip) {
+    skip.far.distance - skip.near.distance > skip.radius
+      or (skip.returned_instead is none
+        and result.findings.triangles.worst.first() is some(worst)
+        and gives_no_search(worst.first.distance, worst.second.distance, worst.direct.distance))
   }
 
   distances.examine(options)
@@ -180,6 +193,10 @@ pub proof fn only_absolute_excuses_a_negative(distance: F64, tolerance: Toleranc
 
 spec fn exceeds(distance: F64, limit: F64, tolerance: Tolerance) -> Bool {
   distance > limit and not Distance.is_tolerably_above(distance, limit, tolerance)
+}
+
+spec fn gives_no_search(first: F64, second: F64, direct: F64) -> Bool {
+  (first < 0.0 or second < 0.0) and not (direct - second > first) and not (direct - first > second)
 }
 
 spec fn obeys_float_triangles(d: [List<F64>]) -> Bool {

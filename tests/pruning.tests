@@ -1,6 +1,6 @@
-import examiner { Leg, Options, SkippedNeighbor, Table, Tolerance }
+import examiner { Leg, Options, SkippedNeighbor, Table, Tolerance, Triangle }
 import ./model { judge }
-import ./samples { Count, Small, float_sample, mirrored, small_rows, three }
+import ./samples { Count, Sample, Small, float_sample, mirrored, rounded_sample, small_rows, three }
 
 const strict = Options { tolerance: Tolerance { relative: 0.0 } }
 
@@ -105,25 +105,73 @@ test "floats that are small whole numbers lose the same neighbor" (grid: [[Small
     )
 }
 
+// The far and near distances of the two bounds that a pivot gives.
+fn bounds(rows: [List<F64>], query: Int, neighbor: Int, pivot: Int) -> List<(F64, F64)> {
+  [(rows[query][pivot], rows[neighbor][pivot]), (rows[pivot][neighbor], rows[pivot][query])]
+}
+
 fn loses_nearest(rows: [List<F64>], query: Int, tolerance: Tolerance) -> Bool {
   others = List.filled_by(rows.size, item => item).filter(item => item != query)
   [nearest, runner_up, ..] = others.sorted_by(item => rows[query][item]) else return false
   radius = rows[query][runner_up]
   rows[query][nearest] < radius and others.any(pivot => {
-    pivot != nearest
-      and (judge(rows[query][pivot], [rows[nearest][pivot], radius], tolerance) == :broken
-        or judge(rows[pivot][nearest], [rows[pivot][query], radius], tolerance) == :broken)
+    pivot != nearest and bounds(rows, query, nearest, pivot).any(((far, near)) => {
+      far - near > radius and judge(far, [near, radius], tolerance) == :broken
+    })
   })
 }
 
+// Half of these have a triangle that's only broken by rounding, and no tolerance.
+fn any_sample(seed: Size) -> Sample {
+  if seed < 1000 { float_sample(seed) } else { rounded_sample(seed) }
+}
+
 test "a float skip is real in exact arithmetic, and is the first lost nearest neighbor" {
-  sample = float_sample(each(0..1000))
+  sample = any_sample(each(0..2000))
   (rows, tolerance) = (sample.rows(), sample.options.tolerance)
   first_loser = List.filled_by(rows.size, query => loses_nearest(rows, query, tolerance)).find(true)
   skip = sample.examine().skipped_neighbor
   expect first_loser == if skip?.returned_instead is none { none } else { skip?.query }
   if skip is some(shown) {
     expect judge(shown.far.distance, [shown.near.distance, shown.radius], tolerance) == :broken
+  }
+}
+
+// The text between two phrases.
+fn between(line: Str, before: Str, after: Str) -> Str {
+  (line.cut_text(before).1 else panic("the line has that phrase")).cut_text(after).0
+}
+
+fn position(name: Str) -> Int {
+  name.to_int() else panic("items are named by their positions")
+}
+
+test "the searches in the report's words skip their neighbors in floats, unless it warns" {
+  sample = any_sample(each(0..2000))
+  (rows, report) = (sample.rows(), sample.examine())
+  text = report.describe(List.filled_by(rows.size, at => at))
+  warning = ", though rounding can hide it."
+  skip = report.skipped_neighbor else return
+
+  harm = between(text, "Harm: an index that prunes", "\n")
+  pivot = position(between(harm, " by ", " "))
+  neighbor = position(between(harm, " leaves ", " "))
+  radius = between(harm, " within ", " ").to_float() else panic("the radius is a number")
+  query = position(between(harm.cut_text(" within ").1 else "", " of ", ",").trim_suffix("."))
+  expect rows[query][neighbor] <= radius
+  is_skipped = bounds(rows, query, neighbor, pivot).any(((far, near)) => far - near > radius)
+  expect is_skipped or harm.ends_with(warning)
+
+  Triangle { direct, first, second } = report.findings.triangles.worst[0]
+  expect harm.ends_with(warning)
+    == (min(first.distance, second.distance) < 0.0
+      and direct.distance - second.distance <= first.distance
+      and direct.distance - first.distance <= second.distance)
+
+  is_hidden = not (skip.far.distance - skip.near.distance > skip.radius)
+  expect between(text, "It knows that", "\n").ends_with(warning) == is_hidden
+  if is_hidden {
+    expect harm.ends_with(warning) and (skip.far, skip.near) == (direct, second)
   }
 }
 

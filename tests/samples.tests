@@ -93,6 +93,20 @@ pub fn noisy_sample(seed: Size) -> Sample {
   sample
 }
 
+// Points on a line, with no tolerance, so that only rounding breaks a triangle. If the line slopes,
+// going downhill is a negative distance.
+pub fn rounded_sample(seed: Size) -> Sample {
+  var rng = random.new(seed)
+  scale = one_of(edit rng, [0.01, 0.1, 1e-200, 1e200])
+  slope = one_of(edit rng, [0.0, 0.0, 3.0])
+  points = List.filled_by(3 + rng.below(4), _ => F64(rng.below(1000)) * scale)
+  Sample {
+    items: List.filled_by(points.size, item => item),
+    grid: points.map(a => points.map(b => (a - b).abs() + slope * (b - a))),
+    options: Options { tolerance: Tolerance { relative: 0.0 } },
+  }
+}
+
 type Shape = line | squared_line | tree | scattered
 
 fn familiar_grid(edit rng: random.Rng, size: Int) -> List<List<F64>> {
