@@ -6,7 +6,6 @@
 - **How are floats compared?** The spec only says that whole numbers are exact. Here a float that misses by no more than a tolerance is counted apart, and the verdict says so.
 - **Should the repair put copies at zero?** Here copies that the function puts at 1 stay at 1, so the repaired table can still break identity. Putting them at zero would shorten the paths through them too.
 - **Should a trial that passes exactly be preferred?** Here it isn't. The whole numbers 20000, 20001 and 80002 get sqrt(d), which only passes within the tolerance. Preferring an exact pass would turn down the root of many a squared distance, over its rounding.
-- **With no tolerance, should a skip have to survive rounding?** Here it only has to be real in exact arithmetic. A search in floats works out 7.050000000000001 - 2.23 as 4.82, and so keeps a neighbor at 4.82 that the report says it skips. The alternative is to show no neighbor for such a triangle.
 - **Should an `==` that isn't transitive be supported?** Here it isn't. If numbers within 1 of each other are equal, the sample 0, 1, 2 is told that 1 and 2 are different items at zero. The alternatives are to refuse such a sample, or to compare every pair.
 - **Should a printed curve be safe to copy as it stands?** Here `d / (1 + d)` can be recommended for a sample with an infinite distance. `curve.apply` takes that to 1, but the formula gives NaN. The alternative is to print the special case too.
 
@@ -14,7 +13,7 @@
 1. I'm never accused falsely: each violation names items of my sample and the distances that my function gave for them, and those distances do break the property.
 2. I'm never reassured falsely: if the report says that a property holds, no items of my sample break it.
 3. My whole-number distances are compared exactly, however large they are.
-4. The neighbor that I'm shown is one that pruning really skips, if its bound is worked out exactly, and that the search should have found.
+4. The neighbor that I'm shown is one that pruning really skips, and that the search should have found. The far distance minus the near one, as floats subtract, exceeds the radius, and that goes for the harm under Triangles too. The one exception is a worst triangle with a negative leg that gives no such search, and then the report says that rounding can hide it.
 5. If my distances are nonnegative within the tolerance, I get a repaired table. It obeys every triangle, and raises nothing but a tolerated negative distance, to zero.
 6. The repair shortens nothing more than it has to: each entry is the length of a shortest path, with tolerated negative distances counted as zero.
 7. A transformation is only recommended if my sample passes the checks after it.
@@ -27,7 +26,7 @@
 - A float is compared with the true sum of two legs, and not with their rounded sum. So a repaired float may be a few last digits below its path's length.
 - A triangle's miss is measured from that sum rounded down. So a tolerance that's finer than a distance's last digit excuses none of its triangles.
 - Different items that are within the tolerance of zero count as being at zero.
-- The skipped neighbor is for the first query in the sample that loses its one nearest neighbor to the runner-up. If there's none, it's a search by radius, made from the worst triangle.
+- The skipped neighbor is for the first query in the sample that loses its one nearest neighbor to the runner-up. If there's none, it's a search by radius, made from the worst triangle. That search, which is also the harm under Triangles, is along the triangle's first leg, unless rounding hides that one and not the second.
 - The repair's line counts entries, so a pair counts twice. It only mentions raised entries if there are some.
 - The repair may put different items at zero, if a path of zeros joins them.
 - The repair only puts an item at zero from its own position. Copies keep the length of their shortest path.

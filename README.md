@@ -38,7 +38,7 @@ demo/main.stet is a longer example. The function returns an Int or an F64, and m
 | Field | What it holds |
 |-|-|
 | `findings` | For each property below, a `verdict()`, the number of `broken_pairs`, and the `worst` violations with their items and distances |
-| `skipped_neighbor` | If a triangle is broken, a query, a pivot and a neighbor that pruning by that pivot wrongly skips |
+| `skipped_neighbor` | If a triangle is broken, a query, a pivot and a neighbor that pruning by that pivot wrongly skips, even when it subtracts in floats. A negative leg can leave no such search, and then `survives_rounding()` is false and the report's words warn of it |
 | `trials` | If the distances aren't a pseudometric, the findings after each transformation. `recommended()` picks one that works |
 | `repaired` | The length of the shortest path between each pair, unless a distance is negative by more than the tolerance. One that's within it counts as zero |
 | `measured` | The distances that your function gave |
@@ -80,7 +80,7 @@ The laws are in proved.stet and its parts in proofs/. They're about calls that r
 **For every table of floats:**
 - A broken property has a violation to show. Each one that's listed has the table's own distances, and misses by more than the tolerance. For separation, it's within the tolerance of zero.
 - If a property `holds()`, no items miss it by more than the tolerance. If its verdict is `:holds`, none miss it at all, with the legs of a triangle added by `+`.
-- A skipped neighbor is shown exactly when a triangle is broken. The search should have found it, and the bound that rules it out is beyond the radius by more than the tolerance. With no tolerance that may be less than a last digit, which a search in floats can round away.
+- A skipped neighbor is shown exactly when a triangle is broken. The search should have found it, and the bound that rules it out is beyond the radius by more than the tolerance. `survives_rounding()` says whether it's also beyond the radius as floats subtract. It is, unless rounding hides the search along each leg of the worst triangle.
 - A table gets a repair exactly when nonnegativity `holds()`, which is when no distance is more than `absolute` below zero. The repair is symmetric and nonnegative, puts each item at zero from itself, raises each negative distance to zero, increases no other, and obeys every triangle with its legs added by `+`.
 
 A miss is worked out in floats, from the package's own sum of two legs. That sum is proved never to be above what `+` gives. That it's the true sum rounded down is only tested.
@@ -92,4 +92,5 @@ A miss is worked out in floats, from the package's own sum of two legs. That sum
 - For floats, `is_metric()` and its relatives, and that each repaired distance is a shortest path's length to within its last digits and obeys every triangle in exact arithmetic. The repair is compared with Bellman-Ford.
 - Which transformations are tried, that one is only called out of range if it is, and that the constant is the least for whole numbers. For floats, each trial's recipe is followed in the tests' own arithmetic, and each curve is undone by its inverse.
 - That a real search makes the reported skip, for symmetric whole numbers.
+- That rounding only hides both searches of a triangle if a leg is negative. Also that the harm under Triangles is a skip in floats, or else comes with a warning.
 - The default options, and the wording.

@@ -22,17 +22,48 @@ pub data SkippedNeighbor<D: Distance> {
   returned_instead: Size?,
 }
 
-// A wrong nearest neighbor is the plainer harm, but not every sample has one. Any broken triangle
-// gives a search by radius that misses an item.
+// Whether the bound is beyond the radius when the search works it out in the distances' own type.
+// This is only false if the worst triangle has a negative leg.
+pub fn SkippedNeighbor.survives_rounding(self) -> Bool {
+  bound_exceeds(@far.distance, @near.distance, @radius)
+}
+
+// Floats round here as they do in the user's search, so this mustn't use `plus`.
+fn bound_exceeds<D: Distance>(far: D, near: D, radius: D) -> Bool {
+  far.widened() - near.widened() > radius.widened()
+}
+
+// A wrong nearest neighbor is the plainer harm, but not every sample has one.
 fn Table.skipped_neighbor(self, broken: Triangle<D>, tolerance: Tolerance) -> SkippedNeighbor<D> {
-  @wrong_nearest(tolerance) else SkippedNeighbor {
-    query: broken.first.from,
-    neighbor: broken.first.to,
-    pivot: broken.direct.to,
-    distance: broken.first.distance,
-    radius: broken.first.distance,
-    far: broken.direct,
-    near: broken.second,
+  @wrong_nearest(tolerance) else broken.search_by_radius()
+}
+
+// A search along either leg of a broken triangle misses the item at its end. Rounding can hide one
+// of the two, but it only hides both if a leg is negative.
+fn Triangle.search_by_radius(self) -> SkippedNeighbor<D> {
+  along_first = search_along(@first, @direct.to, @direct, @second)
+  along_second = search_along(@second, @direct.from, @direct, @first)
+  if along_first.survives_rounding() or not along_second.survives_rounding() {
+    along_first
+  } else {
+    along_second
+  }
+}
+
+fn search_along<D: Distance>(
+  leg: Leg<D>,
+  pivot: Size,
+  far: Leg<D>,
+  near: Leg<D>,
+) -> SkippedNeighbor<D> {
+  SkippedNeighbor {
+    query: leg.from,
+    neighbor: leg.to,
+    pivot,
+    distance: leg.distance,
+    radius: leg.distance,
+    far,
+    near,
     returned_instead: none,
   }
 }
@@ -90,9 +121,10 @@ fn Table.pruning_legs(
     (@leg(query, pivot), @leg(neighbor, pivot)),
     (@leg(pivot, neighbor), @leg(pivot, query)),
   ]
-  bounds.first_where(
-    ((far, near)) => fit(far.distance, near.distance.plus(radius), tolerance) is :exceeds_by(_)
-  )
+  bounds.first_where(((far, near)) => {
+    fit(far.distance, near.distance.plus(radius), tolerance) is :exceeds_by(_)
+      and bound_exceeds(far.distance, near.distance, radius)
+  })
 }
 
 // The two items that are nearest to the query, apart from itself.
@@ -135,7 +167,11 @@ spec fn Table.is_ruled_out(self, skip: SkippedNeighbor<D>, tolerance: Tolerance)
     and pivot != neighbor
     and (identical((far, near), (@leg(query, pivot), @leg(neighbor, pivot)))
       or identical((far, near), (@leg(pivot, neighbor), @leg(pivot, query))))
-    and is_too_long(far.distance, near.distance.plus(skip.radius), tolerance)
+    and rules_out(far.distance, near.distance, skip.radius, tolerance)
+}
+
+spec fn rules_out<D: Distance>(far: D, near: D, radius: D, tolerance: Tolerance) -> Bool {
+  is_too_long(far, near.plus(radius), tolerance) and bound_exceeds(far, near, radius)
 }
 
 spec fn Table.loses_nearest(self, skip: SkippedNeighbor<D>) -> Bool {
@@ -180,6 +216,6 @@ spec fn Table.can_prune(
   radius: D,
   tolerance: Tolerance,
 ) -> Bool {
-  is_too_long(@rows[query][pivot], @rows[neighbor][pivot].plus(radius), tolerance)
-    or is_too_long(@rows[pivot][neighbor], @rows[pivot][query].plus(radius), tolerance)
+  rules_out(@rows[query][pivot], @rows[neighbor][pivot], radius, tolerance)
+    or rules_out(@rows[pivot][neighbor], @rows[pivot][query], radius, tolerance)
 }

@@ -107,9 +107,9 @@ fn symmetry_harm<D: Distance>(pair: Asymmetry<D>, names: [Text]) -> Text {
 }
 
 fn triangle_harm<D: Distance>(found: Triangle<D>, names: [Text]) -> Text {
-  Leg { from, to, distance } = found.first
-  "an index that prunes by {names[found.direct.to]} "
-    + "leaves {names[to]} out of a search within {distance} of {names[from]}."
+  skip = found.search_by_radius()
+  "an index that prunes by {names[skip.pivot]} leaves {names[skip.neighbor]} "
+    + "out of a search within {skip.radius} of {names[skip.query]}{skip.warning()}."
 }
 
 fn hierarchy_harm<D: Distance>(found: Triangle<D>, names: [Text]) -> Text {
@@ -130,8 +130,12 @@ fn SkippedNeighbor.lines(self, names: [Text]) -> List<Text> {
   [
     "{search}, because it skips {neighbor}, at {@distance}.",
     "It knows that {@far.equation(names)} and {@near.equation(names)}, "
-      + "and takes their difference as a lower bound.",
+      + "and takes their difference as a lower bound{@warning()}.",
   ]
+}
+
+fn SkippedNeighbor.warning(self) -> Str {
+  if @survives_rounding() { "" } else { ", though rounding can hide it" }
 }
 
 fn Report.trial_lines(self, names: [Text]) -> List<Text> {

@@ -140,7 +140,8 @@ pub fn float_skip_is_real(distances: Table<F64>, options: Options) -> Report<F64
 }
 
 // The user's own search makes the skip, though it subtracts in floats. The one exception is a
-// search by radius, made from a worst triangle that has a negative leg and gives no such search.
+// search by radius, made from a worst triangle that gives no such search. That such a triangle has
+// a negative leg rests on a subtraction being exact, which the prover can't follow, so it's tested.
 pub fn float_skip_survives_rounding(distances: Table<F64>, options: Options) -> Report<F64> {
   claim if result.skipped_neighbor is some(skip) {
     skip.far.distance - skip.near.distance > skip.radius
@@ -150,6 +151,11 @@ pub fn float_skip_survives_rounding(distances: Table<F64>, options: Options) -> 
   }
 
   distances.examine(options)
+}
+
+// The report's words warn of a skip that doesn't survive rounding, so this says what that means.
+pub proof fn survival_is_as_documented(skip: SkippedNeighbor<F64>) {
+  claim skip.survives_rounding() == (skip.far.distance - skip.near.distance > skip.radius)
 }
 
 // Floats get a repair exactly when the report says that nonnegativity holds. It raises nothing but
@@ -196,7 +202,7 @@ spec fn exceeds(distance: F64, limit: F64, tolerance: Tolerance) -> Bool {
 }
 
 spec fn gives_no_search(first: F64, second: F64, direct: F64) -> Bool {
-  (first < 0.0 or second < 0.0) and not (direct - second > first) and not (direct - first > second)
+  not (direct - second > first) and not (direct - first > second)
 }
 
 spec fn obeys_float_triangles(d: [List<F64>]) -> Bool {

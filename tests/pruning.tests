@@ -1,5 +1,6 @@
 import examiner { Leg, Options, SkippedNeighbor, Table, Tolerance, Triangle }
-import ./model { judge }
+import random
+import ./model { judge, miss_of }
 import ./samples { Count, Sample, Small, float_sample, mirrored, rounded_sample, small_rows, three }
 
 const strict = Options { tolerance: Tolerance { relative: 0.0 } }
@@ -173,6 +174,29 @@ test "the searches in the report's words skip their neighbors in floats, unless 
   if is_hidden {
     expect harm.ends_with(warning) and (skip.far, skip.near) == (direct, second)
   }
+}
+
+// Breaks the triangle by as little as a float can.
+fn expect_skip_in_floats(first: F64, second: F64) {
+  sum = first + second
+  direct = if miss_of(sum, [first, second]) > 0.0 { sum } else { sum.nextafter(F64.infinity()) }
+  skip = three(first, second, direct).examine(strict).skipped_neighbor else panic("it's broken")
+  expect skip.far.distance - skip.near.distance > skip.radius
+}
+
+test "rounding can't hide a triangle that has no negative leg" (first: F64, second: F64) {
+  if first.is_finite() and second.is_finite() { expect_skip_in_floats(first.abs(), second.abs()) }
+}
+
+test "nor can it if the legs are near in size, or near a power of two" {
+  var rng = random.new(u32(each(0..3000)))
+  exponent = [-1074, -1060, -1022, 0, 1023][rng.below(5)]
+  legs = List.filled_by(2, _ => {
+    digits = [1.0, 2.0 - F64.epsilon(), 1.0 + F64.epsilon(), 1.0 + rng.float()][rng.below(4)]
+    digits.ldexp(exponent - [0, 1, 2, 52, 53, 54][rng.below(6)])
+  })
+
+  expect_skip_in_floats(legs[0], legs[1])
 }
 
 test "if one leg's search rounds its bound away, the other leg's is shown" {

@@ -93,18 +93,21 @@ pub fn noisy_sample(seed: Size) -> Sample {
   sample
 }
 
-// Points on a line, with no tolerance, so that only rounding breaks a triangle. If the line slopes,
-// going downhill is a negative distance.
+// With no tolerance, only rounding breaks these triangles. The distances are along a line, or else
+// they're climbs, which are negative going down and may cost extra toward earlier items.
 pub fn rounded_sample(seed: Size) -> Sample {
   var rng = random.new(seed)
   scale = one_of(edit rng, [0.01, 0.1, 1e-200, 1e200])
-  slope = one_of(edit rng, [0.0, 0.0, 3.0])
+  is_climb = rng.below(2) == 0
+  toll = one_of(edit rng, [0.0, scale])
   points = List.filled_by(3 + rng.below(4), _ => F64(rng.below(1000)) * scale)
-  Sample {
-    items: List.filled_by(points.size, item => item),
-    grid: points.map(a => points.map(b => (a - b).abs() + slope * (b - a))),
-    options: Options { tolerance: Tolerance { relative: 0.0 } },
-  }
+  items = List.filled_by(points.size, item => item)
+  grid = items.map(a => items.map(b => {
+    climb = points[b] - points[a]
+    if not is_climb { climb.abs() } else if b < a { climb + toll } else { climb }
+  }))
+
+  Sample { items, grid, options: Options { tolerance: Tolerance { relative: 0.0 } } }
 }
 
 type Shape = line | squared_line | tree | scattered
