@@ -154,13 +154,20 @@ test "symmetry and identity are mended first, and curves are tried with and with
   }
 }
 
-test "a constant isn't recommended if adding it rounds a triangle open" {
+fn constant_of(trial: Trial<F64>) -> F64? {
+  if trial.adjustments.last() is some(:add_constant(constant)) { constant } else { none }
+}
+
+test "a constant is raised if adding it rounds a triangle open" {
   strict = Options { tolerance: Tolerance { relative: 0.0 } }
   expect not three(0.0 + 0.1, 0.1 + 0.1, 0.2 + 0.1).check(strict).is_pseudometric()
 
   report = three(0.0, 0.1, 0.2).examine(strict)
-  expect report.trials.last()?.adjustments == [:add_constant(0.1)]
-  expect report.recommended() is none
+  trial = report.recommended() else panic("a slightly larger constant works")
+  expect trial.is_metric()
+    and constant_of(trial) is some(raised)
+    and 0.1 < raised <= 0.1000000000002
+  expect three(0.0, 0.1, 0.2).examine().recommended()?.adjustments == [:add_constant(0.1)]
 }
 
 test "negative floats get their worst triangle's miss as the constant, with no further rounding" {
