@@ -1,9 +1,10 @@
 // Follows each trial's recipe as a user would, in their own arithmetic, and judges the result by
 // the model.
 
-import examiner { Curve, Options, Table, Tolerance, Trial }
-import ./model { Model, model_of }
-import ./samples { Sample, float_sample, noisy_sample, three }
+import examiner { Curve, Distance, Options, Table, Tolerance, Trial }
+import random
+import ./model { Model, judge, miss_of, model_of }
+import ./samples { Sample, float_sample, noisy_sample, rounded_sample, three }
 
 // Half of these have noise around zero.
 fn any_sample(seed: Size) -> Sample {
@@ -135,27 +136,69 @@ fn adjustments_in_words(trial: Trial<F64>) -> Text {
   trial.recipe().split_text(", then ").list()[..trial.adjustments.size].join(", then ")
 }
 
-fn is_constant(trial: Trial<F64>) -> Bool { trial.adjustments.last() is some(:add_constant(_)) }
+fn constant_of(trial: Trial<F64>) -> F64? {
+  if trial.adjustments.last() is some(:add_constant(constant)) { constant } else { none }
+}
 
 test "symmetry and identity are mended first, and curves are tried with and without any noise" {
   sample = any_sample(each(0..2000))
   trials = sample.examine().trials
   expect trials
-      .filter(trial => not is_constant(trial))
+      .filter(trial => constant_of(trial) is none)
       .map(trial => (adjustments_in_words(trial), trial.curve))
     == expected_trials(model_of(sample))
 
   // A constant comes straight after the first five curves.
   for at, trial in trials {
-    if is_constant(trial) {
+    if constant_of(trial) is not none {
       expect trials[at - 1].curve == :angle
       expect trials[at - 1].adjustments == trial.adjustments[..trial.adjustments.size - 1]
     }
   }
 }
 
-fn constant_of(trial: Trial<F64>) -> F64? {
-  if trial.adjustments.last() is some(:add_constant(constant)) { constant } else { none }
+// The least constant in exact arithmetic. The direct way between copies gains nothing, and is only
+// too long while a leg is negative.
+fn least_constant(model: Model) -> F64 {
+  var needs: List<F64> = [0.0]
+  for a, row in model.rows {
+    for b, distance in row {
+      if judge(0.0, [distance], model.tolerance) == :broken { needs.push(-distance) }
+      for stop in 0..row.size {
+        legs = [row[stop], model.rows[stop][b]]
+        if model.items[a] != model.items[b] and judge(distance, legs, model.tolerance) == :broken {
+          needs.push(miss_of(distance, legs))
+        }
+      }
+    }
+  }
+
+  needs.max() else 0.0
+}
+
+test "a float constant works, and only rounding takes it above the least" {
+  seed = each(0..3000)
+  sample = if seed < 2000 { any_sample(seed) } else { rounded_sample(seed) }
+  sizes = sample.rows().flat_map(row => row.map(distance => distance.abs()))
+  room = 1e-12 * (sizes.filter(size => size.is_finite()).max() else 0.0)
+  for trial in sample.examine().trials {
+    constant = constant_of(trial) else continue
+    recipe = trial.recipe()
+    steps = recipe.split_text(", then ").list()
+    before = after_steps(model_of(sample), steps[..steps.size - 1])
+    expect after_steps(model_of(sample), steps).has([:nonnegativity, :triangles])
+    expect constant - least_constant(before) <= room
+  }
+}
+
+test "a constant that passes isn't raised" {
+  var rng = random.new(u32(each(0..1000)))
+  strict = Options { tolerance: Tolerance { relative: 0.0 } }
+  (first, second) = (F64(rng.below(50)) / 10.0, F64(rng.below(50)) / 10.0)
+  direct = 10.0 + F64(rng.below(50)) / 10.0
+  miss = direct - Distance.plus(first, second)
+  passes = miss_of(direct + miss, [first + miss, second + miss]) <= 0.0
+  expect (constant_of(three(first, second, direct).examine(strict).trials[5]) == miss) == passes
 }
 
 test "a constant is raised if adding it rounds a triangle open" {
