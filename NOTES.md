@@ -32,8 +32,10 @@
 - The repair only puts an item at zero from its own position. Copies keep the length of their shortest path.
 - d / (1 + d) takes an infinite distance to 1.
 - A curve gives floats, even from whole numbers, so its trial is judged with the tolerance. The other transformations keep whole numbers exact.
-- A transformation adds floats as `+` does, so a sum may round up, or overflow to infinity. With no tolerance, the constant can then leave a triangle broken in its last digit. Its trial says so, and it isn't recommended.
+- A transformation adds floats as `+` does, so a sum may round up, or overflow to infinity.
+- A float constant that fails is raised until it passes, though not always by the least that would do. If the raise would be more than 1e-12 times the sample's largest finite distance, ignoring signs, the constant stays as it was, and its trial fails.
 - Curves and the constant are only tried if a triangle is still broken, or a distance negative, once symmetry and identity are mended.
 - Noise around zero is looked for once symmetry and identity are mended, and only among floats.
+- Tolerated negative distances get no lift. If two of them break a triangle between copies, the constant is that whole miss, though half would do.
 - The constant may leave different items at zero. It's left out if it would be infinite, or if working it out overflows an Int.
 - The recommendation is the first trial that gives a metric, or else the first that gives a pseudometric. That may be only within the tolerance, and then the trial's line says so.

@@ -32,6 +32,9 @@ pub trait Distance: Number + Ordered + Plain {
 
   // The farthest from zero that a distance can be, and still count as zero.
   noise_limit(tolerance: Tolerance) -> Self
+
+  // The gap from this distance up to the next one.
+  last_digit(self) -> Self.Wide
 }
 
 pub Int is Distance {
@@ -44,6 +47,7 @@ pub Int is Distance {
   fn plus(self, other: Int) -> i128 { i128(self) + other }
   fn is_tolerably_above(self, _limit: i128, _tolerance: Tolerance) -> Bool { false }
   fn noise_limit(_tolerance: Tolerance) -> Int { 0 }
+  fn last_digit(self) -> i128 { 1 }
 }
 
 pub F64 is Distance {
@@ -62,6 +66,7 @@ pub F64 is Distance {
   }
 
   fn noise_limit(tolerance: Tolerance) -> F64 { tolerance.absolute }
+  fn last_digit(self) -> F64 { @nextafter(F64.infinity()) - self }
 }
 
 fn sum_rounded_down(a: F64, b: F64) -> F64 {

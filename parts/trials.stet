@@ -120,7 +120,7 @@ fn Table.later_trials(
   if findings.nonnegativity.holds() and findings.triangles.holds() { return [] }
   var trials = Curve.all.map(curve => @trial(copy adjustments, curve, options))
   if @closing_constant(adjustments, findings, options) is some(constant) {
-    trials.push(@trial(adjustments + [:add_constant(constant)], none, options))
+    trials.push(@constant_trial(adjustments, constant, options))
   }
 
   // A root would magnify the noise, and no curve takes it if it's negative.
@@ -168,6 +168,49 @@ fn Table.closing_constant(
   }
 
   as_constant<D>(max(lift.widened(), worst_miss(findings)))
+}
+
+// How far rounding may raise a constant, as a share of the sample's largest finite distance.
+const most_raise = 1e-12
+
+// Tries the least constant. Adding it to floats can round a triangle open again, and then it's
+// raised until it passes. If no small raise helps, the least constant's trial stands.
+fn Table.constant_trial(
+  self,
+  adjustments: [Adjustment<D>],
+  least: D,
+  options: Options,
+) -> Trial<D> {
+  claim @leads_to(result.adjustments, result.curve, options, result.outcome)
+
+  first = @trial(adjustments + [:add_constant(least)], none, options)
+  if D.is_whole or first.is_pseudometric() { return first }
+
+  limit = most_raise * @largest_finite_size()
+  var latest = copy first, raise = least.last_digit()
+  while latest.outcome is :adjusted(findings) {
+    if findings.is_pseudometric() { return latest }
+
+    // Each try is a whole check, so the raise starts at what's still missing, and at least doubles.
+    raise = max(raise, worst_miss(findings))
+    raised = as_constant<D>(least.widened() + raise) else break
+    if F64(raised) - F64(least) > limit { break }
+    latest = @trial(adjustments + [:add_constant(raised)], none, options)
+    raise += raise
+  }
+
+  first
+}
+
+fn Table.largest_finite_size(self) -> F64 {
+  var largest = 0.0
+  for row in @rows {
+    for distance in row {
+      if F64(distance).is_finite() { largest = max(largest, F64(distance).abs()) }
+    }
+  }
+
+  largest
 }
 
 // How far the worst broken triangle misses by, or zero if there's none.

@@ -157,18 +157,18 @@ test "symmetry and identity are mended first, and curves are tried with and with
   }
 }
 
-// The least constant in exact arithmetic. The direct way between copies gains nothing, and is only
-// too long while a leg is negative.
+// The least constant in exact arithmetic. A triangle between copies is mended by lifting its legs
+// to zero, so it only counts if they're within the tolerance and get no lift.
 fn least_constant(model: Model) -> F64 {
+  is_lifted = not model.has([:nonnegativity])
   var needs: List<F64> = [0.0]
   for a, row in model.rows {
     for b, distance in row {
       if judge(0.0, [distance], model.tolerance) == :broken { needs.push(-distance) }
+      if a == b or (is_lifted and model.items[a] == model.items[b]) { continue }
       for stop in 0..row.size {
         legs = [row[stop], model.rows[stop][b]]
-        if model.items[a] != model.items[b] and judge(distance, legs, model.tolerance) == :broken {
-          needs.push(miss_of(distance, legs))
-        }
+        if judge(distance, legs, model.tolerance) == :broken { needs.push(miss_of(distance, legs)) }
       }
     }
   }
@@ -211,6 +211,24 @@ test "a constant is raised if adding it rounds a triangle open" {
     and constant_of(trial) is some(raised)
     and 0.1 < raised <= 0.1000000000002
   expect three(0.0, 0.1, 0.2).examine().recommended()?.adjustments == [:add_constant(0.1)]
+}
+
+test "a constant is raised for a tolerated asymmetry that adding it magnifies" {
+  (long, least) = (1.3000000000000003, 0.7000000000000003)
+  lopsided = Table<F64>.from_rows([[0.0, 0.3, long], [0.1 + 0.2, 0.0, 0.3], [long, 0.3, 0.0]])
+  options = Options { tolerance: Tolerance { relative: 0.0, absolute: 1e-16 } }
+  expect long - 0.6 == least
+  expect not lopsided.adjusted(:add_constant(least)).check(options).symmetry.holds()
+  expect lopsided.examine(options).trials[5].is_metric()
+}
+
+test "a constant that fails for more than rounding stays as it is" {
+  // The two zeros are copies, so no constant makes up for their different distances from 1.
+  report = examiner.examine([0.0, -0.0, 1.0], (a, b) => {
+    if a == b { 0.0 } else if (a * b).bits() == 0 { 1.0 } else { 1.5 }
+  })
+
+  expect constant_of(report.trials[5]) == 0.5 and not report.trials[5].is_pseudometric()
 }
 
 test "negative floats get their worst triangle's miss as the constant, with no further rounding" {
