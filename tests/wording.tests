@@ -149,6 +149,15 @@ test "a recipe has its steps in the order that they're taken" {
     == "0 for equal items, then d + 2 for different items, then ln(1 + d)"
 }
 
+test "d / (1 + d) says what to do with infinity, if it meets it" {
+  expect three(1.0, 1.0, F64.infinity())
+    .examine()
+    .describe(["A", "B", "C"])
+    .contains("Recommended: d / (1 + d) (1 if d is infinite)\n")
+
+  expect three(1.0, 1.0, 3.0).examine().trials[3].recipe() == "d / (1 + d)"
+}
+
 test "if no trial works, none is recommended" {
   text = three(-1, -1, Int.max_value()).examine().describe(["A", "B", "C"])
   expect text.contains("Recommended: none of these\n")
