@@ -26,6 +26,16 @@ fn distance_after(step: Str, there: F64, back: F64, is_copy: Bool) -> F64 {
   }
 
   match step {
+    "sqrt(d)" => there.sqrt()
+    "sqrt(sqrt(d))" => there.sqrt().sqrt()
+    "ln(1 + d)" => (1.0 + there).ln()
+    "d / (1 + d)" => there / (1.0 + there)
+    "d / (1 + d) (1 if d is infinite)" => if there.is_finite() {
+      there / (1.0 + there)
+    } else {
+      1.0
+    }
+    "acos(1 - d)" => (1.0 - there).acos()
     "max(d(a, b), d(b, a))" => max(there, back)
     "min(d(a, b), d(b, a))" => min(there, back)
     "d(a, b) + d(b, a)" => there + back
@@ -71,6 +81,31 @@ test "a trial says what the user would find, and the best one is recommended" {
   best = results.find_where(after => after?.is_metric() else false)
     else results.find_where(after => after?.is_pseudometric() else false)
   expect report.recommended()?.recipe() == best.map(at => report.trials[at].recipe())
+}
+
+fn expect_recommendation_to_work(sample: Sample) {
+  report = sample.examine()
+  trial = report.recommended() else return
+  recipe = trial.recipe()
+  after = after_steps(model_of(sample), recipe.split_text(", then ").list())
+  expect after.rows.all(row => row.all(distance => not distance.is_nan()))
+  expect after.is_pseudometric()
+  if trial.is_metric() { expect after.is_metric() }
+}
+
+test "the recommended recipe works if it's followed just as it's printed" {
+  expect_recommendation_to_work(any_sample(each(0..2000)))
+}
+
+test "a recipe speaks of infinity exactly when d / (1 + d) meets it" {
+  sample = any_sample(each(0..2000))
+  for trial in sample.examine().trials {
+    recipe = trial.recipe()
+    steps = recipe.split_text(", then ").list()
+    before = after_steps(model_of(sample), steps[..trial.adjustments.size])
+    expect recipe.contains("infinite")
+      == (trial.curve == :saturation and before.rows.any(row => row.has(F64.infinity())))
+  }
 }
 
 fn words_for(after: Model) -> Text {
