@@ -7,7 +7,6 @@
 - **Should the repair put copies at zero?** Here copies that the function puts at 1 stay at 1, so the repaired table can still break identity. Putting them at zero would shorten the paths through them too.
 - **Should a trial that passes exactly be preferred?** Here it isn't. The whole numbers 20000, 20001 and 80002 get sqrt(d), which only passes within the tolerance. Preferring an exact pass would turn down the root of many a squared distance, over its rounding.
 - **Should an `==` that isn't transitive be supported?** Here it isn't. If numbers within 1 of each other are equal, the sample 0, 1, 2 is told that 1 and 2 are different items at zero. The alternatives are to refuse such a sample, or to compare every pair.
-- **Should a printed curve be safe to copy as it stands?** Here `d / (1 + d)` can be recommended for a sample with an infinite distance. `curve.apply` takes that to 1, but the formula gives NaN. The alternative is to print the special case too.
 
 ## Rules that must always hold
 1. I'm never accused falsely: each violation names items of my sample and the distances that my function gave for them, and those distances do break the property.
@@ -16,7 +15,7 @@
 4. The neighbor that I'm shown is one that pruning really skips, and that the search should have found. The far distance minus the near one, as floats subtract, exceeds the radius, and that goes for the harm under Triangles too. The one exception is a worst triangle with a negative leg that gives no such search, and then the report says that rounding can hide it.
 5. If my distances are nonnegative within the tolerance, I get a repaired table. It obeys every triangle, and raises nothing but a tolerated negative distance, to zero.
 6. The repair shortens nothing more than it has to: each entry is the length of a shortest path, with tolerated negative distances counted as zero.
-7. A transformation is only recommended if my sample passes the checks after it.
+7. If I follow a recommended recipe as it's printed, my sample passes the checks.
 8. If an index can't rely on my distances, transformations are tried, unless I decline them.
 
 ## Other rules
@@ -30,7 +29,7 @@
 - The repair's line counts entries, so a pair counts twice. It only mentions raised entries if there are some.
 - The repair may put different items at zero, if a path of zeros joins them.
 - The repair only puts an item at zero from its own position. Copies keep the length of their shortest path.
-- d / (1 + d) takes an infinite distance to 1.
+- d / (1 + d) takes an infinite distance to 1. Where it meets one, after the recipe's earlier steps, it's printed as `d / (1 + d) (1 if d is infinite)`.
 - A curve gives floats, even from whole numbers, so its trial is judged with the tolerance. The other transformations keep whole numbers exact.
 - A transformation adds floats as `+` does, so a sum may round up, or overflow to infinity.
 - A float constant that fails is raised until it passes, though not always by the least that would do. If the raise would be more than 1e-12 times the sample's largest finite distance, ignoring signs, the constant stays as it was, and its trial fails.

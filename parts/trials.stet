@@ -3,7 +3,13 @@
 part of examiner
 
 // What came of making these adjustments in order, and then applying the curve.
-pub data Trial<D: Distance> { adjustments: List<Adjustment<D>>, curve: Curve?, outcome: Outcome<D> }
+pub data Trial<D: Distance> {
+  adjustments: List<Adjustment<D>>,
+  curve: Curve?,
+  outcome: Outcome<D>,
+  // The curve's usual formula won't do for these distances, so the recipe has a more careful one.
+  needs_care: Bool = false,
+}
 
 pub type Outcome<D: Distance> =
   | adjusted(Findings<D>)
@@ -37,7 +43,14 @@ pub fn Table.trial(
   claim @leads_to(adjustments, curve, options, result.outcome)
 
   outcome = @outcome(adjustments, curve, options) catch e { Outcome<D>.out_of_range(e) }
-  Trial { adjustments, curve, outcome }
+  needs_care = curve == :saturation and @has_infinity_after(adjustments)
+  Trial { adjustments, curve, outcome, needs_care }
+}
+
+fn Table.has_infinity_after(self, adjustments: [Adjustment<D>]) -> Bool {
+  // An adjustment that's out of range ends the trial before its curve.
+  adjusted = @after(adjustments) catch _ { return false }
+  adjusted.rows.any(row => row.any(distance => not F64(distance).is_finite()))
 }
 
 fn Table.outcome(

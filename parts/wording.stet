@@ -147,8 +147,16 @@ fn Report.trial_lines(self, names: [Text]) -> List<Text> {
 // The steps as formulas, in which d is the distance so far.
 pub fn Trial.recipe(self) -> Text {
   var steps = @adjustments.map(adjustment => adjustment.formula())
-  if @curve is some(curve) { steps.push(curve.formula) }
+  if @curve is some(curve) {
+    steps.push(if @needs_care { curve.careful_formula() } else { curve.formula })
+  }
+
   if steps.is_empty() { "d" } else { steps.join(", then ") }
+}
+
+// Spells out what `apply` does where the usual formula goes wrong.
+fn Curve.careful_formula(self) -> Str {
+  if self == :saturation { "d / (1 + d) (1 if d is infinite)" } else { @formula }
 }
 
 fn Adjustment.formula(self) -> Text {

@@ -158,6 +158,14 @@ test "d / (1 + d) says what to do with infinity, if it meets it" {
   expect three(1.0, 1.0, 3.0).examine().trials[3].recipe() == "d / (1 + d)"
 }
 
+test "that infinity may come from an earlier step, or be gone by then" {
+  huge = Table<F64>.from_rows([[0.0, 1e308], [1.5e308, 0.0]])
+  expect huge.trial([:sum_of_directions], :saturation).recipe().ends_with("(1 if d is infinite)")
+
+  one_way = Table<F64>.from_rows([[0.0, 1.0], [F64.infinity(), 0.0]])
+  expect one_way.trial([:shorter_direction], :saturation).recipe().ends_with("d / (1 + d)")
+}
+
 test "if no trial works, none is recommended" {
   text = three(-1, -1, Int.max_value()).examine().describe(["A", "B", "C"])
   expect text.contains("Recommended: none of these\n")
