@@ -97,6 +97,26 @@ test "the recommended recipe works if it's followed just as it's printed" {
   expect_recommendation_to_work(any_sample(each(0..2000)))
 }
 
+// Three items that are close together, and three far ones whose triangle no root can mend.
+fn near_and_far(near: Table<F64>, options: Options) -> Sample {
+  items: List<Int> = [0, 1, 2, 3, 4, 5]
+  far = three(100.0, 100.0, 5000.0)
+  grid = items.map(a => items.map(b => match (a / 3, b / 3) {
+    (0, 0) => near.rows[a][b]
+    (1, 1) => far.rows[a - 3][b - 3]
+    else => 5000.0
+  }))
+
+  Sample { items, grid, options }
+}
+
+test "a recommended logarithm works though 1 + d rounds a short distance" {
+  short = each(1e-8, 1e-20)
+  sample = near_and_far(three(short, short, 2.0 * short), Options {})
+  expect sample.examine().recommended()?.curve == :logarithm
+  expect_recommendation_to_work(sample)
+}
+
 test "a recipe speaks of infinity exactly when d / (1 + d) meets it" {
   sample = any_sample(each(0..2000))
   for trial in sample.examine().trials {
