@@ -29,6 +29,7 @@ fn distance_after(step: Str, there: F64, back: F64, is_copy: Bool) -> F64 {
     "sqrt(d)" => there.sqrt()
     "sqrt(sqrt(d))" => there.sqrt().sqrt()
     "ln(1 + d)" => (1.0 + there).ln()
+    "ln(1 + d) (computed as log1p(d))" => there.log1p()
     "d / (1 + d)" => there / (1.0 + there)
     "d / (1 + d) (1 if d is infinite)" => if there.is_finite() {
       there / (1.0 + there)
@@ -91,6 +92,12 @@ fn expect_recommendation_to_work(sample: Sample) {
   expect after.rows.all(row => row.all(distance => not distance.is_nan()))
   expect after.is_pseudometric()
   if trial.is_metric() { expect after.is_metric() }
+
+  // A recipe only says how to compute its curve if it has to.
+  (usual, advice) = recipe.cut_text(" (computed as ")
+  if advice is none { return }
+  plain = after_steps(model_of(sample), usual.split_text(", then ").list())
+  expect not if trial.is_metric() { plain.is_metric() } else { plain.is_pseudometric() }
 }
 
 test "the recommended recipe works if it's followed just as it's printed" {
@@ -115,6 +122,20 @@ test "a recommended logarithm works though 1 + d rounds a short distance" {
   sample = near_and_far(three(short, short, 2.0 * short), Options {})
   expect sample.examine().recommended()?.curve == :logarithm
   expect_recommendation_to_work(sample)
+}
+
+test "and so it does beside a tight triangle of any size, at any tolerance" {
+  var rng = random.new(u32(each(0..1000)))
+  scale = 0.1.powi(rng.below(22))
+  (first, second) = (rng.float() * scale, F64(rng.below(4)) * scale)
+  tolerance = Tolerance {
+    relative: [0.0, 1e-9][rng.below(2)],
+    absolute: [0.0, 1e-12][rng.below(2)],
+  }
+
+  expect_recommendation_to_work(near_and_far(three(first, second, first + second), Options {
+    tolerance,
+  }))
 }
 
 test "a recipe speaks of infinity exactly when d / (1 + d) meets it" {
