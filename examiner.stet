@@ -44,8 +44,12 @@ pub fn Report.recommended(self) -> read Trial<D>? {
     }
   }
 
-  @trials.first_where(trial => trial.is_metric())
-    else @trials.first_where(trial => trial.is_pseudometric())
+  @trials[try find_recommended(@trials)]
+}
+
+fn find_recommended<D: Distance>(trials: [Trial<D>]) -> Size? {
+  trials.find_where(trial => trial.is_metric())
+    else trials.find_where(trial => trial.is_pseudometric())
 }
 
 // Examines a distance function on a sample. Items that are equal should be at zero from each other.
@@ -63,6 +67,12 @@ pub fn Table.examine(take self, options: Options = Options {}) -> Report<D> {
   skipped_neighbor =
     findings.triangles.worst.first().map(broken => @skipped_neighbor(broken, options.tolerance))
   repaired = some(@repaired(options.tolerance)) catch NegativeDistance(_) { none }
-  trials = if options.tries_transformations { @trials(findings, options) } else { [] }
+  var trials = if options.tries_transformations { @trials(findings, options) } else { [] }
+
+  // This can take another check, so it's only asked of the recipe that the user is told to follow.
+  if find_recommended(trials) is some(at) and @is_spoiled_by_usual_formula(trials[at], options) {
+    trials[at].needs_care = true
+  }
+
   Report { measured: self, findings, skipped_neighbor, repaired, trials }
 }

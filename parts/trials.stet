@@ -53,6 +53,24 @@ fn Table.has_infinity_after(self, adjustments: [Adjustment<D>]) -> Bool {
   adjusted.rows.any(row => row.any(distance => not F64(distance).is_finite()))
 }
 
+// Whether a trial that passed would do worse if its curve were computed just as it's usually
+// written.
+fn Table.is_spoiled_by_usual_formula(self, trial: Trial<D>, options: Options) -> Bool {
+  curve = trial.curve else return false
+  if curve is not :logarithm | :angle { return false }
+
+  adjusted = @after(trial.adjustments) catch _ { panic("these adjustments have been made before") }
+  usual = adjusted.transformed((a, b) => {
+    distance = F64(adjusted.rows[a][b])
+    some(if curve == :logarithm { (1.0 + distance).ln() } else { (1.0 - distance).acos() })
+  }) catch _ {
+    panic("the usual formula has a value wherever the curve does")
+  }
+
+  findings = usual.check(options)
+  not if trial.is_metric() { findings.is_metric() } else { findings.is_pseudometric() }
+}
+
 fn Table.outcome(
   self,
   adjustments: [Adjustment<D>],

@@ -156,7 +156,12 @@ pub fn Trial.recipe(self) -> Text {
 
 // Spells out what `apply` does where the usual formula goes wrong.
 fn Curve.careful_formula(self) -> Str {
-  if self == :saturation { "d / (1 + d) (1 if d is infinite)" } else { @formula }
+  match self {
+    :square_root | :fourth_root => @formula
+    :logarithm => "ln(1 + d) (computed as log1p(d))"
+    :saturation => "d / (1 + d) (1 if d is infinite)"
+    :angle => "acos(1 - d) (computed as 2 * asin(sqrt(d / 2)))"
+  }
 }
 
 fn Adjustment.formula(self) -> Text {

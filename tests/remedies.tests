@@ -37,6 +37,7 @@ fn distance_after(step: Str, there: F64, back: F64, is_copy: Bool) -> F64 {
       1.0
     }
     "acos(1 - d)" => (1.0 - there).acos()
+    "acos(1 - d) (computed as 2 * asin(sqrt(d / 2)))" => 2.0 * (there / 2.0).sqrt().asin()
     "max(d(a, b), d(b, a))" => max(there, back)
     "min(d(a, b), d(b, a))" => min(there, back)
     "d(a, b) + d(b, a)" => there + back
@@ -136,6 +137,17 @@ test "and so it does beside a tight triangle of any size, at any tolerance" {
   expect_recommendation_to_work(near_and_far(three(first, second, first + second), Options {
     tolerance,
   }))
+}
+
+test "a recommended angle works though only its last digit keeps two items apart" {
+  // The roots of `short` are within this tolerance of zero, and its angle is at the very edge.
+  short = 0.35 + F64(each(0..50)) / 1000.0
+  angle = Curve.angle.apply(short) else panic("it's in range")
+  tolerance = Tolerance { relative: 0.0, absolute: angle.nextafter(0.0) }
+  grid = three(short, short, 1.8).rows
+  sample = Sample { items: [0, 1, 2], grid, options: Options { tolerance } }
+  expect_recommendation_to_work(sample)
+  expect sample.examine().recommended()?.curve == :angle
 }
 
 test "a recipe speaks of infinity exactly when d / (1 + d) meets it" {
