@@ -34,3 +34,11 @@ test "one pass settles any table, with ties, legs of every size and pairs that a
 
   expect_settled_by_one_pass(rows)
 }
+
+// The repair's claim on its number of rounds is only checked in this file's tests, and only on a
+// small table. Rounds alone take this one well past that number.
+test "tenths on a line are repaired without a round for each item" {
+  points = List.filled_by(30, item => F64(item) / 10.0)
+  var rows = measure(points, (a, b) => (a - b).abs()).repaired().rows
+  for stop in 0..rows.size { expect not take_shortcuts(edit rows, stop) }
+}

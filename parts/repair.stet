@@ -32,6 +32,10 @@ pub fn Table.repaired(self, tolerance: Tolerance = Tolerance {}) -> Table<D>
   claim if succeeds { has_no_shorter_detour(result.rows) }
   claim if succeeds { keeps_rivals_below(@rows, result.rows) }
 
+  // It takes two rounds at most, which keeps its time cubic. Rounds alone would give the same
+  // table, but floats would need about one for each item.
+  tested claim take_shortcuts.calls.size <= 2 * @rows.size
+
   for from, row in @rows {
     if row.find_where(distance => fit_to_nonnegative(distance, tolerance) is :exceeds_by(_))
         is some(to) {
