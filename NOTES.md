@@ -1,12 +1,7 @@
 # Notes
 
 ## Open questions about the spec
-- **What should the repair do with input that isn't nonnegative and symmetric?** The spec promises nothing. Here an asymmetric pair starts from its shorter direction, which keeps both promises. A table with a negative distance has no shortest paths, so it gets no repair.
-- **Which violation is the worst?** Here it's the one that misses by the largest amount, and not by the largest ratio.
-- **How are floats compared?** The spec only says that whole numbers are exact. Here a float that misses by no more than a tolerance is counted apart, and the verdict says so.
-- **Should the repair put copies at zero?** Here copies that the function puts at 1 stay at 1, so the repaired table can still break identity. Putting them at zero would shorten the paths through them too.
-- **Should a trial that passes exactly be preferred?** Here it isn't. The whole numbers 20000, 20001 and 80002 get sqrt(d), which only passes within the tolerance. Preferring an exact pass would turn down the root of many a squared distance, over its rounding.
-- **Should an `==` that isn't transitive be supported?** Here it isn't. If numbers within 1 of each other are equal, the sample 0, 1, 2 is told that 1 and 2 are different items at zero. The alternatives are to refuse such a sample, or to compare every pair.
+None.
 
 ## Rules that must always hold
 1. I'm never accused falsely: each violation names items of my sample and the distances that my function gave for them, and those distances do break the property.
@@ -20,6 +15,7 @@
 
 ## Other rules
 - NaN and negative infinity are refused, with the pair that gave them. Positive infinity is a distance, and no tolerance excuses it.
+- The worst violation is the one that misses by the largest amount, and not by the largest ratio.
 - Each pair counts once for a property, in its worse direction and with its worst detour. Equal misses are listed in the sample's order.
 - A triangle has three different positions, so a wrong distance from an item to itself is reported under identity and not again there.
 - A float is compared with the true sum of two legs, and not with their rounded sum. So a repaired float may be a few last digits below its path's length.
@@ -27,8 +23,9 @@
 - Different items that are within the tolerance of zero count as being at zero.
 - The skipped neighbor is for the first query in the sample that loses its one nearest neighbor to the runner-up. If there's none, it's a search by radius, made from the worst triangle. That search, which is also the harm under Triangles, is along the triangle's first leg, unless rounding hides that one and not the second.
 - The repair's line counts entries, so a pair counts twice. It only mentions raised entries if there are some.
+- An asymmetric pair is repaired from its shorter direction.
 - The repair may put different items at zero, if a path of zeros joins them.
-- The repair only puts an item at zero from its own position. Copies keep the length of their shortest path.
+- The repair only puts an item at zero from its own position. Copies keep the length of their shortest path, so the repaired table can still break identity.
 - d / (1 + d) takes an infinite distance to 1. Where it meets one, after the recipe's earlier steps, it's printed as `d / (1 + d) (1 if d is infinite)`.
 - If the recommended ln(1 + d) or acos(1 - d) would do worse than its trial when computed just as it's written, its recipe adds how to compute it, as in `ln(1 + d) (computed as log1p(d))`. Other trials aren't checked for that.
 - A curve gives floats, even from whole numbers, so its trial is judged with the tolerance. The other transformations keep whole numbers exact.
@@ -38,4 +35,4 @@
 - Noise around zero is looked for once symmetry and identity are mended, and only among floats.
 - Tolerated negative distances get no lift. If two of them break a triangle between copies, the constant is that whole miss, though half would do.
 - The constant may leave different items at zero. It's left out if it would be infinite, or if working it out overflows an Int.
-- The recommendation is the first trial that gives a metric, or else the first that gives a pseudometric. That may be only within the tolerance, and then the trial's line says so.
+- The recommendation is the first trial that gives a metric, or else the first that gives a pseudometric. That may be only within the tolerance, and then the trial's line says so. A later trial that passes exactly isn't preferred.

@@ -32,7 +32,7 @@ It's shorter by way of 0.
 [[0, 1, 4], [1, 0, 5], [4, 5, 0]]
 ```
 
-demo/main.stet is a longer example. The function returns an Int or an F64, and may fail. It's called once for each ordered pair. Items need `==`, to tell copies from different items, and two copies of one item have to equal each other. If you already have the distances, start from `Table.from_rows(rows).examine()`.
+demo/main.stet is a longer example. The function returns an Int or an F64, and may fail. It's called once for each ordered pair. Items need `==`, to tell copies from different items, and it has to be transitive. **An `==` that isn't transitive is unsupported.** One that calls nearby numbers equal, say, can give false violations. If you already have the distances, start from `Table.from_rows(rows).examine()`.
 
 ## The report
 | Field | What it holds |
@@ -54,7 +54,7 @@ demo/main.stet is a longer example. The function returns an Int or an F64, and m
 
 `findings.is_pseudometric()` says that the first four hold, which is what a metric index needs. `is_metric()` adds separation, and `is_ultrametric()` adds hierarchy.
 
-The transformations are the longer, the shorter or the sum of a pair's two directions, zero for equal items, the least constant that mends every triangle and leaves nothing negative (raised a little if rounding defeats it), and the curves sqrt(d), sqrt(sqrt(d)), ln(1 + d), d / (1 + d) and acos(1 - d). If different items are within `absolute` of zero but not at zero, the curves are tried again after the constant, each after a step such as `0 if |d| <= 1e-12`. To apply a curve just as its trial did, call `curve.apply(d)`, which is accurate near zero and also takes infinity. A Table has `check`, `repaired`, `adjusted`, `curved` and `trial`, to run one step alone, and `repaired` can be given a tolerance.
+The transformations are the longer, the shorter or the sum of a pair's two directions, zero for equal items, the least constant that mends every triangle and leaves nothing negative (raised a little if rounding defeats it), and the curves sqrt(d), sqrt(sqrt(d)), ln(1 + d), d / (1 + d) and acos(1 - d). If different items are within `absolute` of zero but not at zero, the curves are tried again after the constant, each after a step such as `0 if |d| <= 1e-12`. To apply a curve just as its trial did, call `curve.apply(d)`, which is accurate near zero and also takes infinity. The recommended recipe can also be followed just as it's printed, since it says where its usual formula won't do, as in `d / (1 + d) (1 if d is infinite)`. A Table has `check`, `repaired`, `adjusted`, `curved` and `trial`, to run one step alone, and `repaired` can be given a tolerance.
 
 ## Options
 Pass `examiner.Options { … }` as the last argument.
@@ -91,6 +91,8 @@ A miss is worked out in floats, from the package's own sum of two legs. That sum
 - The counts of broken and tolerated pairs, and that the worst violations are listed, in order. Whole-number triangles and hierarchy are compared with a search of every triple. So are all six properties for floats, in exact arithmetic, on samples with copies, infinities and close calls.
 - For floats, `is_metric()` and its relatives, and that each repaired distance is a shortest path's length to within its last digits and obeys every triangle in exact arithmetic. The repair is compared with Bellman-Ford.
 - Which transformations are tried, that one is only called out of range if it is, and that the constant is the least for whole numbers. For floats, the constant has to pass and to be within rounding of the least, each trial's recipe is followed in the tests' own arithmetic, and each curve is undone by its inverse.
+- That the recommended recipe for floats works when every step is read from its printed words.
+- That a repair takes at most two rounds of shortcuts, which keeps its time cubic.
 - That a real search makes the reported skip, for symmetric whole numbers.
 - That rounding only hides both searches of a triangle if a leg is negative. Also that the harm under Triangles is a skip in floats, or else comes with a warning.
 - The default options, and the wording.
