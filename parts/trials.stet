@@ -90,11 +90,7 @@ fn Table.after(self, adjustments: [Adjustment<D>]) -> Table<D> {
   claim if succeeds { result.is_adjusted_from(self, adjustments) }
 
   var adjusted = copy self
-  for done, adjustment in adjustments {
-    invariant adjusted.is_adjusted_from(self, adjustments[..done])
-
-    adjusted = adjusted.adjusted(adjustment)
-  }
+  for adjustment in adjustments { adjusted = adjusted.adjusted(adjustment) }
 
   adjusted
 }
