@@ -1,7 +1,7 @@
 # Notes
 
 ## Open questions about the spec
-None.
+- Should a trial that merges items be able to win? Gaining a tied neighbor is no change, so a trial that puts every item at zero changes no search. It beats a metric that changes one, though an index then skips nothing and returns everything. For max(b - a, 0), the shorter direction is such a trial. It's recommended, as rule 11 requires, and its line says that it's a pseudometric that skips 0%.
 
 ## Rules that must always hold
 1. I'm never accused falsely: each violation names items of my sample and the distances that my function gave for them, and those distances do break the property.
@@ -12,6 +12,9 @@ None.
 6. The repair shortens nothing more than it has to: each entry is the length of a shortest path, with tolerated negative distances counted as zero.
 7. If I follow a recommended recipe as it's printed, my sample passes the checks.
 8. If an index can't rely on my distances, transformations are tried, unless I decline them.
+9. If a table's triangles hold, even just within the tolerance, none of its searches loses a neighbor.
+10. Each lost neighbor that I'm shown is within its radius, and my own search with that pivot really skips it.
+11. No passing trial changes fewer searches than the recommended one, or changes as few and skips more.
 
 ## Other rules
 - NaN and negative infinity are refused, with the pair that gave them. Positive infinity is a distance, and no tolerance excuses it.
@@ -22,12 +25,19 @@ None.
 - A triangle's miss is measured from that sum rounded down. So a tolerance that's finer than a distance's last digit excuses none of its triangles.
 - Different items that are within the tolerance of zero count as being at zero.
 - The skipped neighbor is for the first query in the sample that loses its one nearest neighbor to the runner-up. If there's none, it's a search by radius, made from the worst triangle. That search, which is also the harm under Triangles, is along the triangle's first leg, unless rounding hides that one and not the second.
+- The pivots are the sample's first items, passing over copies of earlier ones. The counts of neighbors and of pivots are at least 1, and may exceed the sample's size.
+- Each position is the query of one search. Its radius is the distance from it to its `neighbor_count`th nearest other position, or to the farthest if there are fewer. Its neighbors are all other positions within that radius, compared exactly, so ties and copies count.
+- A search uses every pivot except the query's own position, and never skips a pivot. It skips any other item that one of its pivots rules out: by either bound, by more than the tolerance, and also as floats subtract. A neighbor that's skipped is lost, and a search that loses any is wrong.
+- Only wrong searches are listed, up to `worst_count`: most lost first, then in the sample's order. Each has its lost neighbors in the sample's order, with the first pivot that rules each out. The words name three, and count the rest.
+- If a triangle is broken but no search is wrong, the words warn that other searches can still lose a neighbor.
+- Skipped distances are out of n × (n - 1). Their percentage is rounded down, and there's none for 0 of 0.
+- A remedy is the repair, or a trial that gives a pseudometric or a metric. Its searches are run on its own distances, with the same pivots and its own radii. One is changed if a neighbor that it had under my distances is now beyond its radius by more than the tolerance. Gaining a tied neighbor is no change.
 - The repair's line counts entries, so a pair counts twice. It only mentions raised entries if there are some.
 - An asymmetric pair is repaired from its shorter direction.
 - The repair may put different items at zero, if a path of zeros joins them.
 - The repair only puts an item at zero from its own position. Copies keep the length of their shortest path, so the repaired table can still break identity.
 - d / (1 + d) takes an infinite distance to 1. Where it meets one, after the recipe's earlier steps, it's printed as `d / (1 + d) (1 if d is infinite)`.
-- If the recommended ln(1 + d) or acos(1 - d) would do worse than its trial when computed just as it's written, its recipe adds how to compute it, as in `ln(1 + d) (computed as log1p(d))`. Other trials aren't checked for that.
+- If the recommended ln(1 + d) or acos(1 - d) would do worse in the checks than its trial when computed just as it's written, its recipe adds how to compute it, as in `ln(1 + d) (computed as log1p(d))`. Other trials aren't checked for that.
 - A curve gives floats, even from whole numbers, so its trial is judged with the tolerance. The other transformations keep whole numbers exact.
 - A transformation adds floats as `+` does, so a sum may round up, or overflow to infinity.
 - A float constant that fails is raised until it passes, though not always by the least that would do. If the raise would be more than 1e-12 times the sample's largest finite distance, ignoring signs, the constant stays as it was, and its trial fails.
@@ -35,4 +45,4 @@ None.
 - Noise around zero is looked for once symmetry and identity are mended, and only among floats.
 - Tolerated negative distances get no lift. If two of them break a triangle between copies, the constant is that whole miss, though half would do.
 - The constant may leave different items at zero. It's left out if it would be infinite, or if working it out overflows an Int.
-- The recommendation is the first trial that gives a metric, or else the first that gives a pseudometric. That may be only within the tolerance, and then the trial's line says so. A later trial that passes exactly isn't preferred.
+- The recommendation is the passing trial that changes the fewest searches. Among equals it's the one that skips most, then a metric before a pseudometric, and then the first. It's never the repair. It may pass only within the tolerance, and then the trial's line says so. A later trial that passes exactly isn't preferred.
