@@ -11,10 +11,13 @@ part parts/triangles
 part parts/checks
 part parts/repair
 part parts/pruning
+part parts/searches
 part parts/transformations
 part parts/trials
 part parts/wording
 part proofs/detours
+
+import sorted
 
 // All that was learned about a sample. It names each item by its position there.
 pub data Report<D: Distance> {

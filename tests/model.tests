@@ -1,7 +1,7 @@
-// The six properties, checked on floats by trying every pair and triple in exact arithmetic. This
-// uses none of the package's code.
+// The six properties and the searches, checked on floats by trying every pair and triple in exact
+// arithmetic. This uses none of the package's code.
 
-import examiner { Tolerance, Verdict }
+import examiner { Options, Tolerance, Verdict }
 import math
 import ./samples { Sample }
 
@@ -87,4 +87,40 @@ fn Model.judgments(self, property: Property, a: Int, b: Int) -> List<(Verdict, F
 
 fn Model.compared(self, distance: F64, legs: [F64]) -> (Verdict, F64) {
   (judge(distance, legs, @tolerance), miss_of(distance, legs))
+}
+
+fn Model.positions(self) -> List<Int> { List.filled_by(@items.size, at => at) }
+
+pub fn Model.pivots(self, options: Options) -> List<Int> {
+  firsts = @positions().filter(at => not @items[..at].has(@items[at]))
+  copy firsts.first_items(options.pivot_count)
+}
+
+// `skips` has each skipped item, with the first pivot that rules it out.
+pub data Search { query: Int, radius: F64, neighbors: List<Int>, skips: List<(Int, Int)> }
+
+pub fn Search.lost(self) -> List<(Int, Int)> { @skips.filter(((item, _)) => @neighbors.has(item)) }
+
+// A sample of one item has a search with no radius, which is left out.
+pub fn Model.searches(self, options: Options) -> List<Search> {
+  pivots = @pivots(options)
+  @positions().filter_map(query => {
+    others = @positions().filter(item => item != query)
+    distances = others.map(item => @rows[query][item]).sorted()
+    radius = try distances.first_items(options.neighbor_count).last()
+    skips = others.filter(item => not pivots.has(item)).filter_map(item => {
+      first = pivots.first_where(pivot => pivot != query and @rules_out(pivot, query, item, radius))
+      some((item, try first))
+    })
+
+    neighbors = others.filter(item => @rows[query][item] <= radius)
+    some(Search { query, radius, neighbors, skips })
+  })
+}
+
+fn Model.rules_out(self, pivot: Int, query: Int, item: Int, radius: F64) -> Bool {
+  bounds = [(@rows[query][pivot], @rows[item][pivot]), (@rows[pivot][item], @rows[pivot][query])]
+  bounds.any(((far, near)) => {
+    far - near > radius and judge(far, [near, radius], @tolerance) == :broken
+  })
 }

@@ -28,6 +28,11 @@ pub fn three<D: examiner.Distance>(first: D, second: D, direct: D) -> Table<D> {
   Table<D>.from_rows([[0, first, direct], [first, 0, second], [direct, second, 0]])
 }
 
+pub fn squared_difference(a: Int, b: Int) -> Int { (a - b) * (a - b) }
+
+// With the default counts, every item of a small sample is a pivot, and so nothing is skipped.
+pub const one_each = Options { neighbor_count: 1, pivot_count: 1 }
+
 pub fn cosine_distance(a: [Int; 3], b: [Int; 3]) -> F64 {
   1.0 - dot(a, b) / (dot(a, a).sqrt() * dot(b, b).sqrt())
 }
@@ -108,6 +113,21 @@ pub fn rounded_sample(seed: Size) -> Sample {
   }))
 
   Sample { items, grid, options: Options { tolerance: Tolerance { relative: 0.0 } } }
+}
+
+// Any of those samples, with counts that are mostly small enough for a search to skip something.
+pub fn searched_sample(seed: Size) -> Sample {
+  var rng = random.new(seed + 2)
+  var sample = match seed % 4 {
+    0 => float_sample(seed)
+    1 => float_sample(seed, 12)
+    2 => noisy_sample(seed)
+    else => rounded_sample(seed)
+  }
+
+  sample.options.neighbor_count = one_of(edit rng, [1, 1, 2, 3, 5, Int.max_value()])
+  sample.options.pivot_count = one_of(edit rng, [1, 1, 2, 2, 3, Int.max_value()])
+  sample
 }
 
 type Shape = line | squared_line | tree | scattered
