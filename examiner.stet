@@ -25,6 +25,7 @@ pub data Report<D: Distance> {
   findings: Findings<D>,
   // This is none if the triangles hold.
   skipped_neighbor: SkippedNeighbor<D>?,
+  searches: Searches<D>,
   // This is none if a distance is negative by more than the tolerance.
   repaired: Table<D>?,
   // This is empty if an index can rely on the distances as they are.
@@ -77,5 +78,12 @@ pub fn Table.examine(take self, options: Options = Options {}) -> Report<D> {
     trials[at].needs_care = true
   }
 
-  Report { measured: self, findings, skipped_neighbor, repaired, trials }
+  Report {
+    measured: self,
+    findings,
+    skipped_neighbor,
+    searches: @searches(options),
+    repaired,
+    trials,
+  }
 }

@@ -13,6 +13,7 @@ pub fn Report.describe<D: Distance, T: Shown>(self, items: [T]) -> Text {
   ]
   for section in @findings.sections(names) { lines.append(section.lines()) }
   if @skipped_neighbor is some(skip) { lines.append(["", "Pruning"] + indented(skip.lines(names))) }
+  lines.append(["", "Searches"] + indented(@search_lines(names)))
   if not @trials.is_empty() {
     lines.append(["", "Transformations"] + indented(@trial_lines(names)))
   }
@@ -136,6 +137,38 @@ fn SkippedNeighbor.lines(self, names: [Text]) -> List<Text> {
 
 fn SkippedNeighbor.warning(self) -> Str {
   if @survives_rounding() { "" } else { ", though rounding can hide it" }
+}
+
+fn Report.search_lines(self, names: [Text]) -> List<Text> {
+  Searches { pivots, wrong_searches, lost_neighbors, skipped_distances, worst } = @searches
+  var lines: List<Text> = [
+    "Pivots used: {pivots.size.with_commas()}",
+    "Wrong searches: {wrong_searches.ratio()}",
+    "Lost neighbors: {lost_neighbors.ratio()}",
+    "Skipped distances: {skipped_distances.ratio()}{skipped_distances.percent()}",
+  ]
+  lines.append(worst.map(search => search.line(names)))
+  if wrong_searches.count == 0 and not @findings.triangles.holds() {
+    lines.push("A triangle is broken, so other searches can still lose a neighbor.")
+  }
+
+  lines
+}
+
+const most_lost_named = 3
+
+fn WrongSearch.line(self, names: [Text]) -> Text {
+  named = @lost.first_items(most_lost_named)
+    .map(skip => "{names[skip.neighbor]} (ruled out by {names[skip.pivot]})")
+  unnamed = @lost.size - named.size
+  rest = if unnamed > 0 { " and {unnamed.with_commas()} more" } else { "" }
+  "A search within {@radius} of {names[@query]} loses {named.join(", ")}{rest}."
+}
+
+fn Share.ratio(self) -> Text { "{@count.with_commas()} of {@total.with_commas()}" }
+
+fn Share.percent(self) -> Text {
+  if @percentage() is some(percentage) { " ({percentage}%)" } else { "" }
 }
 
 fn Report.trial_lines(self, names: [Text]) -> List<Text> {

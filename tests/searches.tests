@@ -114,3 +114,77 @@ test "whole numbers are searched as small floats are" (grid: [[Small; 6]; 6], co
   floats = examiner.measure(items, (a, b) => F64(grid[a][b])).searches(options)
   expect figures(whole) == figures(floats) and losses(whole) == losses(floats)
 }
+
+test "a report has the same searches, and calls the function no more often for them" {
+  var calls = 0
+  report = examiner.examine([0, 1, 3, 6, 10], (a, b) => {
+    calls += 1
+    squared_difference(a, b)
+  }, one_each)
+
+  expect report.searches == squares().searches(one_each)
+  expect calls == 5 * 5
+}
+
+// The lines of the report's section on searches.
+fn words<D: Distance>(distances: Table<D>, options: Options, names: [Int]) -> List<Text> {
+  text = distances.examine(options).describe(names)
+  rest = text.cut_text("\n\nSearches\n").1 else panic("every report has that section")
+  rest.cut_text("\n\n").0.lines().map(line => copy line.trim())
+}
+
+test "the words give the figures, and then the worst searches" {
+  expect words(squares(), Options { ..one_each, neighbor_count: 2 }, [0, 1, 3, 6, 10]) == [
+    "Pivots used: 1",
+    "Wrong searches: 4 of 5",
+    "Lost neighbors: 6 of 11",
+    "Skipped distances: 11 of 20 (55%)",
+    "A search within 16 of 6 loses 3 (ruled out by 0), 10 (ruled out by 0).",
+    "A search within 49 of 10 loses 3 (ruled out by 0), 6 (ruled out by 0).",
+    "A search within 4 of 1 loses 3 (ruled out by 0).",
+    "A search within 9 of 3 loses 6 (ruled out by 0).",
+  ]
+}
+
+test "they name three lost neighbors, and count the rest" {
+  (count, rest) = each((3, ""), (4, " and 1 more"), (5, " and 2 more"))
+  items = [0] + List.filled_by(count + 1, at => 100 + at)
+  options = Options { ..one_each, neighbor_count: count, worst_count: 1 }
+  expect words(examiner.measure(items, squared_difference), options, items)[4..] == [
+    "A search within {count * count} of 100 loses "
+      + "101 (ruled out by 0), 102 (ruled out by 0), 103 (ruled out by 0){rest}.",
+  ]
+}
+
+test "they warn if a triangle is broken though no search is wrong" {
+  expect words(squares(), Options {}, [0, 1, 3, 6, 10]) == [
+    "Pivots used: 5",
+    "Wrong searches: 0 of 5",
+    "Lost neighbors: 0 of 20",
+    "Skipped distances: 0 of 20 (0%)",
+    "A triangle is broken, so other searches can still lose a neighbor.",
+  ]
+}
+
+test "they don't warn if the triangles hold, even just within the tolerance" {
+  items = [0, 0, 2, 4, 9]
+  line = examiner.measure(items, (a, b) => (a - b).abs())
+  expect words(line, Options { ..one_each, pivot_count: 2 }, items) == [
+    "Pivots used: 2",
+    "Wrong searches: 0 of 5",
+    "Lost neighbors: 0 of 7",
+    "Skipped distances: 7 of 20 (35%)",
+  ]
+
+  expect words(three(2.0, 1.0, 3.000000000001), one_each, [1, 2, 3]).size == 4
+}
+
+test "they give no percentage for 0 of 0 distances" {
+  items = List.filled(each(0, 1), 7)
+  expect words(examiner.measure(items, squared_difference), one_each, items) == [
+    "Pivots used: {items.size}",
+    "Wrong searches: 0 of {items.size}",
+    "Lost neighbors: 0 of 0",
+    "Skipped distances: 0 of 0",
+  ]
+}

@@ -21,6 +21,13 @@ test "a report names the items, the distances, the harm and the remedies" {
       A search for the nearest item to A can return C, at 4, because it skips B, at 1.
       It knows that d(C, B) = 9 and d(C, A) = 4, and takes their difference as a lower bound.
 
+    Searches
+      Pivots used: 3
+      Wrong searches: 0 of 3
+      Lost neighbors: 0 of 6
+      Skipped distances: 0 of 6 (0%)
+      A triangle is broken, so other searches can still lose a neighbor.
+
     Transformations
       sqrt(d): a metric
       sqrt(sqrt(d)): a metric
@@ -53,6 +60,12 @@ test "each failure of a pair has its own harm" {
       d(A, B) = 0
       Harm: removing duplicates by distance drops B as a copy of A.
     Hierarchy: holds
+
+    Searches
+      Pivots used: 2
+      Wrong searches: 0 of 2
+      Lost neighbors: 0 of 2
+      Skipped distances: 0 of 2 (0%)
 
     Transformations
       0 for equal items, then max(d(a, b), d(b, a)): a pseudometric (separation: d(A, B) = 0)
@@ -113,6 +126,13 @@ test "every broken pair is counted, the worst are listed, and the harm is that o
     Pruning
       A search for the nearest item to A can return B, at 7, because it skips C, at 4.
       It knows that d(A, D) = 20 and d(C, D) = 3, and takes their difference as a lower bound.
+
+    Searches
+      Pivots used: 4
+      Wrong searches: 0 of 4
+      Lost neighbors: 0 of 12
+      Skipped distances: 0 of 12 (0%)
+      A triangle is broken, so other searches can still lose a neighbor.
 
     Repair
       Shortest paths lower 6 of the table's 16 entries.
