@@ -28,6 +28,8 @@ pub data Report<D: Distance> {
   searches: Searches<D>,
   // This is none if a distance is negative by more than the tolerance.
   repaired: Table<D>?,
+  // This is none if there's no repair.
+  repair_cost: Cost?,
   // This is empty if an index can rely on the distances as they are.
   trials: List<Trial<D>>,
 }
@@ -71,6 +73,7 @@ pub fn Table.examine(take self, options: Options = Options {}) -> Report<D> {
   skipped_neighbor =
     findings.triangles.worst.first().map(broken => @skipped_neighbor(broken, options.tolerance))
   repaired = some(@repaired(options.tolerance)) catch NegativeDistance(_) { none }
+  repair_cost = repaired.map(remedy => @cost_of(remedy, options))
   var trials = if options.tries_transformations { @trials(findings, options) } else { [] }
 
   // This can take another check, so it's only asked of the recipe that the user is told to follow.
@@ -84,6 +87,7 @@ pub fn Table.examine(take self, options: Options = Options {}) -> Report<D> {
     skipped_neighbor,
     searches: @searches(options),
     repaired,
+    repair_cost,
     trials,
   }
 }

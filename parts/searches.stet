@@ -23,6 +23,14 @@ pub data Searches<D: Distance> {
 // The lost neighbors are in the sample's order, each with the first pivot that rules it out.
 pub data WrongSearch<D: Distance> { query: Size, radius: D, lost: List<SkippedNeighbor<D>> }
 
+// How the searches go on a remedy's distances, with the same pivots and its own radii.
+pub data Cost {
+  skipped_distances: Share,
+  // A search is changed if a neighbor that it had is now beyond its radius by more than the
+  // tolerance. Gaining a tied neighbor is no change.
+  changed_searches: Share,
+}
+
 // Searches from each position for its nearest neighbors, and counts what pruning saves and loses.
 pub fn Table.searches(self, options: Options = Options {}) -> Searches<D> {
   pivots = @pivots(options.pivot_count)
@@ -61,6 +69,31 @@ pub fn Table.searches(self, options: Options = Options {}) -> Searches<D> {
 fn keep_most_lost<D: Distance>(edit searches: List<WrongSearch<D>>, count: WorstCount) {
   searches.sort_with((a, b) => a.lost.size > b.lost.size)
   searches.truncate(count)
+}
+
+fn Table.cost_of<D: Distance, To: Distance>(self, remedy: Table<To>, options: Options) -> Cost {
+  pivots = @pivots(options.pivot_count)
+  var skipped: Size = 0, changed: Size = 0
+  for query, row in @rows {
+    own_radius = @radius(query, options.neighbor_count) else continue
+    radius = remedy.radius(query, options.neighbor_count) else panic("it has the same items")
+    var is_changed = false
+    for item, distance in row {
+      if remedy.skip(query, item, radius, pivots, options.tolerance) is not none { skipped += 1 }
+      if item != query
+          and distance <= own_radius
+          and fit(remedy.rows[query][item], radius.widened(), options.tolerance) is :exceeds_by(_) {
+        is_changed = true
+      }
+    }
+
+    if is_changed { changed += 1 }
+  }
+
+  Cost {
+    skipped_distances: Share { count: skipped, total: @size() * (@size() - 1) },
+    changed_searches: Share { count: changed, total: @size() },
+  }
 }
 
 // The first items, passing over copies of earlier ones.

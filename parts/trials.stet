@@ -9,15 +9,18 @@ pub data Trial<D: Distance> {
   outcome: Outcome<D>,
   // The curve's usual formula won't do for these distances, so the recipe has a more careful one.
   needs_care: Bool = false,
-}
+  cost: Cost?,
+} where (cost is not none) == outcome.is_pseudometric()
 
 pub type Outcome<D: Distance> =
   | adjusted(Findings<D>)
   | curved(Findings<F64>)
   | out_of_range(OutOfRange)
 
-pub fn Trial.is_pseudometric(self) -> Bool {
-  match @outcome {
+pub fn Trial.is_pseudometric(self) -> Bool { @outcome.is_pseudometric() }
+
+fn Outcome.is_pseudometric(self) -> Bool {
+  match self {
     :adjusted(findings) => findings.is_pseudometric()
     :curved(findings) => findings.is_pseudometric()
     :out_of_range(_) => false
@@ -32,7 +35,8 @@ pub fn Trial.is_metric(self) -> Bool {
   }
 }
 
-// Makes the adjustments in order, applies the curve if there is one, and checks the result.
+// Makes the adjustments in order, applies the curve if there is one, and checks the result. If that
+// passes, it rehearses the searches too.
 pub fn Table.trial(
   self,
   take adjustments: List<Adjustment<D>>,
@@ -42,9 +46,12 @@ pub fn Table.trial(
   claim identical(result.adjustments, adjustments) and result.curve == curve
   claim @leads_to(adjustments, curve, options, result.outcome)
 
-  outcome = @outcome(adjustments, curve, options) catch e { Outcome<D>.out_of_range(e) }
+  (outcome, cost) = @outcome_and_cost(adjustments, curve, options) catch e {
+    (Outcome<D>.out_of_range(e), none)
+  }
+
   needs_care = curve == :saturation and @has_infinity_after(adjustments)
-  Trial { adjustments, curve, outcome, needs_care }
+  Trial { adjustments, curve, outcome, needs_care, cost }
 }
 
 fn Table.has_infinity_after(self, adjustments: [Adjustment<D>]) -> Bool {
@@ -71,19 +78,34 @@ fn Table.is_spoiled_by_usual_formula(self, trial: Trial<D>, options: Options) ->
   not if trial.is_metric() { findings.is_metric() } else { findings.is_pseudometric() }
 }
 
-fn Table.outcome(
+fn Table.outcome_and_cost(
   self,
   adjustments: [Adjustment<D>],
   curve: Curve?,
   options: Options,
-) -> Outcome<D> {
-  claim if succeeds { @leads_to(adjustments, curve, options, result) }
+) -> (Outcome<D>, Cost?) {
+  claim if succeeds { @leads_to(adjustments, curve, options, result.0) }
 
   adjusted = @after(adjustments)
   match curve {
-    some(chosen) => :curved(adjusted.curved(chosen).check(options))
-    none => :adjusted(adjusted.check(options))
+    some(chosen) => {
+      (findings, cost) = @assess(adjusted.curved(chosen), options)
+      (:curved(findings), cost)
+    }
+    none => {
+      (findings, cost) = @assess(adjusted, options)
+      (:adjusted(findings), cost)
+    }
   }
+}
+
+fn Table.assess<D: Distance, To: Distance>(
+  self,
+  transformed: Table<To>,
+  options: Options,
+) -> (Findings<To>, Cost?) {
+  findings = transformed.check(options)
+  (findings, if findings.is_pseudometric() { some(@cost_of(transformed, options)) } else { none })
 }
 
 fn Table.after(self, adjustments: [Adjustment<D>]) -> Table<D> {

@@ -1,10 +1,10 @@
 // Follows each trial's recipe as a user would, in their own arithmetic, and judges the result by
 // the model.
 
-import examiner { Curve, Distance, Options, Table, Tolerance, Trial }
+import examiner { Cost, Curve, Distance, Options, Share, Table, Tolerance, Trial }
 import random
 import ./model { Model, judge, miss_of, model_of }
-import ./samples { Sample, float_sample, noisy_sample, rounded_sample, three }
+import ./samples { Sample, float_sample, noisy_sample, rounded_sample, searched_sample, three }
 
 // Half of these have noise around zero.
 fn any_sample(seed: Size) -> Sample {
@@ -68,6 +68,40 @@ fn followed(sample: Sample, trial: Trial<F64>) -> Model? {
   }
 
   after
+}
+
+// Returns none if the distances aren't a pseudometric.
+fn trial_cost(sample: Sample, after: Model?) -> Cost? {
+  if after is some(remedy) and remedy.is_pseudometric() { cost_of(sample, remedy) } else { none }
+}
+
+fn cost_of(sample: Sample, remedy: Model) -> Cost {
+  (own, size) = (model_of(sample).searches(sample.options), sample.items.size)
+  searches = remedy.searches(sample.options)
+  changed = searches.count(search => own[search.query].neighbors.any(neighbor => {
+    judge(remedy.rows[search.query][neighbor], [search.radius], remedy.tolerance) == :broken
+  }))
+
+  Cost {
+    skipped_distances: Share {
+      count: searches.sum(search => search.skips.size),
+      total: size * (size - 1),
+    },
+    changed_searches: Share { count: changed, total: size },
+  }
+}
+
+test "each remedy costs what the user's own searches would find" {
+  sample = searched_sample(each(0..1000))
+  report = sample.examine()
+  for trial in report.trials {
+    expect trial.cost == trial_cost(sample, followed(sample, trial))
+  }
+
+  expect report.repair_cost == report.repaired.map(repair => cost_of(sample, Model {
+    ..model_of(sample),
+    rows: repair.rows,
+  }))
 }
 
 test "a trial says what the user would find, and the best one is recommended" {

@@ -1,0 +1,85 @@
+// What the searches cost after each remedy.
+
+import examiner { Cost, Options, Report, Table, Tolerance }
+import ./samples { cosine_distance, one_each, squared_difference, three }
+
+// The distances skipped, and the searches changed.
+fn figures(cost: Cost?) -> (Int, Int)? {
+  cost.map(known => (Int(known.skipped_distances.count), Int(known.changed_searches.count)))
+}
+
+fn squares(options: Options) -> Report<Int> {
+  examiner.examine([0, 1, 3, 6, 10], squared_difference, options)
+}
+
+fn one_way() -> Table<Int> {
+  Table<Int>.from_rows([[0, 7, 2, 5], [4, 0, 6, 3], [3, 6, 0, 6], [6, 3, 3, 0]])
+}
+
+fn cosines() -> Report<F64> {
+  vectors: List<[Int; 3]> = [[1, 0, 0], [1, 1, 1], [2, 2, 2], [0, 2, 2], [1, 1, 2]]
+  options = Options { ..one_each, tolerance: Tolerance { absolute: 1e-12 } }
+  examiner.examine(vectors, cosine_distance, options)
+}
+
+test "each remedy for squared differences has its figures, and a failing trial has none" {
+  report = squares(one_each)
+  expect report.trials.map(trial => (trial.recipe(), figures(trial.cost))) == [
+    ("sqrt(d)", (9, 0)),
+    ("sqrt(sqrt(d))", (4, 0)),
+    ("ln(1 + d)", (6, 0)),
+    ("d / (1 + d)", (0, 0)),
+    ("acos(1 - d)", none),
+    ("d + 48 for different items", (5, 0)),
+  ]
+
+  expect figures(report.repair_cost) == (9, 0)
+}
+
+test "the repair can change a search, and says so even if transformations are declined" {
+  options = Options { ..one_each, neighbor_count: 2 }
+  report = squares(Options { ..options, tries_transformations: each(true, false) })
+  expect figures(report.repair_cost) == (6, 2)
+  expect report.searches == report.measured.searches(options)
+}
+
+test "without a repair there are no figures for one" {
+  expect three(1, -1, 1).examine().repair_cost is none
+}
+
+test "making a distance symmetric can change a search" {
+  passing = one_way()
+    .examine(one_each).trials
+    .filter(trial => trial.adjustments.size == 1)
+    .filter(trial => trial.curve is none)
+  expect passing.map(trial => (trial.adjustments[0], figures(trial.cost)))
+    == [(:longer_direction, (2, 1)), (:sum_of_directions, (2, 1)), (:shorter_direction, (1, 0))]
+}
+
+test "a trial that's run alone has its figures, if it passes" {
+  expect figures(one_way().trial([:longer_direction], none, one_each).cost) == (2, 1)
+  expect one_way().trial([], :square_root, one_each).cost is none
+}
+
+test "the angle skips more cosine distances than the constant or a root" {
+  trials = cosines().trials
+  expect trials[6].adjustments.last() is some(:add_constant(_)) and trials[6].is_metric()
+  expect [6, 7, 8, 11].map(at => (trials[at].curve, figures(trials[at].cost)))
+    == [(none, (4, 0)), (:square_root, (4, 0)), (:fourth_root, (4, 0)), (:angle, (7, 0))]
+}
+
+test "gaining a tied neighbor is no change" {
+  expect three(1, 2, 3).trial([:zero_within(3)], none, one_each).cost?.changed_searches.count == 0
+}
+
+// The first item's two neighbors tie, until the longer direction moves one away by `gap`.
+fn changed_by<D: examiner.Distance>(distance: D, gap: D) -> Size? {
+  var rows = copy three(distance, distance, distance).rows
+  rows[2][0] += gap
+  Table<D>.from_rows(rows).trial([:longer_direction], none, one_each).cost?.changed_searches.count
+}
+
+test "losing one is, if it's by more than the tolerance, which whole numbers don't get" {
+  expect changed_by(10.0, 0.9e-8) == 0 and changed_by(10.0, 1.1e-8) == 1
+  expect changed_by(2.pow(62), 1) == 1
+}
