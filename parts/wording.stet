@@ -172,7 +172,8 @@ fn Share.percent(self) -> Text {
 }
 
 fn Report.trial_lines(self, names: [Text]) -> List<Text> {
-  var lines = @trials.map(trial => "{trial.recipe()}: {trial.outcome.summary(names)}")
+  var lines =
+    @trials.map(trial => "{trial.recipe()}: {trial.outcome.summary(names)}{figures(trial.cost)}")
   lines.push("Recommended: {@recommended()?.recipe() else "none of these"}")
   lines
 }
@@ -249,7 +250,13 @@ fn Report.repair_line(self) -> Text {
 
   entries = (repaired.size() * repaired.size()).with_noun("entry", "entries")
   raising = if raised > 0 { ", and raise {raised.with_commas()} to zero" } else { "" }
-  "Shortest paths lower {lowered.with_commas()} of the table's {entries}{raising}."
+  "Shortest paths lower {lowered.with_commas()} of the table's {entries}{raising}{figures(@repair_cost)}."
+}
+
+// How a remedy's line ends. What isn't a remedy has no figures.
+fn figures(cost: Cost?) -> Text {
+  Cost { skipped_distances: skipped, changed_searches: changed } = cost else return ""
+  "; distances skipped: {skipped.ratio()}{skipped.percent()}, searches changed: {changed.ratio()}"
 }
 
 fn pairs(count: Int) -> Text { count.with_noun("pair", "pairs") }

@@ -83,3 +83,25 @@ test "losing one is, if it's by more than the tolerance, which whole numbers don
   expect changed_by(10.0, 0.9e-8) == 0 and changed_by(10.0, 1.1e-8) == 1
   expect changed_by(2.pow(62), 1) == 1
 }
+
+test "each remedy's line ends with its figures, and a failing trial's has none" {
+  lines = one_way().examine(one_each).describe(["a", "b", "c", "d"]).lines().map(line => copy line)
+  expect lines.has(
+    "  max(d(a, b), d(b, a)): a metric; distances skipped: 2 of 12 (16%), searches changed: 1 of 4"
+  )
+
+  expect lines.has(
+    "  min(d(a, b), d(b, a)): a metric; distances skipped: 1 of 12 (8%), searches changed: 0 of 4"
+  )
+
+  text = squares(Options { ..one_each, neighbor_count: 2 }).describe([0, 1, 3, 6, 10])
+  expect text.contains("\n  acos(1 - d): out of range for d(0, 3)\n")
+  expect text.ends_with("entries; distances skipped: 6 of 20 (30%), searches changed: 2 of 5.")
+}
+
+test "the repair of one item, or of none, has no percentage" {
+  items = List.filled(each(0, 1), 7)
+  expect examiner.examine(items, squared_difference)
+    .describe(items)
+    .ends_with("; distances skipped: 0 of 0, searches changed: 0 of {items.size}.")
+}

@@ -40,7 +40,10 @@ test "the repair, run alone, can be given a tolerance" {
 test "the repair's line says how many entries were raised" {
   expect cosine_report(lenient)
     .describe([1, 2, 3, 4, 5])
-    .ends_with("Shortest paths lower 3 of the table's 25 entries, and raise 4 to zero.")
+    .ends_with(
+      "Shortest paths lower 3 of the table's 25 entries, and raise 4 to zero; "
+        + "distances skipped: 0 of 20 (0%), searches changed: 0 of 5."
+    )
 }
 
 test "each count in that line has commas" {
@@ -51,8 +54,10 @@ test "each count in that line has commas" {
     Options { ..lenient, tries_transformations: false },
   )
 
-  expect report.describe(items)
-    .ends_with("lower 1,798 of the table's 3,600 entries, and raise 1,800 to zero.")
+  expect report.describe(items).ends_with(
+    "lower 1,798 of the table's 3,600 entries, and raise 1,800 to zero; "
+      + "distances skipped: 1,560 of 3,540 (44%), searches changed: 0 of 60."
+  )
 }
 
 test "the curves are tried again on cosine distance without its noise" {

@@ -202,6 +202,13 @@ fn words_for(after: Model) -> Text {
   "{kind} within the tolerance"
 }
 
+fn words_for_cost(cost: Cost) -> Text {
+  Cost { skipped_distances: skipped, changed_searches: changed } = cost
+  percent = if skipped.total == 0 { "" } else { " ({skipped.count * 100 / skipped.total}%)" }
+  "; distances skipped: {skipped.count} of {skipped.total}{percent}, "
+    + "searches changed: {changed.count} of {changed.total}"
+}
+
 test "a trial's words promise just what the user would find" {
   sample = any_sample(each(0..2000))
   report = sample.examine()
@@ -209,7 +216,11 @@ test "a trial's words promise just what the user would find" {
   for trial in report.trials {
     after = followed(sample, trial) else continue
     expected = "  {trial.recipe()}: {words_for(after)}"
-    expect lines.any(line => line == expected or line.starts_with("{expected} ("))
+    ending = if after.is_pseudometric() { words_for_cost(cost_of(sample, after)) } else { "" }
+    expect lines.any(line => {
+      line == expected + ending
+        or (line.starts_with("{expected} (") and line.ends_with("){ending}"))
+    })
   }
 }
 

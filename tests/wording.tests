@@ -29,16 +29,16 @@ test "a report names the items, the distances, the harm and the remedies" {
       A triangle is broken, so other searches can still lose a neighbor.
 
     Transformations
-      sqrt(d): a metric
-      sqrt(sqrt(d)): a metric
-      ln(1 + d): a metric within the tolerance
-      d / (1 + d): a metric
+      sqrt(d): a metric; distances skipped: 0 of 6 (0%), searches changed: 0 of 3
+      sqrt(sqrt(d)): a metric; distances skipped: 0 of 6 (0%), searches changed: 0 of 3
+      ln(1 + d): a metric within the tolerance; distances skipped: 0 of 6 (0%), searches changed: 0 of 3
+      d / (1 + d): a metric; distances skipped: 0 of 6 (0%), searches changed: 0 of 3
       acos(1 - d): out of range for d(A, C)
-      d + 4 for different items: a metric
+      d + 4 for different items: a metric; distances skipped: 0 of 6 (0%), searches changed: 0 of 3
       Recommended: sqrt(d)
 
     Repair
-      Shortest paths lower 2 of the table's 9 entries.
+      Shortest paths lower 2 of the table's 9 entries; distances skipped: 0 of 6 (0%), searches changed: 0 of 3.
     """
 }
 
@@ -68,21 +68,21 @@ test "each failure of a pair has its own harm" {
       Skipped distances: 0 of 2 (0%)
 
     Transformations
-      0 for equal items, then max(d(a, b), d(b, a)): a pseudometric (separation: d(A, B) = 0)
+      0 for equal items, then max(d(a, b), d(b, a)): a pseudometric (separation: d(A, B) = 0); distances skipped: 0 of 2 (0%), searches changed: 0 of 2
       0 for equal items, then d(a, b) + d(b, a): fails (nonnegativity: d(A, B) = -1)
       0 for equal items, then d(a, b) + d(b, a), then sqrt(d): out of range for d(A, B)
       0 for equal items, then d(a, b) + d(b, a), then sqrt(sqrt(d)): out of range for d(A, B)
       0 for equal items, then d(a, b) + d(b, a), then ln(1 + d): out of range for d(A, B)
       0 for equal items, then d(a, b) + d(b, a), then d / (1 + d): out of range for d(A, B)
       0 for equal items, then d(a, b) + d(b, a), then acos(1 - d): out of range for d(A, B)
-      0 for equal items, then d(a, b) + d(b, a), then d + 1 for different items: a pseudometric (separation: d(A, B) = 0)
+      0 for equal items, then d(a, b) + d(b, a), then d + 1 for different items: a pseudometric (separation: d(A, B) = 0); distances skipped: 0 of 2 (0%), searches changed: 0 of 2
       0 for equal items, then min(d(a, b), d(b, a)): fails (nonnegativity: d(A, B) = -1)
       0 for equal items, then min(d(a, b), d(b, a)), then sqrt(d): out of range for d(A, B)
       0 for equal items, then min(d(a, b), d(b, a)), then sqrt(sqrt(d)): out of range for d(A, B)
       0 for equal items, then min(d(a, b), d(b, a)), then ln(1 + d): out of range for d(A, B)
       0 for equal items, then min(d(a, b), d(b, a)), then d / (1 + d): out of range for d(A, B)
       0 for equal items, then min(d(a, b), d(b, a)), then acos(1 - d): out of range for d(A, B)
-      0 for equal items, then min(d(a, b), d(b, a)), then d + 1 for different items: a pseudometric (separation: d(A, B) = 0)
+      0 for equal items, then min(d(a, b), d(b, a)), then d + 1 for different items: a pseudometric (separation: d(A, B) = 0); distances skipped: 0 of 2 (0%), searches changed: 0 of 2
       Recommended: 0 for equal items, then max(d(a, b), d(b, a))
 
     Repair
@@ -135,7 +135,7 @@ test "every broken pair is counted, the worst are listed, and the harm is that o
       A triangle is broken, so other searches can still lose a neighbor.
 
     Repair
-      Shortest paths lower 6 of the table's 16 entries.
+      Shortest paths lower 6 of the table's 16 entries; distances skipped: 0 of 12 (0%), searches changed: 0 of 4.
     """
 }
 
@@ -158,10 +158,13 @@ test "each tolerated pair is counted" {
 
 test "a trial that only passes within the tolerance says so" {
   // In exact arithmetic, sqrt(80002) is more than sqrt(20000) + sqrt(20001).
+  figures = "distances skipped: 0 of 6 (0%), searches changed: 0 of 3"
   expect three(20000, 20001, 80002)
     .examine()
     .describe(["A", "B", "C"])
-    .contains("  sqrt(d): a metric within the tolerance\n  sqrt(sqrt(d)): a metric\n")
+    .contains(
+      "  sqrt(d): a metric within the tolerance; {figures}\n  sqrt(sqrt(d)): a metric; {figures}\n"
+    )
 }
 
 test "a recipe has its steps in the order that they're taken" {
