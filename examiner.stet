@@ -34,17 +34,16 @@ pub data Report<D: Distance> {
   trials: List<Trial<D>>,
 }
 
-// The first trial that made a metric, or else the first that made a pseudometric.
+// The passing trial that changes the fewest searches. Among equals it's the one that skips most,
+// then a metric before a pseudometric, and then the first.
 pub fn Report.recommended(self) -> read Trial<D>? {
   claim if result is some(trial) { trial.is_pseudometric() }
   claim (result is none) == every trial in @trials { not trial.is_pseudometric() }
   claim if result is some(chosen) {
     any at, trial in @trials {
       identical(trial, chosen) and every other, rival in @trials {
-        if trial.is_metric() {
-          other >= at or not rival.is_metric()
-        } else {
-          not rival.is_metric() and (other >= at or not rival.is_pseudometric())
+        if rival.is_pseudometric() {
+          if other < at { is_better(trial, rival) } else { not is_better(rival, trial) }
         }
       }
     }
@@ -54,8 +53,26 @@ pub fn Report.recommended(self) -> read Trial<D>? {
 }
 
 fn find_recommended<D: Distance>(trials: [Trial<D>]) -> Size? {
-  trials.find_where(trial => trial.is_metric())
-    else trials.find_where(trial => trial.is_pseudometric())
+  best = try trials.filter_map(trial => trial.rank()).min()
+  trials.find_where(trial => trial.rank() == best)
+}
+
+// Lower is better. A failing trial has no rank.
+fn Trial.rank(self) -> (Int, Int, Bool)? {
+  cost = try @cost
+  (cost.changed_searches.count, -cost.skipped_distances.count, not @is_metric())
+}
+
+spec fn is_better<D: Distance>(trial: Trial<D>, rival: Trial<D>) -> Bool {
+  mine = trial.cost else return false
+  theirs = rival.cost else return false
+  if mine.changed_searches.count != theirs.changed_searches.count {
+    mine.changed_searches.count < theirs.changed_searches.count
+  } else if mine.skipped_distances.count != theirs.skipped_distances.count {
+    mine.skipped_distances.count > theirs.skipped_distances.count
+  } else {
+    trial.is_metric() and not rival.is_metric()
+  }
 }
 
 // Examines a distance function on a sample. Items that are equal should be at zero from each other.

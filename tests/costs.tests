@@ -105,3 +105,27 @@ test "the repair of one item, or of none, has no percentage" {
     .describe(items)
     .ends_with("; distances skipped: 0 of 0, searches changed: 0 of {items.size}.")
 }
+
+test "the trial that changes no search is recommended, though others skip more" {
+  expect one_way().examine(one_each).recommended()?.adjustments == [:shorter_direction]
+}
+
+test "among those that change as few, it's the one that skips most, even a pseudometric" {
+  report = cosines()
+  trial = report.recommended() else panic("several trials pass")
+  expect trial.curve == :angle and not trial.is_metric()
+  expect report.describe([1, 2, 3, 4, 5])
+    .contains("Recommended: 0 for equal items, then 0 if |d| <= 1e-12, then acos(1 - d)\n")
+}
+
+test "a square root is recommended for squared differences, whether or not anything is skipped" {
+  expect squares(each(one_each, Options {})).recommended()?.recipe() == "sqrt(d)"
+}
+
+// NOTES.md asks the owner about this.
+test "a trial that puts every item at zero changes no search, and so can be recommended" {
+  report = examiner.examine([1, 4, 6], (a, b) => max(b - a, 0), one_each)
+  expect report.trials.map(trial => trial.is_metric()) == [true, true, false]
+  expect report.recommended()?.adjustments == [:shorter_direction]
+  expect figures(report.recommended()?.cost) == (0, 0)
+}

@@ -1,7 +1,7 @@
 // Follows each trial's recipe as a user would, in their own arithmetic, and judges the result by
 // the model.
 
-import examiner { Cost, Curve, Distance, Options, Share, Table, Tolerance, Trial }
+import examiner { Cost, Curve, Distance, Options, Report, Share, Table, Tolerance, Trial }
 import random
 import ./model { Model, judge, miss_of, model_of }
 import ./samples { Sample, float_sample, noisy_sample, rounded_sample, searched_sample, three }
@@ -91,7 +91,7 @@ fn cost_of(sample: Sample, remedy: Model) -> Cost {
   }
 }
 
-test "each remedy costs what the user's own searches would find" {
+test "each remedy costs what the user's own searches would find, and the best is recommended" {
   sample = searched_sample(each(0..1000))
   report = sample.examine()
   for trial in report.trials {
@@ -114,9 +114,17 @@ test "a trial says what the user would find, and the best one is recommended" {
     expect trial.is_metric() == (results[at]?.is_metric() else false)
   }
 
-  best = results.find_where(after => after?.is_metric() else false)
-    else results.find_where(after => after?.is_pseudometric() else false)
-  expect report.recommended()?.recipe() == best.map(at => report.trials[at].recipe())
+  expect_best_to_be_recommended(report)
+}
+
+fn expect_best_to_be_recommended(report: Report<F64>) {
+  var best = report.trials.filter(trial => trial.is_pseudometric())
+  fewest = best.filter_map(trial => trial.cost?.changed_searches.count).min()
+  best.retain(trial => trial.cost?.changed_searches.count == fewest)
+  most = best.filter_map(trial => trial.cost?.skipped_distances.count).max()
+  best.retain(trial => trial.cost?.skipped_distances.count == most)
+  if best.any(trial => trial.is_metric()) { best.retain(trial => trial.is_metric()) }
+  expect report.recommended()?.recipe() == best.first()?.recipe()
 }
 
 fn expect_recommendation_to_work(sample: Sample) {
@@ -137,6 +145,10 @@ fn expect_recommendation_to_work(sample: Sample) {
 
 test "the recommended recipe works if it's followed just as it's printed" {
   expect_recommendation_to_work(any_sample(each(0..2000)))
+}
+
+test "and so it does when the searches choose it" {
+  expect_recommendation_to_work(searched_sample(each(0..1000)))
 }
 
 // Three items that are close together, and three far ones whose triangle no root can mend.

@@ -44,7 +44,7 @@ test "a one-way distance is made symmetric in a way that keeps items apart" {
   expect report.recommended()?.adjustments == [:longer_direction]
 }
 
-test "a metric is preferred to an earlier pseudometric" {
+test "a metric is preferred to an earlier pseudometric that costs the same" {
   // No curve can separate 1 from -1, but a constant does.
   report = examiner.examine([0, 1, -1, 2], (a, b) => (a.abs() - b.abs()).pow(2))
   expect report.trials[0].is_pseudometric() and not report.trials[0].is_metric()
