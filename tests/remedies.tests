@@ -102,6 +102,8 @@ test "each remedy costs what the user's own searches would find, and the best is
     ..model_of(sample),
     rows: repair.rows,
   }))
+
+  expect_best_to_be_recommended(report)
 }
 
 test "a trial says what the user would find, and the best one is recommended" {
