@@ -122,8 +122,9 @@ fn Table.pruning_legs(
     (@leg(pivot, neighbor), @leg(pivot, query)),
   ]
   bounds.first_where(((far, near)) => {
-    fit(far.distance, near.distance.plus(radius), tolerance) is :exceeds_by(_)
-      and bound_exceeds(far.distance, near.distance, radius)
+    // The subtraction comes first, since it's much the cheaper test.
+    bound_exceeds(far.distance, near.distance, radius)
+      and fit(far.distance, near.distance.plus(radius), tolerance) is :exceeds_by(_)
   })
 }
 
