@@ -1,13 +1,14 @@
 // This file is only here for its proofs. It states the package's rules for whole numbers in plain
 // arithmetic, which is exact in a claim, and uses none of the package's own arithmetic to do so.
-// Its parts have the rules for floats and for recommendations.
+// Its parts have the rules for floats, for recommendations and for searches.
 
 part proofs/floats
 part proofs/remedies
+part proofs/searches
 
 import ./examiner {
-  Adjustment, Distance, Finding, Findings, Leg, Options, Report, SkippedNeighbor, Table, Tolerance,
-  Trial, Triangle,
+  Adjustment, Distance, Finding, Findings, Leg, Options, Report, Searches, SkippedNeighbor, Table,
+  Tolerance, Trial, Triangle, WrongSearch,
 }
 
 // The report is that of a table which has the function's own distances, and knows which items are

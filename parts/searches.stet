@@ -33,13 +33,28 @@ pub data Cost {
 
 // Searches from each position for its nearest neighbors, and counts what pruning saves and loses.
 pub fn Table.searches(self, options: Options = Options {}) -> Searches<D> {
+  claim every search in result.worst {
+    not search.lost.is_empty() and @really_loses(search, result.pivots, options.tolerance)
+  }
+
+  claim (result.wrong_searches.count == 0) == result.worst.is_empty()
+  claim (result.lost_neighbors.count == 0) == result.worst.is_empty()
+
   pivots = @pivots(options.pivot_count)
   var worst = List<WrongSearch<D>>()
   var wrong: Size = 0, neighbors: Size = 0, lost: Size = 0, skipped: Size = 0
   for query, row in @rows {
+    invariant (wrong == 0) == worst.is_empty() and (lost == 0) == worst.is_empty()
+    invariant every search in worst {
+      not search.lost.is_empty() and @really_loses(search, pivots, options.tolerance)
+    }
+
     radius = @radius(query, options.neighbor_count) else continue
     var search = WrongSearch { query, radius, lost: [] }
     for item, distance in row {
+      invariant search.query == query and identical(search.radius, radius)
+      invariant @really_loses(search, pivots, options.tolerance)
+
       is_neighbor = item != query and distance <= radius
       if is_neighbor { neighbors += 1 }
       skip = @skip(query, item, radius, pivots, options.tolerance) else continue
@@ -122,6 +137,10 @@ fn Table.skip(
   pivots: [Size],
   tolerance: Tolerance,
 ) -> SkippedNeighbor<D>? {
+  claim if result is some(skip) {
+    skip.neighbor == item and @is_skip_of(skip, query, radius, pivots, tolerance)
+  }
+
   if item == query or pivots.has(item) { return none }
   for pivot in pivots {
     if pivot == query { continue }
@@ -139,4 +158,33 @@ fn Table.skip(
   }
 
   none
+}
+
+spec fn Table.really_loses(
+  self,
+  search: WrongSearch<D>,
+  pivots: [Size],
+  tolerance: Tolerance,
+) -> Bool {
+  every skip in search.lost {
+    skip.distance <= search.radius
+      and @is_skip_of(skip, search.query, search.radius, pivots, tolerance)
+  }
+}
+
+spec fn Table.is_skip_of(
+  self,
+  skip: SkippedNeighbor<D>,
+  query: Int,
+  radius: D,
+  pivots: [Size],
+  tolerance: Tolerance,
+) -> Bool {
+  @is_ruled_out(skip, tolerance)
+    and skip.query == query
+    and identical(skip.radius, radius)
+    and identical(skip.distance, @rows[query][skip.neighbor])
+    and skip.returned_instead is none
+    and pivots.has(skip.pivot)
+    and not pivots.has(skip.neighbor)
 }
