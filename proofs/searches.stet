@@ -45,6 +45,78 @@ pub fn triangles_lose_nothing(distances: Table<Int>, options: Options) -> Report
   report
 }
 
+// The same goes for floats whose triangles only hold within the tolerance. The prover can't follow
+// the rounding of a negative or a huge distance, so tables that have one are left to the tests.
+pub fn float_triangles_lose_nothing(distances: Table<F64>, options: Options) -> Report<F64> {
+  claim if result.findings.triangles.holds() and are_ordinary(distances.rows) {
+    loses_nothing(result.searches)
+  }
+
+  report = distances.examine(options)
+  proof if report.searches.worst.first() is some(search)
+      and search.lost.first() is some(skip)
+      and are_ordinary(distances.rows) {
+    loss_breaks_a_triangle(distances, skip, options.tolerance)
+  }
+
+  report
+}
+
+spec fn is_ordinary(distance: F64) -> Bool { 0.0 <= distance < 1e50 or distance == F64.infinity() }
+
+spec fn are_ordinary(d: [List<F64>]) -> Bool {
+  every a in 0..d.size {
+    every b in 0..d[a].size { is_ordinary(d[a][b]) }
+  }
+}
+
+// The neighbor is no farther than the radius, so a bound that's too long for the radius is too long
+// for the detour between the query and the neighbor.
+proof fn loss_breaks_a_triangle(
+  distances: Table<F64>,
+  skip: SkippedNeighbor<F64>,
+  tolerance: Tolerance,
+) {
+  spec (far, near) = (skip.far.distance, skip.near.distance)
+
+  require are_ordinary(distances.rows), is_wanted(distances, skip), joins_pivot(distances, skip)
+  require exceeds(far, Distance.plus(near, skip.radius), tolerance)
+
+  claim exceeds(far, Distance.plus(near, skip.distance), tolerance)
+  claim exceeds(far, Distance.plus(skip.distance, near), tolerance)
+
+  sum_rises(near, skip.distance, skip.radius)
+}
+
+proof fn sum_rises(leg: F64, short: F64, long: F64) {
+  require is_ordinary(leg), is_ordinary(short), short <= long
+  claim Distance.plus(leg, short) <= Distance.plus(leg, long)
+  claim Distance.plus(short, leg) == Distance.plus(leg, short)
+
+  if leg.is_finite() and long.is_finite() {
+    prove leg + short <= leg + long
+    if leg + short == leg + long {
+      prove long <= leg + long
+      prove if short < 1e50 { leg + short < 1e51 }
+      prove leg + long < 1e51 or not (short < 1e50)
+      if short < 1e50 { rounding_up_carries_over(leg, short, long) }
+    } else {
+      prove leg + short <= (leg + long).nextafter(-F64.infinity())
+    }
+  }
+}
+
+// If the two sums round alike, and the longer was rounded up, then so was the shorter.
+proof fn rounding_up_carries_over(leg: F64, short: F64, long: F64) {
+  require 0.0 <= leg < 1e51, 0.0 <= short <= long < 1e51, leg + short == leg + long
+  claim Distance.plus(leg, short) <= Distance.plus(leg, long)
+
+  sum = leg + long
+  prove if sum - long > leg { sum - leg >= long }
+  prove if sum - long > leg { sum - short > leg }
+  prove (leg + short).nextafter(-F64.infinity()) == sum.nextafter(-F64.infinity())
+}
+
 spec fn loses_nothing<D: Distance>(searches: Searches<D>) -> Bool {
   searches.wrong_searches.count == 0
     and searches.lost_neighbors.count == 0
