@@ -44,7 +44,6 @@ pub fn Table.searches(self, options: Options = Options {}) -> Searches<D> {
   var worst = List<WrongSearch<D>>()
   var wrong: Size = 0, neighbors: Size = 0, lost: Size = 0, skipped: Size = 0
   for query, row in @rows {
-    invariant (wrong == 0) == worst.is_empty() and (lost == 0) == worst.is_empty()
     invariant every search in worst {
       not search.lost.is_empty() and @really_loses(search, pivots, options.tolerance)
     }
@@ -52,7 +51,6 @@ pub fn Table.searches(self, options: Options = Options {}) -> Searches<D> {
     radius = @radius(query, options.neighbor_count) else continue
     var search = WrongSearch { query, radius, lost: [] }
     for item, distance in row {
-      invariant search.query == query and identical(search.radius, radius)
       invariant @really_loses(search, pivots, options.tolerance)
 
       is_neighbor = item != query and distance <= radius

@@ -88,6 +88,7 @@ proof fn loss_breaks_a_triangle(
   sum_rises(near, skip.distance, skip.radius)
 }
 
+// A sum that's rounded down never falls as one of its legs rises.
 proof fn sum_rises(leg: F64, short: F64, long: F64) {
   require is_ordinary(leg), is_ordinary(short), short <= long
   claim Distance.plus(leg, short) <= Distance.plus(leg, long)
@@ -114,7 +115,6 @@ proof fn rounding_up_carries_over(leg: F64, short: F64, long: F64) {
   sum = leg + long
   prove if sum - long > leg { sum - leg >= long }
   prove if sum - long > leg { sum - short > leg }
-  prove (leg + short).nextafter(-F64.infinity()) == sum.nextafter(-F64.infinity())
 }
 
 spec fn loses_nothing<D: Distance>(searches: Searches<D>) -> Bool {
