@@ -1,5 +1,5 @@
 // The rules that transformations are tried when they're needed, and that one is only recommended if
-// the sample passes the checks after it.
+// the sample passes the checks after it, and no other that passes costs less.
 
 part of proved
 
@@ -49,6 +49,34 @@ pub fn float_trials_are_made(distances: Table<F64>, options: Options) -> Report<
     == (has_first_four(result.findings) or not options.tries_transformations)
 
   distances.examine(options)
+}
+
+// No passing trial changes fewer searches than the recommended one, or changes as few and skips
+// more.
+pub fn recommendation_costs_least(distances: Table<Int>, options: Options) -> Report<Int> {
+  claim has_no_cheaper_trial(result)
+
+  distances.examine(options)
+}
+
+pub fn float_recommendation_costs_least(distances: Table<F64>, options: Options) -> Report<F64> {
+  claim has_no_cheaper_trial(result)
+
+  distances.examine(options)
+}
+
+spec fn has_no_cheaper_trial<D: Distance>(report: Report<D>) -> Bool {
+  every rival in report.trials {
+    if rival.is_pseudometric() {
+      report.recommended()?.cost is some(best)
+        and rival.cost is some(other)
+        and best.changed_searches.count <= other.changed_searches.count
+        and (best.changed_searches.count < other.changed_searches.count
+          or best.skipped_distances.count >= other.skipped_distances.count)
+    } else {
+      rival.cost is none
+    }
+  }
 }
 
 spec fn has_passed<D: Distance>(distances: Table<D>, options: Options, trial: Trial<D>) -> Bool {
