@@ -1,6 +1,6 @@
 # examiner
 
-A Stet package that tests a distance function, on sample items, for the properties that indexes and clustering methods assume. It shows the worst violations and the wrong answers that they could cause, tries common transformations, and repairs the table of distances by shortest paths. **Its verdicts apply only to the items examined.**
+A Stet package that tests a distance function, on sample items, for the properties that indexes and clustering methods assume. It shows the worst violations and the wrong answers that they could cause, rehearses an index's searches, tries common transformations, and repairs the table of distances by shortest paths. **Its verdicts apply only to the items examined.**
 
 Add it to your project with `stet add PATH/TO/THIS/FOLDER local/examiner`, and then:
 
@@ -39,8 +39,10 @@ demo/main.stet is a longer example. The function returns an Int or an F64, and m
 |-|-|
 | `findings` | For each property below, a `verdict()`, the number of `broken_pairs`, and the `worst` violations with their items and distances |
 | `skipped_neighbor` | If a triangle is broken, a query, a pivot and a neighbor that pruning by that pivot wrongly skips, even when it subtracts in floats. A negative leg can leave no such search, and then `survives_rounding()` is false and the report's words warn of it |
-| `trials` | If the distances aren't a pseudometric, the findings after each transformation. `recommended()` picks one that works |
+| `searches` | The `pivots`, the `wrong_searches`, `lost_neighbors` and `skipped_distances`, and the `worst` searches with the neighbors that they lose |
+| `trials` | If the distances aren't a pseudometric, the findings after each transformation, and the `cost` of each that passes. `recommended()` picks the one that costs least |
 | `repaired` | The length of the shortest path between each pair, unless a distance is negative by more than the tolerance. One that's within it counts as zero |
+| `repair_cost` | The cost of the repair, if there is one |
 | `measured` | The distances that your function gave |
 
 | Property | What it asks |
@@ -54,14 +56,36 @@ demo/main.stet is a longer example. The function returns an Int or an F64, and m
 
 `findings.is_pseudometric()` says that the first four hold, which is what a metric index needs. `is_metric()` adds separation, and `is_ultrametric()` adds hierarchy.
 
-The transformations are the longer, the shorter or the sum of a pair's two directions, zero for equal items, the least constant that mends every triangle and leaves nothing negative (raised a little if rounding defeats it), and the curves sqrt(d), sqrt(sqrt(d)), ln(1 + d), d / (1 + d) and acos(1 - d). If different items are within `absolute` of zero but not at zero, the curves are tried again after the constant, each after a step such as `0 if |d| <= 1e-12`. To apply a curve just as its trial did, call `curve.apply(d)`, which is accurate near zero and also takes infinity. The recommended recipe can also be followed just as it's printed, since it says where its usual formula won't do, as in `d / (1 + d) (1 if d is infinite)`. A Table has `check`, `repaired`, `adjusted`, `curved` and `trial`, to run one step alone, and `repaired` can be given a tolerance.
+The transformations are the longer, the shorter or the sum of a pair's two directions, zero for equal items, the least constant that mends every triangle and leaves nothing negative (raised a little if rounding defeats it), and the curves sqrt(d), sqrt(sqrt(d)), ln(1 + d), d / (1 + d) and acos(1 - d). If different items are within `absolute` of zero but not at zero, the curves are tried again after the constant, each after a step such as `0 if |d| <= 1e-12`. To apply a curve just as its trial did, call `curve.apply(d)`, which is accurate near zero and also takes infinity. The recommended recipe can also be followed just as it's printed, since it says where its usual formula won't do, as in `d / (1 + d) (1 if d is infinite)`. A Table has `check`, `searches`, `repaired`, `adjusted`, `curved` and `trial`, to run one step alone, and `repaired` can be given a tolerance.
+
+## Searches
+Each position is the query of one search, for everything within the distance to its fifth nearest other position. The pivots are the sample's first eight different items. A search skips any other item that a pivot rules out, and it's wrong if that loses a neighbor. Each figure is a `Share`, with a `count`, a `total` and a `percentage()`. For (a - b)² on 0, 1, 3, 6 and 10, with one neighbor and one pivot, the report says:
+
+```
+Searches
+  Pivots used: 1
+  Wrong searches: 3 of 5
+  Lost neighbors: 3 of 5
+  Skipped distances: 12 of 20 (60%)
+  A search within 4 of 3 loses 1 (ruled out by 0).
+  A search within 9 of 6 loses 3 (ruled out by 0).
+  A search within 16 of 10 loses 6 (ruled out by 0).
+
+Transformations
+  sqrt(d): a metric; distances skipped: 9 of 20 (45%), searches changed: 0 of 5
+```
+
+The searches are run again on the repair and on each passing trial. Its `Cost` has the `skipped_distances`, which an index saves you, and the `changed_searches`, in which a neighbor that you had is now beyond the radius. The recommendation is the passing trial that changes the fewest searches. Among equals it's the one that skips most, then a metric before a pseudometric, and then the first. Gaining a tied neighbor is no change, so if a pseudometric is recommended, look at which items it puts at zero.
+
+A pivot is never skipped, so use a sample that's much larger than the count of pivots.
 
 ## Options
 Pass `examiner.Options { … }` as the last argument.
 
-- `worst_count` (5) is the most violations to list for each property.
+- `worst_count` (5) is the most violations to list for each property, and the most wrong searches.
 - `tolerance` is for floats, since whole numbers are always compared exactly. A miss of up to `relative` (1e-9) times the distance, plus `absolute` (0), gives the verdict `:holds_within_tolerance`. Set `absolute` if your function is noisy around zero, as cosine distance is.
 - `tries_transformations` (true) can be turned off to save time.
+- `neighbor_count` (5) and `pivot_count` (8) are for the searches. Each is at least 1, and may exceed the sample's size.
 
 Time grows with the cube of the sample's size. On one core, 200 items took under a second. 1,000 took 2 to 6 seconds to check, and 7 to 55 seconds for a full report, in under 50 MB.
 
@@ -74,6 +98,7 @@ The laws are in proved.stet and its parts in proofs/. They're about calls that r
 - Each `verdict()` is `:holds` if the property holds and `:broken` if it doesn't, whatever the tolerance. For triangles and hierarchy, that's over any three different positions. `is_pseudometric()`, `is_metric()` and `is_ultrametric()` are exactly right too.
 - A broken property has a violation to show. Each one that's listed has the table's own distances, and they break the property.
 - A skipped neighbor is shown exactly when a triangle is broken. It's within the search's radius, and the pivot's bound rules it out. If another item is said to be returned instead, the neighbor is nearer than that and every other. If either bound can lose some query's nearest neighbor to the runner-up, the first such query is the one shown.
+- If the triangles hold, no search is wrong and no neighbor is lost.
 - Any table with no negative distance gets a repair. That's symmetric and nonnegative, puts each item at zero from itself, obeys every triangle and increases no distance. No other such table has a larger distance anywhere.
 - If a recommendation has no curve, its formulas give a pseudometric on the sample, and a metric if its trial says so.
 
@@ -81,17 +106,22 @@ The laws are in proved.stet and its parts in proofs/. They're about calls that r
 - A broken property has a violation to show. Each one that's listed has the table's own distances, and misses by more than the tolerance. For separation, it's within the tolerance of zero.
 - If a property `holds()`, no items miss it by more than the tolerance. If its verdict is `:holds`, none miss it at all, with the legs of a triangle added by `+`.
 - A skipped neighbor is shown exactly when a triangle is broken. The search should have found it, and the bound that rules it out is beyond the radius by more than the tolerance. `survives_rounding()` says whether it's also beyond the radius as floats subtract. It is, unless rounding hides the search along each leg of the worst triangle.
+- If triangles `holds()`, even just within the tolerance, no search is wrong and no neighbor is lost. That's only proved if each distance is from 0 up to 1e50, or infinite.
 - A table gets a repair exactly when nonnegativity `holds()`, which is when no distance is more than `absolute` below zero. The repair is symmetric and nonnegative, puts each item at zero from itself, raises each negative distance to zero, increases no other, and obeys every triangle with its legs added by `+`.
 
 A miss is worked out in floats, from the package's own sum of two legs. That sum is proved never to be above what `+` gives. That it's the true sum rounded down is only tested.
 
-**For both,** trials are made whenever the findings aren't those of a pseudometric, unless you turn them off. `recommended()` is the first trial that says it's a metric, or else the first that says it's a pseudometric. Its findings come from checking the transformed table, with the sample's copies and your options, so the laws above apply to them. With a curve or with floats, it's only tested that the transformed distances follow the printed formulas, and that a trial's `is_metric()` agrees with its findings.
+**For both,** a report that counts a wrong search or a lost neighbor lists a search that loses one. Each lost neighbor that's listed is within its search's radius and isn't a pivot, and the pivot that's named with it rules it out, by the table's own distances. With floats it does so by more than the tolerance, and as floats subtract.
+
+Trials are made whenever the findings aren't those of a pseudometric, unless you turn them off. A trial has a cost exactly when it says it's a pseudometric. Going by those costs, none changes fewer searches than `recommended()`, or changes as few and skips more, and ties go to a metric and then to the first. Working the costs out is only tested. The recommended trial's findings come from checking the transformed table, with the sample's copies and your options, so the laws above apply to them. With a curve or with floats, it's only tested that the transformed distances follow the printed formulas, and that a trial's `is_metric()` agrees with its findings.
 
 ## What's only tested
 - The counts of broken and tolerated pairs, and that the worst violations are listed, in order. Whole-number triangles and hierarchy are compared with a search of every triple. So are all six properties for floats, in exact arithmetic, on samples with copies, infinities and close calls.
 - For floats, `is_metric()` and its relatives, and that each repaired distance is a shortest path's length to within its last digits and obeys every triangle in exact arithmetic. The repair is compared with Bellman-Ford.
 - Which transformations are tried, that one is only called out of range if it is, and that the constant is the least for whole numbers. For floats, the constant has to pass and to be within rounding of the least, each trial's recipe is followed in the tests' own arithmetic, and each curve is undone by its inverse.
 - That the recommended recipe for floats works when every step is read from its printed words.
+- The searches' pivots, radii and counts, which searches and pivots are listed and in what order, and each remedy's cost. For floats these are compared with plain searches in exact arithmetic. Whole numbers have worked examples, and their own searches are compared with those of the same numbers as floats.
+- That floats whose triangles hold lose no neighbor if a distance is negative, or 1e50 or more.
 - That a repair takes at most two rounds of shortcuts, which keeps its time cubic.
 - That a real search makes the reported skip, for symmetric whole numbers.
 - That rounding only hides both searches of a triangle if a leg is negative. Also that the harm under Triangles is a skip in floats, or else comes with a warning.
