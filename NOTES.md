@@ -1,7 +1,7 @@
 # Notes
 
 ## Open questions about the spec
-- Should a trial that merges items be able to win? Gaining a tied neighbor is no change, so a trial that puts every item at zero changes no search. It beats a metric that changes one, though an index then skips nothing and returns everything. For max(b - a, 0), the shorter direction is such a trial. It's recommended, as rule 11 requires, and its line says that it's a pseudometric that skips 0%.
+- Should a trial that merges items be able to win? Gaining a tied neighbor is no change, so a trial that puts every item at zero changes no search. It beats a metric that changes one, though an index then skips nothing and returns everything. For max(b - a, 0), the shorter direction is such a trial. It's recommended, as rule 11 requires, and its line says that it's a pseudometric that skips 0%. A metric can win the same way: on distances in the millions, d / (1 + d) can squeeze a change to within the tolerance, and so beat a root that changes one search more and skips 91%.
 
 ## Rules that must always hold
 1. I'm never accused falsely: each violation names items of my sample and the distances that my function gave for them, and those distances do break the property.
