@@ -32,6 +32,7 @@
 - If a triangle is broken but no search is wrong, the words warn that other searches can still lose a neighbor.
 - Skipped distances are out of n × (n - 1). Their percentage is rounded down, and there's none for 0 of 0.
 - A remedy is the repair, or a trial that gives a pseudometric or a metric. Its searches are run on its own distances, with the same pivots and its own radii. One is changed if a neighbor that it had under my distances is now beyond its radius by more than the tolerance. Gaining a tied neighbor is no change.
+- A remedy merges two different items if it puts them at zero in either direction, though at least one of my own two distances between them isn't zero. Zero counts as it does for separation. Each pair of positions counts once.
 - The repair's line counts entries, so a pair counts twice. It only mentions raised entries if there are some.
 - An asymmetric pair is repaired from its shorter direction.
 - The repair may put different items at zero, if a path of zeros joins them.

@@ -20,7 +20,7 @@ fn Table.check_identity(self, options: Options) -> Finding<Leg<D>> {
 // Different items aren't at zero, or so near it that the tolerance can't tell.
 fn Table.check_separation(self, options: Options) -> Finding<Leg<D>> {
   @survey_legs(options, (a, b) => {
-    is_zero = fit_to_zero(@rows[a][b], options.tolerance) is not :exceeds_by(_)
+    is_zero = counts_as_zero(@rows[a][b], options.tolerance)
     if is_zero and not @is_same(a, b) { Fit<D>.exceeds_by(0) } else { :fits }
   })
 }
@@ -42,4 +42,8 @@ fn fit_to_nonnegative<D: Distance>(distance: D, tolerance: Tolerance) -> Fit<D> 
 
 fn fit_to_zero<D: Distance>(distance: D, tolerance: Tolerance) -> Fit<D> {
   fit(max(distance, zero<D>()), min(distance, zero<D>()).widened(), tolerance)
+}
+
+fn counts_as_zero<D: Distance>(distance: D, tolerance: Tolerance) -> Bool {
+  fit_to_zero(distance, tolerance) is not :exceeds_by(_)
 }

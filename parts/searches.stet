@@ -23,12 +23,15 @@ pub data Searches<D: Distance> {
 // The lost neighbors are in the sample's order, each with the first pivot that rules it out.
 pub data WrongSearch<D: Distance> { query: Size, radius: D, lost: List<SkippedNeighbor<D>> }
 
-// How the searches go on a remedy's distances, with the same pivots and its own radii.
+// What a remedy does to the sample. Its searches have the same pivots, and its own radii.
 pub data Cost {
   skipped_distances: Share,
   // A search is changed if a neighbor that it had is now beyond its radius by more than the
   // tolerance. Gaining a tied neighbor is no change.
   changed_searches: Share,
+  // The pairs of different items that it puts at zero, though at least one of their two measured
+  // distances isn't zero. Each pair of positions counts once.
+  merged_pairs: Size,
 }
 
 // Searches from each position for its nearest neighbors, and counts what pruning saves and loses.
@@ -106,7 +109,29 @@ fn Table.cost_of<D: Distance, To: Distance>(self, remedy: Table<To>, options: Op
   Cost {
     skipped_distances: Share { count: skipped, total: @size() * (@size() - 1) },
     changed_searches: Share { count: changed, total: @size() },
+    merged_pairs: @pairs_merged_by(remedy, options.tolerance),
   }
+}
+
+fn Table.pairs_merged_by<D: Distance, To: Distance>(
+  self,
+  remedy: Table<To>,
+  tolerance: Tolerance,
+) -> Size {
+  var merged: Size = 0
+  for a in 0..@size() {
+    for b in 0..a {
+      // As for separation, one direction is enough to put a pair at zero.
+      is_at_zero =
+        counts_as_zero(remedy.rows[a][b], tolerance) or counts_as_zero(remedy.rows[b][a], tolerance)
+      if not is_at_zero or @is_same(a, b) { continue }
+      if not counts_as_zero(@rows[a][b], tolerance) or not counts_as_zero(@rows[b][a], tolerance) {
+        merged += 1
+      }
+    }
+  }
+
+  merged
 }
 
 // The first items, passing over copies of earlier ones.

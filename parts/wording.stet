@@ -255,7 +255,7 @@ fn Report.repair_line(self) -> Text {
 
 // How a remedy's line ends. What isn't a remedy has no figures.
 fn figures(cost: Cost?) -> Text {
-  Cost { skipped_distances: skipped, changed_searches: changed } = cost else return ""
+  Cost { skipped_distances: skipped, changed_searches: changed, .. } = cost else return ""
   "; distances skipped: {skipped.ratio()}{skipped.percent()}, searches changed: {changed.ratio()}"
 }
 

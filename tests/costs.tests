@@ -1,7 +1,7 @@
-// What the searches cost after each remedy.
+// What each remedy costs, and which is recommended.
 
 import examiner { Cost, Options, Report, Table, Tolerance }
-import ./samples { cosine_distance, one_each, squared_difference, three }
+import ./samples { cosine_distance, one_each, squared_difference, three, uphill }
 
 // The distances skipped, and the searches changed.
 fn figures(cost: Cost?) -> (Int, Int)? {
@@ -82,6 +82,60 @@ fn changed_by<D: examiner.Distance>(distance: D, gap: D) -> Size? {
 test "losing one is, if it's by more than the tolerance, which whole numbers don't get" {
   expect changed_by(10.0, 0.9e-8) == 0 and changed_by(10.0, 1.1e-8) == 1
   expect changed_by(2.pow(62), 1) == 1
+}
+
+fn heights(count: Size) -> List<Int> { List.filled_by(count, height => height) }
+
+// The pairs merged by each passing trial.
+fn merged<D: examiner.Distance>(report: Report<D>) -> List<Int> {
+  report.trials.filter_map(trial => trial.cost.map(cost => Int(cost.merged_pairs)))
+}
+
+test "the shorter direction of a climb merges every pair, and so does the repair" {
+  report = examiner.examine(heights(30), uphill)
+  expect report.trials.map(trial => (trial.adjustments[0], figures(trial.cost))) == [
+    (:longer_direction, (509, 26)),
+    (:sum_of_directions, (509, 26)),
+    (:shorter_direction, (0, 0)),
+  ]
+
+  expect merged(report) == [0, 0, 435]
+  expect figures(report.repair_cost) == (0, 0) and report.repair_cost?.merged_pairs == 435
+  expect report.measured.trial([:shorter_direction]).cost?.merged_pairs == 435
+}
+
+test "two copies are never merged, but each counts in a pair with another item" {
+  expect merged(examiner.examine([0, 0, 1, 3, 6, 10], uphill, one_each)) == [0, 0, 14]
+  expect merged(examiner.examine([7, 7], (_, _) => 1)) == [0]
+}
+
+test "a negative distance isn't zero, so lifting it to zero merges its pair" {
+  report = three(-1, 2, 2).examine()
+  expect merged(report) == [1]
+  expect report.recommended()?.adjustments == [:add_constant(1)]
+}
+
+test "a pair that was already at zero isn't merged" {
+  report = three(0, 0, 5).examine()
+  expect report.recommended()?.adjustments == [:add_constant(5)]
+  expect merged(report) == [0] and report.repair_cost?.merged_pairs == 1
+}
+
+test "nor is one that was within the tolerance of zero" {
+  report = cosines()
+  expect merged(report) == [0, 0, 0, 0] and report.repair_cost?.merged_pairs == 0
+}
+
+test "a float within the tolerance of zero is merged, even in just one direction" {
+  options = Options { tolerance: Tolerance { absolute: 1.0 } }
+  rows: List<List<F64>> = each([[0.0, 1.0], [1.5, 0.0]], [[0.0, 1.5], [1.0, 0.0]])
+  expect Table<F64>.from_rows(rows).trial([], none, options).cost?.merged_pairs == 1
+}
+
+test "a curve gives floats, so it can merge whole numbers that have no tolerance themselves" {
+  options = Options { tolerance: Tolerance { absolute: 0.6 } }
+  expect three(1, 2, 3).trial([], none, options).cost?.merged_pairs == 0
+  expect three(1, 2, 3).trial([], :saturation, options).cost?.merged_pairs == 1
 }
 
 test "each remedy's line ends with its figures, and a failing trial's has none" {

@@ -91,6 +91,18 @@ fn Model.compared(self, distance: F64, legs: [F64]) -> (Verdict, F64) {
 
 fn Model.positions(self) -> List<Int> { List.filled_by(@items.size, at => at) }
 
+// The pairs of positions that `remedy` doesn't separate, though one of these distances does.
+pub fn Model.pairs_merged_by(self, remedy: Model) -> Int {
+  @positions().sum(a => @positions().count(b => {
+    a < b
+      and (@separates(a, b) or @separates(b, a))
+      and not (remedy.separates(a, b) and remedy.separates(b, a))
+  }))
+}
+
+// There's nothing to separate between copies, so this is true of them.
+fn Model.separates(self, a: Int, b: Int) -> Bool { @judgments(:separation, a, b).is_empty() }
+
 pub fn Model.pivots(self, options: Options) -> List<Int> {
   firsts = @positions().filter(at => not @items[..at].has(@items[at]))
   copy firsts.first_items(options.pivot_count)

@@ -88,6 +88,7 @@ fn cost_of(sample: Sample, remedy: Model) -> Cost {
       total: size * (size - 1),
     },
     changed_searches: Share { count: changed, total: size },
+    merged_pairs: model_of(sample).pairs_merged_by(remedy),
   }
 }
 
@@ -217,7 +218,7 @@ fn words_for(after: Model) -> Text {
 }
 
 fn words_for_cost(cost: Cost) -> Text {
-  Cost { skipped_distances: skipped, changed_searches: changed } = cost
+  Cost { skipped_distances: skipped, changed_searches: changed, .. } = cost
   percent = if skipped.total == 0 { "" } else { " ({skipped.count * 100 / skipped.total}%)" }
   "; distances skipped: {skipped.count} of {skipped.total}{percent}, "
     + "searches changed: {changed.count} of {changed.total}"

@@ -30,6 +30,8 @@ pub fn three<D: examiner.Distance>(first: D, second: D, direct: D) -> Table<D> {
 
 pub fn squared_difference(a: Int, b: Int) -> Int { (a - b) * (a - b) }
 
+pub fn uphill(from: Int, to: Int) -> Int { max(to - from, 0) }
+
 // With the default counts, every item of a small sample is a pivot, and so nothing is skipped.
 pub const one_each = Options { neighbor_count: 1, pivot_count: 1 }
 
