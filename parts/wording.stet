@@ -255,8 +255,10 @@ fn Report.repair_line(self) -> Text {
 
 // How a remedy's line ends. What isn't a remedy has no figures.
 fn figures(cost: Cost?) -> Text {
-  Cost { skipped_distances: skipped, changed_searches: changed, .. } = cost else return ""
-  "; distances skipped: {skipped.ratio()}{skipped.percent()}, searches changed: {changed.ratio()}"
+  Cost { skipped_distances: skipped, changed_searches: changed, merged_pairs } = cost else return ""
+  merging = if merged_pairs > 0 { ", pairs merged: {merged_pairs.with_commas()}" } else { "" }
+  "; distances skipped: {skipped.ratio()}{skipped.percent()}, "
+    + "searches changed: {changed.ratio()}{merging}"
 }
 
 fn pairs(count: Int) -> Text { count.with_noun("pair", "pairs") }

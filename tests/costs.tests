@@ -153,6 +153,25 @@ test "each remedy's line ends with its figures, and a failing trial's has none" 
   expect text.ends_with("entries; distances skipped: 6 of 20 (30%), searches changed: 2 of 5.")
 }
 
+test "the figures end with the pairs merged, if there are any" {
+  text = examiner.examine(heights(30), uphill).describe(heights(30))
+  expect text.contains(
+    "a metric; distances skipped: 509 of 870 (58%), searches changed: 26 of 30\n"
+  )
+  expect text.contains("(0%), searches changed: 0 of 30, pairs merged: 435\n")
+
+  expect three(0, 0, 5)
+    .examine()
+    .describe(["a", "b", "c"])
+    .ends_with(
+      "  Shortest paths lower 2 of the table's 9 entries; "
+        + "distances skipped: 0 of 6 (0%), searches changed: 0 of 3, pairs merged: 1."
+    )
+
+  expect examiner.examine(heights(50), uphill).describe(heights(50)).ends_with("merged: 1,225.")
+  expect not cosines().describe([1, 2, 3, 4, 5]).contains("merged")
+}
+
 test "the repair of one item, or of none, has no percentage" {
   items = List.filled(each(0, 1), 7)
   expect examiner.examine(items, squared_difference)

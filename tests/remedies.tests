@@ -218,10 +218,11 @@ fn words_for(after: Model) -> Text {
 }
 
 fn words_for_cost(cost: Cost) -> Text {
-  Cost { skipped_distances: skipped, changed_searches: changed, .. } = cost
+  Cost { skipped_distances: skipped, changed_searches: changed, merged_pairs } = cost
   percent = if skipped.total == 0 { "" } else { " ({skipped.count * 100 / skipped.total}%)" }
   "; distances skipped: {skipped.count} of {skipped.total}{percent}, "
     + "searches changed: {changed.count} of {changed.total}"
+    + if merged_pairs == 0 { "" } else { ", pairs merged: {merged_pairs}" }
 }
 
 test "a trial's words promise just what the user would find" {

@@ -68,21 +68,21 @@ test "each failure of a pair has its own harm" {
       Skipped distances: 0 of 2 (0%)
 
     Transformations
-      0 for equal items, then max(d(a, b), d(b, a)): a pseudometric (separation: d(A, B) = 0); distances skipped: 0 of 2 (0%), searches changed: 0 of 2
+      0 for equal items, then max(d(a, b), d(b, a)): a pseudometric (separation: d(A, B) = 0); distances skipped: 0 of 2 (0%), searches changed: 0 of 2, pairs merged: 1
       0 for equal items, then d(a, b) + d(b, a): fails (nonnegativity: d(A, B) = -1)
       0 for equal items, then d(a, b) + d(b, a), then sqrt(d): out of range for d(A, B)
       0 for equal items, then d(a, b) + d(b, a), then sqrt(sqrt(d)): out of range for d(A, B)
       0 for equal items, then d(a, b) + d(b, a), then ln(1 + d): out of range for d(A, B)
       0 for equal items, then d(a, b) + d(b, a), then d / (1 + d): out of range for d(A, B)
       0 for equal items, then d(a, b) + d(b, a), then acos(1 - d): out of range for d(A, B)
-      0 for equal items, then d(a, b) + d(b, a), then d + 1 for different items: a pseudometric (separation: d(A, B) = 0); distances skipped: 0 of 2 (0%), searches changed: 0 of 2
+      0 for equal items, then d(a, b) + d(b, a), then d + 1 for different items: a pseudometric (separation: d(A, B) = 0); distances skipped: 0 of 2 (0%), searches changed: 0 of 2, pairs merged: 1
       0 for equal items, then min(d(a, b), d(b, a)): fails (nonnegativity: d(A, B) = -1)
       0 for equal items, then min(d(a, b), d(b, a)), then sqrt(d): out of range for d(A, B)
       0 for equal items, then min(d(a, b), d(b, a)), then sqrt(sqrt(d)): out of range for d(A, B)
       0 for equal items, then min(d(a, b), d(b, a)), then ln(1 + d): out of range for d(A, B)
       0 for equal items, then min(d(a, b), d(b, a)), then d / (1 + d): out of range for d(A, B)
       0 for equal items, then min(d(a, b), d(b, a)), then acos(1 - d): out of range for d(A, B)
-      0 for equal items, then min(d(a, b), d(b, a)), then d + 1 for different items: a pseudometric (separation: d(A, B) = 0); distances skipped: 0 of 2 (0%), searches changed: 0 of 2
+      0 for equal items, then min(d(a, b), d(b, a)), then d + 1 for different items: a pseudometric (separation: d(A, B) = 0); distances skipped: 0 of 2 (0%), searches changed: 0 of 2, pairs merged: 1
       Recommended: 0 for equal items, then max(d(a, b), d(b, a))
 
     Repair
