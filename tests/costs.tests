@@ -195,10 +195,26 @@ test "a square root is recommended for squared differences, whether or not anyth
   expect squares(each(one_each, Options {})).recommended()?.recipe() == "sqrt(d)"
 }
 
-// NOTES.md asks the owner about this.
-test "a trial that puts every item at zero changes no search, and so can be recommended" {
-  report = examiner.examine([1, 4, 6], (a, b) => max(b - a, 0), one_each)
+test "a trial that puts every item at zero changes no search, but isn't recommended" {
+  report = examiner.examine([1, 4, 6], uphill, one_each)
   expect report.trials.map(trial => trial.is_metric()) == [true, true, false]
-  expect report.recommended()?.adjustments == [:shorter_direction]
-  expect figures(report.recommended()?.cost) == (0, 0)
+  expect figures(report.trials[2].cost) == (0, 0)
+  expect report.recommended()?.adjustments == [:longer_direction]
+}
+
+test "the longer direction is recommended for a climb, though it changes most searches" {
+  expect examiner.examine(heights(30), uphill).recommended()?.adjustments == [:longer_direction]
+}
+
+test "and so it is if nothing is skipped" {
+  report = examiner.examine(heights(8), uphill)
+  expect report.trials.map(trial => figures(trial.cost)) == [(0, 4), (0, 4), (0, 0)]
+  expect merged(report) == [0, 0, 28]
+  expect report.recommended()?.adjustments == [:longer_direction]
+}
+
+test "and with copies in the sample" {
+  report = examiner.examine([0, 0, 1, 3, 6, 10], uphill, one_each)
+  expect figures(report.trials[0].cost) == (16, 3)
+  expect report.recommended()?.adjustments == [:longer_direction]
 }
