@@ -4,7 +4,9 @@
 import examiner { Cost, Curve, Distance, Options, Report, Share, Table, Tolerance, Trial }
 import random
 import ./model { Model, judge, miss_of, model_of }
-import ./samples { Sample, float_sample, noisy_sample, rounded_sample, searched_sample, three }
+import ./samples {
+  Sample, downhill_sample, float_sample, noisy_sample, rounded_sample, searched_sample, three,
+}
 
 // Half of these have noise around zero.
 fn any_sample(seed: Size) -> Sample {
@@ -122,12 +124,32 @@ test "a trial says what the user would find, and the best one is recommended" {
 
 fn expect_best_to_be_recommended(report: Report<F64>) {
   var best = report.trials.filter(trial => trial.is_pseudometric())
+  if best.any(trial => trial.cost?.merged_pairs == 0) {
+    best.retain(trial => trial.cost?.merged_pairs == 0)
+  }
+
   fewest = best.filter_map(trial => trial.cost?.changed_searches.count).min()
   best.retain(trial => trial.cost?.changed_searches.count == fewest)
   most = best.filter_map(trial => trial.cost?.skipped_distances.count).max()
   best.retain(trial => trial.cost?.skipped_distances.count == most)
   if best.any(trial => trial.is_metric()) { best.retain(trial => trial.is_metric()) }
   expect report.recommended()?.recipe() == best.first()?.recipe()
+}
+
+// Whether the trial passes, and keeps apart all the items that the user's own distances do.
+fn keeps_items_apart(sample: Sample, trial: Trial<F64>) -> Bool {
+  after = followed(sample, trial) else return false
+  after.is_pseudometric() and model_of(sample).pairs_merged_by(after) == 0
+}
+
+test "the recommendation keeps the items apart if any trial does, though some ways cost nothing" {
+  sample = downhill_sample(each(0..1000))
+  report = sample.examine()
+  if report.trials.any(trial => keeps_items_apart(sample, trial)) {
+    expect report.recommended() is some(trial) and keeps_items_apart(sample, trial)
+  }
+
+  expect_best_to_be_recommended(report)
 }
 
 fn expect_recommendation_to_work(sample: Sample) {

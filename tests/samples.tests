@@ -132,6 +132,20 @@ pub fn searched_sample(seed: Size) -> Sample {
   sample
 }
 
+// The same, but one direction of some pairs is free, or nearly so, or pays.
+pub fn downhill_sample(seed: Size) -> Sample {
+  var sample = searched_sample(seed), rng = random.new(seed + 3)
+  free = one_of(edit rng, [0.0, 0.0, F64(sample.options.tolerance.absolute), -0.1])
+  share = one_of(edit rng, [0.2, 1.0])
+  for a in 0..sample.grid.size {
+    for b in 0..a {
+      if rng.float() < share { sample.grid[a][b] = free }
+    }
+  }
+
+  sample
+}
+
 type Shape = line | squared_line | tree | scattered
 
 fn familiar_grid(edit rng: random.Rng, size: Int) -> List<List<F64>> {
