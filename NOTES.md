@@ -1,7 +1,7 @@
 # Notes
 
 ## Open questions about the spec
-- Should a trial that merges items be able to win? Gaining a tied neighbor is no change, so a trial that puts every item at zero changes no search. It beats a metric that changes one, though an index then skips nothing and returns everything. For max(b - a, 0), the shorter direction is such a trial. It's recommended, as rule 11 requires, and its line says that it's a pseudometric that skips 0%. A metric can win the same way: on distances in the millions, d / (1 + d) can squeeze a change to within the tolerance, and so beat a root that changes one search more and skips 91%.
+None.
 
 ## Rules that must always hold
 1. I'm never accused falsely: each violation names items of my sample and the distances that my function gave for them, and those distances do break the property.
@@ -14,7 +14,8 @@
 8. If an index can't rely on my distances, transformations are tried, unless I decline them.
 9. If a table's triangles hold, even just within the tolerance, none of its searches loses a neighbor.
 10. Each lost neighbor that I'm shown is within its radius, and my own search with that pivot really skips it.
-11. No passing trial changes fewer searches than the recommended one, or changes as few and skips more.
+11. I'm never recommended a trial that merges items if a passing trial merges none.
+12. Among the passing trials of its own group, those that merge something or those that don't, none changes fewer searches than the recommended one, or changes as few and skips more.
 
 ## Other rules
 - NaN and negative infinity are refused, with the pair that gave them. Positive infinity is a distance, and no tolerance excuses it.
@@ -46,4 +47,4 @@
 - Noise around zero is looked for once symmetry and identity are mended, and only among floats.
 - Tolerated negative distances get no lift. If two of them break a triangle between copies, the constant is that whole miss, though half would do.
 - The constant may leave different items at zero. It's left out if it would be infinite, or if working it out overflows an Int.
-- The recommendation is the passing trial that changes the fewest searches. Among equals it's the one that skips most, then a metric before a pseudometric, and then the first. It's never the repair. It may pass only within the tolerance, and then the trial's line says so. A later trial that passes exactly isn't preferred.
+- The recommendation is a passing trial that merges nothing, if there is one. Otherwise it's one that merges something, however many pairs. Within its group it changes the fewest searches. Among equals it's the one that skips most, then a metric before a pseudometric, and then the first. It's never the repair. It may pass only within the tolerance, and then the trial's line says so. A later trial that passes exactly isn't preferred.

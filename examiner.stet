@@ -34,8 +34,9 @@ pub data Report<D: Distance> {
   trials: List<Trial<D>>,
 }
 
-// The passing trial that changes the fewest searches. Among equals it's the one that skips most,
-// then a metric before a pseudometric, and then the first.
+// A passing trial that merges no items, if there is one. Among equals it's the one that changes the
+// fewest searches, then the one that skips most, then a metric before a pseudometric, and then the
+// first.
 pub fn Report.recommended(self) -> read Trial<D>? {
   claim if result is some(trial) { trial.is_pseudometric() }
   claim (result is none) == every trial in @trials { not trial.is_pseudometric() }
@@ -58,15 +59,22 @@ fn find_recommended<D: Distance>(trials: [Trial<D>]) -> Size? {
 }
 
 // Lower is better. A failing trial has no rank.
-fn Trial.rank(self) -> (Int, Int, Bool)? {
+fn Trial.rank(self) -> (Bool, Int, Int, Bool)? {
   cost = try @cost
-  (cost.changed_searches.count, -cost.skipped_distances.count, not @is_metric())
+  (
+    cost.merged_pairs > 0,
+    cost.changed_searches.count,
+    -cost.skipped_distances.count,
+    not @is_metric(),
+  )
 }
 
 spec fn is_better<D: Distance>(trial: Trial<D>, rival: Trial<D>) -> Bool {
   mine = trial.cost else return false
   theirs = rival.cost else return false
-  if mine.changed_searches.count != theirs.changed_searches.count {
+  if (mine.merged_pairs == 0) != (theirs.merged_pairs == 0) {
+    mine.merged_pairs == 0
+  } else if mine.changed_searches.count != theirs.changed_searches.count {
     mine.changed_searches.count < theirs.changed_searches.count
   } else if mine.skipped_distances.count != theirs.skipped_distances.count {
     mine.skipped_distances.count > theirs.skipped_distances.count

@@ -213,8 +213,15 @@ test "and so it is if nothing is skipped" {
   expect report.recommended()?.adjustments == [:longer_direction]
 }
 
-test "and with copies in the sample" {
+test "and so it is with copies in the sample" {
   report = examiner.examine([0, 0, 1, 3, 6, 10], uphill, one_each)
   expect figures(report.trials[0].cost) == (16, 3)
   expect report.recommended()?.adjustments == [:longer_direction]
+}
+
+test "if every passing trial merges something, it doesn't matter how much" {
+  report = Table<Int>.from_rows([[0, -1, 3], [3, 0, -1], [-1, 0, 0]]).examine(one_each)
+  expect merged(report) == [1, 1, 3]
+  expect report.trials.filter_map(trial => figures(trial.cost)?.1) == [1, 1, 0]
+  expect report.recommended()?.adjustments == [:shorter_direction, :add_constant(1)]
 }
