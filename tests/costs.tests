@@ -225,3 +225,22 @@ test "if every passing trial merges something, it doesn't matter how much" {
   expect report.trials.filter_map(trial => figures(trial.cost)?.1) == [1, 1, 0]
   expect report.recommended()?.adjustments == [:shorter_direction, :add_constant(1)]
 }
+
+// A squared difference that's doubled going down.
+fn delay(a: Int, b: Int) -> Int {
+  squared_difference(a, b) * if b < a { 2 } else { 1 }
+}
+
+fn expect_advice_for_delays<D: examiner.Distance>(distances: Table<D>) {
+  report = distances.examine(one_each)
+  expect report.recommended()?.recipe() == "max(d(a, b), d(b, a)), then sqrt(d)"
+  expect figures(report.recommended()?.cost) == (9, 2)
+  expect report.trials.filter_map(trial => figures(trial.cost)?.1) == List.filled(15, 2)
+  expect figures(distances.trial([:longer_direction], :saturation, one_each).cost) == (0, 2)
+}
+
+test "a change of units doesn't change the advice, for whole numbers or for floats" {
+  unit = each(1, 1_000_000_000)
+  expect_advice_for_delays(examiner.measure([0, 2, 5, 9, 14], (a, b) => unit * delay(a, b)))
+  expect_advice_for_delays(examiner.measure([0, 2, 5, 9, 14], (a, b) => F64(unit * delay(a, b))))
+}
