@@ -68,6 +68,34 @@ pub fn float_recommendation_costs_least(distances: Table<F64>, options: Options)
   distances.examine(options)
 }
 
+// Passing trials that differ only in their curve, or in having one, change as many searches as each
+// other.
+pub fn curves_change_no_search(distances: Table<Int>, options: Options) -> Report<Int> {
+  claim every one in result.trials {
+    every other in result.trials { is_change_due_to_adjustments(one, other) }
+  }
+
+  distances.examine(options)
+}
+
+pub fn float_curves_change_no_search(distances: Table<F64>, options: Options) -> Report<F64> {
+  claim every one in result.trials {
+    every other in result.trials { is_change_due_to_adjustments(one, other) }
+  }
+
+  distances.examine(options)
+}
+
+spec fn is_change_due_to_adjustments<D: Distance>(one: Trial<D>, other: Trial<D>) -> Bool {
+  mine = one.cost else return true
+  theirs = other.cost else return true
+  if identical(one.adjustments, other.adjustments) {
+    mine.changed_searches.count == theirs.changed_searches.count
+  } else {
+    true
+  }
+}
+
 spec fn has_no_needless_merge<D: Distance>(report: Report<D>) -> Bool {
   every rival in report.trials {
     if rival.cost?.merged_pairs == 0 { report.recommended()?.cost?.merged_pairs == 0 }

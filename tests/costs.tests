@@ -1,6 +1,7 @@
 // What each remedy costs, and which is recommended.
 
-import examiner { Cost, Options, Report, Table, Tolerance }
+import examiner { Adjustment, Cost, Curve, Options, Report, Table, Tolerance }
+import random
 import ./samples { cosine_distance, one_each, squared_difference, three, uphill }
 
 // The distances skipped, and the searches changed.
@@ -243,4 +244,41 @@ test "a change of units doesn't change the advice, for whole numbers or for floa
   unit = each(1, 1_000_000_000)
   expect_advice_for_delays(examiner.measure([0, 2, 5, 9, 14], (a, b) => unit * delay(a, b)))
   expect_advice_for_delays(examiner.measure([0, 2, 5, 9, 14], (a, b) => F64(unit * delay(a, b))))
+}
+
+// Whether fewer than `count` other items are nearer to the query than this one.
+fn is_neighbor(rows: [List<Int>], query: Int, item: Int, count: Int) -> Bool {
+  var nearer = 0
+  for other, distance in rows[query] {
+    if other != query and distance < rows[query][item] { nearer += 1 }
+  }
+
+  item != query and nearer < count
+}
+
+test "whole numbers of any size change just the searches that the steps before the curve do" {
+  var rng = random.new(u32(each(0..300)))
+  (items, count) = (heights(2 + rng.below(6)), 1 + rng.below(3))
+
+  // Floats can't tell the distances above the larger base apart.
+  (base, unit) = ([0, 2.pow(60)][rng.below(2)], 10.pow(rng.below(4) * 5))
+  own = examiner.measure(items, (a, b) => if a == b { 0 } else { base + unit * (1 + rng.below(9)) })
+  directions: List<Adjustment<Int>> = [:longer_direction, :sum_of_directions, :shorter_direction]
+  direction = directions[rng.below(3)]
+  adjusted = own.adjusted(direction)
+  changed = items.count(query => items.any(item => {
+    is_neighbor(own.rows, query, item, count) and not is_neighbor(adjusted.rows, query, item, count)
+  }))
+
+  options = Options { neighbor_count: count }
+  expect own.trial([direction], :saturation, options).is_pseudometric()
+  for curve in Curve.all {
+    if own.trial([direction], curve, options).cost is some(cost) {
+      expect cost.changed_searches.count == changed
+    }
+
+    if adjusted.trial([], curve, options).cost is some(cost) {
+      expect cost.changed_searches.count == 0
+    }
+  }
 }

@@ -59,11 +59,15 @@ fn after_steps(before: Model, steps: [Str]) -> Model {
   after
 }
 
-// Returns none if the curve has no value for some distance.
-fn followed(sample: Sample, trial: Trial<F64>) -> Model? {
+fn before_curve(sample: Sample, trial: Trial<F64>) -> Model {
   recipe = trial.recipe()
   steps = recipe.split_text(", then ").list()
-  var after = after_steps(model_of(sample), steps[..trial.adjustments.size])
+  after_steps(model_of(sample), steps[..trial.adjustments.size])
+}
+
+// Returns none if the curve has no value for some distance.
+fn followed(sample: Sample, trial: Trial<F64>) -> Model? {
+  var after = before_curve(sample, trial)
   curve = trial.curve else return after
   for edit row in after.rows {
     for edit distance in row { distance = try curve.apply(distance) }
@@ -73,16 +77,18 @@ fn followed(sample: Sample, trial: Trial<F64>) -> Model? {
 }
 
 // Returns none if the distances aren't a pseudometric.
-fn trial_cost(sample: Sample, after: Model?) -> Cost? {
-  if after is some(remedy) and remedy.is_pseudometric() { cost_of(sample, remedy) } else { none }
+fn trial_cost(sample: Sample, trial: Trial<F64>) -> Cost? {
+  after = try followed(sample, trial)
+  if after.is_pseudometric() { cost_of(sample, before_curve(sample, trial), after) } else { none }
 }
 
-fn cost_of(sample: Sample, remedy: Model) -> Cost {
+fn cost_of(sample: Sample, uncurved: Model, remedy: Model) -> Cost {
   (own, size) = (model_of(sample).searches(sample.options), sample.items.size)
   searches = remedy.searches(sample.options)
-  changed = searches.count(search => own[search.query].neighbors.any(neighbor => {
-    judge(remedy.rows[search.query][neighbor], [search.radius], remedy.tolerance) == :broken
-  }))
+  changed = uncurved.searches(sample.options)
+    .count(search => own[search.query].neighbors.any(neighbor => {
+      judge(uncurved.rows[search.query][neighbor], [search.radius], uncurved.tolerance) == :broken
+    }))
 
   Cost {
     skipped_distances: Share {
@@ -97,14 +103,12 @@ fn cost_of(sample: Sample, remedy: Model) -> Cost {
 test "each remedy costs what the user's own searches would find, and the best is recommended" {
   sample = searched_sample(each(0..1000))
   report = sample.examine()
-  for trial in report.trials {
-    expect trial.cost == trial_cost(sample, followed(sample, trial))
-  }
+  for trial in report.trials { expect trial.cost == trial_cost(sample, trial) }
 
-  expect report.repair_cost == report.repaired.map(repair => cost_of(sample, Model {
-    ..model_of(sample),
-    rows: repair.rows,
-  }))
+  expect report.repair_cost == report.repaired.map(repair => {
+    remedy = Model { ..model_of(sample), rows: repair.rows }
+    cost_of(sample, remedy, remedy)
+  })
 
   expect_best_to_be_recommended(report)
 }
@@ -224,10 +228,8 @@ test "a recommended angle works though only its last digit keeps two items apart
 test "a recipe speaks of infinity exactly when d / (1 + d) meets it" {
   sample = any_sample(each(0..2000))
   for trial in sample.examine().trials {
-    recipe = trial.recipe()
-    steps = recipe.split_text(", then ").list()
-    before = after_steps(model_of(sample), steps[..trial.adjustments.size])
-    expect recipe.contains("infinite")
+    before = before_curve(sample, trial)
+    expect trial.recipe().contains("infinite")
       == (trial.curve == :saturation and before.rows.any(row => row.has(F64.infinity())))
   }
 }
@@ -254,7 +256,7 @@ test "a trial's words promise just what the user would find" {
   for trial in report.trials {
     after = followed(sample, trial) else continue
     expected = "  {trial.recipe()}: {words_for(after)}"
-    ending = if after.is_pseudometric() { words_for_cost(cost_of(sample, after)) } else { "" }
+    ending = trial_cost(sample, trial).map(words_for_cost) else ""
     expect lines.any(line => {
       line == expected + ending
         or (line.starts_with("{expected} (") and line.ends_with("){ending}"))
