@@ -16,6 +16,7 @@ None.
 10. Each lost neighbor that I'm shown is within its radius, and my own search with that pivot really skips it.
 11. I'm never recommended a trial that merges items if a passing trial merges none.
 12. Among the passing trials of its own group, those that merge something or those that don't, none changes fewer searches than the recommended one, or changes as few and skips more.
+13. Passing trials that differ only in their curve change the same number of searches.
 
 ## Other rules
 - NaN and negative infinity are refused, with the pair that gave them. Positive infinity is a distance, and no tolerance excuses it.
@@ -33,6 +34,7 @@ None.
 - If a triangle is broken but no search is wrong, the words warn that other searches can still lose a neighbor.
 - Skipped distances are out of n × (n - 1). Their percentage is rounded down, and there's none for 0 of 0.
 - A remedy is the repair, or a trial that gives a pseudometric or a metric. Its searches are run on its own distances, with the same pivots and its own radii. One is changed if a neighbor that it had under my distances is now beyond its radius by more than the tolerance. Gaining a tied neighbor is no change.
+- A trial that ends in a curve changes just the searches that its earlier steps change. They're judged on the distances before the curve, and exactly if those are whole numbers. Its skipped distances and merged pairs come from the distances after the curve.
 - A remedy merges two different items if it puts them at zero in either direction, though at least one of my own two distances between them isn't zero. Zero counts as it does for separation. Each pair of positions counts once.
 - The repair's line counts entries, so a pair counts twice. It only mentions raised entries if there are some.
 - An asymmetric pair is repaired from its shorter direction.

@@ -27,7 +27,7 @@ pub data WrongSearch<D: Distance> { query: Size, radius: D, lost: List<SkippedNe
 pub data Cost {
   skipped_distances: Share,
   // A search is changed if a neighbor that it had is now beyond its radius by more than the
-  // tolerance. Gaining a tied neighbor is no change.
+  // tolerance. Gaining a tied neighbor is no change. This is judged before any curve.
   changed_searches: Share,
   // The pairs of different items that it puts at zero, though at least one of their two measured
   // distances isn't zero. Each pair of positions counts once.
@@ -87,30 +87,38 @@ fn keep_most_lost<D: Distance>(edit searches: List<WrongSearch<D>>, count: Worst
   searches.truncate(count)
 }
 
-fn Table.cost_of<D: Distance, To: Distance>(self, remedy: Table<To>, options: Options) -> Cost {
-  pivots = @pivots(options.pivot_count)
-  var skipped: Size = 0, changed: Size = 0
+// `uncurved` is the remedy before its curve, or the remedy itself if it has none. A curve keeps
+// distances in order, so it can't put a neighbor back. It can only hide a change, by squeezing it
+// to within the tolerance or rounding it away.
+fn Table.cost_of<D: Distance, To: Distance>(
+  self,
+  uncurved: Table<D>,
+  remedy: Table<To>,
+  options: Options,
+) -> Cost {
+  Cost {
+    skipped_distances: remedy.searches(options).skipped_distances,
+    changed_searches: @searches_changed_by(uncurved, options),
+    merged_pairs: @pairs_merged_by(remedy, options.tolerance),
+  }
+}
+
+fn Table.searches_changed_by(self, remedy: Table<D>, options: Options) -> Share {
+  var changed: Size = 0
   for query, row in @rows {
     own_radius = @radius(query, options.neighbor_count) else continue
     radius = remedy.radius(query, options.neighbor_count) else panic("it has the same items")
-    var is_changed = false
     for item, distance in row {
-      if remedy.skip(query, item, radius, pivots, options.tolerance) is not none { skipped += 1 }
       if item != query
           and distance <= own_radius
           and fit(remedy.rows[query][item], radius.widened(), options.tolerance) is :exceeds_by(_) {
-        is_changed = true
+        changed += 1
+        break
       }
     }
-
-    if is_changed { changed += 1 }
   }
 
-  Cost {
-    skipped_distances: Share { count: skipped, total: @size() * (@size() - 1) },
-    changed_searches: Share { count: changed, total: @size() },
-    merged_pairs: @pairs_merged_by(remedy, options.tolerance),
-  }
+  Share { count: changed, total: @size() }
 }
 
 fn Table.pairs_merged_by<D: Distance, To: Distance>(

@@ -89,11 +89,11 @@ fn Table.outcome_and_cost(
   adjusted = @after(adjustments)
   match curve {
     some(chosen) => {
-      (findings, cost) = @assess(adjusted.curved(chosen), options)
+      (findings, cost) = @assess(adjusted, adjusted.curved(chosen), options)
       (:curved(findings), cost)
     }
     none => {
-      (findings, cost) = @assess(adjusted, options)
+      (findings, cost) = @assess(adjusted, adjusted, options)
       (:adjusted(findings), cost)
     }
   }
@@ -101,11 +101,13 @@ fn Table.outcome_and_cost(
 
 fn Table.assess<D: Distance, To: Distance>(
   self,
+  uncurved: Table<D>,
   transformed: Table<To>,
   options: Options,
 ) -> (Findings<To>, Cost?) {
   findings = transformed.check(options)
-  (findings, if findings.is_pseudometric() { some(@cost_of(transformed, options)) } else { none })
+  if not findings.is_pseudometric() { return (findings, none) }
+  (findings, @cost_of(uncurved, transformed, options))
 }
 
 fn Table.after(self, adjustments: [Adjustment<D>]) -> Table<D> {
