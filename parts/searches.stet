@@ -126,9 +126,21 @@ fn Table.pairs_merged_by<D: Distance, To: Distance>(
   remedy: Table<To>,
   tolerance: Tolerance,
 ) -> Size {
+  require remedy.rows.size == @rows.size
+  claim (result == 0) == @is_kept_apart_by(remedy, tolerance)
+
   var merged: Size = 0
   for a in 0..@size() {
+    invariant (merged == 0) == every i in 0..a {
+      every j in 0..i { not @is_merged_by(remedy, i, j, tolerance) }
+    }
+
     for b in 0..a {
+      invariant (merged == 0)
+        == ((every i in 0..a {
+          every j in 0..i { not @is_merged_by(remedy, i, j, tolerance) }
+        }) and every j in 0..b { not @is_merged_by(remedy, a, j, tolerance) })
+
       // As for separation, one direction is enough to put a pair at zero.
       is_at_zero =
         counts_as_zero(remedy.rows[a][b], tolerance) or counts_as_zero(remedy.rows[b][a], tolerance)
@@ -189,6 +201,36 @@ fn Table.skip(
   }
 
   none
+}
+
+spec fn Table.is_kept_apart_by<D: Distance, To: Distance>(
+  self,
+  remedy: Table<To>,
+  tolerance: Tolerance,
+) -> Bool {
+  remedy.rows.size == @rows.size and every a in 0..@rows.size {
+    every b in 0..a { not @is_merged_by(remedy, a, b, tolerance) }
+  }
+}
+
+spec fn Table.is_merged_by<D: Distance, To: Distance>(
+  self,
+  remedy: Table<To>,
+  a: Size,
+  b: Size,
+  tolerance: Tolerance,
+) -> Bool {
+  require a < @rows.size, b < @rows.size, remedy.rows.size == @rows.size
+
+  not @is_same(a, b)
+    and (is_off_zero(@rows[a][b], tolerance) or is_off_zero(@rows[b][a], tolerance))
+    and not (is_off_zero(remedy.rows[a][b], tolerance)
+      and is_off_zero(remedy.rows[b][a], tolerance))
+}
+
+spec fn is_off_zero<D: Distance>(distance: D, tolerance: Tolerance) -> Bool {
+  is_too_long(distance, zero<D>().widened(), tolerance)
+    or is_too_long(zero<D>(), distance.widened(), tolerance)
 }
 
 spec fn Table.really_loses(

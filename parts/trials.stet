@@ -45,7 +45,7 @@ pub fn Table.trial(
 ) -> Trial<D> {
   claim identical(result.adjustments, adjustments) and result.curve == curve
   claim @leads_to(adjustments, curve, options, result.outcome)
-  claim @has_changes_of(adjustments, options, result.cost)
+  claim @accounts_for(adjustments, curve, options, result.cost)
 
   (outcome, cost) = @outcome_and_cost(adjustments, curve, options) catch e {
     (Outcome<D>.out_of_range(e), none)
@@ -86,7 +86,7 @@ fn Table.outcome_and_cost(
   options: Options,
 ) -> (Outcome<D>, Cost?) {
   claim if succeeds { @leads_to(adjustments, curve, options, result.0) }
-  claim if succeeds { @has_changes_of(adjustments, options, result.1) }
+  claim if succeeds { @accounts_for(adjustments, curve, options, result.1) }
 
   adjusted = @after(adjustments)
   match curve {
@@ -126,7 +126,7 @@ fn Table.trials(self, findings: Findings<D>, options: Options) -> List<Trial<D>>
   claim result.is_empty() == findings.is_pseudometric()
   claim every trial in result {
     @leads_to(trial.adjustments, trial.curve, options, trial.outcome)
-      and @has_changes_of(trial.adjustments, options, trial.cost)
+      and @accounts_for(trial.adjustments, trial.curve, options, trial.cost)
   }
 
   if findings.is_pseudometric() { return [] }
@@ -169,7 +169,7 @@ fn Table.later_trials(
   claim result.is_empty() == (findings.nonnegativity.holds() and findings.triangles.holds())
   claim every trial in result {
     @leads_to(trial.adjustments, trial.curve, options, trial.outcome)
-      and @has_changes_of(trial.adjustments, options, trial.cost)
+      and @accounts_for(trial.adjustments, trial.curve, options, trial.cost)
   }
 
   if findings.nonnegativity.holds() and findings.triangles.holds() { return [] }
@@ -237,7 +237,7 @@ fn Table.constant_trial(
   options: Options,
 ) -> Trial<D> {
   claim @leads_to(result.adjustments, result.curve, options, result.outcome)
-  claim @has_changes_of(result.adjustments, options, result.cost)
+  claim @accounts_for(result.adjustments, result.curve, options, result.cost)
 
   first = @trial(adjustments + [:add_constant(least)], none, options)
   if D.is_whole or first.is_pseudometric() { return first }
@@ -304,10 +304,12 @@ pub spec fn Table.leads_to(
   }
 }
 
-// If there's a cost, its changed searches are those of these adjustments, with no curve.
-spec fn Table.has_changes_of(
+// If there's a cost, its changed searches are those of the adjustments alone. It counts a merged
+// pair exactly when there's one after the curve.
+spec fn Table.accounts_for(
   self,
   adjustments: [Adjustment<D>],
+  curve: Curve?,
   options: Options,
   cost: Cost?,
 ) -> Bool {
@@ -315,6 +317,11 @@ spec fn Table.has_changes_of(
   @after(adjustments) returns adjusted
     and @searches_changed_by(adjusted, options) returns _
     and known.changed_searches == @searches_changed_by(adjusted, options)
+    and match curve {
+      some(chosen) => adjusted.curved(chosen) returns curved
+        and (known.merged_pairs == 0) == @is_kept_apart_by(curved, options.tolerance)
+      none => (known.merged_pairs == 0) == @is_kept_apart_by(adjusted, options.tolerance)
+    }
 }
 
 pub spec fn Table.is_adjusted_from(self, before: Table<D>, adjustments: [Adjustment<D>]) -> Bool {
