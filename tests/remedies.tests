@@ -5,7 +5,8 @@ import examiner { Cost, Curve, Distance, Options, Report, Share, Table, Toleranc
 import random
 import ./model { Model, judge, miss_of, model_of }
 import ./samples {
-  Sample, downhill_sample, float_sample, noisy_sample, rounded_sample, searched_sample, three,
+  Sample, downhill_sample, float_sample, noisy_sample, one_each, rounded_sample, searched_sample,
+  three,
 }
 
 // Half of these have noise around zero.
@@ -212,6 +213,14 @@ test "and so it does beside a tight triangle of any size, at any tolerance" {
   expect_recommendation_to_work(near_and_far(three(first, second, first + second), Options {
     tolerance,
   }))
+}
+
+test "a recommended logarithm that's only a pseudometric merges nothing as it's printed" {
+  sample = near_and_far(three(0.0, 1e-20, 1e-20), one_each)
+  report = sample.examine()
+  trial = report.recommended() else panic("several trials pass")
+  expect trial.curve == :logarithm and not trial.is_metric() and trial.cost?.merged_pairs == 0
+  expect model_of(sample).pairs_merged_by(after_steps(model_of(sample), [trial.recipe()])) == 0
 }
 
 test "a recommended angle works though only its last digit keeps two items apart" {
