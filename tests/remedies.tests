@@ -157,20 +157,26 @@ test "the recommendation keeps the items apart if any trial does, though some wa
   expect_best_to_be_recommended(report)
 }
 
+// Whether these distances are as good as the trial's line says.
+fn keeps_promises(sample: Sample, trial: Trial<F64>, after: Model) -> Bool {
+  cost = trial.cost else panic("only a passing trial promises anything")
+  has_verdict = if trial.is_metric() { after.is_metric() } else { after.is_pseudometric() }
+  has_verdict and model_of(sample).pairs_merged_by(after) <= cost.merged_pairs
+}
+
 fn expect_recommendation_to_work(sample: Sample) {
   report = sample.examine()
   trial = report.recommended() else return
   recipe = trial.recipe()
   after = after_steps(model_of(sample), recipe.split_text(", then ").list())
   expect after.rows.all(row => row.all(distance => not distance.is_nan()))
-  expect after.is_pseudometric()
-  if trial.is_metric() { expect after.is_metric() }
+  expect keeps_promises(sample, trial, after)
 
   // A recipe only says how to compute its curve if it has to.
   (usual, advice) = recipe.cut_text(" (computed as ")
   if advice is none { return }
   plain = after_steps(model_of(sample), usual.split_text(", then ").list())
-  expect not if trial.is_metric() { plain.is_metric() } else { plain.is_pseudometric() }
+  expect not keeps_promises(sample, trial, plain)
 }
 
 test "the recommended recipe works if it's followed just as it's printed" {
@@ -221,6 +227,16 @@ test "a recommended logarithm that's only a pseudometric merges nothing as it's 
   trial = report.recommended() else panic("several trials pass")
   expect trial.curve == :logarithm and not trial.is_metric() and trial.cost?.merged_pairs == 0
   expect model_of(sample).pairs_merged_by(after_steps(model_of(sample), [trial.recipe()])) == 0
+}
+
+test "nor does any recipe beside two items at zero, however near a third is" {
+  short = 0.1.powi(each(0..25))
+  near = each(three(0.0, short, short), three(short, 0.0, short), three(short, short, 0.0))
+  tolerance = Tolerance { relative: each(0.0, 1e-9), absolute: each(0.0, 1e-12) }
+  expect_recommendation_to_work(near_and_far(near, Options {
+    ..each(Options {}, one_each),
+    tolerance,
+  }))
 }
 
 test "a recommended angle works though only its last digit keeps two items apart" {
