@@ -41,7 +41,7 @@ None.
 - The repair may put different items at zero, if a path of zeros joins them.
 - The repair only puts an item at zero from its own position. Copies keep the length of their shortest path, so the repaired table can still break identity.
 - d / (1 + d) takes an infinite distance to 1. Where it meets one, after the recipe's earlier steps, it's printed as `d / (1 + d) (1 if d is infinite)`.
-- If the recommended ln(1 + d) or acos(1 - d) would do worse in the checks than its trial when computed just as it's written, its recipe adds how to compute it, as in `ln(1 + d) (computed as log1p(d))`. Other trials aren't checked for that.
+- If the recommended ln(1 + d) or acos(1 - d) would do worse in the checks than its trial, or merge more pairs, when computed just as it's written, its recipe adds how to compute it, as in `ln(1 + d) (computed as log1p(d))`. Other trials aren't checked for that.
 - A curve gives floats, even from whole numbers, so its trial is judged with the tolerance. The other transformations keep whole numbers exact.
 - A transformation adds floats as `+` does, so a sum may round up, or overflow to infinity.
 - A float constant that fails is raised until it passes, though not always by the least that would do. If the raise would be more than 1e-12 times the sample's largest finite distance, ignoring signs, the constant stays as it was, and its trial fails.

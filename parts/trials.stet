@@ -61,8 +61,8 @@ fn Table.has_infinity_after(self, adjustments: [Adjustment<D>]) -> Bool {
   adjusted.rows.any(row => row.any(distance => not F64(distance).is_finite()))
 }
 
-// Whether a trial that passed would do worse if its curve were computed just as it's usually
-// written.
+// Whether a trial that passed would get a worse verdict, or merge more pairs, if its curve were
+// computed just as it's usually written.
 fn Table.is_spoiled_by_usual_formula(self, trial: Trial<D>, options: Options) -> Bool {
   curve = trial.curve else return false
   if curve is not :logarithm | :angle { return false }
@@ -74,6 +74,9 @@ fn Table.is_spoiled_by_usual_formula(self, trial: Trial<D>, options: Options) ->
   }) catch _ {
     panic("the usual formula has a value wherever the curve does")
   }
+
+  cost = trial.cost else panic("a trial that passed has a cost")
+  if @pairs_merged_by(usual, options.tolerance) > cost.merged_pairs { return true }
 
   findings = usual.check(options)
   not if trial.is_metric() { findings.is_metric() } else { findings.is_pseudometric() }
