@@ -1,7 +1,7 @@
 # Notes
 
 ## Open questions about the spec
-None.
+- Should a float constant be judged as a curve is, on the distances before it? The ticket only names curves, so it's judged after, with the relative tolerance. A constant that's a billion times a change can then hide it, and win. With the rows [0, 1, 1, 1e12], [1, 0, 1, 1], [2, 1, 0, 1] and [1e12, 1, 1, 0], and 1 neighbor, the longer direction changes 1 search when d / (1 + d) follows it, and 0 when the constant does. Unlike a curve, though, a constant can really change a search, since copies don't get it. Whole numbers aren't affected.
 
 ## Rules that must always hold
 1. I'm never accused falsely: each violation names items of my sample and the distances that my function gave for them, and those distances do break the property.

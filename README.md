@@ -40,7 +40,7 @@ demo/main.stet is a longer example. The function returns an Int or an F64, and m
 | `findings` | For each property below, a `verdict()`, the number of `broken_pairs`, and the `worst` violations with their items and distances |
 | `skipped_neighbor` | If a triangle is broken, a query, a pivot and a neighbor that pruning by that pivot wrongly skips, even when it subtracts in floats. A negative leg can leave no such search, and then `survives_rounding()` is false and the report's words warn of it |
 | `searches` | The `pivots`, the `wrong_searches`, `lost_neighbors` and `skipped_distances`, and the `worst` searches with the neighbors that they lose |
-| `trials` | If the distances aren't a pseudometric, the findings after each transformation, and the `cost` of each that passes. `recommended()` picks the one that costs least |
+| `trials` | If the distances aren't a pseudometric, the findings after each transformation, and the `cost` of each that passes. `recommended()` picks one by those costs |
 | `repaired` | The length of the shortest path between each pair, unless a distance is negative by more than the tolerance. One that's within it counts as zero |
 | `repair_cost` | The cost of the repair, if there is one |
 | `measured` | The distances that your function gave |
@@ -75,7 +75,11 @@ Transformations
   sqrt(d): a metric; distances skipped: 9 of 20 (45%), searches changed: 0 of 5
 ```
 
-The searches are run again on the repair and on each passing trial. Its `Cost` has the `skipped_distances`, which an index saves you, and the `changed_searches`, in which a neighbor that you had is now beyond the radius. The recommendation is the passing trial that changes the fewest searches. Among equals it's the one that skips most, then a metric before a pseudometric, and then the first. Gaining a tied neighbor is no change, so if a pseudometric is recommended, look at which items it puts at zero.
+The searches are run again on the repair and on each passing trial. Its `Cost` has the `skipped_distances`, which an index saves you, and the `changed_searches`, in which a neighbor that you had is now beyond the radius. Gaining a tied neighbor is no change. A curve can't put a neighbor back, so a trial's changes are judged on the distances before its curve.
+
+A `Cost` also has the `merged_pairs`. Those are different items that the remedy puts at zero, though at least one of your own two distances between them isn't zero. If there are any, its line ends with them, as in `searches changed: 0 of 30, pairs merged: 435`.
+
+A passing trial that merges nothing is recommended over any that merges something. Within each of those two groups the best is the one that changes the fewest searches. Among equals it's the one that skips most, then a metric before a pseudometric, and then the first. If every passing trial merges something, one is still recommended.
 
 A pivot is never skipped, so use a sample that's much larger than the count of pivots.
 
@@ -113,14 +117,16 @@ A miss is worked out in floats, from the package's own sum of two legs. That sum
 
 **For both,** a report that counts a wrong search or a lost neighbor lists a search that loses one. Each lost neighbor that's listed is within its search's radius and isn't a pivot, and the pivot that's named with it rules it out, by the table's own distances. With floats it does so by more than the tolerance, and as floats subtract.
 
-Trials are made whenever the findings aren't those of a pseudometric, unless you turn them off. A trial has a cost exactly when it says it's a pseudometric. Going by those costs, none changes fewer searches than `recommended()`, or changes as few and skips more, and ties go to a metric and then to the first. Working the costs out is only tested. The recommended trial's findings come from checking the transformed table, with the sample's copies and your options, so the laws above apply to them. With a curve or with floats, it's only tested that the transformed distances follow the printed formulas, and that a trial's `is_metric()` agrees with its findings.
+Trials are made whenever the findings aren't those of a pseudometric, unless you turn them off. A trial has a cost exactly when it says it's a pseudometric. Its `merged_pairs` is 0 exactly when its transformed table merges no pair, and `recommended()` only merges some if every passing trial does. Going by the costs, none in its own group changes fewer searches, or changes as few and skips more, and ties go to a metric and then to the first. Passing trials that differ only in their curve, or in having one, change the same number of searches. That the counts are otherwise right is only tested.
+
+The recommended trial's findings come from checking the transformed table, with the sample's copies and your options, so the laws above apply to them. With a curve or with floats, it's only tested that the transformed distances follow the printed formulas, and that a trial's `is_metric()` agrees with its findings.
 
 ## What's only tested
 - The counts of broken and tolerated pairs, and that the worst violations are listed, in order. Whole-number triangles and hierarchy are compared with a search of every triple. So are all six properties for floats, in exact arithmetic, on samples with copies, infinities and close calls.
 - For floats, `is_metric()` and its relatives, and that each repaired distance is a shortest path's length to within its last digits and obeys every triangle in exact arithmetic. The repair is compared with Bellman-Ford.
 - Which transformations are tried, that one is only called out of range if it is, and that the constant is the least for whole numbers. For floats, the constant has to pass and to be within rounding of the least, each trial's recipe is followed in the tests' own arithmetic, and each curve is undone by its inverse.
-- That the recommended recipe for floats works when every step is read from its printed words.
-- The searches' pivots, radii and counts, which searches and pivots are listed and in what order, and each remedy's cost. For floats these are compared with plain searches in exact arithmetic. Whole numbers have worked examples, and their own searches are compared with those of the same numbers as floats.
+- That the recommended recipe for floats works when every step is read from its printed words, and then merges no more pairs than its line says.
+- The searches' pivots, radii and counts, which searches and pivots are listed and in what order, and each remedy's cost. For floats these are compared with plain searches in exact arithmetic. Whole numbers have worked examples, and their own searches are compared with those of the same numbers as floats. The searches that a trial changes before its curve are also compared with an exact count, on whole numbers of many sizes.
 - That floats whose triangles hold lose no neighbor if a distance is negative, or 1e50 or more.
 - That a repair takes at most two rounds of shortcuts, which keeps its time cubic.
 - That a real search makes the reported skip, for symmetric whole numbers.
