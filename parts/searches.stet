@@ -131,10 +131,6 @@ fn Table.pairs_merged_by<D: Distance, To: Distance>(
 
   var merged: Size = 0
   for a in 0..@size() {
-    invariant (merged == 0) == every i in 0..a {
-      every j in 0..i { not @is_merged_by(remedy, i, j, tolerance) }
-    }
-
     for b in 0..a {
       invariant (merged == 0)
         == ((every i in 0..a {

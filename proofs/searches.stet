@@ -38,6 +38,8 @@ pub fn triangles_lose_nothing(distances: Table<Int>, options: Options) -> Report
   claim if result.findings.triangles.holds() { loses_nothing(result.searches) }
 
   report = distances.examine(options)
+
+  // A lost neighbor, its query and its pivot would be the corners of a broken triangle.
   prove if report.searches.worst.first() is some(search) and search.lost.first() is not none {
     not obeys_triangles(distances.rows)
   }
