@@ -1,10 +1,11 @@
 # Notes
 
 ## Open questions about the spec
-- Should a float constant be judged as a curve is, on the distances before it? The ticket only names curves, so it's judged after, with the relative tolerance. A constant that's a billion times a change can then hide it, and win. With the rows [0, 1, 1, 1e12], [1, 0, 1, 1], [2, 1, 0, 1] and [1e12, 1, 1, 0], and 1 neighbor, the longer direction changes 1 search when d / (1 + d) follows it, and 0 when the constant does. Unlike a curve, though, a constant can really change a search, since copies don't get it. Whole numbers aren't affected.
+- Are more than four digits welcome where four would break rule 1, 4, 7, 10 or 11? Those rules outrank the ticket on rounding, so such numbers get the fewest more digits that keep them. Otherwise the report could say "d(a, b) = 1, but d(b, a) = 1", or recommend "d + 0.4142" where that leaves a triangle broken. It's common for a search's radius, since one that's rounded down leaves its neighbor outside: a radius of 1/3 is written in full. Rounding radii and constants up would be shorter, but the ticket says to round to the nearest.
+- Should those rules cover more? They don't speak of a recipe that isn't recommended, or of the harms under Symmetry and Hierarchy, so those are rounded as the ticket says. Such a recipe can fail if it's copied as printed, though its trial passed, and such a harm's radius or height can be just below the true one.
 
 ## Rules that must always hold
-1. I'm never accused falsely: each violation names items of my sample and the distances that my function gave for them, and those distances do break the property.
+1. I'm never accused falsely: each violation names items of my sample and the distances that my function gave for them, and those distances do break the property. The words may round them, but they still break it as they're printed.
 2. I'm never reassured falsely: if the report says that a property holds, no items of my sample break it.
 3. My whole-number distances are compared exactly, however large they are.
 4. The neighbor that I'm shown is one that pruning really skips, and that the search should have found. The far distance minus the near one, as floats subtract, exceeds the radius, and that goes for the harm under Triangles too. The one exception is a worst triangle with a negative leg that gives no such search, and then the report says that rounding can hide it.
@@ -17,6 +18,8 @@
 11. I'm never recommended a trial that merges items if a passing trial merges none.
 12. Among the passing trials of its own group, those that merge something or those that don't, none changes fewer searches than the recommended one, or changes as few and skips more.
 13. Passing trials that differ only in their curve change the same number of searches.
+14. The report's data keeps every digit, and rounding changes no verdict, count or choice of trial.
+15. A whole-number distance is never rounded.
 
 ## Other rules
 - NaN and negative infinity are refused, with the pair that gave them. Positive infinity is a distance, and no tolerance excuses it.
@@ -35,6 +38,7 @@
 - Skipped distances are out of n × (n - 1). Their percentage is rounded down, and there's none for 0 of 0.
 - A remedy is the repair, or a trial that gives a pseudometric or a metric. Its searches are run on its own distances, with the same pivots and its own radii. One is changed if a neighbor that it had under my distances is now beyond its radius by more than the tolerance. Gaining a tied neighbor is no change.
 - A trial that ends in a curve changes just the searches that its earlier steps change. They're judged on the distances before the curve, and exactly if those are whole numbers. Its skipped distances and merged pairs come from the distances after the curve.
+- A search is also changed if the steps before a trial's constant put a neighbor that's a different item from the query beyond the radius, by more than the tolerance. That goes for each constant of a trial that's run alone, whatever follows it. No search counts twice.
 - A remedy merges two different items if it puts them at zero in either direction, though at least one of my own two distances between them isn't zero. Zero counts as it does for separation. Each pair of positions counts once.
 - The repair's line counts entries, so a pair counts twice. It only mentions raised entries if there are some.
 - An asymmetric pair is repaired from its shorter direction.
@@ -50,3 +54,7 @@
 - Tolerated negative distances get no lift. If two of them break a triangle between copies, the constant is that whole miss, though half would do.
 - The constant may leave different items at zero. It's left out if it would be infinite, or if working it out overflows an Int.
 - The recommendation is a passing trial that merges nothing, if there is one. Otherwise it's one that merges something, however many pairs. Within its group it changes the fewest searches. Among equals it's the one that skips most, then a metric before a pseudometric, and then the first. It's never the repair. It may pass only within the tolerance, and then the trial's line says so. A later trial that passes exactly isn't preferred.
+- A float in the report's words or in a recipe usually has four significant digits. It's rounded to the nearest by its exact value, with an exact half going to the even digit, and then written as any float is. So the largest float is 1.798e+308, and the smallest is still 5e-324. Whole-number distances and constants, counts, percentages and items' names aren't rounded. A curve's distances are floats, so they are.
+- A violation's distances all get the fewest digits, from four up, with which they still break the property as it's judged, with my tolerance. The harms under Symmetry and Hierarchy have their violation's digits.
+- A search's radius gets the fewest digits, from four up, with which my own search at that radius still has each lost neighbor within it, and still skips it. Under Pruning, a nearest neighbor also has to look nearer than the item that's returned, and the two distances to the pivot get the fewest digits with which they still rule it out.
+- The recommended recipe's numbers get the fewest digits, from four up, with which it gets its trial's verdict or a better one, and merges no more pairs. Its line's figures are those of the unrounded numbers. Any other recipe has four digits, as does that of a trial that's run alone.
