@@ -98,7 +98,7 @@ pub fn Table.examine(take self, options: Options = Options {}) -> Report<D> {
   skipped_neighbor =
     findings.triangles.worst.first().map(broken => @skipped_neighbor(broken, options.tolerance))
   repaired = some(@repaired(options.tolerance)) catch NegativeDistance(_) { none }
-  repair_cost = repaired.map(remedy => @cost_of(remedy, remedy, options))
+  repair_cost = repaired.map(remedy => @cost_of([], remedy, remedy, options))
   var trials = if options.tries_transformations { @trials(findings, options) } else { [] }
 
   // This can take another check, so it's only asked of the recipe that the user is told to follow.

@@ -27,7 +27,8 @@ pub data WrongSearch<D: Distance> { query: Size, radius: D, lost: List<SkippedNe
 pub data Cost {
   skipped_distances: Share,
   // A search is changed if a neighbor that it had is now beyond its radius by more than the
-  // tolerance. Gaining a tied neighbor is no change. This is judged before any curve.
+  // tolerance. Gaining a tied neighbor is no change. This is judged before any curve, and for
+  // different items it's also judged before any constant.
   changed_searches: Share,
   // The pairs of different items that it puts at zero, though at least one of their two measured
   // distances isn't zero. Each pair of positions counts once.
@@ -92,33 +93,57 @@ fn keep_most_lost<D: Distance>(edit searches: List<WrongSearch<D>>, count: Worst
 // to within the tolerance or rounding it away.
 fn Table.cost_of<D: Distance, To: Distance>(
   self,
+  before_constants: [Table<D>],
   uncurved: Table<D>,
   remedy: Table<To>,
   options: Options,
 ) -> Cost {
   Cost {
     skipped_distances: remedy.searches(options).skipped_distances,
-    changed_searches: @searches_changed_by(uncurved, options),
+    changed_searches: @searches_changed_by(before_constants, uncurved, options),
     merged_pairs: @pairs_merged_by(remedy, options.tolerance),
   }
 }
 
-fn Table.searches_changed_by(self, remedy: Table<D>, options: Options) -> Share {
+// `before_constants` has the distances that each of the remedy's constants was added to. A constant
+// can hide a change as a curve can, and the only neighbor that it can put back is a copy of the
+// query, which doesn't get it.
+fn Table.searches_changed_by(
+  self,
+  before_constants: [Table<D>],
+  remedy: Table<D>,
+  options: Options,
+) -> Share {
   var changed: Size = 0
   for query, row in @rows {
-    own_radius = @radius(query, options.neighbor_count) else continue
-    radius = remedy.radius(query, options.neighbor_count) else panic("it has the same items")
-    for item, distance in row {
-      if item != query
-          and distance <= own_radius
-          and fit(remedy.rows[query][item], radius.widened(), options.tolerance) is :exceeds_by(_) {
-        changed += 1
-        break
-      }
-    }
+    radius = @radius(query, options.neighbor_count) else continue
+    is_changed = remedy.leaves_out_any(query, options, item => row[item] <= radius)
+      or before_constants.any(before => {
+        before.leaves_out_any(
+          query,
+          options,
+          item => row[item] <= radius and not @is_same(query, item),
+        )
+      })
+
+    if is_changed { changed += 1 }
   }
 
   Share { count: changed, total: @size() }
+}
+
+// Whether another position that's wanted is beyond this search's radius by more than the tolerance.
+fn Table.leaves_out_any(self, query: Size, options: Options, is_wanted: fn(Size) -> Bool) -> Bool {
+  radius = @radius(query, options.neighbor_count) else return false
+  for item, distance in @rows[query] {
+    if item != query
+        and is_wanted(item)
+        and fit(distance, radius.widened(), options.tolerance) is :exceeds_by(_) {
+      return true
+    }
+  }
+
+  false
 }
 
 fn Table.pairs_merged_by<D: Distance, To: Distance>(

@@ -94,11 +94,11 @@ fn Table.outcome_and_cost(
   adjusted = @after(adjustments)
   match curve {
     some(chosen) => {
-      (findings, cost) = @assess(adjusted, adjusted.curved(chosen), options)
+      (findings, cost) = @assess(adjustments, adjusted, adjusted.curved(chosen), options)
       (:curved(findings), cost)
     }
     none => {
-      (findings, cost) = @assess(adjusted, adjusted, options)
+      (findings, cost) = @assess(adjustments, adjusted, adjusted, options)
       (:adjusted(findings), cost)
     }
   }
@@ -106,13 +106,24 @@ fn Table.outcome_and_cost(
 
 fn Table.assess<D: Distance, To: Distance>(
   self,
+  adjustments: [Adjustment<D>],
   uncurved: Table<D>,
   transformed: Table<To>,
   options: Options,
 ) -> (Findings<To>, Cost?) {
   findings = transformed.check(options)
   if not findings.is_pseudometric() { return (findings, none) }
-  (findings, @cost_of(uncurved, transformed, options))
+  (findings, @cost_of(@before_constants(adjustments), uncurved, transformed, options))
+}
+
+// The distances that each constant among the adjustments is added to.
+fn Table.before_constants(self, adjustments: [Adjustment<D>]) -> List<Table<D>> {
+  var tables = List<Table<D>>()
+  for at, adjustment in adjustments {
+    if adjustment is :add_constant(_) { tables.push(@after(adjustments[..at])) }
+  }
+
+  tables
 }
 
 fn Table.after(self, adjustments: [Adjustment<D>]) -> Table<D> {
@@ -318,8 +329,9 @@ spec fn Table.accounts_for(
 ) -> Bool {
   known = cost else return true
   @after(adjustments) returns adjusted
-    and @searches_changed_by(adjusted, options) returns _
-    and known.changed_searches == @searches_changed_by(adjusted, options)
+    and @before_constants(adjustments) returns earlier
+    and @searches_changed_by(earlier, adjusted, options) returns _
+    and known.changed_searches == @searches_changed_by(earlier, adjusted, options)
     and match curve {
       some(chosen) => adjusted.curved(chosen) returns curved
         and (known.merged_pairs == 0) == @is_kept_apart_by(curved, options.tolerance)

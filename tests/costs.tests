@@ -246,6 +246,58 @@ test "a change of units doesn't change the advice, for whole numbers or for floa
   expect_advice_for_delays(examiner.measure([0, 2, 5, 9, 14], (a, b) => F64(unit * delay(a, b))))
 }
 
+fn no_route() -> Table<F64> {
+  Table<F64>.from_rows([
+    [0.0, 1.0, 1.0, 1e12],
+    [1.0, 0.0, 1.0, 1.0],
+    [2.0, 1.0, 0.0, 1.0],
+    [1e12, 1.0, 1.0, 0.0],
+  ])
+}
+
+test "a huge constant doesn't hide the searches that earlier steps change" {
+  report = no_route().examine(Options { neighbor_count: 1 })
+  expect report.trials
+      .filter(trial => trial.adjustments.last() is some(:add_constant(_)))
+      .map(trial => (trial.adjustments[0], figures(trial.cost)?.1))
+    == [(:longer_direction, 1), (:sum_of_directions, 1), (:shorter_direction, 0)]
+
+  expect report.recommended()?.recipe() == "min(d(a, b), d(b, a)), then d / (1 + d)"
+}
+
+test "nor does it in a trial that's run alone, whatever follows it" {
+  rest: List<Adjustment<F64>> = each([], [:add_constant(1.0)], [:zero_for_copies])
+  steps: List<Adjustment<F64>> = [:longer_direction, :add_constant(1e12)]
+  trial = no_route().trial(steps + rest, each(none, some(Curve.square_root)), one_each)
+  expect trial.cost?.changed_searches.count == 1
+}
+
+// The searches changed among two copies and a third item, with these distances.
+fn changed_with_copies(
+  apart: F64,
+  outward: F64,
+  inward: F64,
+  steps: List<Adjustment<F64>>,
+) -> Size? {
+  distances = examiner.measure([0, 0, 1], (a, b) => {
+    if a == b { apart } else if a == 0 { outward } else { inward }
+  })
+
+  distances.trial(steps, none, one_each).cost?.changed_searches.count
+}
+
+test "a constant can still change a search, since copies don't get it" {
+  expect changed_with_copies(0.0, 0.0, 0.0, [:add_constant(5.0)]) == 2
+}
+
+test "a search that's changed both before a constant and after it counts once" {
+  expect changed_with_copies(2.0, 1.0, 1.0, [:zero_for_copies, :add_constant(5.0)]) == 2
+}
+
+test "a constant can put back a neighbor that's a copy of the query" {
+  expect changed_with_copies(0.0, 1.0, -1.0, [:shorter_direction, :add_constant(2.0)]) == 0
+}
+
 // Whether fewer than `count` other items are nearer to the query than this one.
 fn is_neighbor(rows: [List<Int>], query: Int, item: Int, count: Int) -> Bool {
   var nearer = 0

@@ -5,8 +5,8 @@ import examiner { Cost, Curve, Distance, Options, Report, Share, Table, Toleranc
 import random
 import ./model { Model, judge, miss_of, model_of }
 import ./samples {
-  Sample, downhill_sample, float_sample, noisy_sample, one_each, rounded_sample, searched_sample,
-  three,
+  Sample, downhill_sample, float_sample, no_route_sample, noisy_sample, one_each, rounded_sample,
+  searched_sample, three,
 }
 
 // Half of these have noise around zero.
@@ -66,6 +66,13 @@ fn before_curve(sample: Sample, trial: Trial<F64>) -> Model {
   after_steps(model_of(sample), steps[..trial.adjustments.size])
 }
 
+// A report's trial only has a constant as its last step.
+fn before_constant(sample: Sample, trial: Trial<F64>) -> Model {
+  recipe = trial.recipe()
+  steps = recipe.split_text(", then ").list()
+  after_steps(model_of(sample), steps[..steps.size - 1])
+}
+
 // Returns none if the curve has no value for some distance.
 fn followed(sample: Sample, trial: Trial<F64>) -> Model? {
   var after = before_curve(sample, trial)
@@ -80,17 +87,34 @@ fn followed(sample: Sample, trial: Trial<F64>) -> Model? {
 // Returns none if the distances aren't a pseudometric.
 fn trial_cost(sample: Sample, trial: Trial<F64>) -> Cost? {
   after = try followed(sample, trial)
-  if after.is_pseudometric() { cost_of(sample, before_curve(sample, trial), after) } else { none }
+  if not after.is_pseudometric() { return none }
+
+  var dropped = dropped_neighbors(sample, before_curve(sample, trial))
+  if constant_of(trial) is not none {
+    dropped.append(
+      dropped_neighbors(sample, before_constant(sample, trial))
+        .filter(((query, neighbor)) => sample.items[query] != sample.items[neighbor])
+    )
+  }
+
+  cost_of(sample, dropped, after)
 }
 
-fn cost_of(sample: Sample, uncurved: Model, remedy: Model) -> Cost {
-  (own, size) = (model_of(sample).searches(sample.options), sample.items.size)
-  searches = remedy.searches(sample.options)
-  changed = uncurved.searches(sample.options)
-    .count(search => own[search.query].neighbors.any(neighbor => {
-      judge(uncurved.rows[search.query][neighbor], [search.radius], uncurved.tolerance) == :broken
-    }))
+// Each query, with each neighbor of its own search that these distances put beyond the radius.
+fn dropped_neighbors(sample: Sample, after: Model) -> List<(Int, Int)> {
+  own = model_of(sample).searches(sample.options)
+  after.searches(sample.options).flat_map(search => {
+    own[search.query].neighbors
+      .filter(
+        item => judge(after.rows[search.query][item], [search.radius], after.tolerance) == :broken
+      )
+      .map(item => (search.query, item))
+  })
+}
 
+fn cost_of(sample: Sample, dropped: [(Int, Int)], remedy: Model) -> Cost {
+  (searches, size) = (remedy.searches(sample.options), sample.items.size)
+  changed = Set.of(dropped.map(((query, _)) => query)).size
   Cost {
     skipped_distances: Share {
       count: searches.sum(search => search.skips.size),
@@ -102,13 +126,14 @@ fn cost_of(sample: Sample, uncurved: Model, remedy: Model) -> Cost {
 }
 
 test "each remedy costs what the user's own searches would find, and the best is recommended" {
-  sample = searched_sample(each(0..1000))
+  seed = each(0..1500)
+  sample = if seed < 1000 { searched_sample(seed) } else { no_route_sample(seed) }
   report = sample.examine()
   for trial in report.trials { expect trial.cost == trial_cost(sample, trial) }
 
   expect report.repair_cost == report.repaired.map(repair => {
     remedy = Model { ..model_of(sample), rows: repair.rows }
-    cost_of(sample, remedy, remedy)
+    cost_of(sample, dropped_neighbors(sample, remedy), remedy)
   })
 
   expect_best_to_be_recommended(report)

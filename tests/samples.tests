@@ -146,6 +146,16 @@ pub fn downhill_sample(seed: Size) -> Sample {
   sample
 }
 
+// A searched sample in which one pair has no route, so that it takes a huge constant to mend.
+pub fn no_route_sample(seed: Size) -> Sample {
+  var sample = searched_sample(seed), rng = random.new(seed + 4)
+  (a, b) = (rng.below(sample.grid.size), rng.below(sample.grid.size))
+  no_route = one_of(edit rng, [1e9, 1e12])
+  sample.grid[a][b] = no_route
+  sample.grid[b][a] = no_route
+  sample
+}
+
 type Shape = line | squared_line | tree | scattered
 
 fn familiar_grid(edit rng: random.Rng, size: Int) -> List<List<F64>> {
