@@ -4,6 +4,7 @@
 pub module
 
 part parts/numbers
+part parts/rounding
 part parts/tables
 part parts/findings
 part parts/pairs
@@ -17,6 +18,7 @@ part parts/trials
 part parts/wording
 part proofs/detours
 
+import big
 import sorted
 
 // All that was learned about a sample. It names each item by its position there.

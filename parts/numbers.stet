@@ -35,6 +35,12 @@ pub trait Distance: Number + Ordered + Plain {
 
   // The gap from this distance up to the next one.
   last_digit(self) -> Self.Wide
+
+  // A float is written with this many significant digits, and a whole number in full.
+  in_words(self, digits: Digits) -> Text
+
+  // The distance that a reader gets from those words.
+  rounded(self, digits: Digits) -> Self
 }
 
 pub Int is Distance {
@@ -48,6 +54,8 @@ pub Int is Distance {
   fn is_tolerably_above(self, _limit: i128, _tolerance: Tolerance) -> Bool { false }
   fn noise_limit(_tolerance: Tolerance) -> Int { 0 }
   fn last_digit(self) -> i128 { 1 }
+  fn in_words(self, _digits: Digits) -> Text { "{self}" }
+  fn rounded(self, _digits: Digits) -> Int { self }
 }
 
 pub F64 is Distance {
@@ -67,6 +75,8 @@ pub F64 is Distance {
 
   fn noise_limit(tolerance: Tolerance) -> F64 { tolerance.absolute }
   fn last_digit(self) -> F64 { @nextafter(F64.infinity()) - self }
+  fn in_words(self, digits: Digits) -> Text { float_in_words(self, digits) }
+  fn rounded(self, digits: Digits) -> F64 { rounded_float(self, digits) }
 }
 
 fn sum_rounded_down(a: F64, b: F64) -> F64 {

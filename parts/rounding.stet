@@ -1,0 +1,59 @@
+// Rounds a float to a number of significant digits, for the report's words.
+
+part of examiner
+
+// The words give a float at least four significant digits. With 17, no float is changed.
+pub type Digits = Int where usual_digits <= it <= all_digits
+
+const usual_digits = 4
+const all_digits = 17
+
+// The float that a reader gets from `float_in_words`.
+fn rounded_float(value: F64, digits: Digits) -> F64 {
+  (whole, exponent) = nearest_decimal(value, digits) else return value
+  F64.from_decimal(whole, exponent)
+}
+
+fn float_in_words(value: F64, digits: Digits) -> Text {
+  (whole, exponent) = nearest_decimal(value, digits) else return "{value}"
+  rounded = F64.from_decimal(whole, exponent)
+  if rounded.is_finite() { return "{rounded}" }
+
+  // The largest floats round to a number that no float holds, but they aren't infinite.
+  "{F64.from_decimal(whole, exponent - 308)}e+308"
+}
+
+// The nearest number with that many digits, as a whole number and its power of ten. An exact half
+// goes to the even digit. This is none if there's nothing to round.
+fn nearest_decimal(value: F64, digits: Digits) -> (Int, Int)? {
+  (printed, exponent) = try value.decimal_digits()
+  dropped = "{printed.abs()}".size - digits
+  if dropped <= 0 { return none }
+
+  // The digits that a float prints as round the same way as its exact value, unless they end in
+  // just a half. The float 1.0005 is a little below one, for example.
+  unit = 10.pow(dropped)
+  (kept, rest) = (printed.abs() / unit, printed.abs() % unit)
+  versus_half = if 2 * rest != unit {
+    2 * rest - unit
+  } else {
+    compare_exactly(value.abs(), printed.abs(), exponent)
+  }
+
+  is_raised = versus_half > 0 or (versus_half == 0 and kept % 2 == 1)
+  (printed.sign() * if is_raised { kept + 1 } else { kept }, exponent + dropped)
+}
+
+// The sign of `value - whole * 10^exponent`.
+fn compare_exactly(value: F64, whole: Int, exponent: Int) -> Int {
+  (fraction, twos) = value.frexp()
+  bits = fraction.ldexp(53).to_int() else panic("a finite float has 53 bits")
+
+  // A negative power on one side is a positive one on the other.
+  scaled(bits, twos - 53, -exponent).compare(scaled(whole, 53 - twos, exponent))
+}
+
+// Multiplies by whichever of the two powers are positive.
+fn scaled(whole: Int, twos: Int, tens: Int) -> big.Integer {
+  big.Integer.from_int(10).pow(max(tens, 0)).mul_int(whole).shl(max(twos, 0))
+}
