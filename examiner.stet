@@ -15,6 +15,7 @@ part parts/pruning
 part parts/searches
 part parts/transformations
 part parts/trials
+part parts/digits
 part parts/wording
 part proofs/detours
 
@@ -34,6 +35,8 @@ pub data Report<D: Distance> {
   repair_cost: Cost?,
   // This is empty if an index can rely on the distances as they are.
   trials: List<Trial<D>>,
+  // The one in the options. The words need it, to round no violation away.
+  tolerance: Tolerance = Tolerance {},
 }
 
 // A passing trial that merges no items, if there is one. Among equals it's the one that changes the
@@ -116,5 +119,6 @@ pub fn Table.examine(take self, options: Options = Options {}) -> Report<D> {
     repaired,
     repair_cost,
     trials,
+    tolerance: options.tolerance,
   }
 }

@@ -11,7 +11,7 @@ pub fn Report.describe<D: Distance, T: Shown>(self, items: [T]) -> Text {
     "Examined {names.size.with_noun("item", "items")}. No verdict applies to any others.",
     "",
   ]
-  for section in @findings.sections(names) { lines.append(section.lines()) }
+  for section in @findings.sections(names, @tolerance) { lines.append(section.lines()) }
   if @skipped_neighbor is some(skip) { lines.append(["", "Pruning"] + indented(skip.lines(names))) }
   lines.append(["", "Searches"] + indented(@search_lines(names)))
   if not @trials.is_empty() {
@@ -31,33 +31,37 @@ fn Section.lines(self) -> List<Text> {
   ["{@property}: {@verdict}"] + indented(details)
 }
 
-fn Findings.sections(self, names: [Text]) -> List<Section> {
+fn Findings.sections(self, names: [Text], tolerance: Tolerance) -> List<Section> {
   [
     @nonnegativity.section(
       "Nonnegativity",
-      leg => leg.equation(names),
+      leg => leg.equation(names, leg.digits(tolerance)),
       leg => negative_harm(leg, names),
     ),
-    @identity.section("Identity", leg => leg.equation(names), leg => identity_harm(leg, names)),
+    @identity.section(
+      "Identity",
+      leg => leg.equation(names, leg.digits(tolerance)),
+      leg => identity_harm(leg, names),
+    ),
     @symmetry.section(
       "Symmetry",
-      pair => pair.equations(names),
-      pair => symmetry_harm(pair, names),
+      pair => pair.equations(names, pair.digits(tolerance)),
+      pair => symmetry_harm(pair, names, pair.digits(tolerance)),
     ),
     @triangles.section(
       "Triangles",
-      found => found.equations(names),
+      found => found.equations(names, found.digits(tolerance)),
       found => triangle_harm(found, names),
     ),
     @separation.section(
       "Separation",
-      leg => leg.equation(names),
+      leg => leg.equation(names, leg.digits(tolerance)),
       leg => separation_harm(leg, names),
     ),
     @hierarchy.section(
       "Hierarchy",
-      found => found.equations(names),
-      found => hierarchy_harm(found, names),
+      found => found.equations(names, found.hierarchy_digits(tolerance)),
+      found => hierarchy_harm(found, names, found.hierarchy_digits(tolerance)),
     ),
   ]
 }
@@ -78,14 +82,17 @@ fn Finding.section(
   Section { property, verdict, violations: @worst.map(evidence), harm: @worst.first().map(harm) }
 }
 
-fn Leg.equation(self, names: [Text]) -> Text { "d({names[@from]}, {names[@to]}) = {@distance}" }
-
-fn Asymmetry.equations(self, names: [Text]) -> Text {
-  "{@there.equation(names)}, but {@back.equation(names)}"
+fn Leg.equation(self, names: [Text], digits: Digits) -> Text {
+  "d({names[@from]}, {names[@to]}) = {@distance.in_words(digits)}"
 }
 
-fn Triangle.equations(self, names: [Text]) -> Text {
-  "{@direct.equation(names)}, but {@first.equation(names)} and {@second.equation(names)}"
+fn Asymmetry.equations(self, names: [Text], digits: Digits) -> Text {
+  "{@there.equation(names, digits)}, but {@back.equation(names, digits)}"
+}
+
+fn Triangle.equations(self, names: [Text], digits: Digits) -> Text {
+  "{@direct.equation(names, digits)}, "
+    + "but {@first.equation(names, digits)} and {@second.equation(names, digits)}"
 }
 
 fn negative_harm<D: Distance>(leg: Leg<D>, names: [Text]) -> Text {
@@ -101,10 +108,10 @@ fn separation_harm<D: Distance>(leg: Leg<D>, names: [Text]) -> Text {
   "removing duplicates by distance drops {names[leg.to]} as a copy of {names[leg.from]}."
 }
 
-fn symmetry_harm<D: Distance>(pair: Asymmetry<D>, names: [Text]) -> Text {
+fn symmetry_harm<D: Distance>(pair: Asymmetry<D>, names: [Text], digits: Digits) -> Text {
   Leg { from, to, distance } = pair.back
-  "an index that keeps only {pair.there.distance} for this pair "
-    + "leaves {names[to]} out of a search within {distance} of {names[from]}."
+  "an index that keeps only {pair.there.distance.in_words(digits)} for this pair "
+    + "leaves {names[to]} out of a search within {distance.in_words(digits)} of {names[from]}."
 }
 
 fn triangle_harm<D: Distance>(found: Triangle<D>, names: [Text]) -> Text {
@@ -113,11 +120,11 @@ fn triangle_harm<D: Distance>(found: Triangle<D>, names: [Text]) -> Text {
     + "out of a search within {skip.radius} of {names[skip.query]}{skip.warning()}."
 }
 
-fn hierarchy_harm<D: Distance>(found: Triangle<D>, names: [Text]) -> Text {
+fn hierarchy_harm<D: Distance>(found: Triangle<D>, names: [Text], digits: Digits) -> Text {
   Leg { from, to, distance } = found.direct
   height = max(found.first.distance, found.second.distance)
-  "single-linkage clustering at {height} puts {names[from]} with {names[to]}, "
-    + "though they're {distance} apart."
+  "single-linkage clustering at {height.in_words(digits)} puts {names[from]} with {names[to]}, "
+    + "though they're {distance.in_words(digits)} apart."
 }
 
 fn SkippedNeighbor.lines(self, names: [Text]) -> List<Text> {
@@ -130,7 +137,7 @@ fn SkippedNeighbor.lines(self, names: [Text]) -> List<Text> {
 
   [
     "{search}, because it skips {neighbor}, at {@distance}.",
-    "It knows that {@far.equation(names)} and {@near.equation(names)}, "
+    "It knows that {@far.equation(names, all_digits)} and {@near.equation(names, all_digits)}, "
       + "and takes their difference as a lower bound{@warning()}.",
   ]
 }
@@ -172,8 +179,9 @@ fn Share.percent(self) -> Text {
 }
 
 fn Report.trial_lines(self, names: [Text]) -> List<Text> {
-  var lines =
-    @trials.map(trial => "{trial.recipe()}: {trial.outcome.summary(names)}{figures(trial.cost)}")
+  var lines = @trials.map(
+    trial => "{trial.recipe()}: {trial.outcome.summary(names, @tolerance)}{figures(trial.cost)}"
+  )
   lines.push("Recommended: {@recommended()?.recipe() else "none of these"}")
   lines
 }
@@ -209,19 +217,19 @@ fn Adjustment.formula(self) -> Text {
   }
 }
 
-fn Outcome.summary(self, names: [Text]) -> Text {
+fn Outcome.summary(self, names: [Text], tolerance: Tolerance) -> Text {
   match self {
-    :adjusted(findings) => findings.summary(names)
-    :curved(findings) => findings.summary(names)
+    :adjusted(findings) => findings.summary(names, tolerance)
+    :curved(findings) => findings.summary(names, tolerance)
     :out_of_range(e) => "out of range for d({names[e.from]}, {names[e.to]})"
   }
 }
 
 // Says what the distances are, or else shows the most basic property that they break.
-fn Findings.summary(self, names: [Text]) -> Text {
+fn Findings.summary(self, names: [Text], tolerance: Tolerance) -> Text {
   caveat = if @tolerated_misses() > 0 { " within the tolerance" } else { "" }
   if @is_metric() { return "a metric{caveat}" }
-  for section in @sections(names) {
+  for section in @sections(names, tolerance) {
     violation = section.violations.first() else continue
     kind = if @is_pseudometric() { "a pseudometric{caveat}" } else { "fails" }
     return "{kind} ({section.property.lower_ascii()}: {violation})"

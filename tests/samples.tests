@@ -156,6 +156,15 @@ pub fn no_route_sample(seed: Size) -> Sample {
   sample
 }
 
+// A searched sample in other units, so that even its round distances have many digits.
+pub fn unround_sample(seed: Size) -> Sample {
+  var sample = searched_sample(seed), rng = random.new(seed + 5)
+  unit = 0.5 + rng.float()
+  sample.grid = sample.grid.map(row => row.map(distance => distance * unit))
+  sample.options.tolerance.absolute *= unit
+  sample
+}
+
 type Shape = line | squared_line | tree | scattered
 
 fn familiar_grid(edit rng: random.Rng, size: Int) -> List<List<F64>> {

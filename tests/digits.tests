@@ -1,0 +1,190 @@
+// The digits that the report's words give a float, and that they're true as they're printed.
+
+import examiner { Distance, Options, Table, Tolerance }
+import ./model { judge }
+import ./samples { Sample, searched_sample, three, unround_sample }
+
+const strict = Options { tolerance: Tolerance { relative: 0.0 } }
+
+fn words<D: Distance>(distances: Table<D>, options: Options = Options {}) -> Text {
+  distances.examine(options).describe(["a", "b", "c", "d"][..distances.size()])
+}
+
+fn two(there: F64, back: F64) -> Table<F64> { Table<F64>.from_rows([[0.0, there], [back, 0.0]]) }
+
+fn sixths() -> Table<F64> { three(1.0 / 6.0, 2.0 / 3.0, 3.14112) }
+
+test "a violation's floats have four digits, and the data keeps them all" {
+  text = words(sixths())
+  violation = "  d(a, c) = 3.141, but d(a, b) = 0.1667 and d(b, c) = 0.6667\n"
+  expect text.contains("Triangles: broken by 1 pair\n{violation}")
+  expect text.contains("Hierarchy: broken by 1 pair\n{violation}")
+  expect text.contains("clustering at 0.6667 puts a with c, though they're 3.141 apart.\n")
+  expect sixths().examine().findings.triangles.worst[0].first.distance == 1.0 / 6.0
+
+  expect words(three(0.5077813710963013, 0.5083379951114018, 1.5151027141206586))
+    .contains("  d(a, c) = 1.515, but d(a, b) = 0.5078 and d(b, c) = 0.5083\n")
+}
+
+test "whole numbers are written in full, until a curve makes them floats" {
+  text = words(three(123456, 234567, 987654))
+  expect text.contains("  d(a, c) = 987654, but d(a, b) = 123456 and d(b, c) = 234567\n")
+  expect text.contains("\n  d + 629631 for different items: ")
+  expect text.contains(
+    "Transformations\n"
+      + "  sqrt(d): fails (triangles: d(a, c) = 993.8, but d(a, b) = 351.4 and d(b, c) = 484.3)\n"
+  )
+}
+
+test "an asymmetry and its harm are rounded, whatever their size" {
+  (there, back, there_in_words, back_in_words) = each(
+    (123456.789, 0.99999, "123500", "1"),
+    (6.02214076e23, 0.00123456, "6.022e+23", "0.001235"),
+    (F64.infinity(), 1.23456e-7, "Infinity", "1.235e-7"),
+    (2.0625, 1.1875, "2.062", "1.188"),
+    (1.0005, 0.5, "1", "0.5"),
+    (F64.max_value(), 1.0 / 3.0, "1.798e+308", "0.3333"),
+  )
+
+  expect words(two(there, back)).contains(
+    "  d(a, b) = {there_in_words}, but d(b, a) = {back_in_words}\n"
+      + "  Harm: an index that keeps only {there_in_words} for this pair "
+      + "leaves a out of a search within {back_in_words} of b.\n"
+  )
+}
+
+test "noise around zero is rounded" {
+  text = words(Table<F64>.from_rows([[-2.220446049250313e-16]]))
+  expect text.contains("Nonnegativity: broken by 1 pair\n  d(a, a) = -2.22e-16\n")
+  expect text.contains("Identity: broken by 1 pair\n  d(a, a) = -2.22e-16\n")
+}
+
+test "items' names aren't, even if they're floats" {
+  items = [0.123456, 9.87654]
+  expect examiner
+    .examine(items, (a, b) => max(b - a, 0.0))
+    .describe(items)
+    .contains("  d(0.123456, 9.87654) = 9.753, but d(9.87654, 0.123456) = 0\n")
+}
+
+test "a violation that four digits would hide gets as many as show it" {
+  expect words(two(1.0000234567, 1.0000123456)).contains(
+    "  d(a, b) = 1.00002, but d(b, a) = 1.00001\n"
+      + "  Harm: an index that keeps only 1.00002 for this pair "
+      + "leaves a out of a search within 1.00001 of b.\n"
+  )
+
+  expect words(three(1.0, 1.0, 2.000123456))
+    .contains("  d(a, c) = 2.0001, but d(a, b) = 1 and d(b, c) = 1\n")
+
+  expect words(three(1.0, 1.0, 1.000123456))
+    .contains("clustering at 1 puts a with c, though they're 1.0001 apart.\n")
+
+  expect words(three(1000000, 1000000, 4000100)).contains(
+    "sqrt(d): fails (triangles: d(a, c) = 2000.02, but d(a, b) = 1000 and d(b, c) = 1000)"
+  )
+}
+
+test "so does one that they'd move to the other side of the tolerance" {
+  expect words(two(1.0014, 1.0003), Options { tolerance: Tolerance { relative: 1e-3 } })
+    .contains("  d(a, b) = 1.0014, but d(b, a) = 1.0003\n")
+
+  lenient = Options { tolerance: Tolerance { absolute: 1.23456e-8 } }
+  expect words(two(1.23452e-8, 1.0), lenient)
+    .contains("Separation: broken by 1 pair\n  d(a, b) = 1.2345e-8\n")
+
+  expect words(two(-1.000123e-8, 1.0), Options { tolerance: Tolerance { absolute: 1e-8 } })
+    .contains("Nonnegativity: broken by 1 pair\n  d(a, b) = -1.0001e-8\n")
+}
+
+test "and so does one that would only be broken as floats add" {
+  expect words(three(0.1, 0.7, 0.800012345), strict)
+    .contains("  d(a, c) = 0.80001, but d(a, b) = 0.1 and d(b, c) = 0.7\n")
+
+  expect words(three(1.0, -1.0, 1.23456e-20), strict)
+    .contains("  d(a, c) = 1.235e-20, but d(a, b) = 1 and d(b, c) = -1\n")
+}
+
+fn any_sample(seed: Size) -> Sample {
+  if seed < 1000 { searched_sample(seed) } else { unround_sample(seed) }
+}
+
+fn number_at_start(text: Str) -> F64 {
+  word = text.cut(' ').0.trim_chars(ascii_set(",.)"))
+  if word == "Infinity" { F64.infinity() } else { word.to_float() else panic("it's a number") }
+}
+
+// The numbers that follow each use of a phrase.
+fn numbers_after(phrase: Str, line: Str) -> List<F64> {
+  line.split_text(phrase).list()[1..].map(number_at_start)
+}
+
+fn breaks(property: Str, distances: [F64], tolerance: Tolerance) -> Bool {
+  (first, rest) = (distances[0], distances[1..])
+  is_negative = judge(0.0, [first], tolerance) == :broken
+  is_off_zero = is_negative or judge(first, [0.0], tolerance) == :broken
+  match property {
+    "nonnegativity" => is_negative
+    "identity" => is_off_zero
+    "separation" => not is_off_zero
+    "symmetry" | "triangles" => judge(first, rest, tolerance) == :broken
+    "hierarchy" => judge(first, [max(rest[0], rest[1])], tolerance) == :broken
+    else => panic("there are six properties")
+  }
+}
+
+// Each violation in the words, with its property. The trials' come last.
+fn printed_violations(text: Str) -> List<(Text, List<F64>)> {
+  var violations = List<(Text, List<F64>)>(), heading = ""
+  for line in text.cut_text("\n\nTransformations").0.lines() {
+    if line.starts_with("  d(") { violations.push((copy heading, numbers_after(" = ", line))) }
+    if not line.starts_with(" ") { heading = line.cut(':').0.lower_ascii() }
+  }
+
+  for line in (text.cut_text("\n\nTransformations").1 else "").lines() {
+    (before, rest) = line.cut_text(": d(")
+    if rest is some(equations) and before != "  Recommended" {
+      violations.push((before.cut_last('(').1 else "", numbers_after(" = ", equations.cut(';').0)))
+    }
+  }
+
+  violations
+}
+
+test "every violation breaks its property as it's printed, a trial's too" {
+  sample = any_sample(each(0..2000))
+  for (property, distances) in printed_violations(sample.examine().describe(sample.items)) {
+    expect breaks(property, distances, sample.options.tolerance)
+  }
+}
+
+test "a violation has the sample's distances, with four digits if those show it" {
+  sample = any_sample(each(0..2000))
+  report = sample.examine()
+  (found, tolerance) = (report.findings, sample.options.tolerance)
+  exact: List<List<F64>> = (found.nonnegativity.worst + found.identity.worst).map(leg => [
+    leg.distance,
+  ])
+    + found.symmetry.worst.map(pair => [pair.there.distance, pair.back.distance])
+    + found.triangles.worst.map(distances_of)
+    + found.separation.worst.map(leg => [leg.distance])
+    + found.hierarchy.worst.map(distances_of)
+
+  printed = printed_violations(report.describe(sample.items))
+  for at, distances in exact {
+    (property, shown) = printed[at]
+    expect List.filled_by(14, extra => rounded(distances, 4 + extra)).has(shown)
+
+    // A triangle that only misses in its floats' last digits doesn't show anything.
+    visibly = Tolerance { ..tolerance, relative: max(F64(tolerance.relative), 1e-9) }
+    if breaks(property, rounded(distances, 4), visibly) { expect shown == rounded(distances, 4) }
+  }
+}
+
+fn distances_of(found: examiner.Triangle<F64>) -> List<F64> {
+  [found.direct.distance, found.first.distance, found.second.distance]
+}
+
+fn rounded(distances: [F64], digits: examiner.Digits) -> List<F64> {
+  distances.map(distance => Distance.rounded(distance, digits))
+}
