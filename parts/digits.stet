@@ -35,23 +35,48 @@ fn digits_to_exceed<D: Distance>(distance: D, limit: D, tolerance: Tolerance) ->
 
 fn Triangle.digits(self, tolerance: Tolerance) -> Digits {
   fewest_digits(digits => {
-    is_plainly_longer(
-      @direct.distance.rounded(digits),
-      @first.distance.rounded(digits),
-      @second.distance.rounded(digits),
-      tolerance,
-    )
+    direct = @direct.distance.rounded(digits)
+    (first, second) = (@first.distance.rounded(digits), @second.distance.rounded(digits))
+    fit(direct, first.plus(second), tolerance) is :exceeds_by(_)
+      and is_longer_on_paper(F64(direct), F64(first), F64(second))
   })
 }
 
-// Whether a distance is longer than two legs, both as floats and on paper. With no tolerance, 0.8
-// is longer than 0.1 and 0.7 as floats, but no reader would see that.
-fn is_plainly_longer<D: Distance>(direct: D, first: D, second: D, tolerance: Tolerance) -> Bool {
-  fit(direct, first.plus(second), tolerance) is :exceeds_by(_)
-    and is_longer_on_paper(F64(direct), F64(first), F64(second))
+// The digits of a search's radius, with which it still loses each of these neighbors.
+fn radius_digits<D: Distance>(lost: [SkippedNeighbor<D>], tolerance: Tolerance) -> Digits {
+  fewest_digits(digits => lost.all(skip => skip.is_lost_with(digits, tolerance)))
 }
 
-// Adds up the decimals that these floats print as. An infinite one leaves nothing in doubt.
+// A radius that's rounded down can leave the neighbor outside, and one that's rounded up can be too
+// wide for the pivot to rule it out.
+fn SkippedNeighbor.is_lost_with(self, digits: Digits, tolerance: Tolerance) -> Bool {
+  radius = @radius.rounded(digits)
+  is_wanted = if @returned_instead is none {
+    @distance <= radius
+  } else {
+    @distance.rounded(digits) < radius
+  }
+
+  is_wanted and @is_ruled_out_by(@far.distance, @near.distance, radius, tolerance)
+}
+
+// The digits of the two distances to the pivot, with which they rule out the radius that's printed.
+fn SkippedNeighbor.bound_digits(self, radius: D, tolerance: Tolerance) -> Digits {
+  fewest_digits(digits => {
+    (far, near) = (@far.distance.rounded(digits), @near.distance.rounded(digits))
+    @is_ruled_out_by(far, near, radius, tolerance)
+      and is_longer_on_paper(F64(far), F64(near), F64(radius))
+  })
+}
+
+// Floats only needn't subtract to a skip if the words warn of that.
+fn SkippedNeighbor.is_ruled_out_by(self, far: D, near: D, radius: D, tolerance: Tolerance) -> Bool {
+  fit(far, near.plus(radius), tolerance) is :exceeds_by(_)
+    and (bound_exceeds(far, near, radius) or not @survives_rounding())
+}
+
+// Adds up the decimals that these floats print as. With no tolerance, 0.8 is longer than 0.1 and
+// 0.7 as floats, but no reader would see that. An infinity leaves nothing in doubt.
 fn is_longer_on_paper(direct: F64, first: F64, second: F64) -> Bool {
   decimals = [direct, first, second].filter_map(distance => distance.decimal_digits())
   if decimals.size < 3 { return true }

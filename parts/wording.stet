@@ -12,7 +12,10 @@ pub fn Report.describe<D: Distance, T: Shown>(self, items: [T]) -> Text {
     "",
   ]
   for section in @findings.sections(names, @tolerance) { lines.append(section.lines()) }
-  if @skipped_neighbor is some(skip) { lines.append(["", "Pruning"] + indented(skip.lines(names))) }
+  if @skipped_neighbor is some(skip) {
+    lines.append(["", "Pruning"] + indented(skip.lines(names, @tolerance)))
+  }
+
   lines.append(["", "Searches"] + indented(@search_lines(names)))
   if not @trials.is_empty() {
     lines.append(["", "Transformations"] + indented(@trial_lines(names)))
@@ -51,7 +54,7 @@ fn Findings.sections(self, names: [Text], tolerance: Tolerance) -> List<Section>
     @triangles.section(
       "Triangles",
       found => found.equations(names, found.digits(tolerance)),
-      found => triangle_harm(found, names),
+      found => triangle_harm(found, names, tolerance),
     ),
     @separation.section(
       "Separation",
@@ -114,10 +117,11 @@ fn symmetry_harm<D: Distance>(pair: Asymmetry<D>, names: [Text], digits: Digits)
     + "leaves {names[to]} out of a search within {distance.in_words(digits)} of {names[from]}."
 }
 
-fn triangle_harm<D: Distance>(found: Triangle<D>, names: [Text]) -> Text {
+fn triangle_harm<D: Distance>(found: Triangle<D>, names: [Text], tolerance: Tolerance) -> Text {
   skip = found.search_by_radius()
+  radius = skip.radius.in_words(radius_digits([skip], tolerance))
   "an index that prunes by {names[skip.pivot]} leaves {names[skip.neighbor]} "
-    + "out of a search within {skip.radius} of {names[skip.query]}{skip.warning()}."
+    + "out of a search within {radius} of {names[skip.query]}{skip.warning()}."
 }
 
 fn hierarchy_harm<D: Distance>(found: Triangle<D>, names: [Text], digits: Digits) -> Text {
@@ -127,17 +131,19 @@ fn hierarchy_harm<D: Distance>(found: Triangle<D>, names: [Text], digits: Digits
     + "though they're {distance.in_words(digits)} apart."
 }
 
-fn SkippedNeighbor.lines(self, names: [Text]) -> List<Text> {
+fn SkippedNeighbor.lines(self, names: [Text], tolerance: Tolerance) -> List<Text> {
+  digits = radius_digits([self], tolerance)
+  bound_digits = @bound_digits(@radius.rounded(digits), tolerance)
+  (radius, distance) = (@radius.in_words(digits), @distance.in_words(digits))
   (query, neighbor) = (names[@query], names[@neighbor])
   search = match @returned_instead {
-    some(wrong) =>
-      "A search for the nearest item to {query} can return {names[wrong]}, at {@radius}"
-    none => "A search for the items within {@radius} of {query} gives too few"
+    some(wrong) => "A search for the nearest item to {query} can return {names[wrong]}, at {radius}"
+    none => "A search for the items within {radius} of {query} gives too few"
   }
 
   [
-    "{search}, because it skips {neighbor}, at {@distance}.",
-    "It knows that {@far.equation(names, all_digits)} and {@near.equation(names, all_digits)}, "
+    "{search}, because it skips {neighbor}, at {distance}.",
+    "It knows that {@far.equation(names, bound_digits)} and {@near.equation(names, bound_digits)}, "
       + "and takes their difference as a lower bound{@warning()}.",
   ]
 }
@@ -154,7 +160,7 @@ fn Report.search_lines(self, names: [Text]) -> List<Text> {
     "Lost neighbors: {lost_neighbors.ratio()}",
     "Skipped distances: {skipped_distances.ratio()}{skipped_distances.percent()}",
   ]
-  lines.append(worst.map(search => search.line(names)))
+  lines.append(worst.map(search => search.line(names, @tolerance)))
   if wrong_searches.count == 0 and not @findings.triangles.holds() {
     lines.push("A triangle is broken, so other searches can still lose a neighbor.")
   }
@@ -164,12 +170,13 @@ fn Report.search_lines(self, names: [Text]) -> List<Text> {
 
 const most_lost_named = 3
 
-fn WrongSearch.line(self, names: [Text]) -> Text {
+fn WrongSearch.line(self, names: [Text], tolerance: Tolerance) -> Text {
   named = @lost.first_items(most_lost_named)
     .map(skip => "{names[skip.neighbor]} (ruled out by {names[skip.pivot]})")
   unnamed = @lost.size - named.size
   rest = if unnamed > 0 { " and {unnamed.with_commas()} more" } else { "" }
-  "A search within {@radius} of {names[@query]} loses {named.join(", ")}{rest}."
+  radius = @radius.in_words(radius_digits(@lost, tolerance))
+  "A search within {radius} of {names[@query]} loses {named.join(", ")}{rest}."
 }
 
 fn Share.ratio(self) -> Text { "{@count.with_commas()} of {@total.with_commas()}" }

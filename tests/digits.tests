@@ -1,8 +1,8 @@
 // The digits that the report's words give a float, and that they're true as they're printed.
 
 import examiner { Distance, Options, Table, Tolerance }
-import ./model { judge }
-import ./samples { Sample, searched_sample, three, unround_sample }
+import ./model { judge, model_of }
+import ./samples { Sample, one_each, searched_sample, squared_difference, three, unround_sample }
 
 const strict = Options { tolerance: Tolerance { relative: 0.0 } }
 
@@ -187,4 +187,116 @@ fn distances_of(found: examiner.Triangle<F64>) -> List<F64> {
 
 fn rounded(distances: [F64], digits: examiner.Digits) -> List<F64> {
   distances.map(distance => Distance.rounded(distance, digits))
+}
+
+test "the harm under Triangles and the skipped neighbor are rounded" {
+  text = words(sixths())
+  expect text.contains(
+    "  Harm: an index that prunes by c leaves b out of a search within 0.1667 of a.\n"
+  )
+
+  expect text.contains(
+    "Pruning\n"
+      + "  A search for the nearest item to b can return c, at 0.6667, because it skips a, at 0.1667.\n"
+      + "  It knows that d(c, a) = 3.141 and d(c, b) = 0.6667, and takes their difference"
+  )
+}
+
+test "a wrong search's radius is rounded, but not in the data" {
+  items = [0, 1, 3, 6, 10]
+  report = examiner.examine(items, (a, b) => F64(squared_difference(a, b)) / 15.0, one_each)
+  expect report.searches.worst[0].radius == 0.26666666666666666
+  expect report.describe(items).contains(
+    "  A search within 0.2667 of 3 loses 1 (ruled out by 0).\n"
+      + "  A search within 0.6 of 6 loses 3 (ruled out by 0).\n"
+      + "  A search within 1.067 of 10 loses 6 (ruled out by 0).\n"
+  )
+}
+
+test "a radius isn't rounded down past its neighbor" {
+  (leg, radius) = each((0.1234278, "0.12343"), (1.0 / 3.0, "0.3333333333333333"))
+  text = words(three(leg, leg, 3.14112))
+  expect text.contains("leaves b out of a search within {radius} of a.\n")
+  expect text.contains("within {radius} of a gives too few, because it skips b, at {radius}.\n")
+  expect text.contains("It knows that d(a, c) = 3.141 and ")
+  expect words(three(3.14112, leg, leg), one_each)
+    .contains("A search within {radius} of b loses c ")
+}
+
+test "nor is it rounded up until the pivot can't rule that neighbor out" {
+  text = words(three(0.1666567, 1.0, 1.16667))
+  expect text.contains("leaves b out of a search within 0.16666 of a.\n")
+}
+
+test "a nearest neighbor is shown to be nearer than the item that's returned" {
+  expect words(three(1.000012345, 1.000023456, 3.14112))
+    .contains("can return c, at 1.00002, because it skips a, at 1.00001.\n")
+}
+
+test "the distances to the pivot are shown to rule the neighbor out" {
+  expect words(three(0.5, 1.0, 2.000123456)).contains(
+    "at 1, because it skips a, at 0.5.\n  It knows that d(c, a) = 2.0001 and d(c, b) = 1, "
+  )
+}
+
+fn words_by_position(sample: Sample) -> Text {
+  sample.examine().describe(List.filled_by(sample.items.size, at => at))
+}
+
+fn position_after(phrase: Str, line: Str) -> Int {
+  numbers_after(phrase, line)[0].to_int() else panic("items are named by their positions")
+}
+
+// Whether the user's own search wants the neighbor, and skips it with this pivot.
+fn is_lost(sample: Sample, query: Int, neighbor: Int, pivot: Int, radius: F64) -> Bool {
+  model = model_of(sample)
+  model.rows[query][neighbor] <= radius and model.rules_out(pivot, query, neighbor, radius)
+}
+
+test "a wrong search loses its neighbors at the printed radius, which has four digits if it can" {
+  sample = any_sample(each(0..2000))
+  lines = words_by_position(sample)
+    .lines()
+    .map(line => copy line)
+    .filter(line => line.starts_with("  A search within "))
+  for at, search in sample.examine().searches.worst {
+    (radius, usual) = (numbers_after(" within ", lines[at])[0], Distance.rounded(search.radius, 4))
+    expect search.lost.all(skip => is_lost(sample, search.query, skip.neighbor, skip.pivot, radius))
+    if search.lost.all(skip => is_lost(sample, search.query, skip.neighbor, skip.pivot, usual)) {
+      expect radius == usual
+    }
+  }
+}
+
+test "the harm under Triangles happens at its printed radius, which has four digits if it can" {
+  sample = any_sample(each(0..2000))
+  text = words_by_position(sample)
+  harm = (text.cut_text("Harm: an index that prunes").1 else return).cut('\n').0
+  if harm.ends_with("rounding can hide it.") { return }
+
+  (pivot, neighbor) = (position_after(" by ", harm), position_after(" leaves ", harm))
+  query = position_after(" of ", harm.cut_text(" within ").1 else "")
+  radius = numbers_after(" within ", harm)[0]
+  expect is_lost(sample, query, neighbor, pivot, radius)
+
+  usual = Distance.rounded(sample.rows()[query][neighbor], 4)
+  if is_lost(sample, query, neighbor, pivot, usual) { expect radius == usual }
+}
+
+test "the skipped neighbor is lost by the printed numbers, and by the sample's own" {
+  sample = any_sample(each(0..2000))
+  skip = sample.examine().skipped_neighbor else return
+  text = words_by_position(sample)
+  lines = (text.cut_text("\nPruning\n").1 else panic("a neighbor is skipped")).lines()
+  at = numbers_after(", at ", lines[0])
+  is_nearest = skip.returned_instead is not none
+  radius = if is_nearest { at[0] } else { numbers_after(" within ", lines[0])[0] }
+  expect if is_nearest { at[1] < radius } else { at[0] <= radius }
+  expect skip.distance <= radius
+
+  [far, near] = numbers_after(" = ", lines[1]) else panic("a bound has two distances")
+  expect judge(far, [near, radius], sample.options.tolerance) == :broken
+  if skip.survives_rounding() {
+    expect far - near > radius and is_lost(sample, skip.query, skip.neighbor, skip.pivot, radius)
+  }
 }

@@ -130,7 +130,7 @@ pub fn Model.searches(self, options: Options) -> List<Search> {
   })
 }
 
-fn Model.rules_out(self, pivot: Int, query: Int, item: Int, radius: F64) -> Bool {
+pub fn Model.rules_out(self, pivot: Int, query: Int, item: Int, radius: F64) -> Bool {
   bounds = [(@rows[query][pivot], @rows[item][pivot]), (@rows[pivot][item], @rows[pivot][query])]
   bounds.any(((far, near)) => {
     far - near > radius and judge(far, [near, radius], @tolerance) == :broken
