@@ -106,9 +106,11 @@ pub fn Table.examine(take self, options: Options = Options {}) -> Report<D> {
   repair_cost = repaired.map(remedy => @cost_of([], remedy, remedy, options))
   var trials = if options.tries_transformations { @trials(findings, options) } else { [] }
 
-  // This can take another check, so it's only asked of the recipe that the user is told to follow.
-  if find_recommended(trials) is some(at) and @is_spoiled_by_usual_formula(trials[at], options) {
-    trials[at].needs_care = true
+  // Each can take another check, so they're only asked of the recipe that the user is told to
+  // follow.
+  if find_recommended(trials) is some(at) {
+    if @is_spoiled_by_usual_formula(trials[at], options) { trials[at].needs_care = true }
+    trials[at].digits = @recipe_digits(trials[at], options)
   }
 
   Report {

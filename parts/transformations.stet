@@ -56,6 +56,16 @@ fn Adjustment.apply(self, there: D, back: D, are_copies: Bool) -> D? {
   }
 }
 
+// The step that a reader gets from a recipe with these digits. It's none if they'd overflow.
+fn Adjustment.rounded(self, digits: Digits) -> Adjustment<D>? {
+  match self {
+    :zero_within(limit) => some(:zero_within(try as_constant<D>(limit.rounded(digits).widened())))
+    :add_constant(constant) =>
+      some(:add_constant(try as_constant<D>(constant.rounded(digits).widened())))
+    else => self
+  }
+}
+
 // A trial has to judge the floats that the user's own `+` will give, so this doesn't round down as
 // `plus` does.
 fn ordinary_sum<D: Distance>(a: D, b: D) -> D? { D.narrowed(a.widened() + b.widened()) }

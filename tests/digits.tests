@@ -300,3 +300,68 @@ test "the skipped neighbor is lost by the printed numbers, and by the sample's o
     expect far - near > radius and is_lost(sample, skip.query, skip.neighbor, skip.pivot, radius)
   }
 }
+
+test "a recipe's constant is rounded, in the report and alone, but not in the data" {
+  trial = sixths().examine().trials[5]
+  expect trial.adjustments == [:add_constant(2.307786666666667)]
+  expect trial.recipe() == "d + 2.308 for different items"
+  expect words(sixths()).contains("\n  d + 2.308 for different items: a metric; ")
+  expect sixths().trial([:zero_within(1.23456e-12), :add_constant(1.0 / 3.0)]).recipe()
+    == "0 if |d| <= 1.235e-12, then d + 0.3333 for different items"
+
+  expect three(1, 1, 9).trial([:zero_within(123456), :add_constant(654321)]).recipe()
+    == "0 if |d| <= 123456, then d + 654321 for different items"
+}
+
+test "a recommended constant has as many digits as it takes to mend the triangles" {
+  // No curve can mend a detour of zeros.
+  (miss, constant) = each(
+    (2.0 / 3.0, "0.6667"),
+    (0.1 + 0.2, "0.3"),
+    (0.1234278, "0.12343"),
+    (1.0 / 3.0, "0.333333333"),
+  )
+
+  distances = three(0.0, 0.0, miss)
+  recipe = "d + {constant} for different items"
+  expect distances.examine().recommended()?.adjustments == [:add_constant(miss)]
+  expect distances.examine().recommended()?.recipe() == recipe
+  expect words(distances).contains("\n  {recipe}: a metric")
+  expect words(distances).contains("\n  Recommended: {recipe}\n")
+}
+
+test "or to leave nothing negative, or to be a float at all" {
+  (lowest, constant) = each((-0.1234278, "0.12343"), (-1.79762e308, "1.79762e+308"))
+  expect two(lowest, lowest).examine().recommended()?.recipe()
+    == "d + {constant} for different items"
+}
+
+test "a constant that isn't recommended has four, though it's rounded down" {
+  report = three(1.0, 1.0, 2.0 + 1.0 / 3.0).examine()
+  expect report.recommended()?.curve == :square_root
+  expect report.trials[5].recipe() == "d + 0.3333 for different items"
+}
+
+// Two items have noise between them, and two others are `near`.
+fn recipe_for_noise(absolute: F64, noise: F64, near: F64) -> Text? {
+  points = [0.0, 0.0, 1.0, 1.0, 3.0, 7.0]
+  options = Options { ..one_each, tolerance: Tolerance { absolute } }
+  report = examiner.examine(
+    [0, 1, 2, 3, 4, 5],
+    (a, b) => match (min(a, b), max(a, b)) {
+      (0, 1) => noise
+      (2, 3) => near
+      else => (points[a] - points[b]).powi(2)
+    },
+    options,
+  )
+
+  report.recommended()?.recipe()
+}
+
+test "a recommended limit on noise takes in all the noise, and nothing else" {
+  expect recipe_for_noise(1.23412e-12, -1e-12, 2e-12) == "0 if |d| <= 1.234e-12, then sqrt(d)"
+  expect recipe_for_noise(1.23412e-12, -1.23405e-12, 2e-12)
+    == "0 if |d| <= 1.2341e-12, then sqrt(d)"
+  expect recipe_for_noise(1.23462e-12, -1e-12, 1.2348e-12) == "0 if |d| <= 1.2346e-12, then sqrt(d)"
+}

@@ -6,7 +6,7 @@ import random
 import ./model { Model, judge, miss_of, model_of }
 import ./samples {
   Sample, downhill_sample, float_sample, no_route_sample, noisy_sample, one_each, rounded_sample,
-  searched_sample, three,
+  searched_sample, three, unround_sample,
 }
 
 // Half of these have noise around zero.
@@ -60,17 +60,32 @@ fn after_steps(before: Model, steps: [Str]) -> Model {
   after
 }
 
-fn before_curve(sample: Sample, trial: Trial<F64>) -> Model {
+// The recipe's steps before its curve, with each rounded number put back from the trial's data.
+fn unrounded_steps(trial: Trial<F64>) -> List<Text> {
   recipe = trial.recipe()
   steps = recipe.split_text(", then ").list()
-  after_steps(model_of(sample), steps[..trial.adjustments.size])
+  List.filled_by(trial.adjustments.size, at => match trial.adjustments[at] {
+    :add_constant(number) | :zero_within(number) => {
+      printed = Distance.in_words(number, trial.digits)
+      (before, after) = steps[at].cut_text(" {printed}")
+      "{before} {number}{after else panic("the step has its number, rounded")}"
+    }
+    else => copy steps[at]
+  })
+}
+
+fn after_first_steps(sample: Sample, trial: Trial<F64>, count: Int) -> Model {
+  steps = unrounded_steps(trial)
+  after_steps(model_of(sample), steps[..count].map(step => step[..]))
+}
+
+fn before_curve(sample: Sample, trial: Trial<F64>) -> Model {
+  after_first_steps(sample, trial, trial.adjustments.size)
 }
 
 // A report's trial only has a constant as its last step.
 fn before_constant(sample: Sample, trial: Trial<F64>) -> Model {
-  recipe = trial.recipe()
-  steps = recipe.split_text(", then ").list()
-  after_steps(model_of(sample), steps[..steps.size - 1])
+  after_first_steps(sample, trial, trial.adjustments.size - 1)
 }
 
 // Returns none if the curve has no value for some distance.
@@ -197,7 +212,19 @@ fn expect_recommendation_to_work(sample: Sample) {
   expect after.rows.all(row => row.all(distance => not distance.is_nan()))
   expect keeps_promises(sample, trial, after)
 
-  // A recipe only says how to compute its curve if it has to.
+  // A recipe only has more than four digits if it has to, and no other recipe does.
+  for digits in 4..trial.digits {
+    shorter = Trial { ..trial, digits }.recipe()
+    expect not keeps_promises(
+      sample,
+      trial,
+      after_steps(model_of(sample), shorter.split_text(", then ").list()),
+    )
+  }
+
+  expect report.trials.all(other => other.digits == 4 or other.recipe() == recipe)
+
+  // It only says how to compute its curve if it has to.
   (usual, advice) = recipe.cut_text(" (computed as ")
   if advice is none { return }
   plain = after_steps(model_of(sample), usual.split_text(", then ").list())
@@ -210,6 +237,10 @@ test "the recommended recipe works if it's followed just as it's printed" {
 
 test "and so it does when the searches choose it" {
   expect_recommendation_to_work(searched_sample(each(0..1000)))
+}
+
+test "and when its numbers have many digits" {
+  expect_recommendation_to_work(unround_sample(each(0..2000)))
 }
 
 // Three items that are close together, and three far ones whose triangle no root can mend.
@@ -355,10 +386,6 @@ fn expected_trials(before: Model) -> List<(Text, Curve?)> {
   expected
 }
 
-fn adjustments_in_words(trial: Trial<F64>) -> Text {
-  trial.recipe().split_text(", then ").list()[..trial.adjustments.size].join(", then ")
-}
-
 fn constant_of(trial: Trial<F64>) -> F64? {
   if trial.adjustments.last() is some(:add_constant(constant)) { constant } else { none }
 }
@@ -368,7 +395,7 @@ test "symmetry and identity are mended first, and curves are tried with and with
   trials = sample.examine().trials
   expect trials
       .filter(trial => constant_of(trial) is none)
-      .map(trial => (adjustments_in_words(trial), trial.curve))
+      .map(trial => (unrounded_steps(trial).join(", then "), trial.curve))
     == expected_trials(model_of(sample))
 
   // A constant comes straight after the first five curves.
@@ -406,11 +433,8 @@ test "a float constant works, and only rounding takes it above the least" {
   room = 1e-12 * (sizes.filter(size => size.is_finite()).max() else 0.0)
   for trial in sample.examine().trials {
     constant = constant_of(trial) else continue
-    recipe = trial.recipe()
-    steps = recipe.split_text(", then ").list()
-    before = after_steps(model_of(sample), steps[..steps.size - 1])
-    expect after_steps(model_of(sample), steps).has([:nonnegativity, :triangles])
-    expect constant - least_constant(before) <= room
+    expect before_curve(sample, trial).has([:nonnegativity, :triangles])
+    expect constant - least_constant(before_constant(sample, trial)) <= room
   }
 }
 
