@@ -57,4 +57,4 @@
 - A float in the report's words or in a recipe usually has four significant digits. It's rounded to the nearest by its exact value, with an exact half going to the even digit, and then written as any float is. So the largest float is 1.798e+308, and the smallest is still 5e-324. Whole-number distances and constants, counts, percentages and items' names aren't rounded. A curve's distances are floats, so they are.
 - A violation's distances all get the fewest digits, from four up, with which they still break the property as it's judged, with my tolerance. The harms under Symmetry and Hierarchy have their violation's digits.
 - A search's radius gets the fewest digits, from four up, with which my own search at that radius still has each lost neighbor within it, and still skips it. Under Pruning, a nearest neighbor also has to look nearer than the item that's returned, and the two distances to the pivot get the fewest digits with which they still rule it out.
-- The recommended recipe's numbers get the fewest digits, from four up, with which it gets its trial's verdict or a better one, and merges no more pairs. Its line's figures are those of the unrounded numbers. Any other recipe has four digits, as does that of a trial that's run alone.
+- The recommended recipe's numbers get the fewest digits, from four up, with which it still passes, is a metric if its trial is, and merges no more pairs. Its line describes the unrounded numbers, so the printed ones may pass only within the tolerance though the line doesn't say so. Any other recipe has four digits, as does that of a trial that's run alone.

@@ -44,6 +44,7 @@ demo/main.stet is a longer example. The function returns an Int or an F64, and m
 | `repaired` | The length of the shortest path between each pair, unless a distance is negative by more than the tolerance. One that's within it counts as zero |
 | `repair_cost` | The cost of the repair, if there is one |
 | `measured` | The distances that your function gave |
+| `tolerance` | The one in your options |
 
 | Property | What it asks |
 |-|-|
@@ -57,6 +58,14 @@ demo/main.stet is a longer example. The function returns an Int or an F64, and m
 `findings.is_pseudometric()` says that the first four hold, which is what a metric index needs. `is_metric()` adds separation, and `is_ultrametric()` adds hierarchy.
 
 The transformations are the longer, the shorter or the sum of a pair's two directions, zero for equal items, the least constant that mends every triangle and leaves nothing negative (raised a little if rounding defeats it), and the curves sqrt(d), sqrt(sqrt(d)), ln(1 + d), d / (1 + d) and acos(1 - d). If different items are within `absolute` of zero but not at zero, the curves are tried again after the constant, each after a step such as `0 if |d| <= 1e-12`. To apply a curve just as its trial did, call `curve.apply(d)`, which is accurate near zero and also takes infinity. The recommended recipe can also be followed just as it's printed, since it says where its usual formula won't do, as in `d / (1 + d) (1 if d is infinite)`. A Table has `check`, `searches`, `repaired`, `adjusted`, `curved` and `trial`, to run one step alone, and `repaired` can be given a tolerance.
+
+## Digits
+The report's data keeps every digit. Its words and a trial's `recipe()` usually give a float four significant digits, as in `d(a, c) = 1.515, but d(a, b) = 0.5078 and d(b, c) = 0.5083`. Whole-number distances and constants, counts and your items' names are never rounded. A curve gives floats, so its distances are.
+
+A float gets more digits where four would mislead you:
+- A violation has as many as show it, as in `d(a, b) = 1.00002, but d(b, a) = 1.00001`.
+- A search's radius has as many as keep its lost neighbors within it, and skipped. So 0.1234278 is `0.12343`, and 1/3 is written in full. The distances under Pruning have as many as show the skip.
+- The recommended recipe has as many as it needs to pass, as in `d + 0.414214 for different items`. **Any other recipe has four, and may fail if you copy it,** so take its numbers from the trial's `adjustments`.
 
 ## Searches
 Each position is the query of one search, for everything within the distance to its fifth nearest other position. The pivots are the sample's first eight different items. A search skips any other item that a pivot rules out, and it's wrong if that loses a neighbor. Each figure is a `Share`, with a `count`, a `total` and a `percentage()`. For (a - b)² on 0, 1, 3, 6 and 10, with one neighbor and one pivot, the report says:
@@ -75,7 +84,7 @@ Transformations
   sqrt(d): a metric; distances skipped: 9 of 20 (45%), searches changed: 0 of 5
 ```
 
-The searches are run again on the repair and on each passing trial. Its `Cost` has the `skipped_distances`, which an index saves you, and the `changed_searches`, in which a neighbor that you had is now beyond the radius. Gaining a tied neighbor is no change. A curve can't put a neighbor back, so a trial's changes are judged on the distances before its curve.
+The searches are run again on the repair and on each passing trial. Its `Cost` has the `skipped_distances`, which an index saves you, and the `changed_searches`, in which a neighbor that you had is now beyond the radius. Gaining a tied neighbor is no change. A curve can't put a neighbor back, so a trial's changes are judged on the distances before its curve. Nor can a constant put back a different item, so a search that loses one to the earlier steps is changed however large the constant is.
 
 A `Cost` also has the `merged_pairs`. Those are different items that the remedy puts at zero, though at least one of your own two distances between them isn't zero. If there are any, its line ends with them, as in `searches changed: 0 of 30, pairs merged: 435`.
 
@@ -91,10 +100,10 @@ Pass `examiner.Options { … }` as the last argument.
 - `tries_transformations` (true) can be turned off to save time.
 - `neighbor_count` (5) and `pivot_count` (8) are for the searches. Each is at least 1, and may exceed the sample's size.
 
-Time grows with the cube of the sample's size. On one core, 200 items took under a second. 1,000 took 2 to 6 seconds to check, and 7 to 55 seconds for a full report, in under 50 MB.
+Time grows with the cube of the sample's size. On one core, 200 items took under a second. 1,000 took 2 to 6 seconds to check, and 7 to 55 seconds for a full report, in under 50 MB. If the recommended recipe has a number to round, it's checked again as it's printed, usually once or twice.
 
 ## What's proved
-The laws are in proved.stet and its parts in proofs/. They're about calls that return, so it's only tested that a report doesn't panic, and that the repair's loop ends.
+The laws are in proved.stet and its parts in proofs/. They're about the report's data, and not its words. They only cover calls that return, so it's only tested that a report doesn't panic, and that the repair's loop ends.
 
 **The sample.** The report is that of a table which has your function's own distances, and two positions count as copies exactly when they're one position or their items are equal. A sample is refused exactly when a distance is NaN or negative infinity. That's proved for texts with whole distances and for floats with float distances, with any function that has no effects and can't fail. Other items and functions go through the same code, and are only tested.
 
@@ -131,4 +140,6 @@ The recommended trial's findings come from checking the transformed table, with 
 - That a repair takes at most two rounds of shortcuts, which keeps its time cubic.
 - That a real search makes the reported skip, for symmetric whole numbers.
 - That rounding only hides both searches of a triangle if a leg is negative. Also that the harm under Triangles is a skip in floats, or else comes with a warning.
-- The default options, and the wording.
+- The rounding, which is compared with rounding a float's full decimals by hand, and that whole numbers are written in full.
+- That violations, lost neighbors and the harm under Triangles are still true when they're read back from the words. The digits are chosen by checking that on every call, as they are for the recommended recipe.
+- The default options, and the rest of the wording.
