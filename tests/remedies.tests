@@ -331,6 +331,7 @@ fn words_for_cost(cost: Cost) -> Text {
 }
 
 test "a trial's words promise just what the user would find" {
+  set_time_limit(120s)
   sample = any_sample(each(0..2000))
   report = sample.examine()
   lines = report.describe(sample.items).lines()
