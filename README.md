@@ -103,7 +103,7 @@ Pass `examiner.Options { … }` as the last argument.
 Time grows with the cube of the sample's size. On one core, 200 items took under a second. 1,000 took 2 to 6 seconds to check, and 7 to 55 seconds for a full report, in under 50 MB. If the recommended recipe has a number to round, it's checked again as it's printed, usually once or twice.
 
 ## What's proved
-The laws are in proved.stet and its parts in proofs/. They're about the report's data, and not its words. They only cover calls that return, so it's only tested that a report doesn't panic, and that the repair's loop ends.
+The laws are in proved.stet and its parts in proofs/. They're about the report's data, and not its words or printed recipes. They only cover calls that return, so it's only tested that a report doesn't panic, and that the repair's loop ends. "Whole numbers" means Ints: an F64 is a float even if it has no fraction.
 
 **The sample.** The report is that of a table which has your function's own distances, and two positions count as copies exactly when they're one position or their items are equal. A sample is refused exactly when a distance is NaN or negative infinity. That's proved for texts with whole distances and for floats with float distances, with any function that has no effects and can't fail. Other items and functions go through the same code, and are only tested.
 
@@ -112,23 +112,32 @@ The laws are in proved.stet and its parts in proofs/. They're about the report's
 - A broken property has a violation to show. Each one that's listed has the table's own distances, and they break the property.
 - A skipped neighbor is shown exactly when a triangle is broken. It's within the search's radius, and the pivot's bound rules it out. If another item is said to be returned instead, the neighbor is nearer than that and every other. If either bound can lose some query's nearest neighbor to the runner-up, the first such query is the one shown.
 - If the triangles hold, no search is wrong and no neighbor is lost.
-- Any table with no negative distance gets a repair. That's symmetric and nonnegative, puts each item at zero from itself, obeys every triangle and increases no distance. No other such table has a larger distance anywhere.
-- If a recommendation has no curve, its formulas give a pseudometric on the sample, and a metric if its trial says so.
+- Any table with no negative distance gets a repair. That's symmetric and nonnegative, puts each item at zero from itself, obeys every triangle and increases no distance. No other such table has a larger distance anywhere. It needn't be a metric, since two copies can stay apart, and different items can end up at zero.
+- If a recommendation has no curve, its steps give a pseudometric on the sample, and a metric if its trial says so.
 
 **For every table of floats:**
-- A broken property has a violation to show. Each one that's listed has the table's own distances, and misses by more than the tolerance. For separation, it's within the tolerance of zero.
+- A broken property has a violation to show. Each one that's listed has the table's own distances, and misses by more than the tolerance. For separation, it's within the tolerance of zero instead.
 - If a property `holds()`, no items miss it by more than the tolerance. If its verdict is `:holds`, none miss it at all, with the legs of a triangle added by `+`.
-- A skipped neighbor is shown exactly when a triangle is broken. The search should have found it, and the bound that rules it out is beyond the radius by more than the tolerance. `survives_rounding()` says whether it's also beyond the radius as floats subtract. It is, unless rounding hides the search along each leg of the worst triangle.
+- A skipped neighbor is shown exactly when a triangle is broken. The search should have found it, and the bound that rules it out is beyond the radius by more than the tolerance. Your own search, which subtracts in floats, skips it too if `survives_rounding()` is true. That's only false if rounding hides the skip along both legs of the worst triangle.
 - If triangles `holds()`, even just within the tolerance, no search is wrong and no neighbor is lost. That's only proved if each distance is from 0 up to 1e50, or infinite.
-- A table gets a repair exactly when nonnegativity `holds()`, which is when no distance is more than `absolute` below zero. The repair is symmetric and nonnegative, puts each item at zero from itself, raises each negative distance to zero, increases no other, and obeys every triangle with its legs added by `+`.
+- A table gets a repair exactly when nonnegativity `holds()`, which is when no distance is more than `absolute` below zero. The repair is symmetric and nonnegative, puts each item at zero from itself, raises each negative distance to zero, increases no other, and obeys every triangle with its legs added by `+`. That it shortens no more than it has to is only tested.
 
-A miss is worked out in floats, from the package's own sum of two legs. That sum is proved never to be above what `+` gives. That it's the true sum rounded down is only tested.
+These laws measure a triangle's miss from the package's own sum of its two legs. That sum is proved never to be above what `+` gives, so it hides no miss that `+` would show. That it's never too low, and so never accuses a sound triangle, is only tested.
 
-**For both,** a report that counts a wrong search or a lost neighbor lists a search that loses one. Each lost neighbor that's listed is within its search's radius and isn't a pivot, and the pivot that's named with it rules it out, by the table's own distances. With floats it does so by more than the tolerance, and as floats subtract.
+**The searches, for both:**
+- A report that counts a wrong search or a lost neighbor lists a search that loses one.
+- Each lost neighbor that's listed is within its search's radius and isn't a pivot, and the pivot that's named with it rules it out, by the table's own distances. With floats it does so by more than the tolerance, and as floats subtract.
 
-Trials are made whenever the findings aren't those of a pseudometric, unless you turn them off. A trial has a cost exactly when it says it's a pseudometric. Its `merged_pairs` is 0 exactly when its transformed table merges no pair, and `recommended()` only merges some if every passing trial does. Going by the costs, none in its own group changes fewer searches, or changes as few and skips more, and ties go to a metric and then to the first. Passing trials that differ only in their curve, or in having one, change the same number of searches. That the counts are otherwise right is only tested.
+That the searches find every lost neighbor is only tested, so "Wrong searches: 0" is only proved right if the triangles hold.
 
-The recommended trial's findings come from checking the transformed table, with the sample's copies and your options, so the laws above apply to them. With a curve or with floats, it's only tested that the transformed distances follow the printed formulas, and that a trial's `is_metric()` agrees with its findings.
+**The trials, for both:**
+- Trials are made whenever the findings aren't those of a pseudometric, unless you turn them off. A trial passes if it says it's a pseudometric, and just those trials have a cost.
+- There's a recommendation whenever a trial passes. Its findings come from checking the transformed table, with the sample's copies and your options, so the laws above apply to them. After a curve those are the laws for floats, with their tolerance, even if you began with whole numbers.
+- A trial's `merged_pairs` is 0 exactly when its transformed table merges no pair. The recommended trial only merges some if every passing trial does.
+- Among the passing trials that merge nothing, or among all of them if each merges something, the recommended one has the lowest count of changed searches, and then the highest count of skipped distances. Ties go to a metric, and then to the first.
+- Passing trials that differ only in their curve, or in having one, count the same number of changed searches.
+
+That a cost's counts are otherwise right is only tested. With a curve or with floats, it's also only tested that the transformed distances follow the recipe, and that a trial's `is_metric()` agrees with its findings.
 
 ## What's only tested
 - The counts of broken and tolerated pairs, and that the worst violations are listed, in order. Whole-number triangles and hierarchy are compared with a search of every triple. So are all six properties for floats, in exact arithmetic, on samples with copies, infinities and close calls.
