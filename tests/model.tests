@@ -103,6 +103,28 @@ pub fn Model.pairs_merged_by(self, remedy: Model) -> Int {
 // There's nothing to separate between copies, so this is true of them.
 fn Model.separates(self, a: Int, b: Int) -> Bool { @judgments(:separation, a, b).is_empty() }
 
+// Whether `remedy` gives one distance to pairs that have three or more here. Copies are left aside,
+// and so are pairs that are at zero both ways, or at the largest distance both ways.
+pub fn Model.is_flattened_by(self, remedy: Model) -> Bool {
+  apart = @positions()
+    .flat_map(a => @positions().map(b => (a, b)))
+    .filter(((a, b)) => @items[a] != @items[b])
+  largest = apart.map(((a, b)) => @rows[a][b]).max() else return false
+  pairs = apart.filter(((a, b)) => {
+    not [0.0, largest].any(end => @are_same(@rows[a][b], end) and @are_same(@rows[b][a], end))
+  })
+
+  (before, after) = (pairs.map(((a, b)) => @rows[a][b]), pairs.map(((a, b)) => remedy.rows[a][b]))
+  after.all(one => after.all(other => @are_same(one, other))) and before.any(middle => {
+    others = before.filter(other => not @are_same(other, middle))
+    others.any(other => other < middle) and others.any(other => other > middle)
+  })
+}
+
+fn Model.are_same(self, one: F64, other: F64) -> Bool {
+  judge(max(one, other), [min(one, other)], @tolerance) != :broken
+}
+
 pub fn Model.pivots(self, options: Options) -> List<Int> {
   firsts = @positions().filter(at => not @items[..at].has(@items[at]))
   copy firsts.first_items(options.pivot_count)

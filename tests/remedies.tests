@@ -5,8 +5,8 @@ import examiner { Cost, Curve, Distance, Options, Report, Share, Table, Toleranc
 import random
 import ./model { Model, judge, miss_of, model_of }
 import ./samples {
-  Sample, downhill_sample, float_sample, no_route_sample, noisy_sample, one_each, rounded_sample,
-  searched_sample, three, unround_sample,
+  Sample, downhill_sample, float_sample, no_route_sample, noisy_sample, one_each, one_way_sample,
+  rounded_sample, searched_sample, three, unround_sample,
 }
 
 // Half of these have noise around zero.
@@ -195,6 +195,21 @@ test "the recommendation keeps the items apart if any trial does, though some wa
   }
 
   expect_best_to_be_recommended(report)
+}
+
+// Whether it does that, and also leaves a search something to tell near from far.
+fn keeps_searches_useful(sample: Sample, trial: Trial<F64>) -> Bool {
+  after = followed(sample, trial) else return false
+  keeps_items_apart(sample, trial) and not model_of(sample).is_flattened_by(after)
+}
+
+test "the recommendation tells near from far if any trial that keeps the items apart does" {
+  seed = each(0..1000)
+  sample = if seed < 700 { one_way_sample(seed) } else { no_route_sample(seed) }
+  report = sample.examine()
+  if report.trials.any(trial => keeps_searches_useful(sample, trial)) {
+    expect report.recommended() is some(trial) and keeps_searches_useful(sample, trial)
+  }
 }
 
 // Whether these distances are as good as the trial's line says.

@@ -156,6 +156,32 @@ pub fn no_route_sample(seed: Size) -> Sample {
   sample
 }
 
+// A searched sample whose items are stops on a one-way route. Going back takes the rest of the
+// loop, or has no route, or is free. A few pairs are then disturbed, or have no route either way.
+pub fn one_way_sample(seed: Size) -> Sample {
+  var sample = searched_sample(seed), rng = random.new(seed + 6)
+  (size, unit) = (sample.grid.size, one_of(edit rng, [1.0, 0.1, 1.0 / 3.0]))
+  (no_route, way_back) = (one_of(edit rng, [1e12, F64.infinity()]), rng.below(3))
+  for a in 0..size {
+    for b in 0..size {
+      back = [F64(size + b - a) * unit, no_route, 0.0][way_back]
+      sample.grid[a][b] = if a <= b { F64(b - a) * unit } else { back }
+    }
+  }
+
+  for _ in 0..rng.below(3) {
+    (a, b) = (rng.below(size), rng.below(size))
+    if rng.below(2) == 0 {
+      sample.grid[a][b] = disturbed(edit rng, sample.grid[a][b])
+    } else {
+      sample.grid[a][b] = one_of(edit rng, [0.0, no_route])
+      sample.grid[b][a] = sample.grid[a][b]
+    }
+  }
+
+  sample
+}
+
 // A searched sample in other units, so that even its round distances have many digits.
 pub fn unround_sample(seed: Size) -> Sample {
   var sample = searched_sample(seed), rng = random.new(seed + 5)
