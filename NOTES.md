@@ -16,10 +16,11 @@
 9. If a table's triangles hold, even just within the tolerance, none of its searches loses a neighbor.
 10. Each lost neighbor that I'm shown is within its radius, and my own search with that pivot really skips it.
 11. I'm never recommended a trial that merges items if a passing trial merges none.
-12. Among the passing trials of its own group, those that merge something or those that don't, none changes fewer searches than the recommended one, or changes as few and skips more.
+12. Among the passing trials that are like the recommended one, both in whether they merge something and in whether they flatten my distances, none changes fewer searches, or changes as few and skips more.
 13. Passing trials that differ only in their curve change the same number of searches.
 14. The report's data keeps every digit, and rounding changes no verdict, count or choice of trial.
 15. A whole-number distance is never rounded.
+16. I'm never recommended a trial that flattens my distances if a passing trial neither flattens nor merges.
 
 ## Other rules
 - NaN and negative infinity are refused, with the pair that gave them. Positive infinity is a distance, and no tolerance excuses it.
@@ -40,6 +41,7 @@
 - A trial that ends in a curve changes just the searches that its earlier steps change. They're judged on the distances before the curve, and exactly if those are whole numbers. Its skipped distances and merged pairs come from the distances after the curve.
 - A search is also changed if the steps before a trial's constant put a neighbor that's a different item from the query beyond the radius, by more than the tolerance. That goes for each constant of a trial that's run alone, whatever follows it. No search counts twice.
 - A remedy merges two different items if it puts them at zero in either direction, though at least one of my own two distances between them isn't zero. Zero counts as it does for separation. Each pair of positions counts once.
+- In judging whether a remedy flattens, my largest distance is the largest between different items, and a float within the tolerance of it, or of zero, counts as that. Both directions of a pair count among the three distinct distances, each of which has to be beyond the tolerance of the next. A trial is judged after its curve.
 - The repair's line counts entries, so a pair counts twice. It only mentions raised entries if there are some.
 - An asymmetric pair is repaired from its shorter direction.
 - The repair may put different items at zero, if a path of zeros joins them.
@@ -53,7 +55,7 @@
 - Noise around zero is looked for once symmetry and identity are mended, and only among floats.
 - Tolerated negative distances get no lift. If two of them break a triangle between copies, the constant is that whole miss, though half would do.
 - The constant may leave different items at zero. It's left out if it would be infinite, or if working it out overflows an Int.
-- The recommendation is a passing trial that merges nothing, if there is one. Otherwise it's one that merges something, however many pairs. Within its group it changes the fewest searches. Among equals it's the one that skips most, then a metric before a pseudometric, and then the first. It's never the repair. It may pass only within the tolerance, and then the trial's line says so. A later trial that passes exactly isn't preferred.
+- The recommendation is a passing trial that merges nothing, if there is one. Otherwise it's one that merges something, however many pairs. Within its group it doesn't flatten my distances, unless they all do. Among those that are left it changes the fewest searches. Among equals it's the one that skips most, then a metric before a pseudometric, and then the first. It's never the repair. It may pass only within the tolerance, and then the trial's line says so. A later trial that passes exactly isn't preferred.
 - A float in the report's words or in a recipe usually has four significant digits. It's rounded to the nearest by its exact value, with an exact half going to the even digit, and then written as any float is. So the largest float is 1.798e+308, and the smallest is still 5e-324. Whole-number distances and constants, counts, percentages and items' names aren't rounded. A curve's distances are floats, so they are.
 - A violation's distances all get the fewest digits, from four up, with which they still break the property as it's judged, with my tolerance. The harms under Symmetry and Hierarchy have their violation's digits.
 - A search's radius gets the fewest digits, from four up, with which my own search at that radius still has each lost neighbor within it, and still skips it. Under Pruning, a nearest neighbor also has to look nearer than the item that's returned, and the two distances to the pivot get the fewest digits with which they still rule it out.

@@ -88,7 +88,9 @@ The searches are run again on the repair and on each passing trial. Its `Cost` h
 
 A `Cost` also has the `merged_pairs`. Those are different items that the remedy puts at zero, though at least one of your own two distances between them isn't zero. If there are any, its line ends with them, as in `searches changed: 0 of 30, pairs merged: 435`.
 
-A passing trial that merges nothing is recommended over any that merges something. Within each of those two groups the best is the one that changes the fewest searches. Among equals it's the one that skips most, then a metric before a pseudometric, and then the first. If every passing trial merges something, one is still recommended.
+It also says whether the remedy `flattens` your distances, which leaves no search any use. Leave aside copies, and pairs whose two distances are both zero, or both your largest, as with "no route". A remedy flattens if the other pairs had three or more distinct distances, and now all have the same one. Floats count as the same within the tolerance, and whole numbers are compared exactly. Its line then ends with `, distances flattened`. **A remedy that only nearly flattens isn't marked.**
+
+A passing trial that merges nothing is recommended over any that merges something. Next, one that doesn't flatten beats one that does. After that the best is the one that changes the fewest searches. Among equals it's the one that skips most, then a metric before a pseudometric, and then the first. If every passing trial merges something, or flattens, one is still recommended.
 
 A pivot is never skipped, so use a sample that's much larger than the count of pivots.
 

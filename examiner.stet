@@ -13,6 +13,7 @@ part parts/checks
 part parts/repair
 part parts/pruning
 part parts/searches
+part parts/flattening
 part parts/transformations
 part parts/trials
 part parts/digits
@@ -39,9 +40,9 @@ pub data Report<D: Distance> {
   tolerance: Tolerance = Tolerance {},
 }
 
-// A passing trial that merges no items, if there is one. Among equals it's the one that changes the
-// fewest searches, then the one that skips most, then a metric before a pseudometric, and then the
-// first.
+// A passing trial that merges no items, if there is one. Among equals it's one that doesn't flatten
+// the distances, then the one that changes the fewest searches, then the one that skips most, then
+// a metric before a pseudometric, and then the first.
 pub fn Report.recommended(self) -> read Trial<D>? {
   claim if result is some(trial) { trial.is_pseudometric() }
   claim (result is none) == every trial in @trials { not trial.is_pseudometric() }
@@ -64,10 +65,11 @@ fn find_recommended<D: Distance>(trials: [Trial<D>]) -> Size? {
 }
 
 // Lower is better. A failing trial has no rank.
-fn Trial.rank(self) -> (Bool, Int, Int, Bool)? {
+fn Trial.rank(self) -> (Bool, Bool, Int, Int, Bool)? {
   cost = try @cost
   (
     cost.merged_pairs > 0,
+    cost.flattens,
     cost.changed_searches.count,
     -cost.skipped_distances.count,
     not @is_metric(),
@@ -79,6 +81,8 @@ spec fn is_better<D: Distance>(trial: Trial<D>, rival: Trial<D>) -> Bool {
   theirs = rival.cost else return false
   if (mine.merged_pairs == 0) != (theirs.merged_pairs == 0) {
     mine.merged_pairs == 0
+  } else if mine.flattens != theirs.flattens {
+    not mine.flattens
   } else if mine.changed_searches.count != theirs.changed_searches.count {
     mine.changed_searches.count < theirs.changed_searches.count
   } else if mine.skipped_distances.count != theirs.skipped_distances.count {

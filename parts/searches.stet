@@ -33,6 +33,9 @@ pub data Cost {
   // The pairs of different items that it puts at zero, though at least one of their two measured
   // distances isn't zero. Each pair of positions counts once.
   merged_pairs: Size,
+  // Whether it gives one distance to pairs that had three or more. That leaves aside copies, and
+  // pairs whose two measured distances are both zero, or both the largest.
+  flattens: Bool,
 }
 
 // Searches from each position for its nearest neighbors, and counts what pruning saves and loses.
@@ -102,6 +105,7 @@ fn Table.cost_of<D: Distance, To: Distance>(
     skipped_distances: remedy.searches(options).skipped_distances,
     changed_searches: @searches_changed_by(before_constants, uncurved, options),
     merged_pairs: @pairs_merged_by(remedy, options.tolerance),
+    flattens: @is_flattened_by(remedy, options.tolerance),
   }
 }
 

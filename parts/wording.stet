@@ -270,10 +270,12 @@ fn Report.repair_line(self) -> Text {
 
 // How a remedy's line ends. What isn't a remedy has no figures.
 fn figures(cost: Cost?) -> Text {
-  Cost { skipped_distances: skipped, changed_searches: changed, merged_pairs } = cost else return ""
+  Cost { skipped_distances: skipped, changed_searches: changed, merged_pairs, flattens } =
+    cost else return ""
   merging = if merged_pairs > 0 { ", pairs merged: {merged_pairs.with_commas()}" } else { "" }
+  flattening = if flattens { ", distances flattened" } else { "" }
   "; distances skipped: {skipped.ratio()}{skipped.percent()}, "
-    + "searches changed: {changed.ratio()}{merging}"
+    + "searches changed: {changed.ratio()}{merging}{flattening}"
 }
 
 fn pairs(count: Int) -> Text { count.with_noun("pair", "pairs") }

@@ -51,11 +51,12 @@ pub fn float_trials_are_made(distances: Table<F64>, options: Options) -> Report<
   distances.examine(options)
 }
 
-// The recommended trial only merges items if every passing trial does. Of those that merge
-// something if it does, and nothing if it doesn't, none changes fewer searches, or changes as few
-// and skips more.
+// The recommended trial only merges items if every passing trial does, and doesn't flatten the
+// distances if a passing trial does neither. Of those that are like it in both, none changes fewer
+// searches, or changes as few and skips more.
 pub fn recommendation_costs_least(distances: Table<Int>, options: Options) -> Report<Int> {
   claim has_no_needless_merge(result)
+  claim has_no_needless_flattening(result)
   claim has_no_cheaper_trial(result)
 
   distances.examine(options)
@@ -63,6 +64,7 @@ pub fn recommendation_costs_least(distances: Table<Int>, options: Options) -> Re
 
 pub fn float_recommendation_costs_least(distances: Table<F64>, options: Options) -> Report<F64> {
   claim has_no_needless_merge(result)
+  claim has_no_needless_flattening(result)
   claim has_no_cheaper_trial(result)
 
   distances.examine(options)
@@ -102,17 +104,27 @@ spec fn has_no_needless_merge<D: Distance>(report: Report<D>) -> Bool {
   }
 }
 
+spec fn has_no_needless_flattening<D: Distance>(report: Report<D>) -> Bool {
+  every rival in report.trials {
+    if rival.cost?.flattens == false and rival.cost?.merged_pairs == 0 {
+      report.recommended()?.cost?.flattens == false
+    }
+  }
+}
+
 spec fn has_no_cheaper_trial<D: Distance>(report: Report<D>) -> Bool {
   every rival in report.trials {
     if rival.is_pseudometric() {
       report.recommended()?.cost is some(best)
         and rival.cost is some(other)
-        and if (best.merged_pairs == 0) == (other.merged_pairs == 0) {
+        and if (best.merged_pairs == 0) != (other.merged_pairs == 0) {
+          true
+        } else if best.flattens != other.flattens {
+          other.flattens
+        } else {
           best.changed_searches.count <= other.changed_searches.count
             and (best.changed_searches.count < other.changed_searches.count
               or best.skipped_distances.count >= other.skipped_distances.count)
-        } else {
-          true
         }
     } else {
       rival.cost is none

@@ -159,7 +159,7 @@ test "the figures end with the pairs merged, if there are any" {
   expect text.contains(
     "a metric; distances skipped: 509 of 870 (58%), searches changed: 26 of 30\n"
   )
-  expect text.contains("(0%), searches changed: 0 of 30, pairs merged: 435\n")
+  expect text.contains("(0%), searches changed: 0 of 30, pairs merged: 435, distances flattened\n")
 
   expect three(0, 0, 5)
     .examine()
@@ -169,7 +169,9 @@ test "the figures end with the pairs merged, if there are any" {
         + "distances skipped: 0 of 6 (0%), searches changed: 0 of 3, pairs merged: 1."
     )
 
-  expect examiner.examine(heights(50), uphill).describe(heights(50)).ends_with("merged: 1,225.")
+  expect examiner.examine(heights(50), uphill)
+    .describe(heights(50))
+    .ends_with("merged: 1,225, distances flattened.")
   expect not cosines().describe([1, 2, 3, 4, 5]).contains("merged")
 }
 
@@ -221,10 +223,18 @@ test "and so it is with copies in the sample" {
 }
 
 test "if every passing trial merges something, it doesn't matter how much" {
-  report = Table<Int>.from_rows([[0, -1, 3], [3, 0, -1], [-1, 0, 0]]).examine(one_each)
+  report = Table<Int>.from_rows([[0, -1, 3], [3, 0, -1], [-1, -1, 0]]).examine(one_each)
   expect merged(report) == [1, 1, 3]
   expect report.trials.filter_map(trial => figures(trial.cost)?.1) == [1, 1, 0]
   expect report.recommended()?.adjustments == [:shorter_direction, :add_constant(1)]
+}
+
+test "but it does matter which of them flatten the distances" {
+  report = Table<Int>.from_rows([[0, -1, 3], [3, 0, -1], [-1, 0, 0]]).examine(one_each)
+  expect merged(report) == [1, 1, 3]
+  expect report.trials.filter_map(trial => figures(trial.cost)?.1) == [1, 1, 0]
+  expect report.trials.filter_map(trial => trial.cost?.flattens) == [false, false, true]
+  expect report.recommended()?.adjustments == [:longer_direction]
 }
 
 // A squared difference that's doubled going down.

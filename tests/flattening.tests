@@ -1,6 +1,7 @@
 // Remedies that put every pair at one distance.
 
-import examiner
+import examiner { Distance, Options, Report, Table, Tolerance }
+import ./samples { uphill }
 
 fn first(count: Size) -> List<Int> { List.filled_by(count, at => at) }
 
@@ -8,4 +9,103 @@ fn hours_until(from: Int, to: Int) -> Int { (to - from).floor_mod(24) }
 
 test "the shorter way around a clock is recommended, and not the sum, which is always 24" {
   expect examiner.examine(first(24), hours_until).recommended()?.recipe() == "min(d(a, b), d(b, a))"
+}
+
+// The recipes of the trials that are marked.
+fn flattening<D: Distance>(report: Report<D>) -> List<Text> {
+  report.trials.filter(trial => trial.cost?.flattens == true).map(trial => trial.recipe())
+}
+
+test "the sum's line says so, and no other does" {
+  text = examiner.examine(first(24), hours_until).describe(first(24))
+  expect text.count("flattened") == 1
+  expect text.contains(
+    "\n  d(a, b) + d(b, a): a metric; distances skipped: 0 of 552 (0%), "
+      + "searches changed: 0 of 24, distances flattened\n"
+  )
+}
+
+test "pairs that were at zero don't hide it, and nor do copies" {
+  items = each(first(48), first(24) + first(24))
+  report = examiner.examine(items, hours_until)
+  expect flattening(report) == ["d(a, b) + d(b, a)"]
+  expect report.recommended()?.recipe() == "min(d(a, b), d(b, a))"
+}
+
+test "it takes three distinct distances to flatten them" {
+  (hours, marked) = each((3, 0), (4, 1))
+  report = examiner.examine(first(hours), (a, b) => (b - a).floor_mod(hours))
+  expect report.describe(first(hours)).count("flattened") == marked
+}
+
+test "a one-way street isn't put out of reach, though that would change no search" {
+  report = examiner.examine(first(12), (a, b) => if a <= b { F64(b - a) } else { F64.infinity() })
+  expect flattening(report) == ["max(d(a, b), d(b, a))", "d(a, b) + d(b, a)"]
+  expect report.recommended()?.recipe() == "min(d(a, b), d(b, a))"
+  expect report.recommended()?.cost?.changed_searches.count == 11
+}
+
+test "a remedy that merges every pair flattens them too, and so can the repair" {
+  text = examiner.examine(first(5), uphill).describe(first(5))
+  expect text.contains(
+    "pairs merged: 10, distances flattened\n  Recommended: max(d(a, b), d(b, a))\n"
+  )
+  expect text.ends_with("pairs merged: 10, distances flattened.")
+}
+
+test "merging counts for more than flattening" {
+  // The shorter direction only merges the first pair, and the longer is always 9.
+  rows: List<List<Int>> = [[0, 0, 1], [9, 0, 1], [9, 9, 0]]
+  report = Table<Int>.from_rows(rows).examine()
+  expect flattening(report) == ["max(d(a, b), d(b, a))"]
+  expect report.trials[2].cost?.merged_pairs == 1
+
+  rivals = Report { ..report, trials: [report.trials[2], report.trials[0]] }
+  expect rivals.recommended()?.recipe() == "max(d(a, b), d(b, a))"
+}
+
+fn with_no_route(no_route: F64) -> Report<F64> {
+  Table<F64>.from_rows([
+    [0.0, 0.1, no_route, 0.3],
+    [0.1, 0.0, 0.2, 0.25],
+    [no_route, 0.2, 0.0, 0.15],
+    [0.3, 0.25, 0.15, 0.0],
+  ]).examine(Options { neighbor_count: 1 })
+}
+
+test "a constant that swamps the real distances is marked, and recommended if nothing else passes" {
+  text = with_no_route(1e18).describe(first(4))
+  expect text.count("flattened") == 1
+  expect text.contains(
+    "searches changed: 0 of 4, distances flattened\n"
+      + "  Recommended: d + 1000000000000000000 for different items\n"
+  )
+
+  expect not with_no_route(100.0).describe(first(4)).contains("flattened")
+}
+
+test "the largest distance is that between different items" {
+  var rows = copy with_no_route(1e18).measured.rows
+  rows[0][0] = F64.infinity()
+  expect Table<F64>.from_rows(rows).examine().recommended()?.cost?.flattens == true
+}
+
+fn is_swamped_by<D: Distance>(distances: Table<D>, constant: D, relative: F64) -> Bool? {
+  options = Options { tolerance: Tolerance { relative } }
+  distances.trial([:add_constant(constant)], none, options).cost?.flattens
+}
+
+test "floats are the same within the tolerance, and whole numbers only if they're equal" {
+  // Three pairs are at 1, 2 and 3, and the others are at the largest distance.
+  whole = examiner.measure([0, 1, 3, 12], (a, b) => min((a - b).abs(), 9))
+  floats = examiner.measure(first(4), (a, b) => F64(whole.rows[a][b]))
+  expect is_swamped_by(floats, 2.1e9, 1e-9) == true and is_swamped_by(floats, 1.9e9, 1e-9) == false
+  expect is_swamped_by(floats, 2.1e9, 0.0) == false
+  expect is_swamped_by(whole, 2.pow(61), 0.5) == false
+}
+
+test "and so they are among the three that it takes" {
+  (middle, flattens) = each((1.0 + 1e-10, false), (1.0 + 1e-8, true), (3.0 - 1e-10, false))
+  rows: List<List<F64>> = [[0.0, 1.0, middle], [3.0, 0.0, 1.0], [3.0, 3.0, 0.0]]
+  expect Table<F64>.from_rows(rows).trial([:longer_direction]).cost?.flattens == flattens
 }

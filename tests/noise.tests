@@ -56,7 +56,7 @@ test "each count in that line has commas" {
 
   expect report.describe(items).ends_with(
     "lower 1,798 of the table's 3,600 entries, and raise 1,800 to zero; "
-      + "distances skipped: 1,560 of 3,540 (44%), searches changed: 0 of 60."
+      + "distances skipped: 1,560 of 3,540 (44%), searches changed: 0 of 60, distances flattened."
   )
 }
 

@@ -137,12 +137,18 @@ fn cost_of(sample: Sample, dropped: [(Int, Int)], remedy: Model) -> Cost {
     },
     changed_searches: Share { count: changed, total: size },
     merged_pairs: model_of(sample).pairs_merged_by(remedy),
+    flattens: model_of(sample).is_flattened_by(remedy),
   }
 }
 
 test "each remedy costs what the user's own searches would find, and the best is recommended" {
-  seed = each(0..1500)
-  sample = if seed < 1000 { searched_sample(seed) } else { no_route_sample(seed) }
+  seed = each(0..2000)
+  sample = match seed {
+    0..=999 => searched_sample(seed)
+    1000..=1499 => no_route_sample(seed)
+    else => one_way_sample(seed)
+  }
+
   report = sample.examine()
   for trial in report.trials { expect trial.cost == trial_cost(sample, trial) }
 
@@ -171,6 +177,10 @@ fn expect_best_to_be_recommended(report: Report<F64>) {
   var best = report.trials.filter(trial => trial.is_pseudometric())
   if best.any(trial => trial.cost?.merged_pairs == 0) {
     best.retain(trial => trial.cost?.merged_pairs == 0)
+  }
+
+  if best.any(trial => trial.cost?.flattens == false) {
+    best.retain(trial => trial.cost?.flattens == false)
   }
 
   fewest = best.filter_map(trial => trial.cost?.changed_searches.count).min()
@@ -338,11 +348,12 @@ fn words_for(after: Model) -> Text {
 }
 
 fn words_for_cost(cost: Cost) -> Text {
-  Cost { skipped_distances: skipped, changed_searches: changed, merged_pairs } = cost
+  Cost { skipped_distances: skipped, changed_searches: changed, merged_pairs, flattens } = cost
   percent = if skipped.total == 0 { "" } else { " ({skipped.count * 100 / skipped.total}%)" }
   "; distances skipped: {skipped.count} of {skipped.total}{percent}, "
     + "searches changed: {changed.count} of {changed.total}"
-    + if merged_pairs == 0 { "" } else { ", pairs merged: {merged_pairs}" }
+    + (if merged_pairs == 0 { "" } else { ", pairs merged: {merged_pairs}" })
+    + (if flattens { ", distances flattened" } else { "" })
 }
 
 test "a trial's words promise just what the user would find" {
