@@ -342,6 +342,20 @@ test "a constant that isn't recommended has four, though it's rounded down" {
   expect report.trials[5].recipe() == "d + 0.3333 for different items"
 }
 
+test "a constant that's called a metric mends the triangle as it's printed" {
+  (leg, direct, constant) = each((1.0 / 3.0, 1.0, "0.3334"), (1.0, 3.0004, "1.001"))
+  distances = three(leg, leg, direct)
+  recipe = "d + {constant} for different items"
+  expect words(distances).contains("\n  {recipe}: a metric; ")
+  expect distances.trial(distances.examine().trials[5].adjustments).recipe() == recipe
+}
+
+test "and it doesn't lean on the tolerance, unless its line says so" {
+  text = words(three(0.1, 0.1, 1000000000400.0))
+  expect text.contains("\n  d + 1001000000000 for different items: a metric; ")
+  expect text.contains("\n  Recommended: d + 1001000000000 for different items\n")
+}
+
 // Two items have noise between them, and two others are `near`.
 fn recipe_for_noise(absolute: F64, noise: F64, near: F64) -> Text? {
   points = [0.0, 0.0, 1.0, 1.0, 3.0, 7.0]
