@@ -1,7 +1,9 @@
 // Follows each trial's recipe as a user would, in their own arithmetic, and judges the result by
 // the model.
 
-import examiner { Cost, Curve, Distance, Options, Report, Share, Table, Tolerance, Trial }
+import examiner {
+  Adjustment, Cost, Curve, Distance, Options, Report, Share, Table, Tolerance, Trial,
+}
 import random
 import ./model { Model, judge, miss_of, model_of }
 import ./samples {
@@ -103,16 +105,21 @@ fn followed(sample: Sample, trial: Trial<F64>) -> Model? {
 fn trial_cost(sample: Sample, trial: Trial<F64>) -> Cost? {
   after = try followed(sample, trial)
   if not after.is_pseudometric() { return none }
+  cost_of(sample, dropped_by_steps(sample, unrounded_steps(trial).map(step => step[..])), after)
+}
 
-  var dropped = dropped_neighbors(sample, before_curve(sample, trial))
-  if constant_of(trial) is not none {
+// The neighbors that these steps drop, and the different items that they drop before a constant.
+fn dropped_by_steps(sample: Sample, steps: [Str]) -> List<(Int, Int)> {
+  var dropped = dropped_neighbors(sample, after_steps(model_of(sample), steps))
+  for at, step in steps {
+    if not step.ends_with(" for different items") { continue }
     dropped.append(
-      dropped_neighbors(sample, before_constant(sample, trial))
+      dropped_neighbors(sample, after_steps(model_of(sample), steps[..at]))
         .filter(((query, neighbor)) => sample.items[query] != sample.items[neighbor])
     )
   }
 
-  cost_of(sample, dropped, after)
+  dropped
 }
 
 // Each query, with each neighbor of its own search that these distances put beyond the radius.
@@ -222,50 +229,82 @@ test "the recommendation tells near from far if any trial that keeps the items a
   }
 }
 
-// Whether these distances are as good as the trial's line says.
-fn keeps_promises(sample: Sample, trial: Trial<F64>, after: Model) -> Bool {
-  cost = trial.cost else panic("only a passing trial promises anything")
-  has_verdict = if trial.is_metric() { after.is_metric() } else { after.is_pseudometric() }
-  has_verdict and model_of(sample).pairs_merged_by(after) <= cost.merged_pairs
-}
-
-fn expect_recommendation_to_work(sample: Sample) {
-  report = sample.examine()
-  trial = report.recommended() else return
-  recipe = trial.recipe()
-  after = after_steps(model_of(sample), recipe.split_text(", then ").list())
-  expect after.rows.all(row => row.all(distance => not distance.is_nan()))
-  expect keeps_promises(sample, trial, after)
-
-  // A recipe only has more than four digits if it has to, and no other recipe does.
-  for digits in 4..trial.digits {
-    shorter = Trial { ..trial, digits }.recipe()
-    expect not keeps_promises(
-      sample,
-      trial,
-      after_steps(model_of(sample), shorter.split_text(", then ").list()),
-    )
+// Whether these words, followed just as they're written, do as well as the trial's line says.
+fn keeps_promises(sample: Sample, trial: Trial<F64>, recipe: Str) -> Bool {
+  promised = trial.cost else panic("only a passing trial promises anything")
+  steps = recipe.split_text(", then ").list()
+  after = after_steps(model_of(sample), steps)
+  if after.rows.any(row => row.any(distance => distance.is_nan())) { return false }
+  if not (if trial.is_metric() { after.is_metric() } else { after.is_pseudometric() }) {
+    return false
   }
 
-  expect report.trials.all(other => other.digits == 4 or other.recipe() == recipe)
+  if followed(sample, trial) is some(own) and is_exact(own) and not is_exact(after) { return false }
+
+  cost = cost_of(sample, dropped_by_steps(sample, steps[..trial.adjustments.size]), after)
+  cost.skipped_distances.count >= promised.skipped_distances.count
+    and cost.changed_searches.count <= promised.changed_searches.count
+    and cost.merged_pairs <= promised.merged_pairs
+    and (promised.flattens or not cost.flattens)
+}
+
+// Whether it's a pseudometric with no help from the tolerance.
+fn is_exact(model: Model) -> Bool {
+  Model { ..model, tolerance: Tolerance { relative: 0.0 } }.is_pseudometric()
+}
+
+fn expect_recipe_to_work(sample: Sample, trial: Trial<F64>) {
+  if not trial.is_pseudometric() {
+    expect trial.digits == 4 and not trial.recipe().contains("computed as")
+    return
+  }
+
+  expect keeps_promises(sample, trial, trial.recipe())
+
+  // A recipe only has more than four digits if it has to.
+  for digits in 4..trial.digits {
+    expect not keeps_promises(sample, trial, Trial { ..trial, digits }.recipe())
+  }
 
   // It only says how to compute its curve if it has to.
+  recipe = trial.recipe()
   (usual, advice) = recipe.cut_text(" (computed as ")
-  if advice is none { return }
-  plain = after_steps(model_of(sample), usual.split_text(", then ").list())
-  expect not keeps_promises(sample, trial, plain)
+  if advice is not none { expect not keeps_promises(sample, trial, usual) }
 }
 
-test "the recommended recipe works if it's followed just as it's printed" {
-  expect_recommendation_to_work(any_sample(each(0..2000)))
+fn expect_recipes_to_work(sample: Sample) {
+  for trial in sample.examine().trials { expect_recipe_to_work(sample, trial) }
 }
 
-test "and so it does when the searches choose it" {
-  expect_recommendation_to_work(searched_sample(each(0..1000)))
+test "every passing recipe does as well as its line says, if it's followed just as it's printed" {
+  set_time_limit(120s)
+  expect_recipes_to_work(any_sample(each(0..2000)))
+}
+
+test "and so it does when its searches skip something" {
+  set_time_limit(120s)
+  expect_recipes_to_work(searched_sample(each(0..1000)))
 }
 
 test "and when its numbers have many digits" {
-  expect_recommendation_to_work(unround_sample(each(0..2000)))
+  set_time_limit(120s)
+  expect_recipes_to_work(unround_sample(each(0..2000)))
+}
+
+test "and when it's run alone, with any limit, constants and curve" {
+  seed = each(0..1000)
+  var rng = random.new(seed)
+  sample = unround_sample(seed)
+  sizes = sample.rows().flat_map(row => row).filter(size => size.is_finite()) + [0.0]
+  var steps: List<Adjustment<F64>> = [:zero_for_copies, :longer_direction]
+  for _ in 0..1 + rng.below(3) {
+    size = sizes[rng.below(sizes.size)].abs()
+    steps.push(if rng.below(3) == 0 { :zero_within(size) } else { :add_constant(size) })
+  }
+
+  distances = examiner.measure(sample.items, (a, b) => sample.distance(a, b))
+  trial = distances.trial(steps, Curve.all.get(rng.below(10)), sample.options)
+  if trial.is_pseudometric() { expect keeps_promises(sample, trial, trial.recipe()) }
 }
 
 // Three items that are close together, and three far ones whose triangle no root can mend.
@@ -285,7 +324,7 @@ test "a recommended logarithm works though 1 + d rounds a short distance" {
   short = each(1e-8, 1e-20)
   sample = near_and_far(three(short, short, 2.0 * short), Options {})
   expect sample.examine().recommended()?.curve == :logarithm
-  expect_recommendation_to_work(sample)
+  expect_recipes_to_work(sample)
 }
 
 test "and so it does beside a tight triangle of any size, at any tolerance" {
@@ -297,9 +336,7 @@ test "and so it does beside a tight triangle of any size, at any tolerance" {
     absolute: [0.0, 1e-12][rng.below(2)],
   }
 
-  expect_recommendation_to_work(near_and_far(three(first, second, first + second), Options {
-    tolerance,
-  }))
+  expect_recipes_to_work(near_and_far(three(first, second, first + second), Options { tolerance }))
 }
 
 test "a recommended logarithm that's only a pseudometric merges nothing as it's printed" {
@@ -314,10 +351,7 @@ test "nor does any recipe beside two items at zero, however near a third is" {
   short = 0.1.powi(each(0..25))
   near = each(three(0.0, short, short), three(short, 0.0, short), three(short, short, 0.0))
   tolerance = Tolerance { relative: each(0.0, 1e-9), absolute: each(0.0, 1e-12) }
-  expect_recommendation_to_work(near_and_far(near, Options {
-    ..each(Options {}, one_each),
-    tolerance,
-  }))
+  expect_recipes_to_work(near_and_far(near, Options { ..each(Options {}, one_each), tolerance }))
 }
 
 test "a recommended angle works though only its last digit keeps two items apart" {
@@ -327,7 +361,7 @@ test "a recommended angle works though only its last digit keeps two items apart
   tolerance = Tolerance { relative: 0.0, absolute: angle.nextafter(0.0) }
   grid = three(short, short, 1.8).rows
   sample = Sample { items: [0, 1, 2], grid, options: Options { tolerance } }
-  expect_recommendation_to_work(sample)
+  expect_recipes_to_work(sample)
   expect sample.examine().recommended()?.curve == :angle
 }
 
@@ -343,7 +377,7 @@ test "a recipe speaks of infinity exactly when d / (1 + d) meets it" {
 fn words_for(after: Model) -> Text {
   if not after.is_pseudometric() { return "fails" }
   kind = if after.is_metric() { "a metric" } else { "a pseudometric" }
-  if Model { ..after, tolerance: Tolerance { relative: 0.0 } }.is_pseudometric() { return kind }
+  if is_exact(after) { return kind }
   "{kind} within the tolerance"
 }
 
