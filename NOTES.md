@@ -11,7 +11,7 @@
 4. The neighbor that I'm shown is one that pruning really skips, and that the search should have found. The far distance minus the near one, as floats subtract, exceeds the radius, and that goes for the harm under Triangles too. The one exception is a worst triangle with a negative leg that gives no such search, and then the report says that rounding can hide it.
 5. If my distances are nonnegative within the tolerance, I get a repaired table. It obeys every triangle, and raises nothing but a tolerated negative distance, to zero.
 6. The repair shortens nothing more than it has to: each entry is the length of a shortest path, with tolerated negative distances counted as zero.
-7. If I follow a recommended recipe as it's printed, my sample passes the checks.
+7. If I follow a passing trial's recipe as it's printed, it does as well as its line says. That goes for a trial that's run alone too.
 8. If an index can't rely on my distances, transformations are tried, unless I decline them.
 9. If a table's triangles hold, even just within the tolerance, none of its searches loses a neighbor.
 10. Each lost neighbor that I'm shown is within its radius, and my own search with that pivot really skips it.
@@ -47,7 +47,7 @@
 - The repair may put different items at zero, if a path of zeros joins them.
 - The repair only puts an item at zero from its own position. Copies keep the length of their shortest path, so the repaired table can still break identity.
 - d / (1 + d) takes an infinite distance to 1. Where it meets one, after the recipe's earlier steps, it's printed as `d / (1 + d) (1 if d is infinite)`.
-- If the recommended ln(1 + d) or acos(1 - d) would do worse in the checks than its trial, or merge more pairs, when computed just as it's written, its recipe adds how to compute it, as in `ln(1 + d) (computed as log1p(d))`. Other trials aren't checked for that.
+- If a passing ln(1 + d) or acos(1 - d) would do worse than its line says when computed just as it's written, its recipe adds how to compute it, as in `ln(1 + d) (computed as log1p(d))`.
 - A curve gives floats, even from whole numbers, so its trial is judged with the tolerance. The other transformations keep whole numbers exact.
 - A transformation adds floats as `+` does, so a sum may round up, or overflow to infinity.
 - A float constant that fails is raised until it passes, though not always by the least that would do. If the raise would be more than 1e-12 times the sample's largest finite distance, ignoring signs, the constant stays as it was, and its trial fails.
@@ -59,4 +59,5 @@
 - A float in the report's words or in a recipe usually has four significant digits. It's rounded to the nearest by its exact value, with an exact half going to the even digit, and then written as any float is. So the largest float is 1.798e+308, and the smallest is still 5e-324. Whole-number distances and constants, counts, percentages and items' names aren't rounded. A curve's distances are floats, so they are.
 - A violation's distances all get the fewest digits, from four up, with which they still break the property as it's judged, with my tolerance. The harms under Symmetry and Hierarchy have their violation's digits.
 - A search's radius gets the fewest digits, from four up, with which my own search at that radius still has each lost neighbor within it, and still skips it. Under Pruning, a nearest neighbor also has to look nearer than the item that's returned, and the two distances to the pivot get the fewest digits with which they still rule it out.
-- The recommended recipe's numbers get the fewest digits, from four up, with which it still passes, is a metric if its trial is, and merges no more pairs. Its line describes the unrounded numbers, so the printed ones may pass only within the tolerance though the line doesn't say so. Any other recipe has four digits, as does that of a trial that's run alone.
+- A recipe does as well as its line says if it passes, is a metric if its trial is, and only needs the tolerance if the line says so. It also has to skip as many distances, change no more searches, merge no more pairs, and only flatten if it's marked. The line describes the unrounded numbers, so the printed ones may do better.
+- A recipe's numbers all have the same count of digits, and if one constant goes to the next number up, so does any other that needs rounding. A limit on noise is always rounded to the nearest.

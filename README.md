@@ -57,7 +57,7 @@ demo/main.stet is a longer example. The function returns an Int or an F64, and m
 
 `findings.is_pseudometric()` says that the first four hold, which is what a metric index needs. `is_metric()` adds separation, and `is_ultrametric()` adds hierarchy.
 
-The transformations are the longer, the shorter or the sum of a pair's two directions, zero for equal items, the least constant that mends every triangle and leaves nothing negative (raised a little if rounding defeats it), and the curves sqrt(d), sqrt(sqrt(d)), ln(1 + d), d / (1 + d) and acos(1 - d). If different items are within `absolute` of zero but not at zero, the curves are tried again after the constant, each after a step such as `0 if |d| <= 1e-12`. To apply a curve just as its trial did, call `curve.apply(d)`, which is accurate near zero and also takes infinity. The recommended recipe can also be followed just as it's printed, since it says where its usual formula won't do, as in `d / (1 + d) (1 if d is infinite)`. A Table has `check`, `searches`, `repaired`, `adjusted`, `curved` and `trial`, to run one step alone, and `repaired` can be given a tolerance.
+The transformations are the longer, the shorter or the sum of a pair's two directions, zero for equal items, the least constant that mends every triangle and leaves nothing negative (raised a little if rounding defeats it), and the curves sqrt(d), sqrt(sqrt(d)), ln(1 + d), d / (1 + d) and acos(1 - d). If different items are within `absolute` of zero but not at zero, the curves are tried again after the constant, each after a step such as `0 if |d| <= 1e-12`. To apply a curve just as its trial did, call `curve.apply(d)`, which is accurate near zero and also takes infinity. Any passing recipe can also be followed just as it's printed, since it says where its usual formula won't do, as in `d / (1 + d) (1 if d is infinite)`. A Table has `check`, `searches`, `repaired`, `adjusted`, `curved` and `trial`, to run one step alone, and `repaired` can be given a tolerance.
 
 ## Digits
 The report's data keeps every digit. Its words and a trial's `recipe()` usually give a float four significant digits, as in `d(a, c) = 1.515, but d(a, b) = 0.5078 and d(b, c) = 0.5083`. Whole-number distances and constants, counts and your items' names are never rounded. A curve gives floats, so its distances are.
@@ -65,7 +65,7 @@ The report's data keeps every digit. Its words and a trial's `recipe()` usually 
 A float gets more digits where four would mislead you:
 - A violation has as many as show it, as in `d(a, b) = 1.00002, but d(b, a) = 1.00001`.
 - A search's radius has as many as keep its lost neighbors within it, and skipped. So 0.1234278 is `0.12343`, and 1/3 is written in full. The distances under Pruning have as many as show the skip.
-- The recommended recipe has as many as it needs to pass, as in `d + 0.414214 for different items`. **Any other recipe has four, and may fail if you copy it,** so take its numbers from the trial's `adjustments`.
+- A passing trial's recipe does as well as its line says if you copy it, in its verdict and in each figure. Its constant is the nearest number of four digits if that will do, or else the next one up, as in `d + 0.3334 for different items`. If neither will, it gets another digit and both are tried again. A failing trial's recipe has four digits.
 
 ## Searches
 Each position is the query of one search, for everything within the distance to its fifth nearest other position. The pivots are the sample's first eight different items. A search skips any other item that a pivot rules out, and it's wrong if that loses a neighbor. Each figure is a `Share`, with a `count`, a `total` and a `percentage()`. For (a - b)² on 0, 1, 3, 6 and 10, with one neighbor and one pivot, the report says:
@@ -102,7 +102,7 @@ Pass `examiner.Options { … }` as the last argument.
 - `tries_transformations` (true) can be turned off to save time.
 - `neighbor_count` (5) and `pivot_count` (8) are for the searches. Each is at least 1, and may exceed the sample's size.
 
-Time grows with the cube of the sample's size. On one core, 200 items took under a second. 1,000 took 2 to 6 seconds to check, and 7 to 55 seconds for a full report, in under 50 MB. If the recommended recipe has a number to round, it's checked again as it's printed, usually once or twice.
+Time grows with the cube of the sample's size. On one core, 200 items took under a second. 1,000 took 2 to 6 seconds to check, and 7 to 55 seconds for a full report, in under 50 MB. A passing recipe that has a number to round, a logarithm or an angle is checked again as it's printed.
 
 ## What's proved
 The laws are in proved.stet and its parts in proofs/. They're about the report's data, and not its words or printed recipes. They only cover calls that return, so it's only tested that a report doesn't panic, and that the repair's loop ends. "Whole numbers" means Ints: an F64 is a float even if it has no fraction.
@@ -145,12 +145,12 @@ That a cost's counts are otherwise right is only tested. With a curve or with fl
 - The counts of broken and tolerated pairs, and that the worst violations are listed, in order. Whole-number triangles and hierarchy are compared with a search of every triple. So are all six properties for floats, in exact arithmetic, on samples with copies, infinities and close calls.
 - For floats, `is_metric()` and its relatives, and that each repaired distance is a shortest path's length to within its last digits and obeys every triangle in exact arithmetic. The repair is compared with Bellman-Ford.
 - Which transformations are tried, that one is only called out of range if it is, and that the constant is the least for whole numbers. For floats, the constant has to pass and to be within rounding of the least, each trial's recipe is followed in the tests' own arithmetic, and each curve is undone by its inverse.
-- That the recommended recipe for floats works when every step is read from its printed words, and then merges no more pairs than its line says.
+- That each passing recipe for floats does as well as its line says, when every step is read from its printed words.
 - The searches' pivots, radii and counts, which searches and pivots are listed and in what order, and each remedy's cost. For floats these are compared with plain searches in exact arithmetic. Whole numbers have worked examples, and their own searches are compared with those of the same numbers as floats. The searches that a trial changes before its curve are also compared with an exact count, on whole numbers of many sizes.
 - That floats whose triangles hold lose no neighbor if a distance is negative, or 1e50 or more.
 - That a repair takes at most two rounds of shortcuts, which keeps its time cubic.
 - That a real search makes the reported skip, for symmetric whole numbers.
 - That rounding only hides both searches of a triangle if a leg is negative. Also that the harm under Triangles is a skip in floats, or else comes with a warning.
 - The rounding, which is compared with rounding a float's full decimals by hand, and that whole numbers are written in full.
-- That violations, lost neighbors and the harm under Triangles are still true when they're read back from the words. The digits are chosen by checking that on every call, as they are for the recommended recipe.
+- That violations, lost neighbors and the harm under Triangles are still true when they're read back from the words. The digits are chosen by checking that on every call, as they are for a passing recipe.
 - The default options, and the rest of the wording.

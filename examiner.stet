@@ -16,6 +16,7 @@ part parts/searches
 part parts/flattening
 part parts/transformations
 part parts/trials
+part parts/recipes
 part parts/digits
 part parts/wording
 part proofs/detours
@@ -56,12 +57,8 @@ pub fn Report.recommended(self) -> read Trial<D>? {
     }
   }
 
-  @trials[try find_recommended(@trials)]
-}
-
-fn find_recommended<D: Distance>(trials: [Trial<D>]) -> Size? {
-  best = try trials.filter_map(trial => trial.rank()).min()
-  trials.find_where(trial => trial.rank() == best)
+  best = try @trials.filter_map(trial => trial.rank()).min()
+  @trials[try @trials.find_where(trial => trial.rank() == best)]
 }
 
 // Lower is better. A failing trial has no rank.
@@ -108,15 +105,7 @@ pub fn Table.examine(take self, options: Options = Options {}) -> Report<D> {
     findings.triangles.worst.first().map(broken => @skipped_neighbor(broken, options.tolerance))
   repaired = some(@repaired(options.tolerance)) catch NegativeDistance(_) { none }
   repair_cost = repaired.map(remedy => @cost_of([], remedy, remedy, options))
-  var trials = if options.tries_transformations { @trials(findings, options) } else { [] }
-
-  // Each can take another check, so they're only asked of the recipe that the user is told to
-  // follow.
-  if find_recommended(trials) is some(at) {
-    if @is_spoiled_by_usual_formula(trials[at], options) { trials[at].needs_care = true }
-    trials[at].digits = @recipe_digits(trials[at], options)
-  }
-
+  trials = if options.tries_transformations { @trials(findings, options) } else { [] }
   Report {
     measured: self,
     findings,

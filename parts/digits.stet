@@ -12,6 +12,18 @@ fn fewest_digits(are_enough: fn(Digits) -> Bool) -> Digits {
   all_digits
 }
 
+// Tries the nearest number and then the next one up, before it adds a digit.
+fn shortest_rounding(keeps_line_true: fn(Rounding) -> Bool) -> Rounding {
+  for digits in usual_digits..all_digits {
+    for rounds_up in [false, true] {
+      rounding = Rounding { digits, rounds_up }
+      if keeps_line_true(rounding) { return rounding }
+    }
+  }
+
+  Rounding { digits: all_digits, rounds_up: false }
+}
+
 // The digits with which this distance still doesn't count as zero, or still does.
 fn Leg.digits(self, tolerance: Tolerance) -> Digits {
   fewest_digits(digits => {

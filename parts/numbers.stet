@@ -41,6 +41,9 @@ pub trait Distance: Number + Ordered + Plain {
 
   // The distance that a reader gets from those words.
   rounded(self, digits: Digits) -> Self
+
+  // The next number up from that one, with as many digits. What needs no rounding stays as it is.
+  next_up(self, digits: Digits) -> Self
 }
 
 pub Int is Distance {
@@ -56,6 +59,7 @@ pub Int is Distance {
   fn last_digit(self) -> i128 { 1 }
   fn in_words(self, _digits: Digits) -> Text { "{self}" }
   fn rounded(self, _digits: Digits) -> Int { self }
+  fn next_up(self, _digits: Digits) -> Int { self }
 }
 
 pub F64 is Distance {
@@ -77,6 +81,7 @@ pub F64 is Distance {
   fn last_digit(self) -> F64 { @nextafter(F64.infinity()) - self }
   fn in_words(self, digits: Digits) -> Text { float_in_words(self, digits) }
   fn rounded(self, digits: Digits) -> F64 { rounded_float(self, digits) }
+  fn next_up(self, digits: Digits) -> F64 { next_float_up(self, digits) }
 }
 
 fn sum_rounded_down(a: F64, b: F64) -> F64 {

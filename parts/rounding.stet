@@ -8,10 +8,30 @@ pub type Digits = Int where usual_digits <= it <= all_digits
 const usual_digits = 4
 const all_digits = 17
 
+// A number is rounded to the nearest with these digits, or else to the next one up from that.
+data Rounding { digits: Digits, rounds_up: Bool }
+
+fn Rounding.apply<D: Distance>(self, number: D) -> D {
+  if @rounds_up { number.next_up(@digits) } else { number.rounded(@digits) }
+}
+
+fn Rounding.in_words<D: Distance>(self, number: D) -> Text {
+  (if @rounds_up { number.next_up(@digits) } else { number }).in_words(@digits)
+}
+
 // The float that a reader gets from `float_in_words`.
 fn rounded_float(value: F64, digits: Digits) -> F64 {
   (whole, exponent) = nearest_decimal(value, digits) else return value
   F64.from_decimal(whole, exponent)
+}
+
+fn next_float_up(value: F64, digits: Digits) -> F64 {
+  (whole, exponent) = nearest_decimal(value, digits) else return value
+
+  // The step changes at a power of ten: 9.999, 10, 10.01, and -10.01, -10, -9.999.
+  if whole == 10.pow(digits) { return F64.from_decimal(whole + 10, exponent) }
+  if whole == -(10.pow(digits - 1)) { return F64.from_decimal(10 * whole + 1, exponent - 1) }
+  F64.from_decimal(whole + 1, exponent)
 }
 
 fn float_in_words(value: F64, digits: Digits) -> Text {

@@ -56,14 +56,19 @@ fn Adjustment.apply(self, there: D, back: D, are_copies: Bool) -> D? {
   }
 }
 
-// The step that a reader gets from a recipe with these digits. It's none if they'd overflow.
-fn Adjustment.rounded(self, digits: Digits) -> Adjustment<D>? {
+// The step that a reader gets from a recipe that's rounded this way. It's none if that overflows.
+fn Adjustment.rounded(self, rounding: Rounding) -> Adjustment<D>? {
   match self {
-    :zero_within(limit) => some(:zero_within(try as_constant<D>(limit.rounded(digits).widened())))
+    :zero_within(limit) =>
+      some(:zero_within(try unless_overflowed(limit, limit.rounded(rounding.digits))))
     :add_constant(constant) =>
-      some(:add_constant(try as_constant<D>(constant.rounded(digits).widened())))
+      some(:add_constant(try unless_overflowed(constant, rounding.apply(constant))))
     else => self
   }
+}
+
+fn unless_overflowed<D: Distance>(number: D, rounded: D) -> D? {
+  if F64(rounded).is_finite() == F64(number).is_finite() { rounded } else { none }
 }
 
 // A trial has to judge the floats that the user's own `+` will give, so this doesn't round down as

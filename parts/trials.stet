@@ -9,8 +9,10 @@ pub data Trial<D: Distance> {
   outcome: Outcome<D>,
   // The curve's usual formula won't do for these distances, so the recipe has a more careful one.
   needs_care: Bool = false,
-  // How many the recipe gives its floats. The recommended one has more than usual if it needs them.
+  // How many the recipe gives its floats. One that passes has more than usual if it needs them.
   digits: Digits = usual_digits,
+  // The recipe has the next constant up from the nearest, since the nearest won't do.
+  rounds_up: Bool = false,
   cost: Cost?,
 } where (cost is not none) == outcome.is_pseudometric()
 
@@ -38,7 +40,7 @@ pub fn Trial.is_metric(self) -> Bool {
 }
 
 // Makes the adjustments in order, applies the curve if there is one, and checks the result. If that
-// passes, it rehearses the searches too.
+// passes, it rehearses the searches too, and sees that its recipe works as it's printed.
 pub fn Table.trial(
   self,
   take adjustments: List<Adjustment<D>>,
@@ -54,82 +56,18 @@ pub fn Table.trial(
   }
 
   needs_care = curve == :saturation and @has_infinity_after(adjustments)
-  Trial { adjustments, curve, outcome, needs_care, cost }
+  var trial = Trial { adjustments, curve, outcome, needs_care, cost }
+  if not trial.is_pseudometric() { return trial }
+
+  if @is_spoiled_by_usual_formula(trial, options) { trial.needs_care = true }
+  Rounding { digits, rounds_up } = @recipe_rounding(trial, options)
+  Trial { ..trial, digits, rounds_up }
 }
 
 fn Table.has_infinity_after(self, adjustments: [Adjustment<D>]) -> Bool {
   // An adjustment that's out of range ends the trial before its curve.
   adjusted = @after(adjustments) catch _ { return false }
   adjusted.rows.any(row => row.any(distance => not F64(distance).is_finite()))
-}
-
-// Whether a trial that passed would get a worse verdict, or merge more pairs, if its curve were
-// computed just as it's usually written.
-fn Table.is_spoiled_by_usual_formula(self, trial: Trial<D>, options: Options) -> Bool {
-  curve = trial.curve else return false
-  if curve is not :logarithm | :angle { return false }
-
-  usual = @followed(trial.adjustments, curve, needs_care: false) catch _ {
-    panic("the usual formula has a value wherever the curve does")
-  }
-
-  not @keeps_promises(trial, usual, usual.check(options), options.tolerance)
-}
-
-// The fewest digits with which a passing trial's recipe does as well as its line says. A constant
-// that's rounded down can leave a triangle broken, for example.
-fn Table.recipe_digits(self, trial: Trial<D>, options: Options) -> Digits {
-  var suspects = List<Triangle<F64>>()
-  fewest_digits(digits => {
-    steps = trial.adjustments.filter_map(adjustment => adjustment.rounded(digits))
-    if steps.size < trial.adjustments.size { return false }
-    if steps == trial.adjustments { return true }
-    followed = @followed(steps, trial.curve, trial.needs_care) catch _ { return false }
-
-    // A whole check takes cubic time, so the likeliest faults are looked for first.
-    if not followed.check_nonnegativity(options).holds()
-        or suspects.any(suspect => followed.breaks(suspect, options.tolerance)) {
-      return false
-    }
-
-    findings = followed.check(options)
-    suspects = findings.triangles.worst
-    @keeps_promises(trial, followed, findings, options.tolerance)
-  })
-}
-
-// Whether these distances break the triangle of the same three items.
-fn Table.breaks(self, triangle: Triangle<D>, tolerance: Tolerance) -> Bool {
-  Triangle { direct, first, second } =
-    @triangle(triangle.direct.from, triangle.first.to, triangle.direct.to)
-  fit(direct.distance, first.distance.plus(second.distance), tolerance) is :exceeds_by(_)
-}
-
-// The floats that a user gets by following a recipe's formulas just as they're written.
-fn Table.followed(self, steps: [Adjustment<D>], curve: Curve?, needs_care: Bool) -> Table<F64> {
-  adjusted = @after(steps)
-  adjusted.transformed((a, b) => {
-    distance = F64(adjusted.rows[a][b])
-    match curve {
-      none => some(distance)
-      some(:logarithm) if not needs_care => (1.0 + distance).ln()
-      some(:angle) if not needs_care => (1.0 - distance).acos()
-      some(chosen) => chosen.apply(distance)
-    }
-  })
-}
-
-// Whether these distances, which have these findings, are as good as a passing trial's line says.
-fn Table.keeps_promises(
-  self,
-  trial: Trial<D>,
-  followed: Table<F64>,
-  findings: Findings<F64>,
-  tolerance: Tolerance,
-) -> Bool {
-  cost = trial.cost else panic("a trial that passed has a cost")
-  has_verdict = if trial.is_metric() { findings.is_metric() } else { findings.is_pseudometric() }
-  has_verdict and @pairs_merged_by(followed, tolerance) <= cost.merged_pairs
 }
 
 fn Table.outcome_and_cost(

@@ -195,7 +195,8 @@ fn Report.trial_lines(self, names: [Text]) -> List<Text> {
 
 // The steps as formulas, in which d is the distance so far.
 pub fn Trial.recipe(self) -> Text {
-  var steps = @adjustments.map(adjustment => adjustment.formula(@digits))
+  rounding = Rounding { digits: @digits, rounds_up: @rounds_up }
+  var steps = @adjustments.map(adjustment => adjustment.formula(rounding))
   if @curve is some(curve) {
     steps.push(if @needs_care { curve.careful_formula() } else { curve.formula })
   }
@@ -213,14 +214,14 @@ fn Curve.careful_formula(self) -> Str {
   }
 }
 
-fn Adjustment.formula(self, digits: Digits) -> Text {
+fn Adjustment.formula(self, rounding: Rounding) -> Text {
   match self {
     :longer_direction => "max(d(a, b), d(b, a))"
     :shorter_direction => "min(d(a, b), d(b, a))"
     :sum_of_directions => "d(a, b) + d(b, a)"
     :zero_for_copies => "0 for equal items"
-    :zero_within(limit) => "0 if |d| <= {limit.in_words(digits)}"
-    :add_constant(constant) => "d + {constant.in_words(digits)} for different items"
+    :zero_within(limit) => "0 if |d| <= {limit.in_words(rounding.digits)}"
+    :add_constant(constant) => "d + {rounding.in_words(constant)} for different items"
   }
 }
 

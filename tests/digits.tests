@@ -313,14 +313,10 @@ test "a recipe's constant is rounded, in the report and alone, but not in the da
     == "0 if |d| <= 123456, then d + 654321 for different items"
 }
 
-test "a recommended constant has as many digits as it takes to mend the triangles" {
+test "a recommended constant is rounded up if it takes that to mend the triangles" {
   // No curve can mend a detour of zeros.
-  (miss, constant) = each(
-    (2.0 / 3.0, "0.6667"),
-    (0.1 + 0.2, "0.3"),
-    (0.1234278, "0.12343"),
-    (1.0 / 3.0, "0.333333333"),
-  )
+  (miss, constant) =
+    each((2.0 / 3.0, "0.6667"), (0.1 + 0.2, "0.3001"), (0.1234278, "0.1235"), (1.0 / 3.0, "0.3334"))
 
   distances = three(0.0, 0.0, miss)
   recipe = "d + {constant} for different items"
@@ -330,16 +326,15 @@ test "a recommended constant has as many digits as it takes to mend the triangle
   expect words(distances).contains("\n  Recommended: {recipe}\n")
 }
 
-test "or to leave nothing negative, or to be a float at all" {
-  (lowest, constant) = each((-0.1234278, "0.12343"), (-1.79762e308, "1.79762e+308"))
+test "or to leave nothing negative, and it gets more digits to be a float at all" {
+  (lowest, constant) = each((-0.1234278, "0.1235"), (-1.79762e308, "1.79762e+308"))
   expect two(lowest, lowest).examine().recommended()?.recipe()
     == "d + {constant} for different items"
 }
 
-test "a constant that isn't recommended has four, though it's rounded down" {
-  report = three(1.0, 1.0, 2.0 + 1.0 / 3.0).examine()
-  expect report.recommended()?.curve == :square_root
-  expect report.trials[5].recipe() == "d + 0.3333 for different items"
+test "a constant that fails has the nearest four digits" {
+  trial = three(1.0, 1.0, 3.0).trial([:add_constant(1.0 / 3.0)])
+  expect not trial.is_pseudometric() and trial.recipe() == "d + 0.3333 for different items"
 }
 
 test "a constant that's called a metric mends the triangle as it's printed" {
@@ -347,13 +342,40 @@ test "a constant that's called a metric mends the triangle as it's printed" {
   distances = three(leg, leg, direct)
   recipe = "d + {constant} for different items"
   expect words(distances).contains("\n  {recipe}: a metric; ")
-  expect distances.trial(distances.examine().trials[5].adjustments).recipe() == recipe
+  steps = distances.examine().trials[5].adjustments
+  expect steps == [:add_constant(direct - 2.0 * leg)] and distances.trial(steps).recipe() == recipe
 }
 
 test "and it doesn't lean on the tolerance, unless its line says so" {
-  text = words(three(0.1, 0.1, 1000000000400.0))
+  distances = three(0.1, 0.1, 1000000000400.0)
+  expect distances.examine().recommended()?.adjustments == [:add_constant(1000000000399.8)]
+
+  text = words(distances)
   expect text.contains("\n  d + 1001000000000 for different items: a metric; ")
   expect text.contains("\n  Recommended: d + 1001000000000 for different items\n")
+}
+
+test "it gets another digit if four would skip fewer distances than its line says" {
+  // From b, the first item only rules out d while the constant is below 0.33338.
+  distances = Table<F64>.from_rows([
+    [0.0, 1.0, 1.5, 2.33338],
+    [1.0, 0.0, 1.0, 1.5],
+    [1.5, 1.0, 0.0, 1.0],
+    [2.33338, 1.5, 1.0, 0.0],
+  ])
+
+  trial = distances.trial([:add_constant(0.3333612)], none, one_each)
+  expect trial.recipe() == "d + 0.33336 for different items"
+}
+
+test "a number that's infinite already doesn't give the others more digits" {
+  expect sixths().trial([:zero_within(1.23456e-12), :add_constant(F64.infinity())]).recipe()
+    == "0 if |d| <= 1.235e-12, then d + Infinity for different items"
+}
+
+test "a constant isn't rounded to where d / (1 + d) would meet an infinity" {
+  trial = two(1.6976e308, 1.6976e308).trial([:add_constant(1.00092e307)], :saturation)
+  expect trial.recipe() == "d + 1.0009e+307 for different items, then d / (1 + d)"
 }
 
 // Two items have noise between them, and two others are `near`.

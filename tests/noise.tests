@@ -65,8 +65,7 @@ test "the curves are tried again on cosine distance without its noise" {
   expect report.trials.size == 12
   expect report.trials[7].recipe() == "0 for equal items, then 0 if |d| <= 1e-12, then sqrt(d)"
   expect report.trials[7].is_pseudometric() and not report.trials[7].is_metric()
-  expect report.recommended()?.recipe()
-    == "0 for equal items, then d + 0.414214 for different items"
+  expect report.recommended()?.recipe() == "0 for equal items, then d + 0.4143 for different items"
 }
 
 test "a root that magnifies noise above zero is tried without it too" {

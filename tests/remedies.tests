@@ -68,7 +68,9 @@ fn unrounded_steps(trial: Trial<F64>) -> List<Text> {
   steps = recipe.split_text(", then ").list()
   List.filled_by(trial.adjustments.size, at => match trial.adjustments[at] {
     :add_constant(number) | :zero_within(number) => {
-      printed = Distance.in_words(number, trial.digits)
+      is_raised = trial.rounds_up and trial.adjustments[at] is :add_constant(_)
+      shown = if is_raised { Distance.next_up(number, trial.digits) } else { number }
+      printed = Distance.in_words(shown, trial.digits)
       (before, after) = steps[at].cut_text(" {printed}")
       "{before} {number}{after else panic("the step has its number, rounded")}"
     }
@@ -255,15 +257,19 @@ fn is_exact(model: Model) -> Bool {
 
 fn expect_recipe_to_work(sample: Sample, trial: Trial<F64>) {
   if not trial.is_pseudometric() {
-    expect trial.digits == 4 and not trial.recipe().contains("computed as")
+    expect trial.digits == 4 and not trial.rounds_up and not trial.recipe().contains("computed as")
     return
   }
 
   expect keeps_promises(sample, trial, trial.recipe())
 
-  // A recipe only has more than four digits if it has to.
-  for digits in 4..trial.digits {
-    expect not keeps_promises(sample, trial, Trial { ..trial, digits }.recipe())
+  // A recipe is only rounded up, or given more than four digits, if it has to be.
+  for digits in 4..=trial.digits {
+    for rounds_up in [false, true] {
+      if (digits, rounds_up) < (trial.digits, trial.rounds_up) {
+        expect not keeps_promises(sample, trial, Trial { ..trial, digits, rounds_up }.recipe())
+      }
+    }
   }
 
   // It only says how to compute its curve if it has to.
@@ -304,7 +310,7 @@ test "and when it's run alone, with any limit, constants and curve" {
 
   distances = examiner.measure(sample.items, (a, b) => sample.distance(a, b))
   trial = distances.trial(steps, Curve.all.get(rng.below(10)), sample.options)
-  if trial.is_pseudometric() { expect keeps_promises(sample, trial, trial.recipe()) }
+  expect_recipe_to_work(sample, trial)
 }
 
 // Three items that are close together, and three far ones whose triangle no root can mend.

@@ -33,9 +33,16 @@ test "the largest floats don't become infinite, nor the smallest zero" {
     == ["1.798e+308", "-1.798e+308", "1.797e+308", "2.225e-308", "5e-324"]
 }
 
+test "the next one up has as many digits, on either side of a power of ten" {
+  expect [1.0 / 3.0, 2.0 / 3.0, -1.0 / 3.0, 9.9994, 9.9996, -10.004, -9.9996, 0.25].map(
+    distance => Distance.next_up(distance, 4)
+  ) == [0.3334, 0.6668, -0.3332, 10.0, 10.01, -9.999, -9.999, 0.25]
+}
+
 test "a whole number is never rounded" (distance: Int, digits: Digits) {
   expect Distance.in_words(distance, digits) == "{distance}"
   expect Distance.rounded(distance, digits) == distance
+  expect Distance.next_up(distance, digits) == distance
 }
 
 test "the words for a float read back as its rounded value" (distance: F64, digits: Digits) {

@@ -1,0 +1,98 @@
+// Makes sure that a passing trial's recipe does as well as its line says, when it's followed just
+// as it's printed.
+
+part of examiner
+
+// Whether the curve would let the user down if it were computed just as it's usually written.
+fn Table.is_spoiled_by_usual_formula(self, trial: Trial<D>, options: Options) -> Bool {
+  if trial.curve is not some(:logarithm | :angle) { return false }
+
+  var suspects = List<Triangle<F64>>()
+  not @keeps_promises(trial, trial.adjustments, options, edit suspects)
+}
+
+// A constant that's rounded down can leave a triangle broken, and one that's rounded up can skip
+// fewer distances.
+fn Table.recipe_rounding(self, trial: Trial<D>, options: Options) -> Rounding {
+  var suspects = List<Triangle<F64>>()
+  shortest_rounding(rounding => {
+    steps = trial.adjustments.filter_map(adjustment => adjustment.rounded(rounding))
+    steps.size == trial.adjustments.size
+      and (steps == trial.adjustments or @keeps_promises(trial, steps, options, edit suspects))
+  })
+}
+
+// Whether these steps, in place of a passing trial's own, are as good as its line says. Checking
+// the triangles takes cubic time, so that comes last, and `suspects` keeps the broken ones for the
+// next call to try first.
+fn Table.keeps_promises(
+  self,
+  trial: Trial<D>,
+  steps: [Adjustment<D>],
+  options: Options,
+  edit suspects: List<Triangle<F64>>,
+) -> Bool {
+  promised = trial.cost else panic("a trial that passed has a cost")
+  adjusted = @after(steps) catch _ { return false }
+  followed = adjusted.curved_as_written(trial.curve, trial.needs_care) catch _ { return false }
+
+  // A line that doesn't mention the tolerance promises to pass without it.
+  claimed = if trial.outcome.needs_tolerance() {
+    options
+  } else {
+    Options { ..options, tolerance: Tolerance { relative: 0.0 } }
+  }
+
+  if suspects.any(suspect => followed.breaks(suspect, claimed.tolerance))
+      or not followed.check_nonnegativity(claimed).holds()
+      or not followed.check_identity(claimed).holds()
+      or not followed.check_symmetry(claimed).holds()
+      or (trial.is_metric() and not followed.check_separation(options).holds()) {
+    return false
+  }
+
+  before_constants = @before_constants(steps) catch _ { panic("these steps have just been taken") }
+  if not @cost_of(before_constants, adjusted, followed, options).is_as_good_as(promised) {
+    return false
+  }
+
+  triangles = followed.check_triangles(claimed)
+  suspects.append(triangles.worst)
+  triangles.holds()
+}
+
+fn Outcome.needs_tolerance(self) -> Bool {
+  match self {
+    :adjusted(findings) => findings.tolerated_misses() > 0
+    :curved(findings) => findings.tolerated_misses() > 0
+    :out_of_range(_) => false
+  }
+}
+
+fn Cost.is_as_good_as(self, other: Cost) -> Bool {
+  @skipped_distances.count >= other.skipped_distances.count
+    and @changed_searches.count <= other.changed_searches.count
+    and @merged_pairs <= other.merged_pairs
+    and (other.flattens or not @flattens)
+}
+
+// Whether these distances break the triangle of the same three items.
+fn Table.breaks(self, triangle: Triangle<D>, tolerance: Tolerance) -> Bool {
+  Triangle { direct, first, second } =
+    @triangle(triangle.direct.from, triangle.first.to, triangle.direct.to)
+  fit(direct.distance, first.distance.plus(second.distance), tolerance) is :exceeds_by(_)
+}
+
+// The floats that a user gets from the formula that a recipe gives for its curve, if it has one.
+fn Table.curved_as_written(self, curve: Curve?, needs_care: Bool) -> Table<F64> {
+  @transformed((a, b) => {
+    distance = F64(@rows[a][b])
+    match curve {
+      none => some(distance)
+      some(:logarithm) if not needs_care => (1.0 + distance).ln()
+      some(:saturation) if not needs_care => distance / (1.0 + distance)
+      some(:angle) if not needs_care => (1.0 - distance).acos()
+      some(chosen) => chosen.apply(distance)
+    }
+  })
+}
