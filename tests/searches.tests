@@ -179,6 +179,29 @@ test "they don't warn if the triangles hold, even just within the tolerance" {
   expect words(three(2.0, 1.0, 3.000000000001), one_each, [1, 2, 3]).size == 4
 }
 
+const symmetry_warning =
+  "Symmetry is broken, so an index that keeps one direction can lose other neighbors."
+
+const tolerance_warning =
+  "Triangles hold only within the tolerance, so a search without it can lose a neighbor."
+
+fn first(count: Size) -> List<Int> { List.filled_by(count, at => at) }
+
+test "they warn if symmetry is broken, though no search is wrong" {
+  steps = examiner.measure(first(12), (a, b) => if a <= b { b - a } else { 2 * (a - b) })
+  lines = words(steps, Options {}, first(12))
+  expect lines[1] == "Wrong searches: 0 of 12" and lines[4..] == [symmetry_warning]
+}
+
+test "and if the triangles only hold within the tolerance" {
+  tenths = examiner.measure(first(30), (a, b) => (F64(a) / 10.0 - F64(b) / 10.0).abs())
+  lines = words(tenths, Options {}, first(30))
+  expect lines[1] == "Wrong searches: 0 of 30" and lines[4..] == [tolerance_warning]
+
+  whole = examiner.measure(first(30), (a, b) => (a - b).abs())
+  expect words(whole, Options {}, first(30)).size == 4
+}
+
 test "they give no percentage for 0 of 0 distances" {
   items = List.filled(each(0, 1), 7)
   expect words(examiner.measure(items, squared_difference), one_each, items) == [
