@@ -2,7 +2,9 @@
 
 import examiner { Distance, Options, Searches, Share, Table, Tolerance }
 import ./model { model_of }
-import ./samples { Sample, Small, one_each, searched_sample, squared_difference, three }
+import ./samples {
+  Sample, Small, one_each, one_way_sample, searched_sample, squared_difference, three,
+}
 
 fn squares() -> Table<Int> { examiner.measure([0, 1, 3, 6, 10], squared_difference) }
 
@@ -200,6 +202,30 @@ test "and if the triangles only hold within the tolerance" {
 
   whole = examiner.measure(first(30), (a, b) => (a - b).abs())
   expect words(whole, Options {}, first(30)).size == 4
+}
+
+// Whether the usual index loses a neighbor, with any pivot and any radius. It keeps only each
+// item's distance to the pivot, and compares the gap between two of those with the radius.
+fn can_lose_neighbor(rows: [List<F64>]) -> Bool {
+  positions = first(rows.size)
+  positions.any(query => positions.any(item => positions.any(pivot => {
+    query != item
+      and pivot != query
+      and pivot != item
+      and (rows[query][pivot] - rows[item][pivot]).abs() > rows[query][item]
+  })))
+}
+
+test "if the usual index can lose a neighbor, the words show a wrong search or a warning" {
+  seed = each(0..2000)
+  sample = if seed < 1500 { searched_sample(seed) } else { one_way_sample(seed) }
+  distances = examiner.measure(sample.items, (a, b) => sample.distance(a, b))
+  lines = words(distances, Options { ..sample.options, tries_transformations: false }, sample.items)
+
+  // An asymmetry that's within the tolerance gets no warning.
+  symmetry = model_of(sample).tally(:symmetry)
+  if symmetry.misses.is_empty() and symmetry.tolerated_pairs > 0 { return }
+  if can_lose_neighbor(distances.rows) { expect lines.size > 4 }
 }
 
 test "they give no percentage for 0 of 0 distances" {
