@@ -3,6 +3,7 @@
 ## Open questions about the spec
 - Are more than four digits welcome where four would break rule 1, 4, 7, 10 or 11? Those rules outrank the ticket on rounding, so such numbers get the fewest more digits that keep them. Otherwise the report could say "d(a, b) = 1, but d(b, a) = 1", or recommend "d + 0.4142" where that leaves a triangle broken. It's common for a search's radius, since one that's rounded down leaves its neighbor outside: a radius of 1/3 is written in full. Rounding radii and constants up would be shorter, but the ticket says to round to the nearest.
 - Should those rules cover more? They don't speak of a recipe that isn't recommended, or of the harms under Symmetry and Hierarchy, so those are rounded as the ticket says. Such a recipe can fail if it's copied as printed, though its trial passed, and such a harm's radius or height can be just below the true one.
+- Should an asymmetry that's within the tolerance get a warning under Searches too? It gets none, since symmetry isn't broken. But an index that keeps one direction and has no tolerance can lose a neighbor to it, even if the triangles hold exactly.
 
 ## Rules that must always hold
 1. I'm never accused falsely: each violation names items of my sample and the distances that my function gave for them, and those distances do break the property. The words may round them, but they still break it as they're printed.
@@ -35,7 +36,7 @@
 - Each position is the query of one search. Its radius is the distance from it to its `neighbor_count`th nearest other position, or to the farthest if there are fewer. Its neighbors are all other positions within that radius, compared exactly, so ties and copies count.
 - A search uses every pivot except the query's own position, and never skips a pivot. It skips any other item that one of its pivots rules out: by either bound, by more than the tolerance, and also as floats subtract. A neighbor that's skipped is lost, and a search that loses any is wrong.
 - Only wrong searches are listed, up to `worst_count`: most lost first, then in the sample's order. Each has its lost neighbors in the sample's order, with the first pivot that rules each out. The words name three, and count the rest.
-- If a triangle is broken but no search is wrong, the words warn that other searches can still lose a neighbor.
+- If a triangle is broken but no search is wrong, the words warn that other searches can still lose a neighbor. The warnings on symmetry and on the tolerance come after that, whether or not a search is wrong.
 - Skipped distances are out of n × (n - 1). Their percentage is rounded down, and there's none for 0 of 0.
 - A remedy is the repair, or a trial that gives a pseudometric or a metric. Its searches are run on its own distances, with the same pivots and its own radii. One is changed if a neighbor that it had under my distances is now beyond its radius by more than the tolerance. Gaining a tied neighbor is no change.
 - A trial that ends in a curve changes just the searches that its earlier steps change. They're judged on the distances before the curve, and exactly if those are whole numbers. Its skipped distances and merged pairs come from the distances after the curve.

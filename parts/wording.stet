@@ -165,6 +165,17 @@ fn Report.search_lines(self, names: [Text]) -> List<Text> {
     lines.push("A triangle is broken, so other searches can still lose a neighbor.")
   }
 
+  // These searches know both directions and allow for the tolerance, but the user's may not.
+  if not @findings.symmetry.holds() {
+    lines.push("Symmetry is broken, so an index that keeps one direction can lose other neighbors.")
+  }
+
+  if @findings.triangles.verdict() == :holds_within_tolerance {
+    lines.push(
+      "Triangles hold only within the tolerance, so a search without it can lose a neighbor."
+    )
+  }
+
   lines
 }
 

@@ -168,7 +168,7 @@ test "they warn if a triangle is broken though no search is wrong" {
   ]
 }
 
-test "they don't warn if the triangles hold, even just within the tolerance" {
+test "they don't warn of a broken triangle if the triangles hold, even just within the tolerance" {
   items = [0, 0, 2, 4, 9]
   line = examiner.measure(items, (a, b) => (a - b).abs())
   expect words(line, Options { ..one_each, pivot_count: 2 }, items) == [
@@ -178,7 +178,7 @@ test "they don't warn if the triangles hold, even just within the tolerance" {
     "Skipped distances: 7 of 20 (35%)",
   ]
 
-  expect words(three(2.0, 1.0, 3.000000000001), one_each, [1, 2, 3]).size == 4
+  expect words(three(2.0, 1.0, 3.000000000001), one_each, [1, 2, 3])[4..] == [tolerance_warning]
 }
 
 const symmetry_warning =
@@ -202,6 +202,16 @@ test "and if the triangles only hold within the tolerance" {
 
   whole = examiner.measure(first(30), (a, b) => (a - b).abs())
   expect words(whole, Options {}, first(30)).size == 4
+}
+
+test "each warning that applies comes last, even after a wrong search" {
+  rows: List<List<F64>> = [[0.0, 2.0, 3.000000000001], [2.0, 0.0, 1.0], [2.5, 1.0, 0.0]]
+  expect words(Table<F64>.from_rows(rows), one_each, first(3))[4..]
+    == [symmetry_warning, tolerance_warning]
+
+  lopsided = examiner.measure([0, 1, 3], (a, b) => squared_difference(a, b) + max(a - b, 0))
+  expect words(lopsided, one_each, [0, 1, 3])[4..]
+    == ["A search within 6 of 3 loses 1 (ruled out by 0).", symmetry_warning]
 }
 
 // Whether the usual index loses a neighbor, with any pivot and any radius. It keeps only each

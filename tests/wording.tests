@@ -66,6 +66,7 @@ test "each failure of a pair has its own harm" {
       Wrong searches: 0 of 2
       Lost neighbors: 0 of 2
       Skipped distances: 0 of 2 (0%)
+      Symmetry is broken, so an index that keeps one direction can lose other neighbors.
 
     Transformations
       0 for equal items, then max(d(a, b), d(b, a)): a pseudometric (separation: d(A, B) = 0); distances skipped: 0 of 2 (0%), searches changed: 0 of 2, pairs merged: 1
@@ -133,6 +134,7 @@ test "every broken pair is counted, the worst are listed, and the harm is that o
       Lost neighbors: 0 of 12
       Skipped distances: 0 of 12 (0%)
       A triangle is broken, so other searches can still lose a neighbor.
+      Symmetry is broken, so an index that keeps one direction can lose other neighbors.
 
     Repair
       Shortest paths lower 6 of the table's 16 entries; distances skipped: 0 of 12 (0%), searches changed: 0 of 4.
