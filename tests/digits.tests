@@ -105,6 +105,23 @@ test "and so does one that would only be broken as floats add" {
     .contains("  d(a, c) = 1.235e-20, but d(a, b) = 1 and d(b, c) = -1\n")
 }
 
+test "the height under Hierarchy reaches the legs that it joins" {
+  expect words(three(1.0 / 3.0, 1.0 / 3.0, 1.0)).contains(
+    "  d(a, c) = 1, but d(a, b) = 0.3333 and d(b, c) = 0.3333\n"
+      + "  Harm: single-linkage clustering at 0.3334 puts a with c, though they're 1 apart.\n"
+  )
+}
+
+test "the radius under Symmetry reaches its neighbor, and stays below what the index keeps" {
+  (there, kept, radius) =
+    each((1.0, "1", "0.3334"), (0.33338, "0.3334", "0.33334"), (0.33344, "0.3334", "0.33334"))
+
+  expect words(two(there, 1.0 / 3.0)).contains(
+    "  Harm: an index that keeps only {kept} for this pair "
+      + "leaves a out of a search within {radius} of b.\n"
+  )
+}
+
 fn any_sample(seed: Size) -> Sample {
   if seed < 1000 { searched_sample(seed) } else { unround_sample(seed) }
 }
