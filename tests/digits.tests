@@ -1,6 +1,6 @@
 // The digits that the report's words give a float, and that they're true as they're printed.
 
-import examiner { Distance, Options, Table, Tolerance }
+import examiner { Distance, Options, Report, Table, Tolerance }
 import ./model { judge, model_of }
 import ./samples { Sample, one_each, searched_sample, squared_difference, three, unround_sample }
 
@@ -128,7 +128,13 @@ fn any_sample(seed: Size) -> Sample {
 
 fn number_at_start(text: Str) -> F64 {
   word = text.cut(' ').0.trim_chars(ascii_set(",.)"))
-  if word == "Infinity" { F64.infinity() } else { word.to_float() else panic("it's a number") }
+  if word == "Infinity" { return F64.infinity() }
+
+  // A number that's rounded up past the largest float is read as a program would read it.
+  word.to_float() else {
+    expect word.ends_with("e+308")
+    if word.starts_with("-") { -F64.infinity() } else { F64.infinity() }
+  }
 }
 
 // The numbers that follow each use of a phrase.
@@ -204,6 +210,49 @@ fn distances_of(found: examiner.Triangle<F64>) -> List<F64> {
 
 fn rounded(distances: [F64], digits: examiner.Digits) -> List<F64> {
   distances.map(distance => Distance.rounded(distance, digits))
+}
+
+// A height or a radius has to take in one distance and leave out another, which its line prints.
+fn expect_to_divide(limit: F64, inside: F64, outside: F64, printed_outside: F64) {
+  expect inside <= limit < min(outside, printed_outside)
+
+  usual = [Distance.rounded(inside, 4), Distance.next_up(inside, 4)].first_where(
+    number => inside <= number < min(outside, printed_outside)
+  )
+  if usual is some(number) { expect limit == number }
+}
+
+fn expect_harms_to_happen(report: Report<F64>) {
+  text = report.describe(List.filled_by(report.measured.size(), at => at))
+  if report.findings.symmetry.worst.first() is some(pair) {
+    harm = line_after("Harm: an index that keeps", text)
+    (radius, kept) = (numbers_after(" within ", harm)[0], numbers_after(" only ", harm)[0])
+    expect_to_divide(radius, pair.back.distance, pair.there.distance, kept)
+  }
+
+  if report.findings.hierarchy.worst.first() is some(found) {
+    harm = line_after("Harm: single-linkage", text)
+    (height, apart) = (numbers_after(" at ", harm)[0], numbers_after(" they're ", harm)[0])
+    legs = max(found.first.distance, found.second.distance)
+    expect_to_divide(height, legs, found.direct.distance, apart)
+  }
+}
+
+fn line_after(phrase: Str, text: Str) -> Str {
+  (text.cut_text(phrase).1 else panic("the report has that line")).cut('\n').0
+}
+
+test "the harms under Symmetry and Hierarchy happen as they're printed, with four digits if they can" {
+  expect_harms_to_happen(any_sample(each(0..2000)).examine())
+}
+
+test "and so they do for floats of any size, however close" (low: F64, steps: u8, shift: u8) {
+  if not low.is_finite() { return }
+
+  var high = low + low.abs() * 0.5.powi(shift / 4)
+  for _ in 0..=steps % 3 { high = high.nextafter(F64.infinity()) }
+  expect_harms_to_happen(two(high, low).examine(strict))
+  expect_harms_to_happen(three(low, low, high).examine(strict))
 }
 
 test "the harm under Triangles and the skipped neighbor are rounded" {
