@@ -65,6 +65,7 @@ The report's data keeps every digit. Its words and a trial's `recipe()` usually 
 A float gets more digits where four would mislead you:
 - A violation has as many as show it, as in `d(a, b) = 1.00002, but d(b, a) = 1.00001`.
 - A search's radius has as many as keep its lost neighbors within it, and skipped. So 0.1234278 is `0.12343`, and 1/3 is written in full. The distances under Pruning have as many as show the skip.
+- The radius under Symmetry and the height under Hierarchy reach the distance that they stand for, and stay below their line's other distance.
 - A passing trial's recipe does as well as its line says if you copy it, in its verdict and in each figure. Its constant is the nearest number of four digits if that will do, or else the next one up, as in `d + 0.3334 for different items`. If neither will, it gets another digit and both are tried again. A failing trial's recipe has four digits.
 
 ## Searches

@@ -45,6 +45,14 @@ fn digits_to_exceed<D: Distance>(distance: D, limit: D, tolerance: Tolerance) ->
   })
 }
 
+// How to round a height or a radius so that it takes in one distance and leaves out another, both
+// as that is and as it's printed with these digits.
+fn rounding_between<D: Distance>(inside: D, outside: D, digits: Digits) -> Rounding {
+  shortest_rounding(
+    rounding => inside <= rounding.apply(inside) < min(outside, outside.rounded(digits))
+  )
+}
+
 fn Triangle.digits(self, tolerance: Tolerance) -> Digits {
   fewest_digits(digits => {
     direct = @direct.distance.rounded(digits)

@@ -113,8 +113,9 @@ fn separation_harm<D: Distance>(leg: Leg<D>, names: [Text]) -> Text {
 
 fn symmetry_harm<D: Distance>(pair: Asymmetry<D>, names: [Text], digits: Digits) -> Text {
   Leg { from, to, distance } = pair.back
+  radius = rounding_between(distance, pair.there.distance, digits).in_words(distance)
   "an index that keeps only {pair.there.distance.in_words(digits)} for this pair "
-    + "leaves {names[to]} out of a search within {distance.in_words(digits)} of {names[from]}."
+    + "leaves {names[to]} out of a search within {radius} of {names[from]}."
 }
 
 fn triangle_harm<D: Distance>(found: Triangle<D>, names: [Text], tolerance: Tolerance) -> Text {
@@ -126,8 +127,9 @@ fn triangle_harm<D: Distance>(found: Triangle<D>, names: [Text], tolerance: Tole
 
 fn hierarchy_harm<D: Distance>(found: Triangle<D>, names: [Text], digits: Digits) -> Text {
   Leg { from, to, distance } = found.direct
-  height = max(found.first.distance, found.second.distance)
-  "single-linkage clustering at {height.in_words(digits)} puts {names[from]} with {names[to]}, "
+  longer = max(found.first.distance, found.second.distance)
+  height = rounding_between(longer, distance, digits).in_words(longer)
+  "single-linkage clustering at {height} puts {names[from]} with {names[to]}, "
     + "though they're {distance.in_words(digits)} apart."
 }
 

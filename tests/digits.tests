@@ -37,19 +37,20 @@ test "whole numbers are written in full, until a curve makes them floats" {
 }
 
 test "an asymmetry and its harm are rounded, whatever their size" {
-  (there, back, there_in_words, back_in_words) = each(
-    (123456.789, 0.99999, "123500", "1"),
-    (6.02214076e23, 0.00123456, "6.022e+23", "0.001235"),
-    (F64.infinity(), 1.23456e-7, "Infinity", "1.235e-7"),
-    (2.0625, 1.1875, "2.062", "1.188"),
-    (1.0005, 0.5, "1", "0.5"),
-    (F64.max_value(), 1.0 / 3.0, "1.798e+308", "0.3333"),
+  (there, back, there_in_words, back_in_words, radius) = each(
+    (123456.789, 0.99999, "123500", "1", "1"),
+    (6.02214076e23, 0.00123456, "6.022e+23", "0.001235", "0.001235"),
+    (F64.infinity(), 1.23456e-7, "Infinity", "1.235e-7", "1.235e-7"),
+    (2.0625, 1.1875, "2.062", "1.188", "1.188"),
+    (1.0005, 0.5, "1", "0.5", "0.5"),
+    (F64.max_value(), 1.0 / 3.0, "1.798e+308", "0.3333", "0.3334"),
+    (0.0, -F64.max_value(), "0", "-1.798e+308", "-1.797e+308"),
   )
 
   expect words(two(there, back)).contains(
     "  d(a, b) = {there_in_words}, but d(b, a) = {back_in_words}\n"
       + "  Harm: an index that keeps only {there_in_words} for this pair "
-      + "leaves a out of a search within {back_in_words} of b.\n"
+      + "leaves a out of a search within {radius} of b.\n"
   )
 }
 
@@ -71,7 +72,7 @@ test "a violation that four digits would hide gets as many as show it" {
   expect words(two(1.0000234567, 1.0000123456)).contains(
     "  d(a, b) = 1.00002, but d(b, a) = 1.00001\n"
       + "  Harm: an index that keeps only 1.00002 for this pair "
-      + "leaves a out of a search within 1.00001 of b.\n"
+      + "leaves a out of a search within 1.000013 of b.\n"
   )
 
   expect words(three(1.0, 1.0, 2.000123456))
