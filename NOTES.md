@@ -1,8 +1,7 @@
 # Notes
 
 ## Open questions about the spec
-- Are more than four digits welcome where four would break rule 1, 4, 7, 10 or 11? Those rules outrank the ticket on rounding, so such numbers get the fewest more digits that keep them. Otherwise the report could say "d(a, b) = 1, but d(b, a) = 1", or recommend "d + 0.4142" where that leaves a triangle broken. It's common for a search's radius, since one that's rounded down leaves its neighbor outside: a radius of 1/3 is written in full. Rounding radii and constants up would be shorter, but the ticket says to round to the nearest.
-- Should those rules cover more? They don't speak of a recipe that isn't recommended, or of the harms under Symmetry and Hierarchy, so those are rounded as the ticket says. Such a recipe can fail if it's copied as printed, though its trial passed, and such a harm's radius or height can be just below the true one.
+- Is a recipe's limit on noise, as in `0 if |d| <= 1.2341e-12`, one of the constants that may go to the next number up? It's taken not to be, so it gets the nearest number with as many digits as it needs.
 - Should an asymmetry that's within the tolerance get a warning under Searches too? It gets none, since symmetry isn't broken. But an index that keeps one direction and has no tolerance can lose a neighbor to it, even if the triangles hold exactly.
 
 ## Rules that must always hold
@@ -61,6 +60,6 @@
 - A float in the report's words or in a recipe usually has four significant digits. It's rounded to the nearest by its exact value, with an exact half going to the even digit, and then written as any float is. So the largest float is 1.798e+308, and the smallest is still 5e-324. Whole-number distances and constants, counts, percentages and items' names aren't rounded. A curve's distances are floats, so they are.
 - A violation's distances all get the fewest digits, from four up, with which they still break the property as it's judged, with my tolerance. In the harms under Symmetry and Hierarchy, the longer distance has its violation's digits.
 - A radius, a height or a constant is the nearest number of four digits if its line stays true, or else the next one up from that. If neither will do, it gets another digit and both are tried again. It's judged as the float that I get by typing it, so 0.1 reaches the float 0.1, and a number above the largest float is never used.
-- A search's radius gets the fewest digits, from four up, with which my own search at that radius still has each lost neighbor within it, and still skips it. Under Pruning, a nearest neighbor also has to look nearer than the item that's returned, and the two distances to the pivot get the fewest digits with which they still rule it out.
+- A search's radius keeps its line true if my own search at that radius still has each lost neighbor within it, and still skips it. Under Triangles and Pruning it has to do so by the distances that are shown there. Under Pruning, the neighbor's distance has as many digits as the radius. The item that's returned in place of a nearest neighbor is at a distance, so that's rounded to the nearest, and has to look farther. The two distances to the pivot get the fewest digits with which they still rule the neighbor out.
 - A recipe does as well as its line says if it passes, is a metric if its trial is, and only needs the tolerance if the line says so. It also has to skip as many distances, change no more searches, merge no more pairs, and only flatten if it's marked. The line describes the unrounded numbers, so the printed ones may do better.
 - A recipe's numbers all have the same count of digits, and if one constant goes to the next number up, so does any other that needs rounding. A limit on noise is always rounded to the nearest.

@@ -62,11 +62,12 @@ The transformations are the longer, the shorter or the sum of a pair's two direc
 ## Digits
 The report's data keeps every digit. Its words and a trial's `recipe()` usually give a float four significant digits, as in `d(a, c) = 1.515, but d(a, b) = 0.5078 and d(b, c) = 0.5083`. Whole-number distances and constants, counts and your items' names are never rounded. A curve gives floats, so its distances are.
 
-A float gets more digits where four would mislead you:
-- A violation has as many as show it, as in `d(a, b) = 1.00002, but d(b, a) = 1.00001`.
-- A search's radius has as many as keep its lost neighbors within it, and skipped. So 0.1234278 is `0.12343`, and 1/3 is written in full. The distances under Pruning have as many as show the skip.
+A distance is rounded to the nearest, and gets more digits where four would mislead you. A violation has as many as show it, as in `d(a, b) = 1.00002, but d(b, a) = 1.00001`, and the distances under Pruning have as many as show the skip.
+
+A radius, a height or a constant is the nearest number of four digits if its line stays true, or else the next one up, so 1/3 is often `0.3334`. If neither will do, it gets another digit and both are tried again.
+- A search's radius keeps its lost neighbors within it, and skipped.
 - The radius under Symmetry and the height under Hierarchy reach the distance that they stand for, and stay below their line's other distance.
-- A passing trial's recipe does as well as its line says if you copy it, in its verdict and in each figure. Its constant is the nearest number of four digits if that will do, or else the next one up, as in `d + 0.3334 for different items`. If neither will, it gets another digit and both are tried again. A failing trial's recipe has four digits.
+- A passing trial's recipe does as well as its line says if you copy it, in its verdict and in each figure. A failing trial's recipe has the nearest four digits.
 
 ## Searches
 Each position is the query of one search, for everything within the distance to its fifth nearest other position. The pivots are the sample's first eight different items. A search skips any other item that a pivot rules out, and it's wrong if that loses a neighbor. Each figure is a `Share`, with a `count`, a `total` and a `percentage()`. For (a - b)² on 0, 1, 3, 6 and 10, with one neighbor and one pivot, the report says:

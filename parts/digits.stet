@@ -62,22 +62,32 @@ fn Triangle.digits(self, tolerance: Tolerance) -> Digits {
   })
 }
 
-// The digits of a search's radius, with which it still loses each of these neighbors.
-fn radius_digits<D: Distance>(lost: [SkippedNeighbor<D>], tolerance: Tolerance) -> Digits {
-  fewest_digits(digits => lost.all(skip => skip.is_lost_with(digits, tolerance)))
+// How to round a search's radius so that it still loses each of its neighbors. A radius that's
+// rounded down can leave one outside, and one that's rounded up can be too wide for either of its
+// pivot's bounds.
+fn WrongSearch.rounding(self, measured: Table<D>, tolerance: Tolerance) -> Rounding {
+  shortest_rounding(rounding => {
+    radius = rounding.apply(@radius)
+    @lost.all(skip => {
+      skip.distance <= radius
+        and measured.pruning_legs(@query, skip.neighbor, skip.pivot, radius, tolerance) is not none
+    })
+  })
 }
 
-// A radius that's rounded down can leave the neighbor outside, and one that's rounded up can be too
-// wide for the pivot to rule it out.
-fn SkippedNeighbor.is_lost_with(self, digits: Digits, tolerance: Tolerance) -> Bool {
-  radius = @radius.rounded(digits)
-  is_wanted = if @returned_instead is none {
-    @distance <= radius
-  } else {
-    @distance.rounded(digits) < radius
-  }
+// The same for one neighbor, which has to be ruled out by the distances that the words show.
+fn SkippedNeighbor.rounding(self, tolerance: Tolerance) -> Rounding {
+  shortest_rounding(rounding => {
+    radius = rounding.apply(@radius)
+    is_wanted = if @returned_instead is none {
+      @distance <= radius
+    } else {
+      // The words give this radius as the runner-up's distance, so it has to be the nearest number.
+      not rounding.rounds_up and @distance.rounded(rounding.digits) < radius
+    }
 
-  is_wanted and @is_ruled_out_by(@far.distance, @near.distance, radius, tolerance)
+    is_wanted and @is_ruled_out_by(@far.distance, @near.distance, radius, tolerance)
+  })
 }
 
 // The digits of the two distances to the pivot, with which they rule out the radius that's printed.

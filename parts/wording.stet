@@ -120,7 +120,7 @@ fn symmetry_harm<D: Distance>(pair: Asymmetry<D>, names: [Text], digits: Digits)
 
 fn triangle_harm<D: Distance>(found: Triangle<D>, names: [Text], tolerance: Tolerance) -> Text {
   skip = found.search_by_radius()
-  radius = skip.radius.in_words(radius_digits([skip], tolerance))
+  radius = skip.rounding(tolerance).in_words(skip.radius)
   "an index that prunes by {names[skip.pivot]} leaves {names[skip.neighbor]} "
     + "out of a search within {radius} of {names[skip.query]}{skip.warning()}."
 }
@@ -134,9 +134,9 @@ fn hierarchy_harm<D: Distance>(found: Triangle<D>, names: [Text], digits: Digits
 }
 
 fn SkippedNeighbor.lines(self, names: [Text], tolerance: Tolerance) -> List<Text> {
-  digits = radius_digits([self], tolerance)
-  bound_digits = @bound_digits(@radius.rounded(digits), tolerance)
-  (radius, distance) = (@radius.in_words(digits), @distance.in_words(digits))
+  rounding = @rounding(tolerance)
+  bound_digits = @bound_digits(rounding.apply(@radius), tolerance)
+  (radius, distance) = (rounding.in_words(@radius), @distance.in_words(rounding.digits))
   (query, neighbor) = (names[@query], names[@neighbor])
   search = match @returned_instead {
     some(wrong) => "A search for the nearest item to {query} can return {names[wrong]}, at {radius}"
@@ -162,7 +162,7 @@ fn Report.search_lines(self, names: [Text]) -> List<Text> {
     "Lost neighbors: {lost_neighbors.ratio()}",
     "Skipped distances: {skipped_distances.ratio()}{skipped_distances.percent()}",
   ]
-  lines.append(worst.map(search => search.line(names, @tolerance)))
+  lines.append(worst.map(search => search.line(names, @measured, @tolerance)))
   if wrong_searches.count == 0 and not @findings.triangles.holds() {
     lines.push("A triangle is broken, so other searches can still lose a neighbor.")
   }
@@ -183,12 +183,12 @@ fn Report.search_lines(self, names: [Text]) -> List<Text> {
 
 const most_lost_named = 3
 
-fn WrongSearch.line(self, names: [Text], tolerance: Tolerance) -> Text {
+fn WrongSearch.line(self, names: [Text], measured: Table<D>, tolerance: Tolerance) -> Text {
   named = @lost.first_items(most_lost_named)
     .map(skip => "{names[skip.neighbor]} (ruled out by {names[skip.pivot]})")
   unnamed = @lost.size - named.size
   rest = if unnamed > 0 { " and {unnamed.with_commas()} more" } else { "" }
-  radius = @radius.in_words(radius_digits(@lost, tolerance))
+  radius = @rounding(measured, tolerance).in_words(@radius)
   "A search within {radius} of {names[@query]} loses {named.join(", ")}{rest}."
 }
 

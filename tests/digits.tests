@@ -216,11 +216,14 @@ fn rounded(distances: [F64], digits: examiner.Digits) -> List<F64> {
 // A height or a radius has to take in one distance and leave out another, which its line prints.
 fn expect_to_divide(limit: F64, inside: F64, outside: F64, printed_outside: F64) {
   expect inside <= limit < min(outside, printed_outside)
+  expect_four_digits_if_possible(limit, inside, usual => {
+    inside <= usual < min(outside, printed_outside)
+  })
+}
 
-  usual = [Distance.rounded(inside, 4), Distance.next_up(inside, 4)].first_where(
-    number => inside <= number < min(outside, printed_outside)
-  )
-  if usual is some(number) { expect limit == number }
+fn expect_four_digits_if_possible(printed: F64, exact: F64, is_true: fn(F64) -> Bool) {
+  usual = [Distance.rounded(exact, 4), Distance.next_up(exact, 4)].first_where(is_true)
+  if usual is some(number) { expect printed == number }
 }
 
 fn expect_harms_to_happen(report: Report<F64>) {
@@ -281,10 +284,10 @@ test "a wrong search's radius is rounded, but not in the data" {
 }
 
 test "a radius isn't rounded down past its neighbor" {
-  (leg, radius) = each((0.1234278, "0.12343"), (1.0 / 3.0, "0.3333333333333333"))
+  (leg, radius, distance) = each((0.1234278, "0.1235", "0.1234"), (1.0 / 3.0, "0.3334", "0.3333"))
   text = words(three(leg, leg, 3.14112))
   expect text.contains("leaves b out of a search within {radius} of a.\n")
-  expect text.contains("within {radius} of a gives too few, because it skips b, at {radius}.\n")
+  expect text.contains("within {radius} of a gives too few, because it skips b, at {distance}.\n")
   expect text.contains("It knows that d(a, c) = 3.141 and ")
   expect words(three(3.14112, leg, leg), one_each)
     .contains("A search within {radius} of b loses c ")
@@ -293,6 +296,11 @@ test "a radius isn't rounded down past its neighbor" {
 test "nor is it rounded up until the pivot can't rule that neighbor out" {
   text = words(three(0.1666567, 1.0, 1.16667))
   expect text.contains("leaves b out of a search within 0.16666 of a.\n")
+}
+
+test "if it has to be rounded up, it gets digits until the pivot can" {
+  expect words(three(1.0 / 3.0, 1.0 / 3.0, 0.66672))
+    .contains("within 0.33334 of a gives too few, because it skips b, at 0.33333.\n")
 }
 
 test "a nearest neighbor is shown to be nearer than the item that's returned" {
@@ -327,11 +335,11 @@ test "a wrong search loses its neighbors at the printed radius, which has four d
     .map(line => copy line)
     .filter(line => line.starts_with("  A search within "))
   for at, search in sample.examine().searches.worst {
-    (radius, usual) = (numbers_after(" within ", lines[at])[0], Distance.rounded(search.radius, 4))
+    radius = numbers_after(" within ", lines[at])[0]
     expect search.lost.all(skip => is_lost(sample, search.query, skip.neighbor, skip.pivot, radius))
-    if search.lost.all(skip => is_lost(sample, search.query, skip.neighbor, skip.pivot, usual)) {
-      expect radius == usual
-    }
+    expect_four_digits_if_possible(radius, search.radius, usual => {
+      search.lost.all(skip => is_lost(sample, search.query, skip.neighbor, skip.pivot, usual))
+    })
   }
 }
 
@@ -346,8 +354,9 @@ test "the harm under Triangles happens at its printed radius, which has four dig
   radius = numbers_after(" within ", harm)[0]
   expect is_lost(sample, query, neighbor, pivot, radius)
 
-  usual = Distance.rounded(sample.rows()[query][neighbor], 4)
-  if is_lost(sample, query, neighbor, pivot, usual) { expect radius == usual }
+  expect_four_digits_if_possible(radius, sample.rows()[query][neighbor], usual => {
+    is_lost(sample, query, neighbor, pivot, usual)
+  })
 }
 
 test "the skipped neighbor is lost by the printed numbers, and by the sample's own" {
