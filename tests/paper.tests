@@ -1,8 +1,11 @@
 // That a broken triangle, and the bound under Pruning, show their miss when they're added up on
 // paper.
 
+import big
 import examiner { Options, Table, Tolerance }
-import ./samples { three }
+import random
+import ./model { miss_of }
+import ./samples { rounded_sample, three, unround_sample }
 
 const strict = Options { tolerance: Tolerance { relative: 0.0 } }
 
@@ -28,4 +31,76 @@ test "the largest float isn't taken for infinity, which would show any miss" {
     "Triangles: broken by 1 pair\n"
       + "  d(a, c) = 1.7977e+308, but d(a, b) = 1.7966e+308 and d(b, c) = 1.04e+305\n"
   )
+}
+
+// A printed number, in units of 1e-1100. Every float is a whole number of those.
+fn on_paper(number: Str) -> big.Integer {
+  (mantissa, exponent) = number.cut('e')
+  (whole, after_point) = mantissa.cut('.')
+  fraction = after_point else ""
+  digits = big.Integer.parse_decimal(whole + fraction) else panic("it's a number")
+  tens = (exponent else "0").to_int() else panic("it's a number")
+  digits.mul(big.Integer.from_int(10).pow(1100 + tens - fraction.size))
+}
+
+fn shows_miss(direct: Str, first: Str, second: Str) -> Bool {
+  if direct == "Infinity" { return first != "Infinity" and second != "Infinity" }
+  on_paper(direct).compare(on_paper(first).add(on_paper(second))) > 0
+}
+
+// The numbers that follow each use of a phrase, as they're written.
+fn numbers_after(phrase: Str, line: Str) -> List<Text> {
+  line.split_text(phrase).list()[1..].map(rest => copy rest.cut(' ').0.trim_chars(ascii_set(",.)")))
+}
+
+fn expect_misses_to_show(text: Str) {
+  var heading = ""
+  lines = text.lines()
+  for at, line in lines {
+    if not line.starts_with(" ") { heading = line.cut(':').0 }
+    is_listed = heading == "Triangles" and line.starts_with("  d(")
+    if (if is_listed { some(line) } else { line.cut_text("(triangles: ").1 }) is some(triangle) {
+      [direct, first, second] = numbers_after(" = ", triangle) else panic("it has three sides")
+      expect shows_miss(direct, first, second)
+    }
+
+    if line.starts_with("  It knows that") {
+      [far, near] = numbers_after(" = ", line) else panic("a bound has two distances")
+      search = numbers_after(" within ", lines[at - 1]) + numbers_after(", at ", lines[at - 1])
+      [radius, distance] = search else panic("a search has a radius and a neighbor")
+      expect shows_miss(far, near, radius)
+      expect on_paper(distance).compare(on_paper(radius)) <= 0
+    }
+  }
+}
+
+test "every triangle and bound in a report shows its miss, a trial's too" {
+  seed = each(0..600)
+  sample = if seed < 300 { rounded_sample(seed) } else { unround_sample(seed) }
+  expect_misses_to_show(sample.examine().describe(sample.items))
+}
+
+// Breaks the triangle by as little as a float can.
+fn expect_least_miss_to_show(first: F64, second: F64) {
+  sum = first + second
+  if not sum.is_finite() { return }
+
+  direct = if miss_of(sum, [first, second]) > 0.0 { sum } else { sum.nextafter(F64.infinity()) }
+  text = words(three(first, second, direct), Options { ..strict, tries_transformations: false })
+  expect text.contains("Triangles: broken")
+  expect_misses_to_show(text)
+}
+
+test "so does the least miss of any two legs" (first: F64, second: F64) {
+  expect_least_miss_to_show(first, second)
+}
+
+test "and of legs that print short, whatever their sizes and signs" {
+  var rng = random.new(u32(each(0..600)))
+  exponent = [-324, -310, -9, -2, -2, 19, 306][rng.below(7)]
+  legs = List.filled_by(2, _ => {
+    F64.from_decimal(rng.below(230) - 50, exponent - [0, 0, 0, 1, 16][rng.below(5)])
+  })
+
+  expect_least_miss_to_show(legs[0], legs[1])
 }
