@@ -5,7 +5,7 @@
 - Should an asymmetry that's within the tolerance get a warning under Searches too? It gets none, since symmetry isn't broken. But an index that keeps one direction and has no tolerance can lose a neighbor to it, even if the triangles hold exactly.
 
 ## Rules that must always hold
-1. I'm never accused falsely: each violation names items of my sample and the distances that my function gave for them, and those distances do break the property. The words may round them, but they still break it as they're printed.
+1. I'm never accused falsely: each violation names items of my sample and the distances that my function gave for them, and those distances do break the property. The words may round them, but they still break it as they're printed. A broken triangle, and the bound under Pruning, show the miss when I add them up on paper.
 2. I'm never reassured falsely: if the report says that a property holds, no items of my sample break it.
 3. My whole-number distances are compared exactly, however large they are.
 4. The neighbor that I'm shown is one that pruning really skips, and that the search should have found. The far distance minus the near one, as floats subtract, exceeds the radius, and that goes for the harm under Triangles too. The one exception is a worst triangle with a negative leg that gives no such search, and then the report says that rounding can hide it.
@@ -58,8 +58,8 @@
 - The constant may leave different items at zero. It's left out if it would be infinite, or if working it out overflows an Int.
 - The recommendation is a passing trial that merges nothing, if there is one. Otherwise it's one that merges something, however many pairs. Within its group it doesn't flatten my distances, unless they all do. Among those that are left it changes the fewest searches. Among equals it's the one that skips most, then a metric before a pseudometric, and then the first. It's never the repair. It may pass only within the tolerance, and then the trial's line says so. A later trial that passes exactly isn't preferred.
 - A float in the report's words or in a recipe usually has four significant digits. It's rounded to the nearest by its exact value, with an exact half going to the even digit, and then written as any float is. So the largest float is 1.798e+308, and the smallest is still 5e-324. Whole-number distances and constants, counts, percentages and items' names aren't rounded. A curve's distances are floats, so they are.
-- A violation's distances all get the fewest digits, from four up, with which they still break the property as it's judged, with my tolerance. In the harms under Symmetry and Hierarchy, the longer distance has its violation's digits.
+- A violation's distances all get the fewest digits, from four up, with which they still break the property as it's judged, with my tolerance. A triangle's are the digits of the floats' exact values, and so are those of the two distances to the pivot under Pruning. Any other float has no more digits than it takes to type it. In the harms under Symmetry and Hierarchy, the longer distance has its violation's digits.
 - A radius, a height or a constant is the nearest number of four digits if its line stays true, or else the next one up from that. If neither will do, it gets another digit and both are tried again. It's judged as the float that I get by typing it, so 0.1 reaches the float 0.1, and a number above the largest float is never used.
-- A search's radius keeps its line true if my own search at that radius still has each lost neighbor within it, and still skips it. Under Triangles and Pruning it has to do so by the distances that are shown there. Under Pruning, the neighbor's distance has as many digits as the radius. The item that's returned in place of a nearest neighbor is at a distance, so that's rounded to the nearest, and has to look farther. The two distances to the pivot get the fewest digits with which they still rule the neighbor out.
+- A search's radius keeps its line true if my own search at that radius still has each lost neighbor within it, and still skips it. Under Triangles and Pruning it has to do so by the distances that are shown there. Under Pruning, the neighbor's distance has as many digits as the radius. The item that's returned in place of a nearest neighbor is at a distance, so that's rounded to the nearest, and has to look farther. The two distances to the pivot get the fewest digits with which they still rule the neighbor out. If rounding can hide the skip, and no digits would show it against the usual radius, that gets more of its exact digits too.
 - A recipe does as well as its line says if it passes, is a metric if its trial is, and only needs the tolerance if the line says so. It also has to skip as many distances, change no more searches, merge no more pairs, and only flatten if it's marked. The line describes the unrounded numbers, so the printed ones may do better.
 - A recipe's numbers all have the same count of digits, and if one constant goes to the next number up, so does any other that needs rounding. A limit on noise is always rounded to the nearest.

@@ -62,7 +62,7 @@ The transformations are the longer, the shorter or the sum of a pair's two direc
 ## Digits
 The report's data keeps every digit. Its words and a trial's `recipe()` usually give a float four significant digits, as in `d(a, c) = 1.515, but d(a, b) = 0.5078 and d(b, c) = 0.5083`. Whole-number distances and constants, counts and your items' names are never rounded. A curve gives floats, so its distances are.
 
-A distance is rounded to the nearest, and gets more digits where four would mislead you. A violation has as many as show it, as in `d(a, b) = 1.00002, but d(b, a) = 1.00001`, and the distances under Pruning have as many as show the skip.
+A distance is rounded to the nearest, and gets more digits where four would mislead you. A violation has as many as show it, as in `d(a, b) = 1.00002, but d(b, a) = 1.00001`. A broken triangle, and the bound under Pruning, show the miss when you add them up on paper. They have the fewest digits of the floats' exact values that do so, even more than 17, as in `d(a, c) = 1, but d(a, b) = 0.29999999999999999 and d(b, c) = 0.69999999999999996`.
 
 A radius, a height or a constant is the nearest number of four digits if its line stays true, or else the next one up, so 1/3 is often `0.3334`. If neither will do, it gets another digit and both are tried again.
 - A search's radius keeps its lost neighbors within it, and skipped.
@@ -158,5 +158,5 @@ That a cost's counts are otherwise right is only tested. With a curve or with fl
 - That a real search makes the reported skip, for symmetric whole numbers.
 - That rounding only hides both searches of a triangle if a leg is negative. Also that the harm under Triangles is a skip in floats, or else comes with a warning.
 - The rounding, which is compared with rounding a float's full decimals by hand, and that whole numbers are written in full.
-- That violations, lost neighbors and the harm under Triangles are still true when they're read back from the words. The digits are chosen by checking that on every call, as they are for a passing recipe.
+- That violations, lost neighbors and harms are still true when they're read back from the words, and that triangles and bounds show their miss on paper. The digits are chosen by checking that on every call, as they are for a passing recipe.
 - The default options, and the rest of the wording.

@@ -5,6 +5,7 @@ pub module
 
 part parts/numbers
 part parts/rounding
+part parts/numerals
 part parts/tables
 part parts/findings
 part parts/pairs

@@ -53,13 +53,36 @@ fn rounding_between<D: Distance>(inside: D, outside: D, digits: Digits) -> Round
   )
 }
 
-fn Triangle.digits(self, tolerance: Tolerance) -> Digits {
-  fewest_digits(digits => {
-    direct = @direct.distance.rounded(digits)
-    (first, second) = (@first.distance.rounded(digits), @second.distance.rounded(digits))
-    fit(direct, first.plus(second), tolerance) is :exceeds_by(_)
-      and is_longer_on_paper(F64(direct), F64(first), F64(second))
-  })
+// The digits of the floats' exact values that show the miss.
+fn Triangle.digits(self, tolerance: Tolerance) -> ExactDigits {
+  if D.is_whole { return usual_digits }
+
+  (direct, first, second) = (F64(@direct.distance), F64(@first.distance), F64(@second.distance))
+  for digits in usual_digits..all_exact_digits {
+    if shows_miss(
+      numeral(direct, digits),
+      numeral(first, digits),
+      numeral(second, digits),
+      tolerance,
+    ) {
+      return digits
+    }
+  }
+
+  all_exact_digits
+}
+
+// Whether `direct` is longer than two legs, both on paper and as floats are judged. With no
+// tolerance, 0.8 is longer than 0.1 and 0.7 as floats, but no reader would see that.
+fn shows_miss(direct: Numeral, first: Numeral, second: Numeral, tolerance: Tolerance) -> Bool {
+  if not direct.is_above_sum(first, second) { return false }
+  if (direct.typed(), first.typed(), second.typed()) is (some(long), some(a), some(b)) {
+    return is_above(long, a.plus(b), tolerance)
+  }
+
+  // The largest floats round to a number that no float holds, but a tenth of it fits.
+  smaller = Tolerance { ..tolerance, absolute: tolerance.absolute / 10.0 }
+  shows_miss(direct.tenth(), first.tenth(), second.tenth(), smaller)
 }
 
 // How to round a search's radius so that it still loses each of its neighbors. A radius that's
@@ -86,32 +109,39 @@ fn SkippedNeighbor.rounding(self, tolerance: Tolerance) -> Rounding {
       not rounding.rounds_up and @distance.rounded(rounding.digits) < radius
     }
 
-    is_wanted and @is_ruled_out_by(@far.distance, @near.distance, radius, tolerance)
+    (far, near) = (@far.distance, @near.distance)
+    is_wanted
+      and fit(far, near.plus(radius), tolerance) is :exceeds_by(_)
+      and (bound_exceeds(far, near, radius) or not @survives_rounding())
   })
 }
 
-// The digits of the two distances to the pivot, with which they rule out the radius that's printed.
-fn SkippedNeighbor.bound_digits(self, radius: D, tolerance: Tolerance) -> Digits {
-  fewest_digits(digits => {
-    (far, near) = (@far.distance.rounded(digits), @near.distance.rounded(digits))
-    @is_ruled_out_by(far, near, radius, tolerance)
-      and is_longer_on_paper(F64(far), F64(near), F64(radius))
-  })
+// The digits of a radius that has been rounded, and of the two distances to the pivot, with which
+// they rule the neighbor out on paper. The radius only needs more than it takes to type it if
+// rounding can hide the skip, since otherwise the bound is beyond every number that reads as it.
+fn SkippedNeighbor.bound_digits(
+  self,
+  radius: D,
+  tolerance: Tolerance,
+) -> (ExactDigits, ExactDigits) {
+  if D.is_whole { return (usual_digits, usual_digits) }
+
+  for radius_digits in usual_digits..=all_exact_digits {
+    printed = numeral(F64(radius), radius_digits)
+    if printed.typed() != F64(radius) { continue }
+    for digits in usual_digits..=all_exact_digits {
+      (far, near) = (numeral(F64(@far.distance), digits), numeral(F64(@near.distance), digits))
+      if shows_miss(far, near, printed, tolerance) and @subtracts_to_skip(far, near, F64(radius)) {
+        return (radius_digits, digits)
+      }
+    }
+  }
+
+  (all_exact_digits, all_exact_digits)
 }
 
-// Floats only needn't subtract to a skip if the words warn of that.
-fn SkippedNeighbor.is_ruled_out_by(self, far: D, near: D, radius: D, tolerance: Tolerance) -> Bool {
-  fit(far, near.plus(radius), tolerance) is :exceeds_by(_)
-    and (bound_exceeds(far, near, radius) or not @survives_rounding())
-}
-
-// Adds up the decimals that these floats print as. With no tolerance, 0.8 is longer than 0.1 and
-// 0.7 as floats, but no reader would see that. An infinity leaves nothing in doubt.
-fn is_longer_on_paper(direct: F64, first: F64, second: F64) -> Bool {
-  decimals = [direct, first, second].filter_map(distance => distance.decimal_digits())
-  if decimals.size < 3 { return true }
-
-  lowest = min(decimals[0].1, min(decimals[1].1, decimals[2].1))
-  wholes = decimals.map(((whole, exponent)) => scaled(whole, 0, exponent - lowest))
-  wholes[0].compare(wholes[1].add(wholes[2])) > 0
+// Floats only needn't subtract to a skip if the words warn of that, or if a number isn't one.
+fn SkippedNeighbor.subtracts_to_skip(self, far: Numeral, near: Numeral, radius: F64) -> Bool {
+  (some(long), some(short)) = (far.typed(), near.typed()) else return true
+  bound_exceeds(long, short, radius) or not @survives_rounding()
 }

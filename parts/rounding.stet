@@ -66,14 +66,21 @@ fn nearest_decimal(value: F64, digits: Digits) -> (Int, Int)? {
 
 // The sign of `value - whole * 10^exponent`.
 fn compare_exactly(value: F64, whole: Int, exponent: Int) -> Int {
-  (fraction, twos) = value.frexp()
-  bits = fraction.ldexp(53).to_int() else panic("a finite float has 53 bits")
+  (bits, twos) = binary_parts(value)
 
   // A negative power on one side is a positive one on the other.
-  scaled(bits, twos - 53, -exponent).compare(scaled(whole, 53 - twos, exponent))
+  scaled(bits, twos, -exponent).compare(scaled(whole, -twos, exponent))
+}
+
+// A finite float as a whole number and the power of two to multiply it by.
+fn binary_parts(value: F64) -> (Int, Int) {
+  (fraction, twos) = value.frexp()
+  (fraction.ldexp(53).to_int() else panic("a finite float has 53 bits"), twos - 53)
 }
 
 // Multiplies by whichever of the two powers are positive.
 fn scaled(whole: Int, twos: Int, tens: Int) -> big.Integer {
-  big.Integer.from_int(10).pow(max(tens, 0)).mul_int(whole).shl(max(twos, 0))
+  power_of_ten(max(tens, 0)).mul_int(whole).shl(max(twos, 0))
 }
+
+fn power_of_ten(exponent: Size) -> big.Integer { big.Integer.from_int(10).pow(exponent) }

@@ -53,7 +53,10 @@ fn Findings.sections(self, names: [Text], tolerance: Tolerance) -> List<Section>
     ),
     @triangles.section(
       "Triangles",
-      found => found.equations(names, found.digits(tolerance)),
+      found => {
+        digits = found.digits(tolerance)
+        found.equations(leg => leg.exact_equation(names, digits))
+      },
       found => triangle_harm(found, names, tolerance),
     ),
     @separation.section(
@@ -63,7 +66,10 @@ fn Findings.sections(self, names: [Text], tolerance: Tolerance) -> List<Section>
     ),
     @hierarchy.section(
       "Hierarchy",
-      found => found.equations(names, found.hierarchy_digits(tolerance)),
+      found => {
+        digits = found.hierarchy_digits(tolerance)
+        found.equations(leg => leg.equation(names, digits))
+      },
       found => hierarchy_harm(found, names, found.hierarchy_digits(tolerance)),
     ),
   ]
@@ -89,13 +95,17 @@ fn Leg.equation(self, names: [Text], digits: Digits) -> Text {
   "d({names[@from]}, {names[@to]}) = {@distance.in_words(digits)}"
 }
 
+// This is for distances that the reader has to add up.
+fn Leg.exact_equation(self, names: [Text], digits: ExactDigits) -> Text {
+  "d({names[@from]}, {names[@to]}) = {in_exact_words(@distance, digits)}"
+}
+
 fn Asymmetry.equations(self, names: [Text], digits: Digits) -> Text {
   "{@there.equation(names, digits)}, but {@back.equation(names, digits)}"
 }
 
-fn Triangle.equations(self, names: [Text], digits: Digits) -> Text {
-  "{@direct.equation(names, digits)}, "
-    + "but {@first.equation(names, digits)} and {@second.equation(names, digits)}"
+fn Triangle.equations(self, equation: fn(Leg<D>) -> Text) -> Text {
+  "{equation(@direct)}, but {equation(@first)} and {equation(@second)}"
 }
 
 fn negative_harm<D: Distance>(leg: Leg<D>, names: [Text]) -> Text {
@@ -135,8 +145,13 @@ fn hierarchy_harm<D: Distance>(found: Triangle<D>, names: [Text], digits: Digits
 
 fn SkippedNeighbor.lines(self, names: [Text], tolerance: Tolerance) -> List<Text> {
   rounding = @rounding(tolerance)
-  bound_digits = @bound_digits(rounding.apply(@radius), tolerance)
-  (radius, distance) = (rounding.in_words(@radius), @distance.in_words(rounding.digits))
+  rounded = rounding.apply(@radius)
+  (radius_digits, digits) = @bound_digits(rounded, tolerance)
+  radius = in_exact_words(rounded, radius_digits)
+
+  // A neighbor that's at the radius mustn't be written another way, which could look beyond it.
+  is_at_radius = @distance.rounded(rounding.digits) == rounded
+  distance = if is_at_radius { copy radius } else { @distance.in_words(rounding.digits) }
   (query, neighbor) = (names[@query], names[@neighbor])
   search = match @returned_instead {
     some(wrong) => "A search for the nearest item to {query} can return {names[wrong]}, at {radius}"
@@ -145,7 +160,7 @@ fn SkippedNeighbor.lines(self, names: [Text], tolerance: Tolerance) -> List<Text
 
   [
     "{search}, because it skips {neighbor}, at {distance}.",
-    "It knows that {@far.equation(names, bound_digits)} and {@near.equation(names, bound_digits)}, "
+    "It knows that {@far.exact_equation(names, digits)} and {@near.exact_equation(names, digits)}, "
       + "and takes their difference as a lower bound{@warning()}.",
   ]
 }

@@ -33,6 +33,33 @@ test "the largest float isn't taken for infinity, which would show any miss" {
   )
 }
 
+test "nor does it hide one, or show one that the tolerance excuses" {
+  expect words(three(F64.max_value(), 1.0, F64.infinity()))
+    .contains("Triangles: broken by 1 pair\n  d(a, c) = Infinity, but d(a, b) = 1.798e+308 and")
+
+  lenient = Options { tolerance: Tolerance { relative: 1e-4 } }
+  expect words(three(1.7966e308, 9e304, F64.max_value()), lenient)
+    .contains("  d(a, c) = 1.7977e+308, but d(a, b) = 1.7966e+308 and d(b, c) = 9e+304\n")
+}
+
+test "it can take more than 17 digits" {
+  expect words(three(0.9999999999999999, 1.1102230246251564e-16, 1.0))
+    .contains("  d(a, c) = 1, but d(a, b) = 0.9999999999999998889776975 and")
+}
+
+test "the smallest floats are written as usual, if that shows the miss" {
+  expect words(three(5e-324, 5e-324, 1.5e-323))
+    .contains("Triangles: broken by 1 pair\n  d(a, c) = 1.5e-323, but d(a, b) = 5e-324 and")
+}
+
+test "a radius has its exact digits too, if no bound is beyond its usual ones" {
+  direct = (0.3 - 0.25).nextafter(1.0)
+  rows: List<List<F64>> = [[0.0, 0.3, direct], [8.0, 0.0, -0.25], [9.0, 9.0, 0.0]]
+  text = words(Table<F64>.from_rows(rows))
+  expect text.contains("within 0.29999999999999999 of a gives too few")
+  expect_misses_to_show(text)
+}
+
 // A printed number, in units of 1e-1100. Every float is a whole number of those.
 fn on_paper(number: Str) -> big.Integer {
   (mantissa, exponent) = number.cut('e')
