@@ -76,13 +76,21 @@ fn Triangle.digits(self, tolerance: Tolerance) -> ExactDigits {
 // tolerance, 0.8 is longer than 0.1 and 0.7 as floats, but no reader would see that.
 fn shows_miss(direct: Numeral, first: Numeral, second: Numeral, tolerance: Tolerance) -> Bool {
   if not direct.is_above_sum(first, second) { return false }
-  if (direct.typed(), first.typed(), second.typed()) is (some(long), some(a), some(b)) {
-    return is_above(long, a.plus(b), tolerance)
-  }
+  if misses_as_typed(direct, first, second, tolerance) is some(misses) { return misses }
 
   // The largest floats round to a number that no float holds, but a tenth of it fits.
   smaller = Tolerance { ..tolerance, absolute: tolerance.absolute / 10.0 }
-  shows_miss(direct.tenth(), first.tenth(), second.tenth(), smaller)
+  misses_as_typed(direct.tenth(), first.tenth(), second.tenth(), smaller) == true
+}
+
+// This is none if a number is too large to be a float.
+fn misses_as_typed(
+  direct: Numeral,
+  first: Numeral,
+  second: Numeral,
+  tolerance: Tolerance,
+) -> Bool? {
+  is_above(try direct.typed(), (try first.typed()).plus(try second.typed()), tolerance)
 }
 
 // How to round a search's radius so that it still loses each of its neighbors. A radius that's
