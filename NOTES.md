@@ -59,7 +59,7 @@
 - The recommendation is a passing trial that merges nothing, if there is one. Otherwise it's one that merges something, however many pairs. Within its group it doesn't flatten my distances, unless they all do. Among those that are left it changes the fewest searches. Among equals it's the one that skips most, then a metric before a pseudometric, and then the first. It's never the repair. It may pass only within the tolerance, and then the trial's line says so. A later trial that passes exactly isn't preferred.
 - A float in the report's words or in a recipe usually has four significant digits. It's rounded to the nearest by its exact value, with an exact half going to the even digit, and then written as any float is. So the largest float is 1.798e+308, and the smallest is still 5e-324. Whole-number distances and constants, counts, percentages and items' names aren't rounded. A curve's distances are floats, so they are.
 - A violation's distances all get the fewest digits, from four up, with which they still break the property as it's judged, with my tolerance. A triangle's are the digits of the floats' exact values, and so are those of the two distances to the pivot under Pruning. Any other float has no more digits than it takes to type it. In the harms under Symmetry and Hierarchy, the longer distance has its violation's digits.
-- A radius, a height or a constant is the nearest number of four digits if its line stays true, or else the next one up from that. If neither will do, it gets another digit and both are tried again. It's judged as the float that I get by typing it, so 0.1 reaches the float 0.1, and a number above the largest float is never used.
+- A radius, a height or a passing trial's constant is the nearest number of four digits if its line stays true, or else the next one up from that. If neither will do, it gets another digit and both are tried again. It's judged as the float that I get by typing it, so 0.1 reaches the float 0.1, and a number above the largest float is never used.
 - A search's radius keeps its line true if my own search at that radius still has each lost neighbor within it, and still skips it. Under Triangles and Pruning it has to do so by the distances that are shown there. Under Pruning, the neighbor's distance has as many digits as the radius. The item that's returned in place of a nearest neighbor is at a distance, so that's rounded to the nearest, and has to look farther. The two distances to the pivot get the fewest digits with which they still rule the neighbor out. If rounding can hide the skip, and no digits would show it against the usual radius, that gets more of its exact digits too.
 - A recipe does as well as its line says if it passes, is a metric if its trial is, and only needs the tolerance if the line says so. It also has to skip as many distances, change no more searches, merge no more pairs, and only flatten if it's marked. The line describes the unrounded numbers, so the printed ones may do better.
 - A recipe's numbers all have the same count of digits, and if one constant goes to the next number up, so does any other that needs rounding. A limit on noise is always rounded to the nearest.

@@ -108,7 +108,7 @@ Pass `examiner.Options { … }` as the last argument.
 - `tries_transformations` (true) can be turned off to save time.
 - `neighbor_count` (5) and `pivot_count` (8) are for the searches. Each is at least 1, and may exceed the sample's size.
 
-Time grows with the cube of the sample's size. On one core, 200 items took under a second. 1,000 took 2 to 6 seconds to check, and 7 to 55 seconds for a full report, in under 50 MB. A passing recipe that has a number to round, a logarithm or an angle is checked again as it's printed.
+Time grows with the cube of the sample's size. On one core, 200 items took under a second. 1,000 took 2 to 6 seconds to check, and 7 to 60 seconds for a full report, in about 50 MB. One that makes all 36 trials can take longer. A passing recipe that has a number to round, a logarithm or an angle is checked again as it's printed.
 
 ## What's proved
 The laws are in proved.stet and its parts in proofs/. They're about the report's data, and not its words or printed recipes. They only cover calls that return, so it's only tested that a report doesn't panic, and that the repair's loop ends. "Whole numbers" means Ints: an F64 is a float even if it has no fraction.
@@ -142,7 +142,8 @@ That the searches find every lost neighbor is only tested, so "Wrong searches: 0
 - Trials are made whenever the findings aren't those of a pseudometric, unless you turn them off. A trial passes if it says it's a pseudometric, and just those trials have a cost.
 - There's a recommendation whenever a trial passes. Its findings come from checking the transformed table, with the sample's copies and your options, so the laws above apply to them. After a curve those are the laws for floats, with their tolerance, even if you began with whole numbers.
 - A trial's `merged_pairs` is 0 exactly when its transformed table merges no pair. The recommended trial only merges some if every passing trial does.
-- Among the passing trials that merge nothing, or among all of them if each merges something, the recommended one has the lowest count of changed searches, and then the highest count of skipped distances. Ties go to a metric, and then to the first.
+- The recommended trial isn't marked as flattening if a passing trial merges nothing and isn't marked. That a cost's `flattens` is right is only tested.
+- Among the passing trials that merge nothing, or among all of them if each merges something, the recommended one is only marked as flattening if they all are. Of those that are left it has the lowest count of changed searches, and then the highest count of skipped distances. Ties go to a metric, and then to the first.
 - Passing trials that differ only in their curve, or in having one, count the same number of changed searches.
 
 That a cost's counts are otherwise right is only tested. With a curve or with floats, it's also only tested that the transformed distances follow the recipe, and that a trial's `is_metric()` agrees with its findings.
@@ -153,6 +154,7 @@ That a cost's counts are otherwise right is only tested. With a curve or with fl
 - Which transformations are tried, that one is only called out of range if it is, and that the constant is the least for whole numbers. For floats, the constant has to pass and to be within rounding of the least, each trial's recipe is followed in the tests' own arithmetic, and each curve is undone by its inverse.
 - That each passing recipe for floats does as well as its line says, when every step is read from its printed words.
 - The searches' pivots, radii and counts, which searches and pivots are listed and in what order, and each remedy's cost. For floats these are compared with plain searches in exact arithmetic. Whole numbers have worked examples, and their own searches are compared with those of the same numbers as floats. The searches that a trial changes before its curve are also compared with an exact count, on whole numbers of many sizes.
+- That the searches' words have a wrong search or a warning whenever an index with one direction and no tolerance can lose a neighbor, unless symmetry only holds within the tolerance.
 - That floats whose triangles hold lose no neighbor if a distance is negative, or 1e50 or more.
 - That a repair takes at most two rounds of shortcuts, which keeps its time cubic.
 - That a real search makes the reported skip, for symmetric whole numbers.
