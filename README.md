@@ -90,6 +90,8 @@ A pivot p rules out an item x for the query q if either of two bounds is above t
 - `Symmetry is broken, so an index that keeps one direction can lose other neighbors.`
 - `Triangles hold only within the tolerance, so a search without it can lose a neighbor.`
 
+**An asymmetry that's within the tolerance gets no warning here.** But an index that keeps one direction and has no tolerance can lose a neighbor to it, even if the triangles hold exactly.
+
 The searches are run again on the repair and on each passing trial. Its `Cost` has the `skipped_distances`, which an index saves you, and the `changed_searches`, in which a neighbor that you had is now beyond the radius. Gaining a tied neighbor is no change. A curve can't put a neighbor back, so a trial's changes are judged on the distances before its curve. Nor can a constant put back a different item, so a search that loses one to the earlier steps is changed however large the constant is.
 
 A `Cost` also has the `merged_pairs`. Those are different items that the remedy puts at zero, though at least one of your own two distances between them isn't zero. If there are any, its line ends with them, as in `searches changed: 0 of 30, pairs merged: 435`.
