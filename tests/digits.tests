@@ -308,6 +308,14 @@ test "a nearest neighbor is shown to be nearer than the item that's returned" {
     .contains("can return c, at 1.00002, because it skips a, at 1.00001.\n")
 }
 
+test "a neighbor at the radius is written as the radius is, though the bound has more digits" {
+  expect words(three(0.12346, 0.5, 0.62354)).contains(
+    "Pruning\n"
+      + "  A search for the items within 0.1235 of a gives too few, because it skips b, at 0.1235.\n"
+      + "  It knows that d(a, c) = 0.62354 and d(b, c) = 0.5,"
+  )
+}
+
 test "the distances to the pivot are shown to rule the neighbor out" {
   expect words(three(0.5, 1.0, 2.000123456)).contains(
     "at 1, because it skips a, at 0.5.\n  It knows that d(c, a) = 2.0001 and d(c, b) = 1, "
@@ -442,6 +450,21 @@ test "it gets another digit if four would skip fewer distances than its line say
 
   trial = distances.trial([:add_constant(0.3333612)], none, one_each)
   expect trial.recipe() == "d + 0.33336 for different items"
+}
+
+test "a constant gets another digit if four would flatten the distances" {
+  distances = Table<F64>.from_rows([
+    [0.0, 1.0, 1999900003.0, 3.0],
+    [1.0, 0.0, 2.0, 2.5],
+    [1999900003.0, 2.0, 0.0, 1.5],
+    [3.0, 2.5, 1.5, 0.0],
+  ])
+
+  expect distances.trial([:add_constant(2e9)]).cost?.flattens == true
+  expect words(distances).contains(
+    "\n  d + 1999900000 for different items: a metric; "
+      + "distances skipped: 0 of 12 (0%), searches changed: 0 of 4\n"
+  )
 }
 
 test "a number that's infinite already doesn't give the others more digits" {

@@ -15,6 +15,15 @@ test "by default a float may miss by a billionth of its size, and no more" {
   }
 }
 
+test "a float gets the tolerance even if it has no fraction" {
+  expect three(1e9, 1e9, 2000000001.0)
+    .examine()
+    .describe(["a", "b", "c"])
+    .contains("\nTriangles: holds, but for 1 pair within the tolerance\n")
+
+  expect three(1_000_000_000, 1_000_000_000, 2_000_000_001).check().triangles.verdict() == :broken
+}
+
 test "by default even the smallest float isn't zero" {
   findings = three(5e-324, 5e-324, -5e-324).check()
   expect findings.separation.holds() and not findings.nonnegativity.holds()

@@ -13,6 +13,14 @@ test "an asymmetric pair gets its shorter direction, and an item is put at zero 
   expect Table<Int>.from_rows([[4, 9], [2, 1]]).repaired().rows == [[0, 2], [2, 0]]
 }
 
+test "the repair leaves copies apart, and a trial puts them at zero" {
+  // The two zeros are equal items.
+  report = examiner.examine([0.0, -0.0], (a, b) => if a.bits() == b.bits() { 0 } else { 5 })
+  repaired = report.repaired else panic("no distance is negative")
+  expect repaired.rows == [[0, 5], [5, 0]] and not repaired.check().identity.holds()
+  expect report.recommended()?.recipe() == "0 for equal items"
+}
+
 test "a negative distance has no repair" {
   expect three(1, -1, 1).repaired() fails NegativeDistance { from: 1, to: 2 }
   expect three(1, -1, 1).examine().repaired is none

@@ -204,6 +204,15 @@ test "and if the triangles only hold within the tolerance" {
   expect words(whole, Options {}, first(30)).size == 4
 }
 
+test "an asymmetry within the tolerance gets no warning under Searches" {
+  distances = Table<F64>.from_rows([[0.0, 0.1 + 0.2], [0.3, 0.0]])
+  expect distances.examine()
+    .describe([0, 1])
+    .contains("\nSymmetry: holds, but for 1 pair within the tolerance\n")
+
+  expect words(distances, Options {}, [0, 1]).last() == "Skipped distances: 0 of 2 (0%)"
+}
+
 test "each warning that applies comes last, even after a wrong search" {
   rows: List<List<F64>> = [[0.0, 2.0, 3.000000000001], [2.0, 0.0, 1.0], [2.5, 1.0, 0.0]]
   expect words(Table<F64>.from_rows(rows), one_each, first(3))[4..]

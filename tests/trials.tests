@@ -75,6 +75,17 @@ test "no constant is offered if the excess can't be a distance" {
   expect three(-1, -1, Int.max_value()).examine().recommended() is none
 }
 
+test "no constant is tried after a curve, even if nothing else passes" {
+  report = three(0.0, 1.0, F64.infinity()).examine()
+  expect report.trials.size == 5 and report.trials.all(trial => trial.curve is not none)
+  expect report.describe(["a", "b", "c"]).contains("\n  Recommended: none of these\n")
+}
+
+test "a trial with no adjustment and no curve leaves the distances as they are" {
+  trial = three(3, 4, 5).trial([])
+  expect trial.recipe() == "d" and trial.is_metric() and trial.cost?.changed_searches.count == 0
+}
+
 test "a copy in the sample doesn't raise the constant for negative distances" {
   items: List<Int> = each([1, 2, 3], [1, 2, 3, 3])
   expect examiner.examine(items, (a, b) => -(a * b)).recommended()?.adjustments

@@ -196,6 +196,25 @@ test "if no trial works, none is recommended" {
   expect text.contains("Recommended: none of these\n")
 }
 
+fn failure_of<T, E: Shown>(call: fn() -> T fails E) -> Text? {
+  _ = call() catch e { return "{e}" }
+  none
+}
+
+test "each failure says what's wrong, and where" {
+  expect failure_of(() => Table<Int>.from_rows([[0, 1], [1]]))
+    == "row 1 doesn't have one distance for each row of the table"
+
+  expect failure_of(() => Table<F64>.from_rows([[0.0, 1.0], [F64.nan(), 0.0]]))
+    == "the distance from item 1 to item 0 is NaN or negative infinity"
+
+  expect failure_of(() => three(1, -1, 1).repaired())
+    == "there are no shortest paths, since the distance from item 1 to item 2 is negative"
+
+  expect failure_of(() => three(1, 2, 3).curved(:angle))
+    == "the distance from item 0 to item 2 is out of the transformation's range"
+}
+
 test "any table of floats can be examined and described" (grid: [[F64; 4]; 4], options: Options) {
   items = [0, 1, 2, 3]
   report = examiner.examine(items, (a, b) => grid[a][b], options) catch _ {
