@@ -4,6 +4,7 @@
 pub module
 
 part parts/numbers
+part parts/options
 part parts/rounding
 part parts/numerals
 part parts/tables
@@ -36,7 +37,8 @@ pub data Report<D: Distance> {
   repaired: Table<D>?,
   // This is none if there's no repair.
   repair_cost: Cost?,
-  // This is empty if an index can rely on the distances as they are.
+  // This is empty if an index can rely on the distances as they are, or if the options decline
+  // transformations.
   trials: List<Trial<D>>,
   // The one in the options. The words need it, to round no violation away.
   tolerance: Tolerance = Tolerance {},

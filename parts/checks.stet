@@ -27,6 +27,14 @@ pub fn Findings.is_metric(self) -> Bool { @is_pseudometric() and @separation.hol
 // Whether some tree of clusters reproduces every distance of the sample.
 pub fn Findings.is_ultrametric(self) -> Bool { @is_metric() and @hierarchy.holds() }
 
+// Whether the tolerance let a miss pass in any property of a pseudometric.
+fn Findings.needs_tolerance(self) -> Bool {
+  @nonnegativity.tolerated_pairs > 0
+    or @identity.tolerated_pairs > 0
+    or @symmetry.tolerated_pairs > 0
+    or @triangles.tolerated_pairs > 0
+}
+
 pub fn Table.check(self, options: Options = Options {}) -> Findings<D> {
   Findings {
     nonnegativity: @check_nonnegativity(options),

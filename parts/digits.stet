@@ -40,9 +40,7 @@ fn Triangle.hierarchy_digits(self, tolerance: Tolerance) -> Digits {
 }
 
 fn digits_to_exceed<D: Distance>(distance: D, limit: D, tolerance: Tolerance) -> Digits {
-  fewest_digits(digits => {
-    fit(distance.rounded(digits), limit.rounded(digits).widened(), tolerance) is :exceeds_by(_)
-  })
+  fewest_digits(digits => is_above(distance.rounded(digits), limit.rounded(digits), tolerance))
 }
 
 // How to round a height or a radius so that it takes in one distance and leaves out another, both
@@ -90,7 +88,7 @@ fn misses_as_typed(
   second: Numeral,
   tolerance: Tolerance,
 ) -> Bool? {
-  is_above(try direct.typed(), (try first.typed()).plus(try second.typed()), tolerance)
+  is_above_sum(try direct.typed(), try first.typed(), try second.typed(), tolerance)
 }
 
 // How to round a search's radius so that it still loses each of its neighbors. A radius that's
@@ -119,7 +117,7 @@ fn SkippedNeighbor.rounding(self, tolerance: Tolerance) -> Rounding {
 
     (far, near) = (@far.distance, @near.distance)
     is_wanted
-      and fit(far, near.plus(radius), tolerance) is :exceeds_by(_)
+      and is_above_sum(far, near, radius, tolerance)
       and (bound_exceeds(far, near, radius) or not @survives_rounding())
   })
 }

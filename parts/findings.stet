@@ -2,22 +2,6 @@
 
 part of examiner
 
-pub type WorstCount = Int where it >= 1
-pub type NeighborCount = Int where it >= 1
-pub type PivotCount = Int where it >= 1
-
-pub data Options {
-  // The most violations to list for each property, and the most wrong searches. All are counted.
-  worst_count: WorstCount = 5,
-  tolerance: Tolerance = Tolerance {},
-  // There are up to 36 trials, and each takes as long as checking the table did.
-  tries_transformations: Bool = true,
-  // How many nearest neighbors each search asks for, and how many pivots it may prune by. Either
-  // may exceed the sample's size.
-  neighbor_count: NeighborCount = 5,
-  pivot_count: PivotCount = 8,
-}
-
 // A verdict is about the sample, and says nothing of other items.
 pub type Verdict = holds | holds_within_tolerance | broken
 

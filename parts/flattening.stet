@@ -67,7 +67,3 @@ fn Table.least_where(self, is_wanted: fn(Size, Size) -> Bool) -> D? {
 
   least
 }
-
-fn is_above<D: Distance>(distance: D, other: D, tolerance: Tolerance) -> Bool {
-  fit(distance, other.widened(), tolerance) is :exceeds_by(_)
-}

@@ -1,4 +1,5 @@
-// The arithmetic on distances. Whole numbers and floats differ only here.
+// The arithmetic on distances, and how they're compared within the tolerance. Code elsewhere asks
+// `is_whole` where it has extra work to do for floats, since only they round.
 
 part of examiner
 
@@ -104,6 +105,24 @@ fn fit<D: Distance>(distance: D, limit: D.Wide, tolerance: Tolerance) -> Fit<D> 
   if not (distance.widened() > limit) { return :fits }
   if distance.is_tolerably_above(limit, tolerance) { return :tolerated }
   :exceeds_by(distance.widened() - limit)
+}
+
+// Whether a distance is longer than another by more than the tolerance.
+fn is_above<D: Distance>(distance: D, other: D, tolerance: Tolerance) -> Bool {
+  fit(distance, other.widened(), tolerance) is :exceeds_by(_)
+}
+
+// Whether it's longer than two legs together, by more than the tolerance.
+fn is_above_sum<D: Distance>(distance: D, first: D, second: D, tolerance: Tolerance) -> Bool {
+  fit(distance, first.plus(second), tolerance) is :exceeds_by(_)
+}
+
+fn fit_to_zero<D: Distance>(distance: D, tolerance: Tolerance) -> Fit<D> {
+  fit(max(distance, zero<D>()), min(distance, zero<D>()).widened(), tolerance)
+}
+
+fn counts_as_zero<D: Distance>(distance: D, tolerance: Tolerance) -> Bool {
+  fit_to_zero(distance, tolerance) is not :exceeds_by(_)
 }
 
 spec fn is_too_long<D: Distance>(distance: D, limit: D.Wide, tolerance: Tolerance) -> Bool {

@@ -7,7 +7,7 @@ pub data Asymmetry<D: Distance> { there: Leg<D>, back: Leg<D> }
 
 // No distance is below zero.
 fn Table.check_nonnegativity(self, options: Options) -> Finding<Leg<D>> {
-  @survey_legs(options, (a, b) => fit_to_nonnegative(@rows[a][b], options.tolerance))
+  @survey_legs(options, (a, b) => fit(zero<D>(), @rows[a][b].widened(), options.tolerance))
 }
 
 // An item is at zero from itself, and from any copy of itself.
@@ -34,16 +34,4 @@ fn Table.check_symmetry(self, options: Options) -> Finding<Asymmetry<D>> {
 
 fn Table.survey_legs(self, options: Options, judge: fn(Size, Size) -> Fit<D>) -> Finding<Leg<D>> {
   survey(@size(), options.worst_count, judge).map(miss => @leg(miss.from, miss.to))
-}
-
-fn fit_to_nonnegative<D: Distance>(distance: D, tolerance: Tolerance) -> Fit<D> {
-  fit(zero<D>(), distance.widened(), tolerance)
-}
-
-fn fit_to_zero<D: Distance>(distance: D, tolerance: Tolerance) -> Fit<D> {
-  fit(max(distance, zero<D>()), min(distance, zero<D>()).widened(), tolerance)
-}
-
-fn counts_as_zero<D: Distance>(distance: D, tolerance: Tolerance) -> Bool {
-  fit_to_zero(distance, tolerance) is not :exceeds_by(_)
 }

@@ -124,7 +124,7 @@ fn Table.pruning_legs(
   bounds.first_where(((far, near)) => {
     // The subtraction comes first, since it's much the cheaper test.
     bound_exceeds(far.distance, near.distance, radius)
-      and fit(far.distance, near.distance.plus(radius), tolerance) is :exceeds_by(_)
+      and is_above_sum(far.distance, near.distance, radius, tolerance)
   })
 }
 

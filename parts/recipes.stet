@@ -63,8 +63,8 @@ fn Table.keeps_promises(
 
 fn Outcome.needs_tolerance(self) -> Bool {
   match self {
-    :adjusted(findings) => findings.tolerated_misses() > 0
-    :curved(findings) => findings.tolerated_misses() > 0
+    :adjusted(findings) => findings.needs_tolerance()
+    :curved(findings) => findings.needs_tolerance()
     :out_of_range(_) => false
   }
 }
@@ -80,7 +80,7 @@ fn Cost.is_as_good_as(self, other: Cost) -> Bool {
 fn Table.breaks(self, triangle: Triangle<D>, tolerance: Tolerance) -> Bool {
   Triangle { direct, first, second } =
     @triangle(triangle.direct.from, triangle.first.to, triangle.direct.to)
-  fit(direct.distance, first.distance.plus(second.distance), tolerance) is :exceeds_by(_)
+  is_above_sum(direct.distance, first.distance, second.distance, tolerance)
 }
 
 // The floats that a user gets from the formula that a recipe gives for its curve, if it has one.

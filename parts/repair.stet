@@ -37,8 +37,7 @@ pub fn Table.repaired(self, tolerance: Tolerance = Tolerance {}) -> Table<D>
   tested claim take_shortcuts.calls.size <= 2 * @rows.size
 
   for from, row in @rows {
-    if row.find_where(distance => fit_to_nonnegative(distance, tolerance) is :exceeds_by(_))
-        is some(to) {
+    if row.find_where(distance => is_above(zero<D>(), distance, tolerance)) is some(to) {
       fail NegativeDistance { from, to }
     }
   }

@@ -140,9 +140,7 @@ fn Table.searches_changed_by(
 fn Table.leaves_out_any(self, query: Size, options: Options, is_wanted: fn(Size) -> Bool) -> Bool {
   radius = @radius(query, options.neighbor_count) else return false
   for item, distance in @rows[query] {
-    if item != query
-        and is_wanted(item)
-        and fit(distance, radius.widened(), options.tolerance) is :exceeds_by(_) {
+    if item != query and is_wanted(item) and is_above(distance, radius, options.tolerance) {
       return true
     }
   }

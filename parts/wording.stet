@@ -263,7 +263,7 @@ fn Outcome.summary(self, names: [Text], tolerance: Tolerance) -> Text {
 
 // Says what the distances are, or else shows the most basic property that they break.
 fn Findings.summary(self, names: [Text], tolerance: Tolerance) -> Text {
-  caveat = if @tolerated_misses() > 0 { " within the tolerance" } else { "" }
+  caveat = if @needs_tolerance() { " within the tolerance" } else { "" }
   if @is_metric() { return "a metric{caveat}" }
   for section in @sections(names, tolerance) {
     violation = section.violations.first() else continue
@@ -272,14 +272,6 @@ fn Findings.summary(self, names: [Text], tolerance: Tolerance) -> Text {
   }
 
   panic("what isn't a metric has a violation")
-}
-
-// The misses that were let pass in the properties of a pseudometric.
-fn Findings.tolerated_misses(self) -> Int {
-  @nonnegativity.tolerated_pairs
-    + @identity.tolerated_pairs
-    + @symmetry.tolerated_pairs
-    + @triangles.tolerated_pairs
 }
 
 fn Report.repair_line(self) -> Text {
