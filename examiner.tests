@@ -48,21 +48,22 @@ test "a float's exact digits are laid out as its usual ones, and all of them are
   digits: u8,
 ) {
   if not value.is_usable() { return }
-  expect numeral(value, all_exact_digits).typed() == value
+  expect on_paper(value, all_exact_digits)?.typed()
+    == if value.is_finite() { some(value) } else { none }
 
   // Up to 15 digits, each number in the normal range has a float of its own.
   few = usual_digits + digits % 12
   if value.abs() >= F64.smallest_normal() or few == usual_digits {
-    expect numeral(value, few).words() == value.in_words(few)
+    expect words_on_paper(value, few) == value.in_words(few)
   }
 }
 
 test "and so they are on either side of where an exponent begins" {
   value = each(1.0, -1.0) * F64.from_decimal(each(1, 25, 99996, 123456), each(0..40) - 14)
-  expect numeral(value, 5).words() == value.in_words(5)
+  expect words_on_paper(value, 5) == value.in_words(5)
 }
 
 test "those digits are the float's own decimals" {
-  expect numeral(0.3, all_exact_digits).words() == 0.3.to_fixed(54)
-  expect numeral(5e-324, all_exact_digits).words().size == "4.e-324".size + 750
+  expect words_on_paper(0.3, all_exact_digits) == 0.3.to_fixed(54)
+  expect words_on_paper(5e-324, all_exact_digits).size == "4.e-324".size + 750
 }

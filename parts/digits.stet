@@ -52,15 +52,12 @@ fn rounding_between<D: Distance>(inside: D, outside: D, digits: Digits) -> Round
 }
 
 // The digits of the floats' exact values that show the miss.
-fn Triangle.digits(self, tolerance: Tolerance) -> ExactDigits {
-  if D.is_whole { return usual_digits }
-
-  (direct, first, second) = (F64(@direct.distance), F64(@first.distance), F64(@second.distance))
+fn Triangle.digits(self, tolerance: Tolerance) -> Size {
   for digits in usual_digits..all_exact_digits {
     if shows_miss(
-      numeral(direct, digits),
-      numeral(first, digits),
-      numeral(second, digits),
+      on_paper(@direct.distance, digits),
+      on_paper(@first.distance, digits),
+      on_paper(@second.distance, digits),
       tolerance,
     ) {
       return digits
@@ -70,25 +67,11 @@ fn Triangle.digits(self, tolerance: Tolerance) -> ExactDigits {
   all_exact_digits
 }
 
-// Whether `direct` is longer than two legs, both on paper and as floats are judged. With no
-// tolerance, 0.8 is longer than 0.1 and 0.7 as floats, but no reader would see that.
-fn shows_miss(direct: Numeral, first: Numeral, second: Numeral, tolerance: Tolerance) -> Bool {
-  if not direct.is_above_sum(first, second) { return false }
-  if misses_as_typed(direct, first, second, tolerance) is some(misses) { return misses }
-
-  // The largest floats round to a number that no float holds, but a tenth of it fits.
-  smaller = Tolerance { ..tolerance, absolute: tolerance.absolute / 10.0 }
-  misses_as_typed(direct.tenth(), first.tenth(), second.tenth(), smaller) == true
-}
-
-// This is none if a number is too large to be a float.
-fn misses_as_typed(
-  direct: Numeral,
-  first: Numeral,
-  second: Numeral,
-  tolerance: Tolerance,
-) -> Bool? {
-  is_above_sum(try direct.typed(), try first.typed(), try second.typed(), tolerance)
+// Whether a real miss still shows once its numbers are on paper. No rounding can hide one between
+// whole numbers, or one by an infinite distance.
+fn shows_miss(direct: Numeral?, first: Numeral?, second: Numeral?, tolerance: Tolerance) -> Bool {
+  (some(long), some(one), some(other)) = (direct, first, second) else return true
+  long.is_above_sum(one, other, tolerance)
 }
 
 // How to round a search's radius so that it still loses each of its neighbors. A radius that's
@@ -125,18 +108,14 @@ fn SkippedNeighbor.rounding(self, tolerance: Tolerance) -> Rounding {
 // The digits of a radius that has been rounded, and of the two distances to the pivot, with which
 // they rule the neighbor out on paper. The radius only needs more than it takes to type it if
 // rounding can hide the skip, since otherwise the bound is beyond every number that reads as it.
-fn SkippedNeighbor.bound_digits(
-  self,
-  radius: D,
-  tolerance: Tolerance,
-) -> (ExactDigits, ExactDigits) {
+fn SkippedNeighbor.bound_digits(self, radius: D, tolerance: Tolerance) -> (Size, Size) {
   if D.is_whole { return (usual_digits, usual_digits) }
 
   for radius_digits in usual_digits..=all_exact_digits {
-    printed = numeral(F64(radius), radius_digits)
-    if printed.typed() != F64(radius) { continue }
+    printed = on_paper(radius, radius_digits)
+    if printed?.typed() != F64(radius) { continue }
     for digits in usual_digits..=all_exact_digits {
-      (far, near) = (numeral(F64(@far.distance), digits), numeral(F64(@near.distance), digits))
+      (far, near) = (on_paper(@far.distance, digits), on_paper(@near.distance, digits))
       if shows_miss(far, near, printed, tolerance) and @subtracts_to_skip(far, near, F64(radius)) {
         return (radius_digits, digits)
       }
@@ -147,7 +126,7 @@ fn SkippedNeighbor.bound_digits(
 }
 
 // Floats only needn't subtract to a skip if the words warn of that, or if a number isn't one.
-fn SkippedNeighbor.subtracts_to_skip(self, far: Numeral, near: Numeral, radius: F64) -> Bool {
-  (some(long), some(short)) = (far.typed(), near.typed()) else return true
+fn SkippedNeighbor.subtracts_to_skip(self, far: Numeral?, near: Numeral?, radius: F64) -> Bool {
+  (some(long), some(short)) = (far?.typed(), near?.typed()) else return true
   bound_exceeds(long, short, radius) or not @survives_rounding()
 }

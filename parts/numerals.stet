@@ -1,46 +1,54 @@
-// Numbers as they're written on paper. A float's usual digits are only the fewest that read back as
-// it, so 0.3 stands for 0.299999999999999988897769753748…
+// A number as it's written on paper. Every float that the words round is rounded to one of these.
 
 part of examiner
 
-// A finite one is a whole number and the power of ten to multiply it by.
-type Numeral = finite(big.Integer, Int) | infinite
+// A whole number, and the power of ten to multiply it by.
+data Numeral { whole: big.Integer, exponent: Int }
 
-// A float's exact value has at most 767 significant digits.
-type ExactDigits = Int where usual_digits <= it <= all_exact_digits
+// A float's exact value, rounded to that many digits. This is none if it can be typed with no more
+// than those, or isn't finite.
+fn nearest_numeral(value: F64, digits: Size) -> Numeral? {
+  (shortest, exponent) = try value.decimal_digits()
+  if shortest == 0 { return none }
+  dropped = shortest.abs().ilog10() + 1 - digits
+  if dropped <= 0 { return none }
 
-const all_exact_digits = 767
-
-// A float's exact value, rounded to that many digits. An exact half goes to the even digit.
-fn numeral(value: F64, digits: ExactDigits) -> Numeral {
-  if not value.is_finite() { return :infinite }
-
-  // This only differs for the smallest floats, and keeps 5e-324 from being 4.941e-324.
-  if digits == usual_digits and rounded_float(value, digits) == value {
-    (printed, exponent) = value.decimal_digits() else panic("it's finite")
-    return :finite(big.Integer.from_int(printed), exponent)
-  }
-
-  // A negative power of two is a power of five, with the point moved.
-  (bits, twos) = binary_parts(value)
-  whole = big.Integer.from_int(5).pow(max(-twos, 0)).mul_int(bits).shl(max(twos, 0))
-  dropped = max(whole.abs().decimal().size - digits, 0)
-  kept = whole.div_rounded(power_of_ten(dropped), :half_even) else panic("the divisor isn't zero")
-  :finite(kept, min(twos, 0) + dropped)
+  // The digits that a float prints as are much quicker to round, and give the same number unless
+  // they end in just a half. The float 1.0005 is a little below one, for example.
+  unit = 10.pow(dropped)
+  if 2 * (shortest.abs() % unit) == unit { return exact_numeral(value, digits) }
+  whole = (shortest + shortest.sign() * (unit / 2)) / unit
+  Numeral { whole: big.Integer.from_int(whole), exponent: exponent + dropped }
 }
 
-// A whole number is written in full.
-fn in_exact_words<D: Distance>(distance: D, digits: ExactDigits) -> Text {
-  if D.is_whole { distance.in_words(usual_digits) } else { numeral(F64(distance), digits).words() }
+// Rounds any finite float by its exact value. An exact half goes to the even digit.
+fn exact_numeral(value: F64, digits: Size) -> Numeral {
+  (fraction, power) = value.frexp()
+  (bits, twos) = (fraction.ldexp(53).to_int() else panic("a finite float has 53 bits"), power - 53)
+
+  // A negative power of two is a power of five, with the point moved.
+  exact = big.Integer.from_int(5).pow(max(-twos, 0)).mul_int(bits).shl(max(twos, 0))
+  dropped = max(exact.magnitude.decimal().size - digits, 0)
+  whole = exact.div_rounded(power_of_ten(dropped), :half_even) else panic("the divisor isn't zero")
+  Numeral { whole, exponent: min(twos, 0) + dropped }
+}
+
+fn power_of_ten(exponent: Size) -> big.Integer { big.Integer.from_int(10).pow(exponent) }
+
+// The float that a reader gets by typing it. The largest floats round to a number that no float
+// holds, such as 1.798e+308, and for that it's none.
+fn Numeral.typed(self) -> F64? {
+  whole = @whole.to_int() else return @words().to_float()
+  value = F64.from_decimal(whole, @exponent)
+  if value.is_finite() { value } else { none }
 }
 
 // It's laid out as any float is.
 fn Numeral.words(self) -> Text {
-  :finite(whole, exponent) = self else return "Infinity"
-  if whole.is_zero() { return "0" }
+  if @whole.is_zero() { return "0" }
 
-  padded = whole.abs().decimal()
-  (digits, point) = (padded.trim_chars(ascii_set("0")), padded.size + exponent)
+  padded = @whole.magnitude.decimal()
+  (digits, point) = (padded.trim_chars(ascii_set("0")), padded.size + @exponent)
   unsigned = if point > 21 or point <= -6 {
     "{with_point(digits, 1)}e{if point > 0 { "+" } else { "" }}{point - 1}"
   } else if point > 0 {
@@ -49,27 +57,37 @@ fn Numeral.words(self) -> Text {
     "0.{"0".repeat(-point)}{digits}"
   }
 
-  if whole.negative { "-{unsigned}" } else { unsigned }
+  if @whole.negative { "-{unsigned}" } else { unsigned }
 }
 
 fn with_point(digits: Str, at: Size) -> Text {
   if digits.size <= at { digits.pad_end(at, '0') } else { "{digits[..at]}.{digits[at..]}" }
 }
 
-// The float that a reader gets by typing it. This is none if it's too large to be one.
-fn Numeral.typed(self) -> F64? {
-  if self is :infinite { F64.infinity() } else { @words().to_float() }
+// Whether it's longer than two legs, both on paper and as floats are judged. With no tolerance,
+// 0.8 is longer than 0.1 and 0.7 as floats, but no reader would see that.
+fn Numeral.is_above_sum(self, first: Numeral, second: Numeral, tolerance: Tolerance) -> Bool {
+  unit = min(@exponent, min(first.exponent, second.exponent))
+  if @in_units(unit).compare(first.in_units(unit).add(second.in_units(unit))) <= 0 { return false }
+  if @is_above_sum_as_typed(first, second, tolerance) is some(is_longer) { return is_longer }
+
+  // If a number is too large to be typed, a tenth of it isn't.
+  smaller = Tolerance { ..tolerance, absolute: tolerance.absolute / 10.0 }
+  @tenth().is_above_sum_as_typed(first.tenth(), second.tenth(), smaller) == true
 }
 
-fn Numeral.tenth(self) -> Numeral {
-  if self is :finite(whole, exponent) { :finite(whole, exponent - 1) } else { :infinite }
+fn Numeral.is_above_sum_as_typed(
+  self,
+  first: Numeral,
+  second: Numeral,
+  tolerance: Tolerance,
+) -> Bool? {
+  is_above_sum(try @typed(), try first.typed(), try second.typed(), tolerance)
 }
 
-fn Numeral.is_above_sum(self, first: Numeral, second: Numeral) -> Bool {
-  :finite(a, a_exponent) = first else return false
-  :finite(b, b_exponent) = second else return false
-  :finite(whole, exponent) = self else return true
-  lowest = min(exponent, min(a_exponent, b_exponent))
-  sum = a.mul(power_of_ten(a_exponent - lowest)).add(b.mul(power_of_ten(b_exponent - lowest)))
-  whole.mul(power_of_ten(exponent - lowest)).compare(sum) > 0
+fn Numeral.tenth(self) -> Numeral { Numeral { ..self, exponent: @exponent - 1 } }
+
+// How many times it holds ten to this exponent, which can't be above its own.
+fn Numeral.in_units(self, exponent: Int) -> big.Integer {
+  @whole.mul(power_of_ten(@exponent - exponent))
 }

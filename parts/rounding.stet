@@ -1,4 +1,4 @@
-// Rounds a float to a number of significant digits, for the report's words.
+// Rounds a distance to a number of significant digits, for the report's words.
 
 part of examiner
 
@@ -8,25 +8,36 @@ pub type Digits = Int where usual_digits <= it <= all_digits
 const usual_digits = 4
 const all_digits = 17
 
+// A float's exact value has at most this many.
+const all_exact_digits = 767
+
 // A number is rounded to the nearest with these digits, or else to the next one up from that.
 data Rounding { digits: Digits, rounds_up: Bool }
 
+// The number that a reader gets by typing `in_words`.
 fn Rounding.apply<D: Distance>(self, number: D) -> D {
   if @rounds_up { number.next_up(@digits) } else { number.rounded(@digits) }
 }
 
+// This can't just write what `apply` gives. The nearest number to the largest float is typed as
+// infinity, but has to be written as 1.798e+308.
 fn Rounding.in_words<D: Distance>(self, number: D) -> Text {
-  (if @rounds_up { number.next_up(@digits) } else { number }).in_words(@digits)
+  (if @rounds_up { @apply(number) } else { number }).in_words(@digits)
 }
 
-// The float that a reader gets from `float_in_words`.
+fn float_in_words(value: F64, digits: Digits) -> Text {
+  nearest = nearest_numeral(value, digits) else return "{value}"
+  if nearest.typed() is some(typed) { "{typed}" } else { nearest.words() }
+}
+
 fn rounded_float(value: F64, digits: Digits) -> F64 {
-  (whole, exponent) = nearest_decimal(value, digits) else return value
-  F64.from_decimal(whole, exponent)
+  nearest = nearest_numeral(value, digits) else return value
+  nearest.typed() else F64.infinity().copysign(value)
 }
 
 fn next_float_up(value: F64, digits: Digits) -> F64 {
-  (whole, exponent) = nearest_decimal(value, digits) else return value
+  nearest = nearest_numeral(value, digits) else return value
+  (whole, exponent) = (nearest.whole.to_int() else panic("17 digits fit"), nearest.exponent)
 
   // The step changes at a power of ten: 9.999, 10, 10.01, and -10.01, -10, -9.999.
   if whole == 10.pow(digits) { return F64.from_decimal(whole + 10, exponent) }
@@ -34,53 +45,23 @@ fn next_float_up(value: F64, digits: Digits) -> F64 {
   F64.from_decimal(whole + 1, exponent)
 }
 
-fn float_in_words(value: F64, digits: Digits) -> Text {
-  (whole, exponent) = nearest_decimal(value, digits) else return "{value}"
-  rounded = F64.from_decimal(whole, exponent)
-  if rounded.is_finite() { return "{rounded}" }
+// Rounds a distance that the reader has to add up on paper. Where `in_words` stops at the digits
+// that it takes to type a float, this goes on into its exact value, so 0.3 can be
+// 0.29999999999999999. It's none for a whole number or infinity, which are exact as they're
+// written.
+fn on_paper<D: Distance>(distance: D, digits: Size) -> Numeral? {
+  value = F64(distance)
+  if D.is_whole or not value.is_finite() { return none }
+  if nearest_numeral(value, digits) is some(nearest) { return nearest }
 
-  // The largest floats round to a number that no float holds, but they aren't infinite.
-  "{F64.from_decimal(whole, exponent - 308)}e+308"
-}
-
-// The nearest number with that many digits, as a whole number and its power of ten. An exact half
-// goes to the even digit. This is none if there's nothing to round.
-fn nearest_decimal(value: F64, digits: Digits) -> (Int, Int)? {
-  (printed, exponent) = try value.decimal_digits()
-  dropped = "{printed.abs()}".size - digits
-  if dropped <= 0 { return none }
-
-  // The digits that a float prints as round the same way as its exact value, unless they end in
-  // just a half. The float 1.0005 is a little below one, for example.
-  unit = 10.pow(dropped)
-  (kept, rest) = (printed.abs() / unit, printed.abs() % unit)
-  versus_half = if 2 * rest != unit {
-    2 * rest - unit
-  } else {
-    compare_exactly(value.abs(), printed.abs(), exponent)
+  // This only differs for the smallest floats, and keeps 5e-324 from being 4.941e-324.
+  if digits == usual_digits and value.decimal_digits() is some((shortest, exponent)) {
+    return Numeral { whole: big.Integer.from_int(shortest), exponent }
   }
 
-  is_raised = versus_half > 0 or (versus_half == 0 and kept % 2 == 1)
-  (printed.sign() * if is_raised { kept + 1 } else { kept }, exponent + dropped)
+  exact_numeral(value, digits)
 }
 
-// The sign of `value - whole * 10^exponent`.
-fn compare_exactly(value: F64, whole: Int, exponent: Int) -> Int {
-  (bits, twos) = binary_parts(value)
-
-  // A negative power on one side is a positive one on the other.
-  scaled(bits, twos, -exponent).compare(scaled(whole, -twos, exponent))
+fn words_on_paper<D: Distance>(distance: D, digits: Size) -> Text {
+  on_paper(distance, digits)?.words() else distance.in_words(usual_digits)
 }
-
-// A finite float as a whole number and the power of two to multiply it by.
-fn binary_parts(value: F64) -> (Int, Int) {
-  (fraction, twos) = value.frexp()
-  (fraction.ldexp(53).to_int() else panic("a finite float has 53 bits"), twos - 53)
-}
-
-// Multiplies by whichever of the two powers are positive.
-fn scaled(whole: Int, twos: Int, tens: Int) -> big.Integer {
-  power_of_ten(max(tens, 0)).mul_int(whole).shl(max(twos, 0))
-}
-
-fn power_of_ten(exponent: Size) -> big.Integer { big.Integer.from_int(10).pow(exponent) }

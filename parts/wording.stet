@@ -96,8 +96,8 @@ fn Leg.equation(self, names: [Text], digits: Digits) -> Text {
 }
 
 // This is for distances that the reader has to add up.
-fn Leg.exact_equation(self, names: [Text], digits: ExactDigits) -> Text {
-  "d({names[@from]}, {names[@to]}) = {in_exact_words(@distance, digits)}"
+fn Leg.exact_equation(self, names: [Text], digits: Size) -> Text {
+  "d({names[@from]}, {names[@to]}) = {words_on_paper(@distance, digits)}"
 }
 
 fn Asymmetry.equations(self, names: [Text], digits: Digits) -> Text {
@@ -147,7 +147,7 @@ fn SkippedNeighbor.lines(self, names: [Text], tolerance: Tolerance) -> List<Text
   rounding = @rounding(tolerance)
   rounded = rounding.apply(@radius)
   (radius_digits, digits) = @bound_digits(rounded, tolerance)
-  radius = in_exact_words(rounded, radius_digits)
+  radius = words_on_paper(rounded, radius_digits)
 
   // A neighbor that's at the radius mustn't be written another way, which could look beyond it.
   is_at_radius = @distance.rounded(rounding.digits) == rounded
