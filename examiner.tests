@@ -58,6 +58,14 @@ test "a float's exact digits are laid out as its usual ones, and all of them are
   }
 }
 
+test "rounding the digits that a float prints as agrees with rounding its exact value" (
+  value: F64,
+  digits: Digits,
+) {
+  nearest = nearest_numeral(value, digits) else return
+  expect nearest.words() == exact_numeral(value, digits).words()
+}
+
 test "and so they are on either side of where an exponent begins" {
   value = each(1.0, -1.0) * F64.from_decimal(each(1, 25, 99996, 123456), each(0..40) - 14)
   expect words_on_paper(value, 5) == value.in_words(5)

@@ -1,70 +1,81 @@
-// Chooses how many digits the words give a float. They get more than usual wherever fewer would
-// make them untrue.
+// Chooses the digits of each distance in the report's words. A float gets more than usual wherever
+// fewer would make its line untrue.
 
 part of examiner
 
-// All the digits are the float itself, so they need no test.
-fn fewest_digits(are_enough: fn(Digits) -> Bool) -> Digits {
-  for digits in usual_digits..all_digits {
+// With the most digits a float isn't changed, so those need no test.
+fn fewest_digits(most: Size, are_enough: fn(Size) -> Bool) -> Size {
+  for digits in usual_digits..most {
     if are_enough(digits) { return digits }
   }
 
-  all_digits
+  most
 }
 
 // Tries the nearest number and then the next one up, before it adds a digit.
 fn shortest_rounding(keeps_line_true: fn(Rounding) -> Bool) -> Rounding {
-  for digits in usual_digits..all_digits {
-    for rounds_up in [false, true] {
-      rounding = Rounding { digits, rounds_up }
-      if keeps_line_true(rounding) { return rounding }
-    }
-  }
-
-  Rounding { digits: all_digits, rounds_up: false }
-}
-
-// The digits with which this distance still doesn't count as zero, or still does.
-fn Leg.digits(self, tolerance: Tolerance) -> Digits {
-  fewest_digits(digits => {
-    counts_as_zero(@distance.rounded(digits), tolerance) == counts_as_zero(@distance, tolerance)
+  var rounds_up = false
+  digits = fewest_digits(all_digits, count => {
+    if keeps_line_true(Rounding { digits: count, rounds_up: false }) { return true }
+    rounds_up = keeps_line_true(Rounding { digits: count, rounds_up: true })
+    rounds_up
   })
+
+  Rounding { digits, rounds_up }
 }
 
-fn Asymmetry.digits(self, tolerance: Tolerance) -> Digits {
-  digits_to_exceed(@there.distance, @back.distance, tolerance)
+// The distance, with the digits by which it still doesn't count as zero, or still does.
+fn Leg.printed(self, tolerance: Tolerance) -> Text {
+  @distance.in_words(fewest_digits(all_digits, digits => {
+    counts_as_zero(@distance.rounded(digits), tolerance) == counts_as_zero(@distance, tolerance)
+  }))
 }
 
-fn Triangle.hierarchy_digits(self, tolerance: Tolerance) -> Digits {
-  digits_to_exceed(@direct.distance, max(@first.distance, @second.distance), tolerance)
+data PrintedAsymmetry { there: Text, back: Text }
+
+fn Asymmetry.printed(self, tolerance: Tolerance) -> PrintedAsymmetry {
+  digits = digits_to_exceed(@there.distance, @back.distance, tolerance)
+  PrintedAsymmetry {
+    there: @there.distance.in_words(digits),
+    back: @back.distance.in_words(digits),
+  }
+}
+
+data PrintedTriangle { direct: Text, first: Text, second: Text }
+
+// The reader has to add up the legs to see this miss.
+fn Triangle.printed(self, tolerance: Tolerance) -> PrintedTriangle {
+  digits = fewest_digits(all_exact_digits, count => {
+    shows_miss(
+      on_paper(@direct.distance, count),
+      on_paper(@first.distance, count),
+      on_paper(@second.distance, count),
+      tolerance,
+    )
+  })
+
+  @printed_by(distance => words_on_paper(distance, digits))
+}
+
+// Here the reader only has to compare distances.
+fn Triangle.printed_for_hierarchy(self, tolerance: Tolerance) -> PrintedTriangle {
+  digits = digits_to_exceed(@direct.distance, @longer_leg(), tolerance)
+  @printed_by(distance => distance.in_words(digits))
+}
+
+fn Triangle.printed_by(self, in_words: fn(D) -> Text) -> PrintedTriangle {
+  PrintedTriangle {
+    direct: in_words(@direct.distance),
+    first: in_words(@first.distance),
+    second: in_words(@second.distance),
+  }
 }
 
 fn digits_to_exceed<D: Distance>(distance: D, limit: D, tolerance: Tolerance) -> Digits {
-  fewest_digits(digits => is_above(distance.rounded(digits), limit.rounded(digits), tolerance))
-}
-
-// How to round a height or a radius so that it takes in one distance and leaves out another, both
-// as that is and as it's printed with these digits.
-fn rounding_between<D: Distance>(inside: D, outside: D, digits: Digits) -> Rounding {
-  shortest_rounding(
-    rounding => inside <= rounding.apply(inside) < min(outside, outside.rounded(digits))
+  fewest_digits(
+    all_digits,
+    digits => is_above(distance.rounded(digits), limit.rounded(digits), tolerance),
   )
-}
-
-// The digits of the floats' exact values that show the miss.
-fn Triangle.digits(self, tolerance: Tolerance) -> Size {
-  for digits in usual_digits..all_exact_digits {
-    if shows_miss(
-      on_paper(@direct.distance, digits),
-      on_paper(@first.distance, digits),
-      on_paper(@second.distance, digits),
-      tolerance,
-    ) {
-      return digits
-    }
-  }
-
-  all_exact_digits
 }
 
 // Whether a real miss still shows once its numbers are on paper. No rounding can hide one between
@@ -74,21 +85,33 @@ fn shows_miss(direct: Numeral?, first: Numeral?, second: Numeral?, tolerance: To
   long.is_above_sum(one, other, tolerance)
 }
 
-// How to round a search's radius so that it still loses each of its neighbors. A radius that's
-// rounded down can leave one outside, and one that's rounded up can be too wide for either of its
-// pivot's bounds.
-fn WrongSearch.rounding(self, measured: Table<D>, tolerance: Tolerance) -> Rounding {
-  shortest_rounding(rounding => {
+// A height or a radius that takes in one distance and leaves out a longer one, both as that is and
+// as its violation prints it.
+fn printed_limit<D: Distance>(inside: D, outside: D, tolerance: Tolerance) -> Text {
+  ceiling = min(outside, outside.rounded(digits_to_exceed(outside, inside, tolerance)))
+  shortest_rounding(rounding => inside <= rounding.apply(inside) < ceiling).in_words(inside)
+}
+
+// A radius at which the search still loses each of its neighbors. One that's rounded down can leave
+// a neighbor outside, and one that's rounded up can be too wide for either of its pivot's bounds.
+fn WrongSearch.printed_radius(self, measured: Table<D>, tolerance: Tolerance) -> Text {
+  chosen = shortest_rounding(rounding => {
     radius = rounding.apply(@radius)
     @lost.all(skip => {
       skip.distance <= radius
         and measured.pruning_legs(@query, skip.neighbor, skip.pivot, radius, tolerance) is not none
     })
   })
+
+  chosen.in_words(@radius)
 }
 
 // The same for one neighbor, which has to be ruled out by the distances that the words show.
-fn SkippedNeighbor.rounding(self, tolerance: Tolerance) -> Rounding {
+fn SkippedNeighbor.printed_radius(self, tolerance: Tolerance) -> Text {
+  @radius_rounding(tolerance).in_words(@radius)
+}
+
+fn SkippedNeighbor.radius_rounding(self, tolerance: Tolerance) -> Rounding {
   shortest_rounding(rounding => {
     radius = rounding.apply(@radius)
     is_wanted = if @returned_instead is none {
@@ -105,28 +128,46 @@ fn SkippedNeighbor.rounding(self, tolerance: Tolerance) -> Rounding {
   })
 }
 
-// The digits of a radius that has been rounded, and of the two distances to the pivot, with which
-// they rule the neighbor out on paper. The radius only needs more than it takes to type it if
-// rounding can hide the skip, since otherwise the bound is beyond every number that reads as it.
-fn SkippedNeighbor.bound_digits(self, radius: D, tolerance: Tolerance) -> (Size, Size) {
-  if D.is_whole { return (usual_digits, usual_digits) }
+// The numbers under Pruning, where the reader has to subtract `near` from `far`.
+data PrintedSkip { radius: Text, distance: Text, far: Text, near: Text }
 
-  for radius_digits in usual_digits..=all_exact_digits {
-    printed = on_paper(radius, radius_digits)
-    if printed?.typed() != F64(radius) { continue }
-    for digits in usual_digits..=all_exact_digits {
-      (far, near) = (on_paper(@far.distance, digits), on_paper(@near.distance, digits))
-      if shows_miss(far, near, printed, tolerance) and @subtracts_to_skip(far, near, F64(radius)) {
-        return (radius_digits, digits)
-      }
-    }
+fn SkippedNeighbor.printed(self, tolerance: Tolerance) -> PrintedSkip {
+  rounding = @radius_rounding(tolerance)
+  rounded = rounding.apply(@radius)
+
+  // The radius only needs more digits than it takes to type it if rounding can hide the skip, since
+  // otherwise the bound is beyond every number that reads as it.
+  radius_digits = fewest_digits(all_exact_digits, count => {
+    written = on_paper(rounded, count) else return true
+    written.typed() == F64(rounded)
+      and @shows_skip(written, @bound_digits(written, tolerance), tolerance)
+  })
+
+  radius = words_on_paper(rounded, radius_digits)
+  digits = @bound_digits(on_paper(rounded, radius_digits), tolerance)
+
+  // A neighbor that's at the radius mustn't be written another way, which could look beyond it.
+  is_at_radius = @distance.rounded(rounding.digits) == rounded
+  distance = if is_at_radius { copy radius } else { @distance.in_words(rounding.digits) }
+  PrintedSkip {
+    radius,
+    distance,
+    far: words_on_paper(@far.distance, digits),
+    near: words_on_paper(@near.distance, digits),
   }
-
-  (all_exact_digits, all_exact_digits)
 }
 
-// Floats only needn't subtract to a skip if the words warn of that, or if a number isn't one.
-fn SkippedNeighbor.subtracts_to_skip(self, far: Numeral?, near: Numeral?, radius: F64) -> Bool {
-  (some(long), some(short)) = (far?.typed(), near?.typed()) else return true
-  bound_exceeds(long, short, radius) or not @survives_rounding()
+fn SkippedNeighbor.bound_digits(self, radius: Numeral?, tolerance: Tolerance) -> Size {
+  fewest_digits(all_exact_digits, digits => @shows_skip(radius, digits, tolerance))
+}
+
+// Whether the two distances to the pivot, with these digits, rule the neighbor out.
+fn SkippedNeighbor.shows_skip(self, radius: Numeral?, digits: Size, tolerance: Tolerance) -> Bool {
+  (far, near) = (on_paper(@far.distance, digits), on_paper(@near.distance, digits))
+  if not shows_miss(far, near, radius, tolerance) { return false }
+
+  // If they can be typed, they have to do so as floats subtract too, unless the words warn of that.
+  (some(long), some(short), some(limit)) =
+    (far?.typed(), near?.typed(), radius?.typed()) else return true
+  bound_exceeds(long, short, limit) or not @survives_rounding()
 }

@@ -5,6 +5,8 @@ part of examiner
 // Two ways from one item to another: directly, and in two legs by way of a third.
 pub data Triangle<D: Distance> { direct: Leg<D>, first: Leg<D>, second: Leg<D> }
 
+fn Triangle.longer_leg(self) -> D { max(@first.distance, @second.distance) }
+
 // No detour is shorter than going directly.
 fn Table.check_triangles(self, options: Options) -> Finding<Triangle<D>> {
   @survey_detours(options, (first, second) => first.plus(second))

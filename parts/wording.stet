@@ -38,39 +38,33 @@ fn Findings.sections(self, names: [Text], tolerance: Tolerance) -> List<Section>
   [
     @nonnegativity.section(
       "Nonnegativity",
-      leg => leg.equation(names, leg.digits(tolerance)),
+      leg => leg.equation(names, leg.printed(tolerance)),
       leg => negative_harm(leg, names),
     ),
     @identity.section(
       "Identity",
-      leg => leg.equation(names, leg.digits(tolerance)),
+      leg => leg.equation(names, leg.printed(tolerance)),
       leg => identity_harm(leg, names),
     ),
     @symmetry.section(
       "Symmetry",
-      pair => pair.equations(names, pair.digits(tolerance)),
-      pair => symmetry_harm(pair, names, pair.digits(tolerance)),
+      pair => pair.equations(names, pair.printed(tolerance)),
+      pair => symmetry_harm(pair, names, tolerance),
     ),
     @triangles.section(
       "Triangles",
-      found => {
-        digits = found.digits(tolerance)
-        found.equations(leg => leg.exact_equation(names, digits))
-      },
+      found => found.equations(names, found.printed(tolerance)),
       found => triangle_harm(found, names, tolerance),
     ),
     @separation.section(
       "Separation",
-      leg => leg.equation(names, leg.digits(tolerance)),
+      leg => leg.equation(names, leg.printed(tolerance)),
       leg => separation_harm(leg, names),
     ),
     @hierarchy.section(
       "Hierarchy",
-      found => {
-        digits = found.hierarchy_digits(tolerance)
-        found.equations(leg => leg.equation(names, digits))
-      },
-      found => hierarchy_harm(found, names, found.hierarchy_digits(tolerance)),
+      found => found.equations(names, found.printed_for_hierarchy(tolerance)),
+      found => hierarchy_harm(found, names, tolerance),
     ),
   ]
 }
@@ -91,21 +85,17 @@ fn Finding.section(
   Section { property, verdict, violations: @worst.map(evidence), harm: @worst.first().map(harm) }
 }
 
-fn Leg.equation(self, names: [Text], digits: Digits) -> Text {
-  "d({names[@from]}, {names[@to]}) = {@distance.in_words(digits)}"
+fn Leg.equation(self, names: [Text], printed: Str) -> Text {
+  "d({names[@from]}, {names[@to]}) = {printed}"
 }
 
-// This is for distances that the reader has to add up.
-fn Leg.exact_equation(self, names: [Text], digits: Size) -> Text {
-  "d({names[@from]}, {names[@to]}) = {words_on_paper(@distance, digits)}"
+fn Asymmetry.equations(self, names: [Text], printed: PrintedAsymmetry) -> Text {
+  "{@there.equation(names, printed.there)}, but {@back.equation(names, printed.back)}"
 }
 
-fn Asymmetry.equations(self, names: [Text], digits: Digits) -> Text {
-  "{@there.equation(names, digits)}, but {@back.equation(names, digits)}"
-}
-
-fn Triangle.equations(self, equation: fn(Leg<D>) -> Text) -> Text {
-  "{equation(@direct)}, but {equation(@first)} and {equation(@second)}"
+fn Triangle.equations(self, names: [Text], printed: PrintedTriangle) -> Text {
+  "{@direct.equation(names, printed.direct)}, "
+    + "but {@first.equation(names, printed.first)} and {@second.equation(names, printed.second)}"
 }
 
 fn negative_harm<D: Distance>(leg: Leg<D>, names: [Text]) -> Text {
@@ -121,37 +111,29 @@ fn separation_harm<D: Distance>(leg: Leg<D>, names: [Text]) -> Text {
   "removing duplicates by distance drops {names[leg.to]} as a copy of {names[leg.from]}."
 }
 
-fn symmetry_harm<D: Distance>(pair: Asymmetry<D>, names: [Text], digits: Digits) -> Text {
+fn symmetry_harm<D: Distance>(pair: Asymmetry<D>, names: [Text], tolerance: Tolerance) -> Text {
   Leg { from, to, distance } = pair.back
-  radius = rounding_between(distance, pair.there.distance, digits).in_words(distance)
-  "an index that keeps only {pair.there.distance.in_words(digits)} for this pair "
+  radius = printed_limit(distance, pair.there.distance, tolerance)
+  "an index that keeps only {pair.printed(tolerance).there} for this pair "
     + "leaves {names[to]} out of a search within {radius} of {names[from]}."
 }
 
 fn triangle_harm<D: Distance>(found: Triangle<D>, names: [Text], tolerance: Tolerance) -> Text {
   skip = found.search_by_radius()
-  radius = skip.rounding(tolerance).in_words(skip.radius)
+  radius = skip.printed_radius(tolerance)
   "an index that prunes by {names[skip.pivot]} leaves {names[skip.neighbor]} "
     + "out of a search within {radius} of {names[skip.query]}{skip.warning()}."
 }
 
-fn hierarchy_harm<D: Distance>(found: Triangle<D>, names: [Text], digits: Digits) -> Text {
+fn hierarchy_harm<D: Distance>(found: Triangle<D>, names: [Text], tolerance: Tolerance) -> Text {
   Leg { from, to, distance } = found.direct
-  longer = max(found.first.distance, found.second.distance)
-  height = rounding_between(longer, distance, digits).in_words(longer)
+  height = printed_limit(found.longer_leg(), distance, tolerance)
   "single-linkage clustering at {height} puts {names[from]} with {names[to]}, "
-    + "though they're {distance.in_words(digits)} apart."
+    + "though they're {found.printed_for_hierarchy(tolerance).direct} apart."
 }
 
 fn SkippedNeighbor.lines(self, names: [Text], tolerance: Tolerance) -> List<Text> {
-  rounding = @rounding(tolerance)
-  rounded = rounding.apply(@radius)
-  (radius_digits, digits) = @bound_digits(rounded, tolerance)
-  radius = words_on_paper(rounded, radius_digits)
-
-  // A neighbor that's at the radius mustn't be written another way, which could look beyond it.
-  is_at_radius = @distance.rounded(rounding.digits) == rounded
-  distance = if is_at_radius { copy radius } else { @distance.in_words(rounding.digits) }
+  PrintedSkip { radius, distance, far, near } = @printed(tolerance)
   (query, neighbor) = (names[@query], names[@neighbor])
   search = match @returned_instead {
     some(wrong) => "A search for the nearest item to {query} can return {names[wrong]}, at {radius}"
@@ -160,7 +142,7 @@ fn SkippedNeighbor.lines(self, names: [Text], tolerance: Tolerance) -> List<Text
 
   [
     "{search}, because it skips {neighbor}, at {distance}.",
-    "It knows that {@far.exact_equation(names, digits)} and {@near.exact_equation(names, digits)}, "
+    "It knows that {@far.equation(names, far)} and {@near.equation(names, near)}, "
       + "and takes their difference as a lower bound{@warning()}.",
   ]
 }
@@ -203,7 +185,7 @@ fn WrongSearch.line(self, names: [Text], measured: Table<D>, tolerance: Toleranc
     .map(skip => "{names[skip.neighbor]} (ruled out by {names[skip.pivot]})")
   unnamed = @lost.size - named.size
   rest = if unnamed > 0 { " and {unnamed.with_commas()} more" } else { "" }
-  radius = @rounding(measured, tolerance).in_words(@radius)
+  radius = @printed_radius(measured, tolerance)
   "A search within {radius} of {names[@query]} loses {named.join(", ")}{rest}."
 }
 
