@@ -52,7 +52,7 @@ fn Table.keeps_promises(
   }
 
   before_constants = @before_constants(steps) catch _ { panic("these steps have just been taken") }
-  if not @cost_of(before_constants, adjusted, followed, options).is_as_good_as(promised) {
+  if not @cost_of_trial(before_constants, adjusted, followed, options).is_as_good_as(promised) {
     return false
   }
 
@@ -67,13 +67,6 @@ fn Outcome.needs_tolerance(self) -> Bool {
     :curved(findings) => findings.needs_tolerance()
     :out_of_range(_) => false
   }
-}
-
-fn Cost.is_as_good_as(self, other: Cost) -> Bool {
-  @skipped_distances.count >= other.skipped_distances.count
-    and @changed_searches.count <= other.changed_searches.count
-    and @merged_pairs <= other.merged_pairs
-    and (other.flattens or not @flattens)
 }
 
 // Whether these distances break the triangle of the same three items.

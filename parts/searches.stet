@@ -23,21 +23,6 @@ pub data Searches<D: Distance> {
 // The lost neighbors are in the sample's order, each with the first pivot that rules it out.
 pub data WrongSearch<D: Distance> { query: Size, radius: D, lost: List<SkippedNeighbor<D>> }
 
-// What a remedy does to the sample. Its searches have the same pivots, and its own radii.
-pub data Cost {
-  skipped_distances: Share,
-  // A search is changed if a neighbor that it had is now beyond its radius by more than the
-  // tolerance. Gaining a tied neighbor is no change. This is judged before any curve, and for
-  // different items it's also judged before any constant.
-  changed_searches: Share,
-  // The pairs of different items that it puts at zero, though at least one of their two measured
-  // distances isn't zero. Each pair of positions counts once.
-  merged_pairs: Size,
-  // Whether it gives one distance to pairs that had three or more. That leaves aside copies, and
-  // pairs whose two measured distances are both zero, or both the largest.
-  flattens: Bool,
-}
-
 // Searches from each position for its nearest neighbors, and counts what pruning saves and loses.
 pub fn Table.searches(self, options: Options = Options {}) -> Searches<D> {
   claim every search in result.worst {
@@ -91,92 +76,6 @@ fn keep_most_lost<D: Distance>(edit searches: List<WrongSearch<D>>, count: Worst
   searches.truncate(count)
 }
 
-// `uncurved` is the remedy before its curve, or the remedy itself if it has none. A curve keeps
-// distances in order, so it can't put a neighbor back. It can only hide a change, by squeezing it
-// to within the tolerance or rounding it away.
-fn Table.cost_of<D: Distance, To: Distance>(
-  self,
-  before_constants: [Table<D>],
-  uncurved: Table<D>,
-  remedy: Table<To>,
-  options: Options,
-) -> Cost {
-  Cost {
-    skipped_distances: remedy.searches(options).skipped_distances,
-    changed_searches: @searches_changed_by(before_constants, uncurved, options),
-    merged_pairs: @pairs_merged_by(remedy, options.tolerance),
-    flattens: @is_flattened_by(remedy, options.tolerance),
-  }
-}
-
-// `before_constants` has the distances that each of the remedy's constants was added to. A constant
-// can hide a change as a curve can, and the only neighbor that it can put back is a copy of the
-// query, which doesn't get it.
-fn Table.searches_changed_by(
-  self,
-  before_constants: [Table<D>],
-  remedy: Table<D>,
-  options: Options,
-) -> Share {
-  var changed: Size = 0
-  for query, row in @rows {
-    radius = @radius(query, options.neighbor_count) else continue
-    is_changed = remedy.leaves_out_any(query, options, item => row[item] <= radius)
-      or before_constants.any(before => {
-        before.leaves_out_any(
-          query,
-          options,
-          item => row[item] <= radius and not @is_same(query, item),
-        )
-      })
-
-    if is_changed { changed += 1 }
-  }
-
-  Share { count: changed, total: @size() }
-}
-
-// Whether another position that's wanted is beyond this search's radius by more than the tolerance.
-fn Table.leaves_out_any(self, query: Size, options: Options, is_wanted: fn(Size) -> Bool) -> Bool {
-  radius = @radius(query, options.neighbor_count) else return false
-  for item, distance in @rows[query] {
-    if item != query and is_wanted(item) and is_above(distance, radius, options.tolerance) {
-      return true
-    }
-  }
-
-  false
-}
-
-fn Table.pairs_merged_by<D: Distance, To: Distance>(
-  self,
-  remedy: Table<To>,
-  tolerance: Tolerance,
-) -> Size {
-  require remedy.rows.size == @rows.size
-  claim (result == 0) == @is_kept_apart_by(remedy, tolerance)
-
-  var merged: Size = 0
-  for a in 0..@size() {
-    for b in 0..a {
-      invariant (merged == 0)
-        == ((every i in 0..a {
-          every j in 0..i { not @is_merged_by(remedy, i, j, tolerance) }
-        }) and every j in 0..b { not @is_merged_by(remedy, a, j, tolerance) })
-
-      // As for separation, one direction is enough to put a pair at zero.
-      is_at_zero =
-        counts_as_zero(remedy.rows[a][b], tolerance) or counts_as_zero(remedy.rows[b][a], tolerance)
-      if not is_at_zero or @is_same(a, b) { continue }
-      if not counts_as_zero(@rows[a][b], tolerance) or not counts_as_zero(@rows[b][a], tolerance) {
-        merged += 1
-      }
-    }
-  }
-
-  merged
-}
-
 // The first items, passing over copies of earlier ones.
 fn Table.pivots(self, count: PivotCount) -> List<Size> {
   var pivots = List<Size>()
@@ -224,36 +123,6 @@ fn Table.skip(
   }
 
   none
-}
-
-spec fn Table.is_kept_apart_by<D: Distance, To: Distance>(
-  self,
-  remedy: Table<To>,
-  tolerance: Tolerance,
-) -> Bool {
-  remedy.rows.size == @rows.size and every a in 0..@rows.size {
-    every b in 0..a { not @is_merged_by(remedy, a, b, tolerance) }
-  }
-}
-
-spec fn Table.is_merged_by<D: Distance, To: Distance>(
-  self,
-  remedy: Table<To>,
-  a: Size,
-  b: Size,
-  tolerance: Tolerance,
-) -> Bool {
-  require a < @rows.size, b < @rows.size, remedy.rows.size == @rows.size
-
-  not @is_same(a, b)
-    and (is_off_zero(@rows[a][b], tolerance) or is_off_zero(@rows[b][a], tolerance))
-    and not (is_off_zero(remedy.rows[a][b], tolerance)
-      and is_off_zero(remedy.rows[b][a], tolerance))
-}
-
-spec fn is_off_zero<D: Distance>(distance: D, tolerance: Tolerance) -> Bool {
-  is_too_long(distance, zero<D>().widened(), tolerance)
-    or is_too_long(zero<D>(), distance.widened(), tolerance)
 }
 
 spec fn Table.really_loses(

@@ -101,7 +101,7 @@ fn Table.assess<D: Distance, To: Distance>(
 ) -> (Findings<To>, Cost?) {
   findings = transformed.check(options)
   if not findings.is_pseudometric() { return (findings, none) }
-  (findings, @cost_of(@before_constants(adjustments), uncurved, transformed, options))
+  (findings, @cost_of_trial(@before_constants(adjustments), uncurved, transformed, options))
 }
 
 // The distances that each constant among the adjustments is added to.
@@ -318,8 +318,8 @@ spec fn Table.accounts_for(
   known = cost else return true
   @after(adjustments) returns adjusted
     and @before_constants(adjustments) returns earlier
-    and @searches_changed_by(earlier, adjusted, options) returns _
-    and known.changed_searches == @searches_changed_by(earlier, adjusted, options)
+    and @searches_changed_by(adjusted, options, earlier) returns _
+    and known.changed_searches == @searches_changed_by(adjusted, options, earlier)
     and match curve {
       some(chosen) => adjusted.curved(chosen) returns curved
         and (known.merged_pairs == 0) == @is_kept_apart_by(curved, options.tolerance)
