@@ -15,9 +15,12 @@ part parts/checks
 part parts/repair
 part parts/pruning
 part parts/searches
-part parts/costs
 part parts/transformations
+part parts/curves
 part parts/trials
+part parts/planning
+part parts/constants
+part parts/costs
 part parts/recipes
 part parts/digits
 part parts/wording

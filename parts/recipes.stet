@@ -1,7 +1,42 @@
-// Makes sure that a passing trial's recipe does as well as its line says, when it's followed just
-// as it's printed.
+// Writes a trial's recipe, and makes sure that a passing one does as well as its line says when
+// it's followed just as it's printed.
 
 part of examiner
+
+// The steps as formulas, in which d is the distance so far.
+pub fn Trial.recipe(self) -> Text {
+  rounding = Rounding { digits: @digits, rounds_up: @rounds_up }
+  var steps = @adjustments.map(adjustment => adjustment.formula(rounding))
+  if @curve is some(curve) { steps.push(curve.written(@needs_care)) }
+
+  if steps.is_empty() { "d" } else { steps.join(", then ") }
+}
+
+fn Adjustment.formula(self, rounding: Rounding) -> Text {
+  match self {
+    :longer_direction => "max(d(a, b), d(b, a))"
+    :shorter_direction => "min(d(a, b), d(b, a))"
+    :sum_of_directions => "d(a, b) + d(b, a)"
+    :zero_for_copies => "0 for equal items"
+    :zero_within(limit) => "0 if |d| <= {limit.in_words(rounding.digits)}"
+    :add_constant(constant) => "d + {rounding.in_words(constant)} for different items"
+  }
+}
+
+// The step that a reader gets from a recipe that's rounded this way. It's none if that overflows.
+fn Adjustment.rounded(self, rounding: Rounding) -> Adjustment<D>? {
+  match self {
+    :zero_within(limit) =>
+      some(:zero_within(try unless_overflowed(limit, limit.rounded(rounding.digits))))
+    :add_constant(constant) =>
+      some(:add_constant(try unless_overflowed(constant, rounding.apply(constant))))
+    else => self
+  }
+}
+
+fn unless_overflowed<D: Distance>(number: D, rounded: D) -> D? {
+  if F64(rounded).is_finite() == F64(number).is_finite() { rounded } else { none }
+}
 
 // Whether the curve would let the user down if it were computed just as it's usually written.
 fn Table.is_spoiled_by_usual_formula(self, trial: Trial<D>, options: Options) -> Bool {
@@ -74,18 +109,4 @@ fn Table.breaks(self, triangle: Triangle<D>, tolerance: Tolerance) -> Bool {
   Triangle { direct, first, second } =
     @triangle(triangle.direct.from, triangle.first.to, triangle.direct.to)
   is_above_sum(direct.distance, first.distance, second.distance, tolerance)
-}
-
-// The floats that a user gets from the formula that a recipe gives for its curve, if it has one.
-fn Table.curved_as_written(self, curve: Curve?, needs_care: Bool) -> Table<F64> {
-  @transformed((a, b) => {
-    distance = F64(@rows[a][b])
-    match curve {
-      none => some(distance)
-      some(:logarithm) if not needs_care => (1.0 + distance).ln()
-      some(:saturation) if not needs_care => distance / (1.0 + distance)
-      some(:angle) if not needs_care => (1.0 - distance).acos()
-      some(chosen) => chosen.apply(distance)
-    }
-  })
 }

@@ -1,4 +1,4 @@
-// Tries transformations on a table that an index couldn't rely on.
+// Runs one trial of a transformation.
 
 part of examiner
 
@@ -121,164 +121,6 @@ fn Table.after(self, adjustments: [Adjustment<D>]) -> Table<D> {
   for adjustment in adjustments { adjusted = adjusted.adjusted(adjustment) }
 
   adjusted
-}
-
-// Mends symmetry and identity first, since no curve can, and then whatever is left.
-fn Table.trials(self, findings: Findings<D>, options: Options) -> List<Trial<D>> {
-  claim result.is_empty() == findings.is_pseudometric()
-  claim every trial in result {
-    @leads_to(trial.adjustments, trial.curve, options, trial.outcome)
-      and @accounts_for(trial.adjustments, trial.curve, options, trial.cost)
-  }
-
-  if findings.is_pseudometric() { return [] }
-  if findings.symmetry.holds() and findings.identity.verdict() == :holds {
-    return @later_trials([], findings, options)
-  }
-
-  var trials = List<Trial<D>>()
-  for adjustments in first_steps(findings) {
-    trial = @trial(adjustments, none, options)
-    trials.push(trial)
-    if trial.outcome is :adjusted(left) { trials.append(@later_trials(adjustments, left, options)) }
-  }
-
-  trials
-}
-
-fn first_steps<D: Distance>(findings: Findings<D>) -> List<List<Adjustment<D>>> {
-  // Even noise that's tolerated is zeroed, since a root would magnify it, or refuse it if negative.
-  zeroing: List<Adjustment<D>> = if findings.identity.verdict() == :holds {
-    []
-  } else {
-    [:zero_for_copies]
-  }
-
-  if findings.symmetry.holds() { return [zeroing] }
-
-  directions: List<Adjustment<D>> = [:longer_direction, :sum_of_directions, :shorter_direction]
-  directions.map(direction => zeroing + [direction])
-}
-
-// Tries the curves, the constant, and then the curves without any noise around zero. `findings` are
-// those of the table after `adjustments`.
-fn Table.later_trials(
-  self,
-  adjustments: [Adjustment<D>],
-  findings: Findings<D>,
-  options: Options,
-) -> List<Trial<D>> {
-  claim result.is_empty() == (findings.nonnegativity.holds() and findings.triangles.holds())
-  claim every trial in result {
-    @leads_to(trial.adjustments, trial.curve, options, trial.outcome)
-      and @accounts_for(trial.adjustments, trial.curve, options, trial.cost)
-  }
-
-  if findings.nonnegativity.holds() and findings.triangles.holds() { return [] }
-  var trials = Curve.all.map(curve => @trial(copy adjustments, curve, options))
-  if @closing_constant(adjustments, findings, options) is some(constant) {
-    trials.push(@constant_trial(adjustments, constant, options))
-  }
-
-  // A root would magnify the noise, and no curve takes it if it's negative.
-  limit = D.noise_limit(options.tolerance)
-  if @has_noise_after(adjustments, limit) {
-    trials.append(
-      Curve.all.map(curve => @trial(adjustments + [:zero_within(limit)], curve, options))
-    )
-  }
-
-  trials
-}
-
-// Whether the adjustments leave two different items within the limit of zero, but not at zero.
-fn Table.has_noise_after(self, adjustments: [Adjustment<D>], limit: D) -> Bool {
-  adjusted = @after(adjustments) catch _ { panic("these adjustments have been made before") }
-  for a, row in adjusted.rows {
-    for b, distance in row {
-      if distance != 0 and is_within(distance, limit) and not @is_same(a, b) { return true }
-    }
-  }
-
-  false
-}
-
-// The least constant that leaves no distance negative and no triangle broken. A detour gains it
-// twice and the direct way only once, so a triangle needs as much as it misses by. This is none if
-// the constant is out of range.
-fn Table.closing_constant(
-  self,
-  adjustments: [Adjustment<D>],
-  findings: Findings<D>,
-  options: Options,
-) -> D? {
-  lowest = findings.nonnegativity.worst.first()?.distance else zero<D>()
-  lift = try as_constant<D>(zero<D>().widened() - lowest.widened())
-  if findings.triangles.worst.first() is some(worst)
-      and @is_same(worst.direct.from, worst.direct.to) {
-    // The direct way between two copies gains nothing, so this triangle would ask for too much.
-    // Only a negative leg can break it, so the misses are taken again with the lowest lifted to
-    // zero.
-    trial = @trial(adjustments + [:add_constant(lift)], none, options)
-    :adjusted(lifted) = trial.outcome else return none
-    return as_constant<D>(lift.widened() + worst_miss(lifted))
-  }
-
-  as_constant<D>(max(lift.widened(), worst_miss(findings)))
-}
-
-// How far rounding may raise a constant, as a share of the sample's largest finite distance.
-const most_raise = 1e-12
-
-// Tries the least constant. Adding it to floats can round a triangle open again, and then it's
-// raised until it passes. If no small raise helps, the least constant's trial stands.
-fn Table.constant_trial(
-  self,
-  adjustments: [Adjustment<D>],
-  least: D,
-  options: Options,
-) -> Trial<D> {
-  claim @leads_to(result.adjustments, result.curve, options, result.outcome)
-  claim @accounts_for(result.adjustments, result.curve, options, result.cost)
-
-  first = @trial(adjustments + [:add_constant(least)], none, options)
-  if D.is_whole or first.is_pseudometric() { return first }
-
-  limit = most_raise * @largest_finite_size()
-  var latest = copy first, raise = least.last_digit()
-  while latest.outcome is :adjusted(findings) {
-    if findings.is_pseudometric() { return latest }
-
-    // Each try is a whole check, so the raise starts at what's still missing, and at least doubles.
-    raise = max(raise, worst_miss(findings))
-    raised = as_constant<D>(least.widened() + raise) else break
-    if F64(raised) - F64(least) > limit { break }
-    latest = @trial(adjustments + [:add_constant(raised)], none, options)
-    raise += raise
-  }
-
-  first
-}
-
-fn Table.largest_finite_size(self) -> F64 {
-  var largest = 0.0
-  for row in @rows {
-    for distance in row {
-      if F64(distance).is_finite() { largest = max(largest, F64(distance).abs()) }
-    }
-  }
-
-  largest
-}
-
-// How far the worst broken triangle misses by, or zero if there's none.
-fn worst_miss<D: Distance>(findings: Findings<D>) -> D.Wide {
-  worst = findings.triangles.worst.first() else return 0
-  worst.direct.distance.widened() - worst.first.distance.plus(worst.second.distance)
-}
-
-fn as_constant<D: Distance>(amount: D.Wide) -> D? {
-  if F64(amount).is_finite() { D.narrowed(amount) } else { none }
 }
 
 // Any findings in the outcome come from checking the transformed table with these options.

@@ -203,38 +203,6 @@ fn Report.trial_lines(self, names: [Text]) -> List<Text> {
   lines
 }
 
-// The steps as formulas, in which d is the distance so far.
-pub fn Trial.recipe(self) -> Text {
-  rounding = Rounding { digits: @digits, rounds_up: @rounds_up }
-  var steps = @adjustments.map(adjustment => adjustment.formula(rounding))
-  if @curve is some(curve) {
-    steps.push(if @needs_care { curve.careful_formula() } else { curve.formula })
-  }
-
-  if steps.is_empty() { "d" } else { steps.join(", then ") }
-}
-
-// Spells out what `apply` does where the usual formula goes wrong.
-fn Curve.careful_formula(self) -> Str {
-  match self {
-    :square_root | :fourth_root => @formula
-    :logarithm => "ln(1 + d) (computed as log1p(d))"
-    :saturation => "d / (1 + d) (1 if d is infinite)"
-    :angle => "acos(1 - d) (computed as 2 * asin(sqrt(d / 2)))"
-  }
-}
-
-fn Adjustment.formula(self, rounding: Rounding) -> Text {
-  match self {
-    :longer_direction => "max(d(a, b), d(b, a))"
-    :shorter_direction => "min(d(a, b), d(b, a))"
-    :sum_of_directions => "d(a, b) + d(b, a)"
-    :zero_for_copies => "0 for equal items"
-    :zero_within(limit) => "0 if |d| <= {limit.in_words(rounding.digits)}"
-    :add_constant(constant) => "d + {rounding.in_words(constant)} for different items"
-  }
-}
-
 fn Outcome.summary(self, names: [Text], tolerance: Tolerance) -> Text {
   match self {
     :adjusted(findings) => findings.summary(names, tolerance)
