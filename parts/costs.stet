@@ -67,12 +67,12 @@ fn Table.cost_of_repair(self, repaired: Table<D>, options: Options) -> Cost {
 // tolerance or rounding it away. So the changed searches are judged before it.
 fn Table.cost_of_trial<D: Distance, To: Distance>(
   self,
-  before_constants: [Table<D>],
-  uncurved: Table<D>,
+  adjusted: Adjusted<D>,
   remedy: Table<To>,
   options: Options,
 ) -> Cost {
-  @cost_of(remedy, @searches_changed_by(uncurved, options, before_constants), options)
+  changed = @searches_changed_by(adjusted.distances, options, adjusted.before_constants)
+  @cost_of(remedy, changed, options)
 }
 
 fn Table.cost_of<D: Distance, To: Distance>(

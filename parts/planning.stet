@@ -12,14 +12,22 @@ fn Table.trials(self, findings: Findings<D>, options: Options) -> List<Trial<D>>
 
   if findings.is_pseudometric() { return [] }
   if findings.symmetry.holds() and findings.identity.verdict() == :holds {
-    return @later_trials([], findings, options)
+    return @later_trials([], findings, @denoising(options.tolerance), options)
   }
 
   var trials = List<Trial<D>>()
   for adjustments in first_steps(findings) {
-    trial = @trial(adjustments, none, options)
+    mended = @after(adjustments) catch e {
+      trials.push(out_of_range_trial(adjustments, none, e))
+      continue
+    }
+
+    denoising = mended.distances.denoising(options.tolerance)
+    trial = @finish_trial(adjustments, mended, none, options)
     trials.push(trial)
-    if trial.outcome is :adjusted(left) { trials.append(@later_trials(adjustments, left, options)) }
+    if trial.outcome is :adjusted(left) {
+      trials.append(@later_trials(adjustments, left, denoising, options))
+    }
   }
 
   trials
@@ -39,12 +47,13 @@ fn first_steps<D: Distance>(findings: Findings<D>) -> List<List<Adjustment<D>>> 
   directions.map(direction => zeroing + [direction])
 }
 
-// Tries the curves, the constant, and then the curves without any noise around zero. `findings` are
-// those of the table after `adjustments`.
+// Tries the curves, the constant, and then the curves without any noise around zero. `findings` and
+// `denoising` are those of the table after `adjustments`.
 fn Table.later_trials(
   self,
   adjustments: [Adjustment<D>],
   findings: Findings<D>,
+  denoising: Adjustment<D>?,
   options: Options,
 ) -> List<Trial<D>> {
   claim result.is_empty() == (findings.nonnegativity.holds() and findings.triangles.holds())
@@ -60,24 +69,24 @@ fn Table.later_trials(
   }
 
   // A root would magnify the noise, and no curve takes it if it's negative.
-  limit = D.noise_limit(options.tolerance)
-  if @has_noise_after(adjustments, limit) {
-    trials.append(
-      Curve.all.map(curve => @trial(adjustments + [:zero_within(limit)], curve, options))
-    )
+  if denoising is some(step) {
+    trials.append(Curve.all.map(curve => @trial(adjustments + [step], curve, options)))
   }
 
   trials
 }
 
-// Whether the adjustments leave two different items within the limit of zero, but not at zero.
-fn Table.has_noise_after(self, adjustments: [Adjustment<D>], limit: D) -> Bool {
-  adjusted = @after(adjustments) catch _ { panic("these adjustments have been made before") }
-  for a, row in adjusted.rows {
+// The step that takes away the noise around zero. It's none unless two different items are within
+// the tolerance of zero, but not at zero.
+fn Table.denoising(self, tolerance: Tolerance) -> Adjustment<D>? {
+  limit = D.noise_limit(tolerance)
+  for a, row in @rows {
     for b, distance in row {
-      if distance != 0 and is_within(distance, limit) and not @is_same(a, b) { return true }
+      if distance != 0 and is_within(distance, limit) and not @is_same(a, b) {
+        return :zero_within(limit)
+      }
     }
   }
 
-  false
+  none
 }

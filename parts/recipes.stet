@@ -38,70 +38,110 @@ fn unless_overflowed<D: Distance>(number: D, rounded: D) -> D? {
   if F64(rounded).is_finite() == F64(number).is_finite() { rounded } else { none }
 }
 
-// Whether the curve would let the user down if it were computed just as it's usually written.
-fn Table.is_spoiled_by_usual_formula(self, trial: Trial<D>, options: Options) -> Bool {
-  if trial.curve is not some(:logarithm | :angle) { return false }
+// What a passing trial's line says.
+data Promise { is_metric: Bool, needs_tolerance: Bool, cost: Cost }
 
-  var suspects = List<Triangle<F64>>()
-  not @keeps_promises(trial, trial.adjustments, options, edit suspects)
+// A trial that fails has no cost, and promises nothing.
+fn promise_of<D: Distance>(outcome: Outcome<D>, cost: Cost?) -> Promise? {
+  Promise {
+    is_metric: outcome.is_metric(),
+    needs_tolerance: outcome.needs_tolerance(),
+    cost: try cost,
+  }
+}
+
+// Whether the curve's usual formula would let the user down, if it were computed as it's written.
+fn Table.needs_careful_formula(
+  self,
+  take adjusted: Adjusted<D>,
+  curve: Curve?,
+  promise: Promise?,
+  options: Options,
+) -> Bool {
+  match curve {
+    none | some(:square_root | :fourth_root) => false
+
+    // The usual formula has no value at infinity, whether or not the trial passes.
+    some(:saturation) => adjusted.distances.has_infinity()
+
+    // These two lose digits near zero, which only matters if it breaks a promise.
+    some(:logarithm | :angle) => {
+      promised = promise else return false
+      var suspects = List<Triangle<F64>>()
+      not @keeps_promise(promised, adjusted, curve, needs_care: false, options, edit suspects)
+    }
+  }
+}
+
+fn Table.has_infinity(self) -> Bool {
+  @rows.any(row => row.any(distance => not F64(distance).is_finite()))
 }
 
 // A constant that's rounded down can leave a triangle broken, and one that's rounded up can skip
 // fewer distances.
-fn Table.recipe_rounding(self, trial: Trial<D>, options: Options) -> Rounding {
+fn Table.recipe_rounding(
+  self,
+  adjustments: [Adjustment<D>],
+  curve: Curve?,
+  needs_care: Bool,
+  promise: Promise?,
+  options: Options,
+) -> Rounding {
+  promised = promise else return Rounding { digits: usual_digits, rounds_up: false }
   var suspects = List<Triangle<F64>>()
   shortest_rounding(rounding => {
-    steps = trial.adjustments.filter_map(adjustment => adjustment.rounded(rounding))
-    steps.size == trial.adjustments.size
-      and (steps == trial.adjustments or @keeps_promises(trial, steps, options, edit suspects))
+    steps = adjustments.filter_map(adjustment => adjustment.rounded(rounding))
+    if steps.size < adjustments.size { return false }
+    if steps == adjustments { return true }
+
+    // Rounded steps can be out of range where the trial's own weren't.
+    adjusted = @after(steps) catch _ { return false }
+    @keeps_promise(promised, adjusted, curve, needs_care, options, edit suspects)
   })
 }
 
-// Whether these steps, in place of a passing trial's own, are as good as its line says. Checking
-// the triangles takes cubic time, so that comes last, and `suspects` keeps the broken ones for the
-// next call to try first.
-fn Table.keeps_promises(
+// Whether a user who has made these adjustments, and computes the curve as it's written, does as
+// well as promised. Checking the triangles takes cubic time, so that comes last, and `suspects`
+// keeps the broken ones for the next call to try first.
+fn Table.keeps_promise(
   self,
-  trial: Trial<D>,
-  steps: [Adjustment<D>],
+  promise: Promise,
+  take adjusted: Adjusted<D>,
+  curve: Curve?,
+  needs_care: Bool,
   options: Options,
   edit suspects: List<Triangle<F64>>,
 ) -> Bool {
-  promised = trial.cost else panic("a trial that passed has a cost")
-  adjusted = @after(steps) catch _ { return false }
-  followed = adjusted.curved_as_written(trial.curve, trial.needs_care) catch _ { return false }
+  followed = adjusted.distances.curved_as_written(curve, needs_care) catch _ { return false }
+  promised = promise.options_to_pass(options)
+  is_good_so_far = not suspects.any(suspect => followed.breaks(suspect, promised.tolerance))
+    and followed.has_sound_pairs(promised)
+    and (not promise.is_metric or followed.check_separation(options).holds())
+    and @cost_of_trial(adjusted, followed, options).is_as_good_as(promise.cost)
 
-  // A line that doesn't mention the tolerance promises to pass without it.
-  claimed = if trial.outcome.needs_tolerance() {
-    options
-  } else {
-    Options { ..options, tolerance: Tolerance { relative: 0.0 } }
-  }
-
-  if suspects.any(suspect => followed.breaks(suspect, claimed.tolerance))
-      or not followed.check_nonnegativity(claimed).holds()
-      or not followed.check_identity(claimed).holds()
-      or not followed.check_symmetry(claimed).holds()
-      or (trial.is_metric() and not followed.check_separation(options).holds()) {
-    return false
-  }
-
-  before_constants = @before_constants(steps) catch _ { panic("these steps have just been taken") }
-  if not @cost_of_trial(before_constants, adjusted, followed, options).is_as_good_as(promised) {
-    return false
-  }
-
-  triangles = followed.check_triangles(claimed)
-  suspects.append(triangles.worst)
-  triangles.holds()
+  // Tables can be large, and checking the triangles makes another.
+  drop(adjusted)
+  is_good_so_far and followed.has_sound_triangles(promised, edit suspects)
 }
 
-fn Outcome.needs_tolerance(self) -> Bool {
-  match self {
-    :adjusted(findings) => findings.needs_tolerance()
-    :curved(findings) => findings.needs_tolerance()
-    :out_of_range(_) => false
-  }
+// A line that doesn't mention the tolerance promises to pass without it.
+fn Promise.options_to_pass(self, options: Options) -> Options {
+  if @needs_tolerance { return options }
+  Options { ..options, tolerance: Tolerance { relative: 0.0 } }
+}
+
+// Whether it has all that a pseudometric needs, apart from the triangles.
+fn Table.has_sound_pairs(self, options: Options) -> Bool {
+  @check_nonnegativity(options).holds()
+    and @check_identity(options).holds()
+    and @check_symmetry(options).holds()
+}
+
+// The worst that are broken are added to `suspects`.
+fn Table.has_sound_triangles(self, options: Options, edit suspects: List<Triangle<D>>) -> Bool {
+  triangles = @check_triangles(options)
+  suspects.append(triangles.worst)
+  triangles.holds()
 }
 
 // Whether these distances break the triangle of the same three items.

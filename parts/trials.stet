@@ -9,10 +9,11 @@ pub data Trial<D: Distance> {
   outcome: Outcome<D>,
   // The curve's usual formula won't do for these distances, so the recipe has a more careful one.
   needs_care: Bool = false,
-  // How many the recipe gives its floats. One that passes has more than usual if it needs them.
+  // The digits of the recipe's floats. One that passes has more than usual if it needs them.
   digits: Digits = usual_digits,
   // The recipe has the next constant up from the nearest, since the nearest won't do.
   rounds_up: Bool = false,
+  // This is none if the trial fails.
   cost: Cost?,
 } where (cost is not none) == outcome.is_pseudometric()
 
@@ -23,6 +24,8 @@ pub type Outcome<D: Distance> =
 
 pub fn Trial.is_pseudometric(self) -> Bool { @outcome.is_pseudometric() }
 
+pub fn Trial.is_metric(self) -> Bool { @outcome.is_metric() }
+
 fn Outcome.is_pseudometric(self) -> Bool {
   match self {
     :adjusted(findings) => findings.is_pseudometric()
@@ -31,10 +34,18 @@ fn Outcome.is_pseudometric(self) -> Bool {
   }
 }
 
-pub fn Trial.is_metric(self) -> Bool {
-  match @outcome {
+fn Outcome.is_metric(self) -> Bool {
+  match self {
     :adjusted(findings) => findings.is_metric()
     :curved(findings) => findings.is_metric()
+    :out_of_range(_) => false
+  }
+}
+
+fn Outcome.needs_tolerance(self) -> Bool {
+  match self {
+    :adjusted(findings) => findings.needs_tolerance()
+    :curved(findings) => findings.needs_tolerance()
     :out_of_range(_) => false
   }
 }
@@ -51,42 +62,72 @@ pub fn Table.trial(
   claim @leads_to(adjustments, curve, options, result.outcome)
   claim @accounts_for(adjustments, curve, options, result.cost)
 
-  (outcome, cost) = @outcome_and_cost(adjustments, curve, options) catch e {
+  adjusted = @after(adjustments) catch e { return out_of_range_trial(adjustments, curve, e) }
+  @finish_trial(adjustments, adjusted, curve, options)
+}
+
+// The distances after a trial's adjustments, and those that each of its constants was added to.
+data Adjusted<D: Distance> { distances: Table<D>, before_constants: List<Table<D>> }
+
+fn Table.after(self, adjustments: [Adjustment<D>]) -> Adjusted<D> {
+  claim if succeeds { result.distances.is_adjusted_from(self, adjustments) }
+
+  var distances = copy self, before_constants = List<Table<D>>()
+  for adjustment in adjustments {
+    next = distances.adjusted(adjustment)
+    if adjustment is :add_constant(_) { before_constants.push(distances) }
+    distances = next
+  }
+
+  Adjusted { distances, before_constants }
+}
+
+// A trial whose adjustments couldn't be made.
+fn out_of_range_trial<D: Distance>(
+  take adjustments: List<Adjustment<D>>,
+  curve: Curve?,
+  problem: OutOfRange,
+) -> Trial<D> {
+  Trial { adjustments, curve, outcome: :out_of_range(problem), cost: none }
+}
+
+// The rest of a trial, once its adjustments have been made.
+fn Table.finish_trial(
+  self,
+  take adjustments: List<Adjustment<D>>,
+  take adjusted: Adjusted<D>,
+  curve: Curve?,
+  options: Options,
+) -> Trial<D> {
+  proved require @after(adjustments) returns expected and identical(adjusted, expected)
+  claim identical(result.adjustments, adjustments) and result.curve == curve
+  claim @leads_to(adjustments, curve, options, result.outcome)
+  claim @accounts_for(adjustments, curve, options, result.cost)
+
+  (outcome, cost) = @outcome_and_cost(adjusted, curve, options) catch e {
     (Outcome<D>.out_of_range(e), none)
   }
 
-  needs_care = curve == :saturation and @has_infinity_after(adjustments)
-  var trial = Trial { adjustments, curve, outcome, needs_care, cost }
-  if not trial.is_pseudometric() { return trial }
-
-  if @is_spoiled_by_usual_formula(trial, options) { trial.needs_care = true }
-  Rounding { digits, rounds_up } = @recipe_rounding(trial, options)
-  Trial { ..trial, digits, rounds_up }
-}
-
-fn Table.has_infinity_after(self, adjustments: [Adjustment<D>]) -> Bool {
-  // An adjustment that's out of range ends the trial before its curve.
-  adjusted = @after(adjustments) catch _ { return false }
-  adjusted.rows.any(row => row.any(distance => not F64(distance).is_finite()))
+  promise = promise_of(outcome, cost)
+  needs_care = @needs_careful_formula(adjusted, curve, promise, options)
+  Rounding { digits, rounds_up } =
+    @recipe_rounding(adjustments, curve, needs_care, promise, options)
+  Trial { adjustments, curve, outcome, needs_care, digits, rounds_up, cost }
 }
 
 fn Table.outcome_and_cost(
   self,
-  adjustments: [Adjustment<D>],
+  adjusted: Adjusted<D>,
   curve: Curve?,
   options: Options,
 ) -> (Outcome<D>, Cost?) {
-  claim if succeeds { @leads_to(adjustments, curve, options, result.0) }
-  claim if succeeds { @accounts_for(adjustments, curve, options, result.1) }
-
-  adjusted = @after(adjustments)
   match curve {
     some(chosen) => {
-      (findings, cost) = @assess(adjustments, adjusted, adjusted.curved(chosen), options)
+      (findings, cost) = @assess(adjusted, adjusted.distances.curved(chosen), options)
       (:curved(findings), cost)
     }
     none => {
-      (findings, cost) = @assess(adjustments, adjusted, adjusted, options)
+      (findings, cost) = @assess(adjusted, adjusted.distances, options)
       (:adjusted(findings), cost)
     }
   }
@@ -94,33 +135,13 @@ fn Table.outcome_and_cost(
 
 fn Table.assess<D: Distance, To: Distance>(
   self,
-  adjustments: [Adjustment<D>],
-  uncurved: Table<D>,
+  adjusted: Adjusted<D>,
   transformed: Table<To>,
   options: Options,
 ) -> (Findings<To>, Cost?) {
   findings = transformed.check(options)
   if not findings.is_pseudometric() { return (findings, none) }
-  (findings, @cost_of_trial(@before_constants(adjustments), uncurved, transformed, options))
-}
-
-// The distances that each constant among the adjustments is added to.
-fn Table.before_constants(self, adjustments: [Adjustment<D>]) -> List<Table<D>> {
-  var tables = List<Table<D>>()
-  for at, adjustment in adjustments {
-    if adjustment is :add_constant(_) { tables.push(@after(adjustments[..at])) }
-  }
-
-  tables
-}
-
-fn Table.after(self, adjustments: [Adjustment<D>]) -> Table<D> {
-  claim if succeeds { result.is_adjusted_from(self, adjustments) }
-
-  var adjusted = copy self
-  for adjustment in adjustments { adjusted = adjusted.adjusted(adjustment) }
-
-  adjusted
+  (findings, @cost_of_trial(adjusted, transformed, options))
 }
 
 // Any findings in the outcome come from checking the transformed table with these options.
@@ -158,8 +179,7 @@ spec fn Table.accounts_for(
   cost: Cost?,
 ) -> Bool {
   known = cost else return true
-  @after(adjustments) returns adjusted
-    and @before_constants(adjustments) returns earlier
+  @after(adjustments) returns Adjusted { distances: adjusted, before_constants: earlier }
     and @searches_changed_by(adjusted, options, earlier) returns _
     and known.changed_searches == @searches_changed_by(adjusted, options, earlier)
     and match curve {
