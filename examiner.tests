@@ -13,7 +13,7 @@ test "one pass from the shortest pair up leaves no shortcut, even in the last di
   expect_settled_by_one_pass(measure(points, (a, b) => (a - b) * (a - b)).rows)
 }
 
-test "and it does for tight clusters, whose pairs differ only in their last digits" {
+test "one pass settles tight clusters, whose pairs differ only in their last digits" {
   var rng = random.new(1)
   points = List.filled_by(60, item => F64(item % 5) * 0.7 + rng.float() * 1e-6)
   expect_settled_by_one_pass(measure(points, (a, b) => (a - b) * (a - b)).rows)
@@ -66,12 +66,12 @@ test "rounding the digits that a float prints as agrees with rounding its exact 
   expect nearest.words() == exact_numeral(value, digits).words()
 }
 
-test "and so they are on either side of where an exponent begins" {
+test "exact digits are laid out as usual ones on either side of where an exponent begins" {
   value = each(1.0, -1.0) * F64.from_decimal(each(1, 25, 99996, 123456), each(0..40) - 14)
   expect words_on_paper(value, 5) == value.in_words(5)
 }
 
-test "those digits are the float's own decimals" {
+test "all of a float's exact digits are its own decimals" {
   expect words_on_paper(0.3, all_exact_digits) == 0.3.to_fixed(54)
   expect words_on_paper(5e-324, all_exact_digits).size == "4.e-324".size + 750
 }

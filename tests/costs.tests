@@ -44,7 +44,7 @@ test "the repair can change a search, and says so even if transformations are de
   expect report.searches == report.measured.searches(options)
 }
 
-test "without a repair there are no figures for one" {
+test "a report with no repair has no cost for one" {
   expect three(1, -1, 1).examine().repair_cost is none
 }
 
@@ -69,7 +69,7 @@ test "the angle skips more cosine distances than the constant or a root" {
     == [(none, (4, 0)), (:square_root, (4, 0)), (:fourth_root, (4, 0)), (:angle, (7, 0))]
 }
 
-test "gaining a tied neighbor is no change" {
+test "gaining a tied neighbor doesn't change a search" {
   expect three(1, 2, 3).trial([:zero_within(3)], none, one_each).cost?.changed_searches.count == 0
 }
 
@@ -80,7 +80,7 @@ fn changed_by<D: examiner.Distance>(distance: D, gap: D) -> Size? {
   Table<D>.from_rows(rows).trial([:longer_direction], none, one_each).cost?.changed_searches.count
 }
 
-test "losing one is, if it's by more than the tolerance, which whole numbers don't get" {
+test "losing a neighbor by more than the tolerance changes a search, and whole numbers get none" {
   expect changed_by(10.0, 0.9e-8) == 0 and changed_by(10.0, 1.1e-8) == 1
   expect changed_by(2.pow(62), 1) == 1
 }
@@ -122,7 +122,7 @@ test "a pair that was already at zero isn't merged" {
   expect merged(report) == [0] and report.repair_cost?.merged_pairs == 1
 }
 
-test "nor is one that was within the tolerance of zero" {
+test "a pair that was within the tolerance of zero isn't merged" {
   report = cosines()
   expect merged(report) == [0, 0, 0, 0] and report.repair_cost?.merged_pairs == 0
 }
@@ -154,7 +154,7 @@ test "each remedy's line ends with its figures, and a failing trial's has none" 
   expect text.ends_with("entries; distances skipped: 6 of 20 (30%), searches changed: 2 of 5.")
 }
 
-test "the figures end with the pairs merged, if there are any" {
+test "a remedy's figures end with the pairs merged, if there are any" {
   text = examiner.examine(heights(30), uphill).describe(heights(30))
   expect text.contains(
     "a metric; distances skipped: 509 of 870 (58%), searches changed: 26 of 30\n"
@@ -186,7 +186,7 @@ test "the trial that changes no search is recommended, though others skip more" 
   expect one_way().examine(one_each).recommended()?.adjustments == [:shorter_direction]
 }
 
-test "among those that change as few, it's the one that skips most, even a pseudometric" {
+test "of trials that change as few searches, the one that skips most wins, even a pseudometric" {
   report = cosines()
   trial = report.recommended() else panic("several trials pass")
   expect trial.curve == :angle and not trial.is_metric()
@@ -209,27 +209,27 @@ test "the longer direction is recommended for a climb, though it changes most se
   expect examiner.examine(heights(30), uphill).recommended()?.adjustments == [:longer_direction]
 }
 
-test "and so it is if nothing is skipped" {
+test "the longer direction is recommended for a climb if nothing is skipped" {
   report = examiner.examine(heights(8), uphill)
   expect report.trials.map(trial => figures(trial.cost)) == [(0, 4), (0, 4), (0, 0)]
   expect merged(report) == [0, 0, 28]
   expect report.recommended()?.adjustments == [:longer_direction]
 }
 
-test "and so it is with copies in the sample" {
+test "the longer direction is recommended for a climb with copies in the sample" {
   report = examiner.examine([0, 0, 1, 3, 6, 10], uphill, one_each)
   expect figures(report.trials[0].cost) == (16, 3)
   expect report.recommended()?.adjustments == [:longer_direction]
 }
 
-test "if every passing trial merges something, it doesn't matter how much" {
+test "if every passing trial merges something, the recommendation ignores how much" {
   report = Table<Int>.from_rows([[0, -1, 3], [3, 0, -1], [-1, -1, 0]]).examine(one_each)
   expect merged(report) == [1, 1, 3]
   expect report.trials.filter_map(trial => figures(trial.cost)?.1) == [1, 1, 0]
   expect report.recommended()?.adjustments == [:shorter_direction, :add_constant(1)]
 }
 
-test "but it does matter which of them flatten the distances" {
+test "if every passing trial merges something, one that doesn't flatten is recommended" {
   report = Table<Int>.from_rows([[0, -1, 3], [3, 0, -1], [-1, 0, 0]]).examine(one_each)
   expect merged(report) == [1, 1, 3]
   expect report.trials.filter_map(trial => figures(trial.cost)?.1) == [1, 1, 0]
@@ -275,7 +275,7 @@ test "a huge constant doesn't hide the searches that earlier steps change" {
   expect report.recommended()?.recipe() == "min(d(a, b), d(b, a)), then d / (1 + d)"
 }
 
-test "nor does it in a trial that's run alone, whatever follows it" {
+test "a huge constant hides no changed search in a trial that's run alone, whatever follows it" {
   rest: List<Adjustment<F64>> = each([], [:add_constant(1.0)], [:zero_for_copies])
   steps: List<Adjustment<F64>> = [:longer_direction, :add_constant(1e12)]
   trial = no_route().trial(steps + rest, each(none, some(Curve.square_root)), one_each)

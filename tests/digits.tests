@@ -60,7 +60,7 @@ test "noise around zero is rounded" {
   expect text.contains("Identity: broken by 1 pair\n  d(a, a) = -2.22e-16\n")
 }
 
-test "items' names aren't, even if they're floats" {
+test "items' names aren't rounded, even if they're floats" {
   items = [0.123456, 9.87654]
   expect examiner
     .examine(items, (a, b) => max(b - a, 0.0))
@@ -86,7 +86,7 @@ test "a violation that four digits would hide gets as many as show it" {
   )
 }
 
-test "so does one that they'd move to the other side of the tolerance" {
+test "a violation gets more digits if four would move it to the other side of the tolerance" {
   expect words(two(1.0014, 1.0003), Options { tolerance: Tolerance { relative: 1e-3 } })
     .contains("  d(a, b) = 1.0014, but d(b, a) = 1.0003\n")
 
@@ -98,7 +98,7 @@ test "so does one that they'd move to the other side of the tolerance" {
     .contains("Nonnegativity: broken by 1 pair\n  d(a, b) = -1.0001e-8\n")
 }
 
-test "and so does one that would only be broken as floats add" {
+test "a triangle gets more digits if with four it would only be broken as floats add" {
   expect words(three(0.1, 0.7, 0.800012345), strict)
     .contains("  d(a, c) = 0.80001, but d(a, b) = 0.1 and d(b, c) = 0.7\n")
 
@@ -250,7 +250,11 @@ test "the harms under Symmetry and Hierarchy happen as they're printed, with fou
   expect_harms_to_happen(any_sample(each(0..2000)).examine())
 }
 
-test "and so they do for floats of any size, however close" (low: F64, steps: u8, shift: u8) {
+test "the harms under Symmetry and Hierarchy happen for floats of any size, however close" (
+  low: F64,
+  steps: u8,
+  shift: u8,
+) {
   if not low.is_finite() { return }
 
   var high = low + low.abs() * 0.5.powi(shift / 4)
@@ -293,12 +297,12 @@ test "a radius isn't rounded down past its neighbor" {
     .contains("A search within {radius} of b loses c ")
 }
 
-test "nor is it rounded up until the pivot can't rule that neighbor out" {
+test "a radius isn't rounded up until the pivot can't rule its neighbor out" {
   text = words(three(0.1666567, 1.0, 1.16667))
   expect text.contains("leaves b out of a search within 0.16666 of a.\n")
 }
 
-test "if it has to be rounded up, it gets digits until the pivot can" {
+test "a radius that has to be rounded up gets digits until the pivot can rule its neighbor out" {
   expect words(three(1.0 / 3.0, 1.0 / 3.0, 0.66672))
     .contains("within 0.33334 of a gives too few, because it skips b, at 0.33333.\n")
 }
@@ -410,7 +414,7 @@ test "a recommended constant is rounded up if it takes that to mend the triangle
   expect words(distances).contains("\n  Recommended: {recipe}\n")
 }
 
-test "or to leave nothing negative, and it gets more digits to be a float at all" {
+test "a constant is rounded up to leave nothing negative, and gets more digits to stay a float" {
   (lowest, constant) = each((-0.1234278, "0.1235"), (-1.79762e308, "1.79762e+308"))
   expect two(lowest, lowest).examine().recommended()?.recipe()
     == "d + {constant} for different items"
@@ -430,7 +434,7 @@ test "a constant that's called a metric mends the triangle as it's printed" {
   expect steps == [:add_constant(direct - 2.0 * leg)] and distances.trial(steps).recipe() == recipe
 }
 
-test "and it doesn't lean on the tolerance, unless its line says so" {
+test "a printed constant doesn't lean on the tolerance, unless its line says so" {
   distances = three(0.1, 0.1, 1000000000400.0)
   expect distances.examine().recommended()?.adjustments == [:add_constant(1000000000399.8)]
 
@@ -439,7 +443,7 @@ test "and it doesn't lean on the tolerance, unless its line says so" {
   expect text.contains("\n  Recommended: d + 1001000000000 for different items\n")
 }
 
-test "it gets another digit if four would skip fewer distances than its line says" {
+test "a constant gets another digit if four would skip fewer distances than its line says" {
   // From b, the first item only rules out d while the constant is below 0.33338.
   distances = Table<F64>.from_rows([
     [0.0, 1.0, 1.5, 2.33338],
@@ -467,7 +471,7 @@ test "a constant gets another digit if four would flatten the distances" {
   )
 }
 
-test "a number that's infinite already doesn't give the others more digits" {
+test "an infinite number in a recipe doesn't give the others more digits" {
   expect sixths().trial([:zero_within(1.23456e-12), :add_constant(F64.infinity())]).recipe()
     == "0 if |d| <= 1.235e-12, then d + Infinity for different items"
 }

@@ -16,7 +16,7 @@ fn flattening<D: Distance>(report: Report<D>) -> List<Text> {
   report.trials.filter(trial => trial.cost?.flattens == true).map(trial => trial.recipe())
 }
 
-test "the sum's line says so, and no other does" {
+test "on a clock, only the line for the sum of directions says that it flattens" {
   text = examiner.examine(first(24), hours_until).describe(first(24))
   expect text.count("flattened") == 1
   expect text.contains(
@@ -25,14 +25,14 @@ test "the sum's line says so, and no other does" {
   )
 }
 
-test "pairs that were at zero don't hide it, and nor do copies" {
+test "pairs that were at zero don't hide flattening, and nor do copies" {
   items = each(first(48), first(24) + first(24))
   report = examiner.examine(items, hours_until)
   expect flattening(report) == ["d(a, b) + d(b, a)"]
   expect report.recommended()?.recipe() == "min(d(a, b), d(b, a))"
 }
 
-test "it takes three distinct distances to flatten them" {
+test "a remedy only flattens distances that had three distinct values" {
   (hours, marked) = each((3, 0), (4, 1))
   report = examiner.examine(first(hours), (a, b) => (b - a).floor_mod(hours))
   expect report.describe(first(hours)).count("flattened") == marked
@@ -45,7 +45,7 @@ test "a one-way street isn't put out of reach, though that would change no searc
   expect report.recommended()?.cost?.changed_searches.count == 11
 }
 
-test "a remedy that merges every pair flattens them too, and so can the repair" {
+test "a remedy that merges every pair flattens the distances too, and so can the repair" {
   text = examiner.examine(first(5), uphill).describe(first(5))
   expect text.contains(
     "pairs merged: 10, distances flattened\n  Recommended: max(d(a, b), d(b, a))\n"
@@ -53,7 +53,7 @@ test "a remedy that merges every pair flattens them too, and so can the repair" 
   expect text.ends_with("pairs merged: 10, distances flattened.")
 }
 
-test "merging counts for more than flattening" {
+test "a trial that flattens is recommended over one that merges" {
   // The shorter direction only merges the first pair, and the longer is always 9.
   rows: List<List<Int>> = [[0, 0, 1], [9, 0, 1], [9, 9, 0]]
   report = Table<Int>.from_rows(rows).examine()
@@ -84,7 +84,7 @@ test "a constant that swamps the real distances is marked, and recommended if no
   expect not with_no_route(100.0).describe(first(4)).contains("flattened")
 }
 
-test "the largest distance is that between different items" {
+test "the largest distance that flattening leaves aside is that between different items" {
   var rows = copy with_no_route(1e18).measured.rows
   rows[0][0] = F64.infinity()
   expect Table<F64>.from_rows(rows).examine().recommended()?.cost?.flattens == true
@@ -95,7 +95,7 @@ fn is_swamped_by<D: Distance>(distances: Table<D>, constant: D, relative: F64) -
   distances.trial([:add_constant(constant)], none, options).cost?.flattens
 }
 
-test "floats are the same within the tolerance, and whole numbers only if they're equal" {
+test "floats are flattened if they're within the tolerance, and whole numbers only if they're equal" {
   // Three pairs are at 1, 2 and 3, and the others are at the largest distance.
   whole = examiner.measure([0, 1, 3, 12], (a, b) => min((a - b).abs(), 9))
   floats = examiner.measure(first(4), (a, b) => F64(whole.rows[a][b]))
@@ -104,7 +104,7 @@ test "floats are the same within the tolerance, and whole numbers only if they'r
   expect is_swamped_by(whole, 2.pow(61), 0.5) == false
 }
 
-test "and so they are among the three that it takes" {
+test "floats within the tolerance count as one of the three distances that flattening takes" {
   (middle, flattens) = each((1.0 + 1e-10, false), (1.0 + 1e-8, true), (3.0 - 1e-10, false))
   rows: List<List<F64>> = [[0.0, 1.0, middle], [3.0, 0.0, 1.0], [3.0, 3.0, 0.0]]
   expect Table<F64>.from_rows(rows).trial([:longer_direction]).cost?.flattens == flattens

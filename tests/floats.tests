@@ -96,4 +96,6 @@ fn expect_model(sample: Sample) {
 
 test "float findings agree with exact arithmetic" { expect_model(float_sample(each(0..2000))) }
 
-test "and they do on larger samples" { expect_model(float_sample(each(0..6), 40)) }
+test "float findings agree with exact arithmetic on larger samples" {
+  expect_model(float_sample(each(0..6), 40))
+}

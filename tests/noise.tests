@@ -18,7 +18,7 @@ test "cosine distance is repaired in spite of its noise below zero" {
   expect repaired.rows[0][1] == 0.0 and repaired.rows[2][4] == 0.5857864376269051
 }
 
-test "by default that noise is a negative distance like any other" {
+test "by default the noise in cosine distance is a negative distance like any other" {
   report = cosine_report(Options {})
   expect report.repaired is none and report.trials.size == 7
 }
@@ -46,7 +46,7 @@ test "the repair's line says how many entries were raised" {
     )
 }
 
-test "each count in that line has commas" {
+test "each count in the repair's line has commas" {
   items = List.filled_by(60, item => item)
   report = examiner.examine(
     items,
@@ -68,7 +68,7 @@ test "the curves are tried again on cosine distance without its noise" {
   expect report.recommended()?.recipe() == "0 for equal items, then d + 0.4143 for different items"
 }
 
-test "a root that magnifies noise above zero is tried without it too" {
+test "a root that magnifies noise above zero is tried without that noise too" {
   distances = Table<F64>.from_rows([
     [0.0, 0.0, 2e-16, 1.0, 4.0],
     [0.0, 0.0, 0.0, 1.0, 4.0],

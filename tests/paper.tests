@@ -33,7 +33,7 @@ test "the largest float isn't taken for infinity, which would show any miss" {
   )
 }
 
-test "nor does it hide one, or show one that the tolerance excuses" {
+test "the largest float doesn't hide a miss, or show one that the tolerance excuses" {
   expect words(three(F64.max_value(), 1.0, F64.infinity()))
     .contains("Triangles: broken by 1 pair\n  d(a, c) = Infinity, but d(a, b) = 1.798e+308 and")
 
@@ -42,7 +42,7 @@ test "nor does it hide one, or show one that the tolerance excuses" {
     .contains("  d(a, c) = 1.7977e+308, but d(a, b) = 1.7966e+308 and d(b, c) = 9e+304\n")
 }
 
-test "it can take more than 17 digits" {
+test "a triangle can take more than 17 digits to show its miss" {
   expect words(three(0.9999999999999999, 1.1102230246251564e-16, 1.0))
     .contains("  d(a, c) = 1, but d(a, b) = 0.9999999999999998889776975 and")
 }
@@ -118,11 +118,11 @@ fn expect_least_miss_to_show(first: F64, second: F64) {
   expect_misses_to_show(text)
 }
 
-test "so does the least miss of any two legs" (first: F64, second: F64) {
+test "the least miss of any two legs shows on paper" (first: F64, second: F64) {
   expect_least_miss_to_show(first, second)
 }
 
-test "and of legs that print short, whatever their sizes and signs" {
+test "the least miss of legs that print short shows on paper, whatever their sizes and signs" {
   var rng = random.new(u32(each(0..600)))
   exponent = [-324, -310, -9, -2, -2, 19, 306][rng.below(7)]
   legs = List.filled_by(2, _ => {

@@ -188,7 +188,7 @@ test "rounding can't hide a triangle that has no negative leg" (first: F64, seco
   if first.is_finite() and second.is_finite() { expect_skip_in_floats(first.abs(), second.abs()) }
 }
 
-test "nor can it if the legs are near in size, or near a power of two" {
+test "rounding can't hide a triangle whose legs are near in size, or near a power of two" {
   var rng = random.new(u32(each(0..3000)))
   exponent = [-1074, -1060, -1022, 0, 1023][rng.below(5)]
   legs = List.filled_by(2, _ => {

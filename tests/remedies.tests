@@ -287,17 +287,17 @@ test "every passing recipe does as well as its line says, if it's followed just 
   expect_recipes_to_work(any_sample(each(0..2000)))
 }
 
-test "and so it does when its searches skip something" {
+test "every passing recipe does as well as its line says when its searches skip something" {
   set_time_limit(120s)
   expect_recipes_to_work(searched_sample(each(0..1000)))
 }
 
-test "and when its numbers have many digits" {
+test "every passing recipe does as well as its line says when its numbers have many digits" {
   set_time_limit(120s)
   expect_recipes_to_work(unround_sample(each(0..2000)))
 }
 
-test "and when it's run alone, with any limit, constants and curve" {
+test "a recipe that's run alone does as well as its line says, with any limit, constants and curve" {
   seed = each(0..1000)
   var rng = random.new(seed)
   sample = unround_sample(seed)
@@ -333,7 +333,7 @@ test "a recommended logarithm works though 1 + d rounds a short distance" {
   expect_recipes_to_work(sample)
 }
 
-test "and so it does beside a tight triangle of any size, at any tolerance" {
+test "every passing recipe works beside a tight triangle of any size, at any tolerance" {
   var rng = random.new(u32(each(0..1000)))
   scale = 0.1.powi(rng.below(22))
   (first, second) = (rng.float() * scale, F64(rng.below(4)) * scale)
@@ -353,7 +353,7 @@ test "a recommended logarithm that's only a pseudometric merges nothing as it's 
   expect model_of(sample).pairs_merged_by(after_steps(model_of(sample), [trial.recipe()])) == 0
 }
 
-test "nor does any recipe beside two items at zero, however near a third is" {
+test "every passing recipe works beside two items at zero, however near a third is" {
   short = 0.1.powi(each(0..25))
   near = each(three(0.0, short, short), three(short, 0.0, short), three(short, short, 0.0))
   tolerance = Tolerance { relative: each(0.0, 1e-9), absolute: each(0.0, 1e-12) }

@@ -141,7 +141,7 @@ test "repaired floats are shortest paths in exact arithmetic" {
   expect_float_repair(float_sample(each(0..500), 9).rows().map(row => row.map(d => d.abs())))
 }
 
-test "and so they are where legs differ widely in size, or are out of reach" {
+test "repaired floats are shortest paths where legs differ widely in size, or are out of reach" {
   var rng = random.new(u32(each(0..40)))
   (spread, reach) = (1 + rng.below(60), 0.05 + rng.float())
   expect_float_repair(List.filled_by(16, _ => List.filled_by(16, _ => {

@@ -10,7 +10,7 @@ test "a float has four significant digits, and no zeros at the end of its fracti
     == ["1.515", "0.5078", "123500", "1", "2.5", "0.25"]
 }
 
-test "it's written as any float is" {
+test "a rounded float is written as any float is" {
   expect [6.02214076e23, 0.00123456, 1.23456e-7, -2.220446049250313e-16].map(usual)
     == ["6.022e+23", "0.001235", "1.235e-7", "-2.22e-16"]
 
@@ -33,7 +33,7 @@ test "the largest floats don't become infinite, nor the smallest zero" {
     == ["1.798e+308", "-1.798e+308", "1.797e+308", "2.225e-308", "5e-324"]
 }
 
-test "the next one up has as many digits, on either side of a power of ten" {
+test "the next number up has as many digits, on either side of a power of ten" {
   expect [1.0 / 3.0, 2.0 / 3.0, -1.0 / 3.0, 9.9994, 9.9996, -10.004, -9.9996, 0.25].map(
     distance => Distance.next_up(distance, 4)
   ) == [0.3334, 0.6668, -0.3332, 10.0, 10.01, -9.999, -9.999, 0.25]

@@ -117,7 +117,7 @@ test "whole numbers are searched as small floats are" (grid: [[Small; 6]; 6], co
   expect figures(whole) == figures(floats) and losses(whole) == losses(floats)
 }
 
-test "a report has the same searches, and calls the function no more often for them" {
+test "a report has its table's searches, and calls the function no more often for them" {
   var calls = 0
   report = examiner.examine([0, 1, 3, 6, 10], (a, b) => {
     calls += 1
@@ -135,7 +135,7 @@ fn words<D: Distance>(distances: Table<D>, options: Options, names: [Int]) -> Li
   rest.cut_text("\n\n").0.lines().map(line => copy line.trim())
 }
 
-test "the words give the figures, and then the worst searches" {
+test "the words under Searches give the figures, and then the worst searches" {
   expect words(squares(), Options { ..one_each, neighbor_count: 2 }, [0, 1, 3, 6, 10]) == [
     "Pivots used: 1",
     "Wrong searches: 4 of 5",
@@ -148,7 +148,7 @@ test "the words give the figures, and then the worst searches" {
   ]
 }
 
-test "they name three lost neighbors, and count the rest" {
+test "a wrong search's line names three lost neighbors, and counts the rest" {
   (count, rest) = each((3, ""), (4, " and 1 more"), (5, " and 2 more"))
   items = [0] + List.filled_by(count + 1, at => 100 + at)
   options = Options { ..one_each, neighbor_count: count, worst_count: 1 }
@@ -158,7 +158,7 @@ test "they name three lost neighbors, and count the rest" {
   ]
 }
 
-test "they warn if a triangle is broken though no search is wrong" {
+test "Searches warns if a triangle is broken though no search is wrong" {
   expect words(squares(), Options {}, [0, 1, 3, 6, 10]) == [
     "Pivots used: 5",
     "Wrong searches: 0 of 5",
@@ -168,7 +168,7 @@ test "they warn if a triangle is broken though no search is wrong" {
   ]
 }
 
-test "they don't warn of a broken triangle if the triangles hold, even just within the tolerance" {
+test "Searches doesn't warn of a broken triangle if they hold, even just within the tolerance" {
   items = [0, 0, 2, 4, 9]
   line = examiner.measure(items, (a, b) => (a - b).abs())
   expect words(line, Options { ..one_each, pivot_count: 2 }, items) == [
@@ -189,13 +189,13 @@ const tolerance_warning =
 
 fn first(count: Size) -> List<Int> { List.filled_by(count, at => at) }
 
-test "they warn if symmetry is broken, though no search is wrong" {
+test "Searches warns if symmetry is broken, though no search is wrong" {
   steps = examiner.measure(first(12), (a, b) => if a <= b { b - a } else { 2 * (a - b) })
   lines = words(steps, Options {}, first(12))
   expect lines[1] == "Wrong searches: 0 of 12" and lines[4..] == [symmetry_warning]
 }
 
-test "and if the triangles only hold within the tolerance" {
+test "Searches warns if the triangles only hold within the tolerance" {
   tenths = examiner.measure(first(30), (a, b) => (F64(a) / 10.0 - F64(b) / 10.0).abs())
   lines = words(tenths, Options {}, first(30))
   expect lines[1] == "Wrong searches: 0 of 30" and lines[4..] == [tolerance_warning]
@@ -247,7 +247,7 @@ test "if the usual index can lose a neighbor, the words show a wrong search or a
   if can_lose_neighbor(distances.rows) { expect lines.size > 4 }
 }
 
-test "they give no percentage for 0 of 0 distances" {
+test "Searches gives no percentage for 0 of 0 distances" {
   items = List.filled(each(0, 1), 7)
   expect words(examiner.measure(items, squared_difference), one_each, items) == [
     "Pivots used: {items.size}",

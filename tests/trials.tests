@@ -133,11 +133,11 @@ fn expect_remedy(distances: Table<Int>) {
   }
 }
 
-test "small distances have a remedy, and it works" (grid: [[Small; 6]; 6], size: Count) {
+test "small whole distances have a remedy that works" (grid: [[Small; 6]; 6], size: Count) {
   expect_remedy(Table<Int>.from_rows(small_rows(grid, size)))
 }
 
-test "and so they do with copies in the sample, however many are negative" {
+test "small whole distances have a remedy with copies in the sample, however many are negative" {
   var rng = random.new(u32(each(0..1000)))
   lowest = -rng.below(10)
   grid = List.filled_by(4, _ => List.filled_by(4, _ => lowest + rng.below(10)))

@@ -85,12 +85,19 @@ fn expect_model(rows: List<List<Int>>, worst_count: examiner.WorstCount) {
   }
 }
 
-test "small distances agree with a model" (grid: [[Small; 6]; 6], size: Count, listed: Count) {
+test "the triangles and hierarchy of small distances agree with a model" (
+  grid: [[Small; 6]; 6],
+  size: Count,
+  listed: Count,
+) {
   expect_model(small_rows(grid, size), listed + 1)
   expect_model(mirrored(small_rows(grid, size)), listed + 1)
 }
 
-test "any whole numbers agree with a model" (grid: [[Int; 6]; 6], size: Count) {
+test "the triangles and hierarchy of any whole numbers agree with a model" (
+  grid: [[Int; 6]; 6],
+  size: Count,
+) {
   expect_model(corner(grid, size), Int.max_value())
 }
 

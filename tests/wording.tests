@@ -183,7 +183,7 @@ test "d / (1 + d) says what to do with infinity, if it meets it" {
   expect three(1.0, 1.0, 3.0).examine().trials[3].recipe() == "d / (1 + d)"
 }
 
-test "that infinity may come from an earlier step, or be gone by then" {
+test "the infinity that d / (1 + d) meets may come from an earlier step, or be gone by then" {
   huge = Table<F64>.from_rows([[0.0, 1e308], [1.5e308, 0.0]])
   expect huge.trial([:sum_of_directions], :saturation).recipe().ends_with("(1 if d is infinite)")
 
