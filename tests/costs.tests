@@ -2,15 +2,12 @@
 
 import examiner { Adjustment, Cost, Curve, Options, Report, Table, Tolerance }
 import random
-import ./samples { cosine_distance, one_each, squared_difference, three, uphill }
-
-// The distances skipped, and the searches changed.
-fn figures(cost: Cost?) -> (Int, Int)? {
-  cost.map(known => (Int(known.skipped_distances.count), Int(known.changed_searches.count)))
+import ./samples {
+  allows_noise, cosine_distance, one_each, positions, squared_difference, squares, three, uphill,
 }
 
-fn squares(options: Options) -> Report<Int> {
-  examiner.examine([0, 1, 3, 6, 10], squared_difference, options)
+fn skipped_and_changed(cost: Cost?) -> (Int, Int)? {
+  cost.map(known => (Int(known.skipped_distances.count), Int(known.changed_searches.count)))
 }
 
 fn one_way() -> Table<Int> {
@@ -19,13 +16,13 @@ fn one_way() -> Table<Int> {
 
 fn cosines() -> Report<F64> {
   vectors: List<[Int; 3]> = [[1, 0, 0], [1, 1, 1], [2, 2, 2], [0, 2, 2], [1, 1, 2]]
-  options = Options { ..one_each, tolerance: Tolerance { absolute: 1e-12 } }
+  options = Options { ..one_each, tolerance: allows_noise.tolerance }
   examiner.examine(vectors, cosine_distance, options)
 }
 
 test "each remedy for squared differences has its figures, and a failing trial has none" {
-  report = squares(one_each)
-  expect report.trials.map(trial => (trial.recipe(), figures(trial.cost))) == [
+  report = squares().examine(one_each)
+  expect report.trials.map(trial => (trial.recipe(), skipped_and_changed(trial.cost))) == [
     ("sqrt(d)", (9, 0)),
     ("sqrt(sqrt(d))", (4, 0)),
     ("ln(1 + d)", (6, 0)),
@@ -34,13 +31,13 @@ test "each remedy for squared differences has its figures, and a failing trial h
     ("d + 48 for different items", (5, 0)),
   ]
 
-  expect figures(report.repair_cost) == (9, 0)
+  expect skipped_and_changed(report.repair_cost) == (9, 0)
 }
 
 test "the repair can change a search, and says so even if transformations are declined" {
   options = Options { ..one_each, neighbor_count: 2 }
-  report = squares(Options { ..options, tries_transformations: each(true, false) })
-  expect figures(report.repair_cost) == (6, 2)
+  report = squares().examine(Options { ..options, tries_transformations: each(true, false) })
+  expect skipped_and_changed(report.repair_cost) == (6, 2)
   expect report.searches == report.measured.searches(options)
 }
 
@@ -53,19 +50,19 @@ test "making a distance symmetric can change a search" {
     .examine(one_each).trials
     .filter(trial => trial.adjustments.size == 1)
     .filter(trial => trial.curve is none)
-  expect passing.map(trial => (trial.adjustments[0], figures(trial.cost)))
+  expect passing.map(trial => (trial.adjustments[0], skipped_and_changed(trial.cost)))
     == [(:longer_direction, (2, 1)), (:sum_of_directions, (2, 1)), (:shorter_direction, (1, 0))]
 }
 
 test "a trial that's run alone has its figures, if it passes" {
-  expect figures(one_way().trial([:longer_direction], none, one_each).cost) == (2, 1)
+  expect skipped_and_changed(one_way().trial([:longer_direction], none, one_each).cost) == (2, 1)
   expect one_way().trial([], :square_root, one_each).cost is none
 }
 
 test "the angle skips more cosine distances than the constant or a root" {
   trials = cosines().trials
   expect trials[6].adjustments.last() is some(:add_constant(_)) and trials[6].is_metric()
-  expect [6, 7, 8, 11].map(at => (trials[at].curve, figures(trials[at].cost)))
+  expect [6, 7, 8, 11].map(at => (trials[at].curve, skipped_and_changed(trials[at].cost)))
     == [(none, (4, 0)), (:square_root, (4, 0)), (:fourth_root, (4, 0)), (:angle, (7, 0))]
 }
 
@@ -85,23 +82,22 @@ test "losing a neighbor by more than the tolerance changes a search, and whole n
   expect changed_by(2.pow(62), 1) == 1
 }
 
-fn heights(count: Size) -> List<Int> { List.filled_by(count, height => height) }
-
 // The pairs merged by each passing trial.
 fn merged<D: examiner.Distance>(report: Report<D>) -> List<Int> {
   report.trials.filter_map(trial => trial.cost.map(cost => Int(cost.merged_pairs)))
 }
 
 test "the shorter direction of a climb merges every pair, and so does the repair" {
-  report = examiner.examine(heights(30), uphill)
-  expect report.trials.map(trial => (trial.adjustments[0], figures(trial.cost))) == [
+  report = examiner.examine(positions(30), uphill)
+  expect report.trials.map(trial => (trial.adjustments[0], skipped_and_changed(trial.cost))) == [
     (:longer_direction, (509, 26)),
     (:sum_of_directions, (509, 26)),
     (:shorter_direction, (0, 0)),
   ]
 
   expect merged(report) == [0, 0, 435]
-  expect figures(report.repair_cost) == (0, 0) and report.repair_cost?.merged_pairs == 435
+  expect skipped_and_changed(report.repair_cost) == (0, 0)
+    and report.repair_cost?.merged_pairs == 435
   expect report.measured.trial([:shorter_direction]).cost?.merged_pairs == 435
 }
 
@@ -149,13 +145,13 @@ test "each remedy's line ends with its figures, and a failing trial's has none" 
     "  min(d(a, b), d(b, a)): a metric; distances skipped: 1 of 12 (8%), searches changed: 0 of 4"
   )
 
-  text = squares(Options { ..one_each, neighbor_count: 2 }).describe([0, 1, 3, 6, 10])
+  text = squares().examine(Options { ..one_each, neighbor_count: 2 }).describe([0, 1, 3, 6, 10])
   expect text.contains("\n  acos(1 - d): out of range for d(0, 3)\n")
   expect text.ends_with("entries; distances skipped: 6 of 20 (30%), searches changed: 2 of 5.")
 }
 
 test "a remedy's figures end with the pairs merged, if there are any" {
-  text = examiner.examine(heights(30), uphill).describe(heights(30))
+  text = examiner.examine(positions(30), uphill).describe(positions(30))
   expect text.contains(
     "a metric; distances skipped: 509 of 870 (58%), searches changed: 26 of 30\n"
   )
@@ -169,8 +165,8 @@ test "a remedy's figures end with the pairs merged, if there are any" {
         + "distances skipped: 0 of 6 (0%), searches changed: 0 of 3, pairs merged: 1."
     )
 
-  expect examiner.examine(heights(50), uphill)
-    .describe(heights(50))
+  expect examiner.examine(positions(50), uphill)
+    .describe(positions(50))
     .ends_with("merged: 1,225, distances flattened.")
   expect not cosines().describe([1, 2, 3, 4, 5]).contains("merged")
 }
@@ -195,44 +191,44 @@ test "of trials that change as few searches, the one that skips most wins, even 
 }
 
 test "a square root is recommended for squared differences, whether or not anything is skipped" {
-  expect squares(each(one_each, Options {})).recommended()?.recipe() == "sqrt(d)"
+  expect squares().examine(each(one_each, Options {})).recommended()?.recipe() == "sqrt(d)"
 }
 
 test "a trial that puts every item at zero changes no search, but isn't recommended" {
   report = examiner.examine([1, 4, 6], uphill, one_each)
   expect report.trials.map(trial => trial.is_metric()) == [true, true, false]
-  expect figures(report.trials[2].cost) == (0, 0)
+  expect skipped_and_changed(report.trials[2].cost) == (0, 0)
   expect report.recommended()?.adjustments == [:longer_direction]
 }
 
 test "the longer direction is recommended for a climb, though it changes most searches" {
-  expect examiner.examine(heights(30), uphill).recommended()?.adjustments == [:longer_direction]
+  expect examiner.examine(positions(30), uphill).recommended()?.adjustments == [:longer_direction]
 }
 
 test "the longer direction is recommended for a climb if nothing is skipped" {
-  report = examiner.examine(heights(8), uphill)
-  expect report.trials.map(trial => figures(trial.cost)) == [(0, 4), (0, 4), (0, 0)]
+  report = examiner.examine(positions(8), uphill)
+  expect report.trials.map(trial => skipped_and_changed(trial.cost)) == [(0, 4), (0, 4), (0, 0)]
   expect merged(report) == [0, 0, 28]
   expect report.recommended()?.adjustments == [:longer_direction]
 }
 
 test "the longer direction is recommended for a climb with copies in the sample" {
   report = examiner.examine([0, 0, 1, 3, 6, 10], uphill, one_each)
-  expect figures(report.trials[0].cost) == (16, 3)
+  expect skipped_and_changed(report.trials[0].cost) == (16, 3)
   expect report.recommended()?.adjustments == [:longer_direction]
 }
 
 test "if every passing trial merges something, the recommendation ignores how much" {
   report = Table<Int>.from_rows([[0, -1, 3], [3, 0, -1], [-1, -1, 0]]).examine(one_each)
   expect merged(report) == [1, 1, 3]
-  expect report.trials.filter_map(trial => figures(trial.cost)?.1) == [1, 1, 0]
+  expect report.trials.filter_map(trial => skipped_and_changed(trial.cost)?.1) == [1, 1, 0]
   expect report.recommended()?.adjustments == [:shorter_direction, :add_constant(1)]
 }
 
 test "if every passing trial merges something, one that doesn't flatten is recommended" {
   report = Table<Int>.from_rows([[0, -1, 3], [3, 0, -1], [-1, 0, 0]]).examine(one_each)
   expect merged(report) == [1, 1, 3]
-  expect report.trials.filter_map(trial => figures(trial.cost)?.1) == [1, 1, 0]
+  expect report.trials.filter_map(trial => skipped_and_changed(trial.cost)?.1) == [1, 1, 0]
   expect report.trials.filter_map(trial => trial.cost?.flattens) == [false, false, true]
   expect report.recommended()?.adjustments == [:longer_direction]
 }
@@ -245,9 +241,10 @@ fn delay(a: Int, b: Int) -> Int {
 fn expect_advice_for_delays<D: examiner.Distance>(distances: Table<D>) {
   report = distances.examine(one_each)
   expect report.recommended()?.recipe() == "max(d(a, b), d(b, a)), then sqrt(d)"
-  expect figures(report.recommended()?.cost) == (9, 2)
-  expect report.trials.filter_map(trial => figures(trial.cost)?.1) == List.filled(15, 2)
-  expect figures(distances.trial([:longer_direction], :saturation, one_each).cost) == (0, 2)
+  expect skipped_and_changed(report.recommended()?.cost) == (9, 2)
+  expect report.trials.filter_map(trial => skipped_and_changed(trial.cost)?.1) == List.filled(15, 2)
+  expect skipped_and_changed(distances.trial([:longer_direction], :saturation, one_each).cost)
+    == (0, 2)
 }
 
 test "a change of units doesn't change the advice, for whole numbers or for floats" {
@@ -269,7 +266,7 @@ test "a huge constant doesn't hide the searches that earlier steps change" {
   report = no_route().examine(Options { neighbor_count: 1 })
   expect report.trials
       .filter(trial => trial.adjustments.last() is some(:add_constant(_)))
-      .map(trial => (trial.adjustments[0], figures(trial.cost)?.1))
+      .map(trial => (trial.adjustments[0], skipped_and_changed(trial.cost)?.1))
     == [(:longer_direction, 1), (:sum_of_directions, 1), (:shorter_direction, 0)]
 
   expect report.recommended()?.recipe() == "min(d(a, b), d(b, a)), then d / (1 + d)"
@@ -320,7 +317,7 @@ fn is_neighbor(rows: [List<Int>], query: Int, item: Int, count: Int) -> Bool {
 
 test "whole numbers of any size change just the searches that the steps before the curve do" {
   var rng = random.new(u32(each(0..300)))
-  (items, count) = (heights(2 + rng.below(6)), 1 + rng.below(3))
+  (items, count) = (positions(2 + rng.below(6)), 1 + rng.below(3))
 
   // Floats can't tell the distances above the larger base apart.
   (base, unit) = ([0, 2.pow(60)][rng.below(2)], 10.pow(rng.below(4) * 5))

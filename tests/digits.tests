@@ -2,15 +2,13 @@
 
 import examiner { Distance, Options, Report, Table, Tolerance }
 import ./model { judge, model_of }
-import ./samples { Sample, one_each, searched_sample, squared_difference, three, unround_sample }
-
-const strict = Options { tolerance: Tolerance { relative: 0.0 } }
+import ./samples {
+  Sample, one_each, positions, searched_or_unround_sample, squared_difference, strict, three, two,
+}
 
 fn words<D: Distance>(distances: Table<D>, options: Options = Options {}) -> Text {
   distances.examine(options).describe(["a", "b", "c", "d"][..distances.size()])
 }
-
-fn two(there: F64, back: F64) -> Table<F64> { Table<F64>.from_rows([[0.0, there], [back, 0.0]]) }
 
 fn sixths() -> Table<F64> { three(1.0 / 6.0, 2.0 / 3.0, 3.14112) }
 
@@ -123,10 +121,6 @@ test "the radius under Symmetry reaches its neighbor, and stays below what the i
   )
 }
 
-fn any_sample(seed: Size) -> Sample {
-  if seed < 1000 { searched_sample(seed) } else { unround_sample(seed) }
-}
-
 fn number_at_start(text: Str) -> F64 {
   word = text.cut(' ').0.trim_chars(ascii_set(",.)"))
   if word == "Infinity" { return F64.infinity() }
@@ -176,14 +170,14 @@ fn printed_violations(text: Str) -> List<(Text, List<F64>)> {
 }
 
 test "every violation breaks its property as it's printed, a trial's too" {
-  sample = any_sample(each(0..2000))
+  sample = searched_or_unround_sample(each(0..2000))
   for (property, distances) in printed_violations(sample.examine().describe(sample.items)) {
     expect breaks(property, distances, sample.options.tolerance)
   }
 }
 
 test "a violation has the sample's distances, with four digits if those show it" {
-  sample = any_sample(each(0..2000))
+  sample = searched_or_unround_sample(each(0..2000))
   report = sample.examine()
   (found, tolerance) = (report.findings, sample.options.tolerance)
   exact: List<List<F64>> = (found.nonnegativity.worst + found.identity.worst).map(leg => [
@@ -227,7 +221,7 @@ fn expect_four_digits_if_possible(printed: F64, exact: F64, is_true: fn(F64) -> 
 }
 
 fn expect_harms_to_happen(report: Report<F64>) {
-  text = report.describe(List.filled_by(report.measured.size(), at => at))
+  text = report.describe(positions(report.measured.size()))
   if report.findings.symmetry.worst.first() is some(pair) {
     harm = line_after("Harm: an index that keeps", text)
     (radius, kept) = (numbers_after(" within ", harm)[0], numbers_after(" only ", harm)[0])
@@ -247,7 +241,7 @@ fn line_after(phrase: Str, text: Str) -> Str {
 }
 
 test "the harms under Symmetry and Hierarchy happen as they're printed, with four digits if they can" {
-  expect_harms_to_happen(any_sample(each(0..2000)).examine())
+  expect_harms_to_happen(searched_or_unround_sample(each(0..2000)).examine())
 }
 
 test "the harms under Symmetry and Hierarchy happen for floats of any size, however close" (
@@ -327,7 +321,7 @@ test "the distances to the pivot are shown to rule the neighbor out" {
 }
 
 fn words_by_position(sample: Sample) -> Text {
-  sample.examine().describe(List.filled_by(sample.items.size, at => at))
+  sample.examine().describe(positions(sample.items.size))
 }
 
 fn position_after(phrase: Str, line: Str) -> Int {
@@ -341,7 +335,7 @@ fn is_lost(sample: Sample, query: Int, neighbor: Int, pivot: Int, radius: F64) -
 }
 
 test "a wrong search loses its neighbors at the printed radius, which has four digits if it can" {
-  sample = any_sample(each(0..2000))
+  sample = searched_or_unround_sample(each(0..2000))
   lines = words_by_position(sample)
     .lines()
     .map(line => copy line)
@@ -356,7 +350,7 @@ test "a wrong search loses its neighbors at the printed radius, which has four d
 }
 
 test "the harm under Triangles happens at its printed radius, which has four digits if it can" {
-  sample = any_sample(each(0..2000))
+  sample = searched_or_unround_sample(each(0..2000))
   text = words_by_position(sample)
   harm = (text.cut_text("Harm: an index that prunes").1 else return).cut('\n').0
   if harm.ends_with("rounding can hide it.") { return }
@@ -372,7 +366,7 @@ test "the harm under Triangles happens at its printed radius, which has four dig
 }
 
 test "the skipped neighbor is lost by the printed numbers, and by the sample's own" {
-  sample = any_sample(each(0..2000))
+  sample = searched_or_unround_sample(each(0..2000))
   skip = sample.examine().skipped_neighbor else return
   text = words_by_position(sample)
   lines = (text.cut_text("\nPruning\n").1 else panic("a neighbor is skipped")).lines()

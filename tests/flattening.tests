@@ -1,14 +1,13 @@
 // Remedies that put every pair at one distance.
 
 import examiner { Distance, Options, Report, Table, Tolerance }
-import ./samples { uphill }
-
-fn first(count: Size) -> List<Int> { List.filled_by(count, at => at) }
+import ./samples { positions, uphill }
 
 fn hours_until(from: Int, to: Int) -> Int { (to - from).floor_mod(24) }
 
 test "the shorter way around a clock is recommended, and not the sum, which is always 24" {
-  expect examiner.examine(first(24), hours_until).recommended()?.recipe() == "min(d(a, b), d(b, a))"
+  expect examiner.examine(positions(24), hours_until).recommended()?.recipe()
+    == "min(d(a, b), d(b, a))"
 }
 
 // The recipes of the trials that are marked.
@@ -17,7 +16,7 @@ fn flattening<D: Distance>(report: Report<D>) -> List<Text> {
 }
 
 test "on a clock, only the line for the sum of directions says that it flattens" {
-  text = examiner.examine(first(24), hours_until).describe(first(24))
+  text = examiner.examine(positions(24), hours_until).describe(positions(24))
   expect text.count("flattened") == 1
   expect text.contains(
     "\n  d(a, b) + d(b, a): a metric; distances skipped: 0 of 552 (0%), "
@@ -26,7 +25,7 @@ test "on a clock, only the line for the sum of directions says that it flattens"
 }
 
 test "pairs that were at zero don't hide flattening, and nor do copies" {
-  items = each(first(48), first(24) + first(24))
+  items = each(positions(48), positions(24) + positions(24))
   report = examiner.examine(items, hours_until)
   expect flattening(report) == ["d(a, b) + d(b, a)"]
   expect report.recommended()?.recipe() == "min(d(a, b), d(b, a))"
@@ -34,19 +33,20 @@ test "pairs that were at zero don't hide flattening, and nor do copies" {
 
 test "a remedy only flattens distances that had three distinct values" {
   (hours, marked) = each((3, 0), (4, 1))
-  report = examiner.examine(first(hours), (a, b) => (b - a).floor_mod(hours))
-  expect report.describe(first(hours)).count("flattened") == marked
+  report = examiner.examine(positions(hours), (a, b) => (b - a).floor_mod(hours))
+  expect report.describe(positions(hours)).count("flattened") == marked
 }
 
 test "a one-way street isn't put out of reach, though that would change no search" {
-  report = examiner.examine(first(12), (a, b) => if a <= b { F64(b - a) } else { F64.infinity() })
+  report =
+    examiner.examine(positions(12), (a, b) => if a <= b { F64(b - a) } else { F64.infinity() })
   expect flattening(report) == ["max(d(a, b), d(b, a))", "d(a, b) + d(b, a)"]
   expect report.recommended()?.recipe() == "min(d(a, b), d(b, a))"
   expect report.recommended()?.cost?.changed_searches.count == 11
 }
 
 test "a remedy that merges every pair flattens the distances too, and so can the repair" {
-  text = examiner.examine(first(5), uphill).describe(first(5))
+  text = examiner.examine(positions(5), uphill).describe(positions(5))
   expect text.contains(
     "pairs merged: 10, distances flattened\n  Recommended: max(d(a, b), d(b, a))\n"
   )
@@ -74,14 +74,14 @@ fn with_no_route(no_route: F64) -> Report<F64> {
 }
 
 test "a constant that swamps the real distances is marked, and recommended if nothing else passes" {
-  text = with_no_route(1e18).describe(first(4))
+  text = with_no_route(1e18).describe(positions(4))
   expect text.count("flattened") == 1
   expect text.contains(
     "searches changed: 0 of 4, distances flattened\n"
       + "  Recommended: d + 1000000000000000000 for different items\n"
   )
 
-  expect not with_no_route(100.0).describe(first(4)).contains("flattened")
+  expect not with_no_route(100.0).describe(positions(4)).contains("flattened")
 }
 
 test "the largest distance that flattening leaves aside is that between different items" {
@@ -98,7 +98,7 @@ fn is_swamped_by<D: Distance>(distances: Table<D>, constant: D, relative: F64) -
 test "floats are flattened if they're within the tolerance, and whole numbers only if they're equal" {
   // Three pairs are at 1, 2 and 3, and the others are at the largest distance.
   whole = examiner.measure([0, 1, 3, 12], (a, b) => min((a - b).abs(), 9))
-  floats = examiner.measure(first(4), (a, b) => F64(whole.rows[a][b]))
+  floats = examiner.measure(positions(4), (a, b) => F64(whole.rows[a][b]))
   expect is_swamped_by(floats, 2.1e9, 1e-9) == true and is_swamped_by(floats, 1.9e9, 1e-9) == false
   expect is_swamped_by(floats, 2.1e9, 0.0) == false
   expect is_swamped_by(whole, 2.pow(61), 0.5) == false

@@ -1,6 +1,6 @@
-import examiner { Finding, Options, Table, Tolerance }
+import examiner { Finding, Options, Tolerance }
 import ./model { Tally, miss_of, model_of }
-import ./samples { Sample, float_sample, three }
+import ./samples { Sample, float_sample, three, two }
 
 test "by default a float may miss by a billionth of its size, and no more" {
   scale = each(1e-200, 1.0, 1e200)
@@ -11,7 +11,7 @@ test "by default a float may miss by a billionth of its size, and no more" {
     long = scale * (1.0 + stretch)
     expect three(scale / 2.0, scale / 2.0, long).examine().findings.triangles.verdict() == verdict
     expect three(scale, scale, long).check().hierarchy.verdict() == verdict
-    expect Table<F64>.from_rows([[0.0, long], [scale, 0.0]]).check().symmetry.verdict() == verdict
+    expect two(long, scale).check().symmetry.verdict() == verdict
   }
 }
 
@@ -32,10 +32,8 @@ test "by default even the smallest float isn't zero" {
 test "a miss may be as large as both parts of the tolerance together" {
   options = Options { tolerance: Tolerance { relative: 0.25, absolute: 1.0 } }
   for (long, limit) in [(8.0, 5.0), (-8.0, -11.0)] {
-    expect Table<F64>.from_rows([[0.0, long], [limit, 0.0]]).check(options).symmetry.holds()
-    expect not Table<F64>.from_rows([[0.0, long], [limit - 1e-9, 0.0]])
-      .check(options).symmetry
-      .holds()
+    expect two(long, limit).check(options).symmetry.holds()
+    expect not two(long, limit - 1e-9).check(options).symmetry.holds()
   }
 }
 
@@ -69,7 +67,7 @@ fn expect_tally<Violation: Plain>(
   }
 }
 
-fn expect_model(sample: Sample) {
+fn expect_exact_findings(sample: Sample) {
   findings = sample.examine().findings
   exact = model_of(sample)
   expect_tally(findings.nonnegativity, exact.tally(:nonnegativity), sample, leg => -leg.distance)
@@ -94,8 +92,10 @@ fn expect_model(sample: Sample) {
   expect findings.is_ultrametric() == (exact.is_metric() and exact.has([:hierarchy]))
 }
 
-test "float findings agree with exact arithmetic" { expect_model(float_sample(each(0..2000))) }
+test "float findings agree with exact arithmetic" {
+  expect_exact_findings(float_sample(each(0..2000)))
+}
 
 test "float findings agree with exact arithmetic on larger samples" {
-  expect_model(float_sample(each(0..6), 40))
+  expect_exact_findings(float_sample(each(0..6), 40))
 }

@@ -3,7 +3,7 @@
 
 import examiner { Options, Tolerance, Verdict }
 import math
-import ./samples { Sample }
+import ./samples { Sample, positions }
 
 pub type Property = nonnegativity | identity | symmetry | triangles | separation | hierarchy
 
@@ -69,8 +69,7 @@ fn Model.judgments(self, property: Property, a: Int, b: Int) -> List<(Verdict, F
   distance = @rows[a][b]
   is_copy = @items[a] == @items[b]
   from_zero: List<(Verdict, F64)> = [@compared(distance, [0.0]), @compared(0.0, [distance])]
-  stops =
-    List.filled_by(@items.size, stop => stop).filter(stop => a != b and stop != a and stop != b)
+  stops = @positions().filter(stop => a != b and stop != a and stop != b)
   match property {
     :nonnegativity => [@compared(0.0, [distance])]
     :identity => if is_copy { from_zero } else { [] }
@@ -89,7 +88,7 @@ fn Model.compared(self, distance: F64, legs: [F64]) -> (Verdict, F64) {
   (judge(distance, legs, @tolerance), miss_of(distance, legs))
 }
 
-fn Model.positions(self) -> List<Int> { List.filled_by(@items.size, at => at) }
+fn Model.positions(self) -> List<Int> { positions(@items.size) }
 
 // The pairs of positions that `remedy` doesn't separate, though one of these distances does.
 pub fn Model.pairs_merged_by(self, remedy: Model) -> Int {

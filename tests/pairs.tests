@@ -1,4 +1,5 @@
 import examiner { Asymmetry, Leg, Options, Table, Tolerance }
+import ./samples { allows_noise, positions, strict, two }
 
 test "a sound table has no violations, even if it's empty" {
   items = [3, 8, 20][..each(0..=3)]
@@ -24,7 +25,7 @@ test "each kind of wrong zero is told apart" {
 test "an asymmetry of one is found between the largest whole numbers" {
   top = Int.max_value()
   generous = Options { tolerance: Tolerance { relative: 0.5, absolute: 10.0 } }
-  expect Table<Int>.from_rows([[0, top - 1], [top, 0]]).check(generous).symmetry.worst == [
+  expect two(top - 1, top).check(generous).symmetry.worst == [
     Asymmetry {
       there: Leg { from: 1, to: 0, distance: top },
       back: Leg { from: 0, to: 1, distance: top - 1 },
@@ -33,27 +34,26 @@ test "an asymmetry of one is found between the largest whole numbers" {
 }
 
 test "all violations are counted, and the worst are listed, with ties in order" {
-  squares = examiner.measure(List.filled_by(30, i => i), (a, b) => if a < b { b - a } else { 0 })
-  finding = squares.check(Options { worst_count: 3 }).symmetry
+  climbs = examiner.measure(positions(30), (a, b) => if a < b { b - a } else { 0 })
+  finding = climbs.check(Options { worst_count: 3 }).symmetry
   expect finding.broken_pairs == 435
-  expect squares.check().symmetry.worst.size == 5
+  expect climbs.check().symmetry.worst.size == 5
   expect finding.worst.map(pair => (pair.there.from, pair.there.to)) == [(0, 29), (0, 28), (1, 29)]
 }
 
 test "a float that misses by rounding is counted apart" {
-  rounded = Table<F64>.from_rows([[0.0, 0.1 + 0.2], [0.3, 0.0]])
+  rounded = two(0.1 + 0.2, 0.3)
   expect rounded.check().symmetry.verdict() == :holds_within_tolerance
-  expect rounded.check(Options { tolerance: Tolerance { relative: 0.0 } }).symmetry.verdict()
-    == :broken
+  expect rounded.check(strict).symmetry.verdict() == :broken
 }
 
 test "only an absolute tolerance covers noise around zero" {
   noisy = Table<F64>.from_rows([[-2e-16, 2e-16], [2e-16, 0.0]])
-  strict = noisy.check()
-  expect not strict.nonnegativity.holds() and not strict.identity.holds()
-  expect strict.separation.holds()
+  usual = noisy.check()
+  expect not usual.nonnegativity.holds() and not usual.identity.holds()
+  expect usual.separation.holds()
 
-  lenient = noisy.check(Options { tolerance: Tolerance { absolute: 1e-12 } })
+  lenient = noisy.check(allows_noise)
   expect lenient.nonnegativity.verdict() == :holds_within_tolerance
   expect lenient.identity.verdict() == :holds_within_tolerance
   expect not lenient.separation.holds()
@@ -61,6 +61,6 @@ test "only an absolute tolerance covers noise around zero" {
 
 test "infinity equals itself, and no tolerance reaches it" {
   far = F64.infinity()
-  expect Table<F64>.from_rows([[0.0, far], [far, 0.0]]).check().symmetry.verdict() == :holds
-  expect Table<F64>.from_rows([[0.0, far], [1e300, 0.0]]).check().symmetry.verdict() == :broken
+  expect two(far, far).check().symmetry.verdict() == :holds
+  expect two(far, 1e300).check().symmetry.verdict() == :broken
 }

@@ -4,10 +4,7 @@
 import big
 import examiner { Options, Table, Tolerance }
 import random
-import ./model { miss_of }
-import ./samples { rounded_sample, three, unround_sample }
-
-const strict = Options { tolerance: Tolerance { relative: 0.0 } }
+import ./samples { barely_broken, rounded_sample, strict, three, unround_sample }
 
 fn words(distances: Table<F64>, options: Options = strict) -> Text {
   distances.examine(options).describe(["a", "b", "c"])
@@ -107,13 +104,10 @@ test "every triangle and bound in a report shows its miss, a trial's too" {
   expect_misses_to_show(sample.examine().describe(sample.items))
 }
 
-// Breaks the triangle by as little as a float can.
 fn expect_least_miss_to_show(first: F64, second: F64) {
-  sum = first + second
-  if not sum.is_finite() { return }
+  if not (first + second).is_finite() { return }
 
-  direct = if miss_of(sum, [first, second]) > 0.0 { sum } else { sum.nextafter(F64.infinity()) }
-  text = words(three(first, second, direct), Options { ..strict, tries_transformations: false })
+  text = words(barely_broken(first, second), Options { ..strict, tries_transformations: false })
   expect text.contains("Triangles: broken")
   expect_misses_to_show(text)
 }

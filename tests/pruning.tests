@@ -1,9 +1,10 @@
-import examiner { Leg, Options, SkippedNeighbor, Table, Tolerance, Triangle }
+import examiner { Leg, SkippedNeighbor, Table, Tolerance, Triangle }
 import random
-import ./model { judge, miss_of }
-import ./samples { Count, Sample, Small, float_sample, mirrored, rounded_sample, small_rows, three }
-
-const strict = Options { tolerance: Tolerance { relative: 0.0 } }
+import ./model { judge }
+import ./samples {
+  Count, Small, barely_broken, float_or_rounded_sample, mirrored, positions, small_rows, strict,
+  three,
+}
 
 test "a search by squared differences returns the wrong nearest neighbor" {
   expect examiner.examine([0, 1, -2, 10], (a, b) => (a - b) * (a - b)).skipped_neighbor
@@ -112,7 +113,7 @@ fn bounds(rows: [List<F64>], query: Int, neighbor: Int, pivot: Int) -> List<(F64
 }
 
 fn loses_nearest(rows: [List<F64>], query: Int, tolerance: Tolerance) -> Bool {
-  others = List.filled_by(rows.size, item => item).filter(item => item != query)
+  others = positions(rows.size).filter(item => item != query)
   [nearest, runner_up, ..] = others.sorted_by(item => rows[query][item]) else return false
   radius = rows[query][runner_up]
   rows[query][nearest] < radius and others.any(pivot => {
@@ -122,13 +123,8 @@ fn loses_nearest(rows: [List<F64>], query: Int, tolerance: Tolerance) -> Bool {
   })
 }
 
-// Half of these have a triangle that's only broken by rounding, and no tolerance.
-fn any_sample(seed: Size) -> Sample {
-  if seed < 1000 { float_sample(seed) } else { rounded_sample(seed) }
-}
-
 test "a float skip is real in exact arithmetic, and is the first lost nearest neighbor" {
-  sample = any_sample(each(0..2000))
+  sample = float_or_rounded_sample(each(0..2000))
   (rows, tolerance) = (sample.rows(), sample.options.tolerance)
   first_loser = List.filled_by(rows.size, query => loses_nearest(rows, query, tolerance)).find(true)
   skip = sample.examine().skipped_neighbor
@@ -148,9 +144,9 @@ fn position(name: Str) -> Int {
 }
 
 test "the searches in the report's words skip their neighbors in floats, unless it warns" {
-  sample = any_sample(each(0..2000))
+  sample = float_or_rounded_sample(each(0..2000))
   (rows, report) = (sample.rows(), sample.examine())
-  text = report.describe(List.filled_by(rows.size, at => at))
+  text = report.describe(positions(rows.size))
   warning = ", though rounding can hide it."
   skip = report.skipped_neighbor else return
 
@@ -176,11 +172,8 @@ test "the searches in the report's words skip their neighbors in floats, unless 
   }
 }
 
-// Breaks the triangle by as little as a float can.
 fn expect_skip_in_floats(first: F64, second: F64) {
-  sum = first + second
-  direct = if miss_of(sum, [first, second]) > 0.0 { sum } else { sum.nextafter(F64.infinity()) }
-  skip = three(first, second, direct).examine(strict).skipped_neighbor else panic("it's broken")
+  skip = barely_broken(first, second).examine(strict).skipped_neighbor else panic("it's broken")
   expect skip.far.distance - skip.near.distance > skip.radius
 }
 

@@ -7,13 +7,8 @@ import examiner {
 import random
 import ./model { Model, judge, miss_of, model_of }
 import ./samples {
-  Sample, downhill_sample, float_sample, no_route_sample, noisy_sample, one_each, one_way_sample,
-  rounded_sample, searched_sample, three, unround_sample,
-}
-
-// Half of these have noise around zero.
-fn any_sample(seed: Size) -> Sample {
-  if seed < 1000 { float_sample(seed) } else { noisy_sample(seed) }
+  Sample, downhill_sample, float_or_noisy_sample, no_route_sample, no_tolerance, one_each,
+  one_way_sample, rounded_sample, searched_sample, strict, three, two, unround_sample,
 }
 
 fn number_between(before: Str, step: Str, after: Str) -> F64? {
@@ -170,7 +165,7 @@ test "each remedy costs what the user's own searches would find, and the best is
 }
 
 test "a trial says what the user would find, and the best one is recommended" {
-  sample = any_sample(each(0..2000))
+  sample = float_or_noisy_sample(each(0..2000))
   report = sample.examine()
   results = report.trials.map(trial => followed(sample, trial))
   for at, trial in report.trials {
@@ -251,9 +246,7 @@ fn keeps_promises(sample: Sample, trial: Trial<F64>, recipe: Str) -> Bool {
 }
 
 // Whether it's a pseudometric with no help from the tolerance.
-fn is_exact(model: Model) -> Bool {
-  Model { ..model, tolerance: Tolerance { relative: 0.0 } }.is_pseudometric()
-}
+fn is_exact(model: Model) -> Bool { Model { ..model, tolerance: no_tolerance }.is_pseudometric() }
 
 fn expect_recipe_to_work(sample: Sample, trial: Trial<F64>) {
   if not trial.is_pseudometric() {
@@ -284,7 +277,7 @@ fn expect_recipes_to_work(sample: Sample) {
 
 test "every passing recipe does as well as its line says, if it's followed just as it's printed" {
   set_time_limit(120s)
-  expect_recipes_to_work(any_sample(each(0..2000)))
+  expect_recipes_to_work(float_or_noisy_sample(each(0..2000)))
 }
 
 test "every passing recipe does as well as its line says when its searches skip something" {
@@ -308,7 +301,7 @@ test "a recipe that's run alone does as well as its line says, with any limit, c
     steps.push(if rng.below(3) == 0 { :zero_within(size) } else { :add_constant(size) })
   }
 
-  distances = examiner.measure(sample.items, (a, b) => sample.distance(a, b))
+  distances = sample.measure()
   trial = distances.trial(steps, Curve.all.get(rng.below(10)), sample.options)
   expect_recipe_to_work(sample, trial)
 }
@@ -372,7 +365,7 @@ test "a recommended angle works though only its last digit keeps two items apart
 }
 
 test "a recipe speaks of infinity exactly when d / (1 + d) meets it" {
-  sample = any_sample(each(0..2000))
+  sample = float_or_noisy_sample(each(0..2000))
   for trial in sample.examine().trials {
     before = before_curve(sample, trial)
     expect trial.recipe().contains("infinite")
@@ -398,7 +391,7 @@ fn words_for_cost(cost: Cost) -> Text {
 
 test "a trial's words promise just what the user would find" {
   set_time_limit(120s)
-  sample = any_sample(each(0..2000))
+  sample = float_or_noisy_sample(each(0..2000))
   report = sample.examine()
   lines = report.describe(sample.items).lines()
   for trial in report.trials {
@@ -458,7 +451,7 @@ fn constant_of(trial: Trial<F64>) -> F64? {
 }
 
 test "symmetry and identity are mended first, and curves are tried with and without any noise" {
-  sample = any_sample(each(0..2000))
+  sample = float_or_noisy_sample(each(0..2000))
   trials = sample.examine().trials
   expect trials
       .filter(trial => constant_of(trial) is none)
@@ -495,7 +488,7 @@ fn least_constant(model: Model) -> F64 {
 
 test "a float constant works, and only rounding takes it above the least" {
   seed = each(0..3000)
-  sample = if seed < 2000 { any_sample(seed) } else { rounded_sample(seed) }
+  sample = if seed < 2000 { float_or_noisy_sample(seed) } else { rounded_sample(seed) }
   sizes = sample.rows().flat_map(row => row.map(distance => distance.abs()))
   room = 1e-12 * (sizes.filter(size => size.is_finite()).max() else 0.0)
   for trial in sample.examine().trials {
@@ -507,7 +500,6 @@ test "a float constant works, and only rounding takes it above the least" {
 
 test "a constant that passes isn't raised" {
   var rng = random.new(u32(each(0..1000)))
-  strict = Options { tolerance: Tolerance { relative: 0.0 } }
   (first, second) = (F64(rng.below(50)) / 10.0, F64(rng.below(50)) / 10.0)
   direct = 10.0 + F64(rng.below(50)) / 10.0
   miss = direct - Distance.plus(first, second)
@@ -516,7 +508,6 @@ test "a constant that passes isn't raised" {
 }
 
 test "a constant is raised if adding it rounds a triangle open" {
-  strict = Options { tolerance: Tolerance { relative: 0.0 } }
   expect not three(0.0 + 0.1, 0.1 + 0.1, 0.2 + 0.1).check(strict).is_pseudometric()
 
   report = three(0.0, 0.1, 0.2).examine(strict)
@@ -546,12 +537,11 @@ test "a constant that fails for more than rounding stays as it is" {
 }
 
 test "negative floats get their worst triangle's miss as the constant, with no further rounding" {
-  strict = Options { tolerance: Tolerance { relative: 0.0 } }
   expect three(-0.1, -0.2, -0.4).examine(strict).recommended()?.adjustments
     == [:add_constant(0.5000000000000001)]
 }
 
 test "a sum of floats overflows in a trial as it would for the user" {
-  lopsided = Table<F64>.from_rows([[0.0, 1e308], [1.5e308, 0.0]])
+  lopsided = two(1e308, 1.5e308)
   expect lopsided.adjusted(:sum_of_directions).rows[0][1] == F64.infinity()
 }

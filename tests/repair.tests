@@ -1,8 +1,10 @@
-import examiner { NegativeDistance, Options, Table, Tolerance }
+import examiner { NegativeDistance, Table }
 import math
 import random
 import ./model { miss_of, model_of }
-import ./samples { Count, Small, corner, float_sample, mirrored, noisy_sample, small_rows, three }
+import ./samples {
+  Count, Small, corner, float_sample, mirrored, noisy_sample, positions, small_rows, strict, three,
+}
 
 test "long distances shrink to paths of any number of legs" {
   report = examiner.examine([0, 1, 2, 3], (a, b) => (a - b) * (a - b))
@@ -79,7 +81,7 @@ test "repaired floats obey every triangle with no tolerance" (seed: u8) {
     }
   }
 
-  expect repaired.check(Options { tolerance: Tolerance { relative: 0.0 } }).is_pseudometric()
+  expect repaired.check(strict).is_pseudometric()
   expect repaired.repaired().rows == repaired.rows
 }
 
@@ -130,8 +132,7 @@ fn expect_repair_of(rows: [List<F64>], repaired: [List<F64>]) {
       // A shortened distance is the largest float that its triangles allow.
       if a == b or distance == min(rows[a][b], rows[b][a]) { continue }
       larger = distance.nextafter(F64.infinity())
-      expect List
-        .filled_by(rows.size, c => c)
+      expect positions(rows.size)
         .any(c => c != a and c != b and miss_of(larger, [row[c], repaired[c][b]]) > 0.0)
     }
   }

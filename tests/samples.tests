@@ -1,7 +1,8 @@
-// Tables for the other tests.
+// Tables, samples and options for the other tests.
 
-import examiner { Options, Report, Table, Tolerance }
+import examiner { Distance, Options, Report, Table, Tolerance }
 import random
+import ./model { miss_of }
 
 // With so few values, ties and zeros are common.
 pub type Small = Int where -1 <= it <= 9
@@ -23,17 +24,40 @@ pub fn mirrored<N: Addable>(rows: [List<N>]) -> List<List<N>> {
   })
 }
 
+// The numbers from 0, which serve both as items and as their names.
+pub fn positions(count: Size) -> List<Int> { List.filled_by(count, at => at) }
+
+// Two items, with a distance in each direction.
+pub fn two<D: Distance>(there: D, back: D) -> Table<D> {
+  Table<D>.from_rows([[0, there], [back, 0]])
+}
+
 // Three items in a row, of which the outer two are `direct` apart.
-pub fn three<D: examiner.Distance>(first: D, second: D, direct: D) -> Table<D> {
+pub fn three<D: Distance>(first: D, second: D, direct: D) -> Table<D> {
   Table<D>.from_rows([[0, first, direct], [first, 0, second], [direct, second, 0]])
 }
 
+// The same, with the triangle broken by as little as a float can break it.
+pub fn barely_broken(first: F64, second: F64) -> Table<F64> {
+  sum = first + second
+  is_broken = miss_of(sum, [first, second]) > 0.0
+  three(first, second, if is_broken { sum } else { sum.nextafter(F64.infinity()) })
+}
+
 pub fn squared_difference(a: Int, b: Int) -> Int { (a - b) * (a - b) }
+
+pub fn squares() -> Table<Int> { examiner.measure([0, 1, 3, 6, 10], squared_difference) }
 
 pub fn uphill(from: Int, to: Int) -> Int { max(to - from, 0) }
 
 // With the default counts, every item of a small sample is a pivot, and so nothing is skipped.
 pub const one_each = Options { neighbor_count: 1, pivot_count: 1 }
+
+pub const no_tolerance = Tolerance { relative: 0.0 }
+pub const strict = Options { tolerance: no_tolerance }
+
+// This covers the noise in cosine distance.
+pub const allows_noise = Options { tolerance: Tolerance { absolute: 1e-12 } }
 
 pub fn cosine_distance(a: [Int; 3], b: [Int; 3]) -> F64 {
   1.0 - dot(a, b) / (dot(a, a).sqrt() * dot(b, b).sqrt())
@@ -48,6 +72,8 @@ pub fn Sample.distance(self, a: Int, b: Int) -> F64 { @grid[a][b] }
 
 // `rows()[from][to]` is by position in the sample.
 pub fn Sample.rows(self) -> List<List<F64>> { @items.map(a => @items.map(b => @distance(a, b))) }
+
+pub fn Sample.measure(self) -> Table<F64> { examiner.measure(@items, (a, b) => @distance(a, b)) }
 
 pub fn Sample.examine(self) -> Report<F64> {
   examiner.examine(@items, (a, b) => @distance(a, b), @options)
@@ -67,13 +93,13 @@ pub fn float_sample(seed: Size, largest_size: Size = 7) -> Sample {
     if is_symmetric { grid[b][a] = grid[a][b] }
   }
 
-  var items = List.filled_by(size, item => item)
+  var items = positions(size)
   for _ in 0..rng.below(3) { items.insert(rng.below(size + 1), rng.below(size)) }
 
   tolerance = one_of(edit rng, [
     Tolerance {},
     Tolerance {},
-    Tolerance { relative: 0.0 },
+    no_tolerance,
     Tolerance { relative: 1.234e-3 },
     Tolerance { relative: 0.0, absolute: 1.234e-8 * scale },
   ])
@@ -108,13 +134,13 @@ pub fn rounded_sample(seed: Size) -> Sample {
   is_climb = rng.below(2) == 0
   toll = one_of(edit rng, [0.0, scale])
   points = List.filled_by(3 + rng.below(4), _ => F64(rng.below(1000)) * scale)
-  items = List.filled_by(points.size, item => item)
+  items = positions(points.size)
   grid = items.map(a => items.map(b => {
     climb = points[b] - points[a]
     if not is_climb { climb.abs() } else if b < a { climb + toll } else { climb }
   }))
 
-  Sample { items, grid, options: Options { tolerance: Tolerance { relative: 0.0 } } }
+  Sample { items, grid, options: strict }
 }
 
 // Any of those samples, with counts that are mostly small enough for a search to skip something.
@@ -189,6 +215,19 @@ pub fn unround_sample(seed: Size) -> Sample {
   sample.grid = sample.grid.map(row => row.map(distance => distance * unit))
   sample.options.tolerance.absolute *= unit
   sample
+}
+
+// Each of these three draws on two kinds of sample, and the first kind has the seeds below 1000.
+pub fn float_or_noisy_sample(seed: Size) -> Sample {
+  if seed < 1000 { float_sample(seed) } else { noisy_sample(seed) }
+}
+
+pub fn float_or_rounded_sample(seed: Size) -> Sample {
+  if seed < 1000 { float_sample(seed) } else { rounded_sample(seed) }
+}
+
+pub fn searched_or_unround_sample(seed: Size) -> Sample {
+  if seed < 1000 { searched_sample(seed) } else { unround_sample(seed) }
 }
 
 type Shape = line | squared_line | tree | scattered

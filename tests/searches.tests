@@ -1,15 +1,14 @@
 // The searches on the user's own distances.
 
-import examiner { Distance, Options, Searches, Share, Table, Tolerance }
+import examiner { Distance, Options, Searches, Share, Table }
 import ./model { model_of }
 import ./samples {
-  Sample, Small, one_each, one_way_sample, searched_sample, squared_difference, three,
+  Small, no_tolerance, one_each, one_way_sample, positions, searched_sample, squared_difference,
+  squares, three, two,
 }
 
-fn squares() -> Table<Int> { examiner.measure([0, 1, 3, 6, 10], squared_difference) }
-
 // The wrong searches, the lost neighbors and the skipped distances, each with its total.
-fn figures<D: Distance>(searches: Searches<D>) -> List<(Int, Int)> {
+fn shares<D: Distance>(searches: Searches<D>) -> List<(Int, Int)> {
   [searches.wrong_searches, searches.lost_neighbors, searches.skipped_distances].map(
     share => (Int(share.count), Int(share.total))
   )
@@ -23,7 +22,7 @@ fn losses<D: Distance>(searches: Searches<D>) -> List<(Int, List<Int>)> {
 test "squared differences lose three of five nearest neighbors" {
   searches = squares().searches(one_each)
   expect searches.pivots == [0]
-  expect figures(searches) == [(3, 5), (3, 5), (12, 20)]
+  expect shares(searches) == [(3, 5), (3, 5), (12, 20)]
   expect searches.skipped_distances.percentage() == 60
   expect losses(searches) == [(2, [1]), (3, [2]), (4, [3])]
   expect searches.worst.map(search => search.radius) == [4, 9, 16]
@@ -32,16 +31,16 @@ test "squared differences lose three of five nearest neighbors" {
 test "a tie counts as a neighbor, and the searches that lose most are listed first" {
   options = Options { ..one_each, neighbor_count: 2 }
   searches = squares().searches(options)
-  expect figures(searches) == [(4, 5), (6, 11), (11, 20)]
+  expect shares(searches) == [(4, 5), (6, 11), (11, 20)]
   expect losses(searches) == [(3, [2, 4]), (4, [2, 3]), (1, [2]), (2, [3])]
 
   shortened = squares().searches(Options { ..options, worst_count: 1 })
-  expect figures(shortened) == figures(searches) and losses(shortened) == [(3, [2, 4])]
+  expect shares(shortened) == shares(searches) and losses(shortened) == [(3, [2, 4])]
 }
 
 test "by default there are 5 neighbors and 8 pivots, and a pivot is never skipped" {
   expect squares().searches().pivots == [0, 1, 2, 3, 4]
-  expect figures(squares().searches()) == [(0, 5), (0, 20), (0, 20)]
+  expect shares(squares().searches()) == [(0, 5), (0, 20), (0, 20)]
 
   powers = examiner.measure(List.filled_by(10, at => 3.pow(at)), squared_difference).searches()
   expect powers.pivots.size == 8 and powers.lost_neighbors.total == 10 * 5
@@ -52,7 +51,7 @@ test "a copy isn't a second pivot, but it is a neighbor" {
     .measure([0, 0, 2, 4, 9], (a, b) => (a - b).abs())
     .searches(Options { ..one_each, pivot_count: 2 })
   expect searches.pivots == [0, 2]
-  expect figures(searches) == [(0, 5), (0, 7), (7, 20)]
+  expect shares(searches) == [(0, 5), (0, 7), (7, 20)]
   expect searches.skipped_distances.percentage() == 35
 }
 
@@ -64,31 +63,27 @@ test "whole numbers are searched exactly, however large they are" {
 
 test "a float is only ruled out by more than the tolerance" {
   distances = three(2.0, 1.0, 3.000000000001)
-  strict = Options { ..one_each, tolerance: Tolerance { relative: 0.0 } }
   expect distances.searches(one_each).skipped_distances.count == 0
-  expect losses(distances.searches(strict)) == [(1, [2]), (2, [1])]
+  expect losses(distances.searches(Options { ..one_each, tolerance: no_tolerance }))
+    == [(1, [2]), (2, [1])]
 }
 
 test "an empty sample has no search, and one item has a search with no neighbors" {
   size = each(0, 1)
   searches = examiner.measure(List.filled(size, 7), squared_difference).searches(one_each)
-  expect figures(searches) == [(0, size), (0, 0), (0, 0)]
+  expect shares(searches) == [(0, size), (0, 0), (0, 0)]
   expect searches.skipped_distances.percentage() is none
 }
 
 test "a percentage is rounded down" { expect Share { count: 199, total: 200 }.percentage() == 99 }
 
-fn searches_of(sample: Sample) -> Searches<F64> {
-  examiner.measure(sample.items, (a, b) => sample.distance(a, b)).searches(sample.options)
-}
-
 test "float searches agree with exact arithmetic" {
   sample = searched_sample(each(0..3000))
-  (searches, size) = (searches_of(sample), sample.items.size)
+  (searches, size) = (sample.measure().searches(sample.options), sample.items.size)
   expected = model_of(sample).searches(sample.options)
   wrong = expected.filter(search => not search.lost().is_empty())
   expect searches.pivots.map(pivot => Int(pivot)) == model_of(sample).pivots(sample.options)
-  expect figures(searches) == [
+  expect shares(searches) == [
     (wrong.size, size),
     (wrong.sum(search => search.lost().size), expected.sum(search => search.neighbors.size)),
     (expected.sum(search => search.skips.size), size * (size - 1)),
@@ -104,7 +99,9 @@ test "float searches agree with exact arithmetic" {
 
 test "no neighbor is lost if the triangles hold, even just within the tolerance" {
   sample = searched_sample(each(0..3000))
-  if model_of(sample).has([:triangles]) { expect searches_of(sample).lost_neighbors.count == 0 }
+  if model_of(sample).has([:triangles]) {
+    expect sample.measure().searches(sample.options).lost_neighbors.count == 0
+  }
 }
 
 type Few = Int where 1 <= it <= 3
@@ -114,7 +111,7 @@ test "whole numbers are searched as small floats are" (grid: [[Small; 6]; 6], co
   options = Options { neighbor_count: counts[0], pivot_count: counts[1] }
   whole = examiner.measure(items, (a, b) => Int(grid[a][b])).searches(options)
   floats = examiner.measure(items, (a, b) => F64(grid[a][b])).searches(options)
-  expect figures(whole) == figures(floats) and losses(whole) == losses(floats)
+  expect shares(whole) == shares(floats) and losses(whole) == losses(floats)
 }
 
 test "a report has its table's searches, and calls the function no more often for them" {
@@ -187,25 +184,23 @@ const symmetry_warning =
 const tolerance_warning =
   "Triangles hold only within the tolerance, so a search without it can lose a neighbor."
 
-fn first(count: Size) -> List<Int> { List.filled_by(count, at => at) }
-
 test "Searches warns if symmetry is broken, though no search is wrong" {
-  steps = examiner.measure(first(12), (a, b) => if a <= b { b - a } else { 2 * (a - b) })
-  lines = words(steps, Options {}, first(12))
+  steps = examiner.measure(positions(12), (a, b) => if a <= b { b - a } else { 2 * (a - b) })
+  lines = words(steps, Options {}, positions(12))
   expect lines[1] == "Wrong searches: 0 of 12" and lines[4..] == [symmetry_warning]
 }
 
 test "Searches warns if the triangles only hold within the tolerance" {
-  tenths = examiner.measure(first(30), (a, b) => (F64(a) / 10.0 - F64(b) / 10.0).abs())
-  lines = words(tenths, Options {}, first(30))
+  tenths = examiner.measure(positions(30), (a, b) => (F64(a) / 10.0 - F64(b) / 10.0).abs())
+  lines = words(tenths, Options {}, positions(30))
   expect lines[1] == "Wrong searches: 0 of 30" and lines[4..] == [tolerance_warning]
 
-  whole = examiner.measure(first(30), (a, b) => (a - b).abs())
-  expect words(whole, Options {}, first(30)).size == 4
+  whole = examiner.measure(positions(30), (a, b) => (a - b).abs())
+  expect words(whole, Options {}, positions(30)).size == 4
 }
 
 test "an asymmetry within the tolerance gets no warning under Searches" {
-  distances = Table<F64>.from_rows([[0.0, 0.1 + 0.2], [0.3, 0.0]])
+  distances = two(0.1 + 0.2, 0.3)
   expect distances.examine()
     .describe([0, 1])
     .contains("\nSymmetry: holds, but for 1 pair within the tolerance\n")
@@ -215,7 +210,7 @@ test "an asymmetry within the tolerance gets no warning under Searches" {
 
 test "each warning that applies comes last, even after a wrong search" {
   rows: List<List<F64>> = [[0.0, 2.0, 3.000000000001], [2.0, 0.0, 1.0], [2.5, 1.0, 0.0]]
-  expect words(Table<F64>.from_rows(rows), one_each, first(3))[4..]
+  expect words(Table<F64>.from_rows(rows), one_each, positions(3))[4..]
     == [symmetry_warning, tolerance_warning]
 
   lopsided = examiner.measure([0, 1, 3], (a, b) => squared_difference(a, b) + max(a - b, 0))
@@ -226,8 +221,8 @@ test "each warning that applies comes last, even after a wrong search" {
 // Whether the usual index loses a neighbor, with any pivot and any radius. It keeps only each
 // item's distance to the pivot, and compares the gap between two of those with the radius.
 fn can_lose_neighbor(rows: [List<F64>]) -> Bool {
-  positions = first(rows.size)
-  positions.any(query => positions.any(item => positions.any(pivot => {
+  items = positions(rows.size)
+  items.any(query => items.any(item => items.any(pivot => {
     query != item
       and pivot != query
       and pivot != item
@@ -238,7 +233,7 @@ fn can_lose_neighbor(rows: [List<F64>]) -> Bool {
 test "if the usual index can lose a neighbor, the words show a wrong search or a warning" {
   seed = each(0..2000)
   sample = if seed < 1500 { searched_sample(seed) } else { one_way_sample(seed) }
-  distances = examiner.measure(sample.items, (a, b) => sample.distance(a, b))
+  distances = sample.measure()
   lines = words(distances, Options { ..sample.options, tries_transformations: false }, sample.items)
 
   // An asymmetry that's within the tolerance gets no warning.

@@ -1,6 +1,6 @@
 import examiner { Options, Table, Tolerance }
 import random
-import ./samples { Count, Small, small_rows, three }
+import ./samples { Count, Small, allows_noise, small_rows, three, two }
 
 test "a square root mends squared differences" {
   report = examiner.examine([0, 1, 5, 10], (a, b) => (a - b) * (a - b))
@@ -30,7 +30,7 @@ test "cosine distance is mended in spite of its noise around zero" {
   report = examiner.examine(
     points,
     (a, b) => 1.0 - (a.0 * b.0 + a.1 * b.1) / (a.0.hypot(a.1) * b.0.hypot(b.1)),
-    Options { tolerance: Tolerance { absolute: 1e-12 } },
+    allows_noise,
   )
 
   expect report.findings.identity.verdict() == :holds_within_tolerance
@@ -66,7 +66,7 @@ test "a curve is judged with the caller's tolerance" {
 test "nothing is tried on a pseudometric, or if the caller declines" {
   expect three(0, 2, 2).examine().trials.is_empty()
   noisy = Table<F64>.from_rows([[1e-16, 0.0], [0.0, 0.0]])
-  expect noisy.examine(Options { tolerance: Tolerance { absolute: 1e-12 } }).trials.is_empty()
+  expect noisy.examine(allows_noise).trials.is_empty()
   expect three(1, 1, 9).examine(Options { tries_transformations: false }).trials.is_empty()
 }
 
@@ -93,8 +93,7 @@ test "a copy in the sample doesn't raise the constant for negative distances" {
 }
 
 test "a negative distance gets a constant even if it breaks no triangle" {
-  expect Table<Int>.from_rows([[0, -1], [-1, 0]]).examine().recommended()?.adjustments
-    == [:add_constant(1)]
+  expect two(-1, -1).examine().recommended()?.adjustments == [:add_constant(1)]
 
   expect three(-1e-16, 1.0, 1.0).examine().recommended()?.adjustments == [:add_constant(1e-16)]
 }

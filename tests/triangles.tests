@@ -1,5 +1,5 @@
-import examiner { Leg, Options, Table, Tolerance, Triangle }
-import ./samples { Count, Small, corner, mirrored, small_rows, three }
+import examiner { Leg, Options, Table, Triangle }
+import ./samples { Count, Small, corner, mirrored, small_rows, strict, three, two }
 
 test "squared differences break the triangle inequality, and the best detour is shown" {
   findings = examiner.measure([0, 1, 5, 10], (a, b) => (a - b) * (a - b)).check()
@@ -18,7 +18,7 @@ test "the verdicts step from pseudometric to metric to ultrametric" {
 }
 
 test "a table that only passes the hierarchy check isn't an ultrametric" {
-  lopsided = Table<Int>.from_rows([[0, 1], [2, 0]])
+  lopsided = two(1, 2)
   above_zero = Table<Int>.from_rows([[1]])
   for distances in [lopsided, above_zero, three(-1, -1, -1), three(0, 3, 3)] {
     findings = distances.check()
@@ -41,8 +41,7 @@ test "a detour may be too long or too short for an Int" {
 test "points on a line only miss by rounding" {
   line = examiner.measure(List.filled_by(20, i => F64(i) / 10.0), (a, b) => (a - b).abs())
   expect line.check().triangles.verdict() == :holds_within_tolerance
-  expect line.check(Options { tolerance: Tolerance { relative: 0.0 } }).triangles.verdict()
-    == :broken
+  expect line.check(strict).triangles.verdict() == :broken
 }
 
 test "an infinite distance is broken by any finite detour" {
@@ -52,7 +51,10 @@ test "an infinite distance is broken by any finite detour" {
 }
 
 // Each broken pair and how far it misses, worst first, by trying every triple.
-fn model(rows: [List<Int>], limit: fn(i128, i128) -> i128) -> List<(Int, Int, i128)> {
+fn misses_of_every_triple(
+  rows: [List<Int>],
+  limit: fn(i128, i128) -> i128,
+) -> List<(Int, Int, i128)> {
   var misses = List<(Int, Int, i128)>()
   for a in 0..rows.size {
     for c in a + 1..rows.size {
@@ -70,10 +72,10 @@ fn model(rows: [List<Int>], limit: fn(i128, i128) -> i128) -> List<(Int, Int, i1
   misses.sorted_by(miss => -miss.2)
 }
 
-fn expect_model(rows: List<List<Int>>, worst_count: examiner.WorstCount) {
+fn expect_every_miss_found(rows: List<List<Int>>, worst_count: examiner.WorstCount) {
   findings = Table<Int>.from_rows(rows).check(Options { worst_count })
   for (finding, is_sum) in [(findings.triangles, true), (findings.hierarchy, false)] {
-    expected = model(rows, (x, y) => if is_sum { x + y } else { max(x, y) })
+    expected = misses_of_every_triple(rows, (x, y) => if is_sum { x + y } else { max(x, y) })
     listed = finding.worst.map(Triangle { direct, first, second } => {
       (x, y) = (i128(first.distance), i128(second.distance))
       excess = direct.distance - if is_sum { x + y } else { max(x, y) }
@@ -90,15 +92,15 @@ test "the triangles and hierarchy of small distances agree with a model" (
   size: Count,
   listed: Count,
 ) {
-  expect_model(small_rows(grid, size), listed + 1)
-  expect_model(mirrored(small_rows(grid, size)), listed + 1)
+  expect_every_miss_found(small_rows(grid, size), listed + 1)
+  expect_every_miss_found(mirrored(small_rows(grid, size)), listed + 1)
 }
 
 test "the triangles and hierarchy of any whole numbers agree with a model" (
   grid: [[Int; 6]; 6],
   size: Count,
 ) {
-  expect_model(corner(grid, size), Int.max_value())
+  expect_every_miss_found(corner(grid, size), Int.max_value())
 }
 
 test "floats that are small whole numbers get the same findings" (grid: [[Small; 6]; 6]) {

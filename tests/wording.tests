@@ -1,5 +1,5 @@
 import examiner { Options, Table }
-import ./samples { three }
+import ./samples { three, two }
 
 test "a report names the items, the distances, the harm and the remedies" {
   items = [0, 1, -2]
@@ -184,10 +184,10 @@ test "d / (1 + d) says what to do with infinity, if it meets it" {
 }
 
 test "the infinity that d / (1 + d) meets may come from an earlier step, or be gone by then" {
-  huge = Table<F64>.from_rows([[0.0, 1e308], [1.5e308, 0.0]])
+  huge = two(1e308, 1.5e308)
   expect huge.trial([:sum_of_directions], :saturation).recipe().ends_with("(1 if d is infinite)")
 
-  one_way = Table<F64>.from_rows([[0.0, 1.0], [F64.infinity(), 0.0]])
+  one_way = two(1.0, F64.infinity())
   expect one_way.trial([:shorter_direction], :saturation).recipe().ends_with("d / (1 + d)")
 }
 
