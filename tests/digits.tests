@@ -2,12 +2,12 @@
 
 import examiner { Distance, Options, Report, Table, Tolerance }
 import ./model { judge, model_of }
-import ./samples {
-  Sample, one_each, positions, searched_or_unround_sample, squared_difference, strict, three, two,
+import ./reading {
+  TriangleHarm, line_after, lines_under, number_after, pruning_in, triangle_harm_in, typed,
+  violations_in, words, words_by_position,
 }
-
-fn words<D: Distance>(distances: Table<D>, options: Options = Options {}) -> Text {
-  distances.examine(options).describe(["a", "b", "c", "d"][..distances.size()])
+import ./samples {
+  Sample, one_each, searched_or_unround_sample, squared_difference, strict, three, two,
 }
 
 fn sixths() -> Table<F64> { three(1.0 / 6.0, 2.0 / 3.0, 3.14112) }
@@ -121,22 +121,6 @@ test "the radius under Symmetry reaches its neighbor, and stays below what the i
   )
 }
 
-fn number_at_start(text: Str) -> F64 {
-  word = text.cut(' ').0.trim_chars(ascii_set(",.)"))
-  if word == "Infinity" { return F64.infinity() }
-
-  // A number that's rounded up past the largest float is read as a program would read it.
-  word.to_float() else {
-    expect word.ends_with("e+308")
-    if word.starts_with("-") { -F64.infinity() } else { F64.infinity() }
-  }
-}
-
-// The numbers that follow each use of a phrase.
-fn numbers_after(phrase: Str, line: Str) -> List<F64> {
-  line.split_text(phrase).list()[1..].map(number_at_start)
-}
-
 fn breaks(property: Str, distances: [F64], tolerance: Tolerance) -> Bool {
   (first, rest) = (distances[0], distances[1..])
   is_negative = judge(0.0, [first], tolerance) == :broken
@@ -151,28 +135,10 @@ fn breaks(property: Str, distances: [F64], tolerance: Tolerance) -> Bool {
   }
 }
 
-// Each violation in the words, with its property. The trials' come last.
-fn printed_violations(text: Str) -> List<(Text, List<F64>)> {
-  var violations = List<(Text, List<F64>)>(), heading = ""
-  for line in text.cut_text("\n\nTransformations").0.lines() {
-    if line.starts_with("  d(") { violations.push((copy heading, numbers_after(" = ", line))) }
-    if not line.starts_with(" ") { heading = line.cut(':').0.lower_ascii() }
-  }
-
-  for line in (text.cut_text("\n\nTransformations").1 else "").lines() {
-    (before, rest) = line.cut_text(": d(")
-    if rest is some(equations) and before != "  Recommended" {
-      violations.push((before.cut_last('(').1 else "", numbers_after(" = ", equations.cut(';').0)))
-    }
-  }
-
-  violations
-}
-
 test "every violation breaks its property as it's printed, a trial's too" {
   sample = searched_or_unround_sample(each(0..2000))
-  for (property, distances) in printed_violations(sample.examine().describe(sample.items)) {
-    expect breaks(property, distances, sample.options.tolerance)
+  for violation in violations_in(sample.examine().describe(sample.items)) {
+    expect breaks(violation.property, violation.distances(), sample.options.tolerance)
   }
 }
 
@@ -188,9 +154,9 @@ test "a violation has the sample's distances, with four digits if those show it"
     + found.separation.worst.map(leg => [leg.distance])
     + found.hierarchy.worst.map(distances_of)
 
-  printed = printed_violations(report.describe(sample.items))
+  printed = violations_in(report.describe(sample.items))
   for at, distances in exact {
-    (property, shown) = printed[at]
+    (property, shown) = (printed[at].property, printed[at].distances())
     expect List.filled_by(14, extra => rounded(distances, 4 + extra)).has(shown)
 
     // A triangle that only misses in its floats' last digits doesn't show anything.
@@ -221,23 +187,19 @@ fn expect_four_digits_if_possible(printed: F64, exact: F64, is_true: fn(F64) -> 
 }
 
 fn expect_harms_to_happen(report: Report<F64>) {
-  text = report.describe(positions(report.measured.size()))
+  text = words_by_position(report)
   if report.findings.symmetry.worst.first() is some(pair) {
-    harm = line_after("Harm: an index that keeps", text)
-    (radius, kept) = (numbers_after(" within ", harm)[0], numbers_after(" only ", harm)[0])
+    harm = line_after("Harm: an index that keeps", text) else panic("each violation has a harm")
+    (radius, kept) = (number_after(" within ", harm), number_after(" only ", harm))
     expect_to_divide(radius, pair.back.distance, pair.there.distance, kept)
   }
 
   if report.findings.hierarchy.worst.first() is some(found) {
-    harm = line_after("Harm: single-linkage", text)
-    (height, apart) = (numbers_after(" at ", harm)[0], numbers_after(" they're ", harm)[0])
+    harm = line_after("Harm: single-linkage", text) else panic("each violation has a harm")
+    (height, apart) = (number_after(" at ", harm), number_after(" they're ", harm))
     legs = max(found.first.distance, found.second.distance)
     expect_to_divide(height, legs, found.direct.distance, apart)
   }
-}
-
-fn line_after(phrase: Str, text: Str) -> Str {
-  (text.cut_text(phrase).1 else panic("the report has that line")).cut('\n').0
 }
 
 test "the harms under Symmetry and Hierarchy happen as they're printed, with four digits if they can" {
@@ -320,14 +282,6 @@ test "the distances to the pivot are shown to rule the neighbor out" {
   )
 }
 
-fn words_by_position(sample: Sample) -> Text {
-  sample.examine().describe(positions(sample.items.size))
-}
-
-fn position_after(phrase: Str, line: Str) -> Int {
-  numbers_after(phrase, line)[0].to_int() else panic("items are named by their positions")
-}
-
 // Whether the user's own search wants the neighbor, and skips it with this pivot.
 fn is_lost(sample: Sample, query: Int, neighbor: Int, pivot: Int, radius: F64) -> Bool {
   model = model_of(sample)
@@ -336,12 +290,11 @@ fn is_lost(sample: Sample, query: Int, neighbor: Int, pivot: Int, radius: F64) -
 
 test "a wrong search loses its neighbors at the printed radius, which has four digits if it can" {
   sample = searched_or_unround_sample(each(0..2000))
-  lines = words_by_position(sample)
-    .lines()
-    .map(line => copy line)
-    .filter(line => line.starts_with("  A search within "))
-  for at, search in sample.examine().searches.worst {
-    radius = numbers_after(" within ", lines[at])[0]
+  report = sample.examine()
+  section = lines_under("Searches", words_by_position(report)) else panic("every report has that")
+  lines = section.filter(line => line.starts_with("A search within "))
+  for at, search in report.searches.worst {
+    radius = number_after(" within ", lines[at])
     expect search.lost.all(skip => is_lost(sample, search.query, skip.neighbor, skip.pivot, radius))
     expect_four_digits_if_possible(radius, search.radius, usual => {
       search.lost.all(skip => is_lost(sample, search.query, skip.neighbor, skip.pivot, usual))
@@ -351,13 +304,10 @@ test "a wrong search loses its neighbors at the printed radius, which has four d
 
 test "the harm under Triangles happens at its printed radius, which has four digits if it can" {
   sample = searched_or_unround_sample(each(0..2000))
-  text = words_by_position(sample)
-  harm = (text.cut_text("Harm: an index that prunes").1 else return).cut('\n').0
-  if harm.ends_with("rounding can hide it.") { return }
+  TriangleHarm { query, neighbor, pivot, radius, has_warning } =
+    triangle_harm_in(words_by_position(sample.examine())) else return
+  if has_warning { return }
 
-  (pivot, neighbor) = (position_after(" by ", harm), position_after(" leaves ", harm))
-  query = position_after(" of ", harm.cut_text(" within ").1 else "")
-  radius = numbers_after(" within ", harm)[0]
   expect is_lost(sample, query, neighbor, pivot, radius)
 
   expect_four_digits_if_possible(radius, sample.rows()[query][neighbor], usual => {
@@ -367,16 +317,14 @@ test "the harm under Triangles happens at its printed radius, which has four dig
 
 test "the skipped neighbor is lost by the printed numbers, and by the sample's own" {
   sample = searched_or_unround_sample(each(0..2000))
-  skip = sample.examine().skipped_neighbor else return
-  text = words_by_position(sample)
-  lines = (text.cut_text("\nPruning\n").1 else panic("a neighbor is skipped")).lines()
-  at = numbers_after(", at ", lines[0])
-  is_nearest = skip.returned_instead is not none
-  radius = if is_nearest { at[0] } else { numbers_after(" within ", lines[0])[0] }
-  expect if is_nearest { at[1] < radius } else { at[0] <= radius }
+  report = sample.examine()
+  skip = report.skipped_neighbor else return
+  printed = pruning_in(words_by_position(report)) else panic("a neighbor is skipped")
+  (radius, distance) = (typed(printed.radius), typed(printed.distance))
+  expect if skip.returned_instead is none { distance <= radius } else { distance < radius }
   expect skip.distance <= radius
 
-  [far, near] = numbers_after(" = ", lines[1]) else panic("a bound has two distances")
+  (far, near) = (typed(printed.far), typed(printed.near))
   expect judge(far, [near, radius], sample.options.tolerance) == :broken
   if skip.survives_rounding() {
     expect far - near > radius and is_lost(sample, skip.query, skip.neighbor, skip.pivot, radius)

@@ -1,5 +1,6 @@
 import examiner { Finding, Options, Tolerance }
 import ./model { Tally, miss_of, model_of }
+import ./reading { words }
 import ./samples { Sample, float_sample, three, two }
 
 test "by default a float may miss by a billionth of its size, and no more" {
@@ -16,9 +17,7 @@ test "by default a float may miss by a billionth of its size, and no more" {
 }
 
 test "a float gets the tolerance even if it has no fraction" {
-  expect three(1e9, 1e9, 2000000001.0)
-    .examine()
-    .describe(["a", "b", "c"])
+  expect words(three(1e9, 1e9, 2000000001.0))
     .contains("\nTriangles: holds, but for 1 pair within the tolerance\n")
 
   expect three(1_000_000_000, 1_000_000_000, 2_000_000_001).check().triangles.verdict() == :broken

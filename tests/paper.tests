@@ -4,14 +4,11 @@
 import big
 import examiner { Options, Table, Tolerance }
 import random
+import ./reading { Pruning, pruning_in, violations_in, words }
 import ./samples { barely_broken, rounded_sample, strict, three, unround_sample }
 
-fn words(distances: Table<F64>, options: Options = strict) -> Text {
-  distances.examine(options).describe(["a", "b", "c"])
-}
-
 test "a miss in the last digit is shown by the floats' exact values" {
-  text = words(three(0.3, 0.7, 1.0))
+  text = words(three(0.3, 0.7, 1.0), strict)
   expect text.contains(
     "Triangles: broken by 1 pair\n"
       + "  d(a, c) = 1, but d(a, b) = 0.29999999999999999 and d(b, c) = 0.69999999999999996\n"
@@ -24,14 +21,14 @@ test "a miss in the last digit is shown by the floats' exact values" {
 }
 
 test "the largest float isn't taken for infinity, which would show any miss" {
-  expect words(three(1.7966e308, 1.04e305, F64.max_value()), Options {}).contains(
+  expect words(three(1.7966e308, 1.04e305, F64.max_value())).contains(
     "Triangles: broken by 1 pair\n"
       + "  d(a, c) = 1.7977e+308, but d(a, b) = 1.7966e+308 and d(b, c) = 1.04e+305\n"
   )
 }
 
 test "the largest float doesn't hide a miss, or show one that the tolerance excuses" {
-  expect words(three(F64.max_value(), 1.0, F64.infinity()))
+  expect words(three(F64.max_value(), 1.0, F64.infinity()), strict)
     .contains("Triangles: broken by 1 pair\n  d(a, c) = Infinity, but d(a, b) = 1.798e+308 and")
 
   lenient = Options { tolerance: Tolerance { relative: 1e-4 } }
@@ -40,19 +37,19 @@ test "the largest float doesn't hide a miss, or show one that the tolerance excu
 }
 
 test "a triangle can take more than 17 digits to show its miss" {
-  expect words(three(0.9999999999999999, 1.1102230246251564e-16, 1.0))
+  expect words(three(0.9999999999999999, 1.1102230246251564e-16, 1.0), strict)
     .contains("  d(a, c) = 1, but d(a, b) = 0.9999999999999998889776975 and")
 }
 
 test "the smallest floats are written as usual, if that shows the miss" {
-  expect words(three(5e-324, 5e-324, 1.5e-323))
+  expect words(three(5e-324, 5e-324, 1.5e-323), strict)
     .contains("Triangles: broken by 1 pair\n  d(a, c) = 1.5e-323, but d(a, b) = 5e-324 and")
 }
 
 test "a radius has its exact digits too, if no bound is beyond its usual ones" {
   direct = (0.3 - 0.25).nextafter(1.0)
   rows: List<List<F64>> = [[0.0, 0.3, direct], [8.0, 0.0, -0.25], [9.0, 9.0, 0.0]]
-  text = words(Table<F64>.from_rows(rows))
+  text = words(Table<F64>.from_rows(rows), strict)
   expect text.contains("within 0.29999999999999999 of a gives too few")
   expect_misses_to_show(text)
 }
@@ -72,29 +69,15 @@ fn shows_miss(direct: Str, first: Str, second: Str) -> Bool {
   on_paper(direct).compare(on_paper(first).add(on_paper(second))) > 0
 }
 
-// The numbers that follow each use of a phrase, as they're written.
-fn numbers_after(phrase: Str, line: Str) -> List<Text> {
-  line.split_text(phrase).list()[1..].map(rest => copy rest.cut(' ').0.trim_chars(ascii_set(",.)")))
-}
-
 fn expect_misses_to_show(text: Str) {
-  var heading = ""
-  lines = text.lines()
-  for at, line in lines {
-    if not line.starts_with(" ") { heading = line.cut(':').0 }
-    is_listed = heading == "Triangles" and line.starts_with("  d(")
-    if (if is_listed { some(line) } else { line.cut_text("(triangles: ").1 }) is some(triangle) {
-      [direct, first, second] = numbers_after(" = ", triangle) else panic("it has three sides")
-      expect shows_miss(direct, first, second)
-    }
+  for violation in violations_in(text).filter(violation => violation.property == "triangles") {
+    [direct, first, second] = violation.numerals else panic("it has three sides")
+    expect shows_miss(direct, first, second)
+  }
 
-    if line.starts_with("  It knows that") {
-      [far, near] = numbers_after(" = ", line) else panic("a bound has two distances")
-      search = numbers_after(" within ", lines[at - 1]) + numbers_after(", at ", lines[at - 1])
-      [radius, distance] = search else panic("a search has a radius and a neighbor")
-      expect shows_miss(far, near, radius)
-      expect on_paper(distance).compare(on_paper(radius)) <= 0
-    }
+  if pruning_in(text) is some(Pruning { radius, distance, far, near, .. }) {
+    expect shows_miss(far, near, radius)
+    expect on_paper(distance).compare(on_paper(radius)) <= 0
   }
 }
 

@@ -1,6 +1,7 @@
 import examiner { Leg, SkippedNeighbor, Table, Tolerance, Triangle }
 import random
 import ./model { judge }
+import ./reading { TriangleHarm, pruning_in, triangle_harm_in, words_by_position }
 import ./samples {
   Count, Small, barely_broken, float_or_rounded_sample, mirrored, positions, small_rows, strict,
   three,
@@ -134,41 +135,28 @@ test "a float skip is real in exact arithmetic, and is the first lost nearest ne
   }
 }
 
-// The text between two phrases.
-fn between(line: Str, before: Str, after: Str) -> Str {
-  (line.cut_text(before).1 else panic("the line has that phrase")).cut_text(after).0
-}
-
-fn position(name: Str) -> Int {
-  name.to_int() else panic("items are named by their positions")
-}
-
 test "the searches in the report's words skip their neighbors in floats, unless it warns" {
   sample = float_or_rounded_sample(each(0..2000))
   (rows, report) = (sample.rows(), sample.examine())
-  text = report.describe(positions(rows.size))
-  warning = ", though rounding can hide it."
+  text = words_by_position(report)
   skip = report.skipped_neighbor else return
 
-  harm = between(text, "Harm: an index that prunes", "\n")
-  pivot = position(between(harm, " by ", " "))
-  neighbor = position(between(harm, " leaves ", " "))
-  radius = between(harm, " within ", " ").to_float() else panic("the radius is a number")
-  query = position(between(harm.cut_text(" within ").1 else "", " of ", ",").trim_suffix("."))
+  TriangleHarm { query, neighbor, pivot, radius, has_warning } =
+    triangle_harm_in(text) else panic("a triangle is broken")
   expect rows[query][neighbor] <= radius
   is_skipped = bounds(rows, query, neighbor, pivot).any(((far, near)) => far - near > radius)
-  expect is_skipped or harm.ends_with(warning)
+  expect is_skipped or has_warning
 
   Triangle { direct, first, second } = report.findings.triangles.worst[0]
-  expect harm.ends_with(warning)
+  expect has_warning
     == (min(first.distance, second.distance) < 0.0
       and direct.distance - second.distance <= first.distance
       and direct.distance - first.distance <= second.distance)
 
   is_hidden = not (skip.far.distance - skip.near.distance > skip.radius)
-  expect between(text, "It knows that", "\n").ends_with(warning) == is_hidden
+  expect pruning_in(text)?.has_warning == is_hidden
   if is_hidden {
-    expect harm.ends_with(warning) and (skip.far, skip.near) == (direct, second)
+    expect has_warning and (skip.far, skip.near) == (direct, second)
   }
 }
 

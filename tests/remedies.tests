@@ -6,13 +6,10 @@ import examiner {
 }
 import random
 import ./model { Model, judge, miss_of, model_of }
+import ./reading { number_between, steps_in }
 import ./samples {
   Sample, downhill_sample, float_or_noisy_sample, no_route_sample, no_tolerance, one_each,
   one_way_sample, rounded_sample, searched_sample, strict, three, two, unround_sample,
-}
-
-fn number_between(before: Str, step: Str, after: Str) -> F64? {
-  (try (try step.strip_prefix(before)).strip_suffix(after)).to_float()
 }
 
 // Reads one step of a recipe, as it's printed.
@@ -60,7 +57,7 @@ fn after_steps(before: Model, steps: [Str]) -> Model {
 // The recipe's steps before its curve, with each rounded number put back from the trial's data.
 fn unrounded_steps(trial: Trial<F64>) -> List<Text> {
   recipe = trial.recipe()
-  steps = recipe.split_text(", then ").list()
+  steps = steps_in(recipe)
   List.filled_by(trial.adjustments.size, at => match trial.adjustments[at] {
     :add_constant(number) | :zero_within(number) => {
       is_raised = trial.rounds_up and trial.adjustments[at] is :add_constant(_)
@@ -229,7 +226,7 @@ test "the recommendation tells near from far if any trial that keeps the items a
 // Whether these words, followed just as they're written, do as well as the trial's line says.
 fn keeps_promises(sample: Sample, trial: Trial<F64>, recipe: Str) -> Bool {
   promised = trial.cost else panic("only a passing trial promises anything")
-  steps = recipe.split_text(", then ").list()
+  steps = steps_in(recipe)
   after = after_steps(model_of(sample), steps)
   if after.rows.any(row => row.any(distance => distance.is_nan())) { return false }
   if not (if trial.is_metric() { after.is_metric() } else { after.is_pseudometric() }) {

@@ -2,6 +2,7 @@
 
 import examiner { Distance, Options, Searches, Share, Table }
 import ./model { model_of }
+import ./reading { lines_under }
 import ./samples {
   Small, no_tolerance, one_each, one_way_sample, positions, searched_sample, squared_difference,
   squares, three, two,
@@ -126,14 +127,13 @@ test "a report has its table's searches, and calls the function no more often fo
 }
 
 // The lines of the report's section on searches.
-fn words<D: Distance>(distances: Table<D>, options: Options, names: [Int]) -> List<Text> {
+fn search_lines<D: Distance>(distances: Table<D>, options: Options, names: [Int]) -> List<Text> {
   text = distances.examine(options).describe(names)
-  rest = text.cut_text("\n\nSearches\n").1 else panic("every report has that section")
-  rest.cut_text("\n\n").0.lines().map(line => copy line.trim())
+  lines_under("Searches", text) else panic("every report has that section")
 }
 
 test "the words under Searches give the figures, and then the worst searches" {
-  expect words(squares(), Options { ..one_each, neighbor_count: 2 }, [0, 1, 3, 6, 10]) == [
+  expect search_lines(squares(), Options { ..one_each, neighbor_count: 2 }, [0, 1, 3, 6, 10]) == [
     "Pivots used: 1",
     "Wrong searches: 4 of 5",
     "Lost neighbors: 6 of 11",
@@ -149,14 +149,14 @@ test "a wrong search's line names three lost neighbors, and counts the rest" {
   (count, rest) = each((3, ""), (4, " and 1 more"), (5, " and 2 more"))
   items = [0] + List.filled_by(count + 1, at => 100 + at)
   options = Options { ..one_each, neighbor_count: count, worst_count: 1 }
-  expect words(examiner.measure(items, squared_difference), options, items)[4..] == [
+  expect search_lines(examiner.measure(items, squared_difference), options, items)[4..] == [
     "A search within {count * count} of 100 loses "
       + "101 (ruled out by 0), 102 (ruled out by 0), 103 (ruled out by 0){rest}.",
   ]
 }
 
 test "Searches warns if a triangle is broken though no search is wrong" {
-  expect words(squares(), Options {}, [0, 1, 3, 6, 10]) == [
+  expect search_lines(squares(), Options {}, [0, 1, 3, 6, 10]) == [
     "Pivots used: 5",
     "Wrong searches: 0 of 5",
     "Lost neighbors: 0 of 20",
@@ -168,14 +168,15 @@ test "Searches warns if a triangle is broken though no search is wrong" {
 test "Searches doesn't warn of a broken triangle if they hold, even just within the tolerance" {
   items = [0, 0, 2, 4, 9]
   line = examiner.measure(items, (a, b) => (a - b).abs())
-  expect words(line, Options { ..one_each, pivot_count: 2 }, items) == [
+  expect search_lines(line, Options { ..one_each, pivot_count: 2 }, items) == [
     "Pivots used: 2",
     "Wrong searches: 0 of 5",
     "Lost neighbors: 0 of 7",
     "Skipped distances: 7 of 20 (35%)",
   ]
 
-  expect words(three(2.0, 1.0, 3.000000000001), one_each, [1, 2, 3])[4..] == [tolerance_warning]
+  expect search_lines(three(2.0, 1.0, 3.000000000001), one_each, [1, 2, 3])[4..]
+    == [tolerance_warning]
 }
 
 const symmetry_warning =
@@ -186,17 +187,17 @@ const tolerance_warning =
 
 test "Searches warns if symmetry is broken, though no search is wrong" {
   steps = examiner.measure(positions(12), (a, b) => if a <= b { b - a } else { 2 * (a - b) })
-  lines = words(steps, Options {}, positions(12))
+  lines = search_lines(steps, Options {}, positions(12))
   expect lines[1] == "Wrong searches: 0 of 12" and lines[4..] == [symmetry_warning]
 }
 
 test "Searches warns if the triangles only hold within the tolerance" {
   tenths = examiner.measure(positions(30), (a, b) => (F64(a) / 10.0 - F64(b) / 10.0).abs())
-  lines = words(tenths, Options {}, positions(30))
+  lines = search_lines(tenths, Options {}, positions(30))
   expect lines[1] == "Wrong searches: 0 of 30" and lines[4..] == [tolerance_warning]
 
   whole = examiner.measure(positions(30), (a, b) => (a - b).abs())
-  expect words(whole, Options {}, positions(30)).size == 4
+  expect search_lines(whole, Options {}, positions(30)).size == 4
 }
 
 test "an asymmetry within the tolerance gets no warning under Searches" {
@@ -205,16 +206,16 @@ test "an asymmetry within the tolerance gets no warning under Searches" {
     .describe([0, 1])
     .contains("\nSymmetry: holds, but for 1 pair within the tolerance\n")
 
-  expect words(distances, Options {}, [0, 1]).last() == "Skipped distances: 0 of 2 (0%)"
+  expect search_lines(distances, Options {}, [0, 1]).last() == "Skipped distances: 0 of 2 (0%)"
 }
 
 test "each warning that applies comes last, even after a wrong search" {
   rows: List<List<F64>> = [[0.0, 2.0, 3.000000000001], [2.0, 0.0, 1.0], [2.5, 1.0, 0.0]]
-  expect words(Table<F64>.from_rows(rows), one_each, positions(3))[4..]
+  expect search_lines(Table<F64>.from_rows(rows), one_each, positions(3))[4..]
     == [symmetry_warning, tolerance_warning]
 
   lopsided = examiner.measure([0, 1, 3], (a, b) => squared_difference(a, b) + max(a - b, 0))
-  expect words(lopsided, one_each, [0, 1, 3])[4..]
+  expect search_lines(lopsided, one_each, [0, 1, 3])[4..]
     == ["A search within 6 of 3 loses 1 (ruled out by 0).", symmetry_warning]
 }
 
@@ -234,7 +235,11 @@ test "if the usual index can lose a neighbor, the words show a wrong search or a
   seed = each(0..2000)
   sample = if seed < 1500 { searched_sample(seed) } else { one_way_sample(seed) }
   distances = sample.measure()
-  lines = words(distances, Options { ..sample.options, tries_transformations: false }, sample.items)
+  lines = search_lines(
+    distances,
+    Options { ..sample.options, tries_transformations: false },
+    sample.items,
+  )
 
   // An asymmetry that's within the tolerance gets no warning.
   symmetry = model_of(sample).tally(:symmetry)
@@ -244,7 +249,7 @@ test "if the usual index can lose a neighbor, the words show a wrong search or a
 
 test "Searches gives no percentage for 0 of 0 distances" {
   items = List.filled(each(0, 1), 7)
-  expect words(examiner.measure(items, squared_difference), one_each, items) == [
+  expect search_lines(examiner.measure(items, squared_difference), one_each, items) == [
     "Pivots used: {items.size}",
     "Wrong searches: 0 of {items.size}",
     "Lost neighbors: 0 of 0",
