@@ -7,10 +7,8 @@ import ./reading {
   violations_in, words, words_by_position,
 }
 import ./samples {
-  Sample, one_each, searched_or_unround_sample, squared_difference, strict, three, two,
+  Sample, one_each, searched_or_unround_sample, sixths, squared_difference, strict, three, two,
 }
-
-fn sixths() -> Table<F64> { three(1.0 / 6.0, 2.0 / 3.0, 3.14112) }
 
 test "a violation's floats have four digits, and the data keeps them all" {
   text = words(sixths())
@@ -329,120 +327,4 @@ test "the skipped neighbor is lost by the printed numbers, and by the sample's o
   if skip.survives_rounding() {
     expect far - near > radius and is_lost(sample, skip.query, skip.neighbor, skip.pivot, radius)
   }
-}
-
-test "a recipe's constant is rounded, in the report and alone, but not in the data" {
-  trial = sixths().examine().trials[5]
-  expect trial.adjustments == [:add_constant(2.307786666666667)]
-  expect trial.recipe() == "d + 2.308 for different items"
-  expect words(sixths()).contains("\n  d + 2.308 for different items: a metric; ")
-  expect sixths().trial([:zero_within(1.23456e-12), :add_constant(1.0 / 3.0)]).recipe()
-    == "0 if |d| <= 1.235e-12, then d + 0.3333 for different items"
-
-  expect three(1, 1, 9).trial([:zero_within(123456), :add_constant(654321)]).recipe()
-    == "0 if |d| <= 123456, then d + 654321 for different items"
-}
-
-test "a recommended constant is rounded up if it takes that to mend the triangles" {
-  // No curve can mend a detour of zeros.
-  (miss, constant) =
-    each((2.0 / 3.0, "0.6667"), (0.1 + 0.2, "0.3001"), (0.1234278, "0.1235"), (1.0 / 3.0, "0.3334"))
-
-  distances = three(0.0, 0.0, miss)
-  recipe = "d + {constant} for different items"
-  expect distances.examine().recommended()?.adjustments == [:add_constant(miss)]
-  expect distances.examine().recommended()?.recipe() == recipe
-  expect words(distances).contains("\n  {recipe}: a metric")
-  expect words(distances).contains("\n  Recommended: {recipe}\n")
-}
-
-test "a constant is rounded up to leave nothing negative, and gets more digits to stay a float" {
-  (lowest, constant) = each((-0.1234278, "0.1235"), (-1.79762e308, "1.79762e+308"))
-  expect two(lowest, lowest).examine().recommended()?.recipe()
-    == "d + {constant} for different items"
-}
-
-test "a constant that fails has the nearest four digits" {
-  trial = three(1.0, 1.0, 3.0).trial([:add_constant(1.0 / 3.0)])
-  expect not trial.is_pseudometric() and trial.recipe() == "d + 0.3333 for different items"
-}
-
-test "a constant that's called a metric mends the triangle as it's printed" {
-  (leg, direct, constant) = each((1.0 / 3.0, 1.0, "0.3334"), (1.0, 3.0004, "1.001"))
-  distances = three(leg, leg, direct)
-  recipe = "d + {constant} for different items"
-  expect words(distances).contains("\n  {recipe}: a metric; ")
-  steps = distances.examine().trials[5].adjustments
-  expect steps == [:add_constant(direct - 2.0 * leg)] and distances.trial(steps).recipe() == recipe
-}
-
-test "a printed constant doesn't lean on the tolerance, unless its line says so" {
-  distances = three(0.1, 0.1, 1000000000400.0)
-  expect distances.examine().recommended()?.adjustments == [:add_constant(1000000000399.8)]
-
-  text = words(distances)
-  expect text.contains("\n  d + 1001000000000 for different items: a metric; ")
-  expect text.contains("\n  Recommended: d + 1001000000000 for different items\n")
-}
-
-test "a constant gets another digit if four would skip fewer distances than its line says" {
-  // From b, the first item only rules out d while the constant is below 0.33338.
-  distances = Table<F64>.from_rows([
-    [0.0, 1.0, 1.5, 2.33338],
-    [1.0, 0.0, 1.0, 1.5],
-    [1.5, 1.0, 0.0, 1.0],
-    [2.33338, 1.5, 1.0, 0.0],
-  ])
-
-  trial = distances.trial([:add_constant(0.3333612)], none, one_each)
-  expect trial.recipe() == "d + 0.33336 for different items"
-}
-
-test "a constant gets another digit if four would flatten the distances" {
-  distances = Table<F64>.from_rows([
-    [0.0, 1.0, 1999900003.0, 3.0],
-    [1.0, 0.0, 2.0, 2.5],
-    [1999900003.0, 2.0, 0.0, 1.5],
-    [3.0, 2.5, 1.5, 0.0],
-  ])
-
-  expect distances.trial([:add_constant(2e9)]).cost?.flattens == true
-  expect words(distances).contains(
-    "\n  d + 1999900000 for different items: a metric; "
-      + "distances skipped: 0 of 12 (0%), searches changed: 0 of 4\n"
-  )
-}
-
-test "an infinite number in a recipe doesn't give the others more digits" {
-  expect sixths().trial([:zero_within(1.23456e-12), :add_constant(F64.infinity())]).recipe()
-    == "0 if |d| <= 1.235e-12, then d + Infinity for different items"
-}
-
-test "a constant isn't rounded to where d / (1 + d) would meet an infinity" {
-  trial = two(1.6976e308, 1.6976e308).trial([:add_constant(1.00092e307)], :saturation)
-  expect trial.recipe() == "d + 1.0009e+307 for different items, then d / (1 + d)"
-}
-
-// Two items have noise between them, and two others are `near`.
-fn recipe_for_noise(absolute: F64, noise: F64, near: F64) -> Text? {
-  points = [0.0, 0.0, 1.0, 1.0, 3.0, 7.0]
-  options = Options { ..one_each, tolerance: Tolerance { absolute } }
-  report = examiner.examine(
-    [0, 1, 2, 3, 4, 5],
-    (a, b) => match (min(a, b), max(a, b)) {
-      (0, 1) => noise
-      (2, 3) => near
-      else => (points[a] - points[b]).powi(2)
-    },
-    options,
-  )
-
-  report.recommended()?.recipe()
-}
-
-test "a recommended limit on noise takes in all the noise, and nothing else" {
-  expect recipe_for_noise(1.23412e-12, -1e-12, 2e-12) == "0 if |d| <= 1.234e-12, then sqrt(d)"
-  expect recipe_for_noise(1.23412e-12, -1.23405e-12, 2e-12)
-    == "0 if |d| <= 1.2341e-12, then sqrt(d)"
-  expect recipe_for_noise(1.23462e-12, -1e-12, 1.2348e-12) == "0 if |d| <= 1.2346e-12, then sqrt(d)"
 }

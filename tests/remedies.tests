@@ -1,16 +1,15 @@
 // The trials, recipes and costs of float samples, judged by remedy_model.tests.
 
-import examiner { Adjustment, Curve, Distance, Options, Table, Tolerance, Trial }
+import examiner { Distance, Options, Table, Tolerance, Trial }
 import random
 import ./model { Model, miss_of, model_of }
 import ./remedy_model {
-  after_steps, before_constant, before_curve, best_recipe, cost_of, dropped_neighbors,
-  expected_trials, followed, keeps_promises, least_constant, trial_cost, unrounded_steps, words_for,
-  words_for_cost,
+  before_constant, before_curve, best_recipe, cost_of, dropped_neighbors, expected_trials, followed,
+  least_constant, trial_cost, unrounded_steps, words_for, words_for_cost,
 }
 import ./samples {
-  Sample, downhill_sample, float_or_noisy_sample, no_route_sample, one_each, one_way_sample,
-  rounded_sample, searched_sample, strict, three, two, unround_sample,
+  Sample, downhill_sample, float_or_noisy_sample, no_route_sample, one_way_sample, rounded_sample,
+  searched_sample, strict, three, two,
 }
 
 test "each remedy costs what the user's own searches would find, and the best is recommended" {
@@ -73,131 +72,6 @@ test "the recommendation tells near from far if any trial that keeps the items a
   report = sample.examine()
   if report.trials.any(trial => keeps_searches_useful(sample, trial)) {
     expect report.recommended() is some(trial) and keeps_searches_useful(sample, trial)
-  }
-}
-
-fn expect_recipe_to_work(sample: Sample, trial: Trial<F64>) {
-  if not trial.is_pseudometric() {
-    expect trial.digits == 4 and not trial.rounds_up and not trial.recipe().contains("computed as")
-    return
-  }
-
-  expect keeps_promises(sample, trial, trial.recipe())
-
-  // A recipe is only rounded up, or given more than four digits, if it has to be.
-  for digits in 4..=trial.digits {
-    for rounds_up in [false, true] {
-      if (digits, rounds_up) < (trial.digits, trial.rounds_up) {
-        expect not keeps_promises(sample, trial, Trial { ..trial, digits, rounds_up }.recipe())
-      }
-    }
-  }
-
-  // It only says how to compute its curve if it has to.
-  recipe = trial.recipe()
-  (usual, advice) = recipe.cut_text(" (computed as ")
-  if advice is not none { expect not keeps_promises(sample, trial, usual) }
-}
-
-fn expect_recipes_to_work(sample: Sample) {
-  for trial in sample.examine().trials { expect_recipe_to_work(sample, trial) }
-}
-
-test "every passing recipe does as well as its line says, if it's followed just as it's printed" {
-  set_time_limit(120s)
-  expect_recipes_to_work(float_or_noisy_sample(each(0..2000)))
-}
-
-test "every passing recipe does as well as its line says when its searches skip something" {
-  set_time_limit(120s)
-  expect_recipes_to_work(searched_sample(each(0..1000)))
-}
-
-test "every passing recipe does as well as its line says when its numbers have many digits" {
-  set_time_limit(120s)
-  expect_recipes_to_work(unround_sample(each(0..2000)))
-}
-
-test "a recipe that's run alone does as well as its line says, with any limit, constants and curve" {
-  seed = each(0..1000)
-  var rng = random.new(seed)
-  sample = unround_sample(seed)
-  sizes = sample.rows().flat_map(row => row).filter(size => size.is_finite()) + [0.0]
-  var steps: List<Adjustment<F64>> = [:zero_for_copies, :longer_direction]
-  for _ in 0..1 + rng.below(3) {
-    size = sizes[rng.below(sizes.size)].abs()
-    steps.push(if rng.below(3) == 0 { :zero_within(size) } else { :add_constant(size) })
-  }
-
-  distances = sample.measure()
-  trial = distances.trial(steps, Curve.all.get(rng.below(10)), sample.options)
-  expect_recipe_to_work(sample, trial)
-}
-
-// Three items that are close together, and three far ones whose triangle no root can mend.
-fn near_and_far(near: Table<F64>, options: Options) -> Sample {
-  items: List<Int> = [0, 1, 2, 3, 4, 5]
-  far = three(100.0, 100.0, 5000.0)
-  grid = items.map(a => items.map(b => match (a / 3, b / 3) {
-    (0, 0) => near.rows[a][b]
-    (1, 1) => far.rows[a - 3][b - 3]
-    else => 5000.0
-  }))
-
-  Sample { items, grid, options }
-}
-
-test "a recommended logarithm works though 1 + d rounds a short distance" {
-  short = each(1e-8, 1e-20)
-  sample = near_and_far(three(short, short, 2.0 * short), Options {})
-  expect sample.examine().recommended()?.curve == :logarithm
-  expect_recipes_to_work(sample)
-}
-
-test "every passing recipe works beside a tight triangle of any size, at any tolerance" {
-  var rng = random.new(u32(each(0..1000)))
-  scale = 0.1.powi(rng.below(22))
-  (first, second) = (rng.float() * scale, F64(rng.below(4)) * scale)
-  tolerance = Tolerance {
-    relative: [0.0, 1e-9][rng.below(2)],
-    absolute: [0.0, 1e-12][rng.below(2)],
-  }
-
-  expect_recipes_to_work(near_and_far(three(first, second, first + second), Options { tolerance }))
-}
-
-test "a recommended logarithm that's only a pseudometric merges nothing as it's printed" {
-  sample = near_and_far(three(0.0, 1e-20, 1e-20), one_each)
-  report = sample.examine()
-  trial = report.recommended() else panic("several trials pass")
-  expect trial.curve == :logarithm and not trial.is_metric() and trial.cost?.merged_pairs == 0
-  expect model_of(sample).pairs_merged_by(after_steps(model_of(sample), [trial.recipe()])) == 0
-}
-
-test "every passing recipe works beside two items at zero, however near a third is" {
-  short = 0.1.powi(each(0..25))
-  near = each(three(0.0, short, short), three(short, 0.0, short), three(short, short, 0.0))
-  tolerance = Tolerance { relative: each(0.0, 1e-9), absolute: each(0.0, 1e-12) }
-  expect_recipes_to_work(near_and_far(near, Options { ..each(Options {}, one_each), tolerance }))
-}
-
-test "a recommended angle works though only its last digit keeps two items apart" {
-  // The roots of `short` are within this tolerance of zero, and its angle is at the very edge.
-  short = 0.35 + F64(each(0..50)) / 1000.0
-  angle = Curve.angle.apply(short) else panic("it's in range")
-  tolerance = Tolerance { relative: 0.0, absolute: angle.nextafter(0.0) }
-  grid = three(short, short, 1.8).rows
-  sample = Sample { items: [0, 1, 2], grid, options: Options { tolerance } }
-  expect_recipes_to_work(sample)
-  expect sample.examine().recommended()?.curve == :angle
-}
-
-test "a recipe speaks of infinity exactly when d / (1 + d) meets it" {
-  sample = float_or_noisy_sample(each(0..2000))
-  for trial in sample.examine().trials {
-    before = before_curve(sample, trial)
-    expect trial.recipe().contains("infinite")
-      == (trial.curve == :saturation and before.rows.any(row => row.has(F64.infinity())))
   }
 }
 

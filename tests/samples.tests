@@ -48,6 +48,8 @@ pub fn squared_difference(a: Int, b: Int) -> Int { (a - b) * (a - b) }
 
 pub fn squares() -> Table<Int> { examiner.measure([0, 1, 3, 6, 10], squared_difference) }
 
+pub fn sixths() -> Table<F64> { three(1.0 / 6.0, 2.0 / 3.0, 3.14112) }
+
 pub fn uphill(from: Int, to: Int) -> Int { max(to - from, 0) }
 
 // With the default counts, every item of a small sample is a pivot, and so nothing is skipped.

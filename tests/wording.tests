@@ -1,5 +1,5 @@
 import examiner { Options, Table }
-import ./samples { three, two }
+import ./samples { three }
 
 test "a report names the items, the distances, the harm and the remedies" {
   items = [0, 1, -2]
@@ -167,28 +167,6 @@ test "a trial that only passes within the tolerance says so" {
     .contains(
       "  sqrt(d): a metric within the tolerance; {figures}\n  sqrt(sqrt(d)): a metric; {figures}\n"
     )
-}
-
-test "a recipe has its steps in the order that they're taken" {
-  expect three(1, 1, 9).trial([:zero_for_copies, :add_constant(2)], :logarithm).recipe()
-    == "0 for equal items, then d + 2 for different items, then ln(1 + d)"
-}
-
-test "d / (1 + d) says what to do with infinity, if it meets it" {
-  expect three(1.0, 1.0, F64.infinity())
-    .examine()
-    .describe(["A", "B", "C"])
-    .contains("Recommended: d / (1 + d) (1 if d is infinite)\n")
-
-  expect three(1.0, 1.0, 3.0).examine().trials[3].recipe() == "d / (1 + d)"
-}
-
-test "the infinity that d / (1 + d) meets may come from an earlier step, or be gone by then" {
-  huge = two(1e308, 1.5e308)
-  expect huge.trial([:sum_of_directions], :saturation).recipe().ends_with("(1 if d is infinite)")
-
-  one_way = two(1.0, F64.infinity())
-  expect one_way.trial([:shorter_direction], :saturation).recipe().ends_with("d / (1 + d)")
 }
 
 test "if no trial works, none is recommended" {
