@@ -1,23 +1,13 @@
-// What each remedy costs, and which is recommended.
+// What each remedy costs.
 
-import examiner { Adjustment, Cost, Curve, Options, Report, Table, Tolerance }
+import examiner { Adjustment, Curve, Options, Table, Tolerance }
 import random
+import ./model { Model, model_of }
+import ./reading { merged, skipped_and_changed }
+import ./remedy_model { best_recipe, cost_of, dropped_neighbors, trial_cost }
 import ./samples {
-  allows_noise, cosine_distance, one_each, positions, squared_difference, squares, three, uphill,
-}
-
-fn skipped_and_changed(cost: Cost?) -> (Int, Int)? {
-  cost.map(known => (Int(known.skipped_distances.count), Int(known.changed_searches.count)))
-}
-
-fn one_way() -> Table<Int> {
-  Table<Int>.from_rows([[0, 7, 2, 5], [4, 0, 6, 3], [3, 6, 0, 6], [6, 3, 3, 0]])
-}
-
-fn cosines() -> Report<F64> {
-  vectors: List<[Int; 3]> = [[1, 0, 0], [1, 1, 1], [2, 2, 2], [0, 2, 2], [1, 1, 2]]
-  options = Options { ..one_each, tolerance: allows_noise.tolerance }
-  examiner.examine(vectors, cosine_distance, options)
+  cosines, no_route_sample, one_each, one_way, one_way_sample, positions, searched_sample,
+  squared_difference, squares, three, uphill,
 }
 
 test "each remedy for squared differences has its figures, and a failing trial has none" {
@@ -80,11 +70,6 @@ fn changed_by<D: examiner.Distance>(distance: D, gap: D) -> Size? {
 test "losing a neighbor by more than the tolerance changes a search, and whole numbers get none" {
   expect changed_by(10.0, 0.9e-8) == 0 and changed_by(10.0, 1.1e-8) == 1
   expect changed_by(2.pow(62), 1) == 1
-}
-
-// The pairs merged by each passing trial.
-fn merged<D: examiner.Distance>(report: Report<D>) -> List<Int> {
-  report.trials.filter_map(trial => trial.cost.map(cost => Int(cost.merged_pairs)))
 }
 
 test "the shorter direction of a climb merges every pair, and so does the repair" {
@@ -178,81 +163,6 @@ test "the repair of one item, or of none, has no percentage" {
     .ends_with("; distances skipped: 0 of 0, searches changed: 0 of {items.size}.")
 }
 
-test "the trial that changes no search is recommended, though others skip more" {
-  expect one_way().examine(one_each).recommended()?.adjustments == [:shorter_direction]
-}
-
-test "of trials that change as few searches, the one that skips most wins, even a pseudometric" {
-  report = cosines()
-  trial = report.recommended() else panic("several trials pass")
-  expect trial.curve == :angle and not trial.is_metric()
-  expect report.describe([1, 2, 3, 4, 5])
-    .contains("Recommended: 0 for equal items, then 0 if |d| <= 1e-12, then acos(1 - d)\n")
-}
-
-test "a square root is recommended for squared differences, whether or not anything is skipped" {
-  expect squares().examine(each(one_each, Options {})).recommended()?.recipe() == "sqrt(d)"
-}
-
-test "a trial that puts every item at zero changes no search, but isn't recommended" {
-  report = examiner.examine([1, 4, 6], uphill, one_each)
-  expect report.trials.map(trial => trial.is_metric()) == [true, true, false]
-  expect skipped_and_changed(report.trials[2].cost) == (0, 0)
-  expect report.recommended()?.adjustments == [:longer_direction]
-}
-
-test "the longer direction is recommended for a climb, though it changes most searches" {
-  expect examiner.examine(positions(30), uphill).recommended()?.adjustments == [:longer_direction]
-}
-
-test "the longer direction is recommended for a climb if nothing is skipped" {
-  report = examiner.examine(positions(8), uphill)
-  expect report.trials.map(trial => skipped_and_changed(trial.cost)) == [(0, 4), (0, 4), (0, 0)]
-  expect merged(report) == [0, 0, 28]
-  expect report.recommended()?.adjustments == [:longer_direction]
-}
-
-test "the longer direction is recommended for a climb with copies in the sample" {
-  report = examiner.examine([0, 0, 1, 3, 6, 10], uphill, one_each)
-  expect skipped_and_changed(report.trials[0].cost) == (16, 3)
-  expect report.recommended()?.adjustments == [:longer_direction]
-}
-
-test "if every passing trial merges something, the recommendation ignores how much" {
-  report = Table<Int>.from_rows([[0, -1, 3], [3, 0, -1], [-1, -1, 0]]).examine(one_each)
-  expect merged(report) == [1, 1, 3]
-  expect report.trials.filter_map(trial => skipped_and_changed(trial.cost)?.1) == [1, 1, 0]
-  expect report.recommended()?.adjustments == [:shorter_direction, :add_constant(1)]
-}
-
-test "if every passing trial merges something, one that doesn't flatten is recommended" {
-  report = Table<Int>.from_rows([[0, -1, 3], [3, 0, -1], [-1, 0, 0]]).examine(one_each)
-  expect merged(report) == [1, 1, 3]
-  expect report.trials.filter_map(trial => skipped_and_changed(trial.cost)?.1) == [1, 1, 0]
-  expect report.trials.filter_map(trial => trial.cost?.flattens) == [false, false, true]
-  expect report.recommended()?.adjustments == [:longer_direction]
-}
-
-// A squared difference that's doubled going down.
-fn delay(a: Int, b: Int) -> Int {
-  squared_difference(a, b) * if b < a { 2 } else { 1 }
-}
-
-fn expect_advice_for_delays<D: examiner.Distance>(distances: Table<D>) {
-  report = distances.examine(one_each)
-  expect report.recommended()?.recipe() == "max(d(a, b), d(b, a)), then sqrt(d)"
-  expect skipped_and_changed(report.recommended()?.cost) == (9, 2)
-  expect report.trials.filter_map(trial => skipped_and_changed(trial.cost)?.1) == List.filled(15, 2)
-  expect skipped_and_changed(distances.trial([:longer_direction], :saturation, one_each).cost)
-    == (0, 2)
-}
-
-test "a change of units doesn't change the advice, for whole numbers or for floats" {
-  unit = each(1, 1_000_000_000)
-  expect_advice_for_delays(examiner.measure([0, 2, 5, 9, 14], (a, b) => unit * delay(a, b)))
-  expect_advice_for_delays(examiner.measure([0, 2, 5, 9, 14], (a, b) => F64(unit * delay(a, b))))
-}
-
 fn no_route() -> Table<F64> {
   Table<F64>.from_rows([
     [0.0, 1.0, 1.0, 1e12],
@@ -340,4 +250,23 @@ test "whole numbers of any size change just the searches that the steps before t
       expect cost.changed_searches.count == 0
     }
   }
+}
+
+test "each remedy costs what the user's own searches would find, and the best is recommended" {
+  seed = each(0..2000)
+  sample = match seed {
+    0..=999 => searched_sample(seed)
+    1000..=1499 => no_route_sample(seed)
+    else => one_way_sample(seed)
+  }
+
+  report = sample.examine()
+  for trial in report.trials { expect trial.cost == trial_cost(sample, trial) }
+
+  expect report.repair_cost == report.repaired.map(repair => {
+    remedy = Model { ..model_of(sample), rows: repair.rows }
+    cost_of(sample, dropped_neighbors(sample, remedy), remedy)
+  })
+
+  expect report.recommended()?.recipe() == best_recipe(report)
 }

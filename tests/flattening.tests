@@ -1,19 +1,8 @@
 // Remedies that put every pair at one distance.
 
 import examiner { Distance, Options, Report, Table, Tolerance }
-import ./samples { positions, uphill }
-
-fn hours_until(from: Int, to: Int) -> Int { (to - from).floor_mod(24) }
-
-test "the shorter way around a clock is recommended, and not the sum, which is always 24" {
-  expect examiner.examine(positions(24), hours_until).recommended()?.recipe()
-    == "min(d(a, b), d(b, a))"
-}
-
-// The recipes of the trials that are marked.
-fn flattening<D: Distance>(report: Report<D>) -> List<Text> {
-  report.trials.filter(trial => trial.cost?.flattens == true).map(trial => trial.recipe())
-}
+import ./reading { flattening }
+import ./samples { hours_until, positions, uphill }
 
 test "on a clock, only the line for the sum of directions says that it flattens" {
   text = examiner.examine(positions(24), hours_until).describe(positions(24))
@@ -37,31 +26,12 @@ test "a remedy only flattens distances that had three distinct values" {
   expect report.describe(positions(hours)).count("flattened") == marked
 }
 
-test "a one-way street isn't put out of reach, though that would change no search" {
-  report =
-    examiner.examine(positions(12), (a, b) => if a <= b { F64(b - a) } else { F64.infinity() })
-  expect flattening(report) == ["max(d(a, b), d(b, a))", "d(a, b) + d(b, a)"]
-  expect report.recommended()?.recipe() == "min(d(a, b), d(b, a))"
-  expect report.recommended()?.cost?.changed_searches.count == 11
-}
-
 test "a remedy that merges every pair flattens the distances too, and so can the repair" {
   text = examiner.examine(positions(5), uphill).describe(positions(5))
   expect text.contains(
     "pairs merged: 10, distances flattened\n  Recommended: max(d(a, b), d(b, a))\n"
   )
   expect text.ends_with("pairs merged: 10, distances flattened.")
-}
-
-test "a trial that flattens is recommended over one that merges" {
-  // The shorter direction only merges the first pair, and the longer is always 9.
-  rows: List<List<Int>> = [[0, 0, 1], [9, 0, 1], [9, 9, 0]]
-  report = Table<Int>.from_rows(rows).examine()
-  expect flattening(report) == ["max(d(a, b), d(b, a))"]
-  expect report.trials[2].cost?.merged_pairs == 1
-
-  rivals = Report { ..report, trials: [report.trials[2], report.trials[0]] }
-  expect rivals.recommended()?.recipe() == "max(d(a, b), d(b, a))"
 }
 
 fn with_no_route(no_route: F64) -> Report<F64> {

@@ -1,6 +1,6 @@
-// Reads a report's words back, as its user would.
+// Reads a report back as its user would: first its words, and then the figures of its trials.
 
-import examiner { Distance, Options, Report, Table }
+import examiner { Cost, Distance, Options, Report, Table, Trial }
 import ./samples { positions, three }
 
 // The report for up to four items, which are named a, b, c and d.
@@ -106,6 +106,24 @@ pub fn steps_in(recipe: Str) -> List<Str> { recipe.split_text(", then ").list() 
 // The number in a step that's just these two phrases around one.
 pub fn number_between(before: Str, step: Str, after: Str) -> F64? {
   (try (try step.strip_prefix(before)).strip_suffix(after)).to_float()
+}
+
+pub fn constant_of(trial: Trial<F64>) -> F64? {
+  if trial.adjustments.last() is some(:add_constant(constant)) { constant } else { none }
+}
+
+pub fn skipped_and_changed(cost: Cost?) -> (Int, Int)? {
+  cost.map(known => (Int(known.skipped_distances.count), Int(known.changed_searches.count)))
+}
+
+// The pairs merged by each passing trial.
+pub fn merged<D: examiner.Distance>(report: Report<D>) -> List<Int> {
+  report.trials.filter_map(trial => trial.cost.map(cost => Int(cost.merged_pairs)))
+}
+
+// The recipes of the trials that are marked.
+pub fn flattening<D: Distance>(report: Report<D>) -> List<Text> {
+  report.trials.filter(trial => trial.cost?.flattens == true).map(trial => trial.recipe())
 }
 
 // A reader that found nothing would let the tests that use it pass.

@@ -27,8 +27,8 @@ test "the infinity that d / (1 + d) meets may come from an earlier step, or be g
   huge = two(1e308, 1.5e308)
   expect huge.trial([:sum_of_directions], :saturation).recipe().ends_with("(1 if d is infinite)")
 
-  one_way = two(1.0, F64.infinity())
-  expect one_way.trial([:shorter_direction], :saturation).recipe().ends_with("d / (1 + d)")
+  street = two(1.0, F64.infinity())
+  expect street.trial([:shorter_direction], :saturation).recipe().ends_with("d / (1 + d)")
 }
 
 test "a recipe speaks of infinity exactly when d / (1 + d) meets it" {

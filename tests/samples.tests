@@ -50,6 +50,12 @@ pub fn squares() -> Table<Int> { examiner.measure([0, 1, 3, 6, 10], squared_diff
 
 pub fn sixths() -> Table<F64> { three(1.0 / 6.0, 2.0 / 3.0, 3.14112) }
 
+pub fn one_way() -> Table<Int> {
+  Table<Int>.from_rows([[0, 7, 2, 5], [4, 0, 6, 3], [3, 6, 0, 6], [6, 3, 3, 0]])
+}
+
+pub fn hours_until(from: Int, to: Int) -> Int { (to - from).floor_mod(24) }
+
 pub fn uphill(from: Int, to: Int) -> Int { max(to - from, 0) }
 
 // With the default counts, every item of a small sample is a pivot, and so nothing is skipped.
@@ -66,6 +72,12 @@ pub fn cosine_distance(a: [Int; 3], b: [Int; 3]) -> F64 {
 }
 
 fn dot(a: [Int; 3], b: [Int; 3]) -> F64 { F64(a[0] * b[0] + a[1] * b[1] + a[2] * b[2]) }
+
+pub fn cosines() -> Report<F64> {
+  vectors: List<[Int; 3]> = [[1, 0, 0], [1, 1, 1], [2, 2, 2], [0, 2, 2], [1, 1, 2]]
+  options = Options { ..one_each, tolerance: allows_noise.tolerance }
+  examiner.examine(vectors, cosine_distance, options)
+}
 
 // A sample whose distances are looked up in a grid. An item may be in it more than once.
 pub data Sample { items: List<Int>, grid: List<List<F64>>, options: Options }

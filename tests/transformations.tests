@@ -1,6 +1,6 @@
 import examiner { Curve, OutOfRange, Table }
 import math { pi }
-import ./samples { three }
+import ./samples { three, two }
 
 test "each adjustment changes the distances that it names" {
   lopsided = Table<Int>.from_rows([[1, 5], [3, 0]])
@@ -57,4 +57,9 @@ test "undoing a curve gives back the distance, however short it is" {
   }
 
   expect (undone - distance).abs() <= 1e-13 * distance
+}
+
+test "a sum of floats overflows in a trial as it would for the user" {
+  lopsided = two(1e308, 1.5e308)
+  expect lopsided.adjusted(:sum_of_directions).rows[0][1] == F64.infinity()
 }

@@ -1,6 +1,13 @@
+// Which trials are run, and what each finds.
+
 import examiner { Options, Table, Tolerance }
 import random
-import ./samples { Count, Small, allows_noise, small_rows, three, two }
+import ./model { model_of }
+import ./reading { constant_of }
+import ./remedy_model {
+  best_recipe, expected_trials, followed, trial_cost, unrounded_steps, words_for, words_for_cost,
+}
+import ./samples { Count, Small, allows_noise, float_or_noisy_sample, small_rows, three }
 
 test "a square root mends squared differences" {
   report = examiner.examine([0, 1, 5, 10], (a, b) => (a - b) * (a - b))
@@ -38,19 +45,6 @@ test "cosine distance is mended in spite of its noise around zero" {
   expect report.recommended()?.adjustments == [:zero_for_copies]
 }
 
-test "a one-way distance is made symmetric in a way that keeps items apart" {
-  report = examiner.examine([1, 4, 6], (a, b) => max(b - a, 0))
-  expect report.trials.map(trial => trial.is_metric()) == [true, true, false]
-  expect report.recommended()?.adjustments == [:longer_direction]
-}
-
-test "a metric is preferred to an earlier pseudometric that costs the same" {
-  // No curve can separate 1 from -1, but a constant does.
-  report = examiner.examine([0, 1, -1, 2], (a, b) => (a.abs() - b.abs()).pow(2))
-  expect report.trials[0].is_pseudometric() and not report.trials[0].is_metric()
-  expect report.recommended()?.adjustments == [:add_constant(2)]
-}
-
 test "copies are still copies after a curve" {
   report = examiner.examine([0, 1, 1, 2], (a, b) => (a - b).pow(2))
   expect report.trials[0].curve == :square_root and report.trials[0].is_metric()
@@ -70,32 +64,9 @@ test "nothing is tried on a pseudometric, or if the caller declines" {
   expect three(1, 1, 9).examine(Options { tries_transformations: false }).trials.is_empty()
 }
 
-test "no constant is offered if the excess can't be a distance" {
-  expect three(1.0, 1.0, F64.infinity()).examine().trials.all(trial => trial.curve is not none)
-  expect three(-1, -1, Int.max_value()).examine().recommended() is none
-}
-
-test "no constant is tried after a curve, even if nothing else passes" {
-  report = three(0.0, 1.0, F64.infinity()).examine()
-  expect report.trials.size == 5 and report.trials.all(trial => trial.curve is not none)
-  expect report.describe(["a", "b", "c"]).contains("\n  Recommended: none of these\n")
-}
-
 test "a trial with no adjustment and no curve leaves the distances as they are" {
   trial = three(3, 4, 5).trial([])
   expect trial.recipe() == "d" and trial.is_metric() and trial.cost?.changed_searches.count == 0
-}
-
-test "a copy in the sample doesn't raise the constant for negative distances" {
-  items: List<Int> = each([1, 2, 3], [1, 2, 3, 3])
-  expect examiner.examine(items, (a, b) => -(a * b)).recommended()?.adjustments
-    == [:zero_for_copies, :add_constant(7)]
-}
-
-test "a negative distance gets a constant even if it breaks no triangle" {
-  expect two(-1, -1).examine().recommended()?.adjustments == [:add_constant(1)]
-
-  expect three(-1e-16, 1.0, 1.0).examine().recommended()?.adjustments == [:add_constant(1e-16)]
 }
 
 fn is_pseudometric<D: examiner.Distance>(rows: [List<D>], slack: D) -> Bool {
@@ -142,4 +113,50 @@ test "small whole distances have a remedy with copies in the sample, however man
   grid = List.filled_by(4, _ => List.filled_by(4, _ => lowest + rng.below(10)))
   items = List.filled_by(rng.below(7), _ => rng.below(4))
   expect_remedy(examiner.measure(items, (a, b) => grid[a][b]))
+}
+
+test "a trial says what the user would find, and the best one is recommended" {
+  sample = float_or_noisy_sample(each(0..2000))
+  report = sample.examine()
+  results = report.trials.map(trial => followed(sample, trial))
+  for at, trial in report.trials {
+    expect (trial.outcome is :out_of_range(_)) == (results[at] is none)
+    expect trial.is_pseudometric() == (results[at]?.is_pseudometric() else false)
+    expect trial.is_metric() == (results[at]?.is_metric() else false)
+  }
+
+  expect report.recommended()?.recipe() == best_recipe(report)
+}
+
+test "a trial's words promise just what the user would find" {
+  set_time_limit(120s)
+  sample = float_or_noisy_sample(each(0..2000))
+  report = sample.examine()
+  lines = report.describe(sample.items).lines()
+  for trial in report.trials {
+    after = followed(sample, trial) else continue
+    expected = "  {trial.recipe()}: {words_for(after)}"
+    ending = trial_cost(sample, trial).map(words_for_cost) else ""
+    expect lines.any(line => {
+      line == expected + ending
+        or (line.starts_with("{expected} (") and line.ends_with("){ending}"))
+    })
+  }
+}
+
+test "symmetry and identity are mended first, and curves are tried with and without any noise" {
+  sample = float_or_noisy_sample(each(0..2000))
+  trials = sample.examine().trials
+  expect trials
+      .filter(trial => constant_of(trial) is none)
+      .map(trial => (unrounded_steps(trial).join(", then "), trial.curve))
+    == expected_trials(model_of(sample))
+
+  // A constant comes straight after the first five curves.
+  for at, trial in trials {
+    if constant_of(trial) is not none {
+      expect trials[at - 1].curve == :angle
+      expect trials[at - 1].adjustments == trial.adjustments[..trial.adjustments.size - 1]
+    }
+  }
 }

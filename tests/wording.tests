@@ -169,11 +169,6 @@ test "a trial that only passes within the tolerance says so" {
     )
 }
 
-test "if no trial works, none is recommended" {
-  text = three(-1, -1, Int.max_value()).examine().describe(["A", "B", "C"])
-  expect text.contains("Recommended: none of these\n")
-}
-
 fn failure_of<T, E: Shown>(call: fn() -> T fails E) -> Text? {
   _ = call() catch e { return "{e}" }
   none
