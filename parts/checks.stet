@@ -1,4 +1,4 @@
-// Checks every property of a table.
+// Checks every property of a table, and says what kind of distance that makes it.
 
 part of examiner
 

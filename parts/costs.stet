@@ -26,9 +26,9 @@ fn Cost.is_as_good_as(self, other: Cost) -> Bool {
     and (other.flattens or not @flattens)
 }
 
-// A passing trial that merges no items, if there is one. Among equals it's one that doesn't flatten
-// the distances, then the one that changes the fewest searches, then the one that skips most, then
-// a metric before a pseudometric, and then the first.
+// The best trial that passes, or none if they all fail. One that merges no items beats any that
+// does. Among equals it's one that doesn't flatten the distances, then the one that changes the
+// fewest searches, then the one that skips most, then a metric, and then the first.
 pub fn Report.recommended(self) -> read Trial<D>? {
   claim if result is some(trial) { trial.is_pseudometric() }
   claim (result is none) == every trial in @trials { not trial.is_pseudometric() }

@@ -2,13 +2,13 @@
 
 part of examiner
 
-// The words give a float at least four significant digits. With 17, no float is changed.
+// The words round a float to no fewer than four significant digits. With 17, no float is changed.
 pub type Digits = Int where usual_digits <= it <= all_digits
 
 const usual_digits = 4
 const all_digits = 17
 
-// A float's exact value has at most this many.
+// A float's exact value has at most this many, and only `on_paper` goes past 17.
 const all_exact_digits = 767
 
 // A number is rounded to the nearest with these digits, or else to the next one up from that.

@@ -9,7 +9,8 @@ pub data Trial<D: Distance> {
   outcome: Outcome<D>,
   // The curve's usual formula won't do for these distances, so the recipe has a more careful one.
   needs_care: Bool = false,
-  // The digits of the recipe's floats. One that passes has more than usual if it needs them.
+  // The digits of the recipe's floats. One that passes has more than usual if it needs them. This
+  // and `rounds_up` make a Rounding, but stay two fields since callers read and set them.
   digits: Digits = usual_digits,
   // The recipe has the next constant up from the nearest, since the nearest won't do.
   rounds_up: Bool = false,

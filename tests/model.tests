@@ -1,5 +1,5 @@
-// The six properties and the searches, checked on floats by trying every pair and triple in exact
-// arithmetic. This uses none of the package's code.
+// The six properties, the searches, merging and flattening, checked on floats by trying every pair
+// and triple in exact arithmetic. This uses none of the package's code.
 
 import examiner { Options, Tolerance, Verdict }
 import math
