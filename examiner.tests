@@ -63,7 +63,7 @@ test "rounding the digits that a float prints as agrees with rounding its exact 
   digits: Digits,
 ) {
   nearest = nearest_numeral(value, digits) else return
-  expect nearest.words() == exact_numeral(value, digits).words()
+  expect nearest.words() == exact_numeral(value).rounded(digits).words()
 }
 
 test "exact digits are laid out as usual ones on either side of where an exponent begins" {

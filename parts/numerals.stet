@@ -16,21 +16,33 @@ fn nearest_numeral(value: F64, digits: Size) -> Numeral? {
   // The digits that a float prints as are much quicker to round, and give the same number unless
   // they end in just a half. The float 1.0005 is a little below one, for example.
   unit = 10.pow(dropped)
-  if 2 * (shortest.abs() % unit) == unit { return exact_numeral(value, digits) }
+  if 2 * (shortest.abs() % unit) == unit {
+    return exact_numeral(value).rounded_to_unit(exponent + dropped)
+  }
+
   whole = (shortest + shortest.sign() * (unit / 2)) / unit
   Numeral { whole: big.Integer.from_int(whole), exponent: exponent + dropped }
 }
 
-// Rounds any finite float by its exact value. An exact half goes to the even digit.
-fn exact_numeral(value: F64, digits: Size) -> Numeral {
+// All the digits of a finite float, so 0.3 is 0.299999999999999988897769753748…
+fn exact_numeral(value: F64) -> Numeral {
   (fraction, power) = value.frexp()
   (bits, twos) = (fraction.ldexp(53).to_int() else panic("a finite float has 53 bits"), power - 53)
 
   // A negative power of two is a power of five, with the point moved.
-  exact = big.Integer.from_int(5).pow(max(-twos, 0)).mul_int(bits).shl(max(twos, 0))
-  dropped = max(exact.magnitude.decimal().size - digits, 0)
-  whole = exact.div_rounded(power_of_ten(dropped), :half_even) else panic("the divisor isn't zero")
-  Numeral { whole, exponent: min(twos, 0) + dropped }
+  whole = big.Integer.from_int(5).pow(max(-twos, 0)).mul_int(bits).shl(max(twos, 0))
+  Numeral { whole, exponent: min(twos, 0) }
+}
+
+fn Numeral.rounded(self, digits: Size) -> Numeral {
+  @rounded_to_unit(@exponent + max(@whole.magnitude.decimal().size - digits, 0))
+}
+
+// The nearest multiple of ten to this exponent, which can't be below its own. An exact half goes to
+// the even digit.
+fn Numeral.rounded_to_unit(self, exponent: Int) -> Numeral {
+  unit = power_of_ten(exponent - @exponent)
+  Numeral { whole: @whole.div_rounded(unit, :half_even) else panic("a unit isn't zero"), exponent }
 }
 
 fn power_of_ten(exponent: Size) -> big.Integer { big.Integer.from_int(10).pow(exponent) }

@@ -59,7 +59,7 @@ fn on_paper<D: Distance>(distance: D, digits: Size) -> Numeral? {
     return Numeral { whole: big.Integer.from_int(shortest), exponent }
   }
 
-  exact_numeral(value, digits)
+  exact_numeral(value).rounded(digits)
 }
 
 fn words_on_paper<D: Distance>(distance: D, digits: Size) -> Text {
